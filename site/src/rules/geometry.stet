@@ -1,0 +1,38 @@
+// Exact geometry on whole numbers, so that no rounding can put a band on the wrong side of a peg.
+// The origin is the middle of the board, and y points down.
+
+// This range keeps every product below exact in a JavaScript number.
+pub type Coordinate = Int where -3300 <= it <= 3300
+
+pub data Point { x: Coordinate, y: Coordinate }
+
+pub fn Point.new(x: Coordinate, y: Coordinate) -> Point { Point { x, y } }
+
+// Positive if `point` is on the right of someone who walks from `from` to `to`, negative if it's on
+// their left, and zero if the three are in line.
+pub fn side(from: Point, to: Point, point: Point) -> Int {
+  (from.x - point.x) * (to.y - point.y) - (from.y - point.y) * (to.x - point.x)
+}
+
+pub fn squared_distance(a: Point, b: Point) -> Int {
+  (a.x - b.x) * (a.x - b.x) + (a.y - b.y) * (a.y - b.y)
+}
+
+// Whether the point is inside the triangle or on its border. The triangle may be flat.
+pub fn covers(a: Point, b: Point, c: Point, point: Point) -> Bool {
+  first = side(a, b, point)
+  second = side(b, c, point)
+  third = side(c, a, point)
+  if first == 0 and second == 0 and third == 0 { return is_near_box(a, b, c, point, 0) }
+
+  (first >= 0 and second >= 0 and third >= 0) or (first <= 0 and second <= 0 and third <= 0)
+}
+
+// Whether the point is within `margin` of the upright box round a, b and c. It's a quick way to
+// rule out most pegs.
+pub fn is_near_box(a: Point, b: Point, c: Point, point: Point, margin: Coordinate) -> Bool {
+  point.x + margin >= min(a.x, min(b.x, c.x))
+    and point.x - margin <= max(a.x, max(b.x, c.x))
+    and point.y + margin >= min(a.y, min(b.y, c.y))
+    and point.y - margin <= max(a.y, max(b.y, c.y))
+}
