@@ -37,11 +37,11 @@ proof fn triangle_cancels(a: Point, b: Point, c: Point, peg: Point) {
 }
 
 // A crossing depends only on the heights of the edge's ends, and on which side the peg is.
-spec fn signed_crossing(from: Int, to: Int, peg_side: Int) -> Int {
+pub spec fn signed_crossing(from: Int, to: Int, peg_side: Int) -> Int {
   if from <= 0 < to and peg_side > 0 { 1 } else if to <= 0 < from and peg_side < 0 { -1 } else { 0 }
 }
 
-proof fn signs_cancel(a: Int, b: Int, c: Int, ab: Int, bc: Int, ca: Int) {
+pub proof fn signs_cancel(a: Int, b: Int, c: Int, ab: Int, bc: Int, ca: Int) {
   require bc * a + ca * b + ab * c == 0
   require (ab > 0 or bc > 0 or ca > 0) == (ab < 0 or bc < 0 or ca < 0)
   claim signed_crossing(a, b, ab) + signed_crossing(b, c, bc) + signed_crossing(c, a, ca) == 0
