@@ -1,0 +1,111 @@
+// The middle of a band runs round a peg on its collar: a twelve-sided ring, which is wider than the
+// peg by half the band's thickness. A collar's corners are whole numbers, so a taut band is an
+// exact polygon, however many times it wraps a peg.
+import ./geometry { Point, is_near_box, side, squared_distance }
+
+pub const collar_radius = 80
+
+// These go clockwise from the east.
+const spokes: List<Point> = [
+  Point(80, 0), Point(69, 40), Point(40, 69), Point(0, 80), Point(-40, 69), Point(-69, 40),
+  Point(-80, 0), Point(-69, -40), Point(-40, -69), Point(0, -80), Point(40, -69), Point(69, -40),
+]
+
+pub fn collar(peg: Point) -> List<Point> {
+  spokes.map(spoke => Point(peg.x + spoke.x, peg.y + spoke.y))
+}
+
+fn is_within_reach(point: Point, peg: Point) -> Bool {
+  squared_distance(point, peg) <= collar_radius * collar_radius
+}
+
+pub fn is_on_collar(point: Point, peg: Point) -> Bool {
+  is_within_reach(point, peg) and spokes.has(Point(point.x - peg.x, point.y - peg.y))
+}
+
+// Whether a band that runs from a to b to c rests on the peg at b, with the peg inside the bend.
+pub fn bends_around(a: Point, b: Point, c: Point, peg: Point) -> Bool {
+  if not is_on_collar(b, peg) { return false }
+  (turn, first, second) = (side(a, b, c), side(a, b, peg), side(b, c, peg))
+  (turn > 0 and first > 0 and second > 0) or (turn < 0 and first < 0 and second < 0)
+}
+
+// As a band that runs from a to b to c is pulled straight, this is the collar's corner that it
+// comes to rest on next after a. It's none if nothing is in the way.
+pub fn first_snag(a: Point, b: Point, c: Point, pegs: [Point]) -> Point? {
+  is_right_turn = side(a, b, c) > 0
+  var snag: Point? = none
+  for peg in pegs {
+    if not is_near_box(a, b, c, peg, collar_radius) { continue }
+    for spoke in spokes {
+      corner = Point(peg.x + spoke.x, peg.y + spoke.y)
+      if is_on_side(side(snag else c, a, corner), is_right_turn)
+          and is_on_side(lean(a, b, corner, peg), is_right_turn)
+          and is_on_side(lean(b, c, corner, peg), is_right_turn) {
+        snag = corner
+      }
+    }
+  }
+
+  snag
+}
+
+fn is_on_side(amount: Int, is_right: Bool) -> Bool {
+  if is_right { amount > 0 } else { amount < 0 }
+}
+
+// Which side of an edge a collar's corner is on. If it touches the edge, that's its peg's side.
+fn lean(from: Point, to: Point, corner: Point, peg: Point) -> Int {
+  amount = side(from, to, corner)
+  if amount == 0 { side(from, to, peg) } else { amount }
+}
+
+// If the edge cuts into a collar, this is a corner of it to go by instead, the short way round.
+pub fn way_round(from: Point, to: Point, pegs: [Point]) -> Point? {
+  peg = try pegs.first_where(peg => cuts_collar(from, to, peg))
+  if side(from, to, peg) > 0 {
+    collar(peg).min_by(corner => side(from, to, corner))
+  } else {
+    collar(peg).max_by(corner => side(from, to, corner))
+  }
+}
+
+// Two convex shapes overlap unless a side of one of them keeps them apart.
+fn cuts_collar(from: Point, to: Point, peg: Point) -> Bool {
+  if not is_near_box(from, to, to, peg, collar_radius) { return false }
+  gap = side(from, to, peg)
+  if gap * gap > collar_radius * collar_radius * squared_distance(from, to) { return false }
+
+  ring = collar(peg)
+  ring.any(corner => side(from, to, corner) > 0)
+    and ring.any(corner => side(from, to, corner) < 0)
+    and not is_walled_off(from, to, ring)
+}
+
+fn is_walled_off(from: Point, to: Point, ring: [Point]) -> Bool {
+  for at, corner in ring {
+    next = ring[(at + 1) % ring.size]
+    if side(corner, next, from) <= 0 and side(corner, next, to) <= 0 { return true }
+  }
+
+  false
+}
+
+// Bends a drawn line round any pegs that it runs into.
+pub fn steer(drawn: [Point], pegs: [Point]) -> List<Point> {
+  var line = drawn.map(point => nearest_outside(point, pegs)), at = 1
+  while at < line.size {
+    if way_round(line[at - 1], line[at], pegs) is some(corner) {
+      line.insert(at, corner)
+    } else {
+      at += 1
+    }
+  }
+
+  line
+}
+
+fn nearest_outside(point: Point, pegs: [Point]) -> Point {
+  peg = pegs.first_where(peg => is_within_reach(point, peg)) else return point
+  collar(peg).min_by(corner => squared_distance(corner, point)) else panic("a collar has corners")
+}
