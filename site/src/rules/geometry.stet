@@ -18,6 +18,17 @@ pub fn squared_distance(a: Point, b: Point) -> Int {
   (a.x - b.x) * (a.x - b.x) + (a.y - b.y) * (a.y - b.y)
 }
 
+pub fn distance(a: Point, b: Point) -> F64 { F64(squared_distance(a, b)).sqrt() }
+
+// The length of the closed line through these corners.
+pub fn perimeter(corners: [Point]) -> F64 {
+  var total = 0.0
+  for at, corner in corners { total += distance(corner, corners[(at + 1) % corners.size]) }
+  total
+}
+
+pub fn midpoint(a: Point, b: Point) -> Point { Point((a.x + b.x) / 2, (a.y + b.y) / 2) }
+
 // Whether the point is inside the triangle or on its border. The triangle may be flat.
 pub fn covers(a: Point, b: Point, c: Point, point: Point) -> Bool {
   first = side(a, b, point)

@@ -1,0 +1,59 @@
+// A band is a closed line. Other files can change it only by the moves here, and none of those can
+// take it across a peg.
+import ./collar { bends_around }
+import ./geometry { Point, covers }
+import ./winding { after, before, corner_keeps_winding, winding }
+
+pub type Band { pub readonly corners: List<Point> }
+
+pub fn Band.new(take corners: List<Point>) -> Band { Band { corners } }
+
+pub spec fn winds_alike(a: Band, b: Band, pegs: [Point]) -> Bool {
+  every peg in pegs { winding(a.corners, peg) == winding(b.corners, peg) }
+}
+
+// Whether the band bends around some peg at this corner.
+pub fn Band.is_held(self, at: Int, pegs: [Point]) -> Bool {
+  require 0 <= at < @corners.size
+
+  (a, b, c) = (before(@corners, at), @corners[at], after(@corners, at))
+  pegs.any(peg => bends_around(a, b, c, peg))
+}
+
+// A taut band is straight except where a peg bends it.
+pub spec fn is_taut(band: Band, pegs: [Point]) -> Bool {
+  every at in 0..band.corners.size { band.is_held(at, pegs) }
+}
+
+// Whether a band can sweep over this triangle without crossing the center of a peg.
+pub fn can_sweep(a: Point, b: Point, c: Point, pegs: [Point]) -> Bool {
+  pegs.all(peg => not covers(a, b, c, peg))
+}
+
+// Bends the edge that ends at `at`, so that it goes by way of a new corner.
+pub fn Band.add_corner(edit self, at: Int, corner: Point, pegs: [Point]) {
+  require 0 <= at < @corners.size
+  require can_sweep(before(@corners, at), corner, @corners[at], pegs)
+  claim @corners == (old @corners)[..at] + [corner] + (old @corners)[at..]
+  claim winds_alike(self, old self, pegs)
+
+  @corners.insert(at, corner)
+  prove @corners[..at] + @corners[at + 1..] == old @corners
+  prove every peg in pegs { winding(@corners, peg) == winding(old @corners, peg) } by {
+    corner_keeps_winding(@corners, at, peg)
+  }
+}
+
+// This is the only way that a band loses a corner, and so the only way that it lets go of a peg.
+pub fn Band.drop_corner(edit self, at: Int, pegs: [Point]) {
+  require 0 <= at < @corners.size
+  require not @is_held(at, pegs)
+  require can_sweep(before(@corners, at), @corners[at], after(@corners, at), pegs)
+  claim @corners == (old @corners)[..at] + (old @corners)[at + 1..]
+  claim winds_alike(self, old self, pegs)
+
+  _ = @corners.remove(at)
+  prove every peg in pegs { winding(@corners, peg) == winding(old @corners, peg) } by {
+    corner_keeps_winding(old @corners, at, peg)
+  }
+}
