@@ -8,6 +8,8 @@ pub data Point { x: Coordinate, y: Coordinate }
 
 pub fn Point.new(x: Coordinate, y: Coordinate) -> Point { Point { x, y } }
 
+pub const center = Point(0, 0)
+
 // Positive if `point` is on the right of someone who walks from `from` to `to`, negative if it's on
 // their left, and zero if the three are in line.
 pub fn side(from: Point, to: Point, point: Point) -> Int {

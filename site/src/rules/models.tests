@@ -1,6 +1,22 @@
 // Generated boards, and slow, plain models to compare the rules with.
-import ./collar { steer }
-import ./geometry { Point }
+import ./band { Band }
+import ./board { Board }
+import ./collar { collar, steer }
+import ./geometry { Point, center, perimeter }
+
+pub const once_round: F64 = perimeter(collar(center))
+
+// It runs clockwise.
+pub fn square(radius: Int) -> List<Point> {
+  [Point(-radius, -radius), Point(radius, -radius), Point(radius, radius), Point(-radius, radius)]
+}
+
+pub fn board_of(pegs: [Point], line: [Point]) -> Board {
+  var board = Board()
+  for peg in pegs { board.add_peg(peg) }
+  board.add_band(Band(closed_round(pegs, line)))
+  board.settled()
+}
 
 // Pegs on a small grid are often in line with each other, which is where geometry goes wrong.
 pub type Cell = Int where -3 <= it <= 3

@@ -1,16 +1,13 @@
 import ./clearance { is_clear }
-import ./collar { collar }
 import ./geometry { perimeter }
-import ./models { Hole, Spacing, closed_round, go_the_same_way, is_same_cycle, pegs_in, scribble }
+import ./models {
+  Hole, Spacing, closed_round, go_the_same_way, is_same_cycle, once_round, pegs_in, scribble,
+  square,
+}
 import ./winding { count_turns }
 
 const west = Point(-600, 0)
 const east = Point(600, 0)
-const once_round = perimeter(collar(Point(0, 0)))
-
-fn square(radius: Int) -> List<Point> {
-  [Point(-radius, -radius), Point(radius, -radius), Point(radius, radius), Point(-radius, radius)]
-}
 
 // Goes clockwise round a peg, from a place above both of them.
 fn lasso(peg: Point) -> List<Point> {

@@ -1,0 +1,134 @@
+// The pegs and the bands on them. Everything that the page shows or saves is a Board.
+import ./band { Band, is_taut, winds_alike }
+import ./clearance { is_clear, stays_out_of }
+import ./geometry { Point, center, squared_distance }
+import ./push { push_out }
+import ./tighten { Reach, full_reach, tighten }
+
+// How far from the center a peg may stand.
+pub const field_radius = 2900
+
+// This leaves a band room to pass between two collars.
+pub const peg_gap = 170
+
+// These keep dragging smooth.
+pub const max_pegs = 150
+pub const max_bands = 72
+
+pub type Refusal = no_room | too_many_pegs | too_many_bands
+
+pub type Board { pub readonly pegs: List<Point>, pub readonly bands: List<Band> }
+  // A band never passes through a peg.
+  claim every band in @bands { avoids(band, @pegs) }
+
+spec fn avoids(band: Band, pegs: [Point]) -> Bool {
+  every peg in pegs { stays_out_of(band.corners, peg) }
+}
+
+// Each band winds round each of these pegs as often as it did.
+spec fn keeps_windings(bands: [Band], earlier: [Band], pegs: [Point]) -> Bool {
+  bands.size == earlier.size
+    and every at in 0..bands.size { winds_alike(bands[at], earlier[at], pegs) }
+}
+
+pub fn Board.new() -> Board { Board { pegs: [], bands: [] } }
+
+pub fn is_in_field(place: Point) -> Bool {
+  squared_distance(place, center) <= field_radius * field_radius
+}
+
+pub fn are_apart(a: Point, b: Point) -> Bool { squared_distance(a, b) >= peg_gap * peg_gap }
+
+pub fn Board.has_room(self, place: Point) -> Bool {
+  is_in_field(place) and @pegs.all(peg => are_apart(peg, place))
+}
+
+// Any band that's lying there is nudged aside.
+pub fn Board.add_peg(edit self, place: Point) {
+  claim if fails { self == old self } else { @pegs == old @pegs + [place] }
+  claim keeps_windings(@bands, old @bands, old @pegs)
+
+  if @pegs.size >= max_pegs { fail Refusal.too_many_pegs }
+  if not @has_room(place) { fail Refusal.no_room }
+
+  pegs = @pegs + [place]
+  var bands = List<Band>()
+  for at, band in @bands {
+    invariant keeps_windings(bands, @bands[..at], @pegs)
+    invariant every done in bands { avoids(done, pegs) }
+
+    var nudged = band
+    if not push_out(edit nudged, pegs, @pegs) or not is_clear(nudged.corners, pegs) {
+      fail Refusal.no_room
+    }
+
+    bands.push(nudged)
+  }
+
+  self = Board { pegs, bands }
+}
+
+// The bands that it held are left slack.
+pub fn Board.pull_peg(edit self, peg: Point) {
+  claim @pegs == (old @pegs).filter(other => other != peg) and @bands == old @bands
+
+  @pegs.retain(other => other != peg)
+}
+
+pub fn Board.add_band(edit self, take band: Band) {
+  claim if fails {
+    self == old self
+  } else {
+    @bands == old @bands + [old band] and @pegs == old @pegs
+  }
+
+  if @bands.size >= max_bands { fail Refusal.too_many_bands }
+  if not is_clear(band.corners, @pegs) { fail Refusal.no_room }
+  @bands.push(band)
+}
+
+// Takes some slack out of every band. Returns false if there was none.
+pub fn Board.tighten(edit self, reach: Reach) -> Bool {
+  claim @pegs == old @pegs and keeps_windings(@bands, old @bands, @pegs)
+  claim result or every band in @bands { is_taut(band, @pegs) }
+
+  var was_slack = false
+  for at in 0..@bands.size {
+    invariant @pegs == old @pegs and keeps_windings(@bands, old @bands, @pegs)
+    invariant every band in @bands { avoids(band, @pegs) }
+    invariant was_slack or every done in 0..at { is_taut(@bands[done], @pegs) }
+
+    if tighten(edit @bands[at], @pegs, reach) {
+      if not is_clear(@bands[at].corners, @pegs) { panic("tightening pulled a band into a peg") }
+      was_slack = true
+    }
+  }
+
+  was_slack
+}
+
+pub fn Board.snap_tight(edit self) {
+  claim @pegs == old @pegs and keeps_windings(@bands, old @bands, @pegs)
+  claim every band in @bands { is_taut(band, @pegs) }
+
+  loop {
+    invariant @pegs == old @pegs and keeps_windings(@bands, old @bands, @pegs)
+
+    if not @tighten(full_reach) { return }
+  }
+}
+
+// Forgets the bands that have shrunk to nothing.
+pub fn Board.sweep_up(edit self) {
+  claim @pegs == old @pegs and @bands == (old @bands).filter(band => not band.corners.is_empty())
+
+  @bands.retain(band => not band.corners.is_empty())
+}
+
+// The board as it will be when its bands have come to rest.
+pub fn Board.settled(self) -> Board {
+  var board = self
+  board.snap_tight()
+  board.sweep_up()
+  board
+}
