@@ -1,6 +1,7 @@
 // A band is a closed line. Other files can change it only by the moves here, and none of those can
 // take it across a peg.
-import ./collar { bends_around }
+import ./clearance { is_short_step, stays_or_steps, stays_out_of, step_keeps_winding }
+import ./collar { bends_around, is_on_collar }
 import ./geometry { Point, covers }
 import ./winding { after, before, corner_keeps_winding, winding }
 
@@ -10,6 +11,17 @@ pub fn Band.new(take corners: List<Point>) -> Band { Band { corners } }
 
 pub spec fn winds_alike(a: Band, b: Band, pegs: [Point]) -> Bool {
   every peg in pegs { winding(a.corners, peg) == winding(b.corners, peg) }
+}
+
+// The same, where the pegs have moved too.
+pub spec fn follows(band: Band, pegs: [Point], earlier: Band, earlier_pegs: [Point]) -> Bool {
+  pegs.size == earlier_pegs.size and every at in 0..pegs.size {
+    winding(band.corners, pegs[at]) == winding(earlier.corners, earlier_pegs[at])
+  }
+}
+
+pub spec fn avoids(band: Band, pegs: [Point]) -> Bool {
+  every peg in pegs { stays_out_of(band.corners, peg) }
 }
 
 // Whether the band bends around some peg at this corner.
@@ -55,5 +67,33 @@ pub fn Band.drop_corner(edit self, at: Int, pegs: [Point]) {
   _ = @corners.remove(at)
   prove every peg in pegs { winding(@corners, peg) == winding(old @corners, peg) } by {
     corner_keeps_winding(old @corners, at, peg)
+  }
+}
+
+// The peg at `index` takes a step, and the corners that rest on it go along.
+pub fn Band.carry(edit self, pegs: [Point], index: Int, to: Point) {
+  proved require 0 <= index < pegs.size and is_short_step(pegs[index], to) and avoids(self, pegs)
+  claim follows(self, pegs.with_item_at(index, to), old self, pegs)
+
+  from = pegs[index]
+  for at in 0..@corners.size {
+    invariant @corners.size == (old @corners).size
+    invariant every done in 0..at {
+      stays_or_steps((old @corners)[done], @corners[done], from, to)
+    }
+
+    invariant every left in at..@corners.size { @corners[left] == (old @corners)[left] }
+
+    corner = @corners[at]
+    if is_on_collar(corner, from) {
+      @corners[at] = Point(corner.x + to.x - from.x, corner.y + to.y - from.y)
+    }
+  }
+
+  spec moved = pegs.with_item_at(index, to)
+  prove every at in 0..pegs.size {
+    winding(@corners, moved[at]) == winding(old @corners, pegs[at])
+  } by {
+    step_keeps_winding(old @corners, pegs[at], @corners, moved[at], from, to)
   }
 }

@@ -1,8 +1,8 @@
 // The pegs and the bands on them. Everything that the page shows or saves is a Board.
-import ./band { Band, is_taut, winds_alike }
-import ./clearance { is_clear, stays_out_of }
+import ./band { Band, avoids, follows, is_taut, winds_alike }
+import ./clearance { is_clear, is_short_step }
 import ./geometry { Point, center, squared_distance }
-import ./push { push_out }
+import ./push { give_way, push_out }
 import ./tighten { Reach, full_reach, tighten }
 
 // How far from the center a peg may stand.
@@ -20,10 +20,10 @@ pub type Refusal = no_room | too_many_pegs | too_many_bands
 pub type Board { pub readonly pegs: List<Point>, pub readonly bands: List<Band> }
   // A band never passes through a peg.
   claim every band in @bands { avoids(band, @pegs) }
-
-spec fn avoids(band: Band, pegs: [Point]) -> Bool {
-  every peg in pegs { stays_out_of(band.corners, peg) }
-}
+  // Nor does a peg pass through another.
+  claim every i in 0..@pegs.size {
+    every j in 0..@pegs.size { i == j or are_apart(@pegs[i], @pegs[j]) }
+  }
 
 // Each band winds round each of these pegs as often as it did.
 spec fn keeps_windings(bands: [Band], earlier: [Band], pegs: [Point]) -> Bool {
@@ -39,8 +39,19 @@ pub fn is_in_field(place: Point) -> Bool {
 
 pub fn are_apart(a: Point, b: Point) -> Bool { squared_distance(a, b) >= peg_gap * peg_gap }
 
-pub fn Board.has_room(self, place: Point) -> Bool {
-  is_in_field(place) and @pegs.all(peg => are_apart(peg, place))
+// Whether there's room at `place` for the peg that has, or will have, this index.
+pub fn can_stand(pegs: [Point], index: Int, place: Point) -> Bool {
+  claim if result {
+    every at in 0..pegs.size {
+      at == index or (are_apart(pegs[at], place) and are_apart(place, pegs[at]))
+    }
+  }
+
+  for at, peg in pegs {
+    if at != index and not are_apart(peg, place) { return false }
+  }
+
+  is_in_field(place)
 }
 
 // Any band that's lying there is nudged aside.
@@ -49,7 +60,7 @@ pub fn Board.add_peg(edit self, place: Point) {
   claim keeps_windings(@bands, old @bands, old @pegs)
 
   if @pegs.size >= max_pegs { fail Refusal.too_many_pegs }
-  if not @has_room(place) { fail Refusal.no_room }
+  if not can_stand(@pegs, @pegs.size, place) { fail Refusal.no_room }
 
   pegs = @pegs + [place]
   var bands = List<Band>()
@@ -73,6 +84,37 @@ pub fn Board.pull_peg(edit self, peg: Point) {
   claim @pegs == (old @pegs).filter(other => other != peg) and @bands == old @bands
 
   @pegs.retain(other => other != peg)
+}
+
+// Moves a peg by less than its radius, so that it can't jump a band. It's none if there's no room,
+// or a band jams.
+pub fn Board.after_step(take self, index: Int, to: Point) -> Board? {
+  require 0 <= index < @pegs.size and is_short_step(@pegs[index], to)
+  claim if result is some(board) {
+    board.pegs == (old @pegs).with_item_at(index, to)
+      and all_follow(board.bands, board.pegs, old @bands, old @pegs)
+  }
+
+  if not can_stand(@pegs, index, to) { return none }
+  Board { pegs, bands: earlier } = take self
+  var moved = copy pegs, bands = earlier
+  moved[index] = to
+  for at in 0..bands.size {
+    invariant bands.size == (old @bands).size
+    invariant every left in at..bands.size { bands[left] == (old @bands)[left] }
+    invariant every done in 0..at {
+      avoids(bands[done], moved) and follows(bands[done], moved, (old @bands)[done], pegs)
+    }
+
+    if not give_way(edit bands[at], pegs, moved, index) { return none }
+  }
+
+  Board { pegs: moved, bands }
+}
+
+spec fn all_follow(bands: [Band], pegs: [Point], earlier: [Band], earlier_pegs: [Point]) -> Bool {
+  bands.size == earlier.size
+    and every at in 0..bands.size { follows(bands[at], pegs, earlier[at], earlier_pegs) }
 }
 
 pub fn Board.add_band(edit self, take band: Band) {

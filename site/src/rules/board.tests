@@ -1,5 +1,5 @@
 import ./geometry { perimeter }
-import ./models { board_of, once_round, square }
+import ./models { Hole, Spacing, board_of, is_same_cycle, once_round, pegs_in, scribble, square }
 import ./winding { count_turns }
 
 test "a peg needs room, on the board and away from the others" {
@@ -46,4 +46,68 @@ test "a full board takes no more" {
   for _ in 0..72 { board.add_band(Band(square(2000))) }
   expect board.add_peg(Point(0, 2500)) fails Refusal.too_many_pegs
   expect board.add_band(Band(square(2000))) fails Refusal.too_many_bands
+}
+
+fn stepped(take board: Board, index: Int, to: Point) -> Board {
+  board.after_step(index, to) else panic("a band jammed")
+}
+
+fn slid_south(take board: Board, index: Int, steps: Int) -> Board {
+  for _ in 0..steps {
+    peg = board.pegs[index]
+    board = stepped(board, index, Point(peg.x, peg.y + 50))
+  }
+
+  board
+}
+
+test "a peg that's pushed into a band from inside stretches it" {
+  board = slid_south(board_of([center, Point(-900, 0), Point(900, 0)], square(2000)), 0, 24)
+  expect perimeter(board.bands[0].corners).is_near(1800.0 + 2.0 * 1500.0 + once_round, 3.0)
+}
+
+test "a band holds a peg until it's straight there, and no longer" {
+  var board = board_of([Point(0, -501), Point(-900, 0), Point(900, 0)], square(2000))
+  board = slid_south(board, 0, 10)
+  expect board.bands[0].corners.has(Point(0, -81))
+  board = stepped(board, 0, center)
+  expect board.bands[0].corners.all(corner => corner.x.abs() >= 900)
+}
+
+test "a peg that's pushed into a band from outside stays outside" {
+  board = slid_south(
+    board_of(
+      [Point(0, -500), Point(-900, 0), Point(900, 0)],
+      [Point(-1200, -200), Point(1200, -200), Point(1200, 200), Point(-1200, 200)],
+    ),
+    0,
+    40,
+  )
+  expect board.pegs.map(peg => count_turns(board.bands[0].corners, peg)) == [0, 1, 1]
+  expect board.bands[0].corners.count(corner => corner == Point(0, 1580)) == 2
+}
+
+type Stride = Int where -42 <= it <= 42
+
+// A peg that slipped through the band on either trip would leave it in another shape.
+test "a peg that retraces its steps leaves the band as it was" (
+  holes: List<Hole>,
+  places: List<(i8, i8)>,
+  spacing: Spacing,
+  strides: List<(Stride, Stride)>,
+) {
+  start =
+    board_of(pegs_in([Hole { column: 0, row: 0 }] + holes, spacing), scribble(places, spacing))
+  var board = start, trail: List<Point> = [center]
+  for (x, y) in strides {
+    for _ in 0..6 {
+      to = Point(board.pegs[0].x + x, board.pegs[0].y + y)
+      if not can_stand(board.pegs, 0, to) { break }
+      board = stepped(board, 0, to)
+      trail.push(to)
+    }
+  }
+
+  for to in reverse trail { board = stepped(board, 0, to) }
+  for at, band in board.bands { expect is_same_cycle(band.corners, start.bands[at].corners) }
 }

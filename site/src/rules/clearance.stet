@@ -64,29 +64,32 @@ pub proof fn every_point_is_outside(from: Point, to: Point, peg: Point, share: I
   )
 }
 
-// Whether a corner has moved by less than a peg's radius, as seen from a peg that may have moved
-// too.
-pub spec fn is_small_move(corner: Point, peg: Point, new_corner: Point, new_peg: Point) -> Bool {
-  x = (new_corner.x - new_peg.x) - (corner.x - peg.x)
-  y = (new_corner.y - new_peg.y) - (corner.y - peg.y)
-  x * x + y * y < peg_radius * peg_radius
+pub fn is_short_step(from: Point, to: Point) -> Bool {
+  squared_distance(from, to) < peg_radius * peg_radius
 }
 
-// A line that starts outside a peg can't get across the peg's center by small moves of its corners.
-pub proof fn small_move_keeps_winding(
+// The point has either stayed where it was, or taken the same step as from `from` to `to`.
+pub spec fn stays_or_steps(point: Point, moved: Point, from: Point, to: Point) -> Bool {
+  moved == point or (moved.x - point.x == to.x - from.x and moved.y - point.y == to.y - from.y)
+}
+
+// A line that's clear of a peg keeps its winding, whichever of them take part in a short step.
+pub proof fn step_keeps_winding(
   corners: [Point],
   peg: Point,
   moved: [Point],
   new_peg: Point,
+  from: Point,
+  to: Point,
 ) {
-  require stays_out_of(corners, peg) and moved.size == corners.size
-  require every at in 0..corners.size { is_small_move(corners[at], peg, moved[at], new_peg) }
+  require stays_out_of(corners, peg) and moved.size == corners.size and is_short_step(from, to)
+  require every at in 0..corners.size { stays_or_steps(corners[at], moved[at], from, to) }
+  require stays_or_steps(peg, new_peg, from, to)
   claim winding(moved, new_peg) == winding(corners, peg)
 
-  if corners.size > 0 {
-    last = corners.size - 1
-    line_moves(corners, peg, moved, new_peg, corners.size)
-    prove clears(corners[last], after(corners, last), peg)
-    edge_moves(corners[last], corners[0], peg, moved[last], moved[0], new_peg)
+  prove every at in 0..corners.size { is_small_move(corners[at], peg, moved[at], new_peg) } by {
+    step_is_small(corners[at], peg, moved[at], new_peg, from, to)
   }
+
+  small_move_keeps_winding(corners, peg, moved, new_peg)
 }
