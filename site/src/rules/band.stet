@@ -37,6 +37,16 @@ pub spec fn is_taut(band: Band, pegs: [Point]) -> Bool {
   every at in 0..band.corners.size { band.is_held(at, pegs) }
 }
 
+pub fn Band.is_slack(self, pegs: [Point]) -> Bool {
+  claim result == not is_taut(self, pegs)
+
+  for at in 0..@corners.size {
+    if not @is_held(at, pegs) { return true }
+  }
+
+  false
+}
+
 // Whether a band can sweep over this triangle without crossing the center of a peg.
 pub fn can_sweep(a: Point, b: Point, c: Point, pegs: [Point]) -> Bool {
   pegs.all(peg => not covers(a, b, c, peg))

@@ -1,0 +1,36 @@
+// What the page tests do on the board, and how they read it back.
+import test_tabs { BrowserTab, css, wait }
+
+// Presses at the first place and moves through the rest, without letting go.
+pub fn trace_out(tab: BrowserTab, places: [(Int, Int)]) {
+  for at, (x, y) in places {
+    tab.point_at(css("#board"), F64(x), F64(y))
+    if at == 0 { tab.pointer_down() }
+  }
+}
+
+pub fn stroke(tab: BrowserTab, places: [(Int, Int)]) {
+  trace_out(tab, places)
+  tab.pointer_up()
+  wait(3s)
+}
+
+// It runs clockwise.
+pub fn box(left: Int, top: Int, right: Int, bottom: Int) -> List<(Int, Int)> {
+  [(left, top), (right, top), (right, bottom), (left, bottom)]
+}
+
+// The left, top, right and bottom of the one path that matches.
+pub fn extent(tab: BrowserTab, selector: Str = ".rubber") -> (Int, Int, Int, Int) {
+  path = tab.attribute(css(selector), "d") else panic("it isn't a path")
+  var xs = List<Int>(), ys = List<Int>()
+  for pair in path[1..].replace("Z", "").split('L') {
+    (x, some(y)) = pair.cut(' ') else panic("a point has two numbers")
+    xs.push(x.to_int() else panic("x isn't a number"))
+    ys.push(y.to_int() else panic("y isn't a number"))
+  }
+
+  xs.sort()
+  ys.sort()
+  (xs[0], ys[0], xs[xs.size - 1], ys[ys.size - 1])
+}

@@ -1,0 +1,53 @@
+// The board that's being worked on, and the changes that can be made to it.
+import widgets/toasts
+import ../design/layouts
+import ../rules/band { Band }
+import ../rules/board { Refusal, max_bands, max_pegs }
+import ../rules/geometry { Point }
+import ../rules/tighten { full_reach }
+
+// A slack band's reach starts here, and doubles at a steady rate, so it creeps and then snaps.
+const first_reach = 90.0
+const doubling_ms = 130.0
+const passes_a_frame = 2
+
+pub var board = layouts.rings()
+
+// It's none while every band is at rest.
+var reach: F64? = none
+
+task settle {
+  run while @reach is not none
+
+  var last_frame = await Window.next_frame()
+  loop {
+    now = await Window.next_frame()
+
+    // A hidden tab gets no frames, so a long gap counts as a short one.
+    tighten_for(min(now - last_frame, 50.0))
+    last_frame = now
+  }
+}
+
+fn tighten_for(milliseconds: F64) {
+  so_far = @reach else return
+  @reach = so_far * (milliseconds / doubling_ms).exp2()
+  for _ in 0..passes_a_frame {
+    if not @board.tighten(so_far.to_int_clamped(0, full_reach)) { @reach = none }
+  }
+
+  @board.sweep_up()
+}
+
+pub fn add_loop(line: [Point]) {
+  @board.add_band(Band(line)) catch refusal { return explain(refusal) }
+  @reach = first_reach
+}
+
+fn explain(refusal: Refusal) {
+  toasts.show(match refusal {
+    :no_room => "There's no room for a peg there."
+    :too_many_pegs => "A board holds up to {max_pegs} pegs. Pull some out first."
+    :too_many_bands => "A board holds up to {max_bands} bands. Take some off first."
+  })
+}

@@ -1,0 +1,84 @@
+// The board, drawn in its own units.
+import ../design/paths { closed_path, open_path }
+import ../design/plane { point_near }
+import ../design/warmth { hue }
+import ../rules/band { Band }
+import ../rules/clearance { peg_radius }
+import ../rules/geometry { Point, perimeter }
+import ../state/hand
+import ../state/studio
+
+const half_width = 3100.0
+
+fn place_of(event: PointerEvent) -> Point {
+  scale = 2.0 * half_width / event.width
+  point_near(event.x * scale - half_width, event.y * scale - half_width)
+}
+
+pub view Picture() {
+  // The first finger down has the board until it lifts.
+  var pointer: Int? = none
+
+  fn press(event: PointerEvent) {
+    if event.button != 0 or (@pointer is some(id) and id != event.id) { return }
+    @pointer = event.id
+    hand.press(place_of(event))
+  }
+
+  fn lift(event: PointerEvent, is_canceled: Bool) {
+    if @pointer != event.id { return }
+    @pointer = none
+    if is_canceled { hand.cancel() } else { hand.release() }
+  }
+
+  <svg
+    id="board"
+    viewBox="{-half_width} {-half_width} {2.0 * half_width} {2.0 * half_width}"
+    role="application"
+    aria-label="Pegboard"
+    on.pointerdown={press(event)}
+    on.pointermove={if @pointer is none or @pointer == event.id { hand.move_to(place_of(event)) }}
+    on.pointerup={lift(event, false)}
+    on.pointercancel={lift(event, true)}
+  >
+    <Backdrop/>
+    for at, band in studio.board.bands key at { <Rubber band={band}/> }
+    if not hand.line.is_empty() {
+      <path class="pen" d={open_path(hand.line)}/>
+      <path class="pen way-home" d={open_path(hand.way_home)}/>
+    }
+    for at, peg in studio.board.pegs key at {
+      <circle class="peg" cx={peg.x} cy={peg.y} r={peg_radius} fill="url(#brass)"/>
+    }
+  </svg>
+}
+
+view Backdrop() {
+  <defs>
+    <radialGradient id="felt">
+      <stop offset="0" stop-color="#1b1a2e"/>
+      <stop offset="1" stop-color="#100f1c"/>
+    </radialGradient>
+    <radialGradient id="brass" cx="0.36" cy="0.32" r="0.75">
+      <stop offset="0" stop-color="#fffaf0"/>
+      <stop offset="0.5" stop-color="#d9c9a6"/>
+      <stop offset="1" stop-color="#7d6c4e"/>
+    </radialGradient>
+  </defs>
+  <circle class="rim" r="3070" fill="url(#felt)"/>
+}
+
+// The glow is a wide, faint stroke, since a blur would be too slow to drag.
+view Rubber(band: Band) {
+  live path = closed_path(band.corners)
+
+  <g
+    class="band"
+    class.slack={band.is_slack(studio.board.pegs)}
+    stroke="hsl({hue(perimeter(band.corners))} 100% 66%)"
+  >
+    <path class="halo" d={@path}/>
+    <path class="glow" d={@path}/>
+    <path class="rubber" d={@path}/>
+  </g>
+}
