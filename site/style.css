@@ -3,6 +3,9 @@
 @palette { color: #ffb454; gray: cool }
 
 :root {
+  --well: #161524;
+  --raised: #232138;
+  --gold: #ffc66e;
   --font-heading: "Iowan Old Style", "Palatino Linotype", Palatino, Georgia, serif;
 }
 
@@ -20,6 +23,16 @@
 .title { grid-area: title; }
 .title h1 { font-size: 1.75rem; font-weight: 500; }
 .stage { grid-area: stage; }
+.panel { grid-area: panel; display: flex; flex-direction: column; gap: 1.1rem; min-height: 0; }
+
+.panel :is(legend, h2) {
+  margin: 0 0 0.4rem;
+  padding: 0;
+  color: var(--muted-foreground);
+  font: 600 0.7rem var(--font-sans);
+  letter-spacing: 0.08em;
+  text-transform: uppercase;
+}
 
 .title em {
   background: linear-gradient(90deg, #c58bff, #ff6b8f, #ffc252);

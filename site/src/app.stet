@@ -1,4 +1,5 @@
 import widgets/toasts
+import ./views/brush { Repeats }
 import ./views/picture { Picture }
 
 view Page() {
@@ -8,6 +9,9 @@ view Page() {
       <p>"Draw a loose loop among the pegs, and let go."</p>
     </hgroup>
     <div class="stage"><Picture/></div>
+    <div class="panel">
+      <Repeats/>
+    </div>
     <toasts.ToastList/>
   </main>
 }

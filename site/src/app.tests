@@ -4,7 +4,11 @@ import ./gestures { box, extent, stroke, trace_out }
 with test_tabs
 
 // Straight up from its center, this board has pegs at 700, 2050 and 2700.
-fn open_rings() -> BrowserTab { open_tab("/") }
+fn open_rings() -> BrowserTab {
+  tab = open_tab("/")
+  tab.click("Don't repeat")
+  tab
+}
 
 const round_top_two = box(-250, -2950, 250, -1800)
 
@@ -36,4 +40,20 @@ test "a stroke that's interrupted leaves nothing, and a second finger doesn't jo
   expect extent(tab, ".pen:not(.way-home)").3 < -1400
   tab.cancel_touch()
   expect tab.count(css(".pen")) == 0 and tab.count(css(".band")) == 0
+}
+
+test "a loop is repeated by rotation" {
+  tab = open_rings()
+  tab.click("Repeat 4 times")
+  stroke(tab, round_top_two)
+  expect tab.count(css(".band")) == 4
+  expect extent(tab, ".band:nth-child(2 of .band) .rubber") == (1970, -80, 2780, 80)
+}
+
+test "the page says when the pegs don't suit the repeat" {
+  tab = open_rings()
+  tab.click("Repeat 5 times")
+  expect tab.is_visible("These pegs don't repeat 5 times, so copies may differ.")
+  tab.click("Repeat 3 times")
+  expect not tab.has_text(css(".panel"), "These pegs")
 }

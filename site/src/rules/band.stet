@@ -2,12 +2,15 @@
 // take it across a peg.
 import ./clearance { is_short_step, stays_or_steps, stays_out_of, step_keeps_winding }
 import ./collar { bends_around, is_on_collar }
+import ./family { Family }
 import ./geometry { Point, covers }
 import ./winding { after, before, corner_keeps_winding, winding }
 
-pub type Band { pub readonly corners: List<Point> }
+pub type Band { pub readonly corners: List<Point>, pub family: Family }
 
-pub fn Band.new(take corners: List<Point>) -> Band { Band { corners } }
+pub fn Band.new(take corners: List<Point>, family: Family = Family {}) -> Band {
+  Band { corners, family }
+}
 
 pub spec fn winds_alike(a: Band, b: Band, pegs: [Point]) -> Bool {
   every peg in pegs { winding(a.corners, peg) == winding(b.corners, peg) }

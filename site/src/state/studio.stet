@@ -1,8 +1,9 @@
 // The board that's being worked on, and the changes that can be made to it.
 import widgets/toasts
 import ../design/layouts
-import ../rules/band { Band }
+import ../design/symmetry { unused_family_id, with_loop }
 import ../rules/board { Refusal, max_bands, max_pegs }
+import ../rules/family { Family, Repeat }
 import ../rules/geometry { Point }
 import ../rules/tighten { full_reach }
 
@@ -12,6 +13,7 @@ const doubling_ms = 130.0
 const passes_a_frame = 2
 
 pub var board = layouts.rings()
+pub var repeat: Repeat = 6
 
 // It's none while every band is at rest.
 var reach: F64? = none
@@ -39,8 +41,11 @@ fn tighten_for(milliseconds: F64) {
   @board.sweep_up()
 }
 
+pub fn choose_repeat(chosen: Repeat) { @repeat = chosen }
+
 pub fn add_loop(line: [Point]) {
-  @board.add_band(Band(line)) catch refusal { return explain(refusal) }
+  family = Family { id: unused_family_id(@board), repeat: @repeat }
+  @board = with_loop(@board, line, family) catch refusal { return explain(refusal) }
   @reach = first_reach
 }
 

@@ -1,0 +1,38 @@
+// The choices that apply to whatever is done next.
+import ../design/plane { polar }
+import ../design/symmetry { is_symmetric }
+import ../rules/family { Repeat }
+import ../state/studio
+
+const repeats: List<Repeat> = [1, 2, 3, 4, 5, 6, 8, 12]
+
+pub view Repeats() {
+  <fieldset>
+    <legend>"Repeat by rotation"</legend>
+    <div class="choices">
+      for repeat in repeats {
+        <button
+          class="plain repeat"
+          aria-label={if repeat == 1 { "Don't repeat" } else { "Repeat {repeat} times" }}
+          aria-pressed={studio.repeat == repeat}
+          on.click={studio.choose_repeat(repeat)}
+        >
+          <svg viewBox="-120 -120 240 240" aria-hidden="true"><path d={spokes(repeat)}/></svg>
+          "{repeat}"
+        </button>
+      }
+    </div>
+    if not is_symmetric(studio.board.pegs, studio.repeat) {
+      <small class="muted">
+        "These pegs don't repeat {studio.repeat} times, so copies may differ."
+      </small>
+    }
+  </fieldset>
+}
+
+fn spokes(count: Repeat) -> Text {
+  List
+    .filled_by(count, at => polar(100.0, F64(at) / F64(count)))
+    .map(tip => "M0 0L{tip.x} {tip.y}")
+    .join("")
+}
