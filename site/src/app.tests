@@ -1,16 +1,7 @@
-import test_tabs { BrowserTab, css, open_tab, wait }
-import ./gestures { box, extent, stroke, trace_out }
+import test_tabs { css, wait }
+import ./gestures { box, extent, open_rings, round_top_two, stroke, trace_out }
 
 with test_tabs
-
-// Straight up from its center, this board has pegs at 700, 2050 and 2700.
-fn open_rings() -> BrowserTab {
-  tab = open_tab("/")
-  tab.click("Don't repeat")
-  tab
-}
-
-const round_top_two = box(-250, -2950, 250, -1800)
 
 test "a loose loop shrinks until it's taut on the pegs inside it" {
   tab = open_rings()

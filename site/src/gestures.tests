@@ -1,5 +1,5 @@
 // What the page tests do on the board, and how they read it back.
-import test_tabs { BrowserTab, css, wait }
+import test_tabs { BrowserTab, css, open_tab, wait }
 
 // Presses at the first place and moves through the rest, without letting go.
 pub fn trace_out(tab: BrowserTab, places: [(Int, Int)]) {
@@ -34,3 +34,16 @@ pub fn extent(tab: BrowserTab, selector: Str = ".rubber") -> (Int, Int, Int, Int
   ys.sort()
   (xs[0], ys[0], xs[xs.size - 1], ys[ys.size - 1])
 }
+
+pub fn has_peg(tab: BrowserTab, x: Int, y: Int) -> Bool {
+  tab.count(css(".peg[cx='{x}'][cy='{y}']")) == 1
+}
+
+// Straight up from its center, this board has pegs at 700, 2050 and 2700.
+pub fn open_rings() -> BrowserTab {
+  tab = open_tab("/")
+  tab.click("Don't repeat")
+  tab
+}
+
+pub const round_top_two: List<(Int, Int)> = box(-250, -2950, 250, -1800)

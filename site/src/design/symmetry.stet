@@ -18,7 +18,7 @@ pub fn turned(point: Point, steps: Int, repeat: Repeat) -> Point {
 }
 
 // The index of the peg that stands where this one would after those turns.
-fn twin_of(peg: Point, steps: Int, repeat: Repeat, pegs: [Point]) -> Int? {
+pub fn twin_of(peg: Point, steps: Int, repeat: Repeat, pegs: [Point]) -> Int? {
   place = turned(peg, steps, repeat)
   pegs.find_where(other => distance(other, place) <= tolerance)
 }

@@ -1,14 +1,29 @@
 // Turns presses, moves and releases on the board into changes to it.
 import ../design/pen
-import ../rules/geometry { Point, distance }
+import ../design/twins { twins }
+import ../rules/board { are_apart }
+import ../rules/collar { collar_radius }
+import ../rules/geometry { Point, distance, squared_distance }
 import ./studio
+
+import widgets/toasts
 
 // A stroke gets a new point each time that the pen has gone this far.
 const pen_spacing = 50.0
+const longest_line = 1500
 
-type Gesture = idle | drawing(stroke: List<Point>)
+// The second half of a double click would only undo the first.
+const double_tap_time = 350ms
+
+// `tolerance` is how far this pointer may be from what it means, which is more for a finger.
+pub data Touch { place: Point, tolerance: F64 }
+
+// A press is a tap until it has moved.
+type Gesture = idle | pressing(start: Point, peg: Point?) | drawing(stroke: List<Point>)
 
 var gesture = Gesture.idle
+var hover: Touch? = none
+var last_tap: (Point, Moment)? = none
 
 // The line that's being drawn, and the way that it would close if it were let go now.
 pub live line = match @gesture {
@@ -18,17 +33,69 @@ pub live line = match @gesture {
 
 pub live way_home = pen.way_home(@line, studio.board.pegs)
 
-pub fn press(place: Point) { @gesture = :drawing([place]) }
+// The indexes of the pegs that are in hand, or would be after a press.
+pub live lit_pegs = match peg_in_hand() {
+  some(peg) => twins(peg, studio.repeat, studio.board.pegs).map(twin => twin.index)
+  none => List<Int>()
+}
 
-pub fn move_to(place: Point) {
+fn peg_in_hand() -> Point? {
+  match @gesture {
+    :idle => peg_under(try @hover)
+    :pressing(_, peg) => peg
+    :drawing(_) => none
+  }
+}
+
+fn peg_under(touch: Touch) -> Point? {
+  peg = try studio.board.pegs.min_by(peg => squared_distance(peg, touch.place))
+  if distance(peg, touch.place) <= F64(collar_radius) + touch.tolerance { peg } else { none }
+}
+
+pub fn press(touch: Touch) { @gesture = :pressing(touch.place, peg_under(touch)) }
+
+pub fn move_to(touch: Touch) {
+  @hover = touch
+  if @gesture is :pressing(start, _) and distance(start, touch.place) > touch.tolerance {
+    @gesture = :drawing([start])
+  }
+
+  draw_to(touch.place)
+}
+
+fn draw_to(place: Point) {
   if edit @gesture is :drawing(stroke) and distance(stroke[stroke.size - 1], place) >= pen_spacing {
     stroke.push(place)
+  }
+
+  if @line.size >= longest_line {
+    toasts.show("That's as long as a band can be.")
+    release()
   }
 }
 
 pub fn release() {
-  if @gesture is :drawing(_) { studio.add_loop(@line + @way_home) }
+  match copy @gesture {
+    :idle => return
+    :pressing(place, peg) => tap(place, peg)
+    :drawing(_) => studio.add_loop(@line + @way_home)
+  }
+
   @gesture = :idle
 }
 
+fn tap(place: Point, peg: Point?) {
+  now = Clock.now()
+  if @last_tap is some((earlier, time))
+      and now - time < double_tap_time
+      and not are_apart(earlier, place) {
+    return
+  }
+
+  @last_tap = (place, now)
+  if peg is some(tapped) { studio.pull_peg(tapped) } else { studio.add_peg(place) }
+}
+
 pub fn cancel() { @gesture = :idle }
+
+pub fn leave() { @hover = none }

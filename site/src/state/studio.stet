@@ -2,6 +2,7 @@
 import widgets/toasts
 import ../design/layouts
 import ../design/symmetry { unused_family_id, with_loop }
+import ../design/twins { pull_twins, with_pegs_at }
 import ../rules/board { Refusal, max_bands, max_pegs }
 import ../rules/family { Family, Repeat }
 import ../rules/geometry { Point }
@@ -46,6 +47,15 @@ pub fn choose_repeat(chosen: Repeat) { @repeat = chosen }
 pub fn add_loop(line: [Point]) {
   family = Family { id: unused_family_id(@board), repeat: @repeat }
   @board = with_loop(@board, line, family) catch refusal { return explain(refusal) }
+  @reach = first_reach
+}
+
+pub fn add_peg(place: Point) {
+  @board = with_pegs_at(@board, place, @repeat).settled() catch refusal { return explain(refusal) }
+}
+
+pub fn pull_peg(peg: Point) {
+  pull_twins(edit @board, peg, @repeat)
   @reach = first_reach
 }
 

@@ -24,3 +24,6 @@ svg {
 
 .pen { fill: none; stroke: #cfe3f5; stroke-width: 26; }
 .way-home { stroke-dasharray: 1 70; opacity: 0.7; }
+
+svg.on-peg { cursor: grab; }
+.lit { fill: #ffe9bd26; stroke: #ffe9bd80; stroke-width: 8; }

@@ -4,15 +4,18 @@ import ../design/plane { point_near }
 import ../design/warmth { hue }
 import ../rules/band { Band }
 import ../rules/clearance { peg_radius }
-import ../rules/geometry { Point, perimeter }
+import ../rules/geometry { perimeter }
 import ../state/hand
 import ../state/studio
 
 const half_width = 3100.0
 
-fn place_of(event: PointerEvent) -> Point {
-  scale = 2.0 * half_width / event.width
-  point_near(event.x * scale - half_width, event.y * scale - half_width)
+fn touch_of(event: PointerEvent) -> hand.Touch {
+  pixel = 2.0 * half_width / event.width
+  hand.Touch {
+    place: point_near(event.x * pixel - half_width, event.y * pixel - half_width),
+    tolerance: pixel * if event.touch { 8.0 } else { 5.0 },
+  }
 }
 
 pub view Picture() {
@@ -22,7 +25,7 @@ pub view Picture() {
   fn press(event: PointerEvent) {
     if event.button != 0 or (@pointer is some(id) and id != event.id) { return }
     @pointer = event.id
-    hand.press(place_of(event))
+    hand.press(touch_of(event))
   }
 
   fn lift(event: PointerEvent, is_canceled: Bool) {
@@ -36,8 +39,10 @@ pub view Picture() {
     viewBox="{-half_width} {-half_width} {2.0 * half_width} {2.0 * half_width}"
     role="application"
     aria-label="Pegboard"
+    class.on-peg={not hand.lit_pegs.is_empty()}
+    on.pointerleave={hand.leave()}
     on.pointerdown={press(event)}
-    on.pointermove={if @pointer is none or @pointer == event.id { hand.move_to(place_of(event)) }}
+    on.pointermove={if @pointer is none or @pointer == event.id { hand.move_to(touch_of(event)) }}
     on.pointerup={lift(event, false)}
     on.pointercancel={lift(event, true)}
   >
@@ -48,6 +53,7 @@ pub view Picture() {
       <path class="pen way-home" d={open_path(hand.way_home)}/>
     }
     for at, peg in studio.board.pegs key at {
+      if hand.lit_pegs.has(at) { <circle class="lit" cx={peg.x} cy={peg.y} r="140"/> }
       <circle class="peg" cx={peg.x} cy={peg.y} r={peg_radius} fill="url(#brass)"/>
     }
   </svg>
