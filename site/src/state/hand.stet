@@ -1,7 +1,8 @@
 // Turns presses, moves and releases on the board into changes to it.
+import ../design/drag { Grip }
 import ../design/pen
 import ../design/twins { twins }
-import ../rules/board { are_apart }
+import ../rules/board { Board, are_apart }
 import ../rules/collar { collar_radius }
 import ../rules/geometry { Point, distance, squared_distance }
 import ./studio
@@ -19,7 +20,11 @@ const double_tap_time = 350ms
 pub data Touch { place: Point, tolerance: F64 }
 
 // A press is a tap until it has moved.
-type Gesture = idle | pressing(start: Point, peg: Point?) | drawing(stroke: List<Point>)
+type Gesture =
+  | idle
+  | pressing(start: Point, peg: Point?)
+  | drawing(stroke: List<Point>)
+  | dragging(grip: Grip, start: Board)
 
 var gesture = Gesture.idle
 var hover: Touch? = none
@@ -44,6 +49,7 @@ fn peg_in_hand() -> Point? {
     :idle => peg_under(try @hover)
     :pressing(_, peg) => peg
     :drawing(_) => none
+    :dragging(grip, _) => grip.peg(studio.board.pegs)
   }
 }
 
@@ -56,11 +62,23 @@ pub fn press(touch: Touch) { @gesture = :pressing(touch.place, peg_under(touch))
 
 pub fn move_to(touch: Touch) {
   @hover = touch
-  if @gesture is :pressing(start, _) and distance(start, touch.place) > touch.tolerance {
-    @gesture = :drawing([start])
+  if @gesture is :pressing(start, peg) and distance(start, touch.place) > touch.tolerance {
+    @gesture = if peg is some(held) {
+      :dragging(studio.grab(held), studio.board)
+    } else {
+      :drawing([start])
+    }
   }
 
-  draw_to(touch.place)
+  if @gesture is :drawing(_) { draw_to(touch.place) }
+  if @gesture is :dragging(grip, _) and not studio.drag(grip, touch.place) { say_held_back() }
+}
+
+action say_held_back() {
+  skip if running
+
+  toasts.show("The bands won't stretch any further that way.")
+  await sleep(5s)
 }
 
 fn draw_to(place: Point) {
@@ -76,7 +94,7 @@ fn draw_to(place: Point) {
 
 pub fn release() {
   match copy @gesture {
-    :idle => return
+    :idle | :dragging(_, _) => {}
     :pressing(place, peg) => tap(place, peg)
     :drawing(_) => studio.add_loop(@line + @way_home)
   }
@@ -96,6 +114,9 @@ fn tap(place: Point, peg: Point?) {
   if peg is some(tapped) { studio.pull_peg(tapped) } else { studio.add_peg(place) }
 }
 
-pub fn cancel() { @gesture = :idle }
+pub fn cancel() {
+  if @gesture is :dragging(_, start) { studio.abandon_drag(start) }
+  @gesture = :idle
+}
 
 pub fn leave() { @hover = none }

@@ -41,3 +41,36 @@ test "a line that goes on and on is closed for you" {
   tab.pointer_up()
   expect tab.count(css(".band")) == 1 and tab.count(css(".peg")) == 61
 }
+
+test "dragging a peg stretches its band, which warms" {
+  tab = open_rings()
+  stroke(tab, round_top_two)
+  expect tab.attribute(css(".band"), "stroke") == "hsl(207 100% 66%)"
+  stroke(tab, [(0, -2050), (0, -1000)])
+  expect has_peg(tab, 0, -1000) and extent(tab) == (-80, -2780, 80, -920)
+  expect tab.attribute(css(".band"), "stroke") == "hsl(239 100% 66%)"
+}
+
+test "a peg that's flung across a band takes the band with it" {
+  tab = open_rings()
+  stroke(tab, round_top_two)
+  stroke(tab, [(-1025, -1775), (-400, -2300), (900, -2300)])
+  expect extent(tab).2 == 980
+}
+
+test "a peg's twins move with it" {
+  tab = open_rings()
+  tab.click("Repeat 4 times")
+  trace_out(tab, [(0, -2050), (400, -2200)])
+  expect tab.count(css(".lit")) == 4
+  expect has_peg(tab, 2200, 400) and has_peg(tab, -400, 2200) and has_peg(tab, -2200, -400)
+}
+
+test "a drag that's interrupted is taken back" {
+  tab = open_rings()
+  tab.finger_down(css("#board"), 0.0, -2050.0)
+  tab.finger_move(css("#board"), 400.0, -2200.0)
+  expect not has_peg(tab, 0, -2050)
+  tab.cancel_touch()
+  expect has_peg(tab, 0, -2050)
+}

@@ -1,9 +1,10 @@
 // The board that's being worked on, and the changes that can be made to it.
 import widgets/toasts
+import ../design/drag { Grip, dragged }
 import ../design/layouts
 import ../design/symmetry { unused_family_id, with_loop }
 import ../design/twins { pull_twins, with_pegs_at }
-import ../rules/board { Refusal, max_bands, max_pegs }
+import ../rules/board { Board, Refusal, max_bands, max_pegs }
 import ../rules/family { Family, Repeat }
 import ../rules/geometry { Point }
 import ../rules/tighten { full_reach }
@@ -58,6 +59,20 @@ pub fn pull_peg(peg: Point) {
   pull_twins(edit @board, peg, @repeat)
   @reach = first_reach
 }
+
+// Only a taut band can be pushed about, so any that are still shrinking finish at once.
+pub fn grab(peg: Point) -> Grip {
+  @board = @board.settled()
+  Grip(peg, @repeat, @board.pegs)
+}
+
+// Returns false if the bands hold the peg back.
+pub fn drag(grip: Grip, target: Point) -> Bool {
+  @board = dragged(@board, grip, target) catch _ { return false }
+  true
+}
+
+pub fn abandon_drag(take start: Board) { @board = start }
 
 fn explain(refusal: Refusal) {
   toasts.show(match refusal {

@@ -1,0 +1,88 @@
+// A dragged peg never jumps. It walks to the pointer in short steps, round any pegs in its way, and
+// its twins keep pace with it.
+import ../rules/board { Board, can_stand }
+import ../rules/family { Repeat }
+import ../rules/geometry { Point, distance }
+import ./plane { point_near }
+import ./symmetry { turned }
+import ./twins { Twin, twins }
+
+// This is still less than a peg's radius after a twin's rounding.
+const stride = 50.0
+
+// The directions to try, in degrees from straight ahead.
+const swerves: List<F64> = [0.0, 25.0, -25.0, 50.0, -50.0, 75.0, -75.0, 95.0, -95.0]
+
+// How many steps a peg will try without getting any nearer.
+const patience = 8
+
+// Stirring pegs round each other can double a band's length every turn, as it does a rope of taffy.
+const most_corners = 6000
+
+pub type Stuck = jammed | overwound
+
+// The peg that's held comes first.
+pub data Grip { twins: List<Twin>, repeat: Repeat }
+
+pub fn Grip.new(peg: Point, repeat: Repeat, pegs: [Point]) -> Grip {
+  Grip { twins: twins(peg, repeat, pegs), repeat }
+}
+
+pub fn Grip.peg(self, pegs: [Point]) -> Point { pegs[@twins[0].index] }
+
+// Takes the held peg as near to `target` as it can get.
+pub fn dragged(take board: Board, grip: Grip, target: Point) -> Board {
+  limit = max(corner_count(board), most_corners)
+  steps = route(board.pegs, grip, target)
+  for place in steps {
+    for twin in grip.twins {
+      to = turned(place, twin.steps, grip.repeat)
+      board = board.after_step(twin.index, to) else fail Stuck.jammed
+    }
+  }
+
+  if corner_count(board) > limit { fail Stuck.overwound }
+  board
+}
+
+fn corner_count(board: Board) -> Int { board.bands.sum(band => band.corners.size) }
+
+fn route(take pegs: List<Point>, grip: Grip, target: Point) -> List<Point> {
+  var trail: List<Point> = [grip.peg(pegs)], best = 0
+  while trail[best] != target and trail.size - best <= patience {
+    trail.push(take_step(edit pegs, grip, target, trail) else break)
+
+    // A detour has to be well worth it, or a peg would keep circling one that's under the pointer.
+    last = trail.size - 1
+    margin = if best == last - 1 { 0.0 } else { stride / 2.0 }
+    if distance(trail[last], target) + margin < distance(trail[best], target) { best = last }
+  }
+
+  trail[1..best + 1]
+}
+
+// Moves the held pegs one step, as straight toward the target as they can without doubling back.
+fn take_step(edit pegs: List<Point>, grip: Grip, target: Point, trail: [Point]) -> Point? {
+  here = grip.peg(pegs)
+  length = min(distance(here, target), stride)
+  heading = F64(target.y - here.y).atan2(F64(target.x - here.x))
+  for swerve in swerves {
+    angle = heading + swerve.to_radians()
+    place = point_near(F64(here.x) + length * angle.cos(), F64(here.y) + length * angle.sin())
+    if trail.any(visited => distance(visited, place) < length / 2.0) { continue }
+    pegs = pegs_after_step(copy pegs, grip, place) else continue
+    return place
+  }
+
+  none
+}
+
+fn pegs_after_step(take pegs: List<Point>, grip: Grip, place: Point) -> List<Point>? {
+  for twin in grip.twins {
+    to = turned(place, twin.steps, grip.repeat)
+    if not can_stand(pegs, twin.index, to) { return none }
+    pegs[twin.index] = to
+  }
+
+  pegs
+}
