@@ -19,6 +19,8 @@ const patience = 8
 // Stirring pegs round each other can double a band's length every turn, as it does a rope of taffy.
 const most_corners = 6000
 
+pub const all_the_way = 1000
+
 pub type Stuck = jammed | overwound
 
 // The peg that's held comes first.
@@ -30,10 +32,17 @@ pub fn Grip.new(peg: Point, repeat: Repeat, pegs: [Point]) -> Grip {
 
 pub fn Grip.peg(self, pegs: [Point]) -> Point { pegs[@twins[0].index] }
 
-// Takes the held peg as near to `target` as it can get.
-pub fn dragged(take board: Board, grip: Grip, target: Point) -> Board {
+// Takes the held peg as near to `target` as it can get, in about `most_steps`.
+pub fn dragged(
+  take board: Board,
+  grip: Grip,
+  target: Point,
+  most_steps: Int = all_the_way,
+) -> Board {
   limit = max(corner_count(board), most_corners)
-  steps = route(board.pegs, grip, target)
+  steps = route(board.pegs, grip, target, most_steps)
+  if steps.is_empty() { return board }
+
   for place in steps {
     for twin in grip.twins {
       to = turned(place, twin.steps, grip.repeat)
@@ -41,15 +50,21 @@ pub fn dragged(take board: Board, grip: Grip, target: Point) -> Board {
     }
   }
 
+  board.snap_tight()
   if corner_count(board) > limit { fail Stuck.overwound }
   board
 }
 
+// As many steps as there's time for in one frame. Each of them moves every twin past every band.
+pub fn steps_a_frame(board: Board, grip: Grip) -> Int {
+  max(2400 / (grip.twins.size * (board.bands.size + 1)), 4)
+}
+
 fn corner_count(board: Board) -> Int { board.bands.sum(band => band.corners.size) }
 
-fn route(take pegs: List<Point>, grip: Grip, target: Point) -> List<Point> {
+fn route(take pegs: List<Point>, grip: Grip, target: Point, most_steps: Int) -> List<Point> {
   var trail: List<Point> = [grip.peg(pegs)], best = 0
-  while trail[best] != target and trail.size - best <= patience {
+  while trail[best] != target and best < most_steps and trail.size - best <= patience {
     trail.push(take_step(edit pegs, grip, target, trail) else break)
 
     // A detour has to be well worth it, or a peg would keep circling one that's under the pointer.

@@ -110,3 +110,17 @@ pub fn Band.carry(edit self, pegs: [Point], index: Int, to: Point) {
     step_keeps_winding(old @corners, pegs[at], @corners, moved[at], from, to)
   }
 }
+
+// The same goes for a band that stays where it is.
+pub proof fn staying_follows(band: Band, pegs: [Point], index: Int, to: Point) {
+  require 0 <= index < pegs.size and is_short_step(pegs[index], to) and avoids(band, pegs)
+
+  spec moved = pegs.with_item_at(index, to)
+  claim follows(band, moved, band, pegs)
+
+  prove every at in 0..pegs.size {
+    winding(band.corners, moved[at]) == winding(band.corners, pegs[at])
+  } by {
+    step_keeps_winding(band.corners, pegs[at], band.corners, moved[at], pegs[index], to)
+  }
+}

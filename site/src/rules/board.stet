@@ -69,7 +69,7 @@ pub fn Board.add_peg(edit self, place: Point) {
     invariant every done in bands { avoids(done, pegs) }
 
     var nudged = band
-    if not push_out(edit nudged, pegs, @pegs) or not is_clear(nudged.corners, pegs) {
+    if not push_out(edit nudged, place, pegs, @pegs) or not is_clear(nudged.corners, pegs) {
       fail Refusal.no_room
     }
 

@@ -49,7 +49,7 @@ test "a full board takes no more" {
 }
 
 fn stepped(take board: Board, index: Int, to: Point) -> Board {
-  board.after_step(index, to) else panic("a band jammed")
+  (board.after_step(index, to) else panic("a band jammed")).settled()
 }
 
 fn slid_south(take board: Board, index: Int, steps: Int) -> Board {

@@ -1,5 +1,5 @@
 // Pegs are solid discs. This says when a line stays out of them.
-import ./geometry { Point, is_near_box, side, squared_distance }
+import ./geometry { Bounds, Point, side, squared_distance }
 import ./winding { after, crossing, crossings, signed_crossing, signs_cancel, winding }
 
 part proofs/clearance
@@ -8,7 +8,7 @@ pub const peg_radius = 60
 
 // Whether no part of the edge is inside the peg.
 pub fn clears(from: Point, to: Point, peg: Point) -> Bool {
-  if not is_near_box(from, to, to, peg, peg_radius) { return true }
+  if not Bounds.of_edge(from, to, peg_radius).has(peg) { return true }
   if is_behind(from, to, peg) {
     return squared_distance(from, peg) >= peg_radius * peg_radius
   }
@@ -30,16 +30,46 @@ pub spec fn stays_out_of(corners: [Point], peg: Point) -> Bool {
 pub fn is_clear(corners: [Point], pegs: [Point]) -> Bool {
   claim result == every peg in pegs { stays_out_of(corners, peg) }
 
-  pegs.all(peg => is_clear_of(corners, peg))
+  for at in 0..corners.size {
+    invariant every done in 0..at {
+      every peg in pegs { clears(corners[done], after(corners, done), peg) }
+    }
+
+    if not clears_all(corners[at], after(corners, at), pegs) { return false }
+  }
+
+  true
 }
 
-fn is_clear_of(corners: [Point], peg: Point) -> Bool {
-  claim result == stays_out_of(corners, peg)
+// A quicker `is_clear`, for a line that has most of its edges in common with one that was clear.
+pub fn is_still_clear(corners: [Point], earlier: [Point], pegs: [Point]) -> Bool {
+  proved require every peg in pegs { stays_out_of(earlier, peg) }
+  claim result == every peg in pegs { stays_out_of(corners, peg) }
 
+  added = corners.size - earlier.size
   for at in 0..corners.size {
-    invariant every done in 0..at { clears(corners[done], after(corners, done), peg) }
+    invariant every done in 0..at {
+      every peg in pegs { clears(corners[done], after(corners, done), peg) }
+    }
 
-    if not clears(corners[at], after(corners, at), peg) { return false }
+    (from, to) = (corners[at], after(corners, at))
+    if has_edge(earlier, at, from, to) or has_edge(earlier, at - added, from, to) { continue }
+    if not clears_all(from, to, pegs) { return false }
+  }
+
+  true
+}
+
+fn has_edge(corners: [Point], at: Int, from: Point, to: Point) -> Bool {
+  0 <= at < corners.size and corners[at] == from and after(corners, at) == to
+}
+
+fn clears_all(from: Point, to: Point, pegs: [Point]) -> Bool {
+  claim result == every peg in pegs { clears(from, to, peg) }
+
+  bounds = Bounds.of_edge(from, to, peg_radius)
+  for peg in pegs {
+    if bounds.has(peg) and not clears(from, to, peg) { return false }
   }
 
   true

@@ -1,7 +1,7 @@
 // The middle of a band runs round a peg on its collar: a twelve-sided ring, which is wider than the
 // peg by half the band's thickness. A collar's corners are whole numbers, so a taut band is an
 // exact polygon, however many times it wraps a peg.
-import ./geometry { Point, is_near_box, side, squared_distance }
+import ./geometry { Bounds, Point, is_near_line, side, squared_distance }
 
 pub const collar_radius = 80
 
@@ -34,9 +34,10 @@ pub fn bends_around(a: Point, b: Point, c: Point, peg: Point) -> Bool {
 // comes to rest on next after a. It's none if nothing is in the way.
 pub fn first_snag(a: Point, b: Point, c: Point, pegs: [Point]) -> Point? {
   is_right_turn = side(a, b, c) > 0
+  bounds = Bounds(a, b, c, collar_radius)
   var snag: Point? = none
   for peg in pegs {
-    if not is_near_box(a, b, c, peg, collar_radius) { continue }
+    if not bounds.has(peg) { continue }
     for spoke in spokes {
       corner = Point(peg.x + spoke.x, peg.y + spoke.y)
       if is_on_side(side(snag else c, a, corner), is_right_turn)
@@ -62,7 +63,8 @@ fn lean(from: Point, to: Point, corner: Point, peg: Point) -> Int {
 
 // If the edge cuts into a collar, this is a corner of it to go by instead, the short way round.
 pub fn way_round(from: Point, to: Point, pegs: [Point]) -> Point? {
-  peg = try pegs.first_where(peg => cuts_collar(from, to, peg))
+  bounds = Bounds.of_edge(from, to, collar_radius)
+  peg = try pegs.first_where(peg => bounds.has(peg) and cuts_collar(from, to, peg))
   if side(from, to, peg) > 0 {
     collar(peg).min_by(corner => side(from, to, corner))
   } else {
@@ -72,9 +74,7 @@ pub fn way_round(from: Point, to: Point, pegs: [Point]) -> Point? {
 
 // Two convex shapes overlap unless a side of one of them keeps them apart.
 fn cuts_collar(from: Point, to: Point, peg: Point) -> Bool {
-  if not is_near_box(from, to, to, peg, collar_radius) { return false }
-  gap = side(from, to, peg)
-  if gap * gap > collar_radius * collar_radius * squared_distance(from, to) { return false }
+  if not is_near_line(from, to, peg, collar_radius) { return false }
 
   ring = collar(peg)
   ring.any(corner => side(from, to, corner) > 0)

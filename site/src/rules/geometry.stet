@@ -36,16 +36,31 @@ pub fn covers(a: Point, b: Point, c: Point, point: Point) -> Bool {
   first = side(a, b, point)
   second = side(b, c, point)
   third = side(c, a, point)
-  if first == 0 and second == 0 and third == 0 { return is_near_box(a, b, c, point, 0) }
+  if first == 0 and second == 0 and third == 0 { return Bounds(a, b, c, 0).has(point) }
 
   (first >= 0 and second >= 0 and third >= 0) or (first <= 0 and second <= 0 and third <= 0)
 }
 
-// Whether the point is within `margin` of the upright box round a, b and c. It's a quick way to
-// rule out most pegs.
-pub fn is_near_box(a: Point, b: Point, c: Point, point: Point, margin: Coordinate) -> Bool {
-  point.x + margin >= min(a.x, min(b.x, c.x))
-    and point.x - margin <= max(a.x, max(b.x, c.x))
-    and point.y + margin >= min(a.y, min(b.y, c.y))
-    and point.y - margin <= max(a.y, max(b.y, c.y))
+// An upright rectangle, which is a quick way to rule out most pegs.
+pub data Bounds { left: i16, top: i16, right: i16, bottom: i16 }
+
+pub fn Bounds.new(a: Point, b: Point, c: Point, margin: u8) -> Bounds {
+  Bounds {
+    left: i16(min(a.x, min(b.x, c.x)) - margin),
+    top: i16(min(a.y, min(b.y, c.y)) - margin),
+    right: i16(max(a.x, max(b.x, c.x)) + margin),
+    bottom: i16(max(a.y, max(b.y, c.y)) + margin),
+  }
+}
+
+pub fn Bounds.of_edge(from: Point, to: Point, margin: u8) -> Bounds { Bounds(from, to, to, margin) }
+
+pub inline fn Bounds.has(self, point: Point) -> Bool {
+  @left <= point.x <= @right and @top <= point.y <= @bottom
+}
+
+// Whether the point is within `margin` of the endless line through `from` and `to`.
+pub fn is_near_line(from: Point, to: Point, point: Point, margin: u8) -> Bool {
+  gap = side(from, to, point)
+  gap * gap <= Int(margin) * margin * squared_distance(from, to)
 }

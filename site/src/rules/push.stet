@@ -1,24 +1,53 @@
 // How a band gives way to a peg.
-import ./band { Band, avoids, can_sweep, follows, winds_alike }
-import ./clearance { is_clear, is_short_step }
-import ./collar { way_round }
-import ./geometry { Point }
-import ./tighten { snap_tight }
+import ./band { Band, avoids, can_sweep, follows, staying_follows, winds_alike }
+import ./clearance { is_clear, is_short_step, is_still_clear, peg_radius }
+import ./collar { collar_radius, way_round }
+import ./geometry { Bounds, Point, is_near_line }
 import ./winding { before }
 
-// Bends the band round every obstacle that presses into it. Returns false if that would take it
-// across one of the pegs.
-pub fn push_out(edit band: Band, obstacles: [Point], pegs: [Point]) -> Bool {
+// An edge that's further than this from where a peg has just arrived can't have felt it.
+const felt_within = collar_radius + peg_radius
+
+fn feels(from: Point, to: Point, peg: Point) -> Bool {
+  Bounds.of_edge(from, to, felt_within).has(peg) and is_near_line(from, to, peg, felt_within)
+}
+
+fn passes_near(corners: [Point], peg: Point) -> Bool {
+  for at, corner in corners {
+    if feels(before(corners, at), corner, peg) { return true }
+  }
+
+  false
+}
+
+// Bends the band round a peg that has just `arrived`, and round any other obstacles that this
+// presses it into. Returns false if that would take it across one of the `pegs`.
+pub fn push_out(edit band: Band, arrived: Point, obstacles: [Point], pegs: [Point]) -> Bool {
   claim winds_alike(band, old band, pegs)
 
-  var at = 0
-  while at < band.corners.size {
+  for at in reverse 0..band.corners.size {
+    invariant winds_alike(band, old band, pegs)
+
+    if not feels(before(band.corners, at), band.corners[at], arrived) { continue }
+    if not bend_edge(edit band, at, obstacles, pegs) { return false }
+  }
+
+  true
+}
+
+// This is for the edge that ends at `edge`, and each of the pieces that it's bent into.
+fn bend_edge(edit band: Band, edge: Int, obstacles: [Point], pegs: [Point]) -> Bool {
+  claim winds_alike(band, old band, pegs)
+
+  var at = edge, end = edge
+  while at <= end {
     invariant winds_alike(band, old band, pegs)
 
     (from, to) = (before(band.corners, at), band.corners[at])
     if way_round(from, to, obstacles) is some(corner) {
       if not can_sweep(from, corner, to, pegs) { return false }
       band.add_corner(at, corner, pegs)
+      end += 1
     } else {
       at += 1
     }
@@ -27,9 +56,8 @@ pub fn push_out(edit band: Band, obstacles: [Point], pegs: [Point]) -> Bool {
   true
 }
 
-// Has a taut band give way as the peg at `index` takes a step, after which the pegs are `moved`. It
-// catches on whatever it's pushed into, and slips off whatever it no longer bends around. Returns
-// false if it's jammed.
+// Has a band give way as the peg at `index` takes a step, after which the pegs are `moved`. It
+// catches on whatever it's pushed into, and may be left slack. Returns false if it's jammed.
 pub fn give_way(edit band: Band, pegs: [Point], moved: [Point], index: Int) -> Bool {
   proved require 0 <= index < pegs.size
     and moved.size == pegs.size
@@ -38,8 +66,15 @@ pub fn give_way(edit band: Band, pegs: [Point], moved: [Point], index: Int) -> B
   claim follows(band, moved, old band, pegs)
   claim if result { avoids(band, moved) }
 
-  band.carry(pegs, index, moved[index])
-  if not push_out(edit band, moved, moved) { return false }
-  snap_tight(edit band, moved)
-  is_clear(band.corners, moved)
+  to = moved[index]
+  if not passes_near(band.corners, to) {
+    proof staying_follows(band, pegs, index, to)
+    return is_clear(band.corners, [to])
+  }
+
+  earlier = copy band.corners
+  band.carry(pegs, index, to)
+  push_out(edit band, to, moved, moved)
+    and is_still_clear(band.corners, earlier, moved.filter(peg => peg != to))
+    and is_clear(band.corners, [to])
 }

@@ -1,5 +1,5 @@
 // Turns presses, moves and releases on the board into changes to it.
-import ../design/drag { Grip }
+import ../design/drag { Grip, all_the_way, steps_a_frame }
 import ../design/pen
 import ../design/twins { twins }
 import ../rules/board { Board, are_apart }
@@ -19,12 +19,14 @@ const double_tap_time = 350ms
 // `tolerance` is how far this pointer may be from what it means, which is more for a finger.
 pub data Touch { place: Point, tolerance: F64 }
 
+data Drag { grip: Grip, start: Board, target: Point }
+
 // A press is a tap until it has moved.
 type Gesture =
   | idle
   | pressing(start: Point, peg: Point?)
   | drawing(stroke: List<Point>)
-  | dragging(grip: Grip, start: Board)
+  | dragging(Drag)
 
 var gesture = Gesture.idle
 var hover: Touch? = none
@@ -49,7 +51,7 @@ fn peg_in_hand() -> Point? {
     :idle => peg_under(try @hover)
     :pressing(_, peg) => peg
     :drawing(_) => none
-    :dragging(grip, _) => grip.peg(studio.board.pegs)
+    :dragging(drag) => drag.grip.peg(studio.board.pegs)
   }
 }
 
@@ -64,14 +66,28 @@ pub fn move_to(touch: Touch) {
   @hover = touch
   if @gesture is :pressing(start, peg) and distance(start, touch.place) > touch.tolerance {
     @gesture = if peg is some(held) {
-      :dragging(studio.grab(held), studio.board)
+      :dragging(Drag { grip: studio.grab(held), start: studio.board, target: held })
     } else {
       :drawing([start])
     }
   }
 
   if @gesture is :drawing(_) { draw_to(touch.place) }
-  if @gesture is :dragging(grip, _) and not studio.drag(grip, touch.place) { say_held_back() }
+  if edit @gesture is :dragging(drag) { drag.target = touch.place }
+}
+
+// On a busy board, a peg trails behind the pointer for a few frames, so that the page stays smooth.
+task follow_pointer {
+  run while @gesture is :dragging(_)
+
+  loop {
+    _ = await Window.next_frame()
+    if @gesture is :dragging(drag) { pull(drag, steps_a_frame(studio.board, drag.grip)) }
+  }
+}
+
+fn pull(drag: Drag, most_steps: Int) {
+  if not studio.drag(drag.grip, drag.target, most_steps) { say_held_back() }
 }
 
 action say_held_back() {
@@ -94,7 +110,8 @@ fn draw_to(place: Point) {
 
 pub fn release() {
   match copy @gesture {
-    :idle | :dragging(_, _) => {}
+    :idle => return
+    :dragging(drag) => pull(drag, all_the_way)
     :pressing(place, peg) => tap(place, peg)
     :drawing(_) => studio.add_loop(@line + @way_home)
   }
@@ -115,7 +132,7 @@ fn tap(place: Point, peg: Point?) {
 }
 
 pub fn cancel() {
-  if @gesture is :dragging(_, start) { studio.abandon_drag(start) }
+  if @gesture is :dragging(drag) { studio.abandon_drag(drag.start) }
   @gesture = :idle
 }
 

@@ -67,8 +67,8 @@ pub fn grab(peg: Point) -> Grip {
 }
 
 // Returns false if the bands hold the peg back.
-pub fn drag(grip: Grip, target: Point) -> Bool {
-  @board = dragged(@board, grip, target) catch _ { return false }
+pub fn drag(grip: Grip, target: Point, most_steps: Int) -> Bool {
+  @board = dragged(@board, grip, target, most_steps: most_steps) catch _ { return false }
   true
 }
 

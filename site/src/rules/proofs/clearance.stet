@@ -46,7 +46,7 @@ proof fn finds_a_fence(from: Point, to: Point, peg: Point) {
   claim is_beyond(fence_between(from, to, peg), offset(to, peg))
 
   (a, b) = (offset(from, peg), offset(to, peg))
-  if not is_near_box(from, to, to, peg, peg_radius) { return }
+  if not Bounds.of_edge(from, to, peg_radius).has(peg) { return }
   if is_behind(from, to, peg) {
     fence_at_an_end(a, b)
   } else if is_behind(to, from, peg) {
