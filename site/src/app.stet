@@ -1,5 +1,6 @@
 import widgets/toasts
-import ./views/brush { Repeats }
+import widgets/tooltips
+import ./views/brush { Dyes, Repeats }
 import ./views/picture { Picture }
 
 view Page() {
@@ -11,7 +12,9 @@ view Page() {
     <div class="stage"><Picture/></div>
     <div class="panel">
       <Repeats/>
+      <Dyes/>
     </div>
+    <tooltips.Tooltips/>
     <toasts.ToastList/>
   </main>
 }

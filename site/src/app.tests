@@ -48,3 +48,15 @@ test "the page says when the pegs don't suit the repeat" {
   tab.click("Repeat 3 times")
   expect not tab.has_text(css(".panel"), "These pegs")
 }
+
+test "a band is filled with the chosen dye, and keeps it when another is chosen" {
+  tab = open_rings()
+  tab.click("Teal")
+  stroke(tab, round_top_two)
+  tab.click("No fill")
+  stroke(tab, box(-300, -300, 300, 300))
+  expect tab.count(css(".band")) == 2
+  expect tab.attribute(css(".fill"), "fill") == "#14d6b8"
+  expect tab.attribute(css(".fill"), "fill-opacity") == "0.34"
+  expect extent(tab, ".fill") == (-80, -2780, 80, -1970)
+}

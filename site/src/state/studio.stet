@@ -5,7 +5,7 @@ import ../design/layouts
 import ../design/symmetry { unused_family_id, with_loop }
 import ../design/twins { pull_twins, with_pegs_at }
 import ../rules/board { Board, Refusal, max_bands, max_pegs }
-import ../rules/family { Family, Repeat }
+import ../rules/family { Dye, Family, Repeat }
 import ../rules/geometry { Point }
 import ../rules/tighten { full_reach }
 
@@ -16,6 +16,7 @@ const passes_a_frame = 2
 
 pub var board = layouts.rings()
 pub var repeat: Repeat = 6
+pub var dye = Dye.teal
 
 // It's none while every band is at rest.
 var reach: F64? = none
@@ -45,8 +46,10 @@ fn tighten_for(milliseconds: F64) {
 
 pub fn choose_repeat(chosen: Repeat) { @repeat = chosen }
 
+pub fn choose_dye(chosen: Dye) { @dye = chosen }
+
 pub fn add_loop(line: [Point]) {
-  family = Family { id: unused_family_id(@board), repeat: @repeat }
+  family = Family { id: unused_family_id(@board), repeat: @repeat, dye: @dye }
   @board = with_loop(@board, line, family) catch refusal { return explain(refusal) }
   @reach = first_reach
 }

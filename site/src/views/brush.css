@@ -22,3 +22,4 @@ fieldset { display: grid; gap: 0.25rem; min-width: 0; margin: 0; padding: 0; bor
 }
 
 .repeat svg { width: 20px; stroke: currentColor; stroke-width: 16; stroke-linecap: round; }
+.swatch { width: 24px; fill-opacity: 0.8; stroke: #ffffff55; }

@@ -1,7 +1,7 @@
 // The choices that apply to whatever is done next.
 import ../design/plane { polar }
 import ../design/symmetry { is_symmetric }
-import ../rules/family { Repeat }
+import ../rules/family { Dye, Repeat }
 import ../state/studio
 
 const repeats: List<Repeat> = [1, 2, 3, 4, 5, 6, 8, 12]
@@ -35,4 +35,26 @@ fn spokes(count: Repeat) -> Text {
     .filled_by(count, at => polar(100.0, F64(at) / F64(count)))
     .map(tip => "M0 0L{tip.x} {tip.y}")
     .join("")
+}
+
+pub view Dyes() {
+  <fieldset>
+    <legend>"Fill"</legend>
+    <div class="choices">
+      for dye in Dye.all {
+        <button
+          class="plain"
+          aria-label={dye.label}
+          data-tip={dye.label}
+          aria-pressed={studio.dye == dye}
+          on.click={studio.choose_dye(dye)}
+        >
+          <svg class="swatch" viewBox="-12 -12 24 24" aria-hidden="true">
+            <circle r="10" fill={dye.color}/>
+            if dye == :clear { <path d="M-7 7L7 -7"/> }
+          </svg>
+        </button>
+      }
+    </div>
+  </fieldset>
 }

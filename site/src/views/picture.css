@@ -27,3 +27,6 @@ svg {
 
 svg.on-peg { cursor: grab; }
 .lit { fill: #ffe9bd26; stroke: #ffe9bd80; stroke-width: 8; }
+
+/* Where dyes overlap they add up, as colored lights do. */
+.fill { mix-blend-mode: screen; }

@@ -47,6 +47,9 @@ pub view Picture() {
     on.pointercancel={lift(event, true)}
   >
     <Backdrop/>
+    for at, band in studio.board.bands key at {
+      if band.family.dye != :clear { <Fill band={band}/> }
+    }
     for at, band in studio.board.bands key at { <Rubber band={band}/> }
     if not hand.line.is_empty() {
       <path class="pen" d={open_path(hand.line)}/>
@@ -72,6 +75,15 @@ view Backdrop() {
     </radialGradient>
   </defs>
   <circle class="rim" r="3070" fill="url(#felt)"/>
+}
+
+view Fill(band: Band) {
+  <path
+    class="fill"
+    d={closed_path(band.corners)}
+    fill={band.family.dye.color}
+    fill-opacity={band.family.opacity()}
+  />
 }
 
 // The glow is a wide, faint stroke, since a blur would be too slow to drag.
