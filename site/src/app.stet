@@ -1,6 +1,7 @@
 import widgets/toasts
 import widgets/tooltips
 import ./views/brush { Dyes, Repeats }
+import ./views/bundles { Bundles }
 import ./views/picture { Picture }
 
 view Page() {
@@ -13,6 +14,7 @@ view Page() {
     <div class="panel">
       <Repeats/>
       <Dyes/>
+      <Bundles/>
     </div>
     <tooltips.Tooltips/>
     <toasts.ToastList/>

@@ -39,6 +39,12 @@ pub fn with_loop(take board: Board, line: [Point], family: Family) -> Board {
   board
 }
 
+// Replaces a band's copies with a different number of them.
+pub fn repeated_anew(take board: Board, band: Band, repeat: Repeat) -> Board {
+  board.take_off(band.family.id)
+  with_loop(board, band.corners, Family { ..band.family, repeat })
+}
+
 pub fn unused_family_id(board: Board) -> Int {
   (board.bands.map(band => band.family.id).max() else 0) + 1
 }

@@ -1,6 +1,7 @@
 // The pegs and the bands on them. Everything that the page shows or saves is a Board.
 import ./band { Band, avoids, follows, is_taut, winds_alike }
 import ./clearance { is_clear, is_short_step }
+import ./family { Dye }
 import ./geometry { Point, center, squared_distance }
 import ./push { give_way, push_out }
 import ./tighten { Reach, full_reach, tighten }
@@ -127,6 +128,16 @@ pub fn Board.add_band(edit self, take band: Band) {
   if @bands.size >= max_bands { fail Refusal.too_many_bands }
   if not is_clear(band.corners, @pegs) { fail Refusal.no_room }
   @bands.push(band)
+}
+
+pub fn Board.take_off(edit self, family_id: Int) {
+  @bands.retain(band => band.family.id != family_id)
+}
+
+pub fn Board.dye(edit self, family_id: Int, dye: Dye) {
+  for edit band in @bands {
+    if band.family.id == family_id { band.family.dye = dye }
+  }
 }
 
 // Takes some slack out of every band. Returns false if there was none.

@@ -2,7 +2,8 @@
 import widgets/toasts
 import ../design/drag { Grip, dragged }
 import ../design/layouts
-import ../design/symmetry { unused_family_id, with_loop }
+import ../design/summary
+import ../design/symmetry { repeated_anew, unused_family_id, with_loop }
 import ../design/twins { pull_twins, with_pegs_at }
 import ../rules/board { Board, Refusal, max_bands, max_pegs }
 import ../rules/family { Dye, Family, Repeat }
@@ -17,6 +18,11 @@ const passes_a_frame = 2
 pub var board = layouts.rings()
 pub var repeat: Repeat = 6
 pub var dye = Dye.teal
+
+var selected_id: Int? = none
+
+pub live bundles = summary.bundles(@board)
+pub live selected: summary.Bundle? = @bundles.first_where(bundle => bundle.id == @selected_id)
 
 // It's none while every band is at rest.
 var reach: F64? = none
@@ -44,11 +50,35 @@ fn tighten_for(milliseconds: F64) {
   @board.sweep_up()
 }
 
-pub fn choose_repeat(chosen: Repeat) { @repeat = chosen }
+pub fn select(id: Int?) {
+  @selected_id = id
+  if @selected is some(bundle) {
+    @repeat = bundle.family.repeat
+    @dye = bundle.family.dye
+  }
+}
 
-pub fn choose_dye(chosen: Dye) { @dye = chosen }
+pub fn choose_repeat(chosen: Repeat) {
+  if @selected is some(bundle) and bundle.family.repeat != chosen {
+    @board = repeated_anew(@board, bundle.bands[0], chosen) catch refusal {
+      return explain(refusal)
+    }
+
+    @reach = first_reach
+  }
+
+  @repeat = chosen
+}
+
+pub fn choose_dye(chosen: Dye) {
+  if @selected_id is some(id) { @board.dye(id, chosen) }
+  @dye = chosen
+}
+
+pub fn take_off(id: Int) { @board.take_off(id) }
 
 pub fn add_loop(line: [Point]) {
+  @selected_id = none
   family = Family { id: unused_family_id(@board), repeat: @repeat, dye: @dye }
   @board = with_loop(@board, line, family) catch refusal { return explain(refusal) }
   @reach = first_reach

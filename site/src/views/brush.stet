@@ -1,4 +1,4 @@
-// The choices that apply to whatever is done next.
+// The choices that apply to whatever is done next, and to the band that's picked.
 import ../design/plane { polar }
 import ../design/symmetry { is_symmetric }
 import ../rules/family { Dye, Repeat }

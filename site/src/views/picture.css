@@ -12,6 +12,9 @@ svg {
 
 .rim { stroke: #35324d; stroke-width: 24; }
 
+.bands { isolation: isolate; transition: opacity 200ms; }
+.dimmed { opacity: 0.45; }
+
 .band { fill: none; }
 .band path { transition: stroke-opacity 250ms; }
 .halo { stroke-width: 130; stroke-opacity: 0.06; }

@@ -7,6 +7,7 @@ import ../rules/clearance { peg_radius }
 import ../rules/geometry { perimeter }
 import ../state/hand
 import ../state/studio
+import ./windings { Windings }
 
 const half_width = 3100.0
 
@@ -47,10 +48,13 @@ pub view Picture() {
     on.pointercancel={lift(event, true)}
   >
     <Backdrop/>
-    for at, band in studio.board.bands key at {
-      if band.family.dye != :clear { <Fill band={band}/> }
-    }
-    for at, band in studio.board.bands key at { <Rubber band={band}/> }
+    <g class="bands" class.dimmed={studio.selected is not none or not hand.line.is_empty()}>
+      for at, band in studio.board.bands key at {
+        if band.family.dye != :clear { <Fill band={band}/> }
+      }
+      for at, band in studio.board.bands key at { <Rubber band={band}/> }
+    </g>
+    if studio.selected is some(bundle) { <Rubber band={bundle.bands[0]}/> }
     if not hand.line.is_empty() {
       <path class="pen" d={open_path(hand.line)}/>
       <path class="pen way-home" d={open_path(hand.way_home)}/>
@@ -59,6 +63,7 @@ pub view Picture() {
       if hand.lit_pegs.has(at) { <circle class="lit" cx={peg.x} cy={peg.y} r="140"/> }
       <circle class="peg" cx={peg.x} cy={peg.y} r={peg_radius} fill="url(#brass)"/>
     }
+    <Windings/>
   </svg>
 }
 

@@ -1,0 +1,51 @@
+import test_tabs { css }
+import ../gestures { box, open_rings, round_top_two, stroke, trace_out }
+
+with test_tabs
+
+// Clockwise twice round the peg at the top, and then counterclockwise round the one below it.
+const lopsided_eight: List<(Int, Int)> = [(0, -2400)]
+  + box(-250, -2950, 250, -2450).repeat(2)
+  + [(-250, -2300)]
+  + box(-250, -2300, 250, -1800).reversed()[..3]
+
+test "the list gives each band's pegs and length" {
+  tab = open_rings()
+  expect tab.has_text(css(".hint"), "None yet.")
+  stroke(tab, box(-300, -300, 300, 300))
+  tab.click("Repeat 3 times")
+  stroke(tab, round_top_two)
+
+  // Once round a peg is 2.5 cm, and these two are 3.25 cm apart.
+  expect tab.texts(css(".name")) == ["Band 1", "Band 2 × 3"]
+  expect tab.texts(css(".measures")) == ["1 peg, 2 cm", "2 pegs, 9 cm"]
+  tab.click("Don't repeat")
+  stroke(tab, [(0, -2700)])
+  tab.click("Take off band 1")
+  expect tab.texts(css(".measures")) == ["1–2 pegs, 2–9 cm"] and tab.count(css(".band")) == 3
+}
+
+test "a band has the windings that were shown as it was drawn" {
+  tab = open_rings()
+  trace_out(tab, lopsided_eight)
+  expect tab.texts(css(".winding")) == ["−1", "+2"]
+  stroke(tab, [])
+  expect tab.count(css(".winding")) == 0
+  tab.click(css(".pick"))
+  expect tab.texts(css(".winding")) == ["−1", "+2"]
+  expect tab.attribute(css(".winding.backward"), "transform") == "translate(0 -2050)"
+}
+
+test "Repeat and Fill change the band that's picked, and no other" {
+  tab = open_rings()
+  stroke(tab, round_top_two)
+  stroke(tab, box(-300, -300, 300, 300))
+  tab.click(css(".pick", showing: "Band 1"))
+  tab.click("Rose")
+  tab.click("Repeat 12 times")
+  expect tab.texts(css(".name")) == ["Band 1 × 12", "Band 2"]
+  expect tab.count(css(".fill[fill='#ff3d7f']")) == 12
+  tab.click(css(".pick", showing: "Band 1"))
+  tab.click("Repeat 2 times")
+  expect tab.count(css(".band")) == 13
+}

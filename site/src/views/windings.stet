@@ -1,0 +1,27 @@
+// Shows how many times the line in hand, or else the chosen band, winds round each peg.
+import ../design/summary { windings }
+import ../rules/geometry { Point }
+import ../state/hand
+import ../state/studio
+
+live outline = if hand.line.is_empty() { chosen_corners() } else { hand.line + hand.way_home }
+
+fn chosen_corners() -> List<Point> {
+  bundle = studio.selected else return []
+  bundle.bands[0].corners
+}
+
+pub view Windings() {
+  for at, winding in windings(@outline, studio.board.pegs) key at {
+    <g
+      class="winding"
+      class.backward={winding.turns < 0}
+      transform="translate({winding.peg.x} {winding.peg.y})"
+    >
+      <circle r="64"/>
+      <text y={if winding.peg.y < 0 { 215 } else { -130 }}>
+        "{if winding.turns < 0 { "−" } else { "+" }}{winding.turns.abs()}"
+      </text>
+    </g>
+  }
+}
