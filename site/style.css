@@ -24,6 +24,7 @@
 .title h1 { font-size: 1.75rem; font-weight: 500; }
 .stage { grid-area: stage; }
 .panel { grid-area: panel; display: flex; flex-direction: column; gap: 1.1rem; min-height: 0; }
+.toolbar { display: flex; justify-content: space-between; }
 
 .panel :is(legend, h2) {
   margin: 0 0 0.4rem;

@@ -5,6 +5,7 @@ import ../design/twins { twins }
 import ../rules/board { Board, are_apart }
 import ../rules/collar { collar_radius }
 import ../rules/geometry { Point, distance, squared_distance }
+import ./desk
 import ./studio
 
 import widgets/toasts
@@ -32,17 +33,19 @@ var gesture = Gesture.idle
 var hover: Touch? = none
 var last_tap: (Point, Moment)? = none
 
+pub live is_busy = @gesture is not :idle
+
 // The line that's being drawn, and the way that it would close if it were let go now.
 pub live line = match @gesture {
-  :drawing(stroke) => pen.line_through(stroke, studio.board.pegs)
+  :drawing(stroke) => pen.line_through(stroke, desk.board.pegs)
   else => List<Point>()
 }
 
-pub live way_home = pen.way_home(@line, studio.board.pegs)
+pub live way_home = pen.way_home(@line, desk.board.pegs)
 
 // The indexes of the pegs that are in hand, or would be after a press.
 pub live lit_pegs = match peg_in_hand() {
-  some(peg) => twins(peg, studio.repeat, studio.board.pegs).map(twin => twin.index)
+  some(peg) => twins(peg, studio.repeat, desk.board.pegs).map(twin => twin.index)
   none => List<Int>()
 }
 
@@ -51,22 +54,25 @@ fn peg_in_hand() -> Point? {
     :idle => peg_under(try @hover)
     :pressing(_, peg) => peg
     :drawing(_) => none
-    :dragging(drag) => drag.grip.peg(studio.board.pegs)
+    :dragging(drag) => drag.grip.peg(desk.board.pegs)
   }
 }
 
 fn peg_under(touch: Touch) -> Point? {
-  peg = try studio.board.pegs.min_by(peg => squared_distance(peg, touch.place))
+  peg = try desk.board.pegs.min_by(peg => squared_distance(peg, touch.place))
   if distance(peg, touch.place) <= F64(collar_radius) + touch.tolerance { peg } else { none }
 }
 
-pub fn press(touch: Touch) { @gesture = :pressing(touch.place, peg_under(touch)) }
+pub fn press(touch: Touch) {
+  cancel()
+  @gesture = :pressing(touch.place, peg_under(touch))
+}
 
 pub fn move_to(touch: Touch) {
   @hover = touch
   if @gesture is :pressing(start, peg) and distance(start, touch.place) > touch.tolerance {
     @gesture = if peg is some(held) {
-      :dragging(Drag { grip: studio.grab(held), start: studio.board, target: held })
+      :dragging(Drag { grip: studio.grab(held), start: desk.board, target: held })
     } else {
       :drawing([start])
     }
@@ -82,7 +88,7 @@ task follow_pointer {
 
   loop {
     _ = await Window.next_frame()
-    if @gesture is :dragging(drag) { pull(drag, steps_a_frame(studio.board, drag.grip)) }
+    if @gesture is :dragging(drag) { pull(drag, steps_a_frame(desk.board, drag.grip)) }
   }
 }
 
@@ -111,7 +117,10 @@ fn draw_to(place: Point) {
 pub fn release() {
   match copy @gesture {
     :idle => return
-    :dragging(drag) => pull(drag, all_the_way)
+    :dragging(drag) => {
+      pull(drag, all_the_way)
+      desk.finish_change(drag.start)
+    }
     :pressing(place, peg) => tap(place, peg)
     :drawing(_) => studio.add_loop(@line + @way_home)
   }
@@ -132,7 +141,7 @@ fn tap(place: Point, peg: Point?) {
 }
 
 pub fn cancel() {
-  if @gesture is :dragging(drag) { studio.abandon_drag(drag.start) }
+  if @gesture is :dragging(drag) { desk.preview(drag.start) }
   @gesture = :idle
 }
 

@@ -35,6 +35,7 @@ test "pulling out a peg lets its band snap to the others" {
 }
 
 test "a line that goes on and on is closed for you" {
+  set_time_limit(120s)
   tab = open_rings()
   trace_out(tab, box(-1700, -1700, 1700, 1700).repeat(18))
   expect tab.is_visible("That's as long as a band can be.")

@@ -1,54 +1,21 @@
-// The board that's being worked on, and the changes that can be made to it.
-import widgets/toasts
+// The choices that have been made, and the changes that can be made to the board with them.
 import ../design/drag { Grip, dragged }
-import ../design/layouts
-import ../design/summary
+import ../design/summary { Bundle }
 import ../design/symmetry { repeated_anew, unused_family_id, with_loop }
 import ../design/twins { pull_twins, with_pegs_at }
-import ../rules/board { Board, Refusal, max_bands, max_pegs }
+import ../rules/board { Refusal, max_bands, max_pegs }
 import ../rules/family { Dye, Family, Repeat }
 import ../rules/geometry { Point }
-import ../rules/tighten { full_reach }
+import ./desk
 
-// A slack band's reach starts here, and doubles at a steady rate, so it creeps and then snaps.
-const first_reach = 90.0
-const doubling_ms = 130.0
-const passes_a_frame = 2
+import widgets/toasts
 
-pub var board = layouts.rings()
 pub var repeat: Repeat = 6
 pub var dye = Dye.teal
-
 var selected_id: Int? = none
 
-pub live bundles = summary.bundles(@board)
-pub live selected: summary.Bundle? = @bundles.first_where(bundle => bundle.id == @selected_id)
-
-// It's none while every band is at rest.
-var reach: F64? = none
-
-task settle {
-  run while @reach is not none
-
-  var last_frame = await Window.next_frame()
-  loop {
-    now = await Window.next_frame()
-
-    // A hidden tab gets no frames, so a long gap counts as a short one.
-    tighten_for(min(now - last_frame, 50.0))
-    last_frame = now
-  }
-}
-
-fn tighten_for(milliseconds: F64) {
-  so_far = @reach else return
-  @reach = so_far * (milliseconds / doubling_ms).exp2()
-  for _ in 0..passes_a_frame {
-    if not @board.tighten(so_far.to_int_clamped(0, full_reach)) { @reach = none }
-  }
-
-  @board.sweep_up()
-}
+pub live bundles = summary.bundles(desk.board)
+pub live selected: Bundle? = @bundles.first_where(bundle => bundle.id == @selected_id)
 
 pub fn select(id: Int?) {
   @selected_id = id
@@ -60,52 +27,60 @@ pub fn select(id: Int?) {
 
 pub fn choose_repeat(chosen: Repeat) {
   if @selected is some(bundle) and bundle.family.repeat != chosen {
-    @board = repeated_anew(@board, bundle.bands[0], chosen) catch refusal {
-      return explain(refusal)
-    }
-
-    @reach = first_reach
+    next = repeated_anew(desk.board, bundle.bands[0], chosen) catch why { return explain(why) }
+    desk.change(next)
   }
 
   @repeat = chosen
 }
 
 pub fn choose_dye(chosen: Dye) {
-  if @selected_id is some(id) { @board.dye(id, chosen) }
   @dye = chosen
+  var next = desk.board
+  next.dye(@selected_id else return, chosen)
+  desk.change(next)
 }
 
-pub fn take_off(id: Int) { @board.take_off(id) }
+pub fn take_off(id: Int) {
+  var next = desk.board
+  next.take_off(id)
+  desk.change(next)
+}
 
 pub fn add_loop(line: [Point]) {
   @selected_id = none
-  family = Family { id: unused_family_id(@board), repeat: @repeat, dye: @dye }
-  @board = with_loop(@board, line, family) catch refusal { return explain(refusal) }
-  @reach = first_reach
+  family = Family { id: unused_family_id(desk.board), repeat: @repeat, dye: @dye }
+  next = with_loop(desk.board, line, family) catch why { return explain(why) }
+  if not next.settled().bands.any(band => band.family == family) {
+    toasts.show("That loop wasn't caught on any peg.")
+  }
+
+  desk.change(next)
 }
 
 pub fn add_peg(place: Point) {
-  @board = with_pegs_at(@board, place, @repeat).settled() catch refusal { return explain(refusal) }
+  next = with_pegs_at(desk.board, place, @repeat) catch why { return explain(why) }
+  desk.change(next.settled())
 }
 
 pub fn pull_peg(peg: Point) {
-  pull_twins(edit @board, peg, @repeat)
-  @reach = first_reach
+  var next = desk.board
+  pull_twins(edit next, peg, @repeat)
+  desk.change(next)
 }
 
 // Only a taut band can be pushed about, so any that are still shrinking finish at once.
 pub fn grab(peg: Point) -> Grip {
-  @board = @board.settled()
-  Grip(peg, @repeat, @board.pegs)
+  desk.preview(desk.board.settled())
+  Grip(peg, @repeat, desk.board.pegs)
 }
 
 // Returns false if the bands hold the peg back.
 pub fn drag(grip: Grip, target: Point, most_steps: Int) -> Bool {
-  @board = dragged(@board, grip, target, most_steps: most_steps) catch _ { return false }
+  next = dragged(desk.board, grip, target, most_steps: most_steps) catch _ { return false }
+  desk.preview(next)
   true
 }
-
-pub fn abandon_drag(take start: Board) { @board = start }
 
 fn explain(refusal: Refusal) {
   toasts.show(match refusal {

@@ -2,6 +2,7 @@
 import ../design/plane { polar }
 import ../design/symmetry { is_symmetric }
 import ../rules/family { Dye, Repeat }
+import ../state/desk
 import ../state/studio
 
 const repeats: List<Repeat> = [1, 2, 3, 4, 5, 6, 8, 12]
@@ -22,7 +23,7 @@ pub view Repeats() {
         </button>
       }
     </div>
-    if not is_symmetric(studio.board.pegs, studio.repeat) {
+    if not is_symmetric(desk.board.pegs, studio.repeat) {
       <small class="muted">
         "These pegs don't repeat {studio.repeat} times, so copies may differ."
       </small>

@@ -4,6 +4,7 @@ import ../design/paths { closed_path }
 import ../design/summary { Bundle }
 import ../design/warmth { hue }
 import ../rules/geometry { perimeter }
+import ../state/desk
 import ../state/studio
 
 pub view Bundles() {
@@ -40,7 +41,7 @@ view Row(bundle: Bundle, number: Int) {
       <span class="name">
         "Band {number}" if bundle.bands.size > 1 { " × {bundle.bands.size}" }
       </span>
-      <small class="muted measures">{bundle.measures(studio.board.pegs)}</small>
+      <small class="muted measures">{bundle.measures(desk.board.pegs)}</small>
     </button>
     <button
       class="ghost icon small"

@@ -6,6 +6,7 @@ import ../rules/band { Band }
 import ../rules/clearance { peg_radius }
 import ../rules/geometry { perimeter }
 import ../state/hand
+import ../state/desk
 import ../state/studio
 import ./windings { Windings }
 
@@ -49,17 +50,17 @@ pub view Picture() {
   >
     <Backdrop/>
     <g class="bands" class.dimmed={studio.selected is not none or not hand.line.is_empty()}>
-      for at, band in studio.board.bands key at {
+      for at, band in desk.board.bands key at {
         if band.family.dye != :clear { <Fill band={band}/> }
       }
-      for at, band in studio.board.bands key at { <Rubber band={band}/> }
+      for at, band in desk.board.bands key at { <Rubber band={band}/> }
     </g>
     if studio.selected is some(bundle) { <Rubber band={bundle.bands[0]}/> }
     if not hand.line.is_empty() {
       <path class="pen" d={open_path(hand.line)}/>
       <path class="pen way-home" d={open_path(hand.way_home)}/>
     }
-    for at, peg in studio.board.pegs key at {
+    for at, peg in desk.board.pegs key at {
       if hand.lit_pegs.has(at) { <circle class="lit" cx={peg.x} cy={peg.y} r="140"/> }
       <circle class="peg" cx={peg.x} cy={peg.y} r={peg_radius} fill="url(#brass)"/>
     }
@@ -97,7 +98,7 @@ view Rubber(band: Band) {
 
   <g
     class="band"
-    class.slack={band.is_slack(studio.board.pegs)}
+    class.slack={band.is_slack(desk.board.pegs)}
     stroke="hsl({hue(perimeter(band.corners))} 100% 66%)"
   >
     <path class="halo" d={@path}/>

@@ -2,6 +2,7 @@
 import ../design/summary { windings }
 import ../rules/geometry { Point }
 import ../state/hand
+import ../state/desk
 import ../state/studio
 
 live outline = if hand.line.is_empty() { chosen_corners() } else { hand.line + hand.way_home }
@@ -12,7 +13,7 @@ fn chosen_corners() -> List<Point> {
 }
 
 pub view Windings() {
-  for at, winding in windings(@outline, studio.board.pegs) key at {
+  for at, winding in windings(@outline, desk.board.pegs) key at {
     <g
       class="winding"
       class.backward={winding.turns < 0}

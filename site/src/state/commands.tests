@@ -1,0 +1,53 @@
+import test_tabs { css, role }
+import ../gestures { box, extent, has_peg, open_rings, round_top_two, stroke, trace_out }
+
+with test_tabs
+
+test "a whole drag is one step to undo and redo" {
+  tab = open_rings()
+  stroke(tab, round_top_two)
+  stroke(tab, [(0, -2050), (0, -1500), (0, -1000)])
+  tab.click("Undo")
+  expect extent(tab).3 == -1970
+  tab.press("ctrl+z")
+  expect tab.count(css(".band")) == 0
+  tab.click("Redo")
+  tab.press("ctrl+shift+z")
+  expect extent(tab).3 == -920 and tab.is_disabled("Redo")
+}
+
+test "a loop that slips away says why, and isn't a step" {
+  tab = open_rings()
+  stroke(tab, round_top_two)
+  stroke(tab, box(300, -2300, 700, -1900))
+  expect tab.is_visible("That loop wasn't caught on any peg.")
+  tab.click("Undo")
+  expect tab.count(css(".band")) == 0
+}
+
+test "Escape or Undo in the middle of a drag takes back just that drag" {
+  tab = open_rings()
+  stroke(tab, round_top_two)
+  trace_out(tab, [(0, -2050), (0, -1500)])
+  tab.press(each("escape", "ctrl+z"))
+  tab.point_at(css("#board"), 0.0, -1200.0)
+  tab.pointer_up()
+  expect has_peg(tab, 0, -2050) and extent(tab).3 == -1970
+}
+
+test "a band that's undone while it shrinks comes back taut" {
+  tab = open_rings()
+  trace_out(tab, round_top_two)
+  tab.pointer_up()
+  tab.press("ctrl+z")
+  tab.press("ctrl+shift+z")
+  expect extent(tab) == (-80, -2780, 80, -1970)
+}
+
+test "the help opens and closes" {
+  tab = open_rings()
+  tab.press("?")
+  expect tab.is_visible(role(:dialog))
+  tab.click("Close")
+  expect not tab.is_visible(role(:dialog))
+}

@@ -1,0 +1,64 @@
+// The board that's being worked on: its history, and its bands' coming to rest.
+import extra/undo
+import ../design/layouts
+import ../rules/board { Board }
+import ../rules/tighten { full_reach }
+
+// A slack band's reach starts here, and doubles at a steady rate, so it creeps and then snaps.
+const first_reach = 90.0
+const doubling_ms = 130.0
+const passes_a_frame = 2
+
+pub var board = layouts.rings()
+pub var history = undo.History<Board>.new(max_steps: 200)
+
+// It's none while every band is at rest.
+var reach: F64? = none
+
+// Makes a change that Undo can take back.
+pub fn change(take next: Board) {
+  before = @board.settled()
+  @board = next
+  @reach = first_reach
+  finish_change(before)
+}
+
+// Shows a change that's still being made.
+pub fn preview(take next: Board) { @board = next }
+
+pub fn finish_change(take before: Board) {
+  if @board.settled() != before { @history.record(before) }
+}
+
+pub fn step_back() {
+  @board = @board.settled()
+  @history.undo(edit @board)
+}
+
+pub fn step_forward() {
+  @board = @board.settled()
+  @history.redo(edit @board)
+}
+
+task settle {
+  run while @reach is not none
+
+  var last_frame = await Window.next_frame()
+  loop {
+    now = await Window.next_frame()
+
+    // A hidden tab gets no frames, so a long gap counts as a short one.
+    tighten_for(min(now - last_frame, 50.0))
+    last_frame = now
+  }
+}
+
+fn tighten_for(milliseconds: F64) {
+  so_far = @reach else return
+  @reach = so_far * (milliseconds / doubling_ms).exp2()
+  for _ in 0..passes_a_frame {
+    if not @board.tighten(so_far.to_int_clamped(0, full_reach)) { @reach = none }
+  }
+
+  @board.sweep_up()
+}

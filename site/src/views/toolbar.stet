@@ -1,0 +1,21 @@
+import icons { Icon }
+import ../state/commands
+import ../state/desk
+
+pub view Toolbar() {
+  <div class="toolbar">
+    <Tool label="Undo" disabled={not desk.history.can_undo()} on.click={commands.run(:undo)}>
+      <Icon name={icons.undo_2}/>
+    </Tool>
+    <Tool label="Redo" disabled={not desk.history.can_redo()} on.click={commands.run(:redo)}>
+      <Icon name={icons.redo_2}/>
+    </Tool>
+    <Tool label="Help" on.click={commands.run(:help)}>
+      <Icon name={icons.circle_question_mark}/>
+    </Tool>
+  </div>
+}
+
+view Tool(label: Str, children: view(), ...button) {
+  <button class="ghost icon" aria-label={label} data-tip={label} ...>children()</button>
+}
