@@ -24,6 +24,8 @@
 .title h1 { font-size: 1.75rem; font-weight: 500; }
 .stage { grid-area: stage; }
 .panel { grid-area: panel; display: flex; flex-direction: column; gap: 1.1rem; min-height: 0; }
+.starts { display: flex; flex-wrap: wrap; gap: 6px; }
+.starts > button { flex: 1 1 auto; }
 .toolbar { display: flex; justify-content: space-between; }
 
 .panel :is(legend, h2) {

@@ -7,6 +7,7 @@ import ./views/brush { Dyes, Repeats }
 import ./views/bundles { Bundles }
 import ./views/help { Help }
 import ./views/picture { Picture }
+import ./views/starts { Starts }
 import ./views/toolbar { Toolbar }
 
 view Page() {
@@ -25,6 +26,7 @@ view Page() {
     <div class="stage"><Picture/></div>
     // A second finger mustn't change the board under the first.
     <div class="panel" inert={hand.is_busy}>
+      <Starts/>
       <Repeats/>
       <Dyes/>
       <Bundles/>

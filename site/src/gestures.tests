@@ -42,6 +42,7 @@ pub fn has_peg(tab: BrowserTab, x: Int, y: Int) -> Bool {
 // Straight up from its center, this board has pegs at 700, 2050 and 2700.
 pub fn open_rings() -> BrowserTab {
   tab = open_tab("/")
+  tab.click("Clear")
   tab.click("Don't repeat")
   tab
 }

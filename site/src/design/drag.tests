@@ -3,7 +3,7 @@ import ../rules/collar { collar }
 import ../rules/family { Family }
 import ../rules/geometry { center }
 import ../rules/models { Hole, Spacing, board_of, pegs_in, scribble, square }
-import ./layouts
+import ./layouts { Layout }
 import ./symmetry { is_symmetric, with_loop }
 
 fn drag_first(board: Board, target: Point) -> Board {
@@ -42,7 +42,7 @@ test "no band jams, however crowded the pegs are" (
 }
 
 test "twins stay symmetric, even when they're dragged at the center" (target: (i8, i8)) {
-  var board = with_loop(layouts.rings(), square(1200), Family { repeat: 2 }).settled()
+  var board = with_loop(Layout.rings.board(12), square(1200), Family { repeat: 2 }).settled()
   grip = Grip(Point(0, -700), 12, board.pegs)
   for place in [center] + scribble([target], 500) {
     board = dragged(board, grip, place)

@@ -1,6 +1,6 @@
 // The board that's being worked on: its history, and its bands' coming to rest.
 import extra/undo
-import ../design/layouts
+import ../design/patterns
 import ../rules/board { Board }
 import ../rules/tighten { full_reach }
 
@@ -9,11 +9,11 @@ const first_reach = 90.0
 const doubling_ms = 130.0
 const passes_a_frame = 2
 
-pub var board = layouts.rings()
+pub var board = patterns.opening()
 pub var history = undo.History<Board>.new(max_steps: 200)
 
 // It's none while every band is at rest.
-var reach: F64? = none
+var reach: F64? = first_reach
 
 // Makes a change that Undo can take back.
 pub fn change(take next: Board) {

@@ -46,10 +46,10 @@ test "a line that goes on and on is closed for you" {
 test "dragging a peg stretches its band, which warms" {
   tab = open_rings()
   stroke(tab, round_top_two)
-  expect tab.attribute(css(".band"), "stroke") == "hsl(207 100% 66%)"
+  expect tab.attribute(css(".band"), "stroke") == "hsl(206 100% 66%)"
   stroke(tab, [(0, -2050), (0, -1000)])
   expect has_peg(tab, 0, -1000) and extent(tab) == (-80, -2780, 80, -920)
-  expect tab.attribute(css(".band"), "stroke") == "hsl(239 100% 66%)"
+  expect tab.attribute(css(".band"), "stroke") == "hsl(286 100% 66%)"
 }
 
 test "a peg that's flung across a band takes the band with it" {

@@ -1,14 +1,18 @@
 // The choices that have been made, and the changes that can be made to the board with them.
 import ../design/drag { Grip, dragged }
+import ../design/layouts { Layout }
+import ../design/patterns
 import ../design/summary { Bundle }
 import ../design/symmetry { repeated_anew, unused_family_id, with_loop }
 import ../design/twins { pull_twins, with_pegs_at }
-import ../rules/board { Refusal, max_bands, max_pegs }
+import ../rules/board { Board, Refusal, max_bands, max_pegs }
 import ../rules/family { Dye, Family, Repeat }
 import ../rules/geometry { Point }
 import ./desk
 
 import widgets/toasts
+
+const seeds = 1_000_000_000
 
 pub var repeat: Repeat = 6
 pub var dye = Dye.teal
@@ -44,6 +48,28 @@ pub fn choose_dye(chosen: Dye) {
 pub fn take_off(id: Int) {
   var next = desk.board
   next.take_off(id)
+  desk.change(next)
+}
+
+pub fn clear() {
+  var next = desk.board
+  for bundle in @bundles { next.take_off(bundle.id) }
+  desk.change(next)
+}
+
+pub fn lay_out(layout: Layout) {
+  suited = layout.suited_repeat(@repeat)
+  start_from(layout.board(suited, seed: Random.below(seeds)), suited)
+}
+
+pub fn surprise() {
+  (next, suited) = patterns.surprise(Random.below(seeds))
+  start_from(next, suited)
+}
+
+pub fn start_from(take next: Board, suited: Repeat) {
+  @selected_id = none
+  @repeat = suited
   desk.change(next)
 }
 

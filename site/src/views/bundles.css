@@ -8,7 +8,7 @@ header small { display: flex; align-items: center; gap: 0.4rem; font-size: 0.7re
   width: 4.5rem;
   height: 3px;
   border-radius: 2px;
-  background: linear-gradient(90deg in hsl increasing hue, hsl(190 100% 66%), hsl(45 100% 66%));
+  background: linear-gradient(90deg in hsl increasing hue, hsl(180 100% 66%), hsl(60 100% 66%));
 }
 
 ul { display: grid; gap: 4px; margin: 0; padding: 0; overflow-y: auto; list-style: none; }

@@ -29,6 +29,7 @@ svg {
 .way-home { stroke-dasharray: 1 70; opacity: 0.7; }
 
 svg.on-peg { cursor: grab; }
+.peg { stroke: #0a091299; stroke-width: 14; paint-order: stroke; }
 .lit { fill: #ffe9bd26; stroke: #ffe9bd80; stroke-width: 8; }
 
 /* Where dyes overlap they add up, as colored lights do. */

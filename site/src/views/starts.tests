@@ -1,0 +1,31 @@
+import test_tabs { css, open_tab, wait }
+
+with test_tabs
+
+test "a first visit opens on a design, which Clear takes off the pegs" {
+  tab = open_tab("/")
+  wait(3s)
+  expect tab.count(css(".band")) == 18
+  tab.click("Clear")
+  expect tab.count(css(".band")) == 0 and tab.count(css(".peg")) == 61 and tab.is_disabled("Clear")
+}
+
+test "a new board brings a repeat that suits it, and can be undone" {
+  tab = open_tab("/")
+  tab.click("New board")
+  tab.click("Squares")
+  expect tab.attribute("Repeat 4 times", "aria-pressed") == "true"
+  expect tab.count(css(".peg[cx='630']")) == 9 and tab.count(css(".band")) == 0
+  tab.click("Undo")
+  expect tab.count(css(".band")) == 18
+}
+
+test "a surprise replaces the design, and none of it is picked" {
+  tab = open_tab("/")
+  wait(3s)
+  first = tab.texts(css(".measures"))
+  tab.click(css(".pick", showing: "Band 1"))
+  tab.click("Surprise me")
+  wait(3s)
+  expect tab.count(css(".pick[aria-pressed=false]")) == 3 and tab.texts(css(".measures")) != first
+}
