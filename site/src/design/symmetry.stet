@@ -27,6 +27,15 @@ pub fn is_symmetric(pegs: [Point], repeat: Repeat) -> Bool {
   pegs.all(peg => twin_of(peg, 1, repeat, pegs) is not none)
 }
 
+// A repeat that suits these pegs. The larger ones make a busy start, so they're left to be chosen.
+pub fn repeat_of(pegs: [Point]) -> Repeat {
+  for repeat in reverse 2..=6 {
+    if is_symmetric(pegs, repeat) { return repeat }
+  }
+
+  1
+}
+
 // Lays a closed line and its copies on the board, still slack. Each copy is a real band, which
 // catches on the pegs that it finds, so the rules hold even if those aren't symmetric.
 pub fn with_loop(take board: Board, line: [Point], family: Family) -> Board {

@@ -9,6 +9,8 @@ expect turned(Point(0, -1000), 2, 6) == Point(866, 500)
 expect is_symmetric(Layout.rings.board(12).pegs, 12)
   and not is_symmetric(Layout.rings.board(12).pegs, 5)
 
+expect repeat_of(Layout.squares.board(4).pegs) == 4 and repeat_of([Point(900, 0)]) == 1
+
 test "on symmetric pegs, each copy winds as the first does" (places: List<(i8, i8)>) {
   pegs = Layout.rings.board(12).pegs
   line = closed_round(pegs, scribble(places, 500))

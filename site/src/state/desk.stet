@@ -12,6 +12,9 @@ const passes_a_frame = 2
 pub var board = patterns.opening()
 pub var history = undo.History<Board>.new(max_steps: 200)
 
+// Counts the finished changes, which are the ones to save.
+pub var edits = 0
+
 // It's none while every band is at rest.
 var reach: F64? = first_reach
 
@@ -27,17 +30,30 @@ pub fn change(take next: Board) {
 pub fn preview(take next: Board) { @board = next }
 
 pub fn finish_change(take before: Board) {
-  if @board.settled() != before { @history.record(before) }
+  if @board.settled() == before { return }
+  @history.record(before)
+  @edits += 1
+}
+
+// Shows someone else's board, which isn't an edit.
+pub fn visit(take theirs: Board) {
+  @history.record(@board.settled())
+  @board = theirs
+}
+
+pub fn begin_with(take first: Board) {
+  @history.clear()
+  @board = first
 }
 
 pub fn step_back() {
   @board = @board.settled()
-  @history.undo(edit @board)
+  if @history.undo(edit @board) { @edits += 1 }
 }
 
 pub fn step_forward() {
   @board = @board.settled()
-  @history.redo(edit @board)
+  if @history.redo(edit @board) { @edits += 1 }
 }
 
 task settle {

@@ -3,7 +3,7 @@ import ../design/drag { Grip, dragged }
 import ../design/layouts { Layout }
 import ../design/patterns
 import ../design/summary { Bundle }
-import ../design/symmetry { repeated_anew, unused_family_id, with_loop }
+import ../design/symmetry { repeat_of, repeated_anew, unused_family_id, with_loop }
 import ../design/twins { pull_twins, with_pegs_at }
 import ../rules/board { Board, Refusal, max_bands, max_pegs }
 import ../rules/family { Dye, Family, Repeat }
@@ -67,7 +67,13 @@ pub fn surprise() {
   start_from(next, suited)
 }
 
-pub fn start_from(take next: Board, suited: Repeat) {
+// For a board that has come from elsewhere, go on with its newest band's repeat, or else its pegs'.
+pub fn suit_board() {
+  @selected_id = none
+  @repeat = @bundles.last()?.family.repeat else repeat_of(desk.board.pegs)
+}
+
+fn start_from(take next: Board, suited: Repeat) {
   @selected_id = none
   @repeat = suited
   desk.change(next)

@@ -1,6 +1,7 @@
 import icons { Icon }
 import ../state/commands
 import ../state/desk
+import ../state/keeping
 
 pub view Toolbar() {
   <div class="toolbar">
@@ -10,6 +11,7 @@ pub view Toolbar() {
     <Tool label="Redo" disabled={not desk.history.can_redo()} on.click={commands.run(:redo)}>
       <Icon name={icons.redo_2}/>
     </Tool>
+    <Tool label="Copy a link" on.click={keeping.copy_link()}><Icon name={icons.link}/></Tool>
     <Tool label="Help" on.click={commands.run(:help)}>
       <Icon name={icons.circle_question_mark}/>
     </Tool>

@@ -1,0 +1,56 @@
+// Keeps the design in the browser, and passes it to other people.
+import ../design/code
+import ./desk
+import ./hand
+import ./studio
+
+import browser
+import router
+import storage
+import widgets/toasts
+
+live saved = storage.slot("design", "", on.outside_change: restore())
+
+// This also follows another tab. The history goes, or Undo would erase that tab's work.
+fn restore() {
+  board = code.decode(@saved.value) else return
+  hand.cancel()
+  desk.begin_with(board)
+  studio.suit_board()
+}
+
+task save {
+  restart on desk.edits
+
+  if desk.edits == 0 { restore() } else { @saved.set(code.encode(desk.board)) }
+}
+
+// Just looking at someone's link doesn't replace the design that's saved here.
+task open_link {
+  restart on router.url
+
+  fragment = router.fragment()
+  if fragment.is_empty() { return }
+  if code.decode(fragment) is some(board) {
+    hand.cancel()
+    desk.visit(board)
+    studio.suit_board()
+    toasts.show("This is a shared design. Change anything to make it yours.")
+  } else {
+    toasts.show("That link's design couldn't be read. It may have been cut short.", kind: :error)
+  }
+
+  // Otherwise a reload would open the link again, over whatever has been done since.
+  router.replace("./")
+}
+
+pub action copy_link() {
+  skip if running
+
+  link = "{window.location.origin}{window.location.pathname}#{code.encode(desk.board)}"
+  if await Clipboard.write(link) {
+    toasts.show("Copied a link to this design.", kind: :success)
+  } else {
+    toasts.show("This browser wouldn't copy the link.", kind: :error)
+  }
+}

@@ -1,0 +1,65 @@
+import test_tabs { BrowserTab, css, open_tab, wait }
+import ../gestures { box, extent, has_peg, open_rings, round_top_two, stroke, trace_out }
+
+with test_tabs
+
+fn link_from(tab: BrowserTab) -> Text {
+  tab.click("Copy a link")
+  link = tab.copied() else panic("nothing was copied")
+  "/#{link.cut('#').1 else panic("the link has no design")}"
+}
+
+test "a design outlasts a reload, and so does an undo" {
+  tab = open_rings()
+  stroke(tab, round_top_two)
+  stroke(tab, [(0, -2050), (0, -1000)])
+  tab.click("Clear")
+  tab.click("Undo")
+  tab.reload()
+  expect extent(tab) == (-80, -2780, 80, -920) and tab.is_disabled("Undo")
+  expect tab.attribute("Don't repeat", "aria-pressed") == "true"
+}
+
+test "a link shows a design, which replaces a friend's own only once they change it" {
+  tab = open_rings()
+  stroke(tab, round_top_two)
+  link = link_from(tab)
+  friend = open_tab("/", browser: "friend")
+  friend.click("Take off band 1")
+
+  friend.visit(link)
+  expect extent(friend) == (-80, -2780, 80, -1970)
+  friend.reload()
+  expect friend.count(css(".band")) == 12
+
+  friend.visit(link)
+  stroke(friend, [(0, -2700)])
+  friend.reload()
+  expect extent(friend) == (-80, -2130, 80, -1970)
+}
+
+test "a link that opens in a new tab can be undone, back to the saved design" {
+  tab = open_tab("/")
+  link = link_from(tab)
+  tab.click("Take off band 1")
+  other = open_tab(link)
+  expect other.count(css(".band")) == 18
+  other.click("Undo")
+  expect other.count(css(".band")) == 12
+}
+
+test "a link that's cut short says so" {
+  tab = open_tab("/#AQAAAAEAZP")
+  expect tab.has_text(css(".toasts"), "couldn't be read") and tab.count(css(".band")) == 18
+}
+
+test "another tab's change ends a drag here, and can't be undone from here" {
+  tab = open_rings()
+  other = open_tab("/")
+  trace_out(tab, [(0, -2050), (0, -1500)])
+  other.click("New board")
+  other.click("No pegs")
+  tab.point_at(css("#board"), 0.0, -1000.0)
+  tab.pointer_up()
+  expect tab.count(css(".peg")) == 0 and tab.is_disabled("Undo")
+}
