@@ -24,7 +24,9 @@ pub fn box(left: Int, top: Int, right: Int, bottom: Int) -> List<(Int, Int)> {
 pub fn extent(tab: BrowserTab, selector: Str = ".rubber") -> (Int, Int, Int, Int) {
   path = tab.attribute(css(selector), "d") else panic("it isn't a path")
   var xs = List<Int>(), ys = List<Int>()
-  for pair in path[1..].replace("Z", "").split('L') {
+  for piece in path[1..].replace("Z", "").replace("Q", "L").split('L') {
+    // While a band quivers, each corner comes after a control point and a comma.
+    pair = piece.cut(',').1 else piece
     (x, some(y)) = pair.cut(' ') else panic("a point has two numbers")
     xs.push(x.to_int() else panic("x isn't a number"))
     ys.push(y.to_int() else panic("y isn't a number"))

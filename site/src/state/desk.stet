@@ -56,6 +56,8 @@ pub fn step_forward() {
   if @history.redo(edit @board) { @edits += 1 }
 }
 
+pub fn prefers_stillness() -> Bool { Window.matches_media("(prefers-reduced-motion: reduce)") }
+
 task settle {
   run while @reach is not none
 
@@ -72,6 +74,7 @@ task settle {
 fn tighten_for(milliseconds: F64) {
   so_far = @reach else return
   @reach = so_far * (milliseconds / doubling_ms).exp2()
+  if prefers_stillness() { @board.snap_tight() }
   for _ in 0..passes_a_frame {
     if not @board.tighten(so_far.to_int_clamped(0, full_reach)) { @reach = none }
   }

@@ -15,16 +15,6 @@ svg {
 .bands { isolation: isolate; transition: opacity 200ms; }
 .dimmed { opacity: 0.45; }
 
-.band { fill: none; }
-.band path { transition: stroke-opacity 250ms; }
-.halo { stroke-width: 130; stroke-opacity: 0.06; }
-.glow { stroke-width: 66; stroke-opacity: 0.15; }
-.rubber { stroke-width: 22; }
-
-/* A band doesn't glow until it's under tension. */
-.slack .halo, .slack .glow { stroke-opacity: 0; }
-.slack .rubber { stroke: #cfe3f5; }
-
 .pen { fill: none; stroke: #cfe3f5; stroke-width: 26; }
 .way-home { stroke-dasharray: 1 70; opacity: 0.7; }
 

@@ -1,13 +1,12 @@
 // The board, drawn in its own units.
 import ../design/paths { closed_path, open_path }
 import ../design/plane { point_near }
-import ../design/warmth { hue }
 import ../rules/band { Band }
 import ../rules/clearance { peg_radius }
-import ../rules/geometry { perimeter }
 import ../state/hand
 import ../state/desk
 import ../state/studio
+import ./rubber { Rubber }
 import ./windings { Windings }
 
 const half_width = 3100.0
@@ -90,19 +89,4 @@ view Fill(band: Band) {
     fill={band.family.dye.color}
     fill-opacity={band.family.opacity()}
   />
-}
-
-// The glow is a wide, faint stroke, since a blur would be too slow to drag.
-view Rubber(band: Band) {
-  live path = closed_path(band.corners)
-
-  <g
-    class="band"
-    class.slack={band.is_slack(desk.board.pegs)}
-    stroke="hsl({hue(perimeter(band.corners))} 100% 66%)"
-  >
-    <path class="halo" d={@path}/>
-    <path class="glow" d={@path}/>
-    <path class="rubber" d={@path}/>
-  </g>
 }

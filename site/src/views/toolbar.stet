@@ -2,6 +2,7 @@ import icons { Icon }
 import ../state/commands
 import ../state/desk
 import ../state/keeping
+import ../state/sound
 
 pub view Toolbar() {
   <div class="toolbar">
@@ -12,6 +13,9 @@ pub view Toolbar() {
       <Icon name={icons.redo_2}/>
     </Tool>
     <Tool label="Copy a link" on.click={keeping.copy_link()}><Icon name={icons.link}/></Tool>
+    <Tool label="Sound" aria-pressed={sound.is_on} on.click={sound.toggle()}>
+      <Icon name={if sound.is_on { icons.volume_2 } else { icons.volume_x }}/>
+    </Tool>
     <Tool label="Help" on.click={commands.run(:help)}>
       <Icon name={icons.circle_question_mark}/>
     </Tool>
