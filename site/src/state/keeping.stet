@@ -1,5 +1,6 @@
 // Keeps the design in the browser, and passes it to other people.
 import ../design/code
+import ../design/poster { poster }
 import ./desk
 import ./hand
 import ./studio
@@ -53,4 +54,8 @@ pub action copy_link() {
   } else {
     toasts.show("This browser wouldn't copy the link.", kind: :error)
   }
+}
+
+pub fn download() {
+  Files.download(Files.from_bytes("loops.svg", "image/svg+xml", poster(desk.board)))
 }

@@ -63,3 +63,14 @@ test "another tab's change ends a drag here, and can't be undone from here" {
   tab.pointer_up()
   expect tab.count(css(".peg")) == 0 and tab.is_disabled("Undo")
 }
+
+test "the picture that's saved has what the board shows" {
+  tab = open_rings()
+  stroke(tab, round_top_two)
+  tab.click("Save a picture")
+  picture = tab.downloads()[0].text()
+  outline = tab.attribute(css(".fill"), "d") else panic("the band is filled")
+  expect picture.contains("d=\"{outline}\" fill=\"#14d6b8\"")
+    and picture.contains("hsl(206, 100%, 66%)")
+  expect picture.contains(`<circle cx="0" cy="-2050" r="60"/>`)
+}

@@ -13,6 +13,7 @@ pub view Toolbar() {
       <Icon name={icons.redo_2}/>
     </Tool>
     <Tool label="Copy a link" on.click={keeping.copy_link()}><Icon name={icons.link}/></Tool>
+    <Tool label="Save a picture" on.click={keeping.download()}><Icon name={icons.download}/></Tool>
     <Tool label="Sound" aria-pressed={sound.is_on} on.click={sound.toggle()}>
       <Icon name={if sound.is_on { icons.volume_2 } else { icons.volume_x }}/>
     </Tool>
