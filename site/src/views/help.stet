@@ -14,6 +14,10 @@ pub view Help() {
       " a peg to pull it out, or a bare spot to add one. While the design repeats, a peg's twins do the same."
     </p>
     <p>
+      <b>"With a keyboard,"</b>
+      " tab to the board. The arrows move, faster with Shift, and Space presses or lets go."
+    </p>
+    <p>
       <b>"A puzzle:"</b>
       " can you hang a band on two pegs so that it falls off when either one is pulled out?"
     </p>

@@ -10,6 +10,8 @@ svg {
   stroke-linejoin: round;
 }
 
+svg:focus { outline: none; }
+svg:focus-visible .rim { stroke: var(--gold); }
 .rim { stroke: #35324d; stroke-width: 24; }
 
 .bands { isolation: isolate; transition: opacity 200ms; }
@@ -20,6 +22,7 @@ svg {
 
 svg.on-peg { cursor: grab; }
 .peg { stroke: #0a091299; stroke-width: 14; paint-order: stroke; }
+.cursor { fill: none; stroke: white; stroke-width: 20; }
 .lit { fill: #ffe9bd26; stroke: #ffe9bd80; stroke-width: 8; }
 
 /* Where dyes overlap they add up, as colored lights do. */

@@ -4,6 +4,7 @@ import ../design/plane { point_near }
 import ../rules/band { Band }
 import ../rules/clearance { peg_radius }
 import ../state/hand
+import ../state/cursor
 import ../state/desk
 import ../state/studio
 import ./rubber { Rubber }
@@ -26,6 +27,7 @@ pub view Picture() {
   fn press(event: PointerEvent) {
     if event.button != 0 or (@pointer is some(id) and id != event.id) { return }
     @pointer = event.id
+    cursor.put_away()
     hand.press(touch_of(event))
   }
 
@@ -39,8 +41,11 @@ pub view Picture() {
     id="board"
     viewBox="{-half_width} {-half_width} {2.0 * half_width} {2.0 * half_width}"
     role="application"
-    aria-label="Pegboard"
+    aria-label="Pegboard. The arrow keys move, and Space presses or lets go."
+    tabindex="0"
     class.on-peg={not hand.lit_pegs.is_empty()}
+    on.keydown={cursor.hear(event)}
+    on.blur={cursor.put_away()}
     on.pointerleave={hand.leave()}
     on.pointerdown={press(event)}
     on.pointermove={if @pointer is none or @pointer == event.id { hand.move_to(touch_of(event)) }}
@@ -64,6 +69,9 @@ pub view Picture() {
       <circle class="peg" cx={peg.x} cy={peg.y} r={peg_radius} fill="url(#brass)"/>
     }
     <Windings/>
+    if cursor.is_shown {
+      <circle class="cursor" cx={cursor.place.x} cy={cursor.place.y} r="95"/>
+    }
   </svg>
 }
 

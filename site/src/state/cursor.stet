@@ -1,0 +1,42 @@
+// The keyboard's pointer, which can do all that a mouse can.
+import ../design/plane { point_near }
+import ../rules/geometry { center }
+import ./hand { Touch }
+
+pub var place = center
+pub var is_shown = false
+
+live touch = Touch { place: @place, tolerance: 20.0 }
+
+pub fn hear(event: KeyEvent) {
+  if event.ctrl or event.meta or event.alt { return }
+  step = if event.shift { 500.0 } else { 100.0 }
+  match event.key {
+    "ArrowLeft" => move_by(-step, 0.0)
+    "ArrowRight" => move_by(step, 0.0)
+    "ArrowUp" => move_by(0.0, -step)
+    "ArrowDown" => move_by(0.0, step)
+    " " | "Enter" => if not event.repeat { press_or_release() }
+    else => return
+  }
+
+  @is_shown = true
+  event.prevent_default()
+}
+
+fn move_by(x: F64, y: F64) {
+  @place = point_near(F64(@place.x) + x, F64(@place.y) + y)
+  hand.move_to(@touch)
+}
+
+fn press_or_release() {
+  if hand.is_busy { hand.release() } else { hand.press(@touch) }
+}
+
+// Anything that the keys had begun is dropped.
+pub fn put_away() {
+  if not @is_shown { return }
+  @is_shown = false
+  hand.cancel()
+  hand.leave()
+}

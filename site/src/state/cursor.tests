@@ -1,0 +1,26 @@
+import test_tabs { BrowserTab, css, wait }
+import ../gestures { extent, has_peg, open_rings }
+
+with test_tabs
+
+fn press_all(tab: BrowserTab, keys: Str) {
+  for key in keys.split(' ') { tab.press_in(css("#board"), key) }
+}
+
+test "the keys can draw a loop, and drag its peg" {
+  tab = open_rings()
+  press_all(tab, "left left up up space shift+right shift+down shift+left space")
+  wait(3s)
+  expect extent(tab) == (-80, -80, 80, 80)
+  press_all(tab, "right right up up up space right right space")
+  expect extent(tab) == (120, -80, 280, 80)
+}
+
+test "leaving the board drops what the keys had begun" {
+  tab = open_rings()
+  press_all(tab, "space right right")
+  wait(1s)
+  expect has_peg(tab, 200, 0)
+  tab.click(css("h1"))
+  expect has_peg(tab, 0, 0) and tab.count(css(".cursor")) == 0
+}
