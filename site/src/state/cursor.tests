@@ -24,3 +24,11 @@ test "leaving the board drops what the keys had begun" {
   tab.click(css("h1"))
   expect has_peg(tab, 0, 0) and tab.count(css(".cursor")) == 0
 }
+
+test "a mouse that's nudged doesn't take a peg from the keys" {
+  tab = open_rings()
+  press_all(tab, "space right")
+  tab.point_at(css("#board"), -300.0, 0.0)
+  press_all(tab, "space")
+  expect has_peg(tab, 100, 0)
+}

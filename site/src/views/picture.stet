@@ -31,6 +31,10 @@ pub view Picture() {
     hand.press(touch_of(event))
   }
 
+  fn follow(event: PointerEvent) {
+    if @pointer == event.id or not hand.is_busy { hand.move_to(touch_of(event)) }
+  }
+
   fn lift(event: PointerEvent, is_canceled: Bool) {
     if @pointer != event.id { return }
     @pointer = none
@@ -48,7 +52,7 @@ pub view Picture() {
     on.blur={cursor.put_away()}
     on.pointerleave={hand.leave()}
     on.pointerdown={press(event)}
-    on.pointermove={if @pointer is none or @pointer == event.id { hand.move_to(touch_of(event)) }}
+    on.pointermove={follow(event)}
     on.pointerup={lift(event, false)}
     on.pointercancel={lift(event, true)}
   >
