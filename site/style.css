@@ -5,6 +5,8 @@
 :root {
   --well: #161524;
   --raised: #232138;
+  --secondary: var(--raised);
+  --popover: var(--well);
   --gold: #ffc66e;
   --font-heading: "Iowan Old Style", "Palatino Linotype", Palatino, Georgia, serif;
 }
@@ -26,7 +28,9 @@
 .panel { grid-area: panel; display: flex; flex-direction: column; gap: 1.1rem; min-height: 0; }
 .starts { display: flex; flex-wrap: wrap; gap: 6px; }
 .starts > button { flex: 1 1 auto; }
-.toolbar { display: flex; justify-content: space-between; }
+
+/* On a phone, Undo belongs just under the board. */
+.toolbar { order: -1; display: flex; justify-content: space-between; }
 
 .panel :is(legend, h2) {
   margin: 0 0 0.4rem;
@@ -56,4 +60,6 @@
 
   .title { padding-top: 0.5rem; }
   .stage { align-self: center; }
+  .panel { margin: -4px; padding: 4px; overflow-y: auto; }
+  .toolbar { order: 0; }
 }

@@ -1,4 +1,4 @@
-import test_tabs { css, wait }
+import test_tabs { css, open_tab, wait }
 import ./gestures { box, extent, open_rings, round_top_two, stroke, trace_out }
 
 with test_tabs
@@ -59,4 +59,18 @@ test "a band is filled with the chosen dye, and keeps it when another is chosen"
   expect tab.attribute(css(".fill"), "fill") == "#14d6b8"
   expect tab.attribute(css(".fill"), "fill-opacity") == "0.34"
   expect extent(tab, ".fill") == (-80, -2780, 80, -1970)
+}
+
+test "the whole board fits a phone, either way up" {
+  (width, height) = each((360, 740), (740, 360))
+  tab = open_tab("/")
+  tab.resize(width, height)
+  board = tab.bounding_box(css("#board"))
+  expect board.width > 280.0 and board.y + board.height <= F64(height)
+  expect not tab.overflows_horizontally(css("html"))
+}
+
+test "random use never breaks the page" {
+  set_time_limit(120s)
+  open_tab("/").run_random_steps(40)
 }

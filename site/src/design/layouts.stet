@@ -75,12 +75,14 @@ fn scatter(repeat: Repeat, seed: Int) -> List<Point> {
   for _ in 0..200 {
     first = polar(outermost * rng.float().sqrt(), rng.float())
     twins = List.filled_by(repeat, steps => turned(first, steps, repeat))
-    if (pegs + twins[1..]).all(other => distance(other, first) > 480.0) { pegs.append(twins) }
+    if is_roomy(first, pegs) and is_roomy(first, twins[1..]) { pegs.append(twins) }
     if pegs.size >= 40 { break }
   }
 
   pegs
 }
+
+fn is_roomy(place: Point, pegs: [Point]) -> Bool { pegs.all(peg => distance(peg, place) > 480.0) }
 
 test "every layout has the symmetry that it's used with" (
   layout: Layout,

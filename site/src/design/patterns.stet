@@ -18,7 +18,7 @@ pub fn opening() -> Board {
   kites: List<(Kite, Dye)> = [
     (Kite { tip: Point(0, -2700), shoulder: Point(2050, 0), tail: Point(0, 700) }, :blue),
     (Kite { tip: Point(0, -2700), shoulder: Point(362, -1352), tail: Point(0, -700) }, :rose),
-    (Kite { tip: Point(0, -700), shoulder: Point(350, -606), tail: center }, :teal),
+    (Kite { tip: Point(0, -2050), shoulder: Point(606, -350), tail: Point(0, 700) }, :violet),
   ]
 
   var board = Layout.rings.board(6)

@@ -31,6 +31,13 @@ pub fn perimeter(corners: [Point]) -> F64 {
 
 pub fn midpoint(a: Point, b: Point) -> Point { Point((a.x + b.x) / 2, (a.y + b.y) / 2) }
 
+pub fn part_way(from: Point, to: Point, thousandths: Int) -> Point {
+  Point(
+    from.x + (to.x - from.x) * thousandths / 1000,
+    from.y + (to.y - from.y) * thousandths / 1000,
+  )
+}
+
 // Whether the point is inside the triangle or on its border. The triangle may be flat.
 pub fn covers(a: Point, b: Point, c: Point, point: Point) -> Bool {
   first = side(a, b, point)

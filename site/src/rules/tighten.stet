@@ -2,7 +2,7 @@
 // held by a peg, no shorter band goes round the pegs in the same way.
 import ./band { Band, can_sweep, is_taut, winds_alike }
 import ./collar { first_snag, way_round }
-import ./geometry { Point, covers, midpoint, squared_distance }
+import ./geometry { Point, covers, midpoint, part_way, squared_distance }
 import ./winding { after, before }
 
 // A slack corner is pulled straight if its neighbors are within about this distance of it, and
@@ -67,13 +67,13 @@ fn tighten_corner(edit band: Band, at: Int, pegs: [Point], reach: Reach) -> Bool
   true
 }
 
-// Halfway from a corner to straight. It's none if the corner is within reach, or a peg is in the
-// way.
+// Up to halfway from a corner to straight, as the reach grows. It's none if the corner is within
+// reach, or a peg is in the way.
 fn eased_place(corners: [Point], at: Int, pegs: [Point], reach: Reach) -> Point? {
   (a, b, c) = (before(corners, at), corners[at], after(corners, at))
   if squared_distance(a, b) + squared_distance(b, c) <= 2 * reach * reach { return none }
 
-  place = midpoint(b, midpoint(a, c))
+  place = part_way(b, midpoint(a, c), min(reach, 500))
   is_free = covers(a, b, c, place)
     and way_round(a, place, pegs) is none
     and way_round(place, c, pegs) is none

@@ -5,8 +5,8 @@ import ../rules/board { Board }
 import ../rules/tighten { full_reach }
 
 // A slack band's reach starts here, and doubles at a steady rate, so it creeps and then snaps.
-const first_reach = 90.0
-const doubling_ms = 130.0
+const first_reach = 40.0
+const doubling_ms = 85.0
 const passes_a_frame = 2
 
 pub var board = patterns.opening()

@@ -110,7 +110,7 @@ pub fn grab(peg: Point) -> Grip {
 // Returns false if the bands hold the peg back.
 pub fn drag(grip: Grip, target: Point, most_steps: Int) -> Bool {
   next = dragged(desk.board, grip, target, most_steps: most_steps) catch _ { return false }
-  desk.preview(next)
+  if next.pegs != desk.board.pegs { desk.preview(next) }
   true
 }
 

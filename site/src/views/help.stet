@@ -5,22 +5,24 @@ import ../state/commands
 pub view Help() {
   <dialog.Dialog aria-label="How it works" on.close={commands.close_help()}>
     <h2>"How it works"</h2>
-    <p>
-      <b>"Draw"</b>
-      " from any bare spot. When you let go, the line closes and shrinks to the shortest band that goes round the pegs the way you did."
-    </p>
-    <p>
-      <b>"Drag a peg"</b> " to stretch and catch the bands. " <b>"Tap"</b>
-      " a peg to pull it out, or a bare spot to add one. While the design repeats, a peg's twins do the same."
-    </p>
-    <p>
-      <b>"With a keyboard,"</b>
-      " tab to the board. The arrows move, faster with Shift, and Space presses or lets go."
-    </p>
-    <p>
-      <b>"A puzzle:"</b>
-      " can you hang a band on two pegs so that it falls off when either one is pulled out?"
-    </p>
+    <div class="stack">
+      <p>
+        <b>"Draw"</b>
+        " from any bare spot. When you let go, the line closes and shrinks to the shortest band that goes round the pegs the way you did."
+      </p>
+      <p>
+        <b>"Drag a peg"</b> " to stretch and catch the bands. " <b>"Tap"</b>
+        " a peg to pull it out, or a bare spot to add one. While the design repeats, a peg's twins do the same."
+      </p>
+      <p>
+        <b>"With a keyboard,"</b>
+        " tab to the board. The arrows move, faster with Shift, and Space presses or lets go."
+      </p>
+      <p>
+        <b>"A puzzle:"</b>
+        " can you hang a band on two pegs so that it falls off when either one is pulled out?"
+      </p>
+    </div>
     <shortcuts.Sheet commands={commands.all}/>
     <footer><button class="primary" on.click={commands.close_help()}>"Close"</button></footer>
   </dialog.Dialog>

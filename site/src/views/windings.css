@@ -2,7 +2,7 @@
 .winding.backward { fill: #6fe3ff; }
 
 text {
-  font-size: 120px;
+  font-size: 110px;
   font-weight: 700;
   text-anchor: middle;
   stroke: #100f1c;

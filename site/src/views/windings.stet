@@ -20,9 +20,7 @@ pub view Windings() {
       transform="translate({winding.peg.x} {winding.peg.y})"
     >
       <circle r="64"/>
-      <text y={if winding.peg.y < 0 { 215 } else { -130 }}>
-        "{if winding.turns < 0 { "−" } else { "+" }}{winding.turns.abs()}"
-      </text>
+      <text y="-105">"{if winding.turns < 0 { "−" } else { "+" }}{winding.turns.abs()}"</text>
     </g>
   }
 }
