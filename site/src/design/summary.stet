@@ -42,6 +42,7 @@ pub data Winding { peg: Point, turns: Int }
 
 // The pegs that a closed line winds round.
 pub fn windings(corners: [Point], pegs: [Point]) -> List<Winding> {
+  claim result.map(found => found.peg) == pegs.filter(peg => winding(corners, peg) != 0)
   claim every found in result {
     found.turns == winding(corners, found.peg) and found.turns != 0
   }

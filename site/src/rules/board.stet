@@ -5,6 +5,7 @@ import ./family { Dye }
 import ./geometry { Point, center, squared_distance }
 import ./push { give_way, push_out }
 import ./tighten { Reach, full_reach, tighten }
+import ./winding { winding }
 
 // How far from the center a peg may stand.
 pub const field_radius = 2900
@@ -144,6 +145,13 @@ pub fn Board.dye(edit self, family_id: Int, dye: Dye) {
 pub fn Board.tighten(edit self, reach: Reach) -> Bool {
   claim @pegs == old @pegs and keeps_windings(@bands, old @bands, @pegs)
   claim result or every band in @bands { is_taut(band, @pegs) }
+
+  // A band that winds round a peg never falls off.
+  claim every at in 0..@bands.size {
+    every peg in @pegs {
+      winding((old @bands)[at].corners, peg) == 0 or not @bands[at].corners.is_empty()
+    }
+  }
 
   var was_slack = false
   for at in 0..@bands.size {
