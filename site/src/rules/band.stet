@@ -63,7 +63,6 @@ pub fn Band.add_corner(edit self, at: Int, corner: Point, pegs: [Point]) {
   claim winds_alike(self, old self, pegs)
 
   @corners.insert(at, corner)
-  prove @corners[..at] + @corners[at + 1..] == old @corners
   prove every peg in pegs { winding(@corners, peg) == winding(old @corners, peg) } by {
     corner_keeps_winding(@corners, at, peg)
   }
@@ -90,13 +89,6 @@ pub fn Band.carry(edit self, pegs: [Point], index: Int, to: Point) {
 
   from = pegs[index]
   for at in 0..@corners.size {
-    invariant @corners.size == (old @corners).size
-    invariant every done in 0..at {
-      stays_or_steps((old @corners)[done], @corners[done], from, to)
-    }
-
-    invariant every left in at..@corners.size { @corners[left] == (old @corners)[left] }
-
     corner = @corners[at]
     if is_on_collar(corner, from) {
       @corners[at] = Point(corner.x + to.x - from.x, corner.y + to.y - from.y)

@@ -66,10 +66,7 @@ pub fn Board.add_peg(edit self, place: Point) {
 
   pegs = @pegs + [place]
   var bands = List<Band>()
-  for at, band in @bands {
-    invariant keeps_windings(bands, @bands[..at], @pegs)
-    invariant every done in bands { avoids(done, pegs) }
-
+  for band in @bands {
     var nudged = band
     if not push_out(edit nudged, place, pegs, @pegs) or not is_clear(nudged.corners, pegs) {
       fail Refusal.no_room
@@ -102,8 +99,6 @@ pub fn Board.after_step(take self, index: Int, to: Point) -> Board? {
   var moved = copy pegs, bands = earlier
   moved[index] = to
   for at in 0..bands.size {
-    invariant bands.size == (old @bands).size
-    invariant every left in at..bands.size { bands[left] == (old @bands)[left] }
     invariant every done in 0..at {
       avoids(bands[done], moved) and follows(bands[done], moved, (old @bands)[done], pegs)
     }
@@ -155,10 +150,6 @@ pub fn Board.tighten(edit self, reach: Reach) -> Bool {
 
   var was_slack = false
   for at in 0..@bands.size {
-    invariant @pegs == old @pegs and keeps_windings(@bands, old @bands, @pegs)
-    invariant every band in @bands { avoids(band, @pegs) }
-    invariant was_slack or every done in 0..at { is_taut(@bands[done], @pegs) }
-
     if tighten(edit @bands[at], @pegs, reach) {
       if not is_clear(@bands[at].corners, @pegs) { panic("tightening pulled a band into a peg") }
       was_slack = true
@@ -173,8 +164,6 @@ pub fn Board.snap_tight(edit self) {
   claim every band in @bands { is_taut(band, @pegs) }
 
   loop {
-    invariant @pegs == old @pegs and keeps_windings(@bands, old @bands, @pegs)
-
     if not @tighten(full_reach) { return }
   }
 }

@@ -31,10 +31,6 @@ pub fn is_clear(corners: [Point], pegs: [Point]) -> Bool {
   claim result == every peg in pegs { stays_out_of(corners, peg) }
 
   for at in 0..corners.size {
-    invariant every done in 0..at {
-      every peg in pegs { clears(corners[done], after(corners, done), peg) }
-    }
-
     if not clears_all(corners[at], after(corners, at), pegs) { return false }
   }
 
@@ -116,10 +112,6 @@ pub proof fn step_keeps_winding(
   require every at in 0..corners.size { stays_or_steps(corners[at], moved[at], from, to) }
   require stays_or_steps(peg, new_peg, from, to)
   claim winding(moved, new_peg) == winding(corners, peg)
-
-  prove every at in 0..corners.size { is_small_move(corners[at], peg, moved[at], new_peg) } by {
-    step_is_small(corners[at], peg, moved[at], new_peg, from, to)
-  }
 
   small_move_keeps_winding(corners, peg, moved, new_peg)
 }

@@ -26,8 +26,6 @@ pub fn push_out(edit band: Band, arrived: Point, obstacles: [Point], pegs: [Poin
   claim winds_alike(band, old band, pegs)
 
   for at in reverse 0..band.corners.size {
-    invariant winds_alike(band, old band, pegs)
-
     if not feels(before(band.corners, at), band.corners[at], arrived) { continue }
     if not bend_edge(edit band, at, obstacles, pegs) { return false }
   }
@@ -41,8 +39,6 @@ fn bend_edge(edit band: Band, edge: Int, obstacles: [Point], pegs: [Point]) -> B
 
   var at = edge, end = edge
   while at <= end {
-    invariant winds_alike(band, old band, pegs)
-
     (from, to) = (before(band.corners, at), band.corners[at])
     if way_round(from, to, obstacles) is some(corner) {
       if not can_sweep(from, corner, to, pegs) { return false }

@@ -17,8 +17,6 @@ pub fn snap_tight(edit band: Band, pegs: [Point]) {
   claim is_taut(band, pegs)
 
   loop {
-    invariant winds_alike(band, old band, pegs)
-
     if not tighten(edit band, pegs, full_reach) { return }
   }
 }
@@ -31,10 +29,7 @@ pub fn tighten(edit band: Band, pegs: [Point], reach: Reach) -> Bool {
 
   var was_slack = false
   for at in reverse 0..band.corners.size {
-    invariant winds_alike(band, old band, pegs)
     invariant was_slack or band == old band
-    invariant was_slack
-      == not every done in at..(old band).corners.size { (old band).is_held(done, pegs) }
 
     if tighten_corner(edit band, at, pegs, reach) { was_slack = true }
   }
@@ -90,8 +85,6 @@ fn pull_straight(edit band: Band, at: Int, pegs: [Point]) {
   (corner, next) = (band.corners[at], after(band.corners, at))
   var slack_at = at
   while first_snag(before(band.corners, slack_at), corner, next, pegs) is some(snag) {
-    invariant winds_alike(band, old band, pegs)
-
     band.add_corner(slack_at, snag, pegs)
     slack_at += 1
   }

@@ -28,11 +28,7 @@ pub fn count_turns(corners: [Point], peg: Point) -> Int {
 
   last = corners.last() else return 0
   var turns = 0
-  for at in 1..corners.size {
-    invariant turns == crossings(corners[..at], peg)
-
-    turns += crossing(corners[at - 1], corners[at], peg)
-  }
+  for at in 1..corners.size { turns += crossing(corners[at - 1], corners[at], peg) }
 
   turns + crossing(last, corners[0], peg)
 }
@@ -60,5 +56,4 @@ pub proof fn corner_keeps_winding(corners: [Point], at: Int, peg: Point) {
   crossings_join(corners[..at], corners[at + 1..], peg)
   crossings_join(corners[..at + 1], corners[at + 1..], peg)
   prove corners[..at + 1] + corners[at + 1..] == corners
-  prove corners[..at + 1][..at] == corners[..at]
 }

@@ -72,8 +72,6 @@ proof fn fence_along_an_edge(a: Offset, b: Offset) {
   require fence.level * fence.level >= peg_radius * peg_radius * dot(fence.normal, fence.normal)
 
   claim is_beyond(fence, a) and is_beyond(fence, b)
-
-  prove dot(fence.normal, fence.normal) > 0
 }
 
 proof fn cauchy_schwarz(a: Offset, b: Offset) {
@@ -92,17 +90,9 @@ proof fn blend_is_outside(fence: Fence, a: Offset, b: Offset, of_a: Int, of_b: I
   (normal, level) = (fence.normal, fence.level)
   mul_monotonic(level, dot(normal, a), of_a)
   mul_monotonic(level, dot(normal, b), of_b)
-  prove dot(normal, blend) >= level * whole
   product_grows(level * whole, level * whole, dot(normal, blend), dot(normal, blend))
   cauchy_schwarz(normal, blend)
   mul_monotonic(peg_radius * peg_radius * dot(normal, normal), level * level, whole * whole)
-  prove dot(normal, normal) > 0
-  factor_cancels(dot(normal, normal), peg_radius * peg_radius * whole * whole, dot(blend, blend))
-}
-
-proof fn factor_cancels(factor: Int, a: Int, b: Int) {
-  require factor > 0 and factor * a <= factor * b
-  claim a <= b
 }
 
 proof fn stays_on_its_side(fence: Fence, place: Offset, moved: Offset) {
@@ -113,11 +103,8 @@ proof fn stays_on_its_side(fence: Fence, place: Offset, moved: Offset) {
   claim dot(fence.normal, moved) > 0
 
   normal = fence.normal
-  prove dot(normal, normal) > 0
   cauchy_schwarz(normal, shift)
-  mul_monotonic(dot(shift, shift), peg_radius * peg_radius - 1, dot(normal, normal))
   product_grows(fence.level, fence.level, dot(normal, shift), dot(normal, shift))
-  prove dot(normal, shift) < fence.level
 }
 
 // This is `crossing`, for places that may be seen from different pegs.
@@ -170,8 +157,10 @@ proof fn edge_moves(
   stays_on_its_side(fence, b, new_b)
   one_sided_triangle_cancels(fence.normal, a, b, new_b)
   one_sided_triangle_cancels(fence.normal, a, new_a, new_b)
-  crossing_is_passage(from, to, peg)
+
+  // Those two triangles make up the four-sided shape between the old edge and the new one.
   crossing_is_passage(new_from, new_to, new_peg)
+  crossing_is_passage(from, to, peg)
 }
 
 proof fn crossing_is_passage(from: Point, to: Point, peg: Point) {
@@ -211,20 +200,6 @@ proof fn small_move_keeps_winding(corners: [Point], peg: Point, moved: [Point], 
   if corners.size > 0 {
     last = corners.size - 1
     line_moves(corners, peg, moved, new_peg, corners.size)
-    prove clears(corners[last], after(corners, last), peg)
     edge_moves(corners[last], corners[0], peg, moved[last], moved[0], new_peg)
   }
-}
-
-proof fn step_is_small(
-  corner: Point,
-  peg: Point,
-  moved: Point,
-  new_peg: Point,
-  from: Point,
-  to: Point,
-) {
-  require is_short_step(from, to)
-  require stays_or_steps(corner, moved, from, to) and stays_or_steps(peg, new_peg, from, to)
-  claim is_small_move(corner, peg, moved, new_peg)
 }

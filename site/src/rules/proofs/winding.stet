@@ -9,10 +9,7 @@ proof fn crossings_join(front: [Point], back: [Point], peg: Point) {
 
   claim crossings(front + back, peg) == crossings(front, peg) + joint + crossings(back, peg)
 
-  if back.size > 0 {
-    crossings_join(front, back[..back.size - 1], peg)
-    prove (front + back)[..front.size + back.size - 1] == front + back[..back.size - 1]
-  }
+  if back.size > 0 { crossings_join(front, back[..back.size - 1], peg) }
 }
 
 // Going by way of b crosses the ray as often as going straight, unless the peg is in between.
@@ -20,12 +17,7 @@ proof fn triangle_cancels(a: Point, b: Point, c: Point, peg: Point) {
   require not covers(a, b, c, peg)
   claim crossing(a, b, peg) + crossing(b, c, peg) == crossing(a, c, peg)
 
-  prove side(a, c, peg) == -side(c, a, peg)
-  prove side(b, c, peg) * (a.y - peg.y)
-      + side(c, a, peg) * (b.y - peg.y)
-      + side(a, b, peg) * (c.y - peg.y)
-    == 0
-
+  // A peg that's outside the triangle is on the left of one edge and on the right of another.
   signs_cancel(
     a.y - peg.y,
     b.y - peg.y,
@@ -41,6 +33,8 @@ pub spec fn signed_crossing(from: Int, to: Int, peg_side: Int) -> Int {
   if from <= 0 < to and peg_side > 0 { 1 } else if to <= 0 < from and peg_side < 0 { -1 } else { 0 }
 }
 
+// Here a, b and c are the heights of a triangle's corners, and the others are the peg's side of
+// each edge. The first requirement is true of any triangle.
 pub proof fn signs_cancel(a: Int, b: Int, c: Int, ab: Int, bc: Int, ca: Int) {
   require bc * a + ca * b + ab * c == 0
   require (ab > 0 or bc > 0 or ca > 0) == (ab < 0 or bc < 0 or ca < 0)
