@@ -54,7 +54,8 @@ These are only tested, the first three on generated boards:
   is zero, as a real band can, and the shortest band with just the same numbers would have to cross a peg.
 - All bands are the same size at rest, so warmth follows length. Bands pass over each other freely.
 - Each rotated copy is a real band. If the pegs aren't symmetric, the copies catch differently.
-- A dragged peg slides round other pegs, and a new peg nudges a band aside.
+- A dragged peg slides round other pegs. If they hem it in, it waits for you to lead it out. A new
+  peg nudges a band aside.
 - A board holds 150 pegs and 72 bands, counting copies. A very long stroke is closed for you, and a peg
   stops if it would wind the bands more than about 500 turns in all. The page says so each time.
 - Opening a link doesn't replace your saved design until you change something. Tabs share one design,

@@ -10,8 +10,10 @@ import ./twins { Twin, twins }
 // This is still less than a peg's radius after a twin's rounding.
 const stride = 50.0
 
-// The directions to try, in degrees from straight ahead.
-const swerves: List<F64> = [0.0, 25.0, -25.0, 50.0, -50.0, 75.0, -75.0, 95.0, -95.0]
+// The directions to try, in degrees from straight ahead. The last few back out of a dead end.
+const swerves: List<F64> = [
+  0.0, 25.0, -25.0, 50.0, -50.0, 75.0, -75.0, 95.0, -95.0, 125.0, -125.0, 155.0, -155.0,
+]
 
 // How many steps a peg will try without getting any nearer.
 const patience = 8
@@ -19,7 +21,7 @@ const patience = 8
 // Stirring pegs round each other can double a band's length every turn, as it does a rope of taffy.
 const most_corners = 6000
 
-pub const all_the_way = 1000
+const all_the_way = 1000
 
 pub type Stuck = jammed | overwound
 

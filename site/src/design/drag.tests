@@ -57,3 +57,9 @@ test "bands that are wound too far take no more, but can still be eased" {
   expect dragged(board, Grip(Point(0, 500), 1, board.pegs), Point(0, -200)) fails Stuck.overwound
   expect drag_first(board, center).pegs[0] == center
 }
+
+test "a peg gets across the board, though its twins crowd the center" {
+  board = Layout.rings.board(12)
+  grip = Grip(Point(0, -2050), 12, board.pegs)
+  expect grip.peg(dragged(board, grip, Point(300, 2350)).pegs) == Point(300, 2350)
+}

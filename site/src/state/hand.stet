@@ -1,5 +1,5 @@
 // Turns presses, moves and releases on the board into changes to it.
-import ../design/drag { Grip, all_the_way, steps_a_frame }
+import ../design/drag { Grip }
 import ../design/pen
 import ../design/twins { twins }
 import ../rules/board { Board, are_apart }
@@ -88,19 +88,14 @@ task follow_pointer {
 
   loop {
     _ = await Window.next_frame()
-    if @gesture is :dragging(drag) { pull(drag, steps_a_frame(desk.board, drag.grip)) }
+    if @gesture is :dragging(drag) { _ = studio.drag(drag.grip, drag.target) }
   }
 }
 
-fn pull(drag: Drag, most_steps: Int) {
-  if not studio.drag(drag.grip, drag.target, most_steps) { say_held_back() }
-}
-
-action say_held_back() {
-  skip if running
-
-  toasts.show("The bands won't stretch any further that way.")
-  await sleep(5s)
+// A peg that's still trailing catches up.
+fn finish_drag(drag: Drag) {
+  while studio.drag(drag.grip, drag.target) {}
+  desk.finish_change(drag.start)
 }
 
 fn draw_to(place: Point) {
@@ -117,10 +112,7 @@ fn draw_to(place: Point) {
 pub fn release() {
   match copy @gesture {
     :idle => return
-    :dragging(drag) => {
-      pull(drag, all_the_way)
-      desk.finish_change(drag.start)
-    }
+    :dragging(drag) => finish_drag(drag)
     :pressing(place, peg) => tap(place, peg)
     :drawing(_) => studio.add_loop(@line + @way_home)
   }

@@ -1,4 +1,4 @@
-import test_tabs { css, wait }
+import test_tabs { css, open_tab }
 import ../gestures { box, extent, has_peg, open_rings, round_top_two, stroke, trace_out }
 
 with test_tabs
@@ -73,5 +73,25 @@ test "a drag that's interrupted is taken back" {
   tab.finger_move(css("#board"), 400.0, -2200.0)
   expect not has_peg(tab, 0, -2050)
   tab.cancel_touch()
+  expect has_peg(tab, 0, -2050)
+}
+
+test "a peg that's still trailing when it's let go ends up under the pointer" {
+  tab = open_tab("/")
+  tab.click("Repeat 12 times")
+  tab.set_frame_rate(1)
+  stroke(tab, [(0, -2050), (0, -900)])
+  expect has_peg(tab, 0, -900)
+}
+
+test "a drag that would wind the bands too far goes partway, and says why it stopped" {
+  set_time_limit(120s)
+  tab = open_tab("/")
+  tab.click("Repeat 12 times")
+  tab.set_frame_rate(1)
+  stroke(tab, [(0, -2050), (300, 2350)])
+  expect tab.is_visible("The bands won't stretch any further that way.")
+  expect not has_peg(tab, 0, -2050) and not has_peg(tab, 300, 2350)
+  tab.click("Undo")
   expect has_peg(tab, 0, -2050)
 }

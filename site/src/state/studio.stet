@@ -1,5 +1,5 @@
 // The choices that have been made, and the changes that can be made to the board with them.
-import ../design/drag { Grip, dragged }
+import ../design/drag { Grip, dragged, steps_a_frame }
 import ../design/layouts { Layout }
 import ../design/patterns
 import ../design/summary { Bundle }
@@ -107,11 +107,23 @@ pub fn grab(peg: Point) -> Grip {
   Grip(peg, @repeat, desk.board.pegs)
 }
 
-// Returns false if the bands hold the peg back.
-pub fn drag(grip: Grip, target: Point, most_steps: Int) -> Bool {
-  next = dragged(desk.board, grip, target, most_steps: most_steps) catch _ { return false }
-  if next.pegs != desk.board.pegs { desk.preview(next) }
+// Takes the peg a frame's worth of steps toward the target. Returns false if it got no nearer.
+pub fn drag(grip: Grip, target: Point) -> Bool {
+  next = dragged(desk.board, grip, target, most_steps: steps_a_frame(desk.board, grip)) catch _ {
+    say_held_back()
+    return false
+  }
+
+  if next.pegs == desk.board.pegs { return false }
+  desk.preview(next)
   true
+}
+
+action say_held_back() {
+  skip if running
+
+  toasts.show("The bands won't stretch any further that way.")
+  await sleep(5s)
 }
 
 fn explain(refusal: Refusal) {

@@ -1,4 +1,4 @@
-import test_tabs { css }
+import test_tabs { css, open_tab }
 import ../gestures { box, open_rings, round_top_two, stroke, trace_out }
 
 with test_tabs
@@ -48,4 +48,32 @@ test "Repeat and Fill change the band that's picked, and no other" {
   tab.click(css(".pick", showing: "Band 1"))
   tab.click("Repeat 2 times")
   expect tab.count(css(".band")) == 13
+}
+
+test "picking a band shows its choices, and drawing another lets it go" {
+  tab = open_tab("/")
+  tab.click("Don't repeat")
+  tab.click(css(".pick", showing: "Band 2"))
+  expect tab.attribute("Rose", "aria-pressed") == "true"
+  expect tab.attribute("Repeat 6 times", "aria-pressed") == "true"
+  stroke(tab, round_top_two)
+  tab.click("Lime")
+  expect tab.count(css(".fill[fill='#ff3d7f']")) == 12
+}
+
+test "a row takes off its own band after the rows have been renumbered" {
+  tab = open_tab("/")
+  tab.click("Take off band 1")
+  tab.click("Take off band 2")
+  expect tab.count(css(".fill")) == 6 and tab.count(css(".fill[fill='#ff3d7f']")) == 6
+}
+
+test "a loop whose copies won't all fit adds none of them, and the page says why" {
+  set_time_limit(120s)
+  tab = open_tab("/")
+  tab.set_reduced_motion(true)
+  tab.click("Repeat 12 times")
+  for _ in 0..5 { stroke(tab, round_top_two) }
+  expect tab.count(css(".band")) == 18 + 4 * 12
+  expect tab.is_visible("A board holds up to 72 bands. Take some off first.")
 }
