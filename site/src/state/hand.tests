@@ -80,8 +80,8 @@ test "a peg that's still trailing when it's let go ends up under the pointer" {
   tab = open_tab("/")
   tab.click("Repeat 12 times")
   tab.set_frame_rate(1)
-  stroke(tab, [(0, -2050), (0, -900)])
-  expect has_peg(tab, 0, -900)
+  stroke(tab, [(0, -2050), (2350, -300)])
+  expect has_peg(tab, 2350, -300)
 }
 
 test "a drag that would wind the bands too far goes partway, and says why it stopped" {
