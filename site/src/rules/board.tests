@@ -24,6 +24,26 @@ test "a new peg pushes a band to the side that it was already on" {
   }
 }
 
+fn slack_square(peg: Point) -> Board {
+  var board = Board()
+  board.add_peg(peg)
+  board.add_band(Band(square(1000)))
+  board
+}
+
+test "a new peg can land on a corner of a band that's still slack" {
+  for (peg, turns) in [(Point(990, 980), 1), (Point(1010, 1020), 0)] {
+    var board = slack_square(center)
+    board.add_peg(peg)
+    expect board.pegs.map(it => count_turns(board.settled().bands[0].corners, it)) == [1, turns]
+  }
+}
+
+test "a peg can step onto a corner of a band that's still slack" {
+  board = slack_square(Point(1100, 1020)).after_step(0, Point(1050, 1020))
+  expect board?.bands.map(band => count_turns(band.corners, Point(1050, 1020))) == [0]
+}
+
 test "when its peg is pulled out, a band catches on the next one in" {
   var board = board_of([center, Point(1000, 0), Point(600, 0)], square(2000))
   board.pull_peg(Point(1000, 0))

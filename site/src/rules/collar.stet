@@ -15,7 +15,7 @@ pub fn collar(peg: Point) -> List<Point> {
   spokes.map(spoke => Point(peg.x + spoke.x, peg.y + spoke.y))
 }
 
-fn is_within_reach(point: Point, peg: Point) -> Bool {
+pub fn is_within_reach(point: Point, peg: Point) -> Bool {
   squared_distance(point, peg) <= collar_radius * collar_radius
 }
 
@@ -107,5 +107,9 @@ pub fn steer(drawn: [Point], pegs: [Point]) -> List<Point> {
 
 fn nearest_outside(point: Point, pegs: [Point]) -> Point {
   peg = pegs.first_where(peg => is_within_reach(point, peg)) else return point
+  nearest_on_collar(point, peg)
+}
+
+pub fn nearest_on_collar(point: Point, peg: Point) -> Point {
   collar(peg).min_by(corner => squared_distance(corner, point)) else panic("a collar has corners")
 }

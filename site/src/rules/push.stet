@@ -1,9 +1,9 @@
 // How a band gives way to a peg.
 import ./band { Band, avoids, can_sweep, follows, staying_follows, winds_alike }
 import ./clearance { is_clear, is_short_step, is_still_clear, peg_radius }
-import ./collar { collar_radius, way_round }
+import ./collar { collar_radius, is_on_collar, is_within_reach, nearest_on_collar, way_round }
 import ./geometry { Bounds, Point, is_near_line }
-import ./winding { before }
+import ./winding { after, before }
 
 // An edge that's further than this from where a peg has just arrived can't have felt it.
 const felt_within = collar_radius + peg_radius
@@ -25,9 +25,31 @@ fn passes_near(corners: [Point], peg: Point) -> Bool {
 pub fn push_out(edit band: Band, arrived: Point, obstacles: [Point], pegs: [Point]) -> Bool {
   claim winds_alike(band, old band, pegs)
 
+  if not push_corners_out(edit band, arrived, pegs) { return false }
   for at in reverse 0..band.corners.size {
     if not feels(before(band.corners, at), band.corners[at], arrived) { continue }
     if not bend_edge(edit band, at, obstacles, pegs) { return false }
+  }
+
+  true
+}
+
+// A peg can land on the corners of a slack band. No bend would get an edge that ends under the peg
+// out of it, so those corners have to move first.
+// allow(slow-guard): The band checks each move, so that choosing it needs no proof.
+fn push_corners_out(edit band: Band, arrived: Point, pegs: [Point]) -> Bool {
+  claim winds_alike(band, old band, pegs)
+
+  for at in 0..band.corners.size {
+    corner = band.corners[at]
+    if not is_within_reach(corner, arrived) or is_on_collar(corner, arrived) { continue }
+
+    place = nearest_on_collar(corner, arrived)
+    is_free = can_sweep(before(band.corners, at), place, corner, pegs)
+      and can_sweep(place, corner, after(band.corners, at), pegs)
+    if not is_free { return false }
+    band.add_corner(at, place, pegs)
+    band.drop_corner(at + 1, pegs)
   }
 
   true

@@ -12,6 +12,15 @@ test "a tap adds a peg and its twins, and another pulls them out" {
   expect tab.count(css(".peg")) == 61
 }
 
+test "a peg that's put down on a band as it shrinks catches it" {
+  tab = open_rings()
+  trace_out(tab, round_top_two)
+  tab.pointer_up()
+  expect tab.count(css(".band.slack")) == 1
+  stroke(tab, [(190, -2375)])
+  expect has_peg(tab, 190, -2375) and extent(tab) == (-80, -2780, 270, -1970)
+}
+
 test "a double click counts once" {
   tab = open_rings()
   tab.point_at(css("#board"), 0.0, -2050.0)
