@@ -23,8 +23,8 @@ calls that return. That tightening and dragging always finish is only tested.
 
 **A band never passes through a peg.** It's proved that no board has any point of a band inside a
 peg, even partway through tightening or a drag, and that no two pegs overlap. That holds because it's
-checked on every call that changes them, and a change that fails the check is refused. That drawing,
-tightening and dragging never fail it is only tested.
+checked on every call that changes them. A new band, a new peg or a step of a drag that fails the check
+is refused, and tightening that fails it panics. That ordinary use never fails it is only tested.
 
 **Tightening keeps the number of times that a band winds round each peg.** It's proved that
 tightening, each step of a dragged peg, and adding a peg keep the winding of every band round every

@@ -4,10 +4,8 @@
 // of points begins with its size.
 import ../rules/band { Band }
 import ../rules/board { Board }
-import ../rules/collar { way_round }
 import ../rules/family { Dye, Family, Repeat }
 import ../rules/geometry { Coordinate, Point }
-import ../rules/winding { after }
 import ./summary { bundles }
 
 import codec
@@ -54,10 +52,6 @@ pub fn decode(text: Str) -> Board? {
 }
 
 fn is_at_rest(band: Band, pegs: [Point]) -> Bool {
-  for at, corner in band.corners {
-    if way_round(corner, after(band.corners, at), pegs) is not none { return false }
-  }
-
   not band.corners.is_empty() and not band.is_slack(pegs)
 }
 

@@ -1,6 +1,7 @@
 // The pegs and the bands on them. Everything that the page shows or saves is a Board.
 import ./band { Band, avoids, follows, is_taut, winds_alike }
 import ./clearance { is_clear, is_short_step }
+import ./collar { cuts_any_collar }
 import ./family { Dye }
 import ./geometry { Point, center, squared_distance }
 import ./push { give_way, push_out }
@@ -121,8 +122,14 @@ pub fn Board.add_band(edit self, take band: Band) {
     @bands == old @bands + [old band] and @pegs == old @pegs
   }
 
+  spec has_room = avoids(old band, old @pegs) and not cuts_any_collar((old band).corners, old @pegs)
+  claim succeeds == (has_room and old @bands.size < max_bands)
+
   if @bands.size >= max_bands { fail Refusal.too_many_bands }
-  if not is_clear(band.corners, @pegs) { fail Refusal.no_room }
+  if not is_clear(band.corners, @pegs) or cuts_any_collar(band.corners, @pegs) {
+    fail Refusal.no_room
+  }
+
   @bands.push(band)
 }
 

@@ -1,5 +1,7 @@
 import ./geometry { perimeter }
-import ./models { Hole, Spacing, board_of, is_same_cycle, once_round, pegs_in, scribble, square }
+import ./models {
+  Hole, Spacing, board_of, go_the_same_way, is_same_cycle, once_round, pegs_in, scribble, square,
+}
 import ./winding { count_turns }
 
 test "a peg needs room, on the board and away from the others" {
@@ -14,6 +16,25 @@ test "a peg needs room, on the board and away from the others" {
 test "a band that runs through a peg is refused" {
   var board = board_of([Point(0, 530)], [])
   expect board.add_band(Band(square(500))) fails Refusal.no_room
+}
+
+test "a band that only grazes a peg is refused too, since tightening could pull it in" {
+  var board = board_of([Point(0, 224), Point(0, -224)], [])
+  corners = [center, Point(147, -518), Point(-245, 0)]
+  expect is_clear(corners, board.pegs)
+  expect board.add_band(Band(corners)) fails Refusal.no_room
+}
+
+test "any band that a board takes can be tightened" (
+  holes: [Hole; 6],
+  places: [(i8, i8); 4],
+  spacing: Spacing,
+) {
+  var board = board_of(pegs_in(holes, spacing), [])
+  loose = scribble(places, spacing)
+  board.add_band(Band(loose)) catch :no_room { return }
+  board.snap_tight()
+  expect go_the_same_way(board.bands[0].corners, loose, board.pegs)
 }
 
 test "a new peg pushes a band to the side that it was already on" {

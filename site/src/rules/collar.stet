@@ -2,6 +2,7 @@
 // peg by half the band's thickness. A collar's corners are whole numbers, so a taut band is an
 // exact polygon, however many times it wraps a peg.
 import ./geometry { Bounds, Point, is_near_line, side, squared_distance }
+import ./winding { after }
 
 pub const collar_radius = 80
 
@@ -70,6 +71,15 @@ pub fn way_round(from: Point, to: Point, pegs: [Point]) -> Point? {
   } else {
     collar(peg).max_by(corner => side(from, to, corner))
   }
+}
+
+// Tightening relies on a closed line's starting outside the collars, and not just the pegs.
+pub fn cuts_any_collar(corners: [Point], pegs: [Point]) -> Bool {
+  for at, corner in corners {
+    if way_round(corner, after(corners, at), pegs) is not none { return true }
+  }
+
+  false
 }
 
 // Two convex shapes overlap unless a side of one of them keeps them apart.
