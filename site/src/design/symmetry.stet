@@ -2,9 +2,9 @@
 import math { tau }
 import ../rules/band { Band }
 import ../rules/board { Board }
-import ../rules/collar { steer }
 import ../rules/family { Family, Repeat }
 import ../rules/geometry { Point, distance }
+import ../rules/steer { steer }
 import ./plane { point_near }
 
 // Pegs that are meant to match can differ by this much, from rounding.

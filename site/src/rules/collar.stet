@@ -101,25 +101,6 @@ fn is_walled_off(from: Point, to: Point, ring: [Point]) -> Bool {
   false
 }
 
-// Bends a drawn line round any pegs that it runs into.
-pub fn steer(drawn: [Point], pegs: [Point]) -> List<Point> {
-  var line = drawn.map(point => nearest_outside(point, pegs)), at = 1
-  while at < line.size {
-    if way_round(line[at - 1], line[at], pegs) is some(corner) {
-      line.insert(at, corner)
-    } else {
-      at += 1
-    }
-  }
-
-  line
-}
-
-fn nearest_outside(point: Point, pegs: [Point]) -> Point {
-  peg = pegs.first_where(peg => is_within_reach(point, peg)) else return point
-  nearest_on_collar(point, peg)
-}
-
 pub fn nearest_on_collar(point: Point, peg: Point) -> Point {
   collar(peg).min_by(corner => squared_distance(corner, point)) else panic("a collar has corners")
 }

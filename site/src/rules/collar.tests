@@ -1,5 +1,3 @@
-import ./clearance { clears }
-
 const peg = Point(0, 0)
 const top = Point(0, -80)
 
@@ -23,17 +21,4 @@ test "a peg that touches a band from outside the bend doesn't snag it" {
   (a, b) = (Point(-500, -80), Point(500, -80))
   expect first_snag(a, b, Point(500, -900), [peg]) is none
   expect first_snag(a, b, Point(500, 900), [peg]) == top
-}
-
-test "a line that runs into a peg goes round the nearer side" {
-  expect steer([Point(-900, -5), Point(900, -5)], [peg]) == [Point(-900, -5), top, Point(900, -5)]
-  expect steer([Point(-900, 5), Point(900, 5)], [peg])[1] == Point(0, 80)
-}
-
-test "a steered line is clear of even the most crowded pegs" (places: List<(i8, i8)>) {
-  pegs = [peg, Point(170, 0), Point(85, 148), Point(-170, 0), Point(0, -170)]
-  line = steer(places.map(((x, y)) => Point(Int(x) * 2, Int(y) * 2)), pegs)
-  for at in 1..line.size {
-    expect pegs.all(other => clears(line[at - 1], line[at], other))
-  }
 }

@@ -1,8 +1,9 @@
 // Generated boards, and slow, plain models to compare the rules with.
 import ./band { Band }
 import ./board { Board }
-import ./collar { collar, steer }
+import ./collar { collar }
 import ./geometry { Point, center, perimeter }
+import ./steer { steer }
 
 pub const once_round: F64 = perimeter(collar(center))
 

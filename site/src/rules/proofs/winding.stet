@@ -1,6 +1,6 @@
 part of winding
 
-proof fn crossings_join(front: [Point], back: [Point], peg: Point) {
+pub proof fn crossings_join(front: [Point], back: [Point], peg: Point) {
   spec joint = if front.is_empty() or back.is_empty() {
     0
   } else {

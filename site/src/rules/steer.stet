@@ -1,0 +1,134 @@
+// A drawn line may run into pegs. Steering bends it round those, and leaves it on the same side of
+// every other peg.
+import ./clearance { clears }
+import ./collar { is_within_reach, nearest_on_collar, way_round }
+import ./geometry { Point, distance }
+import ./winding { count_turns, crossing, crossings, crossings_join }
+
+// This many would cut an edge across the whole board into pieces far smaller than a peg.
+const most_halvings = 11
+
+// No edge of the line, which isn't closed, is inside the peg.
+pub spec fn misses(line: [Point], peg: Point) -> Bool {
+  every at in 1..line.size { clears(line[at - 1], line[at], peg) }
+}
+
+// Going out by one line and back by the other makes no turn round the peg.
+pub spec fn passes_alike(line: [Point], drawn: [Point], peg: Point) -> Bool {
+  line.size > 0
+    and drawn.size > 0
+    and crossing(drawn[0], line[0], peg) + crossings(line, peg)
+      == crossings(drawn, peg) + crossing(drawn[drawn.size - 1], line[line.size - 1], peg)
+}
+
+// The line starts and ends where the drawn one does, or beside the peg that's there.
+pub spec fn ends_alike(line: [Point], drawn: [Point], pegs: [Point]) -> Bool {
+  line.size > 0
+    and drawn.size > 0
+    and line[0] == nearest_outside(drawn[0], pegs)
+    and line[line.size - 1] == nearest_outside(drawn[drawn.size - 1], pegs)
+}
+
+// It also cuts up any edge that's longer than `longest_edge`.
+pub fn steer(drawn: [Point], pegs: [Point], longest_edge: F64 = 10_000.0) -> List<Point> {
+  claim if drawn.is_empty() { result.is_empty() } else { ends_alike(result, drawn, pegs) }
+  claim every peg in pegs {
+    if drawn.size > 0 and misses(drawn, peg) { passes_alike(result, drawn, peg) }
+  }
+
+  var line: List<Point> = [nearest_outside(drawn.first() else return [], pegs)]
+  for at in 1..drawn.size {
+    invariant ends_alike(line, drawn[..at], pegs)
+    invariant every peg in pegs {
+      if misses(drawn, peg) { passes_alike(line, drawn[..at], peg) }
+    }
+
+    (from, to) = (drawn[at - 1], drawn[at])
+    pieces = (distance(from, to) / longest_edge).ceil().to_int_clamped(low: 1)
+    bent = steer_edge(line[line.size - 1], from, to, pieces, pegs)
+    prove every peg in pegs {
+      crossings(line + bent[1..], peg) == crossings(line, peg) + crossings(bent, peg)
+    } by {
+      crossings_join(line, bent[1..], peg)
+      crossings_join(bent[..1], bent[1..], peg)
+    }
+
+    line.extend(bent[1..])
+  }
+
+  line
+}
+
+// A long edge that's bent round one peg can swing across another. If so, it's tried in shorter
+// pieces, which swing less.
+fn steer_edge(start: Point, from: Point, to: Point, pieces: Int, pegs: [Point]) -> List<Point> {
+  claim result.first() == start and result.last() == nearest_outside(to, pegs)
+  claim every peg in pegs {
+    if clears(from, to, peg) { passes_alike(result, [from, to], peg) }
+  }
+
+  for halvings in 0..most_halvings {
+    line = bent_round(start, steps_between(from, to, pieces << halvings), pegs)
+    if line == [from, to] or crosses_no_peg(from, to, line, pegs) { return line }
+  }
+
+  panic("a line couldn't be steered round the pegs")
+}
+
+fn crosses_no_peg(from: Point, to: Point, line: [Point], pegs: [Point]) -> Bool {
+  require line.size > 0
+  claim if result {
+    every peg in pegs {
+      if clears(from, to, peg) { passes_alike(line, [from, to], peg) }
+    }
+  }
+
+  swept = [from] + line + [to]
+  prove every peg in pegs {
+    crossings(swept, peg)
+      == crossing(from, line[0], peg)
+        + crossings(line, peg)
+        + crossing(line[line.size - 1], to, peg)
+  } by {
+    crossings_join([from], line, peg)
+  }
+
+  pegs.all(peg => count_turns(swept, peg) == 0 or not clears(from, to, peg))
+}
+
+// This leaves out `from`.
+fn steps_between(from: Point, to: Point, count: Int) -> List<Point> {
+  claim result.last() == to
+
+  var steps = List<Point>()
+  for step in 1..count {
+    steps.push(
+      Point(from.x + (to.x - from.x) * step / count, from.y + (to.y - from.y) * step / count)
+    )
+  }
+
+  steps.push(to)
+  steps
+}
+
+fn bent_round(start: Point, steps: [Point], pegs: [Point]) -> List<Point> {
+  require steps.size > 0
+  claim result.first() == start and result.last() == nearest_outside(steps[steps.size - 1], pegs)
+
+  var line: List<Point> = [start], at = 1
+  for step in steps { line.push(nearest_outside(step, pegs)) }
+  while at < line.size {
+    if way_round(line[at - 1], line[at], pegs) is some(corner) {
+      line.insert(at, corner)
+    } else {
+      at += 1
+    }
+  }
+
+  line
+}
+
+fn nearest_outside(point: Point, pegs: [Point]) -> Point {
+  peg = pegs.first_where(peg => is_within_reach(point, peg)) else return point
+  nearest_on_collar(point, peg)
+}
