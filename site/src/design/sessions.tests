@@ -5,9 +5,9 @@ import ../rules/geometry { Point }
 import ./code { decode, encode }
 import ./drag { Grip, dragged }
 import ./layouts { Layout }
-import ./pen { line_through, way_home }
+import ./pen { with_stroke }
 import ./plane { point_near }
-import ./symmetry { repeated_anew, unused_family_id, with_loop }
+import ./symmetry { repeated_anew, unused_family_id }
 import ./twins { pull_twins, with_pegs_at }
 
 data Spot { x: i8, y: i8 }
@@ -20,9 +20,8 @@ type Move = draw([Spot; 4]) | add(Spot) | pull(u8) | drag(u8, Spot) | repeat_fir
 fn after_move(take board: Board, move: Move, repeat: Repeat) -> Board {
   match move {
     :draw(spots) => {
-      line = line_through(spots.map(spot => spot.place()), board.pegs)
       family = Family { id: unused_family_id(board), repeat }
-      with_loop(board, line + way_home(line, board.pegs), family) catch :too_many_bands { board }
+      with_stroke(board, spots.map(spot => spot.place()), family) catch :too_many_bands { board }
     }
     :add(spot) => with_pegs_at(board, spot.place(), repeat) catch :no_room | :too_many_pegs {
       board

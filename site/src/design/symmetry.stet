@@ -1,10 +1,10 @@
 // Repeating things by rotation about the center of the board.
 import math { tau }
-import ../rules/band { Band }
+import ../rules/band { Band, winds_alike }
 import ../rules/board { Board }
 import ../rules/family { Family, Repeat }
 import ../rules/geometry { Point, distance }
-import ../rules/steer { steer }
+import ../rules/steer { steer_loop, winds_as_drawn }
 import ./plane { point_near }
 
 // Pegs that are meant to match can differ by this much, from rounding.
@@ -12,9 +12,18 @@ const tolerance = 6.0
 
 // The point after `steps` clockwise turns, of which `repeat` make a whole one.
 pub fn turned(point: Point, steps: Int, repeat: Repeat) -> Point {
+  if steps == 0 { return point }
+
   angle = tau * F64(steps) / F64(repeat)
   (x, y) = (F64(point.x), F64(point.y))
   point_near(x * angle.cos() - y * angle.sin(), x * angle.sin() + y * angle.cos())
+}
+
+pub fn turned_line(line: [Point], steps: Int, repeat: Repeat) -> List<Point> {
+  claim result.size == line.size
+  claim if steps == 0 { result == line }
+
+  line.map(point => turned(point, steps, repeat))
 }
 
 // The index of the peg that stands where this one would after those turns.
@@ -36,13 +45,35 @@ pub fn repeat_of(pegs: [Point]) -> Repeat {
   1
 }
 
+// The board has the `earlier` bands, and then one for the line and for each of its turned copies,
+// which winds as that does.
+pub spec fn has_copies(board: Board, earlier: [Band], line: [Point], family: Family) -> Bool {
+  board.bands.size == earlier.size + family.repeat
+    and board.bands.starts_with(earlier)
+    and every steps in 0..family.repeat {
+      band = board.bands[earlier.size + steps]
+      band.family == family
+        and winds_as_drawn(band.corners, turned_line(line, steps, family.repeat), board.pegs)
+    }
+}
+
 // Lays a closed line and its copies on the board, still slack. Each copy is a real band, which
 // catches on the pegs that it finds, so the rules hold even if those aren't symmetric.
 pub fn with_loop(take board: Board, line: [Point], family: Family) -> Board {
-  closed = line + [line.first() else return board]
+  claim if succeeds { result.pegs == (old board).pegs }
+  claim if succeeds and line.size > 0 { has_copies(result, (old board).bands, line, family) }
+
+  if line.is_empty() { return board }
   for steps in 0..family.repeat {
-    corners = steer(closed.map(point => turned(point, steps, family.repeat)), board.pegs)
-    board.add_band(Band(corners, family))
+    invariant board.pegs == (old board).pegs and board.bands.starts_with((old board).bands)
+    invariant board.bands.size == (old board).bands.size + steps
+    invariant every done in 0..steps {
+      band = board.bands[(old board).bands.size + done]
+      band.family == family
+        and winds_as_drawn(band.corners, turned_line(line, done, family.repeat), board.pegs)
+    }
+
+    board.add_band(Band(steer_loop(turned_line(line, steps, family.repeat), board.pegs), family))
   }
 
   board
@@ -50,6 +81,17 @@ pub fn with_loop(take board: Board, line: [Point], family: Family) -> Board {
 
 // Replaces a band's copies with a different number of them.
 pub fn repeated_anew(take board: Board, band: Band, repeat: Repeat) -> Board {
+  spec others = (old board).bands.filter(other => other.family.id != band.family.id)
+  claim if succeeds { result.pegs == (old board).pegs }
+  claim if succeeds and band.corners.size > 0 {
+    has_copies(result, others, band.corners, Family { ..band.family, repeat })
+  }
+
+  // The band itself keeps its winding round every peg.
+  claim if succeeds and band.corners.size > 0 and (old board).bands.has(band) {
+    winds_alike(result.bands[others.size], band, result.pegs)
+  }
+
   board.take_off(band.family.id)
   with_loop(board, band.corners, Family { ..band.family, repeat })
 }

@@ -134,6 +134,8 @@ pub fn Board.add_band(edit self, take band: Band) {
 }
 
 pub fn Board.take_off(edit self, family_id: Int) {
+  claim @pegs == old @pegs and @bands == (old @bands).filter(band => band.family.id != family_id)
+
   @bands.retain(band => band.family.id != family_id)
 }
 

@@ -1,9 +1,11 @@
 // A drawn line may run into pegs. Steering bends it round those, and leaves it on the same side of
 // every other peg.
-import ./clearance { clears }
+import ./clearance { clears, stays_out_of }
 import ./collar { is_within_reach, nearest_on_collar, way_round }
 import ./geometry { Point, distance }
-import ./winding { count_turns, crossing, crossings, crossings_join }
+import ./winding { after, count_turns, crossing, crossings, crossings_join, winding }
+
+const any_length = 10_000.0
 
 // This many would cut an edge across the whole board into pieces far smaller than a peg.
 const most_halvings = 11
@@ -29,8 +31,15 @@ pub spec fn ends_alike(line: [Point], drawn: [Point], pegs: [Point]) -> Bool {
     and line[line.size - 1] == nearest_outside(drawn[drawn.size - 1], pegs)
 }
 
+// A closed line winds as the drawn one does round each peg that the drawn one stays out of.
+pub spec fn winds_as_drawn(line: [Point], drawn: [Point], pegs: [Point]) -> Bool {
+  every peg in pegs {
+    if stays_out_of(drawn, peg) { winding(line, peg) == winding(drawn, peg) }
+  }
+}
+
 // It also cuts up any edge that's longer than `longest_edge`.
-pub fn steer(drawn: [Point], pegs: [Point], longest_edge: F64 = 10_000.0) -> List<Point> {
+pub fn steer(drawn: [Point], pegs: [Point], longest_edge: F64 = any_length) -> List<Point> {
   claim if drawn.is_empty() { result.is_empty() } else { ends_alike(result, drawn, pegs) }
   claim every peg in pegs {
     if drawn.size > 0 and misses(drawn, peg) { passes_alike(result, drawn, peg) }
@@ -57,6 +66,16 @@ pub fn steer(drawn: [Point], pegs: [Point], longest_edge: F64 = 10_000.0) -> Lis
   }
 
   line
+}
+
+// The same for a closed line.
+pub fn steer_loop(drawn: [Point], pegs: [Point], longest_edge: F64 = any_length) -> List<Point> {
+  claim result.is_empty() == drawn.is_empty()
+  claim winds_as_drawn(result, drawn, pegs)
+
+  closed = drawn + [drawn.first() else return []]
+  prove every at in 1..closed.size { closed[at] == after(drawn, at - 1) }
+  steer(closed, pegs, longest_edge: longest_edge)
 }
 
 // A long edge that's bent round one peg can swing across another. If so, it's tried in shorter

@@ -35,13 +35,14 @@ var last_tap: (Point, Moment)? = none
 
 pub live is_busy = @gesture is not :idle
 
-// The line that's being drawn, and the way that it would close if it were let go now.
-pub live line = match @gesture {
-  :drawing(stroke) => pen.line_through(stroke, desk.board.pegs)
+live pen_places = match @gesture {
+  :drawing(stroke) => stroke
   else => List<Point>()
 }
 
-pub live way_home = pen.way_home(@line, desk.board.pegs)
+// The line that's being drawn, and the way that it would close if it were let go now.
+pub live line = pen.line_through(@pen_places, desk.board.pegs)
+pub live way_home = pen.way_home(@pen_places, desk.board.pegs)
 
 // The indexes of the pegs that are in hand, or would be after a press.
 pub live lit_pegs = match peg_in_hand() {
@@ -114,7 +115,7 @@ pub fn release() {
     :idle => return
     :dragging(drag) => finish_drag(drag)
     :pressing(place, peg) => tap(place, peg)
-    :drawing(_) => studio.add_loop(@line + @way_home)
+    :drawing(stroke) => studio.add_loop(stroke)
   }
 
   @gesture = :idle

@@ -2,8 +2,9 @@
 import ../design/drag { Grip, dragged, steps_a_frame }
 import ../design/layouts { Layout }
 import ../design/patterns
+import ../design/pen { with_stroke }
 import ../design/summary { Bundle }
-import ../design/symmetry { repeat_of, repeated_anew, unused_family_id, with_loop }
+import ../design/symmetry { repeat_of, repeated_anew, unused_family_id }
 import ../design/twins { pull_twins, with_pegs_at }
 import ../rules/board { Board, Refusal, max_bands, max_pegs }
 import ../rules/family { Dye, Family, Repeat }
@@ -79,10 +80,10 @@ fn start_from(take next: Board, suited: Repeat) {
   desk.change(next)
 }
 
-pub fn add_loop(line: [Point]) {
+pub fn add_loop(stroke: [Point]) {
   @selected_id = none
   family = Family { id: unused_family_id(desk.board), repeat: @repeat, dye: @dye }
-  next = with_loop(desk.board, line, family) catch why { return explain(why) }
+  next = with_stroke(desk.board, stroke, family) catch why { return explain(why) }
   if not next.settled().bands.any(band => band.family == family) {
     toasts.show("That loop wasn't caught on any peg.")
   }

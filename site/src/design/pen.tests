@@ -1,0 +1,16 @@
+import ../rules/family { Repeat }
+import ../rules/models { Hole, Spacing, board_of, go_the_same_way, pegs_in, scribble }
+
+test "a band takes the route that was shown, and the stroke's among the pegs that it missed" (
+  holes: [Hole; 30],
+  places: [(i8, i8); 6],
+  spacing: Spacing,
+  repeat: Repeat,
+) {
+  (pegs, stroke) = (pegs_in(holes, spacing), scribble(places, spacing))
+  var board = with_stroke(board_of(pegs, []), stroke, Family { repeat })
+  board.snap_tight()
+  corners = board.bands[0].corners
+  expect go_the_same_way(corners, line_through(stroke, pegs) + way_home(stroke, pegs), pegs)
+  expect go_the_same_way(corners, stroke, pegs.filter(peg => is_clear(stroke, [peg])))
+}
