@@ -94,6 +94,14 @@ pub fn is_short_step(from: Point, to: Point) -> Bool {
   squared_distance(from, to) < peg_radius * peg_radius
 }
 
+// Whether a corner has moved by less than a peg's radius, as seen from a peg that may have moved
+// too.
+pub spec fn is_small_move(corner: Point, peg: Point, new_corner: Point, new_peg: Point) -> Bool {
+  x = (new_corner.x - new_peg.x) - (corner.x - peg.x)
+  y = (new_corner.y - new_peg.y) - (corner.y - peg.y)
+  x * x + y * y < peg_radius * peg_radius
+}
+
 // The point has either stayed where it was, or taken the same step as from `from` to `to`.
 pub spec fn stays_or_steps(point: Point, moved: Point, from: Point, to: Point) -> Bool {
   moved == point or (moved.x - point.x == to.x - from.x and moved.y - point.y == to.y - from.y)

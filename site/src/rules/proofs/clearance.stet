@@ -183,16 +183,13 @@ proof fn line_moves(corners: [Point], peg: Point, moved: [Point], new_peg: Point
   }
 }
 
-// Whether a corner has moved by less than a peg's radius, as seen from a peg that may have moved
-// too.
-spec fn is_small_move(corner: Point, peg: Point, new_corner: Point, new_peg: Point) -> Bool {
-  x = (new_corner.x - new_peg.x) - (corner.x - peg.x)
-  y = (new_corner.y - new_peg.y) - (corner.y - peg.y)
-  x * x + y * y < peg_radius * peg_radius
-}
-
 // A line that starts outside a peg can't get across the peg's center by small moves of its corners.
-proof fn small_move_keeps_winding(corners: [Point], peg: Point, moved: [Point], new_peg: Point) {
+pub proof fn small_move_keeps_winding(
+  corners: [Point],
+  peg: Point,
+  moved: [Point],
+  new_peg: Point,
+) {
   require stays_out_of(corners, peg) and moved.size == corners.size
   require every at in 0..corners.size { is_small_move(corners[at], peg, moved[at], new_peg) }
   claim winding(moved, new_peg) == winding(corners, peg)
