@@ -1,9 +1,12 @@
 // A band is a closed line. Other files can change it only by the moves here, and none of those can
 // take it across a peg.
-import ./clearance { is_short_step, stays_or_steps, stays_out_of, step_keeps_winding }
+import ./clearance { is_short_step, stays_or_steps, stays_out_of }
 import ./collar { bends_around, is_on_collar }
 import ./family { Family }
 import ./geometry { Point, covers }
+import ./route {
+  Scene, bends_into, cuts_corner, has_same_windings, is_nudge, leads_to, one_move, step_is_nudge,
+}
 import ./winding { after, before, corner_keeps_winding, winding }
 
 pub type Band { pub readonly corners: List<Point>, pub family: Family }
@@ -16,10 +19,26 @@ pub spec fn winds_alike(a: Band, b: Band, pegs: [Point]) -> Bool {
   every peg in pegs { winding(a.corners, peg) == winding(b.corners, peg) }
 }
 
-// The same, where the pegs have moved too.
+pub spec fn Band.among(self, pegs: [Point]) -> Scene { Scene { corners: @corners, pegs } }
+
+// It's the earlier band, bent without crossing any of these pegs.
+pub spec fn keeps_route(band: Band, earlier: Band, pegs: [Point]) -> Bool {
+  band.family == earlier.family
+    and winds_alike(band, earlier, pegs)
+    and bends_into(earlier.corners, band.corners, pegs)
+}
+
+// The same, where the pegs have moved too. This doesn't say which way they went.
 pub spec fn follows(band: Band, pegs: [Point], earlier: Band, earlier_pegs: [Point]) -> Bool {
-  pegs.size == earlier_pegs.size and every at in 0..pegs.size {
-    winding(band.corners, pegs[at]) == winding(earlier.corners, earlier_pegs[at])
+  band.family == earlier.family
+    and has_same_windings(band.among(pegs), earlier.among(earlier_pegs))
+    and leads_to(:dragging, earlier.among(earlier_pegs), band.among(pegs))
+}
+
+// Here they went straight to their places, by one nudge.
+pub spec fn follows_step(band: Band, pegs: [Point], earlier: Band, earlier_pegs: [Point]) -> Bool {
+  follows(band, pegs, earlier, earlier_pegs) and any nudged: Band {
+    is_nudge(earlier.among(earlier_pegs), nudged.among(pegs)) and keeps_route(band, nudged, pegs)
   }
 }
 
@@ -60,9 +79,11 @@ pub fn Band.add_corner(edit self, at: Int, corner: Point, pegs: [Point]) {
   require 0 <= at < @corners.size
   require can_sweep(before(@corners, at), corner, @corners[at], pegs)
   claim @corners == (old @corners)[..at] + [corner] + (old @corners)[at..]
-  claim winds_alike(self, old self, pegs)
+  claim keeps_route(self, old self, pegs)
 
   @corners.insert(at, corner)
+  prove cuts_corner(@corners, at, old @corners, pegs)
+  proof one_move(:bending, (old self).among(pegs), @among(pegs))
   prove every peg in pegs { winding(@corners, peg) == winding(old @corners, peg) } by {
     corner_keeps_winding(@corners, at, peg)
   }
@@ -74,9 +95,11 @@ pub fn Band.drop_corner(edit self, at: Int, pegs: [Point]) {
   require not @is_held(at, pegs)
   require can_sweep(before(@corners, at), @corners[at], after(@corners, at), pegs)
   claim @corners == (old @corners)[..at] + (old @corners)[at + 1..]
-  claim winds_alike(self, old self, pegs)
+  claim keeps_route(self, old self, pegs)
 
   _ = @corners.remove(at)
+  prove cuts_corner(old @corners, at, @corners, pegs)
+  proof one_move(:bending, (old self).among(pegs), @among(pegs))
   prove every peg in pegs { winding(@corners, peg) == winding(old @corners, peg) } by {
     corner_keeps_winding(old @corners, at, peg)
   }
@@ -85,7 +108,9 @@ pub fn Band.drop_corner(edit self, at: Int, pegs: [Point]) {
 // The peg at `index` takes a step, and the corners that rest on it go along.
 pub fn Band.carry(edit self, pegs: [Point], index: Int, to: Point) {
   proved require 0 <= index < pegs.size and is_short_step(pegs[index], to) and avoids(self, pegs)
-  claim follows(self, pegs.with_item_at(index, to), old self, pegs)
+
+  spec moved = pegs.with_item_at(index, to)
+  claim is_nudge((old self).among(pegs), @among(moved)) and follows(self, moved, old self, pegs)
 
   from = pegs[index]
   for at in 0..@corners.size {
@@ -95,12 +120,8 @@ pub fn Band.carry(edit self, pegs: [Point], index: Int, to: Point) {
     }
   }
 
-  spec moved = pegs.with_item_at(index, to)
-  prove every at in 0..pegs.size {
-    winding(@corners, moved[at]) == winding(old @corners, pegs[at])
-  } by {
-    step_keeps_winding(old @corners, pegs[at], @corners, moved[at], from, to)
-  }
+  prove every at in 0..@corners.size { stays_or_steps((old @corners)[at], @corners[at], from, to) }
+  proof step_is_nudge((old self).among(pegs), @among(moved), from, to)
 }
 
 // The same goes for a band that stays where it is.
@@ -108,11 +129,7 @@ pub proof fn staying_follows(band: Band, pegs: [Point], index: Int, to: Point) {
   require 0 <= index < pegs.size and is_short_step(pegs[index], to) and avoids(band, pegs)
 
   spec moved = pegs.with_item_at(index, to)
-  claim follows(band, moved, band, pegs)
+  claim is_nudge(band.among(pegs), band.among(moved)) and follows(band, moved, band, pegs)
 
-  prove every at in 0..pegs.size {
-    winding(band.corners, moved[at]) == winding(band.corners, pegs[at])
-  } by {
-    step_keeps_winding(band.corners, pegs[at], band.corners, moved[at], pegs[index], to)
-  }
+  step_is_nudge(band.among(pegs), band.among(moved), pegs[index], to)
 }

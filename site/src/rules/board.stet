@@ -1,5 +1,5 @@
 // The pegs and the bands on them. Everything that the page shows or saves is a Board.
-import ./band { Band, avoids, follows, is_taut, winds_alike }
+import ./band { Band, avoids, follows_step, is_taut, keeps_route }
 import ./clearance { is_clear, is_short_step }
 import ./collar { cuts_any_collar }
 import ./family { Dye }
@@ -28,10 +28,10 @@ pub type Board { pub readonly pegs: List<Point>, pub readonly bands: List<Band> 
     every j in 0..@pegs.size { i == j or are_apart(@pegs[i], @pegs[j]) }
   }
 
-// Each band winds round each of these pegs as often as it did.
-spec fn keeps_windings(bands: [Band], earlier: [Band], pegs: [Point]) -> Bool {
+// Each band goes round these pegs as it did, and so winds round each as often.
+pub spec fn keep_routes(bands: [Band], earlier: [Band], pegs: [Point]) -> Bool {
   bands.size == earlier.size
-    and every at in 0..bands.size { winds_alike(bands[at], earlier[at], pegs) }
+    and every at in 0..bands.size { keeps_route(bands[at], earlier[at], pegs) }
 }
 
 pub fn Board.new() -> Board { Board { pegs: [], bands: [] } }
@@ -60,7 +60,7 @@ pub fn can_stand(pegs: [Point], index: Int, place: Point) -> Bool {
 // Any band that's lying there is nudged aside.
 pub fn Board.add_peg(edit self, place: Point) {
   claim if fails { self == old self } else { @pegs == old @pegs + [place] }
-  claim keeps_windings(@bands, old @bands, old @pegs)
+  claim keep_routes(@bands, old @bands, old @pegs)
 
   if @pegs.size >= max_pegs { fail Refusal.too_many_pegs }
   if not can_stand(@pegs, @pegs.size, place) { fail Refusal.no_room }
@@ -92,7 +92,7 @@ pub fn Board.after_step(take self, index: Int, to: Point) -> Board? {
   require 0 <= index < @pegs.size and is_short_step(@pegs[index], to)
   claim if result is some(board) {
     board.pegs == (old @pegs).with_item_at(index, to)
-      and all_follow(board.bands, board.pegs, old @bands, old @pegs)
+      and all_follow_step(board.bands, board.pegs, old @bands, old @pegs)
   }
 
   if not can_stand(@pegs, index, to) { return none }
@@ -101,7 +101,7 @@ pub fn Board.after_step(take self, index: Int, to: Point) -> Board? {
   moved[index] = to
   for at in 0..bands.size {
     invariant every done in 0..at {
-      avoids(bands[done], moved) and follows(bands[done], moved, (old @bands)[done], pegs)
+      avoids(bands[done], moved) and follows_step(bands[done], moved, (old @bands)[done], pegs)
     }
 
     if not give_way(edit bands[at], pegs, moved, index) { return none }
@@ -110,9 +110,14 @@ pub fn Board.after_step(take self, index: Int, to: Point) -> Board? {
   Board { pegs: moved, bands }
 }
 
-spec fn all_follow(bands: [Band], pegs: [Point], earlier: [Band], earlier_pegs: [Point]) -> Bool {
+spec fn all_follow_step(
+  bands: [Band],
+  pegs: [Point],
+  earlier: [Band],
+  earlier_pegs: [Point],
+) -> Bool {
   bands.size == earlier.size
-    and every at in 0..bands.size { follows(bands[at], pegs, earlier[at], earlier_pegs) }
+    and every at in 0..bands.size { follows_step(bands[at], pegs, earlier[at], earlier_pegs) }
 }
 
 pub fn Board.add_band(edit self, take band: Band) {
@@ -147,7 +152,7 @@ pub fn Board.dye(edit self, family_id: Int, dye: Dye) {
 
 // Takes some slack out of every band. Returns false if there was none.
 pub fn Board.tighten(edit self, reach: Reach) -> Bool {
-  claim @pegs == old @pegs and keeps_windings(@bands, old @bands, @pegs)
+  claim @pegs == old @pegs and keep_routes(@bands, old @bands, @pegs)
   claim result or every band in @bands { is_taut(band, @pegs) }
 
   // A band that winds round a peg never falls off.
@@ -169,7 +174,7 @@ pub fn Board.tighten(edit self, reach: Reach) -> Bool {
 }
 
 pub fn Board.snap_tight(edit self) {
-  claim @pegs == old @pegs and keeps_windings(@bands, old @bands, @pegs)
+  claim @pegs == old @pegs and keep_routes(@bands, old @bands, @pegs)
   claim every band in @bands { is_taut(band, @pegs) }
 
   loop {

@@ -106,20 +106,3 @@ pub spec fn is_small_move(corner: Point, peg: Point, new_corner: Point, new_peg:
 pub spec fn stays_or_steps(point: Point, moved: Point, from: Point, to: Point) -> Bool {
   moved == point or (moved.x - point.x == to.x - from.x and moved.y - point.y == to.y - from.y)
 }
-
-// A line that's clear of a peg keeps its winding, whichever of them take part in a short step.
-pub proof fn step_keeps_winding(
-  corners: [Point],
-  peg: Point,
-  moved: [Point],
-  new_peg: Point,
-  from: Point,
-  to: Point,
-) {
-  require stays_out_of(corners, peg) and moved.size == corners.size and is_short_step(from, to)
-  require every at in 0..corners.size { stays_or_steps(corners[at], moved[at], from, to) }
-  require stays_or_steps(peg, new_peg, from, to)
-  claim winding(moved, new_peg) == winding(corners, peg)
-
-  small_move_keeps_winding(corners, peg, moved, new_peg)
-}

@@ -1,8 +1,9 @@
 // How a band gives way to a peg.
-import ./band { Band, avoids, can_sweep, follows, staying_follows, winds_alike }
+import ./band { Band, avoids, can_sweep, follows_step, keeps_route, staying_follows }
 import ./clearance { is_clear, is_short_step, is_still_clear, peg_radius }
 import ./collar { collar_radius, is_on_collar, is_within_reach, nearest_on_collar, way_round }
 import ./geometry { Bounds, Point, is_near_line }
+import ./route { bending_is_dragging }
 import ./winding { after, before }
 
 // An edge that's further than this from where a peg has just arrived can't have felt it.
@@ -23,7 +24,7 @@ fn passes_near(corners: [Point], peg: Point) -> Bool {
 // Bends the band round a peg that has just `arrived`, and round any other obstacles that this
 // presses it into. Returns false if that would take it across one of the `pegs`.
 pub fn push_out(edit band: Band, arrived: Point, obstacles: [Point], pegs: [Point]) -> Bool {
-  claim winds_alike(band, old band, pegs)
+  claim keeps_route(band, old band, pegs)
 
   if not push_corners_out(edit band, arrived, pegs) { return false }
   for at in reverse 0..band.corners.size {
@@ -38,7 +39,7 @@ pub fn push_out(edit band: Band, arrived: Point, obstacles: [Point], pegs: [Poin
 // out of it, so those corners have to move first.
 // allow(slow-guard): The band checks each move, so that choosing it needs no proof.
 fn push_corners_out(edit band: Band, arrived: Point, pegs: [Point]) -> Bool {
-  claim winds_alike(band, old band, pegs)
+  claim keeps_route(band, old band, pegs)
 
   for at in 0..band.corners.size {
     corner = band.corners[at]
@@ -57,7 +58,7 @@ fn push_corners_out(edit band: Band, arrived: Point, pegs: [Point]) -> Bool {
 
 // This is for the edge that ends at `edge`, and each of the pieces that it's bent into.
 fn bend_edge(edit band: Band, edge: Int, obstacles: [Point], pegs: [Point]) -> Bool {
-  claim winds_alike(band, old band, pegs)
+  claim keeps_route(band, old band, pegs)
 
   var at = edge, end = edge
   while at <= end {
@@ -81,7 +82,7 @@ pub fn give_way(edit band: Band, pegs: [Point], moved: [Point], index: Int) -> B
     and moved.size == pegs.size
     and moved == pegs.with_item_at(index, moved[index])
   proved require is_short_step(pegs[index], moved[index]) and avoids(band, pegs)
-  claim follows(band, moved, old band, pegs)
+  claim follows_step(band, moved, old band, pegs)
   claim if result { avoids(band, moved) }
 
   to = moved[index]
@@ -92,7 +93,10 @@ pub fn give_way(edit band: Band, pegs: [Point], moved: [Point], index: Int) -> B
 
   earlier = copy band.corners
   band.carry(pegs, index, to)
-  push_out(edit band, to, moved, moved)
+  spec nudged = band
+  is_pushed_out = push_out(edit band, to, moved, moved)
+  proof bending_is_dragging(nudged.among(moved), band.among(moved))
+  is_pushed_out
     and is_still_clear(band.corners, earlier, moved.filter(peg => peg != to))
     and is_clear(band.corners, [to])
 }

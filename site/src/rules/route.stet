@@ -1,6 +1,8 @@
 // What it means for a line to keep its route among the pegs. That says more than its windings do,
 // since a loop can be caught though it winds round nothing. None of this is ever run.
-import ./clearance { is_small_move, small_move_keeps_winding, stays_out_of }
+import ./clearance {
+  is_short_step, is_small_move, small_move_keeps_winding, stays_or_steps, stays_out_of,
+}
 import ./geometry { Point, covers }
 import ./winding { after, before, corner_keeps_winding, winding }
 

@@ -1,6 +1,6 @@
 // Tightening pulls the slack out of a band a corner at a time. When every corner that's left is
 // held by a peg, no shorter band goes round the pegs in the same way.
-import ./band { Band, can_sweep, is_taut, winds_alike }
+import ./band { Band, can_sweep, is_taut, keeps_route }
 import ./collar { first_snag, way_round }
 import ./geometry { Point, covers, midpoint, part_way, squared_distance }
 import ./winding { after, before }
@@ -13,7 +13,7 @@ pub const full_reach = 10_000
 
 // A band that no peg holds shrinks until it has no corners left.
 pub fn snap_tight(edit band: Band, pegs: [Point]) {
-  claim winds_alike(band, old band, pegs)
+  claim keeps_route(band, old band, pegs)
   claim is_taut(band, pegs)
 
   loop {
@@ -23,7 +23,7 @@ pub fn snap_tight(edit band: Band, pegs: [Point]) {
 
 // Goes once round the band. Returns false if it found no slack.
 pub fn tighten(edit band: Band, pegs: [Point], reach: Reach) -> Bool {
-  claim winds_alike(band, old band, pegs)
+  claim keeps_route(band, old band, pegs)
   claim result == not is_taut(old band, pegs)
   claim result or band == old band
 
@@ -39,7 +39,7 @@ pub fn tighten(edit band: Band, pegs: [Point], reach: Reach) -> Bool {
 
 fn tighten_corner(edit band: Band, at: Int, pegs: [Point], reach: Reach) -> Bool {
   require 0 <= at < band.corners.size
-  claim winds_alike(band, old band, pegs)
+  claim keeps_route(band, old band, pegs)
 
   // The band doesn't let go of a peg that it bends around.
   claim result == not (old band).is_held(at, pegs)
@@ -80,7 +80,7 @@ fn eased_place(corners: [Point], at: Int, pegs: [Point], reach: Reach) -> Point?
 // Replaces a slack corner with whatever the band catches on as it straightens.
 // allow(slow-guard): The band checks each move, so that choosing it needs no proof.
 fn pull_straight(edit band: Band, at: Int, pegs: [Point]) {
-  claim winds_alike(band, old band, pegs)
+  claim keeps_route(band, old band, pegs)
 
   (corner, next) = (band.corners[at], after(band.corners, at))
   var slack_at = at

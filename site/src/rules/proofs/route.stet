@@ -35,6 +35,35 @@ pub proof fn leads_on(motion: Motion, from: Scene, via: Scene, to: Scene) {
   }
 }
 
+pub proof fn bending_is_dragging(from: Scene, to: Scene) {
+  require leads_to(:bending, from, to)
+  claim leads_to(:dragging, from, to)
+
+  prove every film: Film {
+    if shows(film, :bending, from, to) { leads_to(:dragging, from, to) }
+  } by {
+    shown_by(film, :dragging, from, to)
+  }
+}
+
+// A short step is a nudge, whichever of the pegs and the corners take part in it.
+pub proof fn step_is_nudge(scene: Scene, moved: Scene, from: Point, to: Point) {
+  require is_short_step(from, to)
+  require moved.pegs.size == scene.pegs.size and moved.corners.size == scene.corners.size
+  require every at, peg in scene.pegs {
+    stays_out_of(scene.corners, peg) and stays_or_steps(peg, moved.pegs[at], from, to)
+  }
+
+  require every at, corner in scene.corners { stays_or_steps(corner, moved.corners[at], from, to) }
+  claim is_nudge(scene, moved) and leads_to(:dragging, scene, moved)
+  claim has_same_windings(moved, scene)
+
+  prove is_nudge(scene, moved)
+
+  one_move(:dragging, scene, moved)
+  move_keeps_windings(scene, moved)
+}
+
 proof fn move_keeps_windings(from: Scene, to: Scene) {
   require is_move(:dragging, from, to)
   claim has_same_windings(from, to)
