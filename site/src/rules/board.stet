@@ -1,12 +1,15 @@
 // The pegs and the bands on them. Everything that the page shows or saves is a Board.
-import ./band { Band, avoids, follows_step, is_taut, keeps_route }
+import ./band { Band, avoids, follows, follows_step, is_taut, keeps_route }
 import ./clearance { is_clear, is_short_step }
 import ./collar { cuts_any_collar }
 import ./family { Dye }
 import ./geometry { Point, center, squared_distance }
 import ./push { give_way, push_out }
+import ./route { bending_is_dragging, caught_by_more, caught_line_stays_caught, is_caught }
 import ./tighten { Reach, full_reach, tighten }
 import ./winding { winding }
+
+part proofs/board
 
 // How far from the center a peg may stand.
 pub const field_radius = 2900
@@ -32,6 +35,15 @@ pub type Board { pub readonly pegs: List<Point>, pub readonly bands: List<Band> 
 pub spec fn keep_routes(bands: [Band], earlier: [Band], pegs: [Point]) -> Bool {
   bands.size == earlier.size
     and every at in 0..bands.size { keeps_route(bands[at], earlier[at], pegs) }
+}
+
+// No band that was caught has been set free, even one that winds round nothing.
+pub spec fn frees_no_band(board: Board, earlier: Board) -> Bool {
+  board.bands.size == earlier.bands.size and every at, band in board.bands {
+    if is_caught(earlier.bands[at].among(earlier.pegs)) {
+      is_caught(band.among(board.pegs)) and not band.corners.is_empty()
+    }
+  }
 }
 
 pub fn Board.new() -> Board { Board { pegs: [], bands: [] } }
@@ -61,6 +73,7 @@ pub fn can_stand(pegs: [Point], index: Int, place: Point) -> Bool {
 pub fn Board.add_peg(edit self, place: Point) {
   claim if fails { self == old self } else { @pegs == old @pegs + [place] }
   claim keep_routes(@bands, old @bands, old @pegs)
+  claim frees_no_band(self, old self)
 
   if @pegs.size >= max_pegs { fail Refusal.too_many_pegs }
   if not can_stand(@pegs, @pegs.size, place) { fail Refusal.no_room }
@@ -95,6 +108,8 @@ pub fn Board.after_step(take self, index: Int, to: Point) -> Board? {
       and all_follow_step(board.bands, board.pegs, old @bands, old @pegs)
   }
 
+  claim if result is some(board) { frees_no_band(board, old self) }
+
   if not can_stand(@pegs, index, to) { return none }
   Board { pegs, bands: earlier } = take self
   var moved = copy pegs, bands = earlier
@@ -108,6 +123,11 @@ pub fn Board.after_step(take self, index: Int, to: Point) -> Board? {
   }
 
   Board { pegs: moved, bands }
+}
+
+pub spec fn all_follow(board: Board, earlier: Board) -> Bool {
+  board.bands.size == earlier.bands.size
+    and every at, band in board.bands { follows(band, board.pegs, earlier.bands[at], earlier.pegs) }
 }
 
 spec fn all_follow_step(
@@ -145,6 +165,9 @@ pub fn Board.take_off(edit self, family_id: Int) {
 }
 
 pub fn Board.dye(edit self, family_id: Int, dye: Dye) {
+  claim @pegs == old @pegs and @bands.size == old @bands.size
+  claim every at, band in @bands { band.corners == (old @bands)[at].corners }
+
   for edit band in @bands {
     if band.family.id == family_id { band.family.dye = dye }
   }
@@ -153,6 +176,7 @@ pub fn Board.dye(edit self, family_id: Int, dye: Dye) {
 // Takes some slack out of every band. Returns false if there was none.
 pub fn Board.tighten(edit self, reach: Reach) -> Bool {
   claim @pegs == old @pegs and keep_routes(@bands, old @bands, @pegs)
+  claim frees_no_band(self, old self)
   claim result or every band in @bands { is_taut(band, @pegs) }
 
   // A band that winds round a peg never falls off.
@@ -175,6 +199,7 @@ pub fn Board.tighten(edit self, reach: Reach) -> Bool {
 
 pub fn Board.snap_tight(edit self) {
   claim @pegs == old @pegs and keep_routes(@bands, old @bands, @pegs)
+  claim frees_no_band(self, old self)
   claim every band in @bands { is_taut(band, @pegs) }
 
   loop {
@@ -191,6 +216,21 @@ pub fn Board.sweep_up(edit self) {
 
 // The board as it will be when its bands have come to rest.
 pub fn Board.settled(self) -> Board {
+  claim result.pegs == @pegs and every band in result.bands { is_taut(band, @pegs) }
+
+  // Its bands are the same ones on the same routes, less any that have shrunk to nothing.
+  claim any taut: Board {
+    keep_routes(taut.bands, @bands, @pegs)
+      and result.bands == taut.bands.filter(band => not band.corners.is_empty())
+  }
+
+  // So a band that's caught is never lost.
+  claim every band in @bands {
+    if is_caught(band.among(@pegs)) {
+      any taut in result.bands { keeps_route(taut, band, @pegs) }
+    }
+  }
+
   var board = self
   board.snap_tight()
   board.sweep_up()

@@ -100,3 +100,43 @@ proof fn film_keeps_windings(film: Film, from: Scene, to: Scene, at: Int) {
     move_keeps_windings(film.scenes[at - 1], film.scenes[at])
   }
 }
+
+spec fn with_first_pegs(scene: Scene, count: Size) -> Scene {
+  Scene { ..scene, pegs: scene.pegs[..min(count, scene.pegs.size)] }
+}
+
+proof fn moves_among_fewer(motion: Motion, from: Scene, to: Scene, count: Size) {
+  require is_move(motion, from, to)
+  claim is_move(motion, with_first_pegs(from, count), with_first_pegs(to, count))
+}
+
+proof fn leads_among_fewer(motion: Motion, from: Scene, to: Scene, count: Size) {
+  require leads_to(motion, from, to)
+
+  spec start = with_first_pegs(from, count)
+  spec end = with_first_pegs(to, count)
+  claim leads_to(motion, start, end)
+
+  prove every film: Film {
+    if shows(film, motion, from, to) { leads_to(motion, start, end) }
+  } by {
+    spec scenes = film.scenes.map(scene => with_first_pegs(scene, count))
+    prove every at in 1..scenes.size { is_move(motion, scenes[at - 1], scenes[at]) } by {
+      moves_among_fewer(motion, film.scenes[at - 1], film.scenes[at], count)
+    }
+
+    shown_by(Film { scenes }, motion, start, end)
+  }
+}
+
+pub proof fn caught_by_more(scene: Scene, more: Scene) {
+  require is_caught(scene) and more.corners == scene.corners and more.pegs.starts_with(scene.pegs)
+  claim is_caught(more)
+
+  prove every later: Scene {
+    if leads_to(:dragging, more, later) { later.corners.size > 0 }
+  } by {
+    leads_among_fewer(:dragging, more, later, scene.pegs.size)
+    caught_line_stays_caught(scene, with_first_pegs(later, scene.pegs.size))
+  }
+}
