@@ -1,6 +1,7 @@
 // A dragged peg never jumps. It walks to the pointer in short steps, round any pegs in its way, and
 // its twins keep pace with it.
-import ../rules/board { Board, can_stand }
+import ../rules/band { is_taut }
+import ../rules/board { Board, all_follow, can_stand, frees_no_band, kept_routes_follow }
 import ../rules/family { Repeat }
 import ../rules/geometry { Point, distance }
 import ./plane { point_near }
@@ -34,6 +35,12 @@ pub fn Grip.new(peg: Point, repeat: Repeat, pegs: [Point]) -> Grip {
 
 pub fn Grip.peg(self, pegs: [Point]) -> Point { pegs[@twins[0].index] }
 
+spec fn moves_only(grip: Grip, pegs: [Point], earlier: [Point]) -> Bool {
+  pegs.size == earlier.size and every at, peg in pegs {
+    peg == earlier[at] or any twin in grip.twins { twin.index == at }
+  }
+}
+
 // Takes the held peg as near to `target` as it can get, in about `most_steps`.
 pub fn dragged(
   take board: Board,
@@ -41,18 +48,35 @@ pub fn dragged(
   target: Point,
   most_steps: Int = all_the_way,
 ) -> Board {
+  claim if succeeds {
+    all_follow(result, old board) and frees_no_band(result, old board)
+  }
+
+  claim if succeeds and result != old board {
+    every band in result.bands { is_taut(band, result.pegs) }
+  }
+
+  // Only the pegs in hand move.
+  claim if succeeds { moves_only(grip, result.pegs, (old board).pegs) }
+
   limit = max(corner_count(board), most_corners)
   steps = route(board.pegs, grip, target, most_steps)
   if steps.is_empty() { return board }
 
   for place in steps {
+    invariant all_follow(board, old board) and moves_only(grip, board.pegs, (old board).pegs)
+
     for twin in grip.twins {
+      invariant all_follow(board, old board) and moves_only(grip, board.pegs, (old board).pegs)
+
       to = turned(place, twin.steps, grip.repeat)
       board = board.after_step(twin.index, to) else fail Stuck.jammed
     }
   }
 
+  spec slack = board
   board.snap_tight()
+  proof kept_routes_follow(board, slack)
   if corner_count(board) > limit { fail Stuck.overwound }
   board
 }

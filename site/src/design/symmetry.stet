@@ -1,14 +1,14 @@
 // Repeating things by rotation about the center of the board.
 import math { tau }
 import ../rules/band { Band, winds_alike }
-import ../rules/board { Board }
+import ../rules/board { Board, are_apart }
 import ../rules/family { Family, Repeat }
-import ../rules/geometry { Point, distance }
+import ../rules/geometry { Point, squared_distance }
 import ../rules/steer { steer_loop, winds_as_drawn }
 import ./plane { point_near }
 
 // Pegs that are meant to match can differ by this much, from rounding.
-const tolerance = 6.0
+const tolerance = 6
 
 // The point after `steps` clockwise turns, of which `repeat` make a whole one.
 pub fn turned(point: Point, steps: Int, repeat: Repeat) -> Point {
@@ -26,10 +26,34 @@ pub fn turned_line(line: [Point], steps: Int, repeat: Repeat) -> List<Point> {
   line.map(point => turned(point, steps, repeat))
 }
 
+fn is_at(peg: Point, place: Point) -> Bool { squared_distance(peg, place) <= tolerance * tolerance }
+
+pub spec fn is_twin(other: Point, peg: Point, steps: Int, repeat: Repeat) -> Bool {
+  is_at(other, turned(peg, steps, repeat))
+}
+
 // The index of the peg that stands where this one would after those turns.
 pub fn twin_of(peg: Point, steps: Int, repeat: Repeat, pegs: [Point]) -> Int? {
   place = turned(peg, steps, repeat)
-  pegs.find_where(other => distance(other, place) <= tolerance)
+  pegs.find_where(other => is_at(other, place))
+}
+
+// A board's pegs are too far apart for two of them to pass for the same twin.
+pub proof fn twin_is_found(board: Board, other: Point, peg: Point, steps: Int, repeat: Repeat) {
+  require board.pegs.has(other) and is_twin(other, peg, steps, repeat)
+  claim twin_of(peg, steps, repeat, board.pegs) is some(index) and board.pegs[index] == other
+
+  place = turned(peg, steps, repeat)
+  prove every rival in board.pegs {
+    if is_at(rival, place) { not are_apart(rival, other) }
+  } by {
+    both_at_one_place(rival, other, place)
+  }
+}
+
+proof fn both_at_one_place(a: Point, b: Point, place: Point) {
+  require is_at(a, place) and is_at(b, place)
+  claim not are_apart(a, b)
 }
 
 pub fn is_symmetric(pegs: [Point], repeat: Repeat) -> Bool {

@@ -1,16 +1,26 @@
 // While the design repeats, whatever is done to a peg is done to its twins.
 import math { pi }
-import ../rules/board { Board, Refusal, peg_gap }
+import ../rules/board { Board, Refusal, frees_no_band, keep_routes, peg_gap, routes_among_fewer }
 import ../rules/family { Repeat }
 import ../rules/geometry { Point, center, distance }
 import ./plane { point_near }
-import ./symmetry { turned, twin_of }
+import ./symmetry { is_twin, turned, twin_is_found, twin_of }
 
 // The peg at `index` is `steps` turns on from the one that was touched.
 pub data Twin { index: Int, steps: Int }
 
 // The peg itself comes first.
 pub fn twins(peg: Point, repeat: Repeat, pegs: [Point]) -> List<Twin> {
+  claim every twin in result {
+    0 <= twin.steps < repeat and twin_of(peg, twin.steps, repeat, pegs) == twin.index
+  }
+
+  claim every steps in 0..repeat {
+    if twin_of(peg, steps, repeat, pegs) is some(index) {
+      any twin in result { twin.index == index }
+    }
+  }
+
   var found = List<Twin>()
   for steps in 0..repeat {
     index = twin_of(peg, steps, repeat, pegs) else continue
@@ -22,10 +32,23 @@ pub fn twins(peg: Point, repeat: Repeat, pegs: [Point]) -> List<Twin> {
 
 // Adds a peg, and each of its twins that there's room for.
 pub fn with_pegs_at(take board: Board, place: Point, repeat: Repeat) -> Board {
+  claim if succeeds {
+    result.pegs.starts_with((old board).pegs)
+      and 1 <= result.pegs.size - (old board).pegs.size <= repeat
+      and keep_routes(result.bands, (old board).bands, (old board).pegs)
+      and frees_no_band(result, old board)
+  }
+
   peg = clear_of_twins(place, repeat)
   board.add_peg(peg)
   for steps in 1..repeat {
+    invariant board.pegs.starts_with((old board).pegs)
+    invariant 1 <= board.pegs.size - (old board).pegs.size <= steps
+    invariant keep_routes(board.bands, (old board).bands, (old board).pegs)
+
+    spec earlier = board
     board.add_peg(turned(peg, steps, repeat)) catch :no_room { continue }
+    proof routes_among_fewer(board.bands, earlier.bands, earlier.pegs, (old board).pegs)
   }
 
   board
@@ -43,6 +66,36 @@ fn clear_of_twins(place: Point, repeat: Repeat) -> Point {
 }
 
 pub fn pull_twins(edit board: Board, peg: Point, repeat: Repeat) {
+  claim board.bands == (old board).bands
+
+  // The pegs that go are just this one and its twins.
+  claim every other in board.pegs { (old board).pegs.has(other) }
+  claim every other in (old board).pegs {
+    board.pegs.has(other) == not any steps in 0..repeat { is_twin(other, peg, steps, repeat) }
+  }
+
+  claim not board.pegs.has(peg)
+
   places = twins(peg, repeat, board.pegs).map(twin => board.pegs[twin.index])
-  for place in places { board.pull_peg(place) }
+  prove every other in board.pegs {
+    every steps in 0..repeat {
+      if is_twin(other, peg, steps, repeat) { places.has(other) }
+    }
+  } by {
+    twin_is_found(board, other, peg, steps, repeat)
+  }
+
+  prove every other in places {
+    any steps in 0..repeat { is_twin(other, peg, steps, repeat) }
+  }
+
+  prove is_twin(peg, peg, 0, repeat)
+
+  for at, place in places {
+    invariant every other in (old board).pegs {
+      board.pegs.has(other) == not places[..at].has(other)
+    }
+
+    board.pull_peg(place)
+  }
 }

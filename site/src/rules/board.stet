@@ -5,7 +5,9 @@ import ./collar { cuts_any_collar }
 import ./family { Dye }
 import ./geometry { Point, center, squared_distance }
 import ./push { give_way, push_out }
-import ./route { bending_is_dragging, caught_by_more, caught_line_stays_caught, is_caught }
+import ./route {
+  bending_is_dragging, caught_by_more, caught_line_stays_caught, is_caught, leads_among_fewer,
+}
 import ./tighten { Reach, full_reach, tighten }
 import ./winding { winding }
 

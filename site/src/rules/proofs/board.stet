@@ -33,3 +33,22 @@ pub proof fn routes_keep_bands_caught(board: Board, earlier: Board) {
     caught_by_more(band.among(pegs), band.among(board.pegs))
   }
 }
+
+pub proof fn kept_routes_follow(board: Board, earlier: Board) {
+  require board.pegs == earlier.pegs and keep_routes(board.bands, earlier.bands, board.pegs)
+  claim all_follow(board, earlier)
+
+  pegs = board.pegs
+  prove every at, band in board.bands { follows(band, pegs, earlier.bands[at], pegs) } by {
+    bending_is_dragging(earlier.bands[at].among(pegs), band.among(pegs))
+  }
+}
+
+pub proof fn routes_among_fewer(bands: [Band], earlier: [Band], pegs: [Point], fewer: [Point]) {
+  require keep_routes(bands, earlier, pegs) and pegs.starts_with(fewer)
+  claim keep_routes(bands, earlier, fewer)
+
+  prove every at, band in bands { keeps_route(band, earlier[at], fewer) } by {
+    leads_among_fewer(:bending, earlier[at].among(pegs), band.among(pegs), fewer.size)
+  }
+}

@@ -110,7 +110,7 @@ proof fn moves_among_fewer(motion: Motion, from: Scene, to: Scene, count: Size) 
   claim is_move(motion, with_first_pegs(from, count), with_first_pegs(to, count))
 }
 
-proof fn leads_among_fewer(motion: Motion, from: Scene, to: Scene, count: Size) {
+pub proof fn leads_among_fewer(motion: Motion, from: Scene, to: Scene, count: Size) {
   require leads_to(motion, from, to)
 
   spec start = with_first_pegs(from, count)
