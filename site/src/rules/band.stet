@@ -42,6 +42,12 @@ pub spec fn follows_step(band: Band, pegs: [Point], earlier: Band, earlier_pegs:
   }
 }
 
+// The band has come from the earlier one a corner at a time, and each was one where it no longer
+// bent around a peg.
+pub spec fn only_slips(band: Band, earlier: Band, pegs: [Point]) -> Bool {
+  leads_to(:slipping, earlier.among(pegs), band.among(pegs))
+}
+
 pub spec fn avoids(band: Band, pegs: [Point]) -> Bool {
   every peg in pegs { stays_out_of(band.corners, peg) }
 }

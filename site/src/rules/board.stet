@@ -1,5 +1,5 @@
 // The pegs and the bands on them. Everything that the page shows or saves is a Board.
-import ./band { Band, avoids, follows, follows_step, is_taut, keeps_route }
+import ./band { Band, avoids, follows, follows_step, is_taut, keeps_route, only_slips }
 import ./clearance { is_clear, is_short_step }
 import ./collar { cuts_any_collar }
 import ./family { Dye }
@@ -37,6 +37,14 @@ pub type Board { pub readonly pegs: List<Point>, pub readonly bands: List<Band> 
 pub spec fn keep_routes(bands: [Band], earlier: [Band], pegs: [Point]) -> Bool {
   bands.size == earlier.size
     and every at in 0..bands.size { keeps_route(bands[at], earlier[at], pegs) }
+}
+
+// Each band has let go of a peg only when it no longer bent around it.
+spec fn only_slip(bands: [Band], earlier: [Band], pegs: [Point]) -> Bool {
+  bands.size == earlier.size and every at in 0..bands.size {
+    only_slips(bands[at], earlier[at], pegs)
+      and if is_taut(earlier[at], pegs) { bands[at] == earlier[at] }
+  }
 }
 
 // No band that was caught has been set free, even one that winds round nothing.
@@ -178,7 +186,7 @@ pub fn Board.dye(edit self, family_id: Int, dye: Dye) {
 // Takes some slack out of every band. Returns false if there was none.
 pub fn Board.tighten(edit self, reach: Reach) -> Bool {
   claim @pegs == old @pegs and keep_routes(@bands, old @bands, @pegs)
-  claim frees_no_band(self, old self)
+  claim only_slip(@bands, old @bands, @pegs) and frees_no_band(self, old self)
   claim result or every band in @bands { is_taut(band, @pegs) }
 
   // A band that winds round a peg never falls off.
@@ -201,7 +209,7 @@ pub fn Board.tighten(edit self, reach: Reach) -> Bool {
 
 pub fn Board.snap_tight(edit self) {
   claim @pegs == old @pegs and keep_routes(@bands, old @bands, @pegs)
-  claim frees_no_band(self, old self)
+  claim only_slip(@bands, old @bands, @pegs) and frees_no_band(self, old self)
   claim every band in @bands { is_taut(band, @pegs) }
 
   loop {
@@ -223,6 +231,7 @@ pub fn Board.settled(self) -> Board {
   // Its bands are the same ones on the same routes, less any that have shrunk to nothing.
   claim any taut: Board {
     keep_routes(taut.bands, @bands, @pegs)
+      and only_slip(taut.bands, @bands, @pegs)
       and result.bands == taut.bands.filter(band => not band.corners.is_empty())
   }
 

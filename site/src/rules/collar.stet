@@ -1,7 +1,9 @@
 // The middle of a band runs round a peg on its collar: a twelve-sided ring, which is wider than the
 // peg by half the band's thickness. A collar's corners are whole numbers, so a taut band is an
 // exact polygon, however many times it wraps a peg.
-import ./geometry { Bounds, Point, is_near_line, side, squared_distance }
+import ./geometry {
+  Bounds, Point, is_near_line, is_past_chord, stays_past_chord, side, squared_distance,
+}
 import ./winding { after }
 
 pub const collar_radius = 80
@@ -34,16 +36,23 @@ pub fn bends_around(a: Point, b: Point, c: Point, peg: Point) -> Bool {
 // As a band that runs from a to b to c is pulled straight, this is the collar's corner that it
 // comes to rest on next after a. It's none if nothing is in the way.
 pub fn first_snag(a: Point, b: Point, c: Point, pegs: [Point]) -> Point? {
+  claim if result is some(corner) { is_past_chord(a, b, c, corner) }
+
   is_right_turn = side(a, b, c) > 0
   bounds = Bounds(a, b, c, collar_radius)
   var snag: Point? = none
   for peg in pegs {
+    invariant if snag is some(found) { is_past_chord(a, b, c, found) }
+
     if not bounds.has(peg) { continue }
     for spoke in spokes {
+      invariant if snag is some(found) { is_past_chord(a, b, c, found) }
+
       corner = Point(peg.x + spoke.x, peg.y + spoke.y)
       if is_on_side(side(snag else c, a, corner), is_right_turn)
           and is_on_side(lean(a, b, corner, peg), is_right_turn)
           and is_on_side(lean(b, c, corner, peg), is_right_turn) {
+        proof stays_past_chord(a, b, c, snag else c, corner)
         snag = corner
       }
     }

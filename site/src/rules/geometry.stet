@@ -1,6 +1,8 @@
 // Exact geometry on whole numbers, so that no rounding can put a band on the wrong side of a peg.
 // The origin is the middle of the board, and y points down.
 
+part proofs/geometry
+
 // This range keeps every product below exact in a JavaScript number.
 pub type Coordinate = Int where -3300 <= it <= 3300
 
@@ -46,6 +48,12 @@ pub fn covers(a: Point, b: Point, c: Point, point: Point) -> Bool {
   if first == 0 and second == 0 and third == 0 { return Bounds(a, b, c, 0).has(point) }
 
   (first >= 0 and second >= 0 and third >= 0) or (first <= 0 and second <= 0 and third <= 0)
+}
+
+// The point is in the triangle, but not on the line from a to c. So the triangle isn't flat.
+pub spec fn is_past_chord(a: Point, b: Point, c: Point, point: Point) -> Bool {
+  (first, second, third) = (side(a, b, point), side(b, c, point), side(c, a, point))
+  (first >= 0 and second >= 0 and third > 0) or (first <= 0 and second <= 0 and third < 0)
 }
 
 // An upright rectangle, which is a quick way to rule out most pegs.

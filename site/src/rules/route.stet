@@ -3,6 +3,7 @@
 import ./clearance {
   is_short_step, is_small_move, small_move_keeps_winding, stays_or_steps, stays_out_of,
 }
+import ./collar { bends_around }
 import ./geometry { Point, covers }
 import ./winding { after, before, corner_keeps_winding, winding }
 
@@ -11,15 +12,17 @@ part proofs/route
 // A closed line and the pegs, at one moment.
 pub data Scene { corners: List<Point>, pegs: List<Point> }
 
-pub type Motion = bending | dragging
+pub type Motion = bending | dragging | slipping
 
-// The line never touches the center of a peg during any of these moves.
+// The line never touches the center of a peg while it bends or is dragged. Slipping is only
+// about where a line may move, and says nothing of its route.
 pub spec fn is_move(motion: Motion, from: Scene, to: Scene) -> Bool {
   opaque
 
   match motion {
     :bending => is_bend(from, to)
     :dragging => is_bend(from, to) or is_nudge(from, to)
+    :slipping => any at in 0..from.corners.size { slips_at(at, from, to) }
   }
 }
 
@@ -46,6 +49,21 @@ pub spec fn is_nudge(from: Scene, to: Scene) -> Bool {
         is_small_move(corner, peg, to.corners[at], to.pegs[index])
       }
     }
+}
+
+// The line bends around no peg at this corner, and moves only there, and only inward: any corners
+// that take its place are in its triangle.
+pub spec fn slips_at(at: Int, from: Scene, to: Scene) -> Bool {
+  require 0 <= at < from.corners.size
+
+  (a, b, c) = (before(from.corners, at), from.corners[at], after(from.corners, at))
+  end = at + 1 + to.corners.size - from.corners.size
+  if to.pegs != from.pegs or end < at { return false }
+  if any peg in from.pegs { bends_around(a, b, c, peg) } { return false }
+
+  to.corners[..at] == from.corners[..at]
+    and to.corners[end..] == from.corners[at + 1..]
+    and every added in at..end { covers(a, b, c, to.corners[added]) }
 }
 
 spec data Film { scenes: [Scene] }

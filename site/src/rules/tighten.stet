@@ -1,8 +1,11 @@
 // Tightening pulls the slack out of a band a corner at a time. When every corner that's left is
 // held by a peg, no shorter band goes round the pegs in the same way.
-import ./band { Band, can_sweep, is_taut, keeps_route }
+import ./band { Band, can_sweep, is_taut, keeps_route, only_slips }
 import ./collar { first_snag, way_round }
-import ./geometry { Point, covers, midpoint, part_way, squared_distance }
+import ./geometry {
+  Point, covers, covers_what_is_inside, is_past_chord, midpoint, part_way, squared_distance,
+}
+import ./route { one_move, slips_at }
 import ./winding { after, before }
 
 // A slack corner is pulled straight if its neighbors are within about this distance of it, and
@@ -13,7 +16,7 @@ pub const full_reach = 10_000
 
 // A band that no peg holds shrinks until it has no corners left.
 pub fn snap_tight(edit band: Band, pegs: [Point]) {
-  claim keeps_route(band, old band, pegs)
+  claim keeps_route(band, old band, pegs) and only_slips(band, old band, pegs)
   claim is_taut(band, pegs)
 
   loop {
@@ -23,7 +26,7 @@ pub fn snap_tight(edit band: Band, pegs: [Point]) {
 
 // Goes once round the band. Returns false if it found no slack.
 pub fn tighten(edit band: Band, pegs: [Point], reach: Reach) -> Bool {
-  claim keeps_route(band, old band, pegs)
+  claim keeps_route(band, old band, pegs) and only_slips(band, old band, pegs)
   claim result == not is_taut(old band, pegs)
   claim result or band == old band
 
@@ -44,6 +47,7 @@ fn tighten_corner(edit band: Band, at: Int, pegs: [Point], reach: Reach) -> Bool
   // The band doesn't let go of a peg that it bends around.
   claim result == not (old band).is_held(at, pegs)
   claim result or band == old band
+  claim only_slips(band, old band, pegs)
 
   // The rest of the band stays where it is.
   claim band.corners.starts_with((old band).corners[..at])
@@ -59,6 +63,8 @@ fn tighten_corner(edit band: Band, at: Int, pegs: [Point], reach: Reach) -> Bool
     pull_straight(edit band, at, pegs)
   }
 
+  prove slips_at(at, (old band).among(pegs), band.among(pegs))
+  proof one_move(:slipping, (old band).among(pegs), band.among(pegs))
   true
 }
 
@@ -83,8 +89,16 @@ fn pull_straight(edit band: Band, at: Int, pegs: [Point]) {
   claim keeps_route(band, old band, pegs)
 
   (corner, next) = (band.corners[at], after(band.corners, at))
+  spec was = band.corners
   var slack_at = at
   while first_snag(before(band.corners, slack_at), corner, next, pegs) is some(snag) {
+    invariant at <= slack_at and band.corners.size == was.size + slack_at - at
+    invariant band.corners[..at] == was[..at] and band.corners[slack_at..] == was[at..]
+    invariant every added in at..slack_at {
+      is_past_chord(before(was, at), corner, next, band.corners[added])
+    }
+
+    proof covers_what_is_inside(before(was, at), corner, next, before(band.corners, slack_at), snag)
     band.add_corner(slack_at, snag, pegs)
     slack_at += 1
   }
