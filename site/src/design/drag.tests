@@ -2,7 +2,9 @@ import ../rules/band { Band }
 import ../rules/collar { collar }
 import ../rules/family { Family }
 import ../rules/geometry { center }
-import ../rules/models { Hole, Spacing, board_of, pegs_in, scribble, square }
+import ../rules/models {
+  Hole, Spacing, Threads, board_of, closed_round, expect_same_routes, pegs_in, scribble, square,
+}
 import ./layouts { Layout }
 import ./symmetry { is_symmetric, with_loop }
 
@@ -39,6 +41,52 @@ test "no band jams, however crowded the pegs are" (
   }
 
   expect board.bands.all(band => not band.is_slack(board.pegs))
+}
+
+// The model's pegs take the same steps, but it knows nothing of how a band gives way.
+pub fn drag_model(edit model: Threads, grip: Grip, target: Point, most_steps: Int = all_the_way) {
+  for place in route(model.pegs, grip, target, most_steps) {
+    for twin in grip.twins {
+      model.slide(twin.index, turned(place, twin.steps, grip.repeat))
+    }
+  }
+}
+
+fn expect_drags_keep_routes(take board: Board, grip: Grip, targets: [Point], most_steps: Int) {
+  var model = Threads(board)
+  for target in targets {
+    board = dragged(board, grip, target, most_steps: most_steps) catch :overwound { return }
+    drag_model(edit model, grip, target, most_steps: most_steps)
+    expect_same_routes(board, model)
+  }
+}
+
+test "a whole drag among crowded pegs leaves a band on the model's route" (
+  holes: [Hole; 16],
+  places: [(i8, i8); 6],
+  spacing: Spacing,
+  targets: [(i8, i8); 4],
+) {
+  board = board_of(pegs_in(holes, spacing), scribble(places, spacing))
+  grip = Grip(board.pegs[0], 1, board.pegs)
+  expect_drags_keep_routes(board, grip, scribble(targets, spacing), all_the_way)
+}
+
+type StepsAFrame = Int where 4 <= it <= 60
+
+test "so does a drag of twins through a band's copies" (
+  places: [(i8, i8); 4],
+  repeat: Repeat,
+  which: u8,
+  targets: [(i8, i8); 2],
+  most_steps: StepsAFrame,
+) {
+  set_time_limit(120s)
+  bare = Layout.rings.board(repeat)
+  board =
+    with_loop(bare, closed_round(bare.pegs, scribble(places, 500)), Family { repeat }).settled()
+  grip = Grip(board.pegs[Int(which) % board.pegs.size], repeat, board.pegs)
+  expect_drags_keep_routes(board, grip, scribble(targets, 500), most_steps)
 }
 
 test "twins stay symmetric, even when they're dragged at the center" (target: (i8, i8)) {

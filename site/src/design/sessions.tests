@@ -2,8 +2,9 @@
 import ../rules/board { Board }
 import ../rules/family { Family, Repeat }
 import ../rules/geometry { Point }
+import ../rules/models { Threads, expect_same_routes, go_the_same_way }
 import ./code { decode, encode }
-import ./drag { Grip, dragged }
+import ./drag { Grip, drag_model, dragged }
 import ./layouts { Layout }
 import ./pen { with_stroke }
 import ./plane { point_near }
@@ -17,38 +18,59 @@ fn Spot.place(self) -> Point { point_near(F64(@x) * 25.0, F64(@y) * 25.0) }
 
 type Move = draw([Spot; 4]) | add(Spot) | pull(u8) | drag(u8, Spot) | repeat_first
 
-fn after_move(take board: Board, move: Move, repeat: Repeat) -> Board {
+// The model takes the same move. It reads the routes of new bands, and round new pegs, from the
+// board before that tightens.
+fn after_move(board: Board, edit model: Threads, move: Move, repeat: Repeat) -> Board {
+  var next = board
   match move {
     :draw(spots) => {
       family = Family { id: unused_family_id(board), repeat }
-      with_stroke(board, spots.map(spot => spot.place()), family) catch :too_many_bands { board }
+      next = with_stroke(board, spots.map(spot => spot.place()), family) catch :too_many_bands {
+        board
+      }
+
+      model = Threads(next)
     }
-    :add(spot) => with_pegs_at(board, spot.place(), repeat) catch :no_room | :too_many_pegs {
-      board
+    :add(spot) => {
+      next = with_pegs_at(board, spot.place(), repeat) catch :no_room | :too_many_pegs { board }
+      for at, band in board.bands {
+        expect go_the_same_way(next.bands[at].corners, band.corners, board.pegs)
+      }
+
+      model = Threads(next)
     }
     :pull(which) => {
       peg = board.pegs.get(which % 64) else return board
-      pull_twins(edit board, peg, repeat)
-      board
+      pull_twins(edit next, peg, repeat)
+      for pulled in board.pegs.filter(other => not next.pegs.has(other)) { model.pull(pulled) }
     }
     :drag(which, spot) => {
-      peg = board.pegs.get(which % 64) else return board
-      dragged(board, Grip(peg, repeat, board.pegs), spot.place()) catch :overwound { board }
+      grip = Grip(board.pegs.get(which % 64) else return board, repeat, board.pegs)
+      next = dragged(board, grip, spot.place()) catch :overwound { return board }
+      drag_model(edit model, grip, spot.place())
     }
     :repeat_first => {
       band = board.bands.first() else return board
-      repeated_anew(board, band, repeat) catch :too_many_bands { board }
+      next = repeated_anew(board, band, repeat) catch :too_many_bands { board }
+      model = Threads(next)
     }
   }
+
+  next
 }
 
-test "no band jams or is refused, and whatever is made can be saved" (
+test "no band jams, is refused or leaves its route, and whatever is made can be saved" (
   layout: Layout,
   moves: [(Move, Repeat); 8],
 ) {
   set_time_limit(120s)
   var board = layout.board(6)
-  for (move, repeat) in moves { board = after_move(board, move, repeat).settled() }
+  var model = Threads(board)
+  for (move, repeat) in moves {
+    board = after_move(board, edit model, move, repeat).settled()
+    expect_same_routes(board, model)
+  }
+
   saved = decode(encode(board)) else panic("it couldn't be read back")
   expect saved.pegs == board.pegs
   expect saved.bands.size == board.bands.size

@@ -1,6 +1,7 @@
 import ./geometry { perimeter }
 import ./models {
-  Hole, Spacing, board_of, go_the_same_way, is_same_cycle, once_round, pegs_in, scribble, square,
+  Hole, Spacing, Threads, board_of, closed_round, expect_same_routes, go_the_same_way,
+  is_same_cycle, once_round, pegs_in, scribble, square, tangle,
 }
 import ./winding { count_turns }
 
@@ -128,6 +129,50 @@ test "a peg that's pushed into a band from outside stays outside" {
   expect board.bands[0].corners.count(corner => corner == Point(0, 1580)) == 2
 }
 
+test "a band that's caught with no windings stays caught until one of its pegs is pulled" {
+  (west, east) = (Point(-600, 0), Point(600, 0))
+  start = board_of([west, east], tangle(west, east))
+  var board = copy start
+  board.add_peg(Point(0, -70))
+  board = slid_south(slid_south(board, 2, 20), 0, 20)
+  expect board.pegs[..2].map(peg => count_turns(board.bands[0].corners, peg)) == [0, 0]
+  expect perimeter(board.bands[0].corners) > perimeter(start.bands[0].corners)
+
+  board.pull_peg(Point(0, 930))
+  expect board.settled().bands.size == 1
+  board.pull_peg(east)
+  expect board.settled().bands.is_empty()
+}
+
+type Passes = Int where 0 <= it <= 6
+
+test "a new peg on or beside a band, slack or taut, leaves it on the same route" (
+  holes: [Hole; 12],
+  places: [(i8, i8); 6],
+  spacing: Spacing,
+  tightenings: Passes,
+  which: u8,
+  offset: (i8, i8),
+) {
+  var board = board_of(pegs_in(holes, spacing), [])
+  board.add_band(Band(closed_round(board.pegs, scribble(places, spacing))))
+  for done in 0..tightenings { _ = board.tighten(100 << done) }
+
+  earlier = copy board.bands[0].corners
+  corner = earlier.get(Int(which) % max(earlier.size, 1)) else return
+  peg = Point(corner.x + offset.0, corner.y + offset.1)
+  if not can_stand(board.pegs, board.pegs.size, peg) { return }
+  board.add_peg(peg)
+
+  // A band that the new peg lands right on top of may go to either side.
+  expect go_the_same_way(
+    board.bands[0].corners,
+    earlier,
+    board.pegs.filter(it => is_clear(earlier, [it])),
+  )
+  expect_same_routes(board.settled(), Threads(board))
+}
+
 type Stride = Int where -42 <= it <= 42
 
 // A peg that slipped through the band on either trip would leave it in another shape.
@@ -150,5 +195,6 @@ test "a peg that retraces its steps leaves the band as it was" (
   }
 
   for to in reverse trail { board = stepped(board, 0, to) }
+  expect board.pegs == start.pegs and board.bands.size == start.bands.size
   for at, band in board.bands { expect is_same_cycle(band.corners, start.bands[at].corners) }
 }

@@ -19,6 +19,17 @@ pub fn board_of(pegs: [Point], line: [Point]) -> Board {
   board.settled()
 }
 
+// Goes clockwise round a peg that's level with the center, from a place above that.
+pub fn lasso(peg: Point) -> List<Point> {
+  [Point(0, -900)] + (square(300) + [Point(-300, -300)]).map(it => Point(it.x + peg.x, it.y))
+}
+
+// Goes round each of two pegs, and then back round each, so it's caught though it winds round
+// neither.
+pub fn tangle(first: Point, second: Point) -> List<Point> {
+  lasso(first) + lasso(second) + lasso(first).reversed() + lasso(second).reversed()
+}
+
 // Pegs on a small grid are often in line with each other, which is where geometry goes wrong.
 pub type Cell = Int where -3 <= it <= 3
 pub data Hole { column: Cell, row: Cell }
@@ -51,11 +62,18 @@ pub data Pass { peg: Int, is_forward: Bool }
 // that's undone at once. One loop can be bent into another, without crossing a peg, exactly when
 // their lists are the same. That says more than the windings do.
 fn passes(corners: [Point], pegs: [Point]) -> List<Pass> {
-  var word = List<Pass>()
+  var crossed = List<Pass>()
   for at, from in corners {
-    for pass in passes_of_edge(from, corners[(at + 1) % corners.size], pegs) {
-      if word.last() == undone(pass) { _ = word.pop() } else { word.push(pass) }
-    }
+    crossed.append(passes_of_edge(from, corners[(at + 1) % corners.size], pegs))
+  }
+
+  reduced(crossed)
+}
+
+fn reduced(crossed: [Pass]) -> List<Pass> {
+  var word = List<Pass>()
+  for pass in crossed {
+    if word.last() == undone(pass) { _ = word.pop() } else { word.push(pass) }
   }
 
   while word.size > 1 and word.last() == undone(word[0]) {
@@ -71,13 +89,16 @@ fn undone(pass: Pass) -> Pass { Pass { ..pass, is_forward: not pass.is_forward }
 // The threads hang very slightly aslant, so that none runs through a corner or another peg.
 fn across(point: Point) -> Int { point.x * 10_000 + point.y }
 
+fn is_above(peg: Point, left: Point, right: Point) -> Bool {
+  (right.x - left.x) * (peg.y - left.y) < (right.y - left.y) * (peg.x - left.x)
+}
+
 fn passes_of_edge(from: Point, to: Point, pegs: [Point]) -> List<Pass> {
   is_forward = across(from) < across(to)
   (left, right) = if is_forward { (from, to) } else { (to, from) }
   var found = List<Pass>()
   for index, peg in pegs {
-    is_above = (right.x - left.x) * (peg.y - left.y) < (right.y - left.y) * (peg.x - left.x)
-    if across(left) < across(peg) < across(right) and is_above {
+    if across(left) < across(peg) < across(right) and is_above(peg, left, right) {
       found.push(Pass { peg: index, is_forward })
     }
   }
@@ -97,4 +118,74 @@ pub fn is_same_cycle<T: Equal + Copy>(a: [T], b: [T]) -> Bool {
   }
 
   a.is_empty()
+}
+
+// A model of a whole board, in which a band is only its list of passes. One whose list is empty has
+// fallen off.
+pub data Threads { pegs: List<Point>, routes: List<List<Pass>> }
+
+pub fn Threads.new(board: Board) -> Threads {
+  routes = board.bands.map(band => passes(band.corners, board.pegs))
+  Threads { pegs: board.pegs, routes: routes.filter(route => not route.is_empty()) }
+}
+
+pub fn Threads.pull(edit self, peg: Point) {
+  index = @pegs.find(peg) else panic("there's no such peg")
+  _ = @pegs.remove(index)
+  for edit route in @routes {
+    route.retain(pass => pass.peg != index)
+    for edit pass in route {
+      if pass.peg > index { pass.peg -= 1 }
+    }
+
+    route = reduced(route)
+  }
+
+  @routes.retain(route => not route.is_empty())
+}
+
+// The peg goes in a straight line. Only passing above or below another changes the lists.
+pub fn Threads.slide(edit self, index: Int, to: Point) {
+  from = @pegs[index]
+  is_forward = across(from) < across(to)
+  (left, right) = if is_forward { (from, to) } else { (to, from) }
+  passed = @pegs
+    .filter(peg => across(left) < across(peg) < across(right))
+    .sorted_by(peg => (across(peg) - across(from)).abs())
+  for peg in passed {
+    other = @pegs.find(peg) else panic("it's one of the pegs")
+    if is_above(peg, left, right) {
+      @pass_under(index, Pass { peg: other, is_forward })
+    } else {
+      @pass_under(other, Pass { peg: index, is_forward: not is_forward })
+    }
+  }
+
+  @pegs[index] = to
+}
+
+// When the `lower` peg goes through another's thread, a band that's round it is pulled through too,
+// and so has to go there and back.
+fn Threads.pass_under(edit self, lower: Int, through: Pass) {
+  for edit route in @routes {
+    var pulled = List<Pass>()
+    for pass in route {
+      if pass.peg == lower {
+        pulled.extend([through, pass, undone(through)])
+      } else {
+        pulled.push(pass)
+      }
+    }
+
+    route = reduced(pulled)
+  }
+}
+
+// A board that has come to rest has just the bands that the model has, each on the same route.
+pub fn expect_same_routes(board: Board, model: Threads) {
+  expect board.pegs == model.pegs
+  expect board.bands.size == model.routes.size
+  for at, band in board.bands {
+    expect is_same_cycle(passes(band.corners, board.pegs), model.routes[at])
+  }
 }

@@ -1,18 +1,13 @@
 import ./clearance { is_clear }
 import ./geometry { perimeter }
 import ./models {
-  Hole, Spacing, closed_round, go_the_same_way, is_same_cycle, once_round, pegs_in, scribble,
-  square,
+  Hole, Spacing, closed_round, go_the_same_way, is_same_cycle, lasso, once_round, pegs_in, scribble,
+  square, tangle,
 }
 import ./winding { count_turns }
 
 const west = Point(-600, 0)
 const east = Point(600, 0)
-
-// Goes clockwise round a peg, from a place above both of them.
-fn lasso(peg: Point) -> List<Point> {
-  [Point(0, -900)] + (square(300) + [Point(-300, -300)]).map(it => Point(it.x + peg.x, it.y))
-}
 
 fn tightened(line: [Point], pegs: [Point]) -> List<Point> {
   var band = Band(closed_round(pegs, line))
@@ -40,7 +35,7 @@ test "a figure of eight keeps both of its directions" {
 }
 
 test "a loop can be caught though it winds round nothing, and falls off if either peg goes" {
-  line = lasso(west) + lasso(east) + lasso(west).reversed() + lasso(east).reversed()
+  line = tangle(west, east)
   corners = tightened(line, [west, east])
   expect (count_turns(corners, west), count_turns(corners, east)) == (0, 0)
   expect perimeter(corners) > 4.0 * 1200.0
