@@ -1,14 +1,23 @@
 import widgets/shortcuts
 import widgets/toasts
 import widgets/tooltips
+import ./design/code
+import ./design/symmetry
+import ./rules/band { Band }
+import ./rules/board { Board }
 import ./state/commands
 import ./state/hand
+import ./state/studio
 import ./views/brush { Dyes, Repeats }
 import ./views/bundles { Bundles }
 import ./views/help { Help }
 import ./views/picture { Picture }
 import ./views/starts { Starts }
 import ./views/toolbar { Toolbar }
+
+// No handler can get round the rules by taking a band off and making another in its place.
+claim never uses Band.new except [symmetry.with_loop, code.decode]
+claim never uses Board.take_off except [studio.take_off, studio.clear, symmetry.repeated_anew]
 
 view Page() {
   var listener = shortcuts.Listener()

@@ -68,6 +68,20 @@ test "a peg that's flung across a band takes the band with it" {
   expect extent(tab).2 == 980
 }
 
+test "a loop that's caught with no windings stays on through a drag, and goes with either peg" {
+  between: List<(Int, Int)> = [(0, -2375)]
+  upper = between + [(-250, -2450), (-250, -2950), (250, -2950), (250, -2450)] + between
+  lower = between + [(250, -2300), (250, -1800), (-250, -1800), (-250, -2300)] + between
+  tab = open_rings()
+  stroke(tab, upper + lower + upper.reversed() + lower.reversed())
+  stroke(tab, [(0, -2050), (0, -1700)])
+  tab.click(css(".pick"))
+  expect tab.count(css(".winding")) == 0
+  expect extent(tab, ".bands .rubber") == (-80, -2780, 80, -1620)
+  stroke(tab, [each((0, -2700), (0, -1700))])
+  expect tab.count(css(".band")) == 0
+}
+
 test "a peg's twins move with it" {
   tab = open_rings()
   tab.click("Repeat 4 times")
