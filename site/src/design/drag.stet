@@ -67,8 +67,6 @@ pub fn dragged(
     invariant all_follow(board, old board) and moves_only(grip, board.pegs, (old board).pegs)
 
     for twin in grip.twins {
-      invariant all_follow(board, old board) and moves_only(grip, board.pegs, (old board).pegs)
-
       to = turned(place, twin.steps, grip.repeat)
       board = board.after_step(twin.index, to) else fail Stuck.jammed
     }

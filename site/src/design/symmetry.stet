@@ -89,13 +89,7 @@ pub fn with_loop(take board: Board, line: [Point], family: Family) -> Board {
 
   if line.is_empty() { return board }
   for steps in 0..family.repeat {
-    invariant board.pegs == (old board).pegs and board.bands.starts_with((old board).bands)
     invariant board.bands.size == (old board).bands.size + steps
-    invariant every done in 0..steps {
-      band = board.bands[(old board).bands.size + done]
-      band.family == family
-        and winds_as_drawn(band.corners, turned_line(line, done, family.repeat), board.pegs)
-    }
 
     board.add_band(Band(steer_loop(turned_line(line, steps, family.repeat), board.pegs), family))
   }

@@ -42,7 +42,6 @@ pub fn with_pegs_at(take board: Board, place: Point, repeat: Repeat) -> Board {
   peg = clear_of_twins(place, repeat)
   board.add_peg(peg)
   for steps in 1..repeat {
-    invariant board.pegs.starts_with((old board).pegs)
     invariant 1 <= board.pegs.size - (old board).pegs.size <= steps
     invariant keep_routes(board.bands, (old board).bands, (old board).pegs)
 

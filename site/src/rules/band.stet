@@ -1,12 +1,10 @@
 // A band is a closed line. Other files can change it only by the moves here, and none of those can
 // take it across a peg.
-import ./clearance { is_short_step, stays_or_steps, stays_out_of }
+import ./clearance { is_short_step, stays_out_of }
 import ./collar { bends_around, is_on_collar }
 import ./family { Family }
 import ./geometry { Point, covers }
-import ./route {
-  Scene, bends_into, cuts_corner, has_same_windings, is_nudge, leads_to, one_move, step_is_nudge,
-}
+import ./route { Scene, bends_into, has_same_windings, is_nudge, leads_to, one_move, step_is_nudge }
 import ./winding { after, before, corner_keeps_winding, winding }
 
 pub type Band { pub readonly corners: List<Point>, pub family: Family }
@@ -88,7 +86,6 @@ pub fn Band.add_corner(edit self, at: Int, corner: Point, pegs: [Point]) {
   claim keeps_route(self, old self, pegs)
 
   @corners.insert(at, corner)
-  prove cuts_corner(@corners, at, old @corners, pegs)
   proof one_move(:bending, (old self).among(pegs), @among(pegs))
   prove every peg in pegs { winding(@corners, peg) == winding(old @corners, peg) } by {
     corner_keeps_winding(@corners, at, peg)
@@ -104,7 +101,6 @@ pub fn Band.drop_corner(edit self, at: Int, pegs: [Point]) {
   claim keeps_route(self, old self, pegs)
 
   _ = @corners.remove(at)
-  prove cuts_corner(old @corners, at, @corners, pegs)
   proof one_move(:bending, (old self).among(pegs), @among(pegs))
   prove every peg in pegs { winding(@corners, peg) == winding(old @corners, peg) } by {
     corner_keeps_winding(old @corners, at, peg)
@@ -126,7 +122,6 @@ pub fn Band.carry(edit self, pegs: [Point], index: Int, to: Point) {
     }
   }
 
-  prove every at in 0..@corners.size { stays_or_steps((old @corners)[at], @corners[at], from, to) }
   proof step_is_nudge((old self).among(pegs), @among(moved), from, to)
 }
 

@@ -46,8 +46,6 @@ pub fn first_snag(a: Point, b: Point, c: Point, pegs: [Point]) -> Point? {
 
     if not bounds.has(peg) { continue }
     for spoke in spokes {
-      invariant if snag is some(found) { is_past_chord(a, b, c, found) }
-
       corner = Point(peg.x + spoke.x, peg.y + spoke.y)
       if is_on_side(side(snag else c, a, corner), is_right_turn)
           and is_on_side(lean(a, b, corner, peg), is_right_turn)

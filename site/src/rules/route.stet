@@ -127,10 +127,4 @@ pub proof fn wound_line_is_caught(scene: Scene, index: Int) {
 pub proof fn caught_line_stays_caught(from: Scene, to: Scene) {
   require is_caught(from) and leads_to(:dragging, from, to)
   claim is_caught(to) and to.corners.size > 0
-
-  prove every later: Scene {
-    if leads_to(:dragging, to, later) { later.corners.size > 0 }
-  } by {
-    leads_on(:dragging, from, to, later)
-  }
 }

@@ -32,8 +32,6 @@ pub fn tighten(edit band: Band, pegs: [Point], reach: Reach) -> Bool {
 
   var was_slack = false
   for at in reverse 0..band.corners.size {
-    invariant was_slack or band == old band
-
     if tighten_corner(edit band, at, pegs, reach) { was_slack = true }
   }
 

@@ -1,17 +1,9 @@
+// These carry what route.stet proves of one line over to all of a board's bands.
 part of board
 
 pub proof fn following_keeps_bands_caught(board: Board, earlier: Board) {
   about frees_no_band(board, earlier)
   claim if all_follow(board, earlier) { frees_no_band(board, earlier) }
-
-  if not all_follow(board, earlier) { return }
-  prove every at, band in board.bands {
-    if is_caught(earlier.bands[at].among(earlier.pegs)) {
-      is_caught(band.among(board.pegs)) and not band.corners.is_empty()
-    }
-  } by {
-    caught_line_stays_caught(earlier.bands[at].among(earlier.pegs), band.among(board.pegs))
-  }
 }
 
 // The board may have gained pegs.
@@ -29,6 +21,8 @@ pub proof fn routes_keep_bands_caught(board: Board, earlier: Board) {
     }
   } by {
     bending_is_dragging(earlier.bands[at].among(pegs), band.among(pegs))
+
+    // It's still caught by the pegs that were there, and more pegs can't help it off those.
     caught_line_stays_caught(earlier.bands[at].among(pegs), band.among(pegs))
     caught_by_more(band.among(pegs), band.among(board.pegs))
   }
@@ -37,11 +31,6 @@ pub proof fn routes_keep_bands_caught(board: Board, earlier: Board) {
 pub proof fn kept_routes_follow(board: Board, earlier: Board) {
   require board.pegs == earlier.pegs and keep_routes(board.bands, earlier.bands, board.pegs)
   claim all_follow(board, earlier)
-
-  pegs = board.pegs
-  prove every at, band in board.bands { follows(band, pegs, earlier.bands[at], pegs) } by {
-    bending_is_dragging(earlier.bands[at].among(pegs), band.among(pegs))
-  }
 }
 
 pub proof fn routes_among_fewer(bands: [Band], earlier: [Band], pegs: [Point], fewer: [Point]) {

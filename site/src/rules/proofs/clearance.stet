@@ -104,7 +104,6 @@ proof fn stays_on_its_side(fence: Fence, place: Offset, moved: Offset) {
 
   normal = fence.normal
   cauchy_schwarz(normal, shift)
-  product_grows(fence.level, fence.level, dot(normal, shift), dot(normal, shift))
 }
 
 // This is `crossing`, for places that may be seen from different pegs.

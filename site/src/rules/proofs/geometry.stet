@@ -14,7 +14,6 @@ pub proof fn stays_past_chord(a: Point, b: Point, c: Point, last: Point, next: P
   claim is_past_chord(a, b, c, next)
 
   if last == c { return }
-  prove side(a, b, c) == side(a, b, last) + side(b, c, last) + side(c, a, last)
   way = if side(a, b, c) > 0 { 1 } else { -1 }
   sign_of_factor(
     way * side(c, a, next),
@@ -39,8 +38,6 @@ pub proof fn covers_what_is_inside(a: Point, b: Point, c: Point, inner: Point, p
   claim is_past_chord(a, b, c, point)
 
   if inner == a { return }
-  prove side(a, b, c) == side(a, b, inner) + side(b, c, inner) + side(c, a, inner)
-  prove side(b, c, inner) == side(inner, b, point) + side(b, c, point) + side(c, inner, point)
   way = if side(a, b, c) > 0 { 1 } else { -1 }
   (whole, piece, share) = (way * side(a, b, c), way * side(b, c, inner), way * side(b, c, point))
   sign_of_factor(

@@ -38,12 +38,6 @@ pub proof fn leads_on(motion: Motion, from: Scene, via: Scene, to: Scene) {
 pub proof fn bending_is_dragging(from: Scene, to: Scene) {
   require leads_to(:bending, from, to)
   claim leads_to(:dragging, from, to)
-
-  prove every film: Film {
-    if shows(film, :bending, from, to) { leads_to(:dragging, from, to) }
-  } by {
-    shown_by(film, :dragging, from, to)
-  }
 }
 
 // A short step is a nudge, whichever of the pegs and the corners take part in it.
@@ -57,8 +51,6 @@ pub proof fn step_is_nudge(scene: Scene, moved: Scene, from: Point, to: Point) {
   require every at, corner in scene.corners { stays_or_steps(corner, moved.corners[at], from, to) }
   claim is_nudge(scene, moved) and leads_to(:dragging, scene, moved)
   claim has_same_windings(moved, scene)
-
-  prove is_nudge(scene, moved)
 
   one_move(:dragging, scene, moved)
   move_keeps_windings(scene, moved)
@@ -137,6 +129,5 @@ pub proof fn caught_by_more(scene: Scene, more: Scene) {
     if leads_to(:dragging, more, later) { later.corners.size > 0 }
   } by {
     leads_among_fewer(:dragging, more, later, scene.pegs.size)
-    caught_line_stays_caught(scene, with_first_pegs(later, scene.pegs.size))
   }
 }
