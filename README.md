@@ -19,34 +19,66 @@ It's written in Stet, whose pages are experimental, and has been tried only in C
 
 A peg is a solid disc, and a band is a closed line whose corners are whole numbers, so the geometry
 is exact. The proofs are about that line, which is the middle of the band that's drawn. They cover
-calls that return. That tightening and dragging always finish is only tested.
+calls that return. That drawing, tightening, dragging and adding a peg always finish is only tested.
 
-**A band never passes through a peg.** It's proved that no board has any point of a band inside a
-peg, even partway through tightening or a drag, and that no two pegs overlap. That holds because it's
-checked on every call that changes them. A new band, a new peg or a step of a drag that fails the check
-is refused, and tightening that fails it panics. That ordinary use never fails it is only tested.
+A band *keeps its route* if it gets from its old shape to its new one by moves that never touch a
+peg's center. It's *caught* if no such moves, of the band or the pegs, could get it off. It's proved
+that these moves keep every winding, and so that a band which winds round a peg is caught. That some
+loops with no windings are caught too is a known theorem, which isn't proved here.
 
-**Tightening keeps the number of times that a band winds round each peg.** It's proved that
-tightening, each step of a dragged peg, and adding a peg keep the winding of every band round every
-peg that was there. So a band that winds round a peg is never tightened away. A corner may only be
-added or dropped if the triangle that it sweeps has no peg's center in it, which is checked on every
-call. The windings that are listed for the page to show are proved to be those same numbers.
+**A band never passes through a peg.** It's proved that:
 
-**A band lets go of a peg only when it no longer bends around it.** It's proved that a step of
-tightening leaves a corner alone if the band bends around a peg there, and moves no other corner, and
-that when tightening stops, the band bends around a peg at every corner. The one function that drops a
-corner also checks this on every call. The definition of "bends around" is only tested.
+- No board has any point of a band inside a peg, even partway through tightening or a drag, and no two
+  pegs overlap.
+- Tightening, dragging and adding pegs, with or without twins, keep each band's route among the pegs
+  that were there. None of them sets a caught band free. For a whole drag, the proof says that only
+  the pegs in hand move, but not which way they go.
+- Pulling a peg takes out just it and its twins, and leaves the bands where they lie until they tighten.
 
-These are only tested, the first three on generated boards:
+The compiler also checks that the page makes a band only by laying a loop or reading a design, and
+calls for one to be taken off only in Take off, Clear and a change of Repeat.
 
-- A band keeps its whole route among the pegs, which says more than its windings do. It never grows as
-  it tightens, and comes to the same shape however it's tightened. That this is the shortest shape is
-  a known theorem, which isn't proved here.
+**Tightening keeps the number of times that a band winds round each peg.** That's proved for each
+pass of tightening, for the board at rest, for a whole drag, and for the pegs that were there when
+more are added. So a caught band is never tightened away. The windings that are listed for the page to
+show are proved to be those same numbers.
+
+**A band lets go of a peg only when it no longer bends around it.** It's proved that any amount of
+tightening is a series of slips, each of which moves one corner inward, where the band bends around no
+peg. A taut band stays exactly as it is, and when tightening stops, every band bends around a peg at
+every corner. For a peg that pushes a band, this rule is checked on every call. The definition of
+"bends around" is only tested, against one that uses angles.
+
+**A band goes the way that it was drawn.** It's proved that a new band winds as the stroke does,
+closed by a straight line, round every peg that the stroke stays out of. Each copy winds as the turned
+line does round the pegs that it stays out of, and a change of Repeat keeps the first band's windings.
+Which side a line takes of a peg that it runs into is only tested, and so is the arithmetic that turns
+a point, for copies and for twins.
+
+The proofs rest on these checks, which are made on every call. That ordinary use is never refused by
+one, and never panics, is only tested.
+
+| What's checked | When | If it fails |
+|-|-|-|
+| No band is inside a peg, and no pegs overlap | A new band or peg, or a step of a drag | It's refused |
+| No band is inside a peg | Tightening | It panics |
+| A corner sweeps over no peg's center | A peg pushes a band | It's refused |
+| A corner sweeps over no peg's center | Tightening | It panics |
+| The band doesn't bend around a peg there | A corner is dropped | It panics |
+| An edge hasn't swung across a peg that it missed | A line is steered round pegs | It's tried in shorter pieces, and in the end panics |
+
+These are only tested, all but the last on generated boards:
+
+- Each band's route, and which bands fall off, agree with a separate model through tightening, whole
+  drags of a peg or of twins, adding and pulling pegs, and whole sessions.
+- A new band has the whole route of the line that was shown, and not just the stroke's windings.
+- A band never grows as it tightens, and comes to the same shape however it's tightened. That this is
+  the shortest shape is a known theorem, which isn't proved here.
 - A peg that retraces its steps leaves the bands as they were.
-- Copies and twins stay symmetric, the line in hand and a quivering band stay out of the pegs, and a
-  design reads back from its link.
-- All that the page draws and says, and its gestures, Undo and saving. The sound is run, but no test
-  hears it.
+- Copies stay symmetric at every repeat, and twins stay symmetric. The line in hand and a quivering
+  band stay out of the pegs, and a design reads back from its link.
+- All that the page draws and says, that its gestures call these rules with the right board and
+  stroke, and its Undo and saving. The sound is run, but no test hears it.
 
 ## Choices that the brief left open
 
@@ -73,7 +105,7 @@ extra/zoomable, since that pans by dragging, and here a drag draws a loop or mov
 
 | In site/src | What it has |
 |-|-|
-| rules/ | Exact geometry, bands and the board, with their claims. Start at band.stet and tighten.stet |
+| rules/ | Exact geometry, bands and the board, with their claims. Start at route.stet, band.stet and tighten.stet |
 | design/ | Plain functions on top of those: symmetry, dragging, layouts, color and the saved format |
 | state/ | The page's vars: the board and its history, the gesture in hand, saving and sound |
 | views/ | The board's picture and the controls |
