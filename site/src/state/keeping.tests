@@ -1,4 +1,5 @@
 import test_tabs { BrowserTab, css, open_tab, wait }
+import ../design/layouts { Layout }
 import ../gestures { box, extent, has_peg, open_rings, round_top_two, stroke, trace_out }
 
 with test_tabs
@@ -8,6 +9,8 @@ fn link_from(tab: BrowserTab) -> Text {
   link = tab.copied() else panic("nothing was copied")
   "/#{link.cut('#').1 else panic("the link has no design")}"
 }
+
+fn link_to(layout: Layout) -> Text { "/#{code.encode(layout.board(1))}" }
 
 test "a design outlasts a reload, and so does an undo" {
   tab = open_rings()
@@ -46,6 +49,17 @@ test "a link that opens in a new tab can be undone, back to the saved design" {
   expect other.count(css(".band")) == 18
   other.click("Undo")
   expect other.count(css(".band")) == 12
+}
+
+test "going back from one link to another doesn't replace the saved design" {
+  tab = open_tab("/")
+  tab.click("Take off band 1")
+  tab.visit(link_to(:squares))
+  tab.visit(link_to(:honeycomb))
+  tab.click("Undo")
+  expect has_peg(tab, 630, 630)
+  tab.reload()
+  expect tab.count(css(".band")) == 12
 }
 
 test "a link that's cut short says so" {
