@@ -12,6 +12,11 @@ fn link_from(tab: BrowserTab) -> Text {
 
 fn link_to(layout: Layout) -> Text { "/#{code.encode(layout.board(1))}" }
 
+fn lay_out(tab: BrowserTab, layout: Layout) {
+  tab.click("New board")
+  tab.click(layout.label)
+}
+
 test "a design outlasts a reload, and so does an undo" {
   tab = open_rings()
   stroke(tab, round_top_two)
@@ -62,6 +67,49 @@ test "going back from one link to another doesn't replace the saved design" {
   expect tab.count(css(".band")) == 12
 }
 
+// A scattered board is never the same twice, so a test couldn't recognize it.
+type Design = Layout where it != :scattered
+type Step = make(Design) | open(Design) | undo | redo
+
+data Seen { design: Design, is_own: Bool }
+
+test "what's saved is the latest design of one's own that hasn't been undone" (steps: [Step; 7]) {
+  set_time_limit(120s)
+  tab = open_tab("/")
+  lay_out(tab, :bare)
+  tab.reload()
+
+  var seen: List<Seen> = [Seen { design: :bare, is_own: true }], at = 0
+  for step in steps {
+    match step {
+      :make(design) => {
+        lay_out(tab, design)
+        if design == seen[at].design { continue }
+        at += 1
+        seen = seen[..at] + [Seen { design, is_own: true }]
+      }
+      :open(design) => {
+        tab.visit(link_to(design))
+        at += 1
+        seen = seen[..at] + [Seen { design, is_own: false }]
+      }
+      :undo => {
+        tab.press("ctrl+z")
+        at = max(at - 1, 0)
+      }
+      :redo => {
+        tab.press("ctrl+shift+z")
+        at = min(at + 1, seen.size - 1)
+      }
+    }
+  }
+
+  expect link_from(tab) == link_to(seen[at].design)
+  tab.reload()
+  own = seen[..at + 1].last_where(it => it.is_own) else panic("the first is one's own")
+  expect link_from(tab) == link_to(own.design)
+}
+
 test "a link that's cut short says so" {
   tab = open_tab("/#AQAAAAEAZP")
   expect tab.has_text(css(".toasts"), "couldn't be read") and tab.count(css(".band")) == 18
@@ -71,8 +119,7 @@ test "another tab's change ends a drag here, and can't be undone from here" {
   tab = open_rings()
   other = open_tab("/")
   trace_out(tab, [(0, -2050), (0, -1500)])
-  other.click("New board")
-  other.click("No pegs")
+  lay_out(other, :bare)
   tab.point_at(css("#board"), 0.0, -1000.0)
   tab.pointer_up()
   expect tab.count(css(".peg")) == 0 and tab.is_disabled("Undo")
