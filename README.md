@@ -90,8 +90,8 @@ These are only tested, all but the last on generated boards:
   peg nudges a band aside.
 - A board holds 150 pegs and 72 bands, counting copies. A very long stroke is closed for you, and a peg
   stops if it would wind the bands more than about 500 turns in all. The page says so each time.
-- Opening a link doesn't replace your saved design until you change something. Tabs share one design,
-  and a change in one clears the others' Undo.
+- Opening a link doesn't replace your saved design until you change something, and undoing that change
+  saves yours again. Tabs share one design, and a change in one clears the others' Undo.
 
 It uses Stet's look, icons, menus, dialog, toasts, tooltips, shortcuts and undo. It leaves out
 extra/zoomable, since that pans by dragging, and here a drag draws a loop or moves a peg.

@@ -9,8 +9,16 @@ const first_reach = 40.0
 const doubling_ms = 85.0
 const passes_a_frame = 2
 
+// What Undo brings back.
+pub type Step { board: Board, set_aside: Board? }
+
 pub var board = patterns.opening()
-pub var history = undo.History<Board>.new(max_steps: 200)
+pub var history = undo.History<Step>.new(max_steps: 200)
+
+// One's own design waits here while someone else's is shown.
+var set_aside: Board? = none
+
+pub fn own_board() -> Board { @set_aside else @board }
 
 // Counts the finished changes, which are the ones to save.
 pub var edits = 0
@@ -31,29 +39,40 @@ pub fn preview(take next: Board) { @board = next }
 
 pub fn finish_change(take before: Board) {
   if @board.settled() == before { return }
-  @history.record(before)
+  @history.record(Step { board: before, set_aside: @set_aside })
+  @set_aside = none
   @edits += 1
 }
 
 // Shows someone else's board, which isn't an edit.
 pub fn visit(take theirs: Board) {
-  @history.record(@board.settled())
+  @history.record(this_step())
+  @set_aside = own_board()
   @board = theirs
 }
 
 pub fn begin_with(take first: Board) {
   @history.clear()
+  @set_aside = none
   @board = first
 }
 
 pub fn step_back() {
-  @board = @board.settled()
-  if @history.undo(edit @board) { @edits += 1 }
+  var step = this_step()
+  if @history.undo(edit step) { go_to(step) }
 }
 
 pub fn step_forward() {
-  @board = @board.settled()
-  if @history.redo(edit @board) { @edits += 1 }
+  var step = this_step()
+  if @history.redo(edit step) { go_to(step) }
+}
+
+fn this_step() -> Step { Step { board: @board.settled(), set_aside: @set_aside } }
+
+fn go_to(take step: Step) {
+  @board = step.board
+  @set_aside = step.set_aside
+  @edits += 1
 }
 
 pub fn prefers_stillness() -> Bool { Window.matches_media("(prefers-reduced-motion: reduce)") }

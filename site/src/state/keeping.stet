@@ -23,7 +23,7 @@ fn restore() {
 task save {
   restart on desk.edits
 
-  if desk.edits == 0 { restore() } else { @saved.set(code.encode(desk.board)) }
+  if desk.edits == 0 { restore() } else { @saved.set(code.encode(desk.own_board())) }
 }
 
 // Just looking at someone's link doesn't replace the design that's saved here.

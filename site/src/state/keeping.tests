@@ -1,6 +1,11 @@
 import test_tabs { BrowserTab, css, open_tab, wait }
-import ../design/layouts { Layout }
+import ../rules/board { Board }
+import ../rules/family { Dye }
+import ../rules/geometry { center }
+import ../rules/models { board_of, square }
 import ../gestures { box, extent, has_peg, open_rings, round_top_two, stroke, trace_out }
+
+import random
 
 with test_tabs
 
@@ -10,11 +15,19 @@ fn link_from(tab: BrowserTab) -> Text {
   "/#{link.cut('#').1 else panic("the link has no design")}"
 }
 
-fn link_to(layout: Layout) -> Text { "/#{code.encode(layout.board(1))}" }
+// These designs have one band, and are told apart by its dye.
+fn design_in(dye: Dye) -> Board {
+  var board = board_of([center], square(300))
+  board.dye(board.bands[0].family.id, dye)
+  board
+}
 
-fn lay_out(tab: BrowserTab, layout: Layout) {
-  tab.click("New board")
-  tab.click(layout.label)
+fn link_to(dye: Dye) -> Text { "/#{code.encode(design_in(dye))}" }
+
+fn fill_with(tab: BrowserTab, dye: Dye) {
+  tab.click(css(".pick"))
+  tab.click(dye.label)
+  tab.press("escape")
 }
 
 test "a design outlasts a reload, and so does an undo" {
@@ -59,36 +72,37 @@ test "a link that opens in a new tab can be undone, back to the saved design" {
 test "going back from one link to another doesn't replace the saved design" {
   tab = open_tab("/")
   tab.click("Take off band 1")
-  tab.visit(link_to(:squares))
-  tab.visit(link_to(:honeycomb))
+  tab.visit(link_to(:rose))
+  tab.visit(link_to(:lime))
   tab.click("Undo")
-  expect has_peg(tab, 630, 630)
+  expect link_from(tab) == link_to(:rose)
   tab.reload()
   expect tab.count(css(".band")) == 12
 }
 
-// A scattered board is never the same twice, so a test couldn't recognize it.
-type Design = Layout where it != :scattered
-type Step = make(Design) | open(Design) | undo | redo
+type Step = make | open | undo | redo
 
-data Seen { design: Design, is_own: Bool }
+data Seen { design: Dye, is_own: Bool }
 
-test "what's saved is the latest design of one's own that hasn't been undone" (steps: [Step; 7]) {
+// Loading a page is slow, so this has a few long sessions in place of many generated ones.
+test "what's saved is the latest design of one's own that hasn't been undone" {
   set_time_limit(120s)
-  tab = open_tab("/")
-  lay_out(tab, :bare)
+  tab = open_tab(link_to(:clear))
+  fill_with(tab, :teal)
   tab.reload()
 
-  var seen: List<Seen> = [Seen { design: :bare, is_own: true }], at = 0
-  for step in steps {
-    match step {
-      :make(design) => {
-        lay_out(tab, design)
+  var seen: List<Seen> = [Seen { design: :teal, is_own: true }], at = 0
+  var rng = random.new(each(0..4))
+  for _ in 0..100 {
+    design = Dye.all[rng.below(Dye.all.size)]
+    match Step.all[rng.below(Step.all.size)] {
+      :make => {
+        fill_with(tab, design)
         if design == seen[at].design { continue }
         at += 1
         seen = seen[..at] + [Seen { design, is_own: true }]
       }
-      :open(design) => {
+      :open => {
         tab.visit(link_to(design))
         at += 1
         seen = seen[..at] + [Seen { design, is_own: false }]
@@ -102,12 +116,11 @@ test "what's saved is the latest design of one's own that hasn't been undone" (s
         at = min(at + 1, seen.size - 1)
       }
     }
-  }
 
-  expect link_from(tab) == link_to(seen[at].design)
-  tab.reload()
-  own = seen[..at + 1].last_where(it => it.is_own) else panic("the first is one's own")
-  expect link_from(tab) == link_to(own.design)
+    own = seen[..at + 1].last_where(it => it.is_own) else panic("the first is one's own")
+    expect link_from(tab) == link_to(seen[at].design)
+    expect tab.stored(:local, "design") == "\"{code.encode(design_in(own.design))}\""
+  }
 }
 
 test "a link that's cut short says so" {
@@ -119,7 +132,8 @@ test "another tab's change ends a drag here, and can't be undone from here" {
   tab = open_rings()
   other = open_tab("/")
   trace_out(tab, [(0, -2050), (0, -1500)])
-  lay_out(other, :bare)
+  other.click("New board")
+  other.click("No pegs")
   tab.point_at(css("#board"), 0.0, -1000.0)
   tab.pointer_up()
   expect tab.count(css(".peg")) == 0 and tab.is_disabled("Undo")
