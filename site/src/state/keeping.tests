@@ -128,6 +128,15 @@ test "a link that's cut short says so" {
   expect tab.has_text(css(".toasts"), "couldn't be read") and tab.count(css(".band")) == 18
 }
 
+test "so does one that's cut just where a band begins" {
+  tab = open_tab(link_to(:rose))
+  link = link_from(tab)
+
+  // The band takes up the last 74 letters.
+  other = open_tab(link[..link.size - 74])
+  expect other.has_text(css(".toasts"), "couldn't be read")
+}
+
 test "another tab's change ends a drag here, and can't be undone from here" {
   tab = open_rings()
   other = open_tab("/")
