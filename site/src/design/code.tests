@@ -2,6 +2,7 @@ import ../rules/models { closed_round, scribble }
 import ./layouts { Layout }
 import ./patterns
 import ./symmetry { with_loop }
+import ./twins { with_pegs_at }
 
 test "a design reads back exactly" (places: List<(i8, i8)>, repeat: Repeat, dye: Dye) {
   bare = Layout.squares.board(4)
@@ -15,6 +16,14 @@ expect decode("AQAAAAEAZP-c")?.pegs == [Point(100, -100)]
 expect Dye.all.map(dye => dye.name).join(" ") == "clear rose amber lime teal blue violet pearl"
 
 expect decode("") is none and decode("not a design") is none and decode("AgAAAAEAZP-c") is none
+
+test "a link is read only if it's whole" (places: [(i8, i8); 4], repeat: Repeat) {
+  bare = with_pegs_at(Board(), Point(0, 700), repeat)
+  board = with_loop(bare, closed_round(bare.pegs, scribble(places, 500)), Family { id: 1, repeat })
+  link = encode(board)
+  expect decode(link) == board.settled()
+  for size in 0..link.size { expect decode(link[..size]) is none }
+}
 
 fn opening_bytes() -> List<u8> {
   codec.from_base64_exact(encode(patterns.opening()), codec.base64_url_safe)
