@@ -51,6 +51,18 @@ pub fn decode(text: Str) -> Board? {
   board
 }
 
+// A link can be cut short on its way, so it begins with the design's size.
+pub fn to_link(board: Board) -> Text {
+  design = encode(board)
+  "{design.size}.{design}"
+}
+
+pub fn from_link(link: Str) -> Board? {
+  // The earliest links have no size.
+  (size, some(design)) = link.cut('.') else return decode(link)
+  if size.to_int() == design.size { decode(design) } else { none }
+}
+
 fn is_at_rest(band: Band, pegs: [Point]) -> Bool {
   not band.corners.is_empty() and not band.is_slack(pegs)
 }

@@ -13,6 +13,7 @@ test "a design reads back exactly" (places: List<(i8, i8)>, repeat: Repeat, dye:
 
 // Links that people have already shared depend on these.
 expect decode("AQAAAAEAZP-c")?.pegs == [Point(100, -100)]
+expect from_link(each("AQAAAAEAZP-c", "12.AQAAAAEAZP-c"))?.pegs == [Point(100, -100)]
 expect Dye.all.map(dye => dye.name).join(" ") == "clear rose amber lime teal blue violet pearl"
 
 expect decode("") is none and decode("not a design") is none and decode("AgAAAAEAZP-c") is none
@@ -20,9 +21,9 @@ expect decode("") is none and decode("not a design") is none and decode("AgAAAAE
 test "a link is read only if it's whole" (places: [(i8, i8); 4], repeat: Repeat) {
   bare = with_pegs_at(Board(), Point(0, 700), repeat)
   board = with_loop(bare, closed_round(bare.pegs, scribble(places, 500)), Family { id: 1, repeat })
-  link = encode(board)
-  expect decode(link) == board.settled()
-  for size in 0..link.size { expect decode(link[..size]) is none }
+  link = to_link(board)
+  expect from_link(link) == board.settled()
+  for size in 0..link.size { expect from_link(link[..size]) is none }
 }
 
 fn opening_bytes() -> List<u8> {

@@ -32,7 +32,7 @@ task open_link {
 
   fragment = router.fragment()
   if fragment.is_empty() { return }
-  if code.decode(fragment) is some(board) {
+  if code.from_link(fragment) is some(board) {
     hand.cancel()
     desk.visit(board)
     studio.suit_board()
@@ -48,7 +48,7 @@ task open_link {
 pub action copy_link() {
   skip if running
 
-  link = "{window.location.origin}{window.location.pathname}#{code.encode(desk.board)}"
+  link = "{window.location.origin}{window.location.pathname}#{code.to_link(desk.board)}"
   if await Clipboard.write(link) {
     toasts.show("Copied a link to this design.", kind: :success)
   } else {

@@ -22,7 +22,7 @@ fn design_in(dye: Dye) -> Board {
   board
 }
 
-fn link_to(dye: Dye) -> Text { "/#{code.encode(design_in(dye))}" }
+fn link_to(dye: Dye) -> Text { "/#{code.to_link(design_in(dye))}" }
 
 fn fill_with(tab: BrowserTab, dye: Dye) {
   tab.click(css(".pick"))
