@@ -41,6 +41,16 @@ test "a design outlasts a reload, and so does an undo" {
   expect tab.attribute("Don't repeat", "aria-pressed") == "true"
 }
 
+test "a saved design that can't be read isn't thrown away in silence" {
+  tab = open_tab("/")
+  from_a_later_version = `"AgAAAAEAZP-c"`
+  tab.store(:local, "design", from_a_later_version)
+  tab.reload()
+  expect tab.has_text(css(".toasts"), "Your saved design couldn't be read.")
+  tab.click("Clear")
+  expect tab.stored(:local, "design.unread") == from_a_later_version
+}
+
 test "a link shows a design, which replaces a friend's own only once they change it" {
   tab = open_rings()
   stroke(tab, round_top_two)
