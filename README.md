@@ -92,6 +92,8 @@ These are only tested, all but the last on generated boards:
   stops if it would wind the bands more than about 500 turns in all. The page says so each time.
 - Opening a link doesn't replace your saved design until you change something, and undoing that change
   saves yours again. Tabs share one design, and a change in one clears the others' Undo.
+- If the saved design can't be read, the page says so, and the next save moves it to the storage key
+  `design.unread`.
 
 It uses Stet's look, icons, menus, dialog, toasts, tooltips, shortcuts and undo. It leaves out
 extra/zoomable, since that pans by dragging, and here a drag draws a loop or moves a peg.

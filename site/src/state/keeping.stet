@@ -6,14 +6,25 @@ import ./hand
 import ./studio
 
 import browser
+import json
 import router
 import storage
 import widgets/toasts
 
-live saved = storage.slot("design", "", on.outside_change: restore())
+live saved = storage.slot("design", "", from_text: readable, on.outside_change: restore())
+
+// The slot keeps a copy of whatever this refuses, before it saves over that.
+fn readable(stored: Str) -> Text? {
+  design = try json.try_decode<Text>(stored)
+  if code.decode(design) is none { none } else { design }
+}
 
 // This also follows another tab. The history goes, or Undo would erase that tab's work.
 fn restore() {
+  if @saved.is_unreadable {
+    toasts.show("Your saved design couldn't be read. This browser will keep a copy.", kind: :error)
+  }
+
   board = code.decode(@saved.value) else return
   hand.cancel()
   desk.begin_with(board)
