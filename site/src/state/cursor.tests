@@ -1,5 +1,5 @@
 import test_tabs { BrowserTab, css, wait }
-import ../gestures { extent, has_peg, open_rings }
+import ../gestures { extent, has_peg, open_rings, round_top_two, stroke, trace_out }
 
 with test_tabs
 
@@ -31,4 +31,12 @@ test "a mouse that's nudged doesn't take a peg from the keys" {
   tab.point_at(css("#board"), -300.0, 0.0)
   press_all(tab, "space")
   expect has_peg(tab, 100, 0)
+}
+
+test "nor does an arrow key take a line from the mouse" {
+  tab = open_rings()
+  trace_out(tab, round_top_two)
+  press_all(tab, "down")
+  stroke(tab, [])
+  expect extent(tab) == (-80, -2780, 80, -1970)
 }
