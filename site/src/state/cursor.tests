@@ -40,3 +40,52 @@ test "nor does an arrow key take a line from the mouse" {
   stroke(tab, [])
   expect extent(tab) == (-80, -2780, 80, -1970)
 }
+
+type Device = mouse | finger | keys
+
+// Each of these picks up the middle peg, and takes it east.
+fn begin_drag(tab: BrowserTab, device: Device) {
+  match device {
+    :mouse => trace_out(tab, [(0, 0), (200, 0)])
+    :keys => press_all(tab, "space right right")
+    :finger => {
+      tab.finger_down(css("#board"), 0.0, 0.0)
+      tab.finger_move(css("#board"), 200.0, 0.0)
+    }
+  }
+}
+
+fn move_south(tab: BrowserTab, device: Device) {
+  match device {
+    :mouse => tab.point_at(css("#board"), 0.0, 300.0)
+    :keys => press_all(tab, "down")
+    :finger => tab.finger_move(css("#board"), 0.0, 300.0)
+  }
+}
+
+fn let_go(tab: BrowserTab, device: Device) {
+  match device {
+    :mouse => tab.pointer_up()
+    :keys => press_all(tab, "space")
+    :finger => tab.finger_up()
+  }
+}
+
+test "only whatever began a gesture can move it or end it" {
+  (holder, other) = (each(Device.mouse, :finger, :keys), each(Device.mouse, :finger, :keys))
+  if holder == other { return }
+
+  // A pointer that's still down after Escape holds nothing.
+  tab = open_rings()
+  if other != :keys {
+    begin_drag(tab, other)
+    tab.press("escape")
+  }
+
+  begin_drag(tab, holder)
+  move_south(tab, other)
+  let_go(tab, other)
+  expect tab.count(css(".panel[inert]")) == 1
+  let_go(tab, holder)
+  expect has_peg(tab, 200, 0) and tab.count(css(".panel[inert]")) == 0
+}
