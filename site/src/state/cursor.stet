@@ -6,7 +6,7 @@ import ./hand { Touch }
 pub var place = center
 pub var is_shown = false
 
-live touch = Touch { place: @place, tolerance: 20.0 }
+live touch = Touch { device: :keys, place: @place, tolerance: 20.0 }
 
 pub fn hear(event: KeyEvent) {
   if event.ctrl or event.meta or event.alt { return }
@@ -30,13 +30,13 @@ fn move_by(x: F64, y: F64) {
 }
 
 fn press_or_release() {
-  if hand.is_busy { hand.release() } else { hand.press(@touch) }
+  if hand.is_busy { hand.release(:keys) } else { hand.press(@touch) }
 }
 
 // Anything that the keys had begun is dropped.
 pub fn put_away() {
   if not @is_shown { return }
   @is_shown = false
-  hand.cancel()
+  hand.interrupt(:keys)
   hand.leave()
 }

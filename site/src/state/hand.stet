@@ -17,8 +17,10 @@ const longest_line = 1500
 // The second half of a double click would only undo the first.
 const double_tap_time = 350ms
 
+pub type Device = keys | pointer(id: Int)
+
 // `tolerance` is how far this pointer may be from what it means, which is more for a finger.
-pub data Touch { place: Point, tolerance: F64 }
+pub data Touch { device: Device, place: Point, tolerance: F64 }
 
 data Drag { grip: Grip, start: Board, target: Point }
 
@@ -29,7 +31,10 @@ type Gesture =
   | drawing(stroke: List<Point>)
   | dragging(Drag)
 
+// Only the device that began a gesture can move it or end it.
 var gesture = Gesture.idle
+var holder = Device.keys
+
 var hover: Touch? = none
 var last_tap: (Point, Moment)? = none
 
@@ -64,12 +69,16 @@ fn peg_under(touch: Touch) -> Point? {
   if distance(peg, touch.place) <= F64(collar_radius) + touch.tolerance { peg } else { none }
 }
 
+// A pointer takes over from the keys, but the first finger down has the board until it lifts.
 pub fn press(touch: Touch) {
+  if @is_busy and @holder != :keys and @holder != touch.device { return }
   cancel()
+  @holder = touch.device
   @gesture = :pressing(touch.place, peg_under(touch))
 }
 
 pub fn move_to(touch: Touch) {
+  if @is_busy and @holder != touch.device { return }
   @hover = touch
   if @gesture is :pressing(start, peg) and distance(start, touch.place) > touch.tolerance {
     @gesture = if peg is some(held) {
@@ -106,11 +115,12 @@ fn draw_to(place: Point) {
 
   if @line.size >= longest_line {
     toasts.show("That's as long as a band can be.")
-    release()
+    release(@holder)
   }
 }
 
-pub fn release() {
+pub fn release(device: Device) {
+  if @holder != device { return }
   match copy @gesture {
     :idle => return
     :dragging(drag) => finish_drag(drag)
@@ -131,6 +141,10 @@ fn tap(place: Point, peg: Point?) {
 
   @last_tap = (place, now)
   if peg is some(tapped) { studio.pull_peg(tapped) } else { studio.add_peg(place) }
+}
+
+pub fn interrupt(device: Device) {
+  if @holder == device { cancel() }
 }
 
 pub fn cancel() {

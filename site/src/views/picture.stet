@@ -15,32 +15,19 @@ const half_width = 3100.0
 fn touch_of(event: PointerEvent) -> hand.Touch {
   pixel = 2.0 * half_width / event.width
   hand.Touch {
+    device: :pointer(event.id),
     place: point_near(event.x * pixel - half_width, event.y * pixel - half_width),
     tolerance: pixel * if event.touch { 8.0 } else { 5.0 },
   }
 }
 
+fn press(event: PointerEvent) {
+  if event.button != 0 { return }
+  cursor.put_away()
+  hand.press(touch_of(event))
+}
+
 pub view Picture() {
-  // The first finger down has the board until it lifts.
-  var pointer: Int? = none
-
-  fn press(event: PointerEvent) {
-    if event.button != 0 or (@pointer is some(id) and id != event.id) { return }
-    @pointer = event.id
-    cursor.put_away()
-    hand.press(touch_of(event))
-  }
-
-  fn follow(event: PointerEvent) {
-    if @pointer == event.id or not hand.is_busy { hand.move_to(touch_of(event)) }
-  }
-
-  fn lift(event: PointerEvent, is_canceled: Bool) {
-    if @pointer != event.id { return }
-    @pointer = none
-    if is_canceled { hand.cancel() } else { hand.release() }
-  }
-
   <svg
     id="board"
     viewBox="{-half_width} {-half_width} {2.0 * half_width} {2.0 * half_width}"
@@ -52,9 +39,9 @@ pub view Picture() {
     on.blur={cursor.put_away()}
     on.pointerleave={hand.leave()}
     on.pointerdown={press(event)}
-    on.pointermove={follow(event)}
-    on.pointerup={lift(event, false)}
-    on.pointercancel={lift(event, true)}
+    on.pointermove={hand.move_to(touch_of(event))}
+    on.pointerup={hand.release(:pointer(event.id))}
+    on.pointercancel={hand.interrupt(:pointer(event.id))}
   >
     <Backdrop/>
     <g class="bands" class.dimmed={studio.selected is not none or not hand.line.is_empty()}>
