@@ -1,6 +1,11 @@
 import ../rules/family { Repeat }
 import ../rules/models { Hole, Spacing, board_of, go_the_same_way, pegs_in, scribble }
 
+test "a stroke that cuts across a peg goes round the side that it was drawn on" {
+  stroke = [Point(-75, -18), Point(75, -18), Point(0, 900)]
+  expect with_stroke(board_of([Point(0, 0)], []), stroke, Family {}).settled().bands.size == 1
+}
+
 test "a band takes the route that was shown, and the stroke's among the pegs that it missed" (
   holes: [Hole; 30],
   places: [(i8, i8); 6],
