@@ -27,6 +27,16 @@ pub spec fn stays_out_of(corners: [Point], peg: Point) -> Bool {
   every at in 0..corners.size { clears(corners[at], after(corners, at), peg) }
 }
 
+// Whether the edge goes to one side of the peg's center, even if it runs into the peg.
+pub fn passes_by(from: Point, to: Point, peg: Point) -> Bool {
+  side(from, to, peg) != 0 or not Bounds.of_edge(from, to, 0).has(peg)
+}
+
+// Such a line has a definite winding round the peg.
+pub spec fn stays_off_center(corners: [Point], peg: Point) -> Bool {
+  every at in 0..corners.size { passes_by(corners[at], after(corners, at), peg) }
+}
+
 pub fn is_clear(corners: [Point], pegs: [Point]) -> Bool {
   claim result == every peg in pegs { stays_out_of(corners, peg) }
 

@@ -2,8 +2,9 @@
 import ./band { Band }
 import ./board { Board }
 import ./collar { collar }
-import ./geometry { Point, center, perimeter }
+import ./geometry { Point, center, covers, perimeter }
 import ./steer { steer }
+import ./winding { after }
 
 pub const once_round: F64 = perimeter(collar(center))
 
@@ -54,6 +55,14 @@ pub fn scribble(places: [(i8, i8)], spacing: Spacing) -> List<Point> {
 pub fn closed_round(pegs: [Point], line: [Point]) -> List<Point> {
   start = line.first() else return []
   steer(line + [start], pegs)
+}
+
+pub fn is_off_line(corners: [Point], peg: Point) -> Bool {
+  for at, corner in corners {
+    if covers(corner, corner, after(corners, at), peg) { return false }
+  }
+
+  true
 }
 
 pub data Pass { peg: Int, is_forward: Bool }

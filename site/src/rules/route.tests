@@ -1,5 +1,5 @@
 import ./band { can_sweep }
-import ./models { Hole, go_the_same_way, pegs_in }
+import ./models { Hole, go_the_same_way, is_off_line, pegs_in }
 
 // On so small a grid, corners and pegs are often in line, or level with each other.
 test "cutting a corner that has no peg in it keeps the model's route" (
@@ -13,12 +13,4 @@ test "cutting a corner that has no peg in it keeps the model's route" (
       expect go_the_same_way(corners[..at] + corners[at + 1..], corners, pegs)
     }
   }
-}
-
-fn is_off_line(corners: [Point], peg: Point) -> Bool {
-  for at, corner in corners {
-    if covers(corner, corner, after(corners, at), peg) { return false }
-  }
-
-  true
 }

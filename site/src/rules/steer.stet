@@ -1,6 +1,6 @@
 // A drawn line may run into pegs. Steering bends it round those, and leaves it on the same side of
 // every other peg.
-import ./clearance { clears, stays_out_of }
+import ./clearance { clears, passes_by, stays_off_center }
 import ./collar { is_within_reach, nearest_on_collar, way_round }
 import ./geometry { Point, distance }
 import ./winding { after, count_turns, crossing, crossings, crossings_join, winding }
@@ -10,9 +10,9 @@ const any_length = 10_000.0
 // This many would cut an edge across the whole board into pieces far smaller than a peg.
 const most_halvings = 11
 
-// No edge of the line, which isn't closed, is inside the peg.
+// No edge of the line, which isn't closed, runs over the peg's center.
 pub spec fn misses(line: [Point], peg: Point) -> Bool {
-  every at in 1..line.size { clears(line[at - 1], line[at], peg) }
+  every at in 1..line.size { passes_by(line[at - 1], line[at], peg) }
 }
 
 // Going out by one line and back by the other makes no turn round the peg.
@@ -31,10 +31,10 @@ pub spec fn ends_alike(line: [Point], drawn: [Point], pegs: [Point]) -> Bool {
     and line[line.size - 1] == nearest_outside(drawn[drawn.size - 1], pegs)
 }
 
-// A closed line winds as the drawn one does round each peg that the drawn one stays out of.
+// A closed line winds as the drawn one does round each peg whose center the drawn one misses.
 pub spec fn winds_as_drawn(line: [Point], drawn: [Point], pegs: [Point]) -> Bool {
   every peg in pegs {
-    if stays_out_of(drawn, peg) { winding(line, peg) == winding(drawn, peg) }
+    if stays_off_center(drawn, peg) { winding(line, peg) == winding(drawn, peg) }
   }
 }
 
@@ -83,7 +83,7 @@ pub fn steer_loop(drawn: [Point], pegs: [Point], longest_edge: F64 = any_length)
 fn steer_edge(start: Point, from: Point, to: Point, pieces: Int, pegs: [Point]) -> List<Point> {
   claim result.first() == start and result.last() == nearest_outside(to, pegs)
   claim every peg in pegs {
-    if clears(from, to, peg) { passes_alike(result, [from, to], peg) }
+    if passes_by(from, to, peg) { passes_alike(result, [from, to], peg) }
   }
 
   for halvings in 0..most_halvings {
@@ -98,7 +98,7 @@ fn crosses_no_peg(from: Point, to: Point, line: [Point], pegs: [Point]) -> Bool 
   require line.size > 0
   claim if result {
     every peg in pegs {
-      if clears(from, to, peg) { passes_alike(line, [from, to], peg) }
+      if passes_by(from, to, peg) { passes_alike(line, [from, to], peg) }
     }
   }
 

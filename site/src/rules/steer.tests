@@ -1,5 +1,4 @@
-import ./clearance { is_clear }
-import ./models { Hole, Spacing, closed_round, go_the_same_way, pegs_in, scribble }
+import ./models { Hole, Spacing, closed_round, go_the_same_way, is_off_line, pegs_in, scribble }
 
 const peg = Point(0, 0)
 const top = Point(0, -80)
@@ -23,12 +22,12 @@ test "a long edge that's bent round one peg doesn't swing across another" {
   expect pegs.map(it => count_turns(line, it)) == [1, 0]
 }
 
-test "a steered loop keeps its route among the pegs that it missed" (
+test "a steered loop keeps its route among the pegs whose centers it missed" (
   holes: [Hole; 30],
   places: [(i8, i8); 6],
   spacing: Spacing,
 ) {
   (pegs, drawn) = (pegs_in(holes, spacing), scribble(places, spacing))
-  missed = pegs.filter(it => is_clear(drawn, [it]))
+  missed = pegs.filter(it => is_off_line(drawn, it))
   expect go_the_same_way(closed_round(pegs, drawn), drawn, missed)
 }

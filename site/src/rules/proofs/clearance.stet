@@ -58,6 +58,27 @@ proof fn finds_a_fence(from: Point, to: Point, peg: Point) {
   }
 }
 
+pub proof fn clear_line_stays_off_center(corners: [Point], peg: Point) {
+  about stays_off_center(corners, peg)
+  claim if stays_out_of(corners, peg) { stays_off_center(corners, peg) }
+
+  if not stays_out_of(corners, peg) { return }
+  prove every at in 0..corners.size { passes_by(corners[at], after(corners, at), peg) } by {
+    clear_edge_passes_by(corners[at], after(corners, at), peg)
+  }
+}
+
+proof fn clear_edge_passes_by(from: Point, to: Point, peg: Point) {
+  require clears(from, to, peg)
+  claim passes_by(from, to, peg)
+
+  if not Bounds.of_edge(from, to, 0).has(peg) { return }
+  (a, b) = (offset(from, peg), offset(to, peg))
+  prove a.x * b.x <= 0 and a.y * b.y <= 0
+  prove not is_behind(from, to, peg) and not is_behind(to, from, peg)
+  prove squared_distance(from, to) > 0
+}
+
 proof fn fence_at_an_end(a: Offset, b: Offset) {
   require peg_radius * peg_radius <= dot(a, a) <= dot(a, b)
 
