@@ -50,10 +50,10 @@ every corner. For a peg that pushes a band, this rule is checked on every call. 
 "bends around" is only tested, against one that uses angles.
 
 **A band goes the way that it was drawn.** It's proved that a new band winds as the stroke does,
-closed by a straight line, round every peg that the stroke stays out of. Each copy winds as the turned
-line does round the pegs that it stays out of, and a change of Repeat keeps the first band's windings.
-Which side a line takes of a peg that it runs into is only tested, and so is the arithmetic that turns
-a point, for copies and for twins.
+closed by a straight line, round every peg, even one that it runs into. Each copy winds in the same way
+as the turned line, and a change of Repeat keeps the first band's windings. A line that runs exactly over
+a peg's center may go to either side. The arithmetic that turns a point, for copies and for twins, is
+only tested.
 
 The proofs rest on these checks, which are made on every call. That ordinary use is never refused by
 one, and never panics, is only tested.
@@ -65,7 +65,7 @@ one, and never panics, is only tested.
 | A corner sweeps over no peg's center | A peg pushes a band | It's refused |
 | A corner sweeps over no peg's center | Tightening | It panics |
 | The band doesn't bend around a peg there | A corner is dropped | It panics |
-| An edge hasn't swung across a peg that it missed | A line is steered round pegs | It's tried in shorter pieces, and in the end panics |
+| An edge hasn't swung across a peg's center | A line is steered round pegs | It's tried in shorter pieces, and in the end panics |
 
 These are only tested, all but the last on generated boards:
 

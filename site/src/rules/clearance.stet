@@ -23,6 +23,11 @@ fn is_behind(from: Point, to: Point, peg: Point) -> Bool {
   (to.x - from.x) * (peg.x - from.x) + (to.y - from.y) * (peg.y - from.y) <= 0
 }
 
+// Whether the edge runs into the peg, and on past its middle.
+pub fn cuts_across(from: Point, to: Point, peg: Point) -> Bool {
+  not is_behind(from, to, peg) and not is_behind(to, from, peg) and not clears(from, to, peg)
+}
+
 pub spec fn stays_out_of(corners: [Point], peg: Point) -> Bool {
   every at in 0..corners.size { clears(corners[at], after(corners, at), peg) }
 }

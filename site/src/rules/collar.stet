@@ -73,11 +73,13 @@ fn lean(from: Point, to: Point, corner: Point, peg: Point) -> Int {
 pub fn way_round(from: Point, to: Point, pegs: [Point]) -> Point? {
   bounds = Bounds.of_edge(from, to, collar_radius)
   peg = try pegs.first_where(peg => bounds.has(peg) and cuts_collar(from, to, peg))
-  if side(from, to, peg) > 0 {
-    collar(peg).min_by(corner => side(from, to, corner))
-  } else {
-    collar(peg).max_by(corner => side(from, to, corner))
-  }
+  corner_beside(from, to, peg)
+}
+
+// The collar's corner that stands furthest out, on the side of the peg that the edge passes.
+pub fn corner_beside(from: Point, to: Point, peg: Point) -> Point {
+  away = if side(from, to, peg) > 0 { -1 } else { 1 }
+  collar(peg).max_by(corner => away * side(from, to, corner)) else panic("a collar has corners")
 }
 
 // Tightening relies on a closed line's starting outside the collars, and not just the pegs.

@@ -1,7 +1,7 @@
 // A drawn line may run into pegs. Steering bends it round those, and leaves it on the same side of
-// every other peg.
-import ./clearance { clears, passes_by, stays_off_center }
-import ./collar { is_within_reach, nearest_on_collar, way_round }
+// every peg's center.
+import ./clearance { cuts_across, passes_by, stays_off_center }
+import ./collar { corner_beside, is_within_reach, nearest_on_collar, way_round }
 import ./geometry { Point, distance }
 import ./winding { after, count_turns, crossing, crossings, crossings_join, winding }
 
@@ -87,7 +87,7 @@ fn steer_edge(start: Point, from: Point, to: Point, pieces: Int, pegs: [Point]) 
   }
 
   for halvings in 0..most_halvings {
-    line = bent_round(start, steps_between(from, to, pieces << halvings), pegs)
+    line = bent_round(start, steps_between(from, to, pieces << halvings, pegs), pegs)
     if line == [from, to] or crosses_no_peg(from, to, line, pegs) { return line }
   }
 
@@ -112,20 +112,22 @@ fn crosses_no_peg(from: Point, to: Point, line: [Point], pegs: [Point]) -> Bool 
     crossings_join([from], line, peg)
   }
 
-  pegs.all(peg => count_turns(swept, peg) == 0 or not clears(from, to, peg))
+  pegs.all(peg => count_turns(swept, peg) == 0 or not passes_by(from, to, peg))
 }
 
-// This leaves out `from`.
-fn steps_between(from: Point, to: Point, count: Int) -> List<Point> {
+// This leaves out `from`. Where the edge cuts across a peg, its one step is beside that.
+fn steps_between(from: Point, to: Point, count: Int, pegs: [Point]) -> List<Point> {
   claim result.last() == to
 
-  var steps = List<Point>()
+  (x, y) = (to.x - from.x, to.y - from.y)
+  var steps =
+    pegs.filter(peg => cuts_across(from, to, peg)).map(peg => corner_beside(from, to, peg))
   for step in 1..count {
-    steps.push(
-      Point(from.x + (to.x - from.x) * step / count, from.y + (to.y - from.y) * step / count)
-    )
+    place = Point(from.x + x * step / count, from.y + y * step / count)
+    if not pegs.any(peg => is_within_reach(place, peg)) { steps.push(place) }
   }
 
+  steps.sort_by(place => place.x * x + place.y * y)
   steps.push(to)
   steps
 }

@@ -1,3 +1,4 @@
+import ./clearance { clears }
 import ./models { Hole, Spacing, closed_round, go_the_same_way, is_off_line, pegs_in, scribble }
 
 const peg = Point(0, 0)
