@@ -1,3 +1,4 @@
+import ./plane { polar }
 import ./symmetry { is_symmetric }
 
 test "pegs go in and come out together" (x: i8, y: i8, repeat: Repeat) {
@@ -13,4 +14,17 @@ test "a twin that has no room is left out" {
   board = with_pegs_at(with_pegs_at(Board(), Point(1050, 0), 1), Point(0, -1000), 4)
   expect board.pegs == [Point(1050, 0), Point(0, -1000), Point(0, 1000), Point(-1000, 0)]
   expect twins(Point(0, -1000), 4, board.pegs).map(twin => twin.steps) == [0, 2, 3]
+}
+
+// These stand near the rim, out of the way.
+fn filled_to(take board: Board, count: Int) -> Board {
+  for at in board.pegs.size..count {
+    board.add_peg(polar(2600.0 + F64(at % 2) * 200.0, F64(at) / 150.0))
+  }
+
+  board
+}
+
+test "the last peg that a board has room for can go in the center, where it has no twins" {
+  expect with_pegs_at(filled_to(Board(), 149), center, 6).pegs.size == 150
 }
