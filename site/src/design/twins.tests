@@ -28,3 +28,11 @@ fn filled_to(take board: Board, count: Int) -> Board {
 test "the last peg that a board has room for can go in the center, where it has no twins" {
   expect with_pegs_at(filled_to(Board(), 149), center, 6).pegs.size == 150
 }
+
+test "only the pegs that go in count against the limit" (taps: [(i8, i8); 2], repeat: Repeat) {
+  [first, second] = taps.map(((x, y)) => Point(Int(x) * 3, Int(y) * 3)) else panic("there are two")
+  board = with_pegs_at(Board(), first, 1)
+  added = (with_pegs_at(board, second, repeat) catch :no_room { return }).pegs.size - 1
+  expect with_pegs_at(filled_to(board, 150 - added), second, repeat).pegs.size == 150
+  expect with_pegs_at(filled_to(board, 151 - added), second, repeat) fails Refusal.too_many_pegs
+}
