@@ -85,8 +85,8 @@ pub fn Board.add_peg(edit self, place: Point) {
   claim keep_routes(@bands, old @bands, old @pegs)
   claim frees_no_band(self, old self)
 
-  if @pegs.size >= max_pegs { fail Refusal.too_many_pegs }
   if not can_stand(@pegs, @pegs.size, place) { fail Refusal.no_room }
+  if @pegs.size >= max_pegs { fail Refusal.too_many_pegs }
 
   pegs = @pegs + [place]
   var bands = List<Band>()
