@@ -1,3 +1,5 @@
+import ../rules/models { board_of, square }
+import ../rules/winding { count_turns }
 import ./plane { polar }
 import ./symmetry { is_symmetric }
 
@@ -35,4 +37,11 @@ test "only the pegs that go in count against the limit" (taps: [(i8, i8); 2], re
   added = (with_pegs_at(board, second, repeat) catch :no_room { return }).pegs.size - 1
   expect with_pegs_at(filled_to(board, 150 - added), second, repeat).pegs.size == 150
   expect with_pegs_at(filled_to(board, 151 - added), second, repeat) fails Refusal.too_many_pegs
+}
+
+test "a new peg doesn't push a band over the spot where its twin will stand" {
+  // The top of this band is at -500, so the peg is just inside it, and its last twin just outside.
+  board = board_of([Point(-2000, -420), Point(2000, -420)], square(2100))
+  next = with_pegs_at(board, Point(515, -485), 4).settled()
+  expect next.pegs[2..].map(peg => count_turns(next.bands[0].corners, peg)) == [1, 0, 0, 0]
 }
