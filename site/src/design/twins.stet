@@ -1,6 +1,8 @@
 // While the design repeats, whatever is done to a peg is done to its twins.
 import math { pi }
-import ../rules/board { Board, Refusal, frees_no_band, keep_routes, peg_gap, routes_among_fewer }
+import ../rules/board {
+  Board, Refusal, frees_no_band, keep_routes, keeps_sides, peg_gap, routes_among_fewer,
+}
 import ../rules/family { Repeat }
 import ../rules/geometry { Point, center, distance }
 import ./plane { point_near }
@@ -38,6 +40,8 @@ pub fn with_pegs_at(take board: Board, place: Point, repeat: Repeat) -> Board {
       and keep_routes(result.bands, (old board).bands, (old board).pegs)
       and frees_no_band(result, old board)
   }
+
+  claim if succeeds { keeps_sides(result, old board) }
 
   peg = clear_of_twins(place, repeat)
   board.add_peg(peg)

@@ -4,7 +4,7 @@ import ./clearance { is_clear, is_short_step }
 import ./collar { cuts_any_collar }
 import ./family { Dye }
 import ./geometry { Point, center, squared_distance }
-import ./push { give_way, push_out }
+import ./push { give_way, is_to_one_side, push_out }
 import ./route {
   bending_is_dragging, caught_by_more, caught_line_stays_caught, is_caught, leads_among_fewer,
 }
@@ -52,6 +52,17 @@ pub spec fn frees_no_band(board: Board, earlier: Board) -> Bool {
   board.bands.size == earlier.bands.size and every at, band in board.bands {
     if is_caught(earlier.bands[at].among(earlier.pegs)) {
       is_caught(band.among(board.pegs)) and not band.corners.is_empty()
+    }
+  }
+}
+
+// Each band winds round each of the board's pegs as it did round the spot where that now stands.
+pub spec fn keeps_sides(board: Board, earlier: Board) -> Bool {
+  board.bands.size == earlier.bands.size and every at, band in earlier.bands {
+    every peg in board.pegs {
+      if is_to_one_side(band.corners, peg) {
+        winding(board.bands[at].corners, peg) == winding(band.corners, peg)
+      }
     }
   }
 }

@@ -1,6 +1,6 @@
 // How a band gives way to a peg.
 import ./band { Band, avoids, can_sweep, follows_step, keeps_route, staying_follows }
-import ./clearance { is_clear, is_short_step, is_still_clear, peg_radius }
+import ./clearance { is_clear, is_short_step, is_still_clear, peg_radius, stays_off_center }
 import ./collar { collar_radius, is_on_collar, is_within_reach, nearest_on_collar, way_round }
 import ./geometry { Bounds, Point, is_near_line }
 import ./route { bending_is_dragging }
@@ -19,6 +19,13 @@ fn passes_near(corners: [Point], peg: Point) -> Bool {
   }
 
   false
+}
+
+// Whether a peg that's put down here is on one definite side of the line. It isn't if it's dead on
+// an edge, or covers a corner, which only a slack band can have there.
+pub spec fn is_to_one_side(corners: [Point], place: Point) -> Bool {
+  stays_off_center(corners, place)
+    and every corner in corners { not is_within_reach(corner, place) }
 }
 
 // Bends the band round a peg that has just `arrived`, and round any other obstacles that this
