@@ -1,8 +1,6 @@
 // While the design repeats, whatever is done to a peg is done to its twins.
 import math { pi }
-import ../rules/board {
-  Board, Refusal, frees_no_band, keep_routes, keeps_sides, peg_gap, routes_among_fewer,
-}
+import ../rules/board { Board, can_stand, frees_no_band, keep_routes, keeps_sides, peg_gap }
 import ../rules/family { Repeat }
 import ../rules/geometry { Point, center, distance }
 import ./plane { point_near }
@@ -44,16 +42,13 @@ pub fn with_pegs_at(take board: Board, place: Point, repeat: Repeat) -> Board {
   claim if succeeds { keeps_sides(result, old board) }
 
   peg = clear_of_twins(place, repeat)
-  board.add_peg(peg)
+  var pegs = board.pegs + [peg]
   for steps in 1..repeat {
-    invariant 1 <= board.pegs.size - (old board).pegs.size <= steps
-    invariant keep_routes(board.bands, (old board).bands, (old board).pegs)
-
-    spec earlier = board
-    board.add_peg(turned(peg, steps, repeat)) catch :no_room { continue }
-    proof routes_among_fewer(board.bands, earlier.bands, earlier.pegs, (old board).pegs)
+    twin = turned(peg, steps, repeat)
+    if can_stand(pegs, pegs.size, twin) { pegs.push(twin) }
   }
 
+  board.add_pegs(pegs[board.pegs.size..])
   board
 }
 

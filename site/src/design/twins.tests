@@ -1,4 +1,5 @@
-import ../rules/models { board_of, square }
+import ../rules/board { Refusal }
+import ../rules/models { board_of, go_the_same_way, is_off_line, square }
 import ../rules/winding { count_turns }
 import ./plane { polar }
 import ./symmetry { is_symmetric }
@@ -44,4 +45,20 @@ test "a new peg doesn't push a band over the spot where its twin will stand" {
   board = board_of([Point(-2000, -420), Point(2000, -420)], square(2100))
   next = with_pegs_at(board, Point(515, -485), 4).settled()
   expect next.pegs[2..].map(peg => count_turns(next.bands[0].corners, peg)) == [1, 0, 0, 0]
+}
+
+test "a band that lies across several twins makes room for each, on the side that it's on" (
+  ends: [(i8, i8); 2],
+  tap: (i8, i8),
+  repeat: Repeat,
+) {
+  [west, east] = ends
+  board =
+    board_of([Point(Int(west.0) - 2000, west.1), Point(Int(east.0) + 2000, east.1)], square(2400))
+  next = with_pegs_at(board, Point(tap.0, tap.1), repeat).settled()
+  expect next.pegs.size == 2 + repeat or next.pegs[2..] == [center]
+
+  earlier = board.bands[0].corners
+  beside = next.pegs.filter(peg => is_off_line(earlier, peg))
+  expect go_the_same_way(next.bands[0].corners, earlier, beside)
 }

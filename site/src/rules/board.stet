@@ -4,10 +4,8 @@ import ./clearance { is_clear, is_short_step }
 import ./collar { cuts_any_collar }
 import ./family { Dye }
 import ./geometry { Point, center, squared_distance }
-import ./push { give_way, is_to_one_side, push_out }
-import ./route {
-  bending_is_dragging, caught_by_more, caught_line_stays_caught, is_caught, leads_among_fewer,
-}
+import ./push { give_way, is_to_one_side, make_room }
+import ./route { bending_is_dragging, caught_by_more, caught_line_stays_caught, is_caught }
 import ./tighten { Reach, full_reach, tighten }
 import ./winding { winding }
 
@@ -90,20 +88,25 @@ pub fn can_stand(pegs: [Point], index: Int, place: Point) -> Bool {
   is_in_field(place)
 }
 
+pub fn Board.add_peg(edit self, place: Point) { @add_pegs([place]) }
+
 // Any band that's lying there is nudged aside.
-pub fn Board.add_peg(edit self, place: Point) {
-  claim if fails { self == old self } else { @pegs == old @pegs + [place] }
+pub fn Board.add_pegs(edit self, places: [Point]) {
+  claim if fails { self == old self } else { @pegs == old @pegs + places }
   claim keep_routes(@bands, old @bands, old @pegs)
-  claim frees_no_band(self, old self)
+  claim frees_no_band(self, old self) and keeps_sides(self, old self)
 
-  if not can_stand(@pegs, @pegs.size, place) { fail Refusal.no_room }
-  if @pegs.size >= max_pegs { fail Refusal.too_many_pegs }
+  var pegs = copy @pegs
+  for place in places {
+    if not can_stand(pegs, pegs.size, place) { fail Refusal.no_room }
+    if pegs.size >= max_pegs { fail Refusal.too_many_pegs }
+    pegs.push(place)
+  }
 
-  pegs = @pegs + [place]
   var bands = List<Band>()
   for band in @bands {
     var nudged = band
-    if not push_out(edit nudged, place, pegs, @pegs) or not is_clear(nudged.corners, pegs) {
+    if not make_room(edit nudged, @pegs, places) or not is_clear(nudged.corners, pegs) {
       fail Refusal.no_room
     }
 

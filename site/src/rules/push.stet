@@ -1,10 +1,10 @@
 // How a band gives way to a peg.
 import ./band { Band, avoids, can_sweep, follows_step, keeps_route, staying_follows }
-import ./clearance { is_clear, is_short_step, is_still_clear, peg_radius, stays_off_center }
+import ./clearance { is_clear, is_short_step, is_still_clear, passes_by, peg_radius, stays_off_center }
 import ./collar { collar_radius, is_on_collar, is_within_reach, nearest_on_collar, way_round }
-import ./geometry { Bounds, Point, is_near_line }
-import ./route { bending_is_dragging }
-import ./winding { after, before }
+import ./geometry { Bounds, Point, is_near_line, part_way }
+import ./route { bending_is_dragging, leads_among_fewer }
+import ./winding { after, before, winding }
 
 // An edge that's further than this from where a peg has just arrived can't have felt it.
 const felt_within = collar_radius + peg_radius
@@ -23,14 +23,43 @@ fn passes_near(corners: [Point], peg: Point) -> Bool {
 
 // Whether a peg that's put down here is on one definite side of the line. It isn't if it's dead on
 // an edge, or covers a corner, which only a slack band can have there.
-pub spec fn is_to_one_side(corners: [Point], place: Point) -> Bool {
-  stays_off_center(corners, place)
-    and every corner in corners { not is_within_reach(corner, place) }
+pub fn is_to_one_side(corners: [Point], place: Point) -> Bool {
+  spec covers_corner = any corner in corners { is_within_reach(corner, place) }
+  claim result == (stays_off_center(corners, place) and not covers_corner)
+
+  for at, corner in corners {
+    if is_within_reach(corner, place) or not passes_by(corner, after(corners, at), place) {
+      return false
+    }
+  }
+
+  true
+}
+
+// Bends the band round new pegs at these places. None of them may push it across one of the `pegs`,
+// or across the spot where another will stand. Returns false if it's jammed.
+pub fn make_room(edit band: Band, pegs: [Point], places: [Point]) -> Bool {
+  claim if result { keeps_route(band, old band, pegs) }
+  claim every place in places {
+    if is_to_one_side((old band).corners, place) {
+      winding(band.corners, place) == winding((old band).corners, place)
+    }
+  }
+
+  uncrossed = pegs + places.filter(place => is_to_one_side(band.corners, place))
+  for at, place in places {
+    invariant keeps_route(band, old band, uncrossed)
+
+    if not push_out(edit band, place, pegs + places[..at + 1], uncrossed) { return false }
+  }
+
+  proof leads_among_fewer(:bending, (old band).among(uncrossed), band.among(uncrossed), pegs.size)
+  true
 }
 
 // Bends the band round a peg that has just `arrived`, and round any other obstacles that this
 // presses it into. Returns false if that would take it across one of the `pegs`.
-pub fn push_out(edit band: Band, arrived: Point, obstacles: [Point], pegs: [Point]) -> Bool {
+fn push_out(edit band: Band, arrived: Point, obstacles: [Point], pegs: [Point]) -> Bool {
   claim keeps_route(band, old band, pegs)
 
   if not push_corners_out(edit band, arrived, pegs) { return false }
@@ -71,8 +100,12 @@ fn bend_edge(edit band: Band, edge: Int, obstacles: [Point], pegs: [Point]) -> B
   while at <= end {
     (from, to) = (before(band.corners, at), band.corners[at])
     if way_round(from, to, obstacles) is some(corner) {
-      if not can_sweep(from, corner, to, pegs) { return false }
-      band.add_corner(at, corner, pegs)
+      if can_sweep(from, corner, to, pegs) {
+        band.add_corner(at, corner, pegs)
+      } else {
+        band.add_corner(at, place_to_pin(from, to, obstacles, pegs) else return false, pegs)
+      }
+
       end += 1
     } else {
       at += 1
@@ -80,6 +113,21 @@ fn bend_edge(edit band: Band, edge: Int, obstacles: [Point], pegs: [Point]) -> B
   }
 
   true
+}
+
+// An edge that would swing across a peg is pinned near its middle, so that only a part of it swings.
+fn place_to_pin(from: Point, to: Point, obstacles: [Point], pegs: [Point]) -> Point? {
+  in_the_way = obstacles + pegs
+  for offset in 0..500 {
+    for place in [part_way(from, to, 500 - offset), part_way(from, to, 500 + offset)] {
+      is_free = not in_the_way.any(peg => is_within_reach(place, peg))
+      if is_free and place != from and place != to and can_sweep(from, place, to, pegs) {
+        return place
+      }
+    }
+  }
+
+  none
 }
 
 // Has a band give way as the peg at `index` takes a step, after which the pegs are `moved`. It

@@ -32,12 +32,3 @@ pub proof fn kept_routes_follow(board: Board, earlier: Board) {
   require board.pegs == earlier.pegs and keep_routes(board.bands, earlier.bands, board.pegs)
   claim all_follow(board, earlier)
 }
-
-pub proof fn routes_among_fewer(bands: [Band], earlier: [Band], pegs: [Point], fewer: [Point]) {
-  require keep_routes(bands, earlier, pegs) and pegs.starts_with(fewer)
-  claim keep_routes(bands, earlier, fewer)
-
-  prove every at, band in bands { keeps_route(band, earlier[at], fewer) } by {
-    leads_among_fewer(:bending, earlier[at].among(pegs), band.among(pegs), fewer.size)
-  }
-}
