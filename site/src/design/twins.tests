@@ -1,8 +1,10 @@
 import ../rules/board { Refusal }
 import ../rules/models { board_of, go_the_same_way, is_off_line, square }
 import ../rules/winding { count_turns }
+import ./patterns
 import ./plane { polar }
-import ./symmetry { is_symmetric }
+import ./summary { bundles }
+import ./symmetry { is_symmetric, turned_line }
 
 test "pegs go in and come out together" (x: i8, y: i8, repeat: Repeat) {
   var board = with_pegs_at(Board(), Point(Int(x) * 8, Int(y) * 8), repeat)
@@ -61,4 +63,19 @@ test "a band that lies across several twins makes room for each, on the side tha
   earlier = board.bands[0].corners
   beside = next.pegs.filter(peg => is_off_line(earlier, peg))
   expect go_the_same_way(next.bands[0].corners, earlier, beside)
+}
+
+fn expect_symmetric(board: Board, repeat: Repeat) {
+  expect is_symmetric(board.pegs, repeat)
+  for bundle in bundles(board.settled()) {
+    for steps, band in bundle.bands {
+      first_turned = turned_line(bundle.bands[0].corners, steps, repeat)
+      expect go_the_same_way(band.corners, first_turned, board.pegs)
+    }
+  }
+}
+
+test "a tap right on a band, or with only just room, leaves the opening design symmetric" {
+  tap = each(Point(288, -430), Point(170, -2050))
+  expect_symmetric(with_pegs_at(patterns.opening().settled(), tap, 6), 6)
 }
