@@ -1,6 +1,7 @@
 import ../rules/board { Refusal }
+import ../rules/geometry { part_way }
 import ../rules/models { board_of, go_the_same_way, is_off_line, square }
-import ../rules/winding { count_turns }
+import ../rules/winding { after, count_turns }
 import ./patterns
 import ./plane { polar }
 import ./summary { bundles }
@@ -78,4 +79,34 @@ fn expect_symmetric(board: Board, repeat: Repeat) {
 test "a tap right on a band, or with only just room, leaves the opening design symmetric" {
   tap = each(Point(288, -430), Point(170, -2050))
   expect_symmetric(with_pegs_at(patterns.opening().settled(), tap, 6), 6)
+}
+
+type CloseCall = on_a_band | beside_a_peg | at_the_rim
+
+test "so does any such tap on any surprise" (seed: u16, call: CloseCall, which: u8, along: u8) {
+  set_time_limit(120s)
+  (loose, repeat) = patterns.surprise(seed)
+  board = loose.settled()
+  tap = match call {
+    :at_the_rim => polar(2900.0, F64(along) / 256.0)
+    :beside_a_peg => {
+      (peg, gap) = (board.pegs[which % board.pegs.size], polar(170.0, F64(along) / 256.0))
+      Point(peg.x + gap.x, peg.y + gap.y)
+    }
+    :on_a_band => {
+      corners = board.bands[which % board.bands.size].corners
+      spans = List
+        .filled_by(corners.size, at => (corners[at], after(corners, at)))
+        .filter(((from, to)) => distance(from, to) > 80.0)
+      span = spans[seed % spans.size]
+      part_way(span.0, span.1, Int(along) * 1000 / 256)
+    }
+  }
+
+  if can_stand(board.pegs, board.pegs.size, clear_of_twins(tap, repeat)) {
+    next = with_pegs_at(board, tap, repeat)
+    expect next.pegs.size == board.pegs.size + repeat
+    expect distance(next.pegs[board.pegs.size], clear_of_twins(tap, repeat)) < 45.0
+    expect_symmetric(next, repeat)
+  }
 }
