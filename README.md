@@ -87,7 +87,8 @@ These are only tested, all but the last on generated boards:
 - All bands are the same size at rest, so warmth follows length. Bands pass over each other freely.
 - Each rotated copy is a real band. If the pegs aren't symmetric, the copies catch differently.
 - A dragged peg slides round other pegs. If they hem it in, it waits for you to lead it out. A new
-  peg nudges a band aside.
+  peg nudges a band aside. One that has twins first moves a little, if it's so near a band's middle, another
+  peg or the rim that rounding would treat them differently.
 - A board holds 150 pegs and 72 bands, counting copies. A very long stroke is closed for you, and a peg
   stops if it would wind the bands more than about 500 turns in all. The page says so each time.
 - Opening a link doesn't replace your saved design until you change something, and undoing that change

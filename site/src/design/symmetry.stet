@@ -8,7 +8,7 @@ import ../rules/steer { steer_loop, winds_as_drawn }
 import ./plane { point_near }
 
 // Pegs that are meant to match can differ by this much, from rounding.
-const tolerance = 6
+pub const tolerance = 6
 
 // The point after `steps` clockwise turns, of which `repeat` make a whole one.
 pub fn turned(point: Point, steps: Int, repeat: Repeat) -> Point {

@@ -1,10 +1,17 @@
 // While the design repeats, whatever is done to a peg is done to its twins.
 import math { pi }
-import ../rules/board { Board, can_stand, frees_no_band, keep_routes, keeps_sides, peg_gap }
+import ../rules/board {
+  Board, can_stand, field_radius, frees_no_band, keep_routes, keeps_sides, peg_gap,
+}
 import ../rules/family { Repeat }
 import ../rules/geometry { Point, center, distance }
-import ./plane { point_near }
-import ./symmetry { is_twin, turned, twin_is_found, twin_of }
+import ../rules/push { passes_near }
+import ./plane { point_near, polar }
+import ./symmetry { is_twin, tolerance, turned, twin_is_found, twin_of }
+
+// The ways that a new peg may move from where it was put, shortest first.
+const shifts: List<Point> =
+  [center] + List.filled_by(64, at => polar(F64(at / 16 + 1) * 10.0, F64(at) / 16.0))
 
 // The peg at `index` is `steps` turns on from the one that was touched.
 pub data Twin { index: Int, steps: Int }
@@ -41,7 +48,7 @@ pub fn with_pegs_at(take board: Board, place: Point, repeat: Repeat) -> Board {
 
   claim if succeeds { keeps_sides(result, old board) }
 
-  peg = clear_of_twins(place, repeat)
+  peg = alike_for_twins(clear_of_twins(place, repeat), repeat, board)
   var pegs = board.pegs + [peg]
   for steps in 1..repeat {
     twin = turned(peg, steps, repeat)
@@ -61,6 +68,23 @@ fn clear_of_twins(place: Point, repeat: Repeat) -> Point {
 
   scale = max(least / radius, 1.0)
   point_near(F64(place.x) * scale, F64(place.y) * scale)
+}
+
+// Rounding could settle a close call one way for a peg and the other for its twins. So a peg that
+// has room moves a little, if it can, to where there's none.
+fn alike_for_twins(place: Point, repeat: Repeat, board: Board) -> Point {
+  if repeat == 1 or place == center or not can_stand(board.pegs, board.pegs.size, place) {
+    return place
+  }
+
+  spots = shifts.map(shift => clear_of_twins(Point(place.x + shift.x, place.y + shift.y), repeat))
+  spots.first_where(spot => has_leeway(spot, board)) else place
+}
+
+fn has_leeway(place: Point, board: Board) -> Bool {
+  distance(place, center) < F64(field_radius - tolerance)
+    and board.pegs.all(peg => distance(peg, place) > F64(peg_gap + tolerance))
+    and not board.bands.any(band => passes_near(band.corners, place, tolerance))
 }
 
 pub fn pull_twins(edit board: Board, peg: Point, repeat: Repeat) {

@@ -9,13 +9,13 @@ import ./winding { after, before, winding }
 // An edge that's further than this from where a peg has just arrived can't have felt it.
 const felt_within = collar_radius + peg_radius
 
-fn feels(from: Point, to: Point, peg: Point) -> Bool {
-  Bounds.of_edge(from, to, felt_within).has(peg) and is_near_line(from, to, peg, felt_within)
+fn is_near(from: Point, to: Point, peg: Point, margin: u8) -> Bool {
+  Bounds.of_edge(from, to, margin).has(peg) and is_near_line(from, to, peg, margin)
 }
 
-fn passes_near(corners: [Point], peg: Point) -> Bool {
+pub fn passes_near(corners: [Point], peg: Point, margin: u8) -> Bool {
   for at, corner in corners {
-    if feels(before(corners, at), corner, peg) { return true }
+    if is_near(before(corners, at), corner, peg, margin) { return true }
   }
 
   false
@@ -64,7 +64,7 @@ fn push_out(edit band: Band, arrived: Point, obstacles: [Point], pegs: [Point]) 
 
   if not push_corners_out(edit band, arrived, pegs) { return false }
   for at in reverse 0..band.corners.size {
-    if not feels(before(band.corners, at), band.corners[at], arrived) { continue }
+    if not is_near(before(band.corners, at), band.corners[at], arrived, felt_within) { continue }
     if not bend_edge(edit band, at, obstacles, pegs) { return false }
   }
 
@@ -141,7 +141,7 @@ pub fn give_way(edit band: Band, pegs: [Point], moved: [Point], index: Int) -> B
   claim if result { avoids(band, moved) }
 
   to = moved[index]
-  if not passes_near(band.corners, to) {
+  if not passes_near(band.corners, to, felt_within) {
     proof staying_follows(band, pegs, index, to)
     return is_clear(band.corners, [to])
   }
