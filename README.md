@@ -31,12 +31,16 @@ loops with no windings are caught too is a known theorem, which isn't proved her
 - No board has any point of a band inside a peg, even partway through tightening or a drag, and no two
   pegs overlap.
 - Tightening, dragging and adding pegs, with or without twins, keep each band's route among the pegs
-  that were there. None of them sets a caught band free. For a whole drag, the proof says that only
-  the pegs in hand move, but not which way they go.
+  that were there. None of them sets a caught band free. Each step of a drag is straight. For a whole
+  drag, the proof says that only the pegs in hand end up elsewhere, but not which way they went.
+- A new peg and its twins are each on the side of every band that they were put on. That leaves out one
+  that's exactly on a band's middle, or covers a corner of a band that's still shrinking. That they're
+  put where you tapped is only tested.
 - Pulling a peg takes out just it and its twins, and leaves the bands where they lie until they tighten.
 
 The compiler also checks that the page makes a band only by laying a loop or reading a design, and
-calls for one to be taken off only in Take off, Clear and a change of Repeat.
+calls for one to be taken off only in Take off, Clear and a change of Repeat. It pulls a peg out only in the
+handler for a tap on one, so a drag can't hop a peg over a band.
 
 **Tightening keeps the number of times that a band winds round each peg.** That's proved for each
 pass of tightening, for the board at rest, for a whole drag, and for the pegs that were there when
