@@ -64,8 +64,8 @@ one, and never panics, is only tested.
 
 | What's checked | When | If it fails |
 |-|-|-|
-| No band is inside a peg, and no pegs overlap | A new band or peg, or a step of a drag | It's refused |
-| No band is inside a peg | Tightening | It panics |
+| No band is inside a peg, and no pegs overlap | A new peg, a step of a drag, or a design that's read | It's refused |
+| No band is inside a peg | A new band, or tightening | It panics |
 | A corner sweeps over no peg's center | A peg pushes a band | It's refused |
 | A corner sweeps over no peg's center | Tightening | It panics |
 | The band doesn't bend around a peg there | A corner is dropped | It panics |

@@ -1,5 +1,5 @@
 // From the places that a pen has been to a line that can become a band.
-import ../rules/board { Board, Refusal }
+import ../rules/board { Board }
 import ../rules/clearance { is_clear }
 import ../rules/family { Family }
 import ../rules/geometry { Point }
@@ -35,7 +35,7 @@ pub fn with_stroke(take board: Board, places: [Point], family: Family) -> Board 
   }
 
   line = steer_loop(places, board.pegs, longest_edge: longest_edge)
-  if not is_clear(line, board.pegs) { fail Refusal.no_room }
+  if not is_clear(line, board.pegs) { panic("steering left a line in a peg") }
   with_loop(board, line, family)
 }
 

@@ -91,7 +91,8 @@ pub fn with_loop(take board: Board, line: [Point], family: Family) -> Board {
   for steps in 0..family.repeat {
     invariant board.bands.size == (old board).bands.size + steps
 
-    board.add_band(Band(steer_loop(turned_line(line, steps, family.repeat), board.pegs), family))
+    band = Band(steer_loop(turned_line(line, steps, family.repeat), board.pegs), family)
+    board.add_band(band) catch :no_room { panic("steering left a line in a collar") }
   }
 
   board

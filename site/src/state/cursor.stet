@@ -1,4 +1,4 @@
-// The keyboard's pointer, which can do all that a mouse can.
+// The keyboard's pointer, which can do what a mouse can, in coarser steps.
 import ../design/plane { point_near }
 import ../rules/geometry { center }
 import ./hand { Touch }
