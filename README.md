@@ -5,6 +5,20 @@ remembering which way it went round each one. The more it's stretched, the warme
 
 It's written in Stet, whose pages are experimental, and has been tried only in Chromium.
 
+## Questions for the owner
+
+- **Should a browser keep more than one design?** It keeps one. Changing a shared design, even by a stray
+  tap, replaces yours in every tab, and only Undo in that tab brings it back, until a reload. Surprise me
+  and New board do the same. The page could ask first, or keep a gallery.
+- **Does "the same windings" mean the same route?** It's built that way, as the choices below explain.
+- **Should a dragged peg follow the pointer's whole path?** It heads for where the pointer is now. On a
+  busy board it can trail a fast hand, cut a corner, and so pass another peg on the other side. Following
+  the path would make it trail further.
+- **Should the keys have a finer step?** They move by a sixtieth of the board, which reaches every peg,
+  but can't place one as exactly as a mouse can.
+- **Should a link's length be limited?** Nothing limits the turns of the bands in a link, so one that's
+  made by hand could slow the page. A limit would have to allow the largest design that can be drawn.
+
 ## How to use it
 
 - **Draw** from any bare spot, and let go. Numbers count the line's turns round each peg.
@@ -38,8 +52,8 @@ loops with no windings are caught too is a known theorem, which isn't proved her
   put where you tapped is only tested.
 - Pulling a peg takes out just it and its twins, and leaves the bands where they lie until they tighten.
 
-The compiler also checks that the page makes a band only by laying a loop or reading a design, and
-calls for one to be taken off only in Take off, Clear and a change of Repeat. It pulls a peg out only in the
+The compiler also checks that the page makes a band only by laying a loop or reading a design, and calls
+for one to be taken off only in Take off, Clear and a change of Repeat. It pulls a peg out only in the
 handler for a tap on one, so a drag can't hop a peg over a band.
 
 **Tightening keeps the number of times that a band winds round each peg.** That's proved for each
@@ -66,7 +80,7 @@ one, and never panics, is only tested.
 |-|-|-|
 | No band is inside a peg, and no pegs overlap | A new peg, a step of a drag, or a design that's read | It's refused |
 | No band is inside a peg | A new band, or tightening | It panics |
-| A corner sweeps over no peg's center | A peg pushes a band | It's refused |
+| A corner sweeps over no peg's center | A peg pushes a band | An edge is tried in shorter pieces, and in the end it's refused |
 | A corner sweeps over no peg's center | Tightening | It panics |
 | The band doesn't bend around a peg there | A corner is dropped | It panics |
 | An edge hasn't swung across a peg's center | A line is steered round pegs | It's tried in shorter pieces, and in the end panics |
@@ -75,23 +89,26 @@ These are only tested, all but the last on generated boards:
 
 - Each band's route, and which bands fall off, agree with a separate model through tightening, whole
   drags of a peg or of twins, adding and pulling pegs, and whole sessions.
-- A new band has the whole route of the line that was shown, and not just the stroke's windings.
+- A new band has the whole route of the line that was shown, and not just the stroke's windings. A band
+  likewise keeps its whole route among new pegs.
 - A band never grows as it tightens, and comes to the same shape however it's tightened. That this is
   the shortest shape is a known theorem, which isn't proved here.
 - A peg that retraces its steps leaves the bands as they were.
-- Copies stay symmetric at every repeat, and twins stay symmetric. The line in hand and a quivering
-  band stay out of the pegs, and a design reads back from its link.
+- Copies stay symmetric at every repeat, and twins stay symmetric, even when they're put down on a band.
+- The line in hand and a quivering band stay out of the pegs.
+- Whatever is made reads back when it's saved or shared, and a link that's cut short is refused. The
+  earliest links don't give their size, so one of those can lose whole bands unnoticed.
 - All that the page draws and says, that its gestures call these rules with the right board and
   stroke, and its Undo and saving. The sound is run, but no test hears it.
 
 ## Choices that the brief left open
 
-- "The same windings" means the same route. A loop can be caught though its winding round every peg
-  is zero, as a real band can, and the shortest band with just the same numbers would have to cross a peg.
+- "The same windings" means the same route. A loop can be caught though its winding round every peg is
+  zero, as a real band can, and the shortest band with just the same numbers would have to cross a peg.
 - All bands are the same size at rest, so warmth follows length. Bands pass over each other freely.
 - Each rotated copy is a real band. If the pegs aren't symmetric, the copies catch differently.
-- A dragged peg slides round other pegs. If they hem it in, it waits for you to lead it out. A new
-  peg nudges a band aside. One that has twins first moves a little, if it's so near a band's middle, another
+- A dragged peg slides round other pegs. If they hem it in, it waits for you to lead it out. A new peg
+  nudges a band aside. One that has twins first moves a little, if it's so near a band's middle, another
   peg or the rim that rounding would treat them differently.
 - A board holds 150 pegs and 72 bands, counting copies. A very long stroke is closed for you, and a peg
   stops if it would wind the bands more than about 500 turns in all. The page says so each time.
