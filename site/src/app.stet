@@ -19,7 +19,8 @@ import ./views/toolbar { Toolbar }
 claim never uses Band.new except [symmetry.with_loop, code.decode]
 claim never uses Board.take_off except [studio.take_off, studio.clear, symmetry.repeated_anew]
 
-// Nor can one hop a peg over a band, by pulling it out and putting it back as part of something else.
+// Nor can one hop a peg over a band, by pulling it out and putting it back as part of something
+// else.
 claim never uses Board.pull_peg except [studio.pull_peg]
 
 view Page() {

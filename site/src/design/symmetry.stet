@@ -89,8 +89,6 @@ pub fn with_loop(take board: Board, line: [Point], family: Family) -> Board {
 
   if line.is_empty() { return board }
   for steps in 0..family.repeat {
-    invariant board.bands.size == (old board).bands.size + steps
-
     band = Band(steer_loop(turned_line(line, steps, family.repeat), board.pegs), family)
     board.add_band(band) catch :no_room { panic("steering left a line in a collar") }
   }

@@ -1,6 +1,8 @@
 // How a band gives way to a peg.
 import ./band { Band, avoids, can_sweep, follows_step, keeps_route, staying_follows }
-import ./clearance { is_clear, is_short_step, is_still_clear, passes_by, peg_radius, stays_off_center }
+import ./clearance {
+  is_clear, is_short_step, is_still_clear, passes_by, peg_radius, stays_off_center,
+}
 import ./collar { collar_radius, is_on_collar, is_within_reach, nearest_on_collar, way_round }
 import ./geometry { Bounds, Point, is_near_line, part_way }
 import ./route { bending_is_dragging, leads_among_fewer }
@@ -115,7 +117,8 @@ fn bend_edge(edit band: Band, edge: Int, obstacles: [Point], pegs: [Point]) -> B
   true
 }
 
-// An edge that would swing across a peg is pinned near its middle, so that only a part of it swings.
+// An edge that would swing across a peg is pinned near its middle, so that only a part of it
+// swings.
 fn place_to_pin(from: Point, to: Point, obstacles: [Point], pegs: [Point]) -> Point? {
   in_the_way = obstacles + pegs
   for offset in 0..500 {

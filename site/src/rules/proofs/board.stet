@@ -20,6 +20,7 @@ pub proof fn routes_keep_bands_caught(board: Board, earlier: Board) {
       is_caught(band.among(board.pegs)) and not band.corners.is_empty()
     }
   } by {
+    // Being caught is about dragging, and bending is one kind of that.
     bending_is_dragging(earlier.bands[at].among(pegs), band.among(pegs))
 
     // It's still caught by the pegs that were there, and more pegs can't help it off those.

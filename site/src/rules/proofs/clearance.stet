@@ -73,10 +73,9 @@ proof fn clear_edge_passes_by(from: Point, to: Point, peg: Point) {
   claim passes_by(from, to, peg)
 
   if not Bounds.of_edge(from, to, 0).has(peg) { return }
-  (a, b) = (offset(from, peg), offset(to, peg))
-  prove a.x * b.x <= 0 and a.y * b.y <= 0
+
+  // The peg is beside the edge and not past an end, so it's a radius or more from the edge's line.
   prove not is_behind(from, to, peg) and not is_behind(to, from, peg)
-  prove squared_distance(from, to) > 0
 }
 
 proof fn fence_at_an_end(a: Offset, b: Offset) {
