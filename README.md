@@ -53,8 +53,8 @@ loops with no windings are caught too is a known theorem, which isn't proved her
 - Pulling a peg takes out just it and its twins, and leaves the bands where they lie until they tighten.
 
 The compiler also checks that the page makes a band only by laying a loop or reading a design, and calls
-for one to be taken off only in Take off, Clear and a change of Repeat. It pulls a peg out only in the
-handler for a tap on one, so a drag can't hop a peg over a band.
+for one to be taken off only in Take off, Clear and a change of Repeat. It pulls a peg out only as a
+change of its own, so a drag can't quietly hop a peg over a band.
 
 **Tightening keeps the number of times that a band winds round each peg.** That's proved for each
 pass of tightening, for the board at rest, for a whole drag, and for the pegs that were there when
@@ -70,8 +70,8 @@ every corner. For a peg that pushes a band, this rule is checked on every call. 
 **A band goes the way that it was drawn.** It's proved that a new band winds as the stroke does,
 closed by a straight line, round every peg, even one that it runs into. Each copy winds in the same way
 as the turned line, and a change of Repeat keeps the first band's windings. A line that runs exactly over
-a peg's center may go to either side. The arithmetic that turns a point, for copies and for twins, is
-only tested.
+a peg's center may go to either side. The check for that is only tested, and so is the arithmetic that
+turns a point, for copies and for twins.
 
 The proofs rest on these checks, which are made on every call. That ordinary use is never refused by
 one, and never panics, is only tested.
