@@ -66,6 +66,13 @@ test "a band that lies across several twins makes room for each, on the side tha
   expect go_the_same_way(next.bands[0].corners, earlier, beside)
 }
 
+test "it does so for a twin that's only a hair from its middle" {
+  board = board_of([Point(-2000, 47), Point(2000, 50)], square(2400))
+  next = with_pegs_at(board, Point(-123, 101), 7)
+  expect next.pegs.has(Point(154, 129))
+  expect go_the_same_way(next.bands[0].corners, board.bands[0].corners, next.pegs)
+}
+
 fn expect_symmetric(board: Board, repeat: Repeat) {
   expect is_symmetric(board.pegs, repeat)
   for bundle in bundles(board.settled()) {
