@@ -19,8 +19,7 @@ import ./views/toolbar { Toolbar }
 claim never uses Band.new except [symmetry.with_loop, code.decode]
 claim never uses Board.take_off except [studio.take_off, studio.clear, symmetry.repeated_anew]
 
-// Nor can one hop a peg over a band, by pulling it out and putting it back as part of something
-// else.
+// Nor can one hop a peg over a band, by pulling it out and putting it back within a drag.
 claim never uses Board.pull_peg except [studio.pull_peg]
 
 view Page() {

@@ -4,7 +4,7 @@ import ./clearance {
   is_clear, is_short_step, is_still_clear, passes_by, peg_radius, stays_off_center,
 }
 import ./collar { collar_radius, is_on_collar, is_within_reach, nearest_on_collar, way_round }
-import ./geometry { Bounds, Point, is_near_line, part_way }
+import ./geometry { Bounds, Point, is_near_line, part_way, squared_distance }
 import ./route { bending_is_dragging, leads_among_fewer }
 import ./winding { after, before, winding }
 
@@ -117,20 +117,25 @@ fn bend_edge(edit band: Band, edge: Int, obstacles: [Point], pegs: [Point]) -> B
   true
 }
 
-// An edge that would swing across a peg is pinned near its middle, so that only a part of it
-// swings.
+// An edge that would swing across a peg is pinned near its middle, so that only part of it swings.
 fn place_to_pin(from: Point, to: Point, obstacles: [Point], pegs: [Point]) -> Point? {
-  in_the_way = obstacles + pegs
+  (in_the_way, whole) = (obstacles + pegs, squared_distance(from, to))
   for offset in 0..500 {
-    for place in [part_way(from, to, 500 - offset), part_way(from, to, 500 + offset)] {
+    for place in around(part_way(from, to, 500 - offset))
+        + around(part_way(from, to, 500 + offset)) {
+      shortens = max(squared_distance(from, place), squared_distance(place, to)) < whole
       is_free = not in_the_way.any(peg => is_within_reach(place, peg))
-      if is_free and place != from and place != to and can_sweep(from, place, to, pegs) {
-        return place
-      }
+      if shortens and is_free and can_sweep(from, place, to, pegs) { return place }
     }
   }
 
   none
+}
+
+// A point on an edge is rounded to one side of it, and a pin may have to be on the other.
+fn around(point: Point) -> List<Point> {
+  Point { x, y } = point
+  [point, Point(x - 1, y), Point(x + 1, y), Point(x, y - 1), Point(x, y + 1)]
 }
 
 // Has a band give way as the peg at `index` takes a step, after which the pegs are `moved`. It
