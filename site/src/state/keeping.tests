@@ -9,7 +9,7 @@ import random
 
 with test_tabs
 
-fn link_from(tab: BrowserTab) -> Text {
+pub fn link_from(tab: BrowserTab) -> Text {
   tab.click("Copy a link")
   link = tab.copied() else panic("nothing was copied")
   "/#{link.cut('#').1 else panic("the link has no design")}"
@@ -22,7 +22,7 @@ fn design_in(dye: Dye) -> Board {
   board
 }
 
-fn link_to(dye: Dye) -> Text { "/#{code.to_link(design_in(dye))}" }
+pub fn link_to(dye: Dye) -> Text { "/#{code.to_link(design_in(dye))}" }
 
 fn fill_with(tab: BrowserTab, dye: Dye) {
   tab.click(css(".pick"))
