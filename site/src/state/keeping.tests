@@ -41,6 +41,19 @@ test "a design outlasts a reload, and so does an undo" {
   expect tab.attribute("Don't repeat", "aria-pressed") == "true"
 }
 
+test "a design has one link, while it shrinks, at rest and after a reload" {
+  tab = open_tab("/")
+  tab.set_frame_rate(each(7, 60))
+  for _ in 0..5 {
+    tab.click("Surprise me")
+    link = link_from(tab)
+    wait(5s)
+    expect link_from(tab) == link
+    tab.reload()
+    expect link_from(tab) == link
+  }
+}
+
 test "a saved design that can't be read isn't thrown away in silence" {
   tab = open_tab("/")
   from_a_later_version = `"AgAAAAEAZP-c"`
