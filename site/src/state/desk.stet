@@ -9,16 +9,19 @@ const first_reach = 40.0
 const doubling_ms = 85.0
 const passes_a_frame = 2
 
-// What Undo brings back.
-pub type Step { board: Board, set_aside: Board? }
+// What Undo brings back. Its boards are at rest. One's own stays here while someone else's is
+// shown.
+pub type Step { own: Board, shared: Board? = none }
 
+// This is what's drawn, so it may be slack, or partway through a drag.
 pub var board = patterns.opening()
 pub var history = undo.History<Step>.new(max_steps: 200)
 
-// One's own design waits here while someone else's is shown.
-var set_aside: Board? = none
+var step = Step { own: @board.settled() }
 
-pub fn own_board() -> Board { @set_aside else @board }
+pub fn own_board() -> Board { @step.own }
+
+pub fn board_at_rest() -> Board { @step.shared else @step.own }
 
 // Counts the finished changes, which are the ones to save.
 pub var edits = 0
@@ -35,43 +38,42 @@ pub fn change(take next: Board) {
 }
 
 // Shows a change that's still being made.
-pub fn preview(take next: Board) { @board = next }
+pub fn preview(take taut: Board) {
+  @board = taut
+  @reach = none
+}
 
-pub fn finish_change(take before: Board) {
-  if @board.settled() == before { return }
-  @history.record(Step { board: before, set_aside: @set_aside })
-  @set_aside = none
+pub fn finish_change(before: Board) {
+  after = @board.settled()
+  if after == before { return }
+  @history.record(@step)
+  @step = Step { own: after }
   @edits += 1
 }
 
 // Shows someone else's board, which isn't an edit.
 pub fn visit(take theirs: Board) {
-  @history.record(this_step())
-  @set_aside = own_board()
+  @history.record(@step)
+  @step.shared = theirs
   @board = theirs
 }
 
 pub fn begin_with(take first: Board) {
   @history.clear()
-  @set_aside = none
+  @step = Step { own: first }
   @board = first
 }
 
 pub fn step_back() {
-  var step = this_step()
-  if @history.undo(edit step) { go_to(step) }
+  if @history.undo(edit @step) { show_step() }
 }
 
 pub fn step_forward() {
-  var step = this_step()
-  if @history.redo(edit step) { go_to(step) }
+  if @history.redo(edit @step) { show_step() }
 }
 
-fn this_step() -> Step { Step { board: @board.settled(), set_aside: @set_aside } }
-
-fn go_to(take step: Step) {
-  @board = step.board
-  @set_aside = step.set_aside
+fn show_step() {
+  @board = board_at_rest()
   @edits += 1
 }
 
@@ -99,4 +101,7 @@ fn tighten_for(milliseconds: F64) {
   }
 
   @board.sweep_up()
+
+  // It's the same shape, but the frames would otherwise decide which corner a band begins with.
+  if @reach is none { @board = board_at_rest() }
 }

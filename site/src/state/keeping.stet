@@ -59,7 +59,7 @@ task open_link {
 pub action copy_link() {
   skip if running
 
-  link = "{window.location.origin}{window.location.pathname}#{code.to_link(desk.board)}"
+  link = "{window.location.origin}{window.location.pathname}#{code.to_link(desk.board_at_rest())}"
   if await Clipboard.write(link) {
     toasts.show("Copied a link to this design.", kind: :success)
   } else {

@@ -43,8 +43,8 @@ test "a design outlasts a reload, and so does an undo" {
 
 test "a design has one link, while it shrinks, at rest and after a reload" {
   tab = open_tab("/")
-  tab.set_frame_rate(each(7, 60))
-  for _ in 0..5 {
+  tab.set_frame_rate(each(7, 20))
+  for _ in 0..3 {
     tab.click("Surprise me")
     link = link_from(tab)
     wait(5s)

@@ -104,7 +104,7 @@ pub fn pull_peg(peg: Point) {
 
 // Only a taut band can be pushed about, so any that are still shrinking finish at once.
 pub fn grab(peg: Point) -> Grip {
-  desk.preview(desk.board.settled())
+  desk.preview(desk.board_at_rest())
   Grip(peg, @repeat, desk.board.pegs)
 }
 
