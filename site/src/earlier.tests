@@ -1,6 +1,11 @@
 import test_tabs { BrowserTab, css, open_tab, wait }
+import ./design/layouts { Layout }
+import ./rules/family { Dye }
 import ./gestures { stroke }
 import ./state/keeping { link_from, link_to }
+
+import json
+import random
 
 with test_tabs
 
@@ -8,6 +13,12 @@ with test_tabs
 fn pick(tab: BrowserTab, number: Int) {
   tab.click("Earlier designs")
   tab.click(css("dialog li:nth-child({number}) .choice"))
+}
+
+fn remove(tab: BrowserTab, number: Int) {
+  tab.click("Earlier designs")
+  tab.click("Remove design {number}")
+  tab.click("Close")
 }
 
 fn count_listed(tab: BrowserTab) -> Int {
@@ -51,4 +62,114 @@ test "nor does a new board, and a design is listed once" {
   expect tab.count(css(".band")) == 12
   tab.click("Undo")
   expect tab.count(css(".peg")) == 0 and count_listed(tab) == 1
+}
+
+// The model knows a design only by its link.
+data Own { link: Text, is_worked_on: Bool }
+
+// `own` isn't on the board while `shared` is.
+data Seen { own: Own, shared: Text? = none }
+
+fn Seen.link(self) -> Text { @shared else @own.link }
+
+data Model { seen: List<Seen>, at: Int = 0, listed: List<Text> = [] }
+
+fn Model.now(self) -> Seen { @seen[@at] }
+
+fn Model.go_on(edit self, next: Seen) {
+  @at += 1
+  @seen = @seen[..@at] + [next]
+}
+
+fn Model.replace_own(edit self, next: Own) {
+  own = @now().own
+  if own.is_worked_on {
+    @listed = [own.link] + @listed.filter(link => link != own.link)
+  }
+
+  @go_on(Seen { own: next })
+}
+
+fn Model.start_afresh(edit self, link: Text) {
+  fresh = Own { link, is_worked_on: false }
+  if @now() != (Seen { own: fresh }) { @replace_own(fresh) }
+}
+
+fn Model.change(edit self, link: Text) {
+  if link == @now().link() { return }
+  changed = Own { link, is_worked_on: true }
+  if @now().shared is none { @go_on(Seen { own: changed }) } else { @replace_own(changed) }
+}
+
+type Step = tap | clear | surprise | new_board | open | pick | remove | undo | redo | reload
+
+fn take_step(tab: BrowserTab, edit model: Model, step: Step, choice: Int) {
+  match step {
+    :tap => {
+      wait(400ms)
+      for _ in 0..2 { tab.press_in(css("#board"), "space") }
+      model.change(link_from(tab))
+    }
+    :clear => if tab.is_enabled("Clear") {
+      tab.click("Clear")
+      model.change(link_from(tab))
+    }
+    :surprise => {
+      tab.click("Surprise me")
+      model.start_afresh(link_from(tab))
+    }
+    :new_board => {
+      tab.click("New board")
+      tab.click(Layout.all[choice % Layout.all.size].label)
+      model.start_afresh(link_from(tab))
+    }
+    :open => {
+      link = link_to(Dye.all[choice % 2])
+      tab.visit(link)
+      model.go_on(Seen { ..model.now(), shared: link })
+    }
+    :pick => if not model.listed.is_empty() {
+      at = choice % model.listed.size
+      pick(tab, at + 1)
+      model.replace_own(Own { link: model.listed[at], is_worked_on: true })
+    }
+    :remove => if not model.listed.is_empty() {
+      at = choice % model.listed.size
+      remove(tab, at + 1)
+      _ = model.listed.remove(at)
+    }
+    :undo => {
+      tab.press("ctrl+z")
+      model.at = max(model.at - 1, 0)
+    }
+    :redo => {
+      tab.press("ctrl+shift+z")
+      model.at = min(model.at + 1, model.seen.size - 1)
+    }
+    :reload => {
+      tab.reload()
+      model = Model { seen: [Seen { own: model.now().own }], listed: model.listed }
+    }
+  }
+}
+
+fn stored_links(tab: BrowserTab) -> List<Text> {
+  designs = json.decode<List<Text>>(tab.stored(:local, "earlier") else "[]")
+  designs.map(design => "/#{design.size}.{design}")
+}
+
+// Loading a page is slow, so this has a few long sessions in place of many generated ones.
+test "just the worked-on designs that were replaced are kept, whatever is done in between" {
+  set_time_limit(120s)
+  tab = open_tab("/")
+  tab.set_frame_rate(4)
+  var model = Model { seen: [Seen { own: Own { link: link_from(tab), is_worked_on: false } }] }
+  var rng = random.new(each(0..6))
+  for _ in 0..60 {
+    take_step(tab, edit model, Step.all[rng.below(Step.all.size)], rng.below(100))
+    expect link_from(tab) == model.now().link()
+    expect stored_links(tab) == model.listed
+  }
+
+  expect count_listed(tab) == model.listed.size
 }
