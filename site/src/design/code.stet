@@ -11,6 +11,10 @@ import ./summary { bundles }
 import codec
 
 const version: u8 = 1
+const untouched_mark = "untouched."
+
+// It's worked on once the person has changed it in any way.
+pub data Design { board: Board, is_worked_on: Bool }
 
 pub fn encode(board: Board) -> Text {
   var bytes: List<u8> = [version]
@@ -61,6 +65,16 @@ pub fn from_link(link: Str) -> Board? {
   // The earliest links have no size.
   (size, some(design)) = link.cut('.') else return decode(link)
   if size.to_int() == design.size { decode(design) } else { none }
+}
+
+// The earliest saves have no mark, and count as worked on.
+pub fn to_saved(design: Design) -> Text {
+  if design.is_worked_on { encode(design.board) } else { "{untouched_mark}{encode(design.board)}" }
+}
+
+pub fn from_saved(saved: Str) -> Design? {
+  untouched = saved.strip_prefix(untouched_mark)
+  Design { board: try decode(untouched else saved), is_worked_on: untouched is none }
 }
 
 fn is_at_rest(band: Band, pegs: [Point]) -> Bool {

@@ -18,6 +18,14 @@ expect Dye.all.map(dye => dye.name).join(" ") == "clear rose amber lime teal blu
 
 expect decode("") is none and decode("not a design") is none and decode("AgAAAAEAZP-c") is none
 
+test "a save says whether its design was worked on" (layout: Layout, is_worked_on: Bool) {
+  design = Design { board: layout.board(6), is_worked_on }
+  expect from_saved(to_saved(design)) == design
+}
+
+// Designs that people have already saved look like this.
+expect from_saved("AQAAAAEAZP-c")?.is_worked_on == true
+
 test "a link is read only if it's whole" (places: [(i8, i8); 4], repeat: Repeat) {
   bare = with_pegs_at(Board(), Point(0, 700), repeat)
   board = with_loop(bare, closed_round(bare.pegs, scribble(places, 500)), Family { id: 1, repeat })

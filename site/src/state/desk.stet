@@ -1,5 +1,6 @@
 // The board that's being worked on: its history, and its bands' coming to rest.
 import extra/undo
+import ../design/code { Design }
 import ../design/patterns
 import ../rules/board { Board }
 import ../rules/tighten { full_reach }
@@ -11,17 +12,17 @@ const passes_a_frame = 2
 
 // What Undo brings back. Its boards are at rest. One's own stays here while someone else's is
 // shown.
-pub type Step { own: Board, shared: Board? = none }
+pub type Step { own: Design, shared: Board? = none }
 
 // This is what's drawn, so it may be slack, or partway through a drag.
 pub var board = patterns.opening()
 pub var history = undo.History<Step>.new(max_steps: 200)
 
-var step = Step { own: @board.settled() }
+var step = Step { own: Design { board: @board.settled(), is_worked_on: false } }
 
-pub fn own_board() -> Board { @step.own }
+pub fn own_design() -> Design { @step.own }
 
-pub fn board_at_rest() -> Board { @step.shared else @step.own }
+pub fn board_at_rest() -> Board { @step.shared else @step.own.board }
 
 // Counts the finished changes, which are the ones to save.
 pub var edits = 0
@@ -46,8 +47,20 @@ pub fn preview(take taut: Board) {
 pub fn finish_change(before: Board) {
   after = @board.settled()
   if after == before { return }
+  go_on_to(Design { board: after, is_worked_on: true })
+}
+
+// Puts another design on the board, as a change that Undo can take back.
+pub fn replace_with(next: Design) {
+  @board = next.board
+  @reach = first_reach
+  own = Design { ..next, board: next.board.settled() }
+  if own.is_worked_on or @step != (Step { own }) { go_on_to(own) }
+}
+
+fn go_on_to(take own: Design) {
   @history.record(@step)
-  @step = Step { own: after }
+  @step = Step { own }
   @edits += 1
 }
 
@@ -58,10 +71,10 @@ pub fn visit(take theirs: Board) {
   @board = theirs
 }
 
-pub fn begin_with(take first: Board) {
+pub fn begin_with(first: Design) {
   @history.clear()
   @step = Step { own: first }
-  @board = first
+  @board = first.board
 }
 
 pub fn step_back() {

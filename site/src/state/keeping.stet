@@ -16,7 +16,7 @@ live saved = storage.slot("design", "", from_text: readable, on.outside_change: 
 // The slot keeps a copy of whatever this refuses, before it saves over that.
 fn readable(stored: Str) -> Text? {
   design = try json.try_decode<Text>(stored)
-  if code.decode(design) is none { none } else { design }
+  if code.from_saved(design) is none { none } else { design }
 }
 
 // This also follows another tab. The history goes, or Undo would erase that tab's work.
@@ -25,16 +25,16 @@ fn restore() {
     toasts.show("Your saved design couldn't be read. This browser will keep a copy.", kind: :error)
   }
 
-  board = code.decode(@saved.value) else return
+  design = code.from_saved(@saved.value) else return
   hand.cancel()
-  desk.begin_with(board)
+  desk.begin_with(design)
   studio.suit_board()
 }
 
 task save {
   restart on desk.edits
 
-  if desk.edits == 0 { restore() } else { @saved.set(code.encode(desk.own_board())) }
+  if desk.edits == 0 { restore() } else { @saved.set(code.to_saved(desk.own_design())) }
 }
 
 // Just looking at someone's link doesn't replace the design that's saved here.

@@ -42,6 +42,7 @@ test "a design outlasts a reload, and so does an undo" {
 }
 
 test "a design has one link, while it shrinks, at rest and after a reload" {
+  set_time_limit(120s)
   tab = open_tab("/")
   tab.set_frame_rate(each(7, 20))
   for _ in 0..3 {

@@ -1,4 +1,5 @@
 // The choices that have been made, and the changes that can be made to the board with them.
+import ../design/code { Design }
 import ../design/drag { Grip, dragged, steps_a_frame }
 import ../design/layouts { Layout }
 import ../design/patterns
@@ -77,7 +78,7 @@ pub fn suit_board() {
 fn start_from(take next: Board, suited: Repeat) {
   @selected_id = none
   @repeat = suited
-  desk.change(next)
+  desk.replace_with(Design { board: next, is_worked_on: false })
 }
 
 pub fn add_loop(stroke: [Point]) {
