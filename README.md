@@ -7,9 +7,6 @@ It's written in Stet, whose pages are experimental, and has been tried only in C
 
 ## Questions for the owner
 
-- **Should a browser keep more than one design?** It keeps one. Changing a shared design, even by a stray
-  tap, replaces yours in every tab, and only Undo in that tab brings it back, until a reload. Surprise me
-  and New board do the same. The page could ask first, or keep a gallery.
 - **Does "the same windings" mean the same route?** It's built that way, as the choices below explain.
 - **Should a dragged peg follow the pointer's whole path?** It heads for where the pointer is now. On a
   busy board it can trail a fast hand, cut a corner, and so pass another peg on the other side. Following
@@ -26,6 +23,8 @@ It's written in Stet, whose pages are experimental, and has been tried only in C
 - **Repeat** copies the next loop by rotation, and does the same for whatever you do to a peg. **Fill**
   gives it a color. Pick a band in the list to see its windings, or to change either of those.
 - **Surprise me** draws a design to play with, and **New board** sets out other pegs.
+- **Earlier designs** has the last 20 designs that you worked on and then replaced, by Surprise me, New
+  board, changing a shared design or picking another from the list. Pick one to have it back.
 - The design is kept in your browser. You can undo, copy a link, save an SVG, and turn on sound.
 - With a keyboard, tab to the board. The arrows move, and Space presses or lets go.
 
@@ -114,8 +113,13 @@ These are only tested, all but the last on generated boards:
   stops if it would wind the bands more than about 500 turns in all. The page says so each time.
 - Opening a link doesn't replace your saved design until you change something, and undoing that change
   saves yours again. Tabs share one design, and a change in one clears the others' Undo.
-- If the saved design can't be read, the page says so, and the next save moves it to the storage key
-  `design.unread`.
+- A design is *worked on* once you've changed it, and undoing every change makes it untouched again. One
+  that was picked from Earlier designs counts as worked on, and so does a save that doesn't say.
+- Undo and Redo never change Earlier designs. A design that you pick keeps its place there. If it's the
+  oldest of 20, and another has to go in, the next oldest goes in its stead.
+- If a design can't be stored there, the page says so, and only Undo brings it back.
+- If the saved design or the list can't be read, the page says so, and the next save moves it to the
+  storage key `design.unread` or `earlier.unread`.
 
 It uses Stet's look, icons, menus, dialog, toasts, tooltips, shortcuts and undo. It leaves out
 extra/zoomable, since that pans by dragging, and here a drag draws a loop or moves a peg.

@@ -29,6 +29,8 @@
 .starts { display: flex; flex-wrap: wrap; gap: 6px; }
 .starts > button { flex: 1 1 auto; }
 
+.gallery { width: 46rem; }
+
 /* On a phone, Undo belongs just under the board. */
 .toolbar { order: -1; display: flex; justify-content: space-between; }
 

@@ -10,6 +10,7 @@ import ./state/hand
 import ./state/studio
 import ./views/brush { Dyes, Repeats }
 import ./views/bundles { Bundles }
+import ./views/gallery { Gallery }
 import ./views/help { Help }
 import ./views/picture { Picture }
 import ./views/starts { Starts }
@@ -24,6 +25,7 @@ claim never uses Board.pull_peg except [studio.pull_peg]
 
 view Page() {
   var listener = shortcuts.Listener()
+  var shows_gallery = false
 
   <main
     class="dark studio"
@@ -38,13 +40,14 @@ view Page() {
     <div class="stage"><Picture/></div>
     // A second finger mustn't change the board under the first.
     <div class="panel" inert={hand.is_busy}>
-      <Starts/>
+      <Starts on.browse={@shows_gallery = true}/>
       <Repeats/>
       <Dyes/>
       <Bundles/>
       <Toolbar/>
     </div>
     if commands.shows_help { <Help/> }
+    if @shows_gallery { <Gallery on.close={@shows_gallery = false}/> }
     <tooltips.Tooltips/>
     <toasts.ToastList/>
   </main>

@@ -9,6 +9,8 @@ import random
 
 with test_tabs
 
+const was_kept = "Your design was kept in Earlier designs."
+
 // The newest is number 1.
 fn pick(tab: BrowserTab, number: Int) {
   tab.click("Earlier designs")
@@ -62,6 +64,96 @@ test "nor does a new board, and a design is listed once" {
   expect tab.count(css(".band")) == 12
   tab.click("Undo")
   expect tab.count(css(".peg")) == 0 and count_listed(tab) == 1
+}
+
+test "an untouched design isn't kept, and a reload doesn't alter which it is" {
+  set_time_limit(120s)
+  tab = open_tab("/")
+  tab.set_frame_rate(4)
+  for _ in 0..3 { tab.click("Surprise me") }
+  tab.reload()
+  tab.click("Surprise me")
+  expect count_listed(tab) == 0 and not tab.is_visible(was_kept)
+
+  tab.click("Take off band 1")
+  own = link_from(tab)
+  tab.reload()
+  tab.click("Surprise me")
+  expect tab.is_visible(was_kept)
+  for _ in 1..25 { tab.click("Surprise me") }
+  expect count_listed(tab) == 1
+  pick(tab, 1)
+  expect link_from(tab) == own
+}
+
+test "a design that was saved before there was a list is kept" {
+  tab = open_tab("/")
+  tab.store(:local, "design", `"AQAAAAEAZP-c"`)
+  tab.reload()
+  tab.click("Surprise me")
+  pick(tab, 1)
+  expect link_from(tab) == "/#12.AQAAAAEAZP-c"
+}
+
+// Returns their links, newest first.
+fn make_designs(tab: BrowserTab, count: Int) -> List<Text> {
+  tab.set_frame_rate(4)
+  var links = List<Text>()
+  for _ in 0..count {
+    tab.click("Take off band 1")
+    links.insert(0, link_from(tab))
+    tab.click("Surprise me")
+  }
+
+  expect Set.of(links).size == count
+  links
+}
+
+test "the list holds the newest 20, and all tabs share it" {
+  set_time_limit(120s)
+  tab = open_tab("/")
+  other = open_tab("/")
+  links = make_designs(tab, 21)
+  expect count_listed(tab) == 20 and stored_links(tab) == links[..20]
+
+  remove(tab, 1)
+  expect count_listed(other) == 19
+  tab.reload()
+  expect count_listed(tab) == 19 and stored_links(tab) == links[1..20]
+}
+
+test "the oldest of a full list stays when it's picked" {
+  set_time_limit(120s)
+  tab = open_tab("/")
+  links = make_designs(tab, 20)
+  tab.click("Clear")
+  cleared = link_from(tab)
+  pick(tab, 20)
+  expect link_from(tab) == links[19] and stored_links(tab) == [cleared] + links[..18] + [links[19]]
+}
+
+test "tabs that haven't heard from each other lose none of the list" {
+  tab = open_tab("/")
+  tab.click("Take off band 1")
+  own = link_from(tab)
+  tab.store(:local, "earlier", `["AQAAAAEAZP-c"]`, is_heard: false)
+  tab.click("Surprise me")
+  expect stored_links(tab) == [own, "/#12.AQAAAAEAZP-c"]
+}
+
+test "if a design can't be stored, the page says so, and Undo brings it back" {
+  tab = open_tab("/")
+  tab.click("Take off band 1")
+  tab.set_storage_full(true)
+  tab.click("Surprise me")
+  expect tab.has_text(css(".toasts"), "couldn't be kept") and not tab.is_visible(was_kept)
+  expect count_listed(tab) == 0
+  tab.click("Undo")
+  expect tab.count(css(".band")) == 12
+
+  tab.set_storage_full(false)
+  tab.click("Surprise me")
+  expect count_listed(tab) == 1
 }
 
 // The model knows a design only by its link.

@@ -4,6 +4,7 @@ import ../design/code { Design }
 import ../design/patterns
 import ../rules/board { Board }
 import ../rules/tighten { full_reach }
+import ./earlier
 
 // A slack band's reach starts here, and doubles at a steady rate, so it creeps and then snaps.
 const first_reach = 40.0
@@ -47,15 +48,22 @@ pub fn preview(take taut: Board) {
 pub fn finish_change(before: Board) {
   after = @board.settled()
   if after == before { return }
+  if @step.shared is not none { keep_own(none) }
   go_on_to(Design { board: after, is_worked_on: true })
 }
 
 // Puts another design on the board, as a change that Undo can take back.
-pub fn replace_with(next: Design) {
+pub fn replace_with(next: Design, picked: Text? = none) {
   @board = next.board
   @reach = first_reach
   own = Design { ..next, board: next.board.settled() }
-  if own.is_worked_on or @step != (Step { own }) { go_on_to(own) }
+  if picked is none and @step == (Step { own }) { return }
+  keep_own(picked)
+  go_on_to(own)
+}
+
+fn keep_own(picked: Text?) {
+  if @step.own.is_worked_on { earlier.keep(@step.own.board, picked) }
 }
 
 fn go_on_to(take own: Design) {

@@ -69,6 +69,11 @@ pub fn surprise() {
   start_from(next, suited)
 }
 
+pub fn bring_back(board: Board) {
+  desk.replace_with(Design { board, is_worked_on: true }, picked: code.encode(board))
+  suit_board()
+}
+
 // For a board that has come from elsewhere, go on with its newest band's repeat, or else its pegs'.
 pub fn suit_board() {
   @selected_id = none

@@ -6,7 +6,7 @@ import ../state/studio
 import icons { Icon }
 import widgets/menus
 
-pub view Starts() {
+pub view Starts(on.browse) {
   <div class="starts">
     <button class="primary" on.click={studio.surprise()}>
       <Icon name={icons.sparkles}/>"Surprise me"
@@ -23,6 +23,9 @@ pub view Starts() {
       on.click={studio.clear()}
     >
       "Clear"
+    </button>
+    <button aria-haspopup="dialog" on.click={on.browse()}>
+      <Icon name={icons.images}/>"Earlier designs"
     </button>
   </div>
 }

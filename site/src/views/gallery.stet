@@ -1,0 +1,78 @@
+// The earlier designs, as small pictures to pick from.
+import ../design/code
+import ../design/paths { closed_path }
+import ../design/shelf { capacity }
+import ../design/warmth { hue }
+import ../rules/board { Board }
+import ../rules/geometry { perimeter }
+import ../state/earlier
+import ../state/studio
+
+import icons { Icon }
+import widgets/dialog
+
+pub view Gallery(on.close) {
+  <dialog.Dialog class="gallery" aria-labelledby="gallery-title" on.close={on.close()}>
+    <header>
+      <h2 id="gallery-title">"Earlier designs"</h2>
+      <button on.click={on.close()}>"Close"</button>
+    </header>
+    <p class="muted">
+      if earlier.is_unreadable {
+        "This list couldn't be read. This browser will keep a copy."
+      } else if earlier.designs.is_empty() {
+        "None yet. A design that you've worked on is kept here when you start afresh, or change one that was shared with you."
+      } else {
+        "Pick one to put it back on the board. The newest is first, and the last {capacity} are kept."
+      }
+    </p>
+    <ul tabindex="-1">
+      for at, design in earlier.designs key design {
+        <Tile design={design} number={at + 1} on.pick={on.close()}/>
+      }
+    </ul>
+  </dialog.Dialog>
+}
+
+view Tile(design: Text, number: Int, on.pick) {
+  live board = code.decode(design)
+
+  <li>
+    if @board is some(board) {
+      <button
+        class="plain choice"
+        aria-label="Design {number}: {board.pegs.size.with_noun("peg", "pegs")}, {board.bands.size.with_noun("band", "bands")}"
+        on.click={
+          studio.bring_back(board)
+          on.pick()
+        }
+      >
+        <Miniature board={board}/>
+      </button>
+    } else {
+      <small class="muted">"This one couldn't be read."</small>
+    }
+    <button
+      class="ghost icon small remove"
+      aria-label="Remove design {number}"
+      data-tip="Remove"
+      on.click={earlier.remove(design)}
+    >
+      <Icon name={icons.x}/>
+    </button>
+  </li>
+}
+
+view Miniature(board: Board) {
+  <svg class="miniature" viewBox="-3100 -3100 6200 6200" aria-hidden="true">
+    for at, band in board.bands key at {
+      <path
+        d={closed_path(band.corners)}
+        fill={band.family.dye.color}
+        fill-opacity={band.family.opacity()}
+        stroke="hsl({hue(perimeter(band.corners))} 100% 66%)"
+      />
+    }
+    <path class="dots" d={board.pegs.map(peg => "M{peg.x} {peg.y}h0").join("")}/>
+  </svg>
+}
