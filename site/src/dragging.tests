@@ -1,0 +1,66 @@
+import test_tabs { BrowserTab, css, open_tab, wait }
+import ./design/code
+import ./design/symmetry { with_loop }
+import ./design/twins { with_pegs_at }
+import ./gestures { box, has_peg, stroke, trace_out }
+import ./rules/board { Board }
+import ./rules/family { Family }
+import ./rules/geometry { Point, center }
+import ./rules/models { square }
+import ./state/keeping { link_from }
+
+with test_tabs
+
+// The last of its bands is round the two inner pegs of a spoke. The others only make it busy.
+fn open_spokes(bands: Int, frame_rate: Int) -> BrowserTab {
+  var board = Board()
+  for place in [center, Point(0, -700), Point(0, -1100), Point(0, -2400)] {
+    board = with_pegs_at(board, place, 12)
+  }
+
+  for id in 1..bands / 12 {
+    board = with_loop(board, square(200), Family { id, repeat: 12 })
+  }
+
+  tab = open_tab("/#{code.to_link(board)}")
+  tab.set_frame_rate(4)
+  tab.click("Repeat 12 times")
+  stroke(tab, box(-150, -1300, 150, -500))
+  expect tab.count(css(".band")) == bands
+  tab.set_frame_rate(frame_rate)
+  tab
+}
+
+const round_the_outer_peg: List<(Int, Int)> = [
+  (0, -1100), (-300, -2700), (300, -2700), (300, -1900),
+]
+
+test "a peg that's led round another hooks its band on it, however busy the board" {
+  set_time_limit(120s)
+  tab = open_spokes(bands: each(12, 72), frame_rate: each(60, 1))
+  trace_out(tab, round_the_outer_peg)
+  tab.pointer_up()
+  expect tab.texts(css(".measures")).last() == "3 pegs, 28 cm" and has_peg(tab, 300, -1900)
+}
+
+test "Escape takes back all of a drag that still trails, and so does one Undo after it's let go" {
+  set_time_limit(120s)
+  tab = open_spokes(bands: 72, frame_rate: 1)
+  (link, measures) = (link_from(tab), tab.texts(css(".measures")))
+  trace_out(tab, round_the_outer_peg)
+  wait(2s)
+  expect not has_peg(tab, 0, -1100) and not has_peg(tab, 300, -1900)
+
+  if each(true, false) {
+    tab.press("escape")
+    wait(3s)
+    tab.pointer_up()
+  } else {
+    tab.pointer_up()
+    tab.click("Undo")
+  }
+
+  wait(3s)
+  expect has_peg(tab, 0, -1100) and tab.texts(css(".measures")) == measures
+  expect link_from(tab) == link
+}
