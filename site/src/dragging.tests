@@ -1,27 +1,35 @@
 import test_tabs { BrowserTab, css, open_tab, wait }
 import ./design/code
+import ./design/drag { Grip, lead_model, random_path }
+import ./design/layouts { Layout }
 import ./design/symmetry { with_loop }
 import ./design/twins { with_pegs_at }
 import ./gestures { box, has_peg, stroke, trace_out }
 import ./rules/board { Board }
 import ./rules/family { Family }
 import ./rules/geometry { Point, center }
-import ./rules/models { square }
+import ./rules/models { Threads, expect_same_routes, square }
 import ./state/keeping { link_from }
 
 with test_tabs
 
-// The last of its bands is round the two inner pegs of a spoke. The others only make it busy.
+// The new bands are on the center peg alone.
+fn made_busy(take board: Board, bands: Int) -> Board {
+  for id in 0..bands / 12 {
+    board = with_loop(board, square(200), Family { id, repeat: 12 })
+  }
+
+  board
+}
+
+// The last of its bands is round the two inner pegs of a spoke.
 fn open_spokes(bands: Int, frame_rate: Int) -> BrowserTab {
   var board = Board()
   for place in [center, Point(0, -700), Point(0, -1100), Point(0, -2400)] {
     board = with_pegs_at(board, place, 12)
   }
 
-  for id in 1..bands / 12 {
-    board = with_loop(board, square(200), Family { id, repeat: 12 })
-  }
-
+  board = made_busy(board, bands - 12)
   tab = open_tab("/#{code.to_link(board)}")
   tab.set_frame_rate(4)
   tab.click("Repeat 12 times")
@@ -63,4 +71,25 @@ test "Escape takes back all of a drag that still trails, and so does one Undo af
   wait(3s)
   expect has_peg(tab, 0, -1100) and tab.texts(css(".measures")) == measures
   expect link_from(tab) == link
+}
+
+// Loading a page is slow, so this has a few paths in place of many generated ones.
+test "the bands end up as if the peg had gone just where the pointer did" {
+  set_time_limit(120s)
+  (repeat, idle_bands) = (each(1, 4), each(0, 60))
+  busy = made_busy(Layout.squares.board(4), idle_bands)
+  board = with_loop(busy, square(900), Family { id: 9, repeat: 4 }).settled()
+  grip = Grip(Point(630, 630), repeat, board.pegs)
+  for seed in 0..3 {
+    tab = open_tab("/#{code.to_link(board)}")
+    tab.set_frame_rate(2)
+    tab.click(if repeat == 1 { "Don't repeat" } else { "Repeat 4 times" })
+    path = random_path(board.pegs, grip, 4, 20, seed + idle_bands)
+    stroke(tab, path.map(place => (place.x, place.y)))
+
+    var model = Threads(board)
+    lead_model(edit model, grip, path)
+    expect_same_routes(code.from_link(link_from(tab)[2..]) else panic("it reads back"), model)
+    tab.close()
+  }
 }

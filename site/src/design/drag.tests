@@ -1,12 +1,15 @@
 import ../rules/band { Band }
 import ../rules/collar { collar }
 import ../rules/family { Family }
-import ../rules/geometry { center }
+import ../rules/geometry { center, part_way }
 import ../rules/models {
   Hole, Spacing, Threads, board_of, closed_round, expect_same_routes, pegs_in, scribble, square,
 }
+import ../rules/push { passes_near }
 import ./layouts { Layout }
 import ./symmetry { is_symmetric, with_loop }
+
+import random
 
 fn drag_first(board: Board, target: Point) -> Board {
   dragged(board, Grip(board.pegs[0], 1, board.pegs), target)
@@ -50,6 +53,34 @@ pub fn drag_model(edit model: Threads, grip: Grip, target: Point, most_steps: In
       model.slide(twin.index, turned(place, twin.steps, grip.repeat))
     }
   }
+}
+
+// Here the model's pegs go exactly where the pointer does, even through other pegs or off the board.
+pub fn lead_model(edit model: Threads, grip: Grip, path: [Point]) {
+  for at in 1..path.size {
+    for thousandths in 0..=1000 by 2 {
+      place = part_way(path[at - 1], path[at], thousandths)
+      for twin in grip.twins {
+        model.slide(twin.index, turned(place, twin.steps, grip.repeat))
+      }
+    }
+  }
+}
+
+// A path from the held peg, which ends where there's room. It may run into pegs and off the board,
+// but stays `margin` from every peg's center, so that it's plain which side it took.
+pub fn random_path(pegs: [Point], grip: Grip, moves: Int, margin: u8, seed: Int) -> List<Point> {
+  others = pegs.filter(peg => not grip.twins.any(twin => pegs[twin.index] == peg))
+  var rng = random.new(seed), path: List<Point> = [grip.peg(pegs)]
+  while path.size <= moves {
+    place = Point(rng.below(6200) - 3100, rng.below(6200) - 3100)
+    is_plain = not others.any(peg => passes_near([path[path.size - 1], place], peg, margin))
+    if is_plain and (path.size < moves or pegs_after_step(pegs, grip, place) is not none) {
+      path.push(place)
+    }
+  }
+
+  path
 }
 
 fn expect_drags_keep_routes(take board: Board, grip: Grip, targets: [Point], most_steps: Int) {
