@@ -1,7 +1,7 @@
-// A dragged peg never jumps. It walks to the pointer in short steps, round any pegs in its way, and
-// its twins keep pace with it.
+// A dragged peg never jumps. It walks from place to place in short steps, round any pegs in its
+// way, and its twins keep pace with it.
 import ../rules/band { is_taut }
-import ../rules/board { Board, all_follow, can_stand, frees_no_band, kept_routes_follow }
+import ../rules/board { Board, all_follow, are_apart, can_stand, frees_no_band, kept_routes_follow }
 import ../rules/family { Repeat }
 import ../rules/geometry { Point, distance }
 import ./plane { point_near }
@@ -9,7 +9,7 @@ import ./symmetry { turned }
 import ./twins { Twin, twins }
 
 // This is still less than a peg's radius after a twin's rounding.
-const stride = 50.0
+pub const stride = 50.0
 
 // The directions to try, in degrees from straight ahead. The last few back out of a dead end.
 const swerves: List<F64> = [
@@ -22,7 +22,8 @@ const patience = 8
 // Stirring pegs round each other can double a band's length every turn, as it does a rope of taffy.
 const most_corners = 6000
 
-const all_the_way = 1000
+// That limit is checked at least this often, so that a band can't grow far past it in between.
+const most_steps_at_once = 32
 
 pub type Stuck = jammed | overwound
 
@@ -35,19 +36,22 @@ pub fn Grip.new(peg: Point, repeat: Repeat, pegs: [Point]) -> Grip {
 
 pub fn Grip.peg(self, pegs: [Point]) -> Point { pegs[@twins[0].index] }
 
+pub fn Grip.peg_in_the_way(self, place: Point, pegs: [Point]) -> Point? {
+  for at, peg in pegs {
+    if not are_apart(peg, place) and not @twins.any(twin => twin.index == at) { return peg }
+  }
+
+  none
+}
+
 spec fn moves_only(grip: Grip, pegs: [Point], earlier: [Point]) -> Bool {
   pegs.size == earlier.size and every at, peg in pegs {
     peg == earlier[at] or any twin in grip.twins { twin.index == at }
   }
 }
 
-// Takes the held peg as near to `target` as it can get, in about `most_steps`.
-pub fn dragged(
-  take board: Board,
-  grip: Grip,
-  target: Point,
-  most_steps: Int = all_the_way,
-) -> Board {
+// Takes the held peg through the steps of a route.
+pub fn dragged(take board: Board, grip: Grip, steps: [Point]) -> Board {
   claim if succeeds {
     all_follow(result, old board) and frees_no_band(result, old board)
   }
@@ -60,7 +64,6 @@ pub fn dragged(
   claim if succeeds { moves_only(grip, result.pegs, (old board).pegs) }
 
   limit = max(corner_count(board), most_corners)
-  steps = route(board.pegs, grip, target, most_steps)
   if steps.is_empty() { return board }
 
   for place in steps {
@@ -81,12 +84,36 @@ pub fn dragged(
 
 // As many steps as there's time for in one frame. Each of them moves every twin past every band.
 pub fn steps_a_frame(board: Board, grip: Grip) -> Int {
-  max(2400 / (grip.twins.size * (board.bands.size + 1)), 4)
+  (2400 / (grip.twins.size * (board.bands.size + 1))).clamp(4, most_steps_at_once)
 }
 
 fn corner_count(board: Board) -> Int { board.bands.sum(band => band.corners.size) }
 
-fn route(take pegs: List<Point>, grip: Grip, target: Point, most_steps: Int) -> List<Point> {
+// About `most_steps` steps through these places in turn, and how many of the places that passes.
+// One is passed when the held peg is there, or can get no nearer.
+pub fn route(
+  take pegs: List<Point>,
+  grip: Grip,
+  places: [Point],
+  most_steps: Int,
+) -> (List<Point>, Int) {
+  var steps = List<Point>(), passed = 0, spent = 0
+  while passed < places.size and spent < most_steps {
+    walked = walk(copy pegs, grip, places[passed], most_steps - spent)
+    if walked.is_empty() or walked.last() == places[passed] { passed += 1 }
+    if walked.last() is some(end) {
+      for twin in grip.twins { pegs[twin.index] = turned(end, twin.steps, grip.repeat) }
+    }
+
+    steps.extend(walked)
+    spent += max(walked.size, 1)
+  }
+
+  (steps, passed)
+}
+
+// Takes the held peg as near to `target` as it can get, in about `most_steps`.
+fn walk(take pegs: List<Point>, grip: Grip, target: Point, most_steps: Int) -> List<Point> {
   var trail: List<Point> = [grip.peg(pegs)], best = 0
   while trail[best] != target and best < most_steps and trail.size - best <= patience {
     trail.push(take_step(edit pegs, grip, target, trail) else break)

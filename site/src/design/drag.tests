@@ -6,13 +6,32 @@ import ../rules/models {
   Hole, Spacing, Threads, board_of, closed_round, expect_same_routes, pegs_in, scribble, square,
 }
 import ../rules/push { passes_near }
+import ./course { Course }
 import ./layouts { Layout }
+import ./plane { Spot }
 import ./symmetry { is_symmetric, with_loop }
 
 import random
 
+pub fn course_through(path: [Point], grip: Grip, pegs: [Point]) -> Course {
+  var course = Course(grip, pegs)
+  for place in path { course.extend(Spot.of(place), pegs) }
+  course
+}
+
+pub fn drag_along(
+  take board: Board,
+  grip: Grip,
+  path: [Point],
+  most_steps: Int = most_steps_at_once,
+) -> Board {
+  var course = course_through(path, grip, board.pegs)
+  while not course.places.is_empty() { board = course.follow(board, most_steps) }
+  board
+}
+
 fn drag_first(board: Board, target: Point) -> Board {
-  dragged(board, Grip(board.pegs[0], 1, board.pegs), target)
+  drag_along(board, Grip(board.pegs[0], 1, board.pegs), [target])
 }
 
 test "a peg goes round one that's dead ahead" {
@@ -47,15 +66,29 @@ test "no band jams, however crowded the pegs are" (
 }
 
 // The model's pegs take the same steps, but it knows nothing of how a band gives way.
-pub fn drag_model(edit model: Threads, grip: Grip, target: Point, most_steps: Int = all_the_way) {
-  for place in route(model.pegs, grip, target, most_steps) {
-    for twin in grip.twins {
-      model.slide(twin.index, turned(place, twin.steps, grip.repeat))
+pub fn drag_both(
+  take board: Board,
+  edit model: Threads,
+  grip: Grip,
+  targets: [Point],
+  most_steps: Int = most_steps_at_once,
+) -> Board {
+  var course = course_through(targets, grip, board.pegs)
+  while not course.places.is_empty() {
+    (steps, _) = route(board.pegs, grip, course.places, most_steps)
+    board = course.follow(board, most_steps) catch :overwound { break }
+    for place in steps {
+      for twin in grip.twins {
+        model.slide(twin.index, turned(place, twin.steps, grip.repeat))
+      }
     }
   }
+
+  board
 }
 
-// Here the model's pegs go exactly where the pointer does, even through other pegs or off the board.
+// Here the model's pegs go exactly where the pointer does, even through other pegs or off the
+// board.
 pub fn lead_model(edit model: Threads, grip: Grip, path: [Point]) {
   for at in 1..path.size {
     for thousandths in 0..=1000 by 2 {
@@ -86,8 +119,7 @@ pub fn random_path(pegs: [Point], grip: Grip, moves: Int, margin: u8, seed: Int)
 fn expect_drags_keep_routes(take board: Board, grip: Grip, targets: [Point], most_steps: Int) {
   var model = Threads(board)
   for target in targets {
-    board = dragged(board, grip, target, most_steps: most_steps) catch :overwound { return }
-    drag_model(edit model, grip, target, most_steps: most_steps)
+    board = drag_both(board, edit model, grip, [target], most_steps: most_steps)
     expect_same_routes(board, model)
   }
 }
@@ -100,7 +132,7 @@ test "a whole drag among crowded pegs leaves a band on the model's route" (
 ) {
   board = board_of(pegs_in(holes, spacing), scribble(places, spacing))
   grip = Grip(board.pegs[0], 1, board.pegs)
-  expect_drags_keep_routes(board, grip, scribble(targets, spacing), all_the_way)
+  expect_drags_keep_routes(board, grip, scribble(targets, spacing), most_steps_at_once)
 }
 
 type StepsAFrame = Int where 4 <= it <= 60
@@ -124,7 +156,7 @@ test "twins stay symmetric, even when they're dragged at the center" (target: (i
   var board = with_loop(Layout.rings.board(12), square(1200), Family { repeat: 2 }).settled()
   grip = Grip(Point(0, -700), 12, board.pegs)
   for place in [center] + scribble([target], 500) {
-    board = dragged(board, grip, place)
+    board = drag_along(board, grip, [place])
     expect is_symmetric(board.pegs, 12)
   }
 }
@@ -133,12 +165,14 @@ test "bands that are wound too far take no more, but can still be eased" {
   var board = board_of([Point(0, -500), Point(-900, 0), Point(900, 0)], square(2000))
   board.add_band(Band(collar(Point(900, 0)).repeat(500)))
   board.add_peg(Point(0, 500))
-  expect dragged(board, Grip(Point(0, 500), 1, board.pegs), Point(0, -200)) fails Stuck.overwound
+  expect drag_along(board, Grip(Point(0, 500), 1, board.pegs), [
+    Point(0, -200),
+  ]) fails Stuck.overwound
   expect drag_first(board, center).pegs[0] == center
 }
 
 test "a peg gets across the board, though its twins crowd the center" {
   board = Layout.rings.board(12)
   grip = Grip(Point(0, -2050), 12, board.pegs)
-  expect grip.peg(dragged(board, grip, Point(300, 2350)).pegs) == Point(300, 2350)
+  expect grip.peg(drag_along(board, grip, [Point(300, 2350)]).pegs) == Point(300, 2350)
 }

@@ -6,11 +6,27 @@ pub const rim_radius = 3020.0
 
 // The nearest point that's on the board.
 pub fn point_near(x: F64, y: F64) -> Point {
-  scale = rim_radius / max(x.hypot(y), rim_radius)
-  Point(
-    (x * scale).round().to_int_clamped(-3020, 3020),
-    (y * scale).round().to_int_clamped(-3020, 3020),
-  )
+  spot = Spot { x, y }.within(rim_radius)
+  Point(spot.x.round().to_int_clamped(-3020, 3020), spot.y.round().to_int_clamped(-3020, 3020))
+}
+
+// A place that isn't rounded, and may be off the board, as a pointer can be.
+pub data Spot { x: F64, y: F64 }
+
+pub fn Spot.of(point: Point) -> Spot { Spot { x: F64(point.x), y: F64(point.y) } }
+
+pub fn Spot.point(self) -> Point { point_near(@x, @y) }
+
+pub fn Spot.distance(self, other: Spot) -> F64 { (other.x - @x).hypot(other.y - @y) }
+
+pub fn Spot.toward(self, other: Spot, share: F64) -> Spot {
+  Spot { x: @x + (other.x - @x) * share, y: @y + (other.y - @y) * share }
+}
+
+// The nearest spot that's no further than this from the center.
+pub fn Spot.within(self, radius: F64) -> Spot {
+  scale = radius / max(@x.hypot(@y), radius)
+  Spot { x: @x * scale, y: @y * scale }
 }
 
 // An angle here is a share of a whole turn, clockwise from the top.

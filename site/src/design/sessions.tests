@@ -4,7 +4,7 @@ import ../rules/family { Family, Repeat }
 import ../rules/geometry { Point }
 import ../rules/models { Threads, expect_same_routes, go_the_same_way }
 import ./code { decode, encode }
-import ./drag { Grip, drag_model, dragged }
+import ./drag { Grip, drag_both }
 import ./layouts { Layout }
 import ./pen { with_stroke }
 import ./plane { point_near }
@@ -46,8 +46,7 @@ fn after_move(board: Board, edit model: Threads, move: Move, repeat: Repeat) -> 
     }
     :drag(which, spot) => {
       grip = Grip(board.pegs.get(which % 64) else return board, repeat, board.pegs)
-      next = dragged(board, grip, spot.place()) catch :overwound { return board }
-      drag_model(edit model, grip, spot.place())
+      next = drag_both(board, edit model, grip, [spot.place()])
     }
     :repeat_first => {
       band = board.bands.first() else return board

@@ -1,12 +1,12 @@
 // The keyboard's pointer, which can do what a mouse can, in coarser steps.
-import ../design/plane { point_near }
+import ../design/plane { Spot, point_near }
 import ../rules/geometry { center }
 import ./hand { Touch }
 
 pub var place = center
 pub var is_shown = false
 
-live touch = Touch { device: :keys, place: @place, tolerance: 20.0 }
+live touch = Touch { device: :keys, spot: Spot.of(@place), tolerance: 20.0 }
 
 pub fn hear(event: KeyEvent) {
   if event.ctrl or event.meta or event.alt { return }

@@ -1,6 +1,7 @@
 // Turns presses, moves and releases on the board into changes to it.
-import ../design/drag { Grip }
+import ../design/course { Course }
 import ../design/pen
+import ../design/plane { Spot }
 import ../design/twins { twins }
 import ../rules/board { Board, are_apart }
 import ../rules/collar { collar_radius }
@@ -20,9 +21,11 @@ const double_tap_time = 350ms
 pub type Device = keys | pointer(id: Int)
 
 // `tolerance` is how far this pointer may be from what it means, which is more for a finger.
-pub data Touch { device: Device, place: Point, tolerance: F64 }
+pub data Touch { device: Device, spot: Spot, tolerance: F64 }
 
-data Drag { grip: Grip, start: Board, target: Point }
+fn Touch.place(self) -> Point { @spot.point() }
+
+data Drag { course: Course, start: Board }
 
 // A press is a tap until it has moved.
 type Gesture =
@@ -60,13 +63,13 @@ fn peg_in_hand() -> Point? {
     :idle => peg_under(try @hover)
     :pressing(_, peg) => peg
     :drawing(_) => none
-    :dragging(drag) => drag.grip.peg(desk.board.pegs)
+    :dragging(drag) => drag.course.grip.peg(desk.board.pegs)
   }
 }
 
 fn peg_under(touch: Touch) -> Point? {
-  peg = try desk.board.pegs.min_by(peg => squared_distance(peg, touch.place))
-  if distance(peg, touch.place) <= F64(collar_radius) + touch.tolerance { peg } else { none }
+  peg = try desk.board.pegs.min_by(peg => squared_distance(peg, touch.place()))
+  if distance(peg, touch.place()) <= F64(collar_radius) + touch.tolerance { peg } else { none }
 }
 
 // A pointer takes over from the keys, but the first finger down has the board until it lifts.
@@ -74,37 +77,39 @@ pub fn press(touch: Touch) {
   if @is_busy and @holder != :keys and @holder != touch.device { return }
   cancel()
   @holder = touch.device
-  @gesture = :pressing(touch.place, peg_under(touch))
+  @gesture = :pressing(touch.place(), peg_under(touch))
 }
 
 pub fn move_to(touch: Touch) {
   if @is_busy and @holder != touch.device { return }
   @hover = touch
-  if @gesture is :pressing(start, peg) and distance(start, touch.place) > touch.tolerance {
+  if @gesture is :pressing(start, peg) and distance(start, touch.place()) > touch.tolerance {
     @gesture = if peg is some(held) {
-      :dragging(Drag { grip: studio.grab(held), start: desk.board, target: held })
+      var course = studio.grab(held)
+      course.extend(Spot.of(start), desk.board.pegs)
+      :dragging(Drag { course, start: desk.board })
     } else {
       :drawing([start])
     }
   }
 
-  if @gesture is :drawing(_) { draw_to(touch.place) }
-  if edit @gesture is :dragging(drag) { drag.target = touch.place }
+  if @gesture is :drawing(_) { draw_to(touch.place()) }
+  if edit @gesture is :dragging(drag) { drag.course.extend(touch.spot, desk.board.pegs) }
 }
 
-// On a busy board, a peg trails behind the pointer for a few frames, so that the page stays smooth.
+// On a busy board, a peg trails behind the pointer, so that the page stays smooth.
 task follow_pointer {
   run while @gesture is :dragging(_)
 
   loop {
     _ = await Window.next_frame()
-    if @gesture is :dragging(drag) { _ = studio.drag(drag.grip, drag.target) }
+    if edit @gesture is :dragging(drag) { studio.drag(edit drag.course) }
   }
 }
 
 // A peg that's still trailing catches up.
-fn finish_drag(drag: Drag) {
-  while studio.drag(drag.grip, drag.target) {}
+fn finish_drag(take drag: Drag) {
+  while not drag.course.places.is_empty() { studio.drag(edit drag.course) }
   desk.finish_change(drag.start)
 }
 

@@ -1,6 +1,7 @@
 // The choices that have been made, and the changes that can be made to the board with them.
 import ../design/code { Design }
-import ../design/drag { Grip, dragged, steps_a_frame }
+import ../design/course { Course }
+import ../design/drag { Grip, steps_a_frame }
 import ../design/layouts { Layout }
 import ../design/patterns
 import ../design/pen { with_stroke }
@@ -109,21 +110,19 @@ pub fn pull_peg(peg: Point) {
 }
 
 // Only a taut band can be pushed about, so any that are still shrinking finish at once.
-pub fn grab(peg: Point) -> Grip {
+pub fn grab(peg: Point) -> Course {
   desk.preview(desk.board_at_rest())
-  Grip(peg, @repeat, desk.board.pegs)
+  Course(Grip(peg, @repeat, desk.board.pegs), desk.board.pegs)
 }
 
-// Takes the peg a frame's worth of steps toward the target. Returns false if it got no nearer.
-pub fn drag(grip: Grip, target: Point) -> Bool {
-  next = dragged(desk.board, grip, target, most_steps: steps_a_frame(desk.board, grip)) catch _ {
-    say_held_back()
-    return false
+// Takes the peg a frame's worth of steps along its course.
+pub fn drag(edit course: Course) {
+  if course.places.is_empty() { return }
+  next = course.follow(desk.board, steps_a_frame(desk.board, course.grip)) catch _ {
+    return say_held_back()
   }
 
-  if next.pegs == desk.board.pegs { return false }
-  desk.preview(next)
-  true
+  if next != desk.board { desk.preview(next) }
 }
 
 action say_held_back() {

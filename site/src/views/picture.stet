@@ -1,6 +1,6 @@
 // The board, drawn in its own units.
 import ../design/paths { closed_path, open_path }
-import ../design/plane { point_near }
+import ../design/plane { Spot }
 import ../rules/band { Band }
 import ../rules/clearance { peg_radius }
 import ../state/hand
@@ -16,7 +16,7 @@ fn touch_of(event: PointerEvent) -> hand.Touch {
   pixel = 2.0 * half_width / event.width
   hand.Touch {
     device: :pointer(event.id),
-    place: point_near(event.x * pixel - half_width, event.y * pixel - half_width),
+    spot: Spot { x: event.x * pixel - half_width, y: event.y * pixel - half_width },
     tolerance: pixel * if event.touch { 8.0 } else { 5.0 },
   }
 }
