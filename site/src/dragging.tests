@@ -9,7 +9,7 @@ import ./rules/board { Board }
 import ./rules/family { Family }
 import ./rules/geometry { Point, center }
 import ./rules/models { Threads, expect_same_routes, square }
-import ./state/keeping { link_from }
+import ./state/keeping { link_from, link_to }
 
 with test_tabs
 
@@ -71,6 +71,53 @@ test "Escape takes back all of a drag that still trails, and so does one Undo af
   wait(3s)
   expect has_peg(tab, 0, -1100) and tab.texts(css(".measures")) == measures
   expect link_from(tab) == link
+}
+
+// On a full board, this is further than a peg goes at the moment when it's let go.
+fn let_go_far_behind(tab: BrowserTab) {
+  trace_out(tab, round_the_outer_peg + [(1900, 0), (300, -1900)].repeat(6))
+  tab.pointer_up()
+  expect tab.count(css(".panel[inert]")) == 1
+}
+
+type Next = nothing | hide | move | press | help | open_link
+
+test "a peg that's let go far behind finishes its path, whatever is done next" {
+  set_time_limit(120s)
+  tab = open_spokes(bands: 72, frame_rate: 1)
+  link = link_from(tab)
+  let_go_far_behind(tab)
+  match each(Next.nothing, :hide, :move, :press, :help, :open_link) {
+    :nothing => {}
+    :hide => {
+      tab.hide()
+      wait(1s)
+      expect tab.count(css(".panel[inert]")) == 0
+      tab.show()
+    }
+    :move => tab.point_at(css("#board"), 1000.0, 0.0)
+    :press => stroke(tab, box(300, -1600, 450, -1450))
+    :help => for key in ["?", "escape"] { tab.press(key) }
+    :open_link => {
+      tab.visit(link_to(:rose))
+      tab.click("Undo")
+    }
+  }
+
+  wait(1s)
+  expect tab.texts(css(".measures")).last() == "3 pegs, 28 cm" and has_peg(tab, 300, -1900)
+  tab.click("Undo")
+  expect link_from(tab) == link
+}
+
+test "until it has finished, Escape or Undo takes back just that drag" {
+  set_time_limit(120s)
+  tab = open_spokes(bands: 72, frame_rate: 1)
+  link = link_from(tab)
+  let_go_far_behind(tab)
+  tab.press(each("escape", "ctrl+z"))
+  wait(3s)
+  expect has_peg(tab, 0, -1100) and link_from(tab) == link
 }
 
 // Loading a page is slow, so this has a few paths in place of many generated ones.

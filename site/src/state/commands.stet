@@ -18,6 +18,8 @@ pub var shows_help = false
 pub fn close_help() { @shows_help = false }
 
 pub fn run(command: Command) {
+  if command is :redo | :help { hand.catch_up() }
+
   // A gesture can't go on once the board has changed under it, and it's the first thing to undo.
   was_busy = hand.is_busy
   hand.cancel()

@@ -30,6 +30,7 @@ fn move_by(x: F64, y: F64) {
 }
 
 fn press_or_release() {
+  hand.catch_up()
   if hand.is_busy { hand.release(:keys) } else { hand.press(@touch) }
 }
 

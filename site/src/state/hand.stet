@@ -1,5 +1,6 @@
 // Turns presses, moves and releases on the board into changes to it.
 import ../design/course { Course }
+import ../design/drag { steps_a_frame }
 import ../design/pen
 import ../design/plane { Spot }
 import ../design/twins { twins }
@@ -18,6 +19,9 @@ const longest_line = 1500
 // The second half of a double click would only undo the first.
 const double_tap_time = 350ms
 
+// When a peg is let go, it goes about the board's width at once, and any further in view.
+const steps_at_release = 130
+
 pub type Device = keys | pointer(id: Int)
 
 // `tolerance` is how far this pointer may be from what it means, which is more for a finger.
@@ -25,7 +29,8 @@ pub data Touch { device: Device, spot: Spot, tolerance: F64 }
 
 fn Touch.place(self) -> Point { @spot.point() }
 
-data Drag { course: Course, start: Board }
+// One that's been let go lasts until its peg has finished the path.
+data Drag { course: Course, start: Board, is_let_go: Bool = false }
 
 // A press is a tap until it has moved.
 type Gesture =
@@ -42,6 +47,8 @@ var hover: Touch? = none
 var last_tap: (Point, Moment)? = none
 
 pub live is_busy = @gesture is not :idle
+
+live is_finishing = @gesture is :dragging(drag) and drag.is_let_go
 
 live pen_places = match @gesture {
   :drawing(stroke) => stroke
@@ -74,6 +81,7 @@ fn peg_under(touch: Touch) -> Point? {
 
 // A pointer takes over from the keys, but the first finger down has the board until it lifts.
 pub fn press(touch: Touch) {
+  catch_up()
   if @is_busy and @holder != :keys and @holder != touch.device { return }
   cancel()
   @holder = touch.device
@@ -83,6 +91,7 @@ pub fn press(touch: Touch) {
 pub fn move_to(touch: Touch) {
   if @is_busy and @holder != touch.device { return }
   @hover = touch
+  if @is_finishing { return }
   if @gesture is :pressing(start, peg) and distance(start, touch.place()) > touch.tolerance {
     @gesture = if peg is some(held) {
       var course = studio.grab(held)
@@ -99,18 +108,41 @@ pub fn move_to(touch: Touch) {
 
 // On a busy board, a peg trails behind the pointer, so that the page stays smooth.
 task follow_pointer {
-  run while @gesture is :dragging(_)
+  run while @gesture is :dragging(_) and not @is_finishing
 
   loop {
     _ = await Window.next_frame()
-    if edit @gesture is :dragging(drag) { studio.drag(edit drag.course) }
+    advance()
   }
 }
 
-// A peg that's still trailing catches up.
-fn finish_drag(take drag: Drag) {
-  while not drag.course.places.is_empty() { studio.drag(edit drag.course) }
-  desk.finish_change(drag.start)
+// This doesn't wait for frames, which may be far apart, or never come in a hidden tab.
+task finish_path {
+  run while @is_finishing
+
+  loop {
+    await sleep(1ms)
+    advance()
+  }
+}
+
+fn advance() {
+  if edit @gesture is :dragging(drag) { studio.drag(edit drag.course) }
+  if @gesture is :dragging(drag) and drag.is_let_go and drag.course.places.is_empty() {
+    desk.finish_change(drag.start)
+    @gesture = :idle
+  }
+}
+
+fn let_go(take drag: Drag) {
+  turns = steps_at_release.ceil_div(steps_a_frame(desk.board, drag.course.grip))
+  @gesture = :dragging(Drag { ..drag, is_let_go: true })
+  for _ in 0..turns { advance() }
+}
+
+// A peg that's been let go finishes its path at once, so that something else can be done.
+pub fn catch_up() {
+  while @is_finishing { advance() }
 }
 
 fn draw_to(place: Point) {
@@ -125,10 +157,10 @@ fn draw_to(place: Point) {
 }
 
 pub fn release(device: Device) {
-  if @holder != device { return }
+  if @holder != device or @is_finishing { return }
   match copy @gesture {
     :idle => return
-    :dragging(drag) => finish_drag(drag)
+    :dragging(drag) => return let_go(drag)
     :pressing(place, peg) => tap(place, peg)
     :drawing(stroke) => studio.add_loop(stroke)
   }
@@ -149,7 +181,7 @@ fn tap(place: Point, peg: Point?) {
 }
 
 pub fn interrupt(device: Device) {
-  if @holder == device { cancel() }
+  if @holder == device and not @is_finishing { cancel() }
 }
 
 pub fn cancel() {

@@ -44,6 +44,7 @@ task open_link {
   fragment = router.fragment()
   if fragment.is_empty() { return }
   if code.from_link(fragment) is some(board) {
+    hand.catch_up()
     hand.cancel()
     desk.visit(board)
     studio.suit_board()
