@@ -26,7 +26,7 @@ pub fn hear(event: KeyEvent) {
 
 fn move_by(x: F64, y: F64) {
   @place = point_near(F64(@place.x) + x, F64(@place.y) + y)
-  hand.move_to(@touch)
+  hand.move_through([@touch])
 }
 
 fn press_or_release() {

@@ -27,7 +27,9 @@ pub fn keep(board: Board, picked: Text?) {
 
 pub fn remove(design: Text) {
   change(list => shelf.without(list, design))
-  if @designs.has(design) { toasts.show("This browser wouldn't remove it.", kind: :error) }
+  if @designs.has(design) {
+    toasts.show("This browser wouldn't remove it.", kind: :error)
+  }
 }
 
 // A slot goes on showing a value that it couldn't store, so such a change is taken back.

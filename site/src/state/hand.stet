@@ -88,7 +88,15 @@ pub fn press(touch: Touch) {
   @gesture = :pressing(touch.place(), peg_under(touch))
 }
 
-pub fn move_to(touch: Touch) {
+pub fn move_through(touches: [Touch]) {
+  for touch in touches { move_to(touch) }
+  if @line.size >= longest_line {
+    toasts.show("That's as long as a band can be.")
+    release(@holder)
+  }
+}
+
+fn move_to(touch: Touch) {
   if @is_busy and @holder != touch.device { return }
   @hover = touch
   if @is_finishing { return }
@@ -148,11 +156,6 @@ pub fn catch_up() {
 fn draw_to(place: Point) {
   if edit @gesture is :drawing(stroke) and distance(stroke[stroke.size - 1], place) >= pen_spacing {
     stroke.push(place)
-  }
-
-  if @line.size >= longest_line {
-    toasts.show("That's as long as a band can be.")
-    release(@holder)
   }
 }
 

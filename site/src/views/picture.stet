@@ -10,6 +10,8 @@ import ../state/studio
 import ./rubber { Rubber }
 import ./windings { Windings }
 
+import browser
+
 const half_width = 3100.0
 
 fn touch_of(event: PointerEvent) -> hand.Touch {
@@ -19,6 +21,16 @@ fn touch_of(event: PointerEvent) -> hand.Touch {
     spot: Spot { x: event.x * pixel - half_width, y: event.y * pixel - half_width },
     tolerance: pixel * if event.touch { 8.0 } else { 5.0 },
   }
+}
+
+// A busy browser hands over several moves as one event. An old one can't say what they were.
+fn moves_in(event: PointerEvent) -> List<hand.Touch> {
+  whole = browser.event_of(event.handle)?.as<browser.PointerEvent>() else return [touch_of(event)]
+  parts = whole.get_coalesced_events() catch _ { [] }
+  if parts.size < 2 { return [touch_of(event)] }
+
+  (left, top) = (event.client_x - event.x, event.client_y - event.y)
+  parts.map(it => touch_of(PointerEvent { ..event, x: it.client_x - left, y: it.client_y - top }))
 }
 
 fn press(event: PointerEvent) {
@@ -39,7 +51,7 @@ pub view Picture() {
     on.blur={cursor.put_away()}
     on.pointerleave={hand.leave()}
     on.pointerdown={press(event)}
-    on.pointermove={hand.move_to(touch_of(event))}
+    on.pointermove={hand.move_through(moves_in(event))}
     on.pointerup={hand.release(:pointer(event.id))}
     on.pointercancel={hand.interrupt(:pointer(event.id))}
   >
