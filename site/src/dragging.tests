@@ -74,20 +74,20 @@ test "Escape takes back all of a drag that still trails, and so does one Undo af
 }
 
 // On a full board, this is further than a peg goes at the moment when it's let go.
-fn let_go_far_behind(tab: BrowserTab) {
-  trace_out(tab, round_the_outer_peg + [(1900, 0), (300, -1900)].repeat(6))
+fn let_go_far_behind(tab: BrowserTab, laps: Int = 3) {
+  trace_out(tab, round_the_outer_peg + [(1900, 0), (300, -1900)].repeat(laps))
   tab.pointer_up()
   expect tab.count(css(".panel[inert]")) == 1
 }
 
-type Next = nothing | hide | move | press | help | open_link
+type Next = nothing | hide | move | redo | help | open_link
 
 test "a peg that's let go far behind finishes its path, whatever is done next" {
   set_time_limit(120s)
   tab = open_spokes(bands: 72, frame_rate: 1)
   link = link_from(tab)
   let_go_far_behind(tab)
-  match each(Next.nothing, :hide, :move, :press, :help, :open_link) {
+  match each(Next.nothing, :hide, :move, :redo, :help, :open_link) {
     :nothing => {}
     :hide => {
       tab.hide()
@@ -96,8 +96,11 @@ test "a peg that's let go far behind finishes its path, whatever is done next" {
       tab.show()
     }
     :move => tab.point_at(css("#board"), 1000.0, 0.0)
-    :press => stroke(tab, box(300, -1600, 450, -1450))
-    :help => for key in ["?", "escape"] { tab.press(key) }
+    :redo => tab.press("ctrl+shift+z")
+    :help => {
+      tab.press("?")
+      tab.click("Close")
+    }
     :open_link => {
       tab.visit(link_to(:rose))
       tab.click("Undo")
@@ -108,6 +111,15 @@ test "a peg that's let go far behind finishes its path, whatever is done next" {
   expect tab.texts(css(".measures")).last() == "3 pegs, 28 cm" and has_peg(tab, 300, -1900)
   tab.click("Undo")
   expect link_from(tab) == link
+}
+
+test "a tap then counts only if the peg has nearly finished" {
+  set_time_limit(120s)
+  (laps, pegs) = each((3, 49), (6, 37))
+  tab = open_spokes(bands: 72, frame_rate: 1)
+  let_go_far_behind(tab, laps: laps)
+  stroke(tab, [(700, -2700)])
+  expect tab.count(css(".peg")) == pegs and has_peg(tab, 300, -1900)
 }
 
 test "until it has finished, Escape or Undo takes back just that drag" {

@@ -18,15 +18,13 @@ pub var shows_help = false
 pub fn close_help() { @shows_help = false }
 
 pub fn run(command: Command) {
-  if command is :redo | :help { hand.catch_up() }
-
   // A gesture can't go on once the board has changed under it, and it's the first thing to undo.
   was_busy = hand.is_busy
-  hand.cancel()
+  if command is :undo | :cancel or not hand.is_finishing { hand.cancel() }
   studio.select(none)
   match command {
     :undo => if not was_busy { desk.step_back() }
-    :redo => desk.step_forward()
+    :redo => if not hand.is_busy { desk.step_forward() }
     :cancel => {}
     :help => @shows_help = true
   }

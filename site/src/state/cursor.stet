@@ -30,8 +30,7 @@ fn move_by(x: F64, y: F64) {
 }
 
 fn press_or_release() {
-  hand.catch_up()
-  if hand.is_busy { hand.release(:keys) } else { hand.press(@touch) }
+  if hand.is_busy and not hand.is_finishing { hand.release(:keys) } else { hand.press(@touch) }
 }
 
 // Anything that the keys had begun is dropped.

@@ -19,8 +19,9 @@ const longest_line = 1500
 // The second half of a double click would only undo the first.
 const double_tap_time = 350ms
 
-// When a peg is let go, it goes about the board's width at once, and any further in view.
-const steps_at_release = 130
+// A peg that's let go covers about the board's width at once, unless that would hold the page up.
+const hurried_steps = 130
+const longest_hurry = 200ms
 
 pub type Device = keys | pointer(id: Int)
 
@@ -48,7 +49,7 @@ var last_tap: (Point, Moment)? = none
 
 pub live is_busy = @gesture is not :idle
 
-live is_finishing = @gesture is :dragging(drag) and drag.is_let_go
+pub live is_finishing = @gesture is :dragging(drag) and drag.is_let_go
 
 live pen_places = match @gesture {
   :drawing(stroke) => stroke
@@ -81,8 +82,8 @@ fn peg_under(touch: Touch) -> Point? {
 
 // A pointer takes over from the keys, but the first finger down has the board until it lifts.
 pub fn press(touch: Touch) {
-  catch_up()
-  if @is_busy and @holder != :keys and @holder != touch.device { return }
+  hurry()
+  if @is_finishing or (@is_busy and @holder != :keys and @holder != touch.device) { return }
   cancel()
   @holder = touch.device
   @gesture = :pressing(touch.place(), peg_under(touch))
@@ -142,15 +143,19 @@ fn advance() {
   }
 }
 
-fn let_go(take drag: Drag) {
-  turns = steps_at_release.ceil_div(steps_a_frame(desk.board, drag.course.grip))
-  @gesture = :dragging(Drag { ..drag, is_let_go: true })
-  for _ in 0..turns { advance() }
+// Takes a peg that's been let go as far as it can go at once.
+fn hurry() {
+  :dragging(drag) = copy @gesture else return
+  start = Clock.monotonic()
+  for _ in 0..hurried_steps.ceil_div(steps_a_frame(desk.board, drag.course.grip)) {
+    if @is_finishing and Clock.monotonic() - start < longest_hurry { advance() }
+  }
 }
 
-// A peg that's been let go finishes its path at once, so that something else can be done.
-pub fn catch_up() {
+// This can hold the page up, so it's only for when the board is about to be replaced.
+pub fn finish_or_cancel() {
   while @is_finishing { advance() }
+  cancel()
 }
 
 fn draw_to(place: Point) {
@@ -163,7 +168,10 @@ pub fn release(device: Device) {
   if @holder != device or @is_finishing { return }
   match copy @gesture {
     :idle => return
-    :dragging(drag) => return let_go(drag)
+    :dragging(drag) => {
+      @gesture = :dragging(Drag { ..drag, is_let_go: true })
+      return hurry()
+    }
     :pressing(place, peg) => tap(place, peg)
     :drawing(stroke) => studio.add_loop(stroke)
   }

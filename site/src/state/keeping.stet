@@ -44,8 +44,7 @@ task open_link {
   fragment = router.fragment()
   if fragment.is_empty() { return }
   if code.from_link(fragment) is some(board) {
-    hand.catch_up()
-    hand.cancel()
+    hand.finish_or_cancel()
     desk.visit(board)
     studio.suit_board()
     toasts.show("This is a shared design. Change anything to make it yours.")
