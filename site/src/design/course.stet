@@ -1,9 +1,9 @@
 // The pointer's path, as the places that a dragged peg has yet to go through. Where the path runs
 // into a peg or off the board, they go round on the side that it took.
 import math { pi }
-import ../rules/board { Board, field_radius, is_in_field, peg_gap }
+import ../rules/board { Board, all_follow, field_radius, frees_no_band, is_in_field, peg_gap }
 import ../rules/geometry { Point, center, distance }
-import ./drag { Grip, dragged, route, stride }
+import ./drag { Grip, dragged, moves_only, route, stride }
 import ./plane { Spot }
 import ./symmetry { turned }
 
@@ -76,6 +76,12 @@ fn kept_from(middle: Point, place: Point, least: F64) -> Point {
 // Takes the pegs about `most_steps` further. If the bands won't allow that, it fails, and that
 // stretch of the path is left out.
 pub fn Course.follow(edit self, board: Board, most_steps: Int) -> Board {
+  claim if succeeds { all_follow(result, board) and frees_no_band(result, board) }
+  claim if succeeds { moves_only(@grip, result.pegs, board.pegs) }
+
+  // Places are only ever taken from the front, and never more than a frame's worth.
+  claim (old @places).ends_with(@places) and old @places.size - @places.size <= max(most_steps, 0)
+
   (steps, passed) = route(board.pegs, @grip, @places, most_steps)
   next = dragged(board, @grip, steps) catch why {
     @places.remove_range(0, min(most_steps, @places.size))

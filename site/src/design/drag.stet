@@ -44,7 +44,7 @@ pub fn Grip.peg_in_the_way(self, place: Point, pegs: [Point]) -> Point? {
   none
 }
 
-spec fn moves_only(grip: Grip, pegs: [Point], earlier: [Point]) -> Bool {
+pub spec fn moves_only(grip: Grip, pegs: [Point], earlier: [Point]) -> Bool {
   pegs.size == earlier.size and every at, peg in pegs {
     peg == earlier[at] or any twin in grip.twins { twin.index == at }
   }
