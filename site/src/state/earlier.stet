@@ -3,12 +3,16 @@ import ../design/code
 import ../design/shelf
 import ../rules/board { Board }
 
+import json { Json }
 import storage
 import widgets/toasts
 
-live saved = storage.slot("earlier", List<Text>(), shows_notice: false)
+type Designs = distinct List<Text>
+Designs is Json
 
-pub live designs = @saved.value
+live saved = storage.slot("earlier", Designs([]), shows_notice: false)
+
+pub live designs = @saved.value.value
 pub live is_unreadable = @saved.is_unreadable
 
 pub fn keep(board: Board, picked: Text?) {
@@ -34,6 +38,6 @@ pub fn remove(design: Text) {
 
 // A slot goes on showing a value that it couldn't store, so such a change is taken back.
 fn change(changed: pure fn([Text]) -> List<Text>) {
-  before = @saved.change(list => replace(edit list, changed(list)))
+  before = @saved.change(list => replace(edit list, Designs(changed(list.value))))
   if @saved.has_failed { @saved.set(before) }
 }
