@@ -5,17 +5,6 @@ remembering which way it went round each one. The more it's stretched, the warme
 
 It's written in Stet, whose pages are experimental, and has been tried only in Chromium.
 
-## Questions for the owner
-
-- **Does "the same windings" mean the same route?** It's built that way, as the choices below explain.
-- **Should a dragged peg follow the pointer's whole path?** It heads for where the pointer is now. On a
-  busy board it can trail a fast hand, cut a corner, and so pass another peg on the other side. Following
-  the path would make it trail further.
-- **Should the keys have a finer step?** They move by a sixtieth of the board, which reaches every peg,
-  but can't place one as exactly as a mouse can.
-- **Should a link's length be limited?** Nothing limits the turns of the bands in a link, so one that's
-  made by hand could slow the page. A limit would have to allow the largest design that can be drawn.
-
 ## How to use it
 
 - **Draw** from any bare spot, and let go. Numbers count the line's turns round each peg.
@@ -72,6 +61,11 @@ as the turned line, and a change of Repeat keeps the first band's windings. A li
 a peg's center may go to either side. The check for that is only tested, and so is the arithmetic that
 turns a point, for copies and for twins.
 
+**Earlier designs holds on to what's put there.** It's proved that a design goes to the front of the
+list, that the others keep their order, and that the list gains no duplicate and doesn't grow past 20. Only
+a 21st pushes one out, which is the oldest that wasn't just picked. Removing a design leaves all the others.
+That the page puts the right designs there, and stores them, is only tested.
+
 The proofs rest on these checks, which are made on every call. That ordinary use is never refused by
 one, and never panics, is only tested.
 
@@ -84,8 +78,10 @@ one, and never panics, is only tested.
 | The band doesn't bend around a peg there | A corner is dropped | It panics |
 | An edge hasn't swung across a peg's center | A line is steered round pegs | It's tried in shorter pieces, and in the end panics |
 
-These are only tested, all but the last on generated boards:
+These are only tested, all but the last two on generated boards:
 
+- A dragged peg and its twins pass every other peg on the side that the pointer did, wherever the path
+  leaves room, at any pace. They also do so where it runs into a peg that has room round it, or off the board.
 - Each band's route, and which bands fall off, agree with a separate model through tightening, whole
   drags of a peg or of twins, adding and pulling pegs, and whole sessions.
 - A new band has the whole route of the line that was shown, and not just the stroke's windings. A band
@@ -97,6 +93,8 @@ These are only tested, all but the last on generated boards:
 - The line in hand and a quivering band stay out of the pegs.
 - Whatever is made reads back when it's saved or shared, and a link that's cut short is refused. The
   earliest links don't give their size, so one of those can lose whole bands unnoticed.
+- A worked-on design that's replaced is in Earlier designs, with the same link as it had, and no other is.
+  Random sessions are compared with a model of that.
 - All that the page draws and says, that its gestures call these rules with the right board and
   stroke, and its Undo and saving. The sound is run, but no test hears it.
 
@@ -106,11 +104,20 @@ These are only tested, all but the last on generated boards:
   zero, as a real band can, and the shortest band with just the same numbers would have to cross a peg.
 - All bands are the same size at rest, so warmth follows length. Bands pass over each other freely.
 - Each rotated copy is a real band. If the pegs aren't symmetric, the copies catch differently.
-- A dragged peg slides round other pegs. If they hem it in, it waits for you to lead it out. A new peg
-  nudges a band aside. One that has twins first moves a little, if it's so near a band's middle, another
-  peg or the rim that rounding would treat them differently.
+- A dragged peg follows the pointer's whole path, so on a busy board it can trail far behind. It slides
+  round other pegs. If they hem it in, it gets as near as it can to each later part of the path. It also
+  leaves out any part that would wind the bands too far, and heads straight for the next.
+- A peg that's let go finishes its path. After wild scribbling on a full board, that can take a few times
+  as long as the drag did. Until then the board and its buttons wait, the drag isn't saved, and Escape
+  still takes it back.
+- A browser that can't report the moves between two events, as over plain HTTP, gives a coarser path when
+  it's busy.
+- The keys move by a sixtieth of the board. That reaches every peg, and they need no finer step.
+- A new peg nudges a band aside. One that has twins first moves a little, if it's so near a band's middle,
+  another peg or the rim that rounding would treat them differently.
 - A board holds 150 pegs and 72 bands, counting copies. A very long stroke is closed for you, and a peg
   stops if it would wind the bands more than about 500 turns in all. The page says so each time.
+- A link's length is unlimited. A hand-made one with thousands of turns can be very slow to show.
 - Opening a link doesn't replace your saved design until you change something, and undoing that change
   saves yours again. Tabs share one design, and a change in one clears the others' Undo.
 - A design is *worked on* once you've changed it, and undoing every change makes it untouched again. One
@@ -129,11 +136,12 @@ extra/zoomable, since that pans by dragging, and here a drag draws a loop or mov
     stet run --watch    # serves it, and needs Node 22.15 or later
     stet prove          # proves the claims
     stet test           # runs the tests, some of them in Chromium
+    stet test --scripts # also drags a peg in a Chromium that's held up
     stet release        # writes the site to site/dist
 
 | In site/src | What it has |
 |-|-|
 | rules/ | Exact geometry, bands and the board, with their claims. Start at route.stet, band.stet and tighten.stet |
 | design/ | Plain functions on top of those: symmetry, dragging, layouts, color and the saved format |
-| state/ | The page's vars: the board and its history, the gesture in hand, saving and sound |
+| state/ | The page's vars: the board and its history, the gesture in hand, saving, earlier designs and sound |
 | views/ | The board's picture and the controls |
