@@ -81,7 +81,8 @@ one, and never panics, is only tested.
 These are only tested, all but the last two on generated boards:
 
 - A dragged peg and its twins pass every other peg on the side that the pointer did, wherever the path
-  leaves room, at any pace. They also do so where it runs into a peg that has room round it, or off the board.
+  leaves room, at any pace. They also do so where it runs into a peg that has room round it, or off the
+  board.
 - Each band's route, and which bands fall off, agree with a separate model through tightening, whole
   drags of a peg or of twins, adding and pulling pegs, and whole sessions.
 - A new band has the whole route of the line that was shown, and not just the stroke's windings. A band
