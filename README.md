@@ -7,6 +7,8 @@ It's written in Stet, whose pages are experimental, and has been tried only in C
 
 ## How to use it
 
+The switch under the title chooses **Draw** or **Reshape**. Each visit starts in Draw.
+
 - **Draw** from any bare spot, and let go. Numbers count the line's turns round each peg.
 - **Drag a peg** to stretch and catch the bands. **Tap** a peg to pull it out, or a bare spot to add one.
 - **Repeat** copies the next loop by rotation, and does the same for whatever you do to a peg. **Fill**
@@ -16,6 +18,20 @@ It's written in Stet, whose pages are experimental, and has been tried only in C
   board, changing a shared design or picking another from the list. Pick one to have it back.
 - The design is kept in your browser. You can undo, copy a link, save an SVG, and turn on sound.
 - With a keyboard, tab to the board. The arrows move, and Space presses or lets go.
+
+In **Reshape**, the board's gestures change bands, and leave the pegs alone.
+
+- **Drag a band** from on or near it, which also picks its row. It follows your hand's whole path, taut.
+  Of several in reach you get the picked one, or else the nearest, or else the latest. Hovering shows which.
+- **Let go on a peg**, which lights up, to lift the band over it with no twist. That hooks it on, or takes
+  it off a peg that it bends round there. A band that's left caught on nothing falls off.
+- Let go anywhere else, or press Escape, and it snaps back. That isn't a change.
+- **Tap a band** to pick it, or a bare spot to unpick. **Tap a peg** that the picked band or a copy bends
+  round to lift it off. Of several bends or turns there, it's the one nearest to your tap. If they tie,
+  it's the latest copy's, and the last along it.
+- **Copies** do the same, turned, each at its own twin of the peg. One that no longer lies as the held one
+  does, or has no twin to go to, stays as it is, and the page says how many stayed.
+- A lift is one change, with its copies, and the band keeps its row, number, fill and Repeat.
 
 ## The rules, and what's proved
 
@@ -118,6 +134,8 @@ These are only tested, all but the last two on generated boards:
   another peg or the rim that rounding would treat them differently.
 - A board holds 150 pegs and 72 bands, counting copies. A very long stroke is closed for you, and a peg
   stops if it would wind the bands more than about 500 turns in all. The page says so each time.
+- A lift that would pass that limit on turns is refused whole, and a band that's been led more than 5 m in
+  one hold snaps back. The page says so for those too.
 - A link's length is unlimited. A hand-made one with thousands of turns can be very slow to show.
 - Opening a link doesn't replace your saved design until you change something, and undoing that change
   saves yours again. Tabs share one design, and a change in one clears the others' Undo.
