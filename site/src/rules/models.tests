@@ -79,12 +79,30 @@ fn passes(corners: [Point], pegs: [Point]) -> List<Pass> {
   reduced(crossed)
 }
 
-fn reduced(crossed: [Pass]) -> List<Pass> {
+// The same for a line that's pinned at its start, where nothing can be undone.
+pub fn pinned_passes(corners: [Point], pegs: [Point]) -> List<Pass> {
+  var crossed = List<Pass>()
+  for at, from in corners { crossed.append(passes_of_edge(from, after(corners, at), pegs)) }
+  without_returns(crossed)
+}
+
+// Starts at the end of the hand's path, goes back along it to the corner at `at`, once round the
+// band, and out along the path again.
+pub fn led_out(corners: [Point], at: Int, path: [Point]) -> List<Point> {
+  path.reversed() + corners[at..] + corners[..at + 1] + path
+}
+
+fn without_returns(crossed: [Pass]) -> List<Pass> {
   var word = List<Pass>()
   for pass in crossed {
     if word.last() == undone(pass) { _ = word.pop() } else { word.push(pass) }
   }
 
+  word
+}
+
+fn reduced(crossed: [Pass]) -> List<Pass> {
+  var word = without_returns(crossed)
   while word.size > 1 and word.last() == undone(word[0]) {
     _ = word.pop()
     _ = word.remove(0)

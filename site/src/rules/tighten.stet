@@ -38,6 +38,26 @@ pub fn tighten(edit band: Band, pegs: [Point], reach: Reach) -> Bool {
   was_slack
 }
 
+// The corner at `hand` stays where it is, though its index may change.
+pub fn snap_tight_in_hand(edit band: Band, edit hand: Int, pegs: [Point]) {
+  require 0 <= hand < band.corners.size
+  claim keeps_route(band, old band, pegs) and only_slips(band, old band, pegs)
+  claim 0 <= hand < band.corners.size and band.corners[hand] == (old band).corners[old hand]
+  claim every at in 0..band.corners.size { at == hand or band.is_held(at, pegs) }
+
+  loop {
+    var was_slack = false
+    for at in reverse 0..band.corners.size {
+      size = band.corners.size
+      if at == hand or not tighten_corner(edit band, at, pegs, full_reach) { continue }
+      if at < hand { hand += band.corners.size - size }
+      was_slack = true
+    }
+
+    if not was_slack { return }
+  }
+}
+
 fn tighten_corner(edit band: Band, at: Int, pegs: [Point], reach: Reach) -> Bool {
   require 0 <= at < band.corners.size
   claim keeps_route(band, old band, pegs)
