@@ -4,6 +4,8 @@ import ./clearance { is_clear, is_short_step }
 import ./collar { cuts_any_collar }
 import ./family { Dye }
 import ./geometry { Point, center, squared_distance }
+import ./hold { Hold }
+import ./lift { is_lifted, lifted }
 import ./push { give_way, is_to_one_side, make_room }
 import ./route { bending_is_dragging, caught_by_more, caught_line_stays_caught, is_caught }
 import ./tighten { Reach, full_reach, tighten }
@@ -186,6 +188,15 @@ pub fn Board.take_off(edit self, family_id: Int) {
   claim @pegs == old @pegs and @bands == (old @bands).filter(band => band.family.id != family_id)
 
   @bands.retain(band => band.family.id != family_id)
+}
+
+// Lifts the band at `index`, which is the one in hand, over a peg.
+pub fn Board.lift(edit self, index: Int, take hold: Hold, peg: Point) {
+  require 0 <= index < @bands.size and hold.start == @bands[index] and hold.pegs == @pegs
+  claim @pegs == old @pegs and @bands == (old @bands).with_item_at(index, @bands[index])
+  claim is_lifted(@bands[index], (old @bands)[index], peg, @pegs) and is_taut(@bands[index], @pegs)
+
+  @bands[index] = lifted(hold, peg)
 }
 
 pub fn Board.dye(edit self, family_id: Int, dye: Dye) {

@@ -70,7 +70,7 @@ pub data Pass { peg: Int, is_forward: Bool }
 // Hang a thread from each peg, and list the threads that the line crosses, leaving out any crossing
 // that's undone at once. One loop can be bent into another, without crossing a peg, exactly when
 // their lists are the same. That says more than the windings do.
-fn passes(corners: [Point], pegs: [Point]) -> List<Pass> {
+pub fn passes(corners: [Point], pegs: [Point]) -> List<Pass> {
   var crossed = List<Pass>()
   for at, from in corners {
     crossed.append(passes_of_edge(from, corners[(at + 1) % corners.size], pegs))
@@ -90,6 +90,25 @@ pub fn pinned_passes(corners: [Point], pegs: [Point]) -> List<Pass> {
 // band, and out along the path again.
 pub fn led_out(corners: [Point], at: Int, path: [Point]) -> List<Point> {
   path.reversed() + corners[at..] + corners[..at + 1] + path
+}
+
+// The passes of a band that's been led out to a peg's center, once it's lifted over that peg.
+// Cutting along every thread leaves a board with no holes. The band crosses that from one cut to
+// another, with the peg, or the way to it, on one side. A lift puts that on the other side.
+pub fn passes_after_lift(led: [Point], pegs: [Point]) -> List<Pass> {
+  peg = pegs.find(led[0]) else panic("the hand is on a peg")
+  (whole, band) = (pinned_passes(led, pegs), passes(led, pegs))
+  way_out = whole[..(whole.size - band.size) / 2]
+
+  (from, to) = (cut_of(undone(band[band.size - 1]), pegs), cut_of(band[0], pegs))
+  hand = if way_out.last() is some(pass) { cut_of(undone(pass), pegs) } else { 3 * across(led[0]) }
+  is_on_right = (from < to) == (min(from, to) < hand < max(from, to))
+  reduced(whole + [Pass { peg, is_forward: is_on_right }])
+}
+
+// Where a pass goes into its thread, counting from left to right along the sides of the cuts.
+fn cut_of(pass: Pass, pegs: [Point]) -> Int {
+  3 * across(pegs[pass.peg]) + if pass.is_forward { -1 } else { 1 }
 }
 
 fn without_returns(crossed: [Pass]) -> List<Pass> {
