@@ -1,6 +1,6 @@
 // Angles and lengths aren't whole numbers, so this is where they're rounded to Points.
 import math { tau }
-import ../rules/geometry { Point }
+import ../rules/geometry { Point, side, squared_distance }
 
 pub const rim_radius = 3020.0
 
@@ -29,6 +29,18 @@ pub fn Spot.within(self, radius: F64) -> Spot {
   Spot { x: @x * scale, y: @y * scale }
 }
 
+// The edge's nearest point to a place, and the square of the gap. That's rounded only once, so
+// edges that are equally near give the very same number.
+pub fn nearest_on_edge(from: Point, to: Point, place: Point) -> (Point, F64) {
+  whole = squared_distance(from, to)
+  along = (to.x - from.x) * (place.x - from.x) + (to.y - from.y) * (place.y - from.y)
+  if along <= 0 { return (from, F64(squared_distance(from, place))) }
+  if along >= whole { return (to, F64(squared_distance(to, place))) }
+
+  point = Spot.of(from).toward(Spot.of(to), F64(along) / F64(whole)).point()
+  (point, F64(side(from, to, place)).powi(2) / F64(whole))
+}
+
 // An angle here is a share of a whole turn, clockwise from the top.
 pub fn polar(radius: F64, angle: F64) -> Point {
   point_near(radius * (angle * tau).sin(), -radius * (angle * tau).cos())
@@ -36,3 +48,4 @@ pub fn polar(radius: F64, angle: F64) -> Point {
 
 expect polar(1000.0, 0.25) == Point(1000, 0)
 expect point_near(-3000.0, 4000.0) == Point(-1812, 2416)
+expect nearest_on_edge(Point(0, 0), Point(80, 60), Point(10, 70)) == (Point(40, 30), 2500.0)
