@@ -63,7 +63,7 @@ pub fn dragged(take board: Board, grip: Grip, steps: [Point]) -> Board {
   // Only the pegs in hand move.
   claim if succeeds { moves_only(grip, result.pegs, (old board).pegs) }
 
-  limit = max(corner_count(board), most_corners)
+  limit = corner_limit(board)
   if steps.is_empty() { return board }
 
   for place in steps {
@@ -87,7 +87,10 @@ pub fn steps_a_frame(board: Board, grip: Grip) -> Int {
   (2400 / (grip.twins.size * (board.bands.size + 1))).clamp(4, most_steps_at_once)
 }
 
-fn corner_count(board: Board) -> Int { board.bands.sum(band => band.corners.size) }
+pub fn corner_count(board: Board) -> Int { board.bands.sum(band => band.corners.size) }
+
+// A board that's already past the limit may be changed, so long as it's wound no further.
+pub fn corner_limit(board: Board) -> Int { max(corner_count(board), most_corners) }
 
 // About `most_steps` steps through these places in turn, and how many of the places that passes.
 // One is passed when the held peg is there, or can get no nearer.

@@ -1,6 +1,6 @@
 import ./geometry { center, perimeter }
 import ./models {
-  Hole, Spacing, Threads, board_of, is_off_line, is_same_cycle, led_out, once_round, passes,
+  Hole, Spacing, board_of, is_off_line, is_same_cycle, led_out, once_round, passes,
   passes_after_lift, pegs_in, scribble, square, tangle,
 }
 import ./winding { count_turns }
