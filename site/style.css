@@ -22,7 +22,7 @@
   padding: 1rem 0.75rem 2rem;
 }
 
-.title { grid-area: title; }
+.title { grid-area: title; display: grid; gap: 0.75rem; }
 .title h1 { font-size: 1.75rem; font-weight: 500; }
 .stage { grid-area: stage; }
 .panel { grid-area: panel; display: flex; flex-direction: column; gap: 1.1rem; min-height: 0; }

@@ -12,6 +12,7 @@ import ./views/brush { Dyes, Repeats }
 import ./views/bundles { Bundles }
 import ./views/gallery { Gallery }
 import ./views/help { Help }
+import ./views/modes { Modes }
 import ./views/picture { Picture }
 import ./views/starts { Starts }
 import ./views/toolbar { Toolbar }
@@ -23,6 +24,9 @@ claim never uses Board.take_off except [studio.take_off, studio.clear, symmetry.
 // Nor can one hop a peg over a band, by pulling it out and putting it back within a drag.
 claim never uses Board.pull_peg except [studio.pull_peg]
 
+// A band gets across a peg only by a lift, which is a change of its own too.
+claim never uses Board.lift except [studio.lift]
+
 view Page() {
   var listener = shortcuts.Listener()
   var shows_gallery = false
@@ -31,12 +35,13 @@ view Page() {
     class="dark studio"
     on.keydown={if @listener.press(event, commands.all) is some(command) { commands.run(command) }}
   >
-    <hgroup class="title">
-      <h1>"Loops that " <em>"snap tight"</em></h1>
-      <p>
-        "Draw a loose loop among the pegs, and let go. Drag a peg to move it. Tap to add one, or to pull one out."
-      </p>
-    </hgroup>
+    <div class="title">
+      <hgroup>
+        <h1>"Loops that " <em>"snap tight"</em></h1>
+        <p>{hand.mode.advice}</p>
+      </hgroup>
+      <Modes/>
+    </div>
     <div class="stage"><Picture/></div>
     // A second finger mustn't change the board under the first.
     <div class="panel" inert={hand.is_busy}>

@@ -49,4 +49,7 @@ pub fn open_rings() -> BrowserTab {
   tab
 }
 
+// The text of each row's pegs and length.
+pub fn measures(tab: BrowserTab) -> List<Text> { tab.texts(css(".measures")) }
+
 pub const round_top_two: List<(Int, Int)> = box(-250, -2950, 250, -1800)

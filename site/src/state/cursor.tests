@@ -3,7 +3,7 @@ import ../gestures { extent, has_peg, open_rings, round_top_two, stroke, trace_o
 
 with test_tabs
 
-fn press_all(tab: BrowserTab, keys: Str) {
+pub fn press_all(tab: BrowserTab, keys: Str) {
   for key in keys.split(' ') { tab.press_in(css("#board"), key) }
 }
 

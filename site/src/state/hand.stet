@@ -1,9 +1,12 @@
 // Turns presses, moves and releases on the board into changes to it.
 import ../design/course { Course }
 import ../design/drag { steps_a_frame }
+import ../design/grasp { Grasp, band_near }
+import ../design/handful { Handful }
 import ../design/pen
 import ../design/plane { Spot }
 import ../design/twins { twins }
+import ../rules/band { Band }
 import ../rules/board { Board, are_apart }
 import ../rules/collar { collar_radius }
 import ../rules/geometry { Point, distance, squared_distance }
@@ -23,6 +26,11 @@ const double_tap_time = 350ms
 const hurried_steps = 130
 const longest_hurry = 200ms
 
+pub table Mode | label: Str | advice: Str {
+  draw | "Draw" | "Draw a loose loop among the pegs, and let go. Drag a peg to move it. Tap to add one, or to pull one out."
+  reshape | "Reshape" | "Drag a band onto a peg, and let go to hook it on. To lift it off, tap the band and then one of its pegs."
+}
+
 pub type Device = keys | pointer(id: Int)
 
 // `tolerance` is how far this pointer may be from what it means, which is more for a finger.
@@ -30,15 +38,26 @@ pub data Touch { device: Device, spot: Spot, tolerance: F64 }
 
 fn Touch.place(self) -> Point { @spot.point() }
 
+// A peg or a band that's this near is touched.
+fn Touch.reach(self) -> F64 { F64(collar_radius) + @tolerance }
+
 // One that's been let go lasts until its peg has finished the path.
 data Drag { course: Course, start: Board, is_let_go: Bool = false }
 
-// A press is a tap until it has moved.
+// The bands have yet to be led along the `trail`, which ends at the latest touch.
+data Holding { handful: Handful, trail: List<Spot>, touch: Touch }
+
+// A press is a tap until it has moved. The last three are Reshape's.
 type Gesture =
   | idle
   | pressing(start: Point, peg: Point?)
   | drawing(stroke: List<Point>)
   | dragging(Drag)
+  | reaching(start: Touch, trail: List<Spot>)
+  | holding(Holding)
+  | empty_handed
+
+pub var mode = Mode.draw
 
 // Only the device that began a gesture can move it or end it.
 var gesture = Gesture.idle
@@ -60,25 +79,52 @@ live pen_places = match @gesture {
 pub live line = pen.line_through(@pen_places, desk.board.pegs)
 pub live way_home = pen.way_home(@pen_places, desk.board.pegs)
 
-// The indexes of the pegs that are in hand, or would be after a press.
-pub live lit_pegs = match peg_in_hand() {
-  some(peg) => twins(peg, studio.repeat, desk.board.pegs).map(twin => twin.index)
-  none => List<Int>()
+// These are drawn in place of the board's bands that have the same indexes.
+pub live bands_in_hand = match @gesture {
+  :holding(holding) => holding.handful.bands()
+  else => Map<Int, Band>()
+}
+
+// Where a drag would take hold of a band.
+pub live grasp: Grasp? = match @gesture {
+  :idle if @mode == :reshape and @hover is some(touch) => band_under(touch)
+  :reaching(start, _) => band_under(start)
+  else => none
+}
+
+// The indexes of the pegs that are in hand, or would be after a press, or that bands are held on.
+pub live lit_pegs = match (@gesture, peg_in_hand()) {
+  (_, none) => List<Int>()
+  (:holding(holding), some(peg)) => holding.handful.pegs_for(peg)
+  (_, some(peg)) => twins(peg, studio.repeat, desk.board.pegs).map(twin => twin.index)
 }
 
 fn peg_in_hand() -> Point? {
   match @gesture {
-    :idle => peg_under(try @hover)
+    :idle if @mode == :draw => peg_under(try @hover)
     :pressing(_, peg) => peg
-    :drawing(_) => none
     :dragging(drag) => drag.course.grip.peg(desk.board.pegs)
+    :holding(holding) => peg_to_lift_over(holding.touch)
+    else => none
   }
 }
 
 fn peg_under(touch: Touch) -> Point? {
   peg = try desk.board.pegs.min_by(peg => squared_distance(peg, touch.place()))
-  if distance(peg, touch.place()) <= F64(collar_radius) + touch.tolerance { peg } else { none }
+  if distance(peg, touch.place()) <= touch.reach() { peg } else { none }
 }
+
+// A pointer that has left the board isn't on a peg at its rim.
+fn peg_to_lift_over(touch: Touch) -> Point? {
+  peg = try peg_under(touch)
+  if touch.spot.distance(Spot.of(peg)) <= touch.reach() { peg } else { none }
+}
+
+fn band_under(touch: Touch) -> Grasp? {
+  band_near(desk.board, touch.place(), touch.reach(), studio.selected?.id)
+}
+
+pub fn choose_mode(chosen: Mode) { @mode = chosen }
 
 // A pointer takes over from the keys, but the first finger down has the board until it lifts.
 pub fn press(touch: Touch) {
@@ -86,7 +132,14 @@ pub fn press(touch: Touch) {
   if @is_finishing or (@is_busy and @holder != :keys and @holder != touch.device) { return }
   cancel()
   @holder = touch.device
-  @gesture = :pressing(touch.place(), peg_under(touch))
+  match @mode {
+    :draw => @gesture = :pressing(touch.place(), peg_under(touch))
+    :reshape => {
+      // Only a taut band can be held, so any that are still shrinking finish at once.
+      desk.preview(desk.board_at_rest())
+      @gesture = :reaching(touch, [touch.spot])
+    }
+  }
 }
 
 pub fn move_through(touches: [Touch]) {
@@ -94,6 +147,13 @@ pub fn move_through(touches: [Touch]) {
   if @line.size >= longest_line {
     toasts.show("That's as long as a band can be.")
     release(@holder)
+  }
+
+  if edit @gesture is :holding(holding) {
+    holding.handful.lead(replace(edit holding.trail, [])) catch _ {
+      toasts.show("That's as far as a band can be led, so it has snapped back.")
+      return cancel()
+    }
   }
 }
 
@@ -113,6 +173,23 @@ fn move_to(touch: Touch) {
 
   if @gesture is :drawing(_) { draw_to(touch.place()) }
   if edit @gesture is :dragging(drag) { drag.course.extend(touch.spot, desk.board.pegs) }
+  if @mode == :reshape { reach_to(touch) }
+}
+
+// Even the moves that are too small to end a tap can take a finger round a peg.
+fn reach_to(touch: Touch) {
+  if @gesture is :reaching(start, trail) and start.spot.distance(touch.spot) > touch.tolerance {
+    @gesture = match band_under(start) {
+      some(found) => :holding(Holding { handful: studio.take_hold(found), trail, touch })
+      none => :empty_handed
+    }
+  }
+
+  if edit @gesture is :reaching(_, trail) { trail.push(touch.spot) }
+  if edit @gesture is :holding(holding) {
+    holding.trail.push(touch.spot)
+    holding.touch = touch
+  }
 }
 
 // On a busy board, a peg trails behind the pointer, so that the page stays smooth.
@@ -174,6 +251,8 @@ pub fn release(device: Device) {
     }
     :pressing(place, peg) => tap(place, peg)
     :drawing(stroke) => studio.add_loop(stroke)
+    :holding(holding) => if peg_to_lift_over(holding.touch) is some(peg) { studio.lift(holding.handful, peg) }
+    :reaching(_, _) | :empty_handed => {}
   }
 
   @gesture = :idle

@@ -2,6 +2,8 @@
 import ../design/code { Design }
 import ../design/course { Course }
 import ../design/drag { Grip, steps_a_frame }
+import ../design/grasp { Grasp }
+import ../design/handful { Handful }
 import ../design/layouts { Layout }
 import ../design/patterns
 import ../design/pen { with_stroke }
@@ -123,6 +125,25 @@ pub fn drag(edit course: Course) {
   }
 
   if next != desk.board { desk.preview(next) }
+}
+
+pub fn take_hold(grasp: Grasp) -> Handful {
+  select(desk.board.bands[grasp.band].family.id)
+  Handful(desk.board, grasp)
+}
+
+pub fn lift(handful: Handful, peg: Point) {
+  next = handful.lifted(peg) catch _ {
+    toasts.show("That lift would give the bands too many turns, so nothing has changed.")
+    return
+  }
+
+  desk.change(next.settled())
+  match handful.copies_staying(peg) {
+    0 => {}
+    1 => toasts.show("1 copy stayed as it was.")
+    count => toasts.show("{count} copies stayed as they were.")
+  }
 }
 
 action say_held_back() {

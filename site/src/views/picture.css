@@ -20,7 +20,11 @@ svg:focus-visible .rim { stroke: var(--gold); }
 .pen { fill: none; stroke: #cfe3f5; stroke-width: 26; }
 .way-home { stroke-dasharray: 1 70; opacity: 0.7; }
 
-svg.on-peg { cursor: grab; }
+.in-reach { fill: none; stroke: #ffffffc0; stroke-width: 34; }
+.grasp { fill: white; }
+
+svg.reshaping { cursor: default; }
+svg.on-peg, svg.on-band { cursor: grab; }
 .peg { stroke: #0a091299; stroke-width: 14; paint-order: stroke; }
 .cursor { fill: none; stroke: white; stroke-width: 20; }
 .lit { fill: #ffe9bd26; stroke: #ffe9bd80; stroke-width: 8; }

@@ -46,7 +46,9 @@ pub view Picture() {
     role="application"
     aria-label="Pegboard. The arrow keys move, and Space presses or lets go."
     tabindex="0"
+    class.reshaping={hand.mode == :reshape}
     class.on-peg={not hand.lit_pegs.is_empty()}
+    class.on-band={hand.grasp is not none or not hand.bands_in_hand.is_empty()}
     on.keydown={cursor.hear(event)}
     on.blur={cursor.put_away()}
     on.pointerleave={hand.leave()}
@@ -58,11 +60,23 @@ pub view Picture() {
     <Backdrop/>
     <g class="bands" class.dimmed={studio.selected is not none or not hand.line.is_empty()}>
       for at, band in desk.board.bands key at {
-        if band.family.dye != :clear { <Fill band={band}/> }
+        if band.family.dye != :clear { <Fill band={hand.bands_in_hand.get(at) else band}/> }
       }
-      for at, band in desk.board.bands key at { <Rubber band={band}/> }
+      for at, band in desk.board.bands key at { <Placed at={at} band={band}/> }
     </g>
-    if studio.selected is some(bundle) { <Rubber band={bundle.bands[0]}/> }
+    if studio.selected is some(bundle) {
+      match hand.mode {
+        :draw => <Rubber band={bundle.bands[0]}/>
+        // Any of the copies can be reshaped, so they all stand out.
+        :reshape => for at, band in desk.board.bands key at {
+          if band.family.id == bundle.id { <Placed at={at} band={band}/> }
+        }
+      }
+    }
+    if hand.grasp is some(grasp) {
+      <path class="in-reach" d={closed_path(desk.board.bands[grasp.band].corners)}/>
+      <circle class="grasp" cx={grasp.point.x} cy={grasp.point.y} r="45"/>
+    }
     if not hand.line.is_empty() {
       <path class="pen" d={open_path(hand.line)}/>
       <path class="pen way-home" d={open_path(hand.way_home)}/>
@@ -76,6 +90,11 @@ pub view Picture() {
       <circle class="cursor" cx={cursor.place.x} cy={cursor.place.y} r="95"/>
     }
   </svg>
+}
+
+// The board's band at this index, where it lies or as it's held.
+view Placed(at: Int, band: Band) {
+  <Rubber band={hand.bands_in_hand.get(at) else band} is_in_hand={hand.bands_in_hand.has(at)}/>
 }
 
 view Backdrop() {

@@ -6,11 +6,11 @@ import ../rules/geometry { perimeter }
 import ../state/desk
 import ../state/sound
 
-pub view Rubber(band: Band) {
+pub view Rubber(band: Band, is_in_hand: Bool = false) {
   var swing = 0.0
 
   live length = perimeter(band.corners)
-  live is_slack = band.is_slack(desk.board.pegs)
+  live is_slack = not is_in_hand and band.is_slack(desk.board.pegs)
   live spans = span_count(band.corners)
   live path = swung_path(band.corners, desk.board.pegs, if @is_slack { 0.0 } else { @swing })
 

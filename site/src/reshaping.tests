@@ -1,0 +1,136 @@
+// The cases of Reshape, as someone would go through them on the page.
+import test_tabs { BrowserTab, css, open_tab, wait }
+import ./design/code
+import ./design/copies { spokes }
+import ./gestures { box, extent, has_peg, measures, stroke, trace_out }
+import ./rules/geometry { Point }
+import ./rules/models { board_of, square }
+import ./state/cursor { press_all }
+import ./state/keeping { link_from }
+
+with test_tabs
+
+const the_box: List<(Int, Int)> = box(-1200, -1200, 1200, 1200)
+const top = (0, -1080)
+
+// Draws the line on the square's seven pegs, and chooses Reshape.
+fn open_square(line: [(Int, Int)] = the_box) -> BrowserTab {
+  pegs = square(1000) + [Point(0, -300), Point(250, -1600), Point(0, -2400)]
+  tab = open_tab("/#{code.to_link(board_of(pegs, []))}")
+  tab.set_frame_rate(4)
+  tab.click("Don't repeat")
+  stroke(tab, line)
+  tab.click("Reshape")
+  tab
+}
+
+// It's empty if the picked band doesn't wind round that peg.
+fn turns_round(tab: BrowserTab, x: Int, y: Int) -> Text {
+  tab.texts(css(".winding[transform='translate({x} {y})']")).join("")
+}
+
+test "a band hooks onto a peg outside it, by the way that it was led" {
+  set_time_limit(120s)
+  tab = open_square()
+  expect measures(tab) == ["4 pegs, 42 cm"]
+  for (way, reads) in [
+    (List<(Int, Int)>(), "6 pegs, 51 cm"),
+    ([(700, -1400), (700, -2000)], "6 pegs, 53 cm"),
+  ] {
+    tab.click("Reshape")
+    stroke(tab, [top] + way + [(0, -2400)])
+    expect measures(tab) == [reads]
+    expect turns_round(tab, 0, -2400) == "+1" and turns_round(tab, 250, -1600) == ""
+
+    tab.click("Draw")
+    for (peg, left) in [((250, -1600), "5 pegs, 50 cm"), ((0, -2400), "4 pegs, 42 cm")] {
+      stroke(tab, [peg])
+      expect measures(tab) == [left]
+      tab.click("Undo")
+    }
+
+    tab.click("Undo")
+    expect measures(tab) == ["4 pegs, 42 cm"]
+  }
+}
+
+type Device = mouse | finger | keys
+
+test "it hooks onto one inside it, by mouse, finger or keys, and is saved and shared" {
+  set_time_limit(120s)
+  tab = open_square()
+  match each(Device.mouse, :finger, :keys) {
+    :mouse => stroke(tab, [top, (0, -300)])
+    :keys => press_all(tab, "shift+up shift+up up space shift+down down down down space")
+    :finger => {
+      tab.finger_down(css("#board"), 0.0, -1080.0)
+      tab.finger_move(css("#board"), 0.0, -300.0)
+      tab.finger_up()
+    }
+  }
+
+  expect measures(tab) == ["5 pegs, 46 cm"]
+  expect turns_round(tab, 0, -300) == "" and turns_round(tab, 1000, 1000) == "+1"
+  expect measures(open_tab(link_from(tab), browser: "friend")) == ["5 pegs, 46 cm"]
+  tab.reload()
+  expect measures(tab) == ["5 pegs, 46 cm"] and tab.attribute("Draw", "aria-pressed") == "true"
+}
+
+test "it comes off a peg that it's led to, from inside or outside" {
+  tab = open_square()
+  stroke(tab, [top, each((600, -950), (600, -1300)), (1000, -1000)])
+  expect measures(tab) == ["4 pegs, 37 cm"] and tab.count(css(".peg")) == 7
+}
+
+test "in hand it's taut and glows by its length, and the peg that it's on lights up" {
+  tab = open_square()
+  tab.point_at(css("#board"), 300.0, -1150.0)
+  expect extent(tab, ".in-reach") == (-1080, -1080, 1080, 1080)
+  expect (tab.attribute(css(".grasp"), "cx"), tab.attribute(css(".grasp"), "cy"))
+    == ("300", "-1080")
+  expect tab.attribute(css(".bands .band"), "stroke") == "hsl(381 100% 66%)"
+
+  trace_out(tab, [top, (-300, -2800)])
+  expect tab.attribute(css(".pick"), "aria-pressed") == "true"
+    and tab.count(css(".slack, .lit")) == 0
+  expect extent(tab, ".bands .rubber").1 == -2800 and extent(tab, ".fill").1 == -2800
+  expect tab.attribute(css(".bands .band"), "stroke") == "hsl(395 100% 66%)"
+  tab.point_at(css("#board"), 0.0, -2400.0)
+  expect tab.attribute(css(".lit"), "cy") == "-2400"
+}
+
+test "letting go on no peg, Escape and a drag from a bare spot all change nothing" {
+  set_time_limit(120s)
+  tab = open_tab("/")
+  tab.set_frame_rate(4)
+  link = link_from(tab)
+  tab.click("Reshape")
+  trace_out(tab, [(0, -2780), (350, -2900), (900, -2850), (1700, -2500), (1300, -2000)])
+  expect tab.count(css(".pick[aria-pressed=true]")) == 1 and tab.count(css(".lit")) == 0
+  stroke(tab, [])
+
+  trace_out(tab, [(0, -2780), (699, -2608)])
+  expect tab.count(css(".lit")) == 6
+  tab.press("escape")
+  stroke(tab, [])
+  stroke(tab, [(1350, -2338), (1500, -2550), (699, -2608)])
+
+  expect link_from(tab) == link and tab.is_disabled("Undo") and tab.count(css(".peg")) == 61
+  tab.click("Surprise me")
+  tab.click("Earlier designs")
+  expect tab.is_visible(css("dialog")) and tab.count(css("dialog .choice")) == 0
+}
+
+test "the switch is in view with the board, and the line under the title follows it" {
+  (width, height) = each((360, 740), (740, 360), (1280, 800))
+  tab = open_tab("/")
+  tab.resize(width, height)
+  expect tab.has_text(css("hgroup"), "Draw a loose loop")
+  before = tab.bounding_box(css("#board"))
+  tab.click("Reshape")
+  expect tab.has_text(css("hgroup"), "Drag a band") and not tab.has_text(css("hgroup"), "Draw")
+  expect tab.bounding_box(css("#board")) == before
+  for shown in [before, tab.bounding_box("Reshape")] {
+    expect shown.y >= 0.0 and shown.y + shown.height <= F64(height)
+  }
+}
