@@ -82,6 +82,56 @@ test "it comes off a peg that it's led to, from inside or outside" {
   expect measures(tab) == ["4 pegs, 37 cm"] and tab.count(css(".peg")) == 7
 }
 
+test "a tap picks a band, and a tap on its peg then lifts it off" {
+  tab = open_square()
+  stroke(tab, [top])
+  expect tab.attribute(css(".pick"), "aria-pressed") == "true" and tab.count(css(".peg")) == 7
+  tab.point_at(css("#board"), 1000.0, -1000.0)
+  expect tab.count(css(".lit")) == 1
+  stroke(tab, [(1000, -1000)])
+  expect measures(tab) == ["4 pegs, 37 cm"] and tab.count(css(".peg")) == 7
+  expect turns_round(tab, 1000, -1000) == "" and turns_round(tab, 0, -300) == "+1"
+}
+
+test "any other tap only picks or unpicks, even on a peg" {
+  tab = open_square()
+  for (place, is_picked) in [
+    ((1000, -1000), true),
+    ((0, -300), false),
+    (top, true),
+    ((2000, 0), false),
+  ] {
+    stroke(tab, [place])
+    expect tab.attribute(css(".pick"), "aria-pressed") == "{is_picked}"
+  }
+
+  expect measures(tab) == ["4 pegs, 42 cm"] and tab.count(css(".peg")) == 7
+}
+
+test "of two turns round a peg, a tap lifts one, and so does a double click" {
+  tab = open_square(line: the_box.repeat(2))
+  expect measures(tab) == ["4 pegs, 85 cm"]
+  tab.click(css(".pick"))
+  tab.point_at(css("#board"), 1000.0, -1000.0)
+  if each(true, false) { stroke(tab, [(1000, -1000)]) } else { tab.double_click(css("#board")) }
+  expect measures(tab) == ["5 pegs, 79 cm"] and turns_round(tab, 1000, -1000) == "+1"
+  for (x, y) in [(-1000, -1000), (-1000, 1000), (1000, 1000), (0, -300)] {
+    expect turns_round(tab, x, y) == "+2"
+  }
+}
+
+test "a band on one peg goes onto two with no crossing, and falls off with its last" {
+  tab = open_square(line: box(-200, -2600, 200, -2200))
+  stroke(tab, [(0, -2320), (250, -1600)])
+  expect measures(tab) == ["2 pegs, 11 cm"] and tab.texts(css(".winding")) == ["+1", "+1"]
+  stroke(tab, [(0, -2400)])
+  expect measures(tab) == ["1 peg, 2 cm"]
+  stroke(tab, [(250, -1600)])
+  expect tab.count(css(".band")) == 0 and measures(tab).is_empty()
+  tab.click("Undo")
+  expect measures(tab) == ["1 peg, 2 cm"] and extent(tab) == (170, -1680, 330, -1520)
+}
+
 test "in hand it's taut and glows by its length, and the peg that it's on lights up" {
   tab = open_square()
   tab.point_at(css("#board"), 300.0, -1150.0)

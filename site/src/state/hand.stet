@@ -1,7 +1,7 @@
 // Turns presses, moves and releases on the board into changes to it.
 import ../design/course { Course }
 import ../design/drag { steps_a_frame }
-import ../design/grasp { Grasp, band_near }
+import ../design/grasp { Grasp, band_near, bend_near }
 import ../design/handful { Handful }
 import ../design/pen
 import ../design/plane { Spot }
@@ -27,8 +27,8 @@ const hurried_steps = 130
 const longest_hurry = 200ms
 
 pub table Mode | label: Str | advice: Str {
-  draw | "Draw" | "Draw a loose loop among the pegs, and let go. Drag a peg to move it. Tap to add one, or to pull one out."
-  reshape | "Reshape" | "Drag a band onto a peg, and let go to hook it on. To lift it off, tap the band and then one of its pegs."
+  draw         | "Draw"     | "Draw a loose loop among the pegs, and let go. Drag a peg to move it. Tap to add one, or to pull one out."
+  reshape      | "Reshape"  | "Drag a band onto a peg, and let go to hook it on. To lift it off, tap the band and then one of its pegs."
 }
 
 pub type Device = keys | pointer(id: Int)
@@ -102,6 +102,7 @@ pub live lit_pegs = match (@gesture, peg_in_hand()) {
 fn peg_in_hand() -> Point? {
   match @gesture {
     :idle if @mode == :draw => peg_under(try @hover)
+    :idle => (try bend_under(try @hover)).1
     :pressing(_, peg) => peg
     :dragging(drag) => drag.course.grip.peg(desk.board.pegs)
     :holding(holding) => peg_to_lift_over(holding.touch)
@@ -122,6 +123,12 @@ fn peg_to_lift_over(touch: Touch) -> Point? {
 
 fn band_under(touch: Touch) -> Grasp? {
   band_near(desk.board, touch.place(), touch.reach(), studio.selected?.id)
+}
+
+// The picked band's bend that a tap here would lift, and its peg.
+fn bend_under(touch: Touch) -> (Grasp, Point)? {
+  peg = try peg_under(touch)
+  (try bend_near(desk.board, touch.place(), peg, studio.selected?.id), peg)
 }
 
 pub fn choose_mode(chosen: Mode) { @mode = chosen }
@@ -251,23 +258,40 @@ pub fn release(device: Device) {
     }
     :pressing(place, peg) => tap(place, peg)
     :drawing(stroke) => studio.add_loop(stroke)
-    :holding(holding) => if peg_to_lift_over(holding.touch) is some(peg) { studio.lift(holding.handful, peg) }
-    :reaching(_, _) | :empty_handed => {}
+    :holding(holding) => if peg_to_lift_over(holding.touch) is some(peg) {
+      studio.lift(holding.handful, peg)
+    }
+    :reaching(start, _) => tap_band(start)
+    :empty_handed => {}
   }
 
   @gesture = :idle
 }
 
 fn tap(place: Point, peg: Point?) {
+  if not count_tap(place) { return }
+  if peg is some(tapped) { studio.pull_peg(tapped) } else { studio.add_peg(place) }
+}
+
+fn tap_band(touch: Touch) {
+  if not count_tap(touch.place()) { return }
+  match bend_under(touch) {
+    some((bend, peg)) => studio.lift(studio.take_hold(bend), peg)
+    none => studio.pick(band_under(touch))
+  }
+}
+
+// Returns false for the second half of a double click.
+fn count_tap(place: Point) -> Bool {
   now = Clock.now()
   if @last_tap is some((earlier, time))
       and now - time < double_tap_time
       and not are_apart(earlier, place) {
-    return
+    return false
   }
 
   @last_tap = (place, now)
-  if peg is some(tapped) { studio.pull_peg(tapped) } else { studio.add_peg(place) }
+  true
 }
 
 pub fn interrupt(device: Device) {

@@ -23,11 +23,15 @@ pub var repeat: Repeat = 6
 pub var dye = Dye.teal
 var selected_id: Int? = none
 
+// The index of the copy that was touched, if the band was picked on the board.
+pub var touched_copy: Int? = none
+
 pub live bundles = summary.bundles(desk.board)
 pub live selected: Bundle? = @bundles.first_where(bundle => bundle.id == @selected_id)
 
 pub fn select(id: Int?) {
   @selected_id = id
+  @touched_copy = none
   if @selected is some(bundle) {
     @repeat = bundle.family.repeat
     @dye = bundle.family.dye
@@ -127,8 +131,13 @@ pub fn drag(edit course: Course) {
   if next != desk.board { desk.preview(next) }
 }
 
+pub fn pick(grasp: Grasp?) {
+  select(grasp.map(it => desk.board.bands[it.band].family.id))
+  @touched_copy = grasp?.band
+}
+
 pub fn take_hold(grasp: Grasp) -> Handful {
-  select(desk.board.bands[grasp.band].family.id)
+  pick(grasp)
   Handful(desk.board, grasp)
 }
 
