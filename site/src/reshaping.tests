@@ -2,7 +2,9 @@
 import test_tabs { BrowserTab, css, open_tab, wait }
 import ./design/code
 import ./design/copies { spokes }
-import ./gestures { box, extent, has_peg, measures, stroke, trace_out }
+import ./design/poster { poster }
+import ./gestures { box, extent, measures, stroke, trace_out }
+import ./rules/board { Board }
 import ./rules/geometry { Point }
 import ./rules/models { board_of, square }
 import ./state/cursor { press_all }
@@ -147,6 +149,125 @@ test "in hand it's taut and glows by its length, and the peg that it's on lights
   expect tab.attribute(css(".bands .band"), "stroke") == "hsl(395 100% 66%)"
   tab.point_at(css("#board"), 0.0, -2400.0)
   expect tab.attribute(css(".lit"), "cy") == "-2400"
+}
+
+const the_spoke: List<(Int, Int)> = box(-200, -2300, 200, -500)
+const to_the_side: List<(Int, Int)> = [(80, -1400), (600, -1500)]
+
+fn open_spokes() -> BrowserTab {
+  tab = open_tab("/#{code.to_link(board_of(spokes().pegs, []))}")
+  tab.set_frame_rate(4)
+  tab.set_reduced_motion(true)
+  tab.click("Repeat 6 times")
+  stroke(tab, the_spoke)
+  expect measures(tab) == ["2 pegs, 16 cm"]
+  tab
+}
+
+fn board_on(tab: BrowserTab) -> Board {
+  code.from_link(link_from(tab)[2..]) else panic("it reads back")
+}
+
+test "the copies move with the held one, and hook as one change" {
+  tab = open_spokes()
+  tab.click("Reshape")
+  (way, x, y) = each((to_the_side, 600, -1500), ([(-80, 1400), (-600, 1500)], -600, 1500))
+  trace_out(tab, way)
+  expect tab.count(css(".lit")) == 6
+  expect extent(tab, ".bands .band:nth-child(1 of .band) .rubber").2 > 500
+  expect extent(tab, ".bands .band:nth-child(4 of .band) .rubber").0 < -500
+  stroke(tab, [])
+  expect measures(tab) == ["3 pegs, 18 cm"] and turns_round(tab, x, y) == "+1"
+  expect not tab.has_text(css("body"), "stayed")
+  tab.click("Undo")
+  expect measures(tab) == ["2 pegs, 16 cm"]
+}
+
+test "a copy with no twin to go to stays, and the page says how many did" {
+  tab = open_spokes()
+  tab.click("Don't repeat")
+  stroke(tab, [(-600, 1500)])
+  tab.click("Reshape")
+  stroke(tab, to_the_side)
+  expect measures(tab) == ["2–3 pegs, 16–18 cm"] and tab.is_visible("1 copy stayed as it was.")
+
+  stroke(tab, [(0, 2050)])
+  expect measures(tab) == ["1–3 pegs, 2–18 cm"] and tab.is_visible("5 copies stayed as they were.")
+}
+
+test "of 72 bands, it's the latest or the picked one that changes, and it keeps its place" {
+  set_time_limit(120s)
+  tab = open_spokes()
+  for number in 2..=12 {
+    tab.click(if number == 3 { "Rose" } else { "Blue" })
+    stroke(tab, the_spoke)
+  }
+
+  families = board_on(tab).bands.map(band => band.family)
+  var rows = List<Text>.filled(12, "2 pegs, 16 cm")
+  tab.click("Reshape")
+  stroke(tab, to_the_side)
+  rows[11] = "3 pegs, 18 cm"
+  expect measures(tab) == rows
+
+  tab.click(css(".pick", showing: "Band 3"))
+  stroke(tab, to_the_side)
+  rows[2] = "3 pegs, 18 cm"
+  expect measures(tab) == rows
+  expect families.size == 72 and board_on(tab).bands.map(band => band.family) == families
+}
+
+test "a lift is exported, and counts as working on a design" {
+  tab = open_tab("/")
+  tab.set_frame_rate(4)
+  tab.click("Reshape")
+  stroke(tab, [(0, -2780), (699, -2608)])
+  (link, rows) = (link_from(tab), measures(tab))
+  expect rows[2] == "6 pegs, 33 cm" and rows[..2] != ["6 pegs, 58 cm", "4 pegs, 24 cm"]
+  tab.click("Save a picture")
+  expect tab.downloads().map(file => file.text()) == [poster(board_on(tab))]
+
+  tab.click("Surprise me")
+  tab.click("Earlier designs")
+  tab.click(css("dialog .choice"))
+  expect link_from(tab) == link
+}
+
+test "a lift past the limit on turns, or a very long hold, changes nothing, and the page says so" {
+  set_time_limit(120s)
+  (laps, says) = each(
+    (43, "That lift would give the bands too many turns, so nothing has changed."),
+    (85, "That's as far as a band can be led, so it has snapped back."),
+  )
+  tab = open_spokes()
+  link = link_from(tab)
+  tab.click("Reshape")
+  trace_out(tab, [(80, -1400)] + box(450, -1650, 750, -1350).repeat(laps) + [(0, -2050)])
+  tab.pointer_up()
+  expect tab.is_visible(says) and link_from(tab) == link
+}
+
+test "a second finger neither leads a band nor lets it go, and an interrupted hold is dropped" {
+  tab = open_square()
+  tab.finger_down(css("#board"), 0.0, -1080.0)
+  tab.finger_move(css("#board"), 0.0, -300.0)
+  tab.finger_down(css("#board"), 1000.0, 1000.0, finger: 2)
+  tab.finger_move(css("#board"), 0.0, -2400.0, finger: 2)
+  tab.finger_up(finger: 2)
+  expect tab.attribute(css(".lit"), "cy") == "-300" and tab.count(css(".segmented[inert]")) == 1
+  tab.cancel_touch()
+  expect measures(tab) == ["4 pegs, 42 cm"] and tab.count(css(".lit, [inert]")) == 0
+}
+
+test "a finger that's let go off the board isn't on a peg at its rim" {
+  tab = open_tab("/#{code.to_link(board_of([Point(0, 0), Point(0, -2900)], square(300)))}")
+  tab.resize(360, 740)
+  tab.click("Reshape")
+  (y, reads) = each((-3300.0, "1 peg, 2 cm"), (-3000.0, "2 pegs, 31 cm"))
+  tab.finger_down(css("#board"), 0.0, -80.0)
+  tab.finger_move(css("#board"), 0.0, y)
+  tab.finger_up()
+  expect measures(tab) == [reads]
 }
 
 test "letting go on no peg, Escape and a drag from a bare spot all change nothing" {
