@@ -1,6 +1,6 @@
 #!/usr/bin/env node
 // A busy browser hands over several of the pointer's moves as one event. A page test can't make it
-// do that, so this drags a peg on a board of 72 bands in Chromium, while the page is held up.
+// do that, so this drags a peg and a band on a board of 72 in Chromium, while the page is held up.
 import assert from "node:assert/strict";
 import { spawn } from "node:child_process";
 import { once } from "node:events";
@@ -98,6 +98,12 @@ try {
 
   await stroke([[0, -1100], [-300, -2700], [300, -2700], [300, -1900]], { isHeldUp: true });
   assert.equal(await lastRow(), "3 pegs, 28 cm");
+
+  // A band is led round the outer peg, and hooks the one beyond it.
+  for (const label of ["Undo", "Reshape"]) await click(label);
+  await stroke([[80, -900], [300, -2700], [-300, -2700], [-550, -953]], { isHeldUp: true });
+  assert.equal(await lastRow(), "4 pegs, 37 cm");
+  await click("Draw");
 
   // A line has to go the pointer's way too.
   await click("Clear");
