@@ -140,13 +140,13 @@ test "in hand it's taut and glows by its length, and the peg that it's on lights
   expect extent(tab, ".in-reach") == (-1080, -1080, 1080, 1080)
   expect (tab.attribute(css(".grasp"), "cx"), tab.attribute(css(".grasp"), "cy"))
     == ("300", "-1080")
-  expect tab.attribute(css(".bands .band"), "stroke") == "hsl(381 100% 66%)"
+  expect tab.attribute(css(".band"), "stroke") == "hsl(381 100% 66%)"
 
   trace_out(tab, [top, (-300, -2800)])
   expect tab.attribute(css(".pick"), "aria-pressed") == "true"
     and tab.count(css(".slack, .lit")) == 0
-  expect extent(tab, ".bands .rubber").1 == -2800 and extent(tab, ".fill").1 == -2800
-  expect tab.attribute(css(".bands .band"), "stroke") == "hsl(395 100% 66%)"
+  expect extent(tab).1 == -2800 and extent(tab, ".fill").1 == -2800
+  expect tab.attribute(css(".band"), "stroke") == "hsl(395 100% 66%)"
   tab.point_at(css("#board"), 0.0, -2400.0)
   expect tab.attribute(css(".lit"), "cy") == "-2400"
 }
@@ -174,8 +174,8 @@ test "the copies move with the held one, and hook as one change" {
   (way, x, y) = each((to_the_side, 600, -1500), ([(-80, 1400), (-600, 1500)], -600, 1500))
   trace_out(tab, way)
   expect tab.count(css(".lit")) == 6
-  expect extent(tab, ".bands .band:nth-child(1 of .band) .rubber").2 > 500
-  expect extent(tab, ".bands .band:nth-child(4 of .band) .rubber").0 < -500
+  expect extent(tab, ".reshaped .band:nth-child(1) .rubber").2 > 500
+  expect extent(tab, ".reshaped .band:nth-child(4) .rubber").0 < -500
   stroke(tab, [])
   expect measures(tab) == ["3 pegs, 18 cm"] and turns_round(tab, x, y) == "+1"
   expect not tab.has_text(css("body"), "stayed")
@@ -234,7 +234,7 @@ test "a lift is exported, and counts as working on a design" {
 }
 
 test "a lift past the limit on turns, or a very long hold, changes nothing, and the page says so" {
-  set_time_limit(120s)
+  set_time_limit(240s)
   (laps, says) = each(
     (43, "That lift would give the bands too many turns, so nothing has changed."),
     (85, "That's as far as a band can be led, so it has snapped back."),

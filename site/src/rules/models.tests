@@ -82,7 +82,10 @@ pub fn passes(corners: [Point], pegs: [Point]) -> List<Pass> {
 // The same for a line that's pinned at its start, where nothing can be undone.
 pub fn pinned_passes(corners: [Point], pegs: [Point]) -> List<Pass> {
   var crossed = List<Pass>()
-  for at, from in corners { crossed.append(passes_of_edge(from, after(corners, at), pegs)) }
+  for at, from in corners {
+    crossed.append(passes_of_edge(from, after(corners, at), pegs))
+  }
+
   without_returns(crossed)
 }
 

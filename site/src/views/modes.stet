@@ -4,7 +4,9 @@ import ../state/hand { Mode }
 pub view Modes() {
   <div class="segmented" role="group" aria-label="Mode" inert={hand.is_busy}>
     for mode in Mode.all {
-      <button aria-pressed={hand.mode == mode} on.click={hand.choose_mode(mode)}>{mode.label}</button>
+      <button aria-pressed={hand.mode == mode} on.click={hand.choose_mode(mode)}>
+        {mode.label}
+      </button>
     }
   </div>
 }

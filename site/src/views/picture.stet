@@ -40,6 +40,9 @@ fn press(event: PointerEvent) {
 }
 
 pub view Picture() {
+  // Any copy of the picked band can be reshaped, so they all stand out from the rest.
+  live reshaped_id = if hand.mode == :reshape { studio.selected?.id } else { none }
+
   <svg
     id="board"
     viewBox="{-half_width} {-half_width} {2.0 * half_width} {2.0 * half_width}"
@@ -62,17 +65,20 @@ pub view Picture() {
       for at, band in desk.board.bands key at {
         if band.family.dye != :clear { <Fill band={hand.bands_in_hand.get(at) else band}/> }
       }
-      for at, band in desk.board.bands key at { <Placed at={at} band={band}/> }
-    </g>
-    if studio.selected is some(bundle) {
-      match hand.mode {
-        :draw => <Rubber band={bundle.bands[0]}/>
-        // Any of the copies can be reshaped, so they all stand out.
-        :reshape => for at, band in desk.board.bands key at {
-          if band.family.id == bundle.id { <Placed at={at} band={band}/> }
-        }
+      for at, band in desk.board.bands key at {
+        if band.family.id != @reshaped_id { <Rubber band={band}/> }
       }
-    }
+    </g>
+    if hand.mode == :draw and studio.selected is some(bundle) { <Rubber band={bundle.bands[0]}/> }
+    <g class="reshaped">
+      for at, band in desk.board.bands key at {
+        if band.family.id != @reshaped_id { continue }
+        <Rubber
+          band={hand.bands_in_hand.get(at) else band}
+          is_in_hand={hand.bands_in_hand.has(at)}
+        />
+      }
+    </g>
     if hand.grasp is some(grasp) {
       <path class="in-reach" d={closed_path(desk.board.bands[grasp.band].corners)}/>
       <circle class="grasp" cx={grasp.point.x} cy={grasp.point.y} r="45"/>
@@ -90,11 +96,6 @@ pub view Picture() {
       <circle class="cursor" cx={cursor.place.x} cy={cursor.place.y} r="95"/>
     }
   </svg>
-}
-
-// The board's band at this index, where it lies or as it's held.
-view Placed(at: Int, band: Band) {
-  <Rubber band={hand.bands_in_hand.get(at) else band} is_in_hand={hand.bands_in_hand.has(at)}/>
 }
 
 view Backdrop() {

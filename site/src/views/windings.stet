@@ -9,7 +9,10 @@ live outline = if hand.line.is_empty() { chosen_corners() } else { hand.line + h
 
 fn chosen_corners() -> List<Point> {
   bundle = studio.selected else return []
-  if hand.mode == :reshape and studio.touched_copy is some(at) and desk.board.bands.get(at) is some(band) and band.family.id == bundle.id {
+  if hand.mode == :reshape
+      and studio.touched_copy is some(at)
+      and desk.board.bands.get(at) is some(band)
+      and band.family.id == bundle.id {
     return band.corners
   }
 
