@@ -1,6 +1,6 @@
 // A band that's been taken hold of, and the copies that do as it does. The board isn't touched
 // unless they're lifted.
-import ../rules/band { Band }
+import ../rules/band { Band, avoids, keeps_route }
 import ../rules/board { Board }
 import ../rules/family { Family }
 import ../rules/geometry { Point, distance }
@@ -34,9 +34,16 @@ pub type Handful {
   place: Point,
   led: F64 = 0.0,
 }
+  claim every at, follower in @followers {
+    0 <= at < @board.bands.size
+      and @board.bands[at].family.id == @family.id
+      and follower.hold.start == @board.bands[at]
+      and follower.hold.pegs == @board.pegs
+  }
 
 pub fn Handful.new(board: Board, grasp: Grasp) -> Handful {
-  claim result.board == board
+  claim result.board == board and result.family == board.bands[grasp.band].family
+  claim result.followers.has(grasp.band)
 
   var followers = Map<Int, Follower>()
   for alike in copies_alike(board, grasp.band, grasp.corner) {
@@ -52,7 +59,7 @@ pub fn Handful.new(board: Board, grasp: Grasp) -> Handful {
 
 // The pointer has gone straight to each of these spots in turn.
 pub fn Handful.lead(edit self, spots: [Spot]) {
-  claim @board == old @board
+  claim @board == old @board and @family == old @family
 
   var places: List<Point> = [@place]
   for spot in spots {
@@ -73,6 +80,8 @@ pub fn Handful.lead(edit self, spots: [Spot]) {
 // The line has been steered already, so rounding can't take a copy round the other side of a twin.
 fn Handful.follow(edit self, line: [Point]) {
   claim @board == old @board
+    and @family == old @family
+    and @followers.keys() == (old @followers).keys()
 
   repeat = @family.repeat
   for _, edit follower in @followers {
@@ -95,6 +104,10 @@ fn off_center(place: Point, from: Point, pegs: [Point]) -> Point {
 
 // The bands as they are in hand, by their indexes on the board.
 pub fn Handful.bands(self) -> Map<Int, Band> {
+  claim every at, band in result {
+    avoids(band, @board.pegs) and keeps_route(band, @board.bands[at], @board.pegs)
+  }
+
   Map.of(@followers.keys(), at => (at, @followers[at].hold.band))
 }
 
@@ -125,6 +138,11 @@ pub fn Handful.lifted(self, peg: Point) -> Board {
         none => band == @board.bands[at]
       }
     }
+  }
+
+  // No other row is touched.
+  claim if succeeds {
+    every at, band in @board.bands { band.family.id == @family.id or result.bands[at] == band }
   }
 
   claim if succeeds { corner_count(result) <= corner_limit(@board) }

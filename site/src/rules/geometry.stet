@@ -50,6 +50,12 @@ pub fn covers(a: Point, b: Point, c: Point, point: Point) -> Bool {
   (first >= 0 and second >= 0 and third >= 0) or (first <= 0 and second <= 0 and third <= 0)
 }
 
+// Whether the point is inside the triangle, and not on its border.
+pub fn surrounds(a: Point, b: Point, c: Point, point: Point) -> Bool {
+  (first, second, third) = (side(a, b, point), side(b, c, point), side(c, a, point))
+  (first > 0 and second > 0 and third > 0) or (first < 0 and second < 0 and third < 0)
+}
+
 // The point is in the triangle, but not on the line from a to c. So the triangle isn't flat.
 pub spec fn is_past_chord(a: Point, b: Point, c: Point, point: Point) -> Bool {
   (first, second, third) = (side(a, b, point), side(b, c, point), side(c, a, point))

@@ -3,11 +3,13 @@ import math { pi }
 import ./band { Band, avoids, is_taut, keeps_route }
 import ./clearance { is_clear }
 import ./collar { bends_around, collar }
-import ./geometry { Point, side }
+import ./geometry { Point, side, surrounds }
 import ./hold { Hold }
-import ./route { cuts_corner }
+import ./route { bends_among_fewer, cuts_corner }
 import ./tighten { snap_tight }
-import ./winding { after, before, winding }
+import ./winding { after, before, corner_adds_a_turn, winding }
+
+part proofs/lift
 
 pub fn without(pegs: [Point], peg: Point) -> List<Point> { pegs.filter(other => other != peg) }
 
@@ -24,15 +26,20 @@ pub spec fn is_lifted(band: Band, earlier: Band, peg: Point, pegs: [Point]) -> B
     }
 }
 
-// The band gains a single corner, whose triangle has no peg in it but this one.
+// The band gains a single corner, whose triangle has this peg in it and no other.
 spec fn is_hop(from: Band, to: Band, peg: Point, pegs: [Point]) -> Bool {
-  any at in 0..to.corners.size {
-    cuts_corner(to.corners, at, from.corners, without(pegs, peg))
-  }
+  keeps_route(to, from, without(pegs, peg))
+    and (winding(to.corners, peg) - winding(from.corners, peg)).abs() == 1
+    and any at in 0..to.corners.size {
+      cuts_corner(to.corners, at, from.corners, without(pegs, peg))
+    }
 }
 
 // The hand goes straight to the peg, and the band is lifted over that, and snaps tight.
+// allow(slow-guard): The band checks each move, so that choosing it needs no proof.
 pub fn lifted(take hold: Hold, peg: Point) -> Band {
+  require hold.pegs.has(peg)
+
   spec pegs = (old hold).pegs
   claim is_lifted(result, (old hold).start, peg, pegs)
   claim avoids(result, pegs) and is_taut(result, pegs)
@@ -41,10 +48,23 @@ pub fn lifted(take hold: Hold, peg: Point) -> Band {
   var ring = collar(peg)
   if has_on_right(hold, peg) { ring.reverse() }
   first = ring.find(hold.hand()) else panic("a hand that's led to a peg stops on its collar")
+  ring = ring[first..] + ring[..first]
 
-  var band = hold.band
-  loop_round(edit band, hold.at, ring[first..] + ring[..first], peg, hold.pegs)
+  // The band hops the peg with a triangle of the ring's corners, and then bends out to the rest.
+  var band = copy hold.band
+  band.add_corner(hold.at, ring[0], hold.pegs)
+  band.add_corner(hold.at + 1, ring[4], hold.pegs)
+  spec led = band
+  hop(edit band, hold.at + 2, ring[8], peg, hold.pegs)
+  spec hopped = band
+  for step in 1..12 {
+    invariant keeps_route(band, hopped, hold.pegs)
+
+    if step % 4 != 0 { band.add_corner(hold.at + step, ring[step], hold.pegs) }
+  }
+
   snap_tight(edit band, hold.pegs)
+  proof one_hop_is_a_lift(hold.start, led, hopped, band, peg, hold.pegs)
   if not is_clear(band.corners, hold.pegs) { panic("a lift left a band in a peg") }
   band
 }
@@ -81,16 +101,12 @@ fn turning(corners: [Point], except: Int?) -> F64 {
   total
 }
 
-// Has the band go once round the peg's `ring`, which begins with the corner at `at`. It hops the
-// peg with a triangle of the ring's corners, and then bends out to the rest.
-// allow(slow-guard): The band checks each move, so that choosing it needs no proof.
-fn loop_round(edit band: Band, at: Int, ring: [Point], peg: Point, pegs: [Point]) {
-  claim is_lifted(band, old band, peg, pegs)
+// This is the one move that takes a band across a peg.
+fn hop(edit band: Band, at: Int, corner: Point, peg: Point, pegs: [Point]) {
+  require 0 <= at < band.corners.size
+  require surrounds(before(band.corners, at), corner, band.corners[at], peg)
+  claim is_hop(old band, band, peg, pegs)
 
-  band.add_corner(at, ring[0], pegs)
-  band.add_corner(at + 1, ring[4], pegs)
-  band.add_corner(at + 2, ring[8], without(pegs, peg))
-  for step in 1..12 {
-    if step % 4 != 0 { band.add_corner(at + step, ring[step], pegs) }
-  }
+  band.add_corner(at, corner, without(pegs, peg))
+  proof corner_adds_a_turn(band.corners, at, peg)
 }

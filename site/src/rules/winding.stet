@@ -1,5 +1,5 @@
 // How many times a closed line winds round a point.
-import ./geometry { Point, covers, side }
+import ./geometry { Point, covers, side, surrounds }
 
 part proofs/winding
 
@@ -53,6 +53,18 @@ pub proof fn corner_keeps_winding(corners: [Point], at: Int, peg: Point) {
   claim winding(corners[..at] + corners[at + 1..], peg) == winding(corners, peg)
 
   triangle_cancels(before(corners, at), corners[at], after(corners, at), peg)
+  crossings_join(corners[..at], corners[at + 1..], peg)
+  crossings_join(corners[..at + 1], corners[at + 1..], peg)
+  prove corners[..at + 1] + corners[at + 1..] == corners
+}
+
+// Round a peg that's inside its triangle, it makes a difference of one turn.
+pub proof fn corner_adds_a_turn(corners: [Point], at: Int, peg: Point) {
+  require 0 <= at < corners.size
+  require surrounds(before(corners, at), corners[at], after(corners, at), peg)
+  claim (winding(corners, peg) - winding(corners[..at] + corners[at + 1..], peg)).abs() == 1
+
+  triangle_turns_once(before(corners, at), corners[at], after(corners, at), peg)
   crossings_join(corners[..at], corners[at + 1..], peg)
   crossings_join(corners[..at + 1], corners[at + 1..], peg)
   prove corners[..at + 1] + corners[at + 1..] == corners

@@ -121,6 +121,43 @@ pub proof fn leads_among_fewer(motion: Motion, from: Scene, to: Scene, count: Si
   }
 }
 
+proof fn bend_among_fewer(from: Scene, to: Scene, fewer: [Point]) {
+  require is_move(:bending, from, to) and every peg in fewer { from.pegs.has(peg) }
+  claim is_move(:bending, Scene { ..from, pegs: fewer }, Scene { ..to, pegs: fewer })
+}
+
+proof fn bending_keeps_pegs(film: Film, from: Scene, to: Scene, at: Int) {
+  require shows(film, :bending, from, to) and 0 <= at < film.scenes.size
+  claim film.scenes[at].pegs == from.pegs
+
+  if at > 0 { bending_keeps_pegs(film, from, to, at - 1) }
+}
+
+// Pulling out pegs can't stop one line from bending into another.
+pub proof fn bends_among_fewer(from: [Point], to: [Point], pegs: [Point], fewer: [Point]) {
+  require bends_into(from, to, pegs) and every peg in fewer { pegs.has(peg) }
+  claim bends_into(from, to, fewer)
+
+  spec start = Scene { corners: from, pegs }
+  spec end = Scene { corners: to, pegs }
+  prove every film: Film {
+    if shows(film, :bending, start, end) { bends_into(from, to, fewer) }
+  } by {
+    spec scenes = film.scenes.map(scene => Scene { ..scene, pegs: fewer })
+    prove every at in 1..scenes.size { is_move(:bending, scenes[at - 1], scenes[at]) } by {
+      bending_keeps_pegs(film, start, end, at - 1)
+      bend_among_fewer(film.scenes[at - 1], film.scenes[at], fewer)
+    }
+
+    shown_by(
+      Film { scenes },
+      :bending,
+      Scene { ..start, pegs: fewer },
+      Scene { ..end, pegs: fewer },
+    )
+  }
+}
+
 pub proof fn caught_by_more(scene: Scene, more: Scene) {
   require is_caught(scene) and more.corners == scene.corners and more.pegs.starts_with(scene.pegs)
   claim is_caught(more)
