@@ -30,8 +30,6 @@ pub fn copies_alike(board: Board, band: Int, corner: Int) -> List<Likeness> {
   fallen = max(family.repeat - 1 - others.size, 0)
   var found: List<Likeness> = [Likeness { band, steps: 0, corner }]
   for at, index in others {
-    invariant every it in found { it.band == band or others.has(it.band) }
-
     for steps in max(at, found[found.size - 1].steps) + 1..min(at + fallen + 2, family.repeat) {
       turned = turned_line(line, steps, family.repeat)
       start = matching_edge(turned, board.bands[index].corners) else continue

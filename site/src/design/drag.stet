@@ -77,6 +77,8 @@ pub fn dragged(take board: Board, grip: Grip, steps: [Point]) -> Board {
 
   spec slack = board
   board.snap_tight()
+
+  // Tightening only bends the bands, so they still follow from where the drag began.
   proof kept_routes_follow(board, slack)
   if corner_count(board) > limit { fail Stuck.overwound }
   board

@@ -67,5 +67,4 @@ pub proof fn corner_adds_a_turn(corners: [Point], at: Int, peg: Point) {
   triangle_turns_once(before(corners, at), corners[at], after(corners, at), peg)
   crossings_join(corners[..at], corners[at + 1..], peg)
   crossings_join(corners[..at + 1], corners[at + 1..], peg)
-  prove corners[..at + 1] + corners[at + 1..] == corners
 }

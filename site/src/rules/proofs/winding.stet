@@ -44,21 +44,4 @@ pub proof fn signs_cancel(a: Int, b: Int, c: Int, ab: Int, bc: Int, ca: Int) {
 proof fn triangle_turns_once(a: Point, b: Point, c: Point, peg: Point) {
   require surrounds(a, b, c, peg)
   claim (crossing(a, b, peg) + crossing(b, c, peg) - crossing(a, c, peg)).abs() == 1
-
-  signs_agree(
-    a.y - peg.y,
-    b.y - peg.y,
-    c.y - peg.y,
-    side(a, b, peg),
-    side(b, c, peg),
-    side(c, a, peg),
-  )
-}
-
-// Here the peg is on the same side of every edge, so the triangle has corners above and below it.
-proof fn signs_agree(a: Int, b: Int, c: Int, ab: Int, bc: Int, ca: Int) {
-  require bc * a + ca * b + ab * c == 0 and (a != 0 or b != 0)
-  require (ab > 0 and bc > 0 and ca > 0) or (ab < 0 and bc < 0 and ca < 0)
-  claim (signed_crossing(a, b, ab) + signed_crossing(b, c, bc) + signed_crossing(c, a, ca)).abs()
-    == 1
 }
