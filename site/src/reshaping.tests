@@ -234,15 +234,17 @@ test "a lift is exported, and counts as working on a design" {
 }
 
 test "a lift past the limit on turns, or a very long hold, changes nothing, and the page says so" {
-  set_time_limit(240s)
-  (laps, says) = each(
-    (43, "That lift would give the bands too many turns, so nothing has changed."),
-    (85, "That's as far as a band can be led, so it has snapped back."),
+  set_time_limit(120s)
+  lap: List<(Int, Int)> = [(450, -1650), (850, -1500), (450, -1350)]
+  across: List<(Int, Int)> = [(2800, 200), (-2800, 200)]
+  (path, says) = each(
+    (lap.repeat(43), "That lift would give the bands too many turns, so nothing has changed."),
+    (across.repeat(10), "That's as far as a band can be led, so it has snapped back."),
   )
   tab = open_spokes()
   link = link_from(tab)
   tab.click("Reshape")
-  trace_out(tab, [(80, -1400)] + box(450, -1650, 750, -1350).repeat(laps) + [(0, -2050)])
+  trace_out(tab, [(80, -1400)] + path + [(0, -2050)])
   tab.pointer_up()
   expect tab.is_visible(says) and link_from(tab) == link
 }

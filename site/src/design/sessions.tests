@@ -5,6 +5,8 @@ import ../rules/geometry { Point }
 import ../rules/models { Threads, expect_same_routes, go_the_same_way }
 import ./code { decode, encode }
 import ./drag { Grip, drag_both }
+import ./grasp { Grasp }
+import ./handful { Handful }
 import ./layouts { Layout }
 import ./pen { with_stroke }
 import ./plane { point_near }
@@ -16,10 +18,16 @@ data Spot { x: i8, y: i8 }
 // Some of these are past the rim, as a pointer can be.
 fn Spot.place(self) -> Point { point_near(F64(@x) * 25.0, F64(@y) * 25.0) }
 
-type Move = draw([Spot; 4]) | add(Spot) | pull(u8) | drag(u8, Spot) | repeat_first
+type Move =
+  | draw([Spot; 4])
+  | add(Spot)
+  | pull(u8)
+  | drag(u8, Spot)
+  | repeat_first
+  | lift(u8, Spot, u8)
 
 // The model takes the same move. It reads the routes of new bands, and round new pegs, from the
-// board before that tightens.
+// board before that tightens. It reads those of lifted bands too, whose own model is in lift.tests.
 fn after_move(board: Board, edit model: Threads, move: Move, repeat: Repeat) -> Board {
   var next = board
   match move {
@@ -47,6 +55,18 @@ fn after_move(board: Board, edit model: Threads, move: Move, repeat: Repeat) -> 
     :drag(which, spot) => {
       grip = Grip(board.pegs.get(which % 64) else return board, repeat, board.pegs)
       next = drag_both(board, edit model, grip, [spot.place()])
+    }
+    :lift(which, spot, which_peg) => {
+      if board.bands.is_empty() { return board }
+      (band, peg) = (Int(which) % board.bands.size, board.pegs[Int(which_peg) % board.pegs.size])
+      var handful = Handful(board, Grasp { band, corner: 0, point: board.bands[band].corners[0] })
+      handful.lead([spot.place(), peg].map(place => plane.Spot.of(place)))
+      next = handful.lifted(peg) catch _ { return board }
+      changed =
+        List.filled_by(board.bands.size, at => at).filter(at => next.bands[at] != board.bands[at])
+      copies = board.bands.count(it => it.family.id == handful.family.id)
+      expect changed.has(band) and changed.size + handful.copies_staying(peg) == copies
+      model = Threads(next)
     }
     :repeat_first => {
       band = board.bands.first() else return board
