@@ -37,7 +37,8 @@ In **Reshape**, the board's gestures change bands, and leave the pegs alone.
 
 A peg is a solid disc, and a band is a closed line whose corners are whole numbers, so the geometry
 is exact. The proofs are about that line, which is the middle of the band that's drawn. They cover
-calls that return. That drawing, tightening, dragging and adding a peg always finish is only tested.
+calls that return. That drawing, tightening, dragging, lifting and adding a peg always finish is only
+tested.
 
 A band *keeps its route* if it gets from its old shape to its new one by moves that never touch a
 peg's center. It's *caught* if no such moves, of the band or the pegs, could get it off. It's proved
@@ -58,18 +59,30 @@ loops with no windings are caught too is a known theorem, which isn't proved her
 
 The compiler also checks that the page makes a band only by laying a loop or reading a design, and calls
 for one to be taken off only in Take off, Clear and a change of Repeat. It pulls a peg out only as a
-change of its own, so a drag can't quietly hop a peg over a band.
+change of its own, so a drag can't quietly hop a peg over a band. The same goes for a lift.
+
+**A lift takes a band across exactly one peg, once.** Like Take off, it's the person's own act, and the
+rules for tightening, dragging and adding pegs are unaffected. It's proved that:
+
+- A band in hand has no point inside a peg, keeps its route, and is taut everywhere but at the hand.
+- A lifted band gets from its old shape to its new one by moves that touch no peg's center, and a single
+  move over that peg alone. Its winding round that peg changes by one. Among the other pegs it keeps its
+  route and its windings, so with that peg pulled out it has the route that it would have had.
+- It ends taut, and keeps its place among the bands, its row, its fill and its Repeat.
+- Each band in hand is lifted over the twin that was found for it, and all the others and the pegs stay
+  exactly as they were. Only bands of the held one's row are ever in hand. Finding which of its copies
+  still lie alike is only tested, and so is that the lift goes the way that has no twist.
 
 **Tightening keeps the number of times that a band winds round each peg.** That's proved for each
 pass of tightening, for the board at rest, for a whole drag, and for the pegs that were there when
 more are added. So a caught band is never tightened away. The windings that are listed for the page to
 show are proved to be those same numbers.
 
-**A band lets go of a peg only when it no longer bends around it.** It's proved that any amount of
-tightening is a series of slips, each of which moves one corner inward, where the band bends around no
-peg. A taut band stays exactly as it is, and when tightening stops, every band bends around a peg at
-every corner. For a peg that pushes a band, this rule is checked on every call. The definition of
-"bends around" is only tested, against one that uses angles.
+**Unless it's lifted, a band lets go of a peg only when it no longer bends around it.** It's proved that
+any amount of tightening is a series of slips, each of which moves one corner inward, where the band
+bends around no peg. A taut band stays exactly as it is, and when tightening stops, every band bends
+around a peg at every corner. For a peg that pushes a band, this rule is checked on every call. The
+definition of "bends around" is only tested, against one that uses angles.
 
 **A band goes the way that it was drawn.** It's proved that a new band winds as the stroke does,
 closed by a straight line, round every peg, even one that it runs into. Each copy winds in the same way
@@ -88,9 +101,11 @@ one, and never panics, is only tested.
 | What's checked | When | If it fails |
 |-|-|-|
 | No band is inside a peg, and no pegs overlap | A new peg, a step of a drag, or a design that's read | It's refused |
-| No band is inside a peg | A new band, or tightening | It panics |
+| No band is inside a peg | A new band, tightening, a band in hand, or a lift | It panics |
 | A corner sweeps over no peg's center | A peg pushes a band | An edge is tried in shorter pieces, and in the end it's refused |
-| A corner sweeps over no peg's center | Tightening | It panics |
+| A corner sweeps over no peg's center | Tightening, or a band in hand | It panics |
+| A corner sweeps over that peg's center, and no other | A lift | It panics |
+| The bands aren't wound past the limit on turns | A lift | It's refused |
 | The band doesn't bend around a peg there | A corner is dropped | It panics |
 | An edge hasn't swung across a peg's center | A line is steered round pegs | It's tried in shorter pieces, and in the end panics |
 
@@ -105,15 +120,19 @@ These are only tested, all but the last two on generated boards:
   likewise keeps its whole route among new pegs.
 - A band never grows as it tightens, and comes to the same shape however it's tightened. That this is
   the shortest shape is a known theorem, which isn't proved here.
+- A band in hand passes each peg on the side that the hand did, at any pace. A lift gives it the route
+  that a separate model does, and with that peg pulled out it has the very shape that it would have had.
 - A peg that retraces its steps leaves the bands as they were.
-- Copies stay symmetric at every repeat, and twins stay symmetric, even when they're put down on a band.
+- Copies stay symmetric at every repeat, through lifts too. Twins stay symmetric, even when they're put
+  down on a band.
 - The line in hand and a quivering band stay out of the pegs.
 - Whatever is made reads back when it's saved or shared, and a link that's cut short is refused. The
   earliest links don't give their size, so one of those can lose whole bands unnoticed.
 - A worked-on design that's replaced is in Earlier designs, with the same link as it had, and no other is.
   Random sessions are compared with a model of that.
 - All that the page draws and says, that its gestures call these rules with the right board and
-  stroke, and its Undo and saving. The sound is run, but no test hears it.
+  stroke, that letting go of a band on no peg changes nothing, and its Undo and saving. The sound is run,
+  but no test hears it.
 
 ## Choices that the brief left open
 
@@ -130,6 +149,11 @@ These are only tested, all but the last two on generated boards:
 - A browser that can't report the moves between two events, as over plain HTTP, gives a coarser path when
   it's busy.
 - The keys move by a sixtieth of the board. That reaches every peg, and they need no finer step.
+- In Reshape, a band is in reach from as far away as a peg is, and a double click counts as one tap. The
+  picked band's copies all stand out, and the numbers are for the one that you touched.
+- A copy *lies as the held one does* if it's within 0.6 mm of that one turned, all the way round, and runs
+  the same way. Every such copy moves with the hand, and one with no twin snaps back when you let go.
+- A lift takes a band to the peg's other side. If the peg barely bent it, it then bends round that side.
 - A new peg nudges a band aside. One that has twins first moves a little, if it's so near a band's middle,
   another peg or the rim that rounding would treat them differently.
 - A board holds 150 pegs and 72 bands, counting copies. A very long stroke is closed for you, and a peg
@@ -155,12 +179,12 @@ extra/zoomable, since that pans by dragging, and here a drag draws a loop or mov
     stet run --watch    # serves it, and needs Node 22.15 or later
     stet prove          # proves the claims
     stet test           # runs the tests, some of them in Chromium
-    stet test --scripts # also drags a peg in a Chromium that's held up
+    stet test --scripts # also drags a peg and a band in a Chromium that's held up
     stet release        # writes the site to site/dist
 
 | In site/src | What it has |
 |-|-|
-| rules/ | Exact geometry, bands and the board, with their claims. Start at route.stet, band.stet and tighten.stet |
-| design/ | Plain functions on top of those: symmetry, dragging, layouts, color and the saved format |
+| rules/ | Exact geometry, bands and the board, with their claims. Start at route.stet, band.stet, tighten.stet and lift.stet |
+| design/ | Plain functions on top of those: symmetry, dragging, reshaping, layouts, color and the saved format |
 | state/ | The page's vars: the board and its history, the gesture in hand, saving, earlier designs and sound |
 | views/ | The board's picture and the controls |

@@ -5,6 +5,7 @@ import ./design/code
 import ./design/symmetry
 import ./rules/band { Band }
 import ./rules/board { Board }
+import ./rules/lift
 import ./state/commands
 import ./state/hand
 import ./state/studio
@@ -25,7 +26,7 @@ claim never uses Board.take_off except [studio.take_off, studio.clear, symmetry.
 claim never uses Board.pull_peg except [studio.pull_peg]
 
 // A band gets across a peg only by a lift, which is a change of its own too.
-claim never uses Board.lift except [studio.lift]
+claim never uses lift.lifted except [studio.lift]
 
 view Page() {
   var listener = shortcuts.Listener()

@@ -1,5 +1,5 @@
 // A band is a closed line. Other files can change it only by the moves here, and none of those can
-// take it across a peg.
+// take it across a peg that it's given. Only a lift leaves one out.
 import ./clearance { is_short_step, stays_out_of }
 import ./collar { bends_around, is_on_collar }
 import ./family { Family }

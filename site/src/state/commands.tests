@@ -47,7 +47,7 @@ test "a band that's undone while it shrinks comes back taut" {
 test "the help opens and closes" {
   tab = open_rings()
   tab.press("?")
-  expect tab.is_visible(role(:dialog))
+  expect tab.is_visible(role(:dialog)) and tab.has_text(role(:dialog), "Reshape lets you")
   tab.click("Close")
   expect not tab.is_visible(role(:dialog))
 }

@@ -15,6 +15,10 @@ pub view Help() {
         " a peg to pull it out, or a bare spot to add one. While the design repeats, a peg's twins do the same."
       </p>
       <p>
+        <b>"Reshape"</b>
+        " lets you take hold of a band. Drag it onto a peg and let go, to hook it on or lift it off. Anywhere else, it snaps back. Or tap a band to pick it, and then tap a peg that it bends round. Its copies do the same, if they still match it."
+      </p>
+      <p>
         <b>"With a keyboard,"</b>
         " tab to the board. The arrows move, faster with Shift, and Space presses or lets go."
       </p>
