@@ -51,3 +51,10 @@ test "the help opens and closes" {
   tab.click("Close")
   expect not tab.is_visible(role(:dialog))
 }
+
+test "on a phone, the help opens at its top" {
+  tab = open_rings()
+  tab.resize(360, 640)
+  tab.click("Help")
+  expect tab.bounding_box(css("dialog h2")).y > 0.0
+}

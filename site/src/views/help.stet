@@ -4,7 +4,8 @@ import ../state/commands
 
 pub view Help() {
   <dialog.Dialog aria-label="How it works" on.close={commands.close_help()}>
-    <h2>"How it works"</h2>
+    // Otherwise Close would have the focus, and a phone would start at the bottom.
+    <h2 tabindex="-1" autofocus>"How it works"</h2>
     <div class="stack">
       <p>
         <b>"Draw"</b>
