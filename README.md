@@ -33,6 +33,19 @@ In **Reshape**, the board's gestures change bands, and leave the pegs alone.
   does, or has no twin to go to, stays as it is, and the page says how many stayed.
 - A lift is one change, with its copies, and the band keeps its row, number, fill and Repeat.
 
+**Guides** puts a peg exactly on a regular place. It's off at the start of each visit, and turning it on
+moves nothing and isn't a change.
+
+- While it's on, Draw shows faint *marks*: the center, and where circles of radius 300, 600 and so on to
+  2700 cross spokes. The spokes are every 15° from straight up, or every 18° at Repeat 5. Marks are rounded
+  to whole units, and aren't in a link, a saved SVG or a small picture.
+- **Drag a peg,** and the mark nearest to the peg lights up. Let go, and it ends on that mark, and its twins
+  on theirs. The whole drag is one change.
+- **Tap a bare spot** to add a peg on the nearest mark, with each twin that there's room for.
+- If another peg leaves no room on that mark, or a dragged peg or its twin can't get there, the gesture does
+  just what it would with Guides off, and the page says so. No other mark is tried.
+- Of marks that tie, it's the one on the smaller circle, and then the first clockwise from straight up.
+
 ## The rules, and what's proved
 
 A peg is a solid disc, and a band is a closed line whose corners are whole numbers, so the geometry
