@@ -21,6 +21,7 @@ const seeds = 1_000_000_000
 
 pub var repeat: Repeat = 6
 pub var dye = Dye.teal
+pub var has_guides = false
 var selected_id: Int? = none
 
 // The index of the copy that was touched, if the band was picked on the board.
@@ -53,6 +54,8 @@ pub fn choose_dye(chosen: Dye) {
   next.dye(@selected_id else return, chosen)
   desk.change(next)
 }
+
+pub fn choose_guides(is_on: Bool) { @has_guides = is_on }
 
 pub fn take_off(id: Int) {
   var next = desk.board

@@ -14,6 +14,8 @@ svg:focus { outline: none; }
 svg:focus-visible .rim { stroke: var(--gold); }
 .rim { stroke: #35324d; stroke-width: 24; }
 
+.marks { fill: #cfe3f5; fill-opacity: 0.5; }
+
 .bands { isolation: isolate; transition: opacity 200ms; }
 .dimmed { opacity: 0.45; }
 

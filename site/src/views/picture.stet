@@ -1,4 +1,5 @@
 // The board, drawn in its own units.
+import ../design/marks { marks }
 import ../design/paths { closed_path, open_path }
 import ../design/plane { Spot }
 import ../rules/band { Band }
@@ -61,6 +62,7 @@ pub view Picture() {
     on.pointercancel={hand.interrupt(:pointer(event.id))}
   >
     <Backdrop/>
+    if studio.has_guides and hand.mode == :draw { <Marks/> }
     <g class="bands" class.dimmed={studio.selected is not none or not hand.line.is_empty()}>
       for at, band in desk.board.bands key at {
         if band.family.dye != :clear { <Fill band={hand.bands_in_hand.get(at) else band}/> }
@@ -111,6 +113,12 @@ view Backdrop() {
     </radialGradient>
   </defs>
   <circle class="rim" r="3070" fill="url(#felt)"/>
+}
+
+view Marks() {
+  <g class="marks">
+    for at, mark in marks(studio.repeat) key at { <circle cx={mark.x} cy={mark.y} r="26"/> }
+  </g>
 }
 
 view Fill(band: Band) {
