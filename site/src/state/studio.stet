@@ -3,8 +3,10 @@ import ../design/code { Design }
 import ../design/course { Course }
 import ../design/drag { Grip, steps_a_frame }
 import ../design/grasp { Grasp }
+import ../design/guides { with_pegs_on }
 import ../design/handful { Handful }
 import ../design/layouts { Layout }
+import ../design/marks { mark_near }
 import ../design/patterns
 import ../design/pen { with_stroke }
 import ../design/summary { Bundle }
@@ -108,6 +110,17 @@ pub fn add_loop(stroke: [Point]) {
 }
 
 pub fn add_peg(place: Point) {
+  if not @has_guides { return add_peg_at(place) }
+  next = with_pegs_on(desk.board, mark_near(place, @repeat), @repeat) catch why {
+    if why != :no_room { return explain(why) }
+    say_off_mark("That peg")
+    return add_peg_at(place)
+  }
+
+  desk.change(next.settled())
+}
+
+fn add_peg_at(place: Point) {
   next = with_pegs_at(desk.board, place, @repeat) catch why { return explain(why) }
   desk.change(next.settled())
 }
@@ -163,6 +176,10 @@ action say_held_back() {
 
   toasts.show("The bands won't stretch any further that way.")
   await sleep(5s)
+}
+
+fn say_off_mark(peg: Str) {
+  toasts.show("{peg} couldn't go on its mark, so the guides weren't used.")
 }
 
 fn explain(refusal: Refusal) {
