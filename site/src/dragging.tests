@@ -113,6 +113,18 @@ test "a peg that's let go far behind finishes its path, whatever is done next" {
   expect link_from(tab) == link
 }
 
+test "with Guides on, it then goes on the mark nearest to the end of its path, all as one change" {
+  set_time_limit(120s)
+  tab = open_spokes(bands: 72, frame_rate: 1)
+  tab.click("Guides")
+  link = link_from(tab)
+  let_go_far_behind(tab)
+  wait(1s)
+  expect tab.texts(css(".measures")).last() == "3 pegs, 30 cm" and has_peg(tab, 466, -1739)
+  tab.click("Undo")
+  expect link_from(tab) == link
+}
+
 test "a tap then counts only if the peg has nearly finished" {
   set_time_limit(120s)
   (laps, pegs) = each((3, 49), (6, 37))

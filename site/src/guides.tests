@@ -150,3 +150,85 @@ test "a full board takes no peg on a mark" {
   expect tab.is_visible("A board holds up to 150 pegs. Pull some out first.")
   expect tab.count(css(".peg")) == 150 and not tab.is_visible(off_mark)
 }
+
+fn six_round(radius: Int, across: Int) -> List<(Int, Int)> {
+  [-1, 1].flat_map(sign => {
+    [(0, sign * radius), (across, sign * radius / 2), (-across, sign * radius / 2)]
+  })
+}
+
+test "a dragged peg lights its mark and ends on it, as one change that Escape can drop" {
+  set_time_limit(120s)
+  tab = open_guides(repeat: "Repeat 6 times")
+  stroke(tab, [(90, -2350)])
+  expect has_just(tab, six_round(2400, 2078))
+
+  trace_out(tab, [(0, -2400), (60, -1260)])
+  wait(1s)
+  expect has_peg(tab, 60, -1260) and tab.count(css(".lit-mark[cx='0'][cy='-1200']")) == 1
+  tab.pointer_up()
+  expect has_just(tab, six_round(1200, 1039)) and tab.count(css(".lit-mark, .toast")) == 0
+
+  tab.click("Undo")
+  expect has_just(tab, six_round(2400, 2078))
+  trace_out(tab, [(0, -2400), (60, -1260)])
+  wait(1s)
+  tab.press("escape")
+  stroke(tab, [])
+  expect has_just(tab, six_round(2400, 2078)) and not tab.is_disabled("Redo")
+  expect tab.count(css(".lit-mark, .toast")) == 0
+}
+
+test "a finger and the keys put pegs on marks too" {
+  tab = open_guides()
+  if each(true, false) {
+    press_all(tab, "right space space")
+    press_all(tab, "left space shift+up right space")
+  } else {
+    tab.finger_down(css("#board"), 100.0, 0.0)
+    tab.finger_up()
+    tab.finger_down(css("#board"), 0.0, 0.0)
+    tab.finger_move(css("#board"), 100.0, -500.0)
+    tab.finger_up()
+  }
+
+  expect has_just(tab, [(155, -580)])
+}
+
+test "a peg whose mark has no room stays where it's let go, and the page says so" {
+  tab = open_guides()
+  tab.click("Guides")
+  for tap in [(0, -1400), (1500, 0)] { stroke(tab, [tap]) }
+  tab.click("Guides")
+  expect has_just(tab, [(0, -1400), (1500, 0)])
+  stroke(tab, [(1500, 0), (150, -1590)])
+  expect has_just(tab, [(0, -1400), (150, -1590)]) and tab.is_visible(off_mark)
+}
+
+test "so does one whose twin's mark has none" {
+  tab = open_guides_on([Point(1500, 0), Point(-1500, 0), Point(0, 1400)])
+  tab.click("Repeat 2 times")
+  stroke(tab, [(1500, 0), (150, -1590)])
+  expect has_just(tab, [(150, -1590), (-150, 1590), (0, 1400)])
+  expect tab.is_visible("That peg or a twin couldn't go on its mark, so the guides weren't used.")
+}
+
+test "with Guides off again, no mark lights up or takes a peg" {
+  tab = open_guides()
+  tab.click("Guides")
+  stroke(tab, [(70, -1450)])
+  trace_out(tab, [(70, -1450), (60, -1260)])
+  expect tab.count(css(".lit-mark")) == 0
+  stroke(tab, [])
+  expect has_just(tab, [(60, -1260)]) and tab.count(css(".toast")) == 0
+}
+
+test "a peg that goes back on the mark that it came from isn't a change" {
+  set_time_limit(120s)
+  tab = open_tab("/")
+  tab.set_frame_rate(4)
+  tab.click("Guides")
+  link = link_from(tab)
+  stroke(tab, [(0, -2700), each((90, -2620), (-200, -2800))])
+  expect link_from(tab) == link and tab.is_disabled("Undo")
+}

@@ -99,6 +99,11 @@ pub live lit_pegs = match (@gesture, peg_in_hand()) {
   (_, some(peg)) => twins(peg, studio.repeat, desk.board.pegs).map(twin => twin.index)
 }
 
+pub live lit_mark: Point? = match @gesture {
+  :dragging(drag) => studio.mark_for(drag.course.grip)
+  else => none
+}
+
 fn peg_in_hand() -> Point? {
   match @gesture {
     :idle if @mode == :draw => peg_under(try @hover)
@@ -222,6 +227,7 @@ task finish_path {
 fn advance() {
   if edit @gesture is :dragging(drag) { studio.drag(edit drag.course) }
   if @gesture is :dragging(drag) and drag.is_let_go and drag.course.places.is_empty() {
+    studio.put_down(drag.course.grip)
     desk.finish_change(drag.start)
     @gesture = :idle
   }

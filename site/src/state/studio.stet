@@ -3,7 +3,7 @@ import ../design/code { Design }
 import ../design/course { Course }
 import ../design/drag { Grip, steps_a_frame }
 import ../design/grasp { Grasp }
-import ../design/guides { with_pegs_on }
+import ../design/guides { dragged_to_mark, with_pegs_on }
 import ../design/handful { Handful }
 import ../design/layouts { Layout }
 import ../design/marks { mark_near }
@@ -145,6 +145,20 @@ pub fn drag(edit course: Course) {
   }
 
   if next != desk.board { desk.preview(next) }
+}
+
+// With Guides on, it's where the held peg would go if it were let go here.
+pub fn mark_for(grip: Grip) -> Point? {
+  if @has_guides { mark_near(grip.peg(desk.board.pegs), grip.repeat) } else { none }
+}
+
+// This is for a peg that's been let go, and has finished its path.
+pub fn put_down(grip: Grip) {
+  mark = mark_for(grip) else return
+  match dragged_to_mark(desk.board, grip, mark) {
+    some(next) => desk.preview(next)
+    none => say_off_mark(if grip.twins.size == 1 { "That peg" } else { "That peg or a twin" })
+  }
 }
 
 pub fn pick(grasp: Grasp?) {

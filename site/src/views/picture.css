@@ -15,6 +15,7 @@ svg:focus-visible .rim { stroke: var(--gold); }
 .rim { stroke: #35324d; stroke-width: 24; }
 
 .marks { fill: #cfe3f5; fill-opacity: 0.5; }
+.lit-mark { fill: #7df9ff40; stroke: #7df9ff; stroke-width: 24; }
 
 .bands { isolation: isolate; transition: opacity 200ms; }
 .dimmed { opacity: 0.45; }
