@@ -2,6 +2,7 @@
 import test_tabs { BrowserTab, css, open_tab, wait }
 import ./design/code
 import ./design/marks { marks }
+import ./design/patterns
 import ./gestures { box, has_peg, measures, stroke, trace_out }
 import ./rules/geometry { Point }
 import ./rules/models { board_of }
@@ -223,7 +224,21 @@ test "with Guides off again, no mark lights up or takes a peg" {
   expect has_just(tab, [(60, -1260)]) and tab.count(css(".toast")) == 0
 }
 
-test "a peg that goes back on the mark that it came from isn't a change" {
+test "a peg that goes back on its mark is a change only if it has taken a band round another" {
+  set_time_limit(120s)
+  tab = open_guides_on([Point(0, -1500), Point(0, -900), Point(600, -1500)])
+  stroke(tab, box(-200, -1700, 200, -700))
+  link = link_from(tab)
+  stroke(tab, [(0, -1500), (600, -1800), (900, -1500), (600, -1200), (40, -1470)])
+  expect has_peg(tab, 0, -1500) and link_from(tab) != link
+  tab.click("Undo")
+  for aside in [(90, -1420), (-120, -1560)] {
+    stroke(tab, [(0, -1500), aside])
+    expect link_from(tab) == link and not tab.is_disabled("Redo")
+  }
+}
+
+test "a nudge of the opening design's tips leaves it untouched" {
   set_time_limit(120s)
   tab = open_tab("/")
   tab.set_frame_rate(4)
@@ -231,4 +246,14 @@ test "a peg that goes back on the mark that it came from isn't a change" {
   link = link_from(tab)
   stroke(tab, [(0, -2700), each((90, -2620), (-200, -2800))])
   expect link_from(tab) == link and tab.is_disabled("Undo")
+}
+
+test "so does one that leaves a band starting from another corner" {
+  set_time_limit(120s)
+  tab = open_tab("/#{code.to_link(patterns.surprise(19).0.settled())}")
+  tab.set_frame_rate(4)
+  tab.click("Guides")
+  link = link_from(tab)
+  stroke(tab, [(2338, -1350), (2278, -1450)])
+  expect link_from(tab) == link
 }

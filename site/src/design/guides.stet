@@ -43,3 +43,21 @@ fn stepped_to_mark(take board: Board, grip: Grip, mark: Point) -> Board? {
   board.snap_tight()
   if corner_count(board) > limit { none } else { board }
 }
+
+// Pegs that go out and come back can leave a band as it was, but starting from another corner.
+pub fn lies_as(board: Board, earlier: Board) -> Bool {
+  if board.pegs != earlier.pegs or board.bands.size != earlier.bands.size { return false }
+  for at, band in board.bands {
+    if not is_same_loop(band.corners, earlier.bands[at].corners) { return false }
+  }
+
+  true
+}
+
+fn is_same_loop(corners: [Point], others: [Point]) -> Bool {
+  for at, corner in corners {
+    if corner == others.first() and corners[at..] + corners[..at] == others { return true }
+  }
+
+  false
+}

@@ -227,7 +227,7 @@ task finish_path {
 fn advance() {
   if edit @gesture is :dragging(drag) { studio.drag(edit drag.course) }
   if @gesture is :dragging(drag) and drag.is_let_go and drag.course.places.is_empty() {
-    studio.put_down(drag.course.grip)
+    studio.put_down(drag.course.grip, drag.start)
     desk.finish_change(drag.start)
     @gesture = :idle
   }

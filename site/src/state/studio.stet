@@ -3,7 +3,7 @@ import ../design/code { Design }
 import ../design/course { Course }
 import ../design/drag { Grip, steps_a_frame }
 import ../design/grasp { Grasp }
-import ../design/guides { dragged_to_mark, with_pegs_on }
+import ../design/guides { dragged_to_mark, lies_as, with_pegs_on }
 import ../design/handful { Handful }
 import ../design/layouts { Layout }
 import ../design/marks { mark_near }
@@ -153,10 +153,10 @@ pub fn mark_for(grip: Grip) -> Point? {
 }
 
 // This is for a peg that's been let go, and has finished its path.
-pub fn put_down(grip: Grip) {
+pub fn put_down(grip: Grip, start: Board) {
   mark = mark_for(grip) else return
   match dragged_to_mark(desk.board, grip, mark) {
-    some(next) => desk.preview(next)
+    some(next) => desk.preview(if lies_as(next, start) { start } else { next })
     none => say_off_mark(if grip.twins.size == 1 { "That peg" } else { "That peg or a twin" })
   }
 }
