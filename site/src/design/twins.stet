@@ -10,7 +10,7 @@ import ./plane { point_near, polar }
 import ./symmetry { is_twin, tolerance, turned, twin_is_found, twin_of }
 
 // The ways that a new peg may move from where it was put, shortest first.
-const shifts: List<Point> =
+pub const shifts: List<Point> =
   [center] + List.filled_by(64, at => polar(F64(at / 16 + 1) * 10.0, F64(at) / 16.0))
 
 // The peg at `index` is `steps` turns on from the one that was touched.
@@ -81,7 +81,7 @@ fn alike_for_twins(place: Point, repeat: Repeat, board: Board) -> Point {
   spots.first_where(spot => has_leeway(spot, board)) else place
 }
 
-fn has_leeway(place: Point, board: Board) -> Bool {
+pub fn has_leeway(place: Point, board: Board) -> Bool {
   distance(place, center) < F64(field_radius - tolerance)
     and board.pegs.all(peg => distance(peg, place) > F64(peg_gap + tolerance))
     and not board.bands.any(band => passes_near(band.corners, place, tolerance))

@@ -73,7 +73,7 @@ test "it does so for a twin that's only a hair from its middle" {
   expect go_the_same_way(next.bands[0].corners, board.bands[0].corners, next.pegs)
 }
 
-fn expect_symmetric(board: Board, repeat: Repeat) {
+pub fn expect_symmetric(board: Board, repeat: Repeat) {
   expect is_symmetric(board.pegs, repeat)
   for bundle in bundles(board.settled()) {
     for steps, band in bundle.bands {
