@@ -6,7 +6,7 @@ import ../rules/family { Repeat }
 import ../rules/geometry { Point, distance }
 import ./plane { point_near }
 import ./symmetry { turned }
-import ./twins { Twin, twins }
+import ./twins { Twin, are_different_pegs, twins }
 
 // This is still less than a peg's radius after a twin's rounding.
 pub const stride = 50.0
@@ -28,10 +28,17 @@ const most_steps_at_once = 32
 pub type Stuck = jammed | overwound
 
 // The peg that's held comes first.
-pub data Grip { twins: List<Twin>, repeat: Repeat }
+pub type Grip { pub readonly twins: List<Twin>, pub readonly repeat: Repeat }
+  claim are_different_pegs(@twins)
 
 pub fn Grip.new(peg: Point, repeat: Repeat, pegs: [Point]) -> Grip {
-  Grip { twins: twins(peg, repeat, pegs), repeat }
+  Grip.of(twins(peg, repeat, pegs), repeat)
+}
+
+pub fn Grip.of(take held: List<Twin>, repeat: Repeat) -> Grip {
+  proved require are_different_pegs(held)
+
+  Grip { twins: held, repeat }
 }
 
 pub fn Grip.peg(self, pegs: [Point]) -> Point { pegs[@twins[0].index] }

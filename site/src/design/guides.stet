@@ -1,22 +1,82 @@
 // Puts a peg and its twins exactly on their marks, or else leaves the board alone.
-import ../rules/board { Board, can_stand }
+import ../rules/band { is_taut }
+import ../rules/board {
+  Board, all_follow, are_apart, can_stand, frees_no_band, is_in_field, keep_routes,
+  kept_routes_follow,
+}
 import ../rules/clearance { is_short_step }
 import ../rules/family { Repeat }
 import ../rules/geometry { Point }
-import ../rules/push { passes_near }
-import ../rules/winding { count_turns }
+import ../rules/push { is_to_one_side, passes_near }
+import ../rules/winding { count_turns, winding }
 import ./course { Course }
-import ./drag { Grip, corner_count, corner_limit, steps_a_frame }
+import ./drag { Grip, corner_count, corner_limit, moves_only, steps_a_frame }
 import ./marks { twin_mark }
 import ./plane { Spot }
 import ./symmetry { tolerance, turned }
 import ./twins { Twin, has_leeway, shifts }
 
+spec fn are_on_marks(grip: Grip, mark: Point, pegs: [Point]) -> Bool {
+  every twin in grip.twins {
+    pegs.get(twin.index) == twin_mark(mark, twin.steps, grip.repeat)
+  }
+}
+
+spec fn is_taken(place: Point, pegs: [Point]) -> Bool {
+  not is_in_field(place) or any peg in pegs { not are_apart(peg, place) }
+}
+
+// The bands kept their routes as pegs were put down, and then followed any that stepped.
+spec fn is_added_to(board: Board, earlier: Board) -> Bool {
+  any put: Board {
+    put.pegs.starts_with(earlier.pegs)
+      and keep_routes(put.bands, earlier.bands, earlier.pegs)
+      and all_follow(board, put)
+  }
+}
+
+// Each band winds round each new peg as it did round that spot, unless it lay right over it.
+spec fn keeps_plain_sides(board: Board, earlier: Board) -> Bool {
+  board.bands.size == earlier.bands.size and every at, band in earlier.bands {
+    every peg in board.pegs[earlier.pegs.size..] {
+      if is_to_one_side(band.corners, peg) and not passes_near(band.corners, peg, tolerance) {
+        winding(board.bands[at].corners, peg) == winding(band.corners, peg)
+      }
+    }
+  }
+}
+
 // Adds a peg on the mark, and each of its twins that there's room for on theirs.
 pub fn with_pegs_on(take board: Board, mark: Point, repeat: Repeat) -> Board {
+  claim if succeeds { result.pegs.starts_with((old board).pegs + [mark]) }
+  claim if succeeds {
+    every peg in result.pegs[(old board).pegs.size..] {
+      any steps in 0..repeat { peg == twin_mark(mark, steps, repeat) }
+    }
+  }
+
+  // A twin is left out only if there's no room for it.
+  claim if succeeds {
+    every steps in 0..repeat { is_taken(twin_mark(mark, steps, repeat), result.pegs) }
+  }
+
+  claim if succeeds {
+    is_added_to(result, old board) and frees_no_band(result, old board)
+  }
+
+  claim if succeeds { keeps_plain_sides(result, old board) }
+
   first = board.pegs.size
   var pegs = board.pegs + [mark], twins: List<Twin> = [Twin { index: first, steps: 0 }]
   for steps in 1..repeat {
+    invariant pegs.size == first + twins.size and pegs.starts_with(board.pegs + [mark])
+    invariant every done in 0..steps { is_taken(twin_mark(mark, done, repeat), pegs) }
+    invariant twins[0].steps == 0 and every at, twin in twins {
+      twin.index == first + at
+        and 0 <= twin.steps < repeat
+        and pegs[first + at] == twin_mark(mark, twin.steps, repeat)
+    }
+
     place = twin_mark(mark, steps, repeat)
     if not can_stand(pegs, pegs.size, place) { continue }
     twins.push(Twin { index: pegs.size, steps })
@@ -27,12 +87,26 @@ pub fn with_pegs_on(take board: Board, mark: Point, repeat: Repeat) -> Board {
   next.add_pegs(pegs[first..])
   is_close_call = board.bands.any(band => passes_near(band.corners, mark, tolerance))
   if twins.size == 1 or not is_close_call { return next }
-  eased_on(board, Grip { twins, repeat }, mark) else next
+  eased_on(board, Grip.of(twins, repeat), mark) else next
 }
 
 // Rounding could put a peg on one side of a band's middle, and its twin on the other side of the
 // copy. So these are put down where there's no doubt, and step to their marks from there.
 fn eased_on(board: Board, grip: Grip, mark: Point) -> Board? {
+  claim if result is some(eased) {
+    are_on_marks(grip, mark, eased.pegs)
+      and eased.pegs.size == board.pegs.size + grip.twins.size
+      and is_added_to(eased, board)
+      and frees_no_band(eased, board)
+      and keeps_plain_sides(eased, board)
+  }
+
+  claim if result is some(eased) {
+    every at, peg in board.pegs {
+      eased.pegs[at] == peg or any twin in grip.twins { twin.index == at }
+    }
+  }
+
   spots = shifts.map(shift => Point(mark.x + shift.x, mark.y + shift.y))
   spot = try spots
     .filter(it => has_leeway(it, board))
@@ -47,26 +121,47 @@ fn eased_on(board: Board, grip: Grip, mark: Point) -> Board? {
     return none
   }
 
+  spec put = aside
   aside.snap_tight()
+  proof kept_routes_follow(aside, put)
   eased = try stepped_to_mark(aside, grip, mark)
+  prove all_follow(eased, put)
+  if has_plain_sides(eased, board) { eased } else { none }
+}
 
-  // That mustn't change the side of a band that a mark is plainly on.
-  for at, band in board.bands {
-    for peg in eased.pegs[board.pegs.size..] {
-      has_swapped = count_turns(eased.bands[at].corners, peg) != count_turns(band.corners, peg)
-      if has_swapped and not passes_near(band.corners, peg, tolerance) { return none }
+fn has_plain_sides(board: Board, earlier: Board) -> Bool {
+  require board.bands.size == earlier.bands.size
+  claim if result { keeps_plain_sides(board, earlier) }
+
+  for at, band in earlier.bands {
+    for peg in board.pegs[earlier.pegs.size..] {
+      has_swapped = count_turns(board.bands[at].corners, peg) != count_turns(band.corners, peg)
+      if has_swapped and not passes_near(band.corners, peg, tolerance) { return false }
     }
   }
 
-  eased
+  true
 }
 
 // Drags the held peg on to the mark, and its twins to theirs. It's none if any can't get there.
 pub fn dragged_to_mark(take board: Board, grip: Grip, mark: Point) -> Board? {
+  claim if result is some(next) {
+    are_on_marks(grip, mark, next.pegs) and moves_only(grip, next.pegs, (old board).pegs)
+  }
+
+  claim if result is some(next) {
+    all_follow(next, old board)
+      and frees_no_band(next, old board)
+      and every band in next.bands { is_taut(band, next.pegs) }
+  }
+
   var course = Course(grip, board.pegs)
   course.extend(Spot.of(mark), board.pegs)
   while not course.places.is_empty() {
-    board = course.follow(board, steps_a_frame(board, grip)) catch _ { return none }
+    invariant all_follow(board, old board) and moves_only(grip, board.pegs, (old board).pegs)
+    invariant course.grip == grip
+
+    board = course.follow(copy board, steps_a_frame(board, grip)) catch _ { return none }
   }
 
   stepped_to_mark(board, grip, mark)
@@ -74,14 +169,31 @@ pub fn dragged_to_mark(take board: Board, grip: Grip, mark: Point) -> Board? {
 
 // A drag can leave a twin a unit or so from its mark, so each peg takes one last step of its own.
 fn stepped_to_mark(take board: Board, grip: Grip, mark: Point) -> Board? {
+  claim if result is some(next) {
+    are_on_marks(grip, mark, next.pegs) and moves_only(grip, next.pegs, (old board).pegs)
+  }
+
+  claim if result is some(next) {
+    all_follow(next, old board)
+      and frees_no_band(next, old board)
+      and every band in next.bands { is_taut(band, next.pegs) }
+  }
+
   limit = corner_limit(board)
-  for twin in grip.twins {
+  for at, twin in grip.twins {
+    invariant all_follow(board, old board) and moves_only(grip, board.pegs, (old board).pegs)
+    invariant every done in grip.twins[..at] {
+      board.pegs.get(done.index) == twin_mark(mark, done.steps, grip.repeat)
+    }
+
     (from, to) = (board.pegs[twin.index], twin_mark(mark, twin.steps, grip.repeat))
     if not is_short_step(from, to) { return none }
     if from != to { board = try board.after_step(twin.index, to) }
   }
 
+  spec slack = board
   board.snap_tight()
+  proof kept_routes_follow(board, slack)
   if corner_count(board) > limit { none } else { board }
 }
 

@@ -23,12 +23,20 @@ pub fn marks(repeat: Repeat) -> [Point] {
 
 // Of marks that tie, it's the first.
 pub fn mark_near(place: Point, repeat: Repeat) -> Point {
+  claim marks(repeat).has(result)
+  claim every mark in marks(repeat) {
+    squared_distance(result, place) <= squared_distance(mark, place)
+  }
+
   marks(repeat).min_by(mark => squared_distance(mark, place)) else panic("the center is a mark")
 }
 
 // Where the twin of a peg on this mark belongs. A mark is already rounded, so just turning it can
 // miss the twin's own mark by a unit.
 pub fn twin_mark(mark: Point, steps: Int, repeat: Repeat) -> Point {
+  claim if steps == 0 { result == mark }
+  claim if marks(repeat).has(mark) and repeat is 1..=6 | 8 | 12 { marks(repeat).has(result) }
+
   place = turned(mark, steps, repeat)
 
   // Only a hand-made link has these repeats, which fall between the spokes.

@@ -16,8 +16,15 @@ pub const shifts: List<Point> =
 // The peg at `index` is `steps` turns on from the one that was touched.
 pub data Twin { index: Int, steps: Int }
 
+pub spec fn are_different_pegs(found: [Twin]) -> Bool {
+  every later in 0..found.size {
+    every earlier in 0..later { found[earlier].index != found[later].index }
+  }
+}
+
 // The peg itself comes first.
 pub fn twins(peg: Point, repeat: Repeat, pegs: [Point]) -> List<Twin> {
+  claim are_different_pegs(result)
   claim every twin in result {
     0 <= twin.steps < repeat and twin_of(peg, twin.steps, repeat, pegs) == twin.index
   }

@@ -154,6 +154,8 @@ pub fn mark_for(grip: Grip) -> Point? {
 
 // This is for a peg that's been let go, and has finished its path.
 pub fn put_down(grip: Grip, start: Board) {
+  claim after dragged_to_mark returned none { toasts.show called }
+
   mark = mark_for(grip) else return
   match dragged_to_mark(desk.board, grip, mark) {
     some(next) => desk.preview(if lies_as(next, start) { start } else { next })

@@ -94,7 +94,9 @@ pub view Picture() {
       <circle class="peg" cx={peg.x} cy={peg.y} r={peg_radius} fill="url(#brass)"/>
     }
     // It's a ring, and on top, since the peg in hand is often over it.
-    if hand.lit_mark is some(mark) { <circle class="lit-mark" cx={mark.x} cy={mark.y} r="85"/> }
+    if hand.lit_mark is some(mark) {
+      <circle class="lit-mark" cx={mark.x} cy={mark.y} r="85"/>
+    }
     <Windings/>
     if cursor.is_shown {
       <circle class="cursor" cx={cursor.place.x} cy={cursor.place.y} r="95"/>
