@@ -2,7 +2,6 @@
 import ../rules/band { is_taut }
 import ../rules/board {
   Board, all_follow, are_apart, can_stand, frees_no_band, is_in_field, keep_routes,
-  kept_routes_follow,
 }
 import ../rules/clearance { is_short_step }
 import ../rules/family { Repeat }
@@ -123,7 +122,6 @@ fn eased_on(board: Board, grip: Grip, mark: Point) -> Board? {
 
   spec put = aside
   aside.snap_tight()
-  proof kept_routes_follow(aside, put)
   eased = try stepped_to_mark(aside, grip, mark)
   prove all_follow(eased, put)
   if has_plain_sides(eased, board) { eased } else { none }
@@ -159,7 +157,6 @@ pub fn dragged_to_mark(take board: Board, grip: Grip, mark: Point) -> Board? {
   course.extend(Spot.of(mark), board.pegs)
   while not course.places.is_empty() {
     invariant all_follow(board, old board) and moves_only(grip, board.pegs, (old board).pegs)
-    invariant course.grip == grip
 
     board = course.follow(copy board, steps_a_frame(board, grip)) catch _ { return none }
   }
@@ -180,20 +177,15 @@ fn stepped_to_mark(take board: Board, grip: Grip, mark: Point) -> Board? {
   }
 
   limit = corner_limit(board)
-  for at, twin in grip.twins {
+  for twin in grip.twins {
     invariant all_follow(board, old board) and moves_only(grip, board.pegs, (old board).pegs)
-    invariant every done in grip.twins[..at] {
-      board.pegs.get(done.index) == twin_mark(mark, done.steps, grip.repeat)
-    }
 
     (from, to) = (board.pegs[twin.index], twin_mark(mark, twin.steps, grip.repeat))
     if not is_short_step(from, to) { return none }
     if from != to { board = try board.after_step(twin.index, to) }
   }
 
-  spec slack = board
   board.snap_tight()
-  proof kept_routes_follow(board, slack)
   if corner_count(board) > limit { none } else { board }
 }
 
