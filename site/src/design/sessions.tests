@@ -6,8 +6,10 @@ import ../rules/models { Threads, expect_same_routes, go_the_same_way }
 import ./code { decode, encode }
 import ./drag { Grip, drag_both }
 import ./grasp { Grasp }
+import ./guides { dragged_to_mark, with_pegs_on }
 import ./handful { Handful }
 import ./layouts { Layout }
+import ./marks { mark_near }
 import ./pen { with_stroke }
 import ./plane { point_near }
 import ./symmetry { repeated_anew, unused_family_id }
@@ -21,8 +23,10 @@ fn Spot.place(self) -> Point { point_near(F64(@x) * 25.0, F64(@y) * 25.0) }
 type Move =
   | draw([Spot; 4])
   | add(Spot)
+  | add_on_mark(Spot)
   | pull(u8)
   | drag(u8, Spot)
+  | drag_to_mark(u8, Spot)
   | repeat_first
   | lift(u8, Spot, u8)
 
@@ -39,8 +43,15 @@ fn after_move(board: Board, edit model: Threads, move: Move, repeat: Repeat) -> 
 
       model = Threads(next)
     }
-    :add(spot) => {
-      next = with_pegs_at(board, spot.place(), repeat) catch :no_room | :too_many_pegs { board }
+    :add(spot) | :add_on_mark(spot) => {
+      next = (if move is :add(_) {
+        with_pegs_at(board, spot.place(), repeat)
+      } else {
+        with_pegs_on(board, mark_near(spot.place(), repeat), repeat)
+      }) catch :no_room | :too_many_pegs {
+        board
+      }
+
       for at, band in board.bands {
         expect go_the_same_way(next.bands[at].corners, band.corners, board.pegs)
       }
@@ -55,6 +66,14 @@ fn after_move(board: Board, edit model: Threads, move: Move, repeat: Repeat) -> 
     :drag(which, spot) => {
       grip = Grip(board.pegs.get(which % 64) else return board, repeat, board.pegs)
       next = drag_both(board, edit model, grip, [spot.place()])
+    }
+    :drag_to_mark(which, spot) => {
+      grip = Grip(board.pegs.get(which % 64) else return board, repeat, board.pegs)
+      let_go = drag_both(board, edit model, grip, [spot.place()])
+      mark = mark_near(grip.peg(let_go.pegs), repeat)
+      next = dragged_to_mark(let_go, grip, mark) else return let_go
+      _ = drag_both(let_go, edit model, grip, [mark])
+      for twin in grip.twins { model.slide(twin.index, next.pegs[twin.index]) }
     }
     :lift(which, spot, which_peg) => {
       if board.bands.is_empty() { return board }
