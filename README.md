@@ -33,8 +33,8 @@ In **Reshape**, the board's gestures change bands, and leave the pegs alone.
   does, or has no twin to go to, stays as it is, and the page says how many stayed.
 - A lift is one change, with its copies, and the band keeps its row, number, fill and Repeat.
 
-**Guides** puts a peg exactly on a regular place. It's off at the start of each visit, and turning it on
-moves nothing and isn't a change.
+The **Guides** switch, under the title, puts a peg exactly on a regular place. It's off at the start of each
+visit, and turning it on moves nothing and isn't a change.
 
 - While it's on, Draw shows faint *marks*: the center, and where circles of radius 300, 600 and so on to
   2700 cross spokes. The spokes are every 15° from straight up, or every 18° at Repeat 5. Marks are rounded
@@ -64,10 +64,11 @@ loops with no windings are caught too is a known theorem, which isn't proved her
   pegs overlap.
 - Tightening, dragging and adding pegs, with or without twins, keep each band's route among the pegs
   that were there. None of them sets a caught band free. Each step of a drag is straight. For a whole
-  drag, the proof says that only the pegs in hand end up elsewhere, but not which way they went.
+  drag, the proof says that only the pegs in hand end up elsewhere, but not which way they went. Adding
+  pegs on marks may end with a tiny drag of them, and the same is proved of that.
 - A new peg and its twins are each on the side of every band that they were put on. That leaves out one
-  that's exactly on a band's middle, or covers a corner of a band that's still shrinking. That they're
-  put where you tapped is only tested.
+  that's exactly on a band's middle, or covers a corner of a band that's still shrinking. With Guides, it
+  also leaves out a mark within 0.3 mm of a band's middle. That they're put where you tapped is only tested.
 - Pulling a peg takes out just it and its twins, and leaves the bands where they lie until they tighten.
 
 The compiler also checks that the page makes a band only by laying a loop or reading a design, and calls
@@ -103,6 +104,18 @@ as the turned line, and a change of Repeat keeps the first band's windings. A li
 a peg's center may go to either side. The check for that is only tested, and so is the arithmetic that
 turns a point, for copies and for twins.
 
+**With Guides, a peg ends exactly on its mark, or the page says that it didn't.** It's proved that:
+
+- The mark that's chosen is one of the marks, and no other is nearer. At every Repeat that has a button,
+  each twin's place is a mark too. Where the marks are, which one a twin gets, and ties are only tested.
+- If a tap's peg goes in by the guides, it's exactly on its mark, and so is each twin. A twin is left out
+  only if it has no room, and no other peg moves.
+- A peg that's let go and all its twins end exactly on their marks, and no other peg moves. Or else there's
+  no new board at all, and the page shows a notice.
+
+That they do go on their marks when there's room and a way there is only tested. So are the notice for a
+tap, and that the gesture then does what it would with Guides off.
+
 **Earlier designs holds on to what's put there.** It's proved that a design goes to the front of the
 list, that the others keep their order, and that the list gains no duplicate and doesn't grow past 20. Only
 a 21st pushes one out, which is the oldest that wasn't just picked. Removing a design leaves all the others.
@@ -119,6 +132,8 @@ one, and never panics, is only tested.
 | A corner sweeps over no peg's center | Tightening, or a band in hand | It panics |
 | A corner sweeps over that peg's center, and no other | A lift | It panics |
 | The bands aren't wound past the limit on turns | A lift | It's refused |
+| The bands aren't wound past the limit on turns | A peg goes on to its mark | It stays where it was let go |
+| No band that's clear of a mark has changed sides | New pegs step onto their marks | They're put straight on them |
 | The band doesn't bend around a peg there | A corner is dropped | It panics |
 | An edge hasn't swung across a peg's center | A line is steered round pegs | It's tried in shorter pieces, and in the end panics |
 
@@ -161,14 +176,20 @@ These are only tested, all but the last two on generated boards:
   still takes it back.
 - A browser that can't report the moves between two events, as over plain HTTP, gives a coarser path when
   it's busy.
-- The keys move by a sixtieth of the board. That reaches every peg, and they need no finer step.
+- The keys move by a sixtieth of the board. That reaches every peg and mark, and they need no finer step.
 - In Reshape, a band is in reach from as far away as a peg is, and a double click counts as one tap. The
   picked band's copies all stand out, and the numbers are for the one that you touched.
 - A copy *lies as the held one does* if it's within 0.6 mm of that one turned, all the way round, and runs
   the same way. Every such copy moves with the hand, and one with no twin snaps back when you let go.
 - A lift takes a band to the peg's other side. If the peg barely bent it, it then bends round that side.
 - A new peg nudges a band aside. One that has twins first moves a little, if it's so near a band's middle,
-  another peg or the rim that rounding would treat them differently.
+  another peg or the rim that rounding would treat them differently. With Guides it does so only for a
+  band's middle, and then steps back onto its mark.
+- With Guides, a peg that's let go finishes its path, and then goes to the mark nearest to where it is, as if
+  you had dragged it there. If that leaves everything as it was before the drag, it isn't a change.
+- Twelve pegs don't fit on the smallest circle of marks, so at Repeat 12 a tap there adds every other one,
+  and a drag can't end there. Nor can a peg with twins be dragged onto the center.
+- A hand-made link can set a Repeat of 7, 9, 10 or 11. Twins are then just turned, and may miss the spokes.
 - A board holds 150 pegs and 72 bands, counting copies. A very long stroke is closed for you, and a peg
   stops if it would wind the bands more than about 500 turns in all. The page says so each time.
 - A lift that would pass that limit on turns is refused whole, and a band that's been led more than 5 m in
@@ -198,6 +219,6 @@ extra/zoomable, since that pans by dragging, and here a drag draws a loop or mov
 | In site/src | What it has |
 |-|-|
 | rules/ | Exact geometry, bands and the board, with their claims. Start at route.stet, band.stet, tighten.stet and lift.stet |
-| design/ | Plain functions on top of those: symmetry, dragging, reshaping, layouts, color and the saved format |
+| design/ | Plain functions on top of those: symmetry, dragging, guides, reshaping, layouts, color and the saved format |
 | state/ | The page's vars: the board and its history, the gesture in hand, saving, earlier designs and sound |
 | views/ | The board's picture and the controls |

@@ -48,6 +48,7 @@ test "the help opens and closes" {
   tab = open_rings()
   tab.press("?")
   expect tab.is_visible(role(:dialog)) and tab.has_text(role(:dialog), "Reshape lets you")
+  expect tab.has_text(role(:dialog), "Guides shows marks")
   tab.click("Close")
   expect not tab.is_visible(role(:dialog))
 }

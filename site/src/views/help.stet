@@ -16,6 +16,10 @@ pub view Help() {
         " a peg to pull it out, or a bare spot to add one. While the design repeats, a peg's twins do the same."
       </p>
       <p>
+        <b>"Guides"</b>
+        " shows marks at regular places. A peg that you add or let go then lands exactly on the nearest one, and so do its twins. If there's no room or no way there, it goes where it would with Guides off, and the page says so."
+      </p>
+      <p>
         <b>"Reshape"</b>
         " lets you take hold of a band. Drag it onto a peg and let go, to hook it on or lift it off. Anywhere else, it snaps back. Or tap a band to pick it, and then tap a peg that it bends round. Its copies do the same, if they still match it."
       </p>
