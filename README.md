@@ -49,12 +49,17 @@ visit, and turning it on moves nothing and isn't a change.
 ## The rules, and what's proved
 
 A peg is a solid disc, and a band is a closed line whose corners are whole numbers, so the geometry
-is exact. The proofs are about that line, which is the middle of the band that's drawn. They cover
-calls that return. That drawing, tightening, dragging, lifting and adding a peg always finish is only
-tested.
+is exact. The proofs are about that line, which is the middle of the band that's drawn.
 
-A band *keeps its route* if it gets from its old shape to its new one by moves that never touch a
-peg's center. It's *caught* if no such moves, of the band or the pegs, could get it off. It's proved
+Three things are only tested, for all the rules below:
+
+- How the page turns your gesture into points and pegs for a rule, and then shows and saves the answer.
+- The arithmetic that turns a point about the center, which places every copy and twin.
+- That drawing, tightening, dragging, lifting and adding a peg always finish.
+
+A band's *winding* round a peg is how many times it goes round, clockwise less counterclockwise. Its
+*route* says more: a band *keeps its route* if it gets from its old shape to its new one by moves that never
+touch a peg's center. It's *caught* if no such moves, of the band or the pegs, could get it off. It's proved
 that these moves keep every winding, and so that a band which winds round a peg is caught. That some
 loops with no windings are caught too is a known theorem, which isn't proved here.
 
@@ -63,17 +68,17 @@ loops with no windings are caught too is a known theorem, which isn't proved her
 - No board has any point of a band inside a peg, even partway through tightening or a drag, and no two
   pegs overlap.
 - Tightening, dragging and adding pegs, with or without twins, keep each band's route among the pegs
-  that were there. None of them sets a caught band free. Each step of a drag is straight. For a whole
-  drag, the proof says that only the pegs in hand end up elsewhere, but not which way they went. Adding
-  pegs on marks may end with a tiny drag of them, and the same is proved of that.
-- A new peg and its twins are each on the side of every band that they were put on. That leaves out one
-  that's exactly on a band's middle, or covers a corner of a band that's still shrinking. With Guides, it
-  also leaves out a mark within 0.3 mm of a band's middle. That they're put where you tapped is only tested.
+  that were there. None of them sets a caught band free.
+- After a drag, only the pegs in hand are anywhere new. That they went the way your hand did, and so
+  caught the bands that you meant, is only tested.
+- A band winds round a new peg, and each twin, as it did round the spot where that now stands. This leaves
+  out a peg that's exactly on a band's middle (with Guides, within 0.3 mm of it), or on a corner of a band
+  that's still shrinking. That the pegs go where you tapped is only tested.
 - Pulling a peg takes out just it and its twins, and leaves the bands where they lie until they tighten.
 
-The compiler also checks that the page makes a band only by laying a loop or reading a design, and calls
-for one to be taken off only in Take off, Clear and a change of Repeat. It pulls a peg out only as a
-change of its own, so a drag can't quietly hop a peg over a band. The same goes for a lift.
+The compiler also checks that the page makes a band only by laying a loop or reading a design, and takes one
+off only for Take off, Clear or a change of Repeat. Pulling a peg and lifting a band are changes of their
+own, so a drag can't quietly do either.
 
 **A lift takes a band across exactly one peg, once.** Like Take off, it's the person's own act, and the
 rules for tightening, dragging and adding pegs are unaffected. It's proved that:
@@ -84,8 +89,10 @@ rules for tightening, dragging and adding pegs are unaffected. It's proved that:
   route and its windings, so with that peg pulled out it has the route that it would have had.
 - It ends taut, and keeps its place among the bands, its row, its fill and its Repeat.
 - Each band in hand is lifted over the twin that was found for it, and all the others and the pegs stay
-  exactly as they were. Only bands of the held one's row are ever in hand. Finding which of its copies
-  still lie alike is only tested, and so is that the lift goes the way that has no twist.
+  exactly as they were. Only bands of the held one's row are ever in hand.
+
+Finding which copies still lie alike, and the right peg for each, is only tested. So is that a lift leaves
+no twist.
 
 **Tightening keeps the number of times that a band winds round each peg.** That's proved for each
 pass of tightening, for the board at rest, for a whole drag, and for the pegs that were there when
@@ -98,11 +105,13 @@ bends around no peg. A taut band stays exactly as it is, and when tightening sto
 around a peg at every corner. For a peg that pushes a band, this rule is checked on every call. The
 definition of "bends around" is only tested, against one that uses angles.
 
-**A band goes the way that it was drawn.** It's proved that a new band winds as the stroke does,
-closed by a straight line, round every peg, even one that it runs into. Each copy winds in the same way
-as the turned line, and a change of Repeat keeps the first band's windings. A line that runs exactly over
-a peg's center may go to either side. The check for that is only tested, and so is the arithmetic that
-turns a point, for copies and for twins.
+**A band goes the way that it was drawn.** Only its windings are proved. Round every peg, even one that the
+line runs into, a new band winds as the line through the recorded points does, closed by a straight line.
+Each copy winds as that line does when it's turned, and a change of Repeat keeps the first band's windings.
+A line that runs exactly over a peg's center may go to either side, and spotting that case is only tested.
+
+The recorded points aren't always your hand's path. A quick move past the rim can cut inside pegs that you
+went round, which is bug 1 in REVIEWS.md.
 
 **With Guides, a peg ends exactly on its mark, or the page says that it didn't.** It's proved that:
 
@@ -110,19 +119,20 @@ turns a point, for copies and for twins.
   each twin's place is a mark too. Where the marks are, which one a twin gets, and ties are only tested.
 - If a tap's peg goes in by the guides, it's exactly on its mark, and so is each twin. A twin is left out
   only if it has no room, and no other peg moves.
-- A peg that's let go and all its twins end exactly on their marks, and no other peg moves. Or else there's
-  no new board at all, and the page shows a notice.
+- When the page tries to move a dragged peg to its mark, either it and all its twins get exactly to theirs
+  and no other peg moves, or the page shows a notice.
 
-That they do go on their marks when there's room and a way there is only tested. So are the notice for a
-tap, and that the gesture then does what it would with Guides off.
+It's only tested that the page makes that try whenever you let go, and keeps the result, and that pegs do
+reach their marks when there's room and a way there. So are the notice for a tap, and that a gesture which
+misses its mark does what it would with Guides off.
 
 **Earlier designs holds on to what's put there.** It's proved that a design goes to the front of the
 list, that the others keep their order, and that the list gains no duplicate and doesn't grow past 20. Only
 a 21st pushes one out, which is the oldest that wasn't just picked. Removing a design leaves all the others.
 That the page puts the right designs there, and stores them, is only tested.
 
-The proofs rest on these checks, which are made on every call. That ordinary use is never refused by
-one, and never panics, is only tested.
+Some of these rules hold because the code checks its own answer on every call, and then refuses the change
+or panics, which stops it with an error. That ordinary use never fails one of these checks is only tested.
 
 | What's checked | When | If it fails |
 |-|-|-|
