@@ -1,7 +1,15 @@
 // A line goes round each peg the way that the pointer did.
 import test_tabs { open_tab }
+import ./design/code
+import ./design/layouts { Layout }
+import ./design/twins { with_pegs_at }
 import ./gestures { measures, open_rings, round_top_two, stroke }
+import ./rules/geometry { Point, distance }
+import ./rules/models { go_the_same_way }
+import ./rules/push { passes_near }
 import ./state/keeping { link_from }
+
+import random
 
 with test_tabs
 
@@ -48,4 +56,42 @@ test "so does one at the start of a drag" {
   tab.click("Undo")
   stroke(tab, [(-30, -2050), (10, -2050), (3, -350)])
   expect link_from(tab) == on_the_right
+}
+
+// It starts on a bare spot, and leaps anywhere, on the board or off it, with small moves between.
+fn random_line(pegs: [Point], seed: Int) -> List<(Int, Int)> {
+  var rng = random.new(seed), line = List<(Int, Int)>()
+  while line.size < 16 {
+    (x, y) = (rng.below(6800) - 3400, rng.below(6800) - 3400)
+    if line.is_empty() and not is_bare(x, y, pegs) { continue }
+    line.extend([(x, y), (x + rng.below(61) - 30, y + rng.below(61) - 30)])
+  }
+
+  line
+}
+
+fn is_bare(x: Int, y: Int, pegs: [Point]) -> Bool {
+  x * x + y * y < 3050 * 3050 and pegs.all(peg => distance(peg, Point(x, y)) > 150.0)
+}
+
+// A Point can't be far off the board, so the model works at half the size.
+fn halved(points: [Point]) -> List<Point> { points.map(it => Point(it.x / 2, it.y / 2)) }
+
+// Loading a page is slow, so this has a few lines in place of many generated ones.
+test "any line passes each peg on the side that the pointer did, on the board or off it" {
+  set_time_limit(120s)
+  bare = with_pegs_at(Layout.rings.board(12), Point(376, -2856), 12)
+  tab = open_tab("/#{code.to_link(bare)}")
+  tab.resize(1280, 800)
+  tab.set_frame_rate(2)
+  tab.click("Don't repeat")
+  for seed in 0..12 {
+    line = random_line(bare.pegs, seed)
+    stroke(tab, line)
+    board = code.from_link(link_from(tab)[2..]) else panic("it reads back")
+    pointed = line.map(((x, y)) => Point(x / 2, y / 2))
+    missed = halved(bare.pegs).filter(peg => not passes_near(pointed, peg, 2))
+    expect missed.size > 60 and go_the_same_way(halved(board.bands[0].corners), pointed, missed)
+    tab.click("Clear")
+  }
 }
