@@ -110,8 +110,9 @@ line runs into, a new band winds as the line through the recorded points does, c
 Each copy winds as that line does when it's turned, and a change of Repeat keeps the first band's windings.
 A line that runs exactly over a peg's center may go to either side, and spotting that case is only tested.
 
-The recorded points aren't always your hand's path. A quick move past the rim can cut inside pegs that you
-went round, which is bug 1 in REVIEWS.md.
+That the recorded points pass each peg on the side that your pointer did, at any pace, on the board or off
+it, is only tested. Past the rim they run along the rim. So does the way from where you let go straight back
+to where you began.
 
 **With Guides, a peg ends exactly on its mark, or the page says that it didn't.** It's proved that:
 

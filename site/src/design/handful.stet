@@ -10,14 +10,11 @@ import ../rules/steer { steer }
 import ./copies { copies_alike }
 import ./drag { corner_count, corner_limit }
 import ./grasp { Grasp }
-import ./plane { Spot, rim_radius }
+import ./plane { Spot, places_between }
 import ./symmetry { turned_line, twin_of }
 
 // That's 5 m, about as far as a line can be drawn.
 const longest_lead = 100_000.0
-
-// Past the rim, a path is taken in pieces this long, so that it cuts inside none of the pegs there.
-const rim_piece = 160.0
 
 pub type TooLong {}
 pub type Overwound {}
@@ -87,13 +84,6 @@ fn Handful.follow(edit self, line: [Point]) {
   for _, edit follower in @followers {
     follower.hold.lead(turned_line(line, follower.steps, repeat))
   }
-}
-
-// This leaves out `from`.
-fn places_between(from: Spot, to: Spot) -> List<Point> {
-  if from.within(rim_radius) == from and to.within(rim_radius) == to { return [to.point()] }
-  pieces = (from.distance(to) / rim_piece).ceil().to_int_clamped(low: 1)
-  List.filled_by(pieces, at => from.toward(to, F64(at + 1) / F64(pieces)).point())
 }
 
 // A peg's center is on no side of it, so a hand that stops there is kept on the side it came from.

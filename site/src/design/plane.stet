@@ -4,6 +4,9 @@ import ../rules/geometry { Point, side, squared_distance }
 
 pub const rim_radius = 3020.0
 
+// Past the rim, a path is taken in pieces this long, so that it cuts inside none of the pegs there.
+const rim_piece = 160.0
+
 // The nearest point that's on the board.
 pub fn point_near(x: F64, y: F64) -> Point {
   spot = Spot { x, y }.within(rim_radius)
@@ -27,6 +30,13 @@ pub fn Spot.toward(self, other: Spot, share: F64) -> Spot {
 pub fn Spot.within(self, radius: F64) -> Spot {
   scale = radius / max(@x.hypot(@y), radius)
   Spot { x: @x * scale, y: @y * scale }
+}
+
+// The places on the board that stand for a pointer's straight move. This leaves out `from`.
+pub fn places_between(from: Spot, to: Spot) -> List<Point> {
+  if from.within(rim_radius) == from and to.within(rim_radius) == to { return [to.point()] }
+  pieces = (from.distance(to) / rim_piece).ceil().to_int_clamped(low: 1)
+  List.filled_by(pieces, at => from.toward(to, F64(at + 1) / F64(pieces)).point())
 }
 
 // The edge's nearest point to a place, and the square of the gap. That's rounded only once, so

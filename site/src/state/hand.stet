@@ -3,7 +3,7 @@ import ../design/course { Course }
 import ../design/drag { steps_a_frame }
 import ../design/grasp { Grasp, band_near, bend_near }
 import ../design/handful { Handful }
-import ../design/pen
+import ../design/pen { Stroke, line_through }
 import ../design/plane { Spot }
 import ../design/twins { twins }
 import ../rules/band { Band }
@@ -15,8 +15,6 @@ import ./studio
 
 import widgets/toasts
 
-// A stroke gets a new point each time that the pen has gone this far.
-const pen_spacing = 50.0
 const longest_line = 1500
 
 // The second half of a double click would only undo the first.
@@ -50,8 +48,8 @@ data Holding { handful: Handful, trail: List<Spot>, touch: Touch }
 // A press is a tap until it has moved. The last three are Reshape's.
 type Gesture =
   | idle
-  | pressing(start: Point, peg: Point?)
-  | drawing(stroke: List<Point>)
+  | pressing(start: Touch, trail: List<Spot>)
+  | drawing(Stroke)
   | dragging(Drag)
   | reaching(start: Touch, trail: List<Spot>)
   | holding(Holding)
@@ -70,14 +68,16 @@ pub live is_busy = @gesture is not :idle
 
 pub live is_finishing = @gesture is :dragging(drag) and drag.is_let_go
 
-live pen_places = match @gesture {
-  :drawing(stroke) => stroke
+// The line that's being drawn, and the way that it would close if it were let go now.
+pub live line = match @gesture {
+  :drawing(stroke) => line_through(stroke.places, desk.board.pegs)
   else => List<Point>()
 }
 
-// The line that's being drawn, and the way that it would close if it were let go now.
-pub live line = pen.line_through(@pen_places, desk.board.pegs)
-pub live way_home = pen.way_home(@pen_places, desk.board.pegs)
+pub live way_home = match @gesture {
+  :drawing(stroke) => line_through(stroke.way_home(), desk.board.pegs)
+  else => List<Point>()
+}
 
 // These are drawn in place of the board's bands that have the same indexes.
 pub live bands_in_hand = match @gesture {
@@ -108,7 +108,7 @@ fn peg_in_hand() -> Point? {
   match @gesture {
     :idle if @mode == :draw => peg_under(try @hover)
     :idle => (try bend_under(try @hover)).1
-    :pressing(_, peg) => peg
+    :pressing(start, _) => peg_under(start)
     :dragging(drag) => drag.course.grip.peg(desk.board.pegs)
     :holding(holding) => peg_to_lift_over(holding.touch)
     else => none
@@ -145,7 +145,7 @@ pub fn press(touch: Touch) {
   cancel()
   @holder = touch.device
   match @mode {
-    :draw => @gesture = :pressing(touch.place(), peg_under(touch))
+    :draw => @gesture = :pressing(touch, [touch.spot])
     :reshape => {
       // Only a taut band can be held, so any that are still shrinking finish at once.
       desk.preview(desk.board_at_rest())
@@ -173,17 +173,21 @@ fn move_to(touch: Touch) {
   if @is_busy and @holder != touch.device { return }
   @hover = touch
   if @is_finishing { return }
-  if @gesture is :pressing(start, peg) and distance(start, touch.place()) > touch.tolerance {
-    @gesture = if peg is some(held) {
+  if @gesture is :pressing(start, trail)
+      and distance(start.place(), touch.place()) > touch.tolerance {
+    @gesture = if peg_under(start) is some(held) {
       var course = studio.grab(held)
-      course.extend(Spot.of(start), desk.board.pegs)
+      for spot in trail { course.extend(spot, desk.board.pegs) }
       :dragging(Drag { course, start: desk.board })
     } else {
-      :drawing([start])
+      var stroke = Stroke(start.spot)
+      for spot in trail { stroke.extend(spot, desk.board.pegs) }
+      :drawing(stroke)
     }
   }
 
-  if @gesture is :drawing(_) { draw_to(touch.place()) }
+  if edit @gesture is :pressing(_, trail) { trail.push(touch.spot) }
+  if edit @gesture is :drawing(stroke) { stroke.extend(touch.spot, desk.board.pegs) }
   if edit @gesture is :dragging(drag) { drag.course.extend(touch.spot, desk.board.pegs) }
   if @mode == :reshape { reach_to(touch) }
 }
@@ -248,12 +252,6 @@ pub fn finish_or_cancel() {
   cancel()
 }
 
-fn draw_to(place: Point) {
-  if edit @gesture is :drawing(stroke) and distance(stroke[stroke.size - 1], place) >= pen_spacing {
-    stroke.push(place)
-  }
-}
-
 pub fn release(device: Device) {
   if @holder != device or @is_finishing { return }
   match copy @gesture {
@@ -262,8 +260,8 @@ pub fn release(device: Device) {
       @gesture = :dragging(Drag { ..drag, is_let_go: true })
       return hurry()
     }
-    :pressing(place, peg) => tap(place, peg)
-    :drawing(stroke) => studio.add_loop(stroke)
+    :pressing(start, _) => tap(start.place(), peg_under(start))
+    :drawing(stroke) => studio.add_loop(stroke.closed())
     :holding(holding) => if peg_to_lift_over(holding.touch) is some(peg) {
       studio.lift(holding.handful, peg)
     }
