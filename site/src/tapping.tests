@@ -1,6 +1,12 @@
 // Only a tap that was meant for the board changes it, and it does so once.
 import test_tabs { BrowserTab, css, open_tab, wait }
+import ./design/code
+import ./design/plane { polar }
 import ./gestures { has_peg }
+import ./rules/models { board_of }
+
+import math { tau }
+import random
 
 with test_tabs
 
@@ -33,4 +39,35 @@ test "a swipe straight off the board adds no peg" {
   for label in ["New board", "No pegs", "Guides"] { tab.click(label) }
   swipe(tab, (0, 2950), (0, 4500))
   expect count_pegs(tab) == 0
+}
+
+// Loading a page is slow, so this has a few presses in place of many generated ones.
+test "a press is a tap just if it stays within 5 pixels, wherever it starts and goes" {
+  set_time_limit(120s)
+  pegs = List.filled_by(4, at => polar(2899.0, F64(at) / 4.0))
+  tab = open_sized(390)
+  tab.visit("/#{code.to_link(board_of(pegs, []))}")
+  tab.click("Don't repeat")
+  pixel = 6200.0 / tab.bounding_box(css("#board")).width
+  var rng = random.new(0)
+  for round in 0..32 {
+    // Every other one is on a peg, and most of them head straight out.
+    (angle, radius) = (tau * F64(round) / 8.0, 2740.0 + 155.0 * rng.float())
+    heading = angle + if rng.below(3) == 0 { tau * rng.float() } else { 0.0 }
+    pixels = [4.0, 6.0, 12.0, 90.0][rng.below(4)]
+    from = if pixels < 5.0 { radius } else { radius + 160.0 }
+    (x, y) = (from * angle.cos(), from * angle.sin())
+    tab.point_at(css("#board"), x, y)
+    tab.pointer_down()
+    tab.point_at(
+      css("#board"),
+      x + pixels * pixel * heading.cos(),
+      y + pixels * pixel * heading.sin(),
+    )
+    if rng.below(2) == 0 { tab.point_at(css("#board"), x, y) }
+    tab.pointer_up()
+    wait(1s)
+    expect (count_pegs(tab) != 4) == (pixels < 5.0)
+    if pegs.any(peg => not has_peg(tab, peg.x, peg.y)) or count_pegs(tab) != 4 { tab.click("Undo") }
+  }
 }
