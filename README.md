@@ -185,6 +185,7 @@ These are only tested, all but the last two on generated boards:
 - A peg that's let go finishes its path. After wild scribbling on a full board, that can take a few times
   as long as the drag did. Until then the board and its buttons wait, the drag isn't saved, and Escape
   still takes it back.
+- A press that moves more than 5 pixels, or 8 for a finger, is never a tap, even if it leaves the board.
 - A browser that can't report the moves between two events, as over plain HTTP, gives a coarser path when
   it's busy.
 - The keys move by a sixtieth of the board. That reaches every peg and mark, and they need no finer step.

@@ -10,9 +10,9 @@ import random
 
 with test_tabs
 
-fn open_sized(width: Int) -> BrowserTab {
+fn open_sized(width: Int, height: Int = 800) -> BrowserTab {
   tab = open_tab("/")
-  tab.resize(width, 800)
+  tab.resize(width, height)
   tab.set_frame_rate(4)
   tab
 }
@@ -45,7 +45,7 @@ test "a swipe straight off the board adds no peg" {
 test "a press is a tap just if it stays within 5 pixels, wherever it starts and goes" {
   set_time_limit(120s)
   pegs = List.filled_by(4, at => polar(2899.0, F64(at) / 4.0))
-  tab = open_sized(390)
+  tab = open_sized(900, height: 1000)
   tab.visit("/#{code.to_link(board_of(pegs, []))}")
   tab.click("Don't repeat")
   pixel = 6200.0 / tab.bounding_box(css("#board")).width

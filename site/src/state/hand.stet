@@ -45,13 +45,12 @@ data Drag { course: Course, start: Board, is_let_go: Bool = false }
 // The bands have yet to be led along the `trail`, which ends at the latest touch.
 data Holding { handful: Handful, trail: List<Spot>, touch: Touch }
 
-// A press is a tap until it has moved. The last three are Reshape's.
+// A press is a tap until it has moved. The last two are Reshape's.
 type Gesture =
   | idle
   | pressing(start: Touch, trail: List<Spot>)
   | drawing(Stroke)
   | dragging(Drag)
-  | reaching(start: Touch, trail: List<Spot>)
   | holding(Holding)
   | empty_handed
 
@@ -88,7 +87,7 @@ pub live bands_in_hand = match @gesture {
 // Where a drag would take hold of a band.
 pub live grasp: Grasp? = match @gesture {
   :idle if @mode == :reshape and @hover is some(touch) => band_under(touch)
-  :reaching(start, _) => band_under(start)
+  :pressing(start, _) if @mode == :reshape => band_under(start)
   else => none
 }
 
@@ -108,7 +107,7 @@ fn peg_in_hand() -> Point? {
   match @gesture {
     :idle if @mode == :draw => peg_under(try @hover)
     :idle => (try bend_under(try @hover)).1
-    :pressing(start, _) => peg_under(start)
+    :pressing(start, _) if @mode == :draw => peg_under(start)
     :dragging(drag) => drag.course.grip.peg(desk.board.pegs)
     :holding(holding) => peg_to_lift_over(holding.touch)
     else => none
@@ -144,14 +143,10 @@ pub fn press(touch: Touch) {
   if @is_finishing or (@is_busy and @holder != :keys and @holder != touch.device) { return }
   cancel()
   @holder = touch.device
-  match @mode {
-    :draw => @gesture = :pressing(touch, [touch.spot])
-    :reshape => {
-      // Only a taut band can be held, so any that are still shrinking finish at once.
-      desk.preview(desk.board_at_rest())
-      @gesture = :reaching(touch, [touch.spot])
-    }
-  }
+  @gesture = :pressing(touch, [touch.spot])
+
+  // Only a taut band can be held, so any that are still shrinking finish at once.
+  if @mode == :reshape { desk.preview(desk.board_at_rest()) }
 }
 
 pub fn move_through(touches: [Touch]) {
@@ -173,39 +168,35 @@ fn move_to(touch: Touch) {
   if @is_busy and @holder != touch.device { return }
   @hover = touch
   if @is_finishing { return }
-  if @gesture is :pressing(start, trail)
-      and distance(start.place(), touch.place()) > touch.tolerance {
-    @gesture = if peg_under(start) is some(held) {
-      var course = studio.grab(held)
-      for spot in trail { course.extend(spot, desk.board.pegs) }
-      :dragging(Drag { course, start: desk.board })
-    } else {
-      var stroke = Stroke(start.spot)
-      for spot in trail { stroke.extend(spot, desk.board.pegs) }
-      :drawing(stroke)
-    }
+  if @gesture is :pressing(start, trail) and start.spot.distance(touch.spot) > touch.tolerance {
+    @gesture = begin_moving(start, trail)
   }
 
   if edit @gesture is :pressing(_, trail) { trail.push(touch.spot) }
   if edit @gesture is :drawing(stroke) { stroke.extend(touch.spot, desk.board.pegs) }
   if edit @gesture is :dragging(drag) { drag.course.extend(touch.spot, desk.board.pegs) }
-  if @mode == :reshape { reach_to(touch) }
-}
-
-// Even the moves that are too small to end a tap can take a finger round a peg.
-fn reach_to(touch: Touch) {
-  if @gesture is :reaching(start, trail) and start.spot.distance(touch.spot) > touch.tolerance {
-    @gesture = match band_under(start) {
-      some(found) => :holding(Holding { handful: studio.take_hold(found), trail, touch })
-      none => :empty_handed
-    }
-  }
-
-  if edit @gesture is :reaching(_, trail) { trail.push(touch.spot) }
   if edit @gesture is :holding(holding) {
     holding.trail.push(touch.spot)
     holding.touch = touch
   }
+}
+
+// Even the moves that are too small to end a tap can take a finger round a peg.
+fn begin_moving(start: Touch, trail: [Spot]) -> Gesture {
+  if @mode == :reshape {
+    found = band_under(start) else return :empty_handed
+    return :holding(Holding { handful: studio.take_hold(found), trail, touch: start })
+  }
+
+  if peg_under(start) is some(peg) {
+    var course = studio.grab(peg)
+    for spot in trail { course.extend(spot, desk.board.pegs) }
+    return :dragging(Drag { course, start: desk.board })
+  }
+
+  var stroke = Stroke(start.spot)
+  for spot in trail { stroke.extend(spot, desk.board.pegs) }
+  :drawing(stroke)
 }
 
 // On a busy board, a peg trails behind the pointer, so that the page stays smooth.
@@ -260,25 +251,23 @@ pub fn release(device: Device) {
       @gesture = :dragging(Drag { ..drag, is_let_go: true })
       return hurry()
     }
-    :pressing(start, _) => tap(start.place(), peg_under(start))
+    :pressing(start, _) => if count_tap(start.place()) { tap(start) }
     :drawing(stroke) => studio.add_loop(stroke.closed())
     :holding(holding) => if peg_to_lift_over(holding.touch) is some(peg) {
       studio.lift(holding.handful, peg)
     }
-    :reaching(start, _) => tap_band(start)
     :empty_handed => {}
   }
 
   @gesture = :idle
 }
 
-fn tap(place: Point, peg: Point?) {
-  if not count_tap(place) { return }
-  if peg is some(tapped) { studio.pull_peg(tapped) } else { studio.add_peg(place) }
+fn tap(touch: Touch) {
+  if @mode == :reshape { return tap_band(touch) }
+  if peg_under(touch) is some(peg) { studio.pull_peg(peg) } else { studio.add_peg(touch.place()) }
 }
 
 fn tap_band(touch: Touch) {
-  if not count_tap(touch.place()) { return }
   match bend_under(touch) {
     some((bend, peg)) => studio.lift(studio.take_hold(bend), peg)
     none => studio.pick(band_under(touch))
