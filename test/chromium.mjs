@@ -59,13 +59,15 @@ export const boxOf = (selector) =>
   run(`document.querySelector("${selector}").getBoundingClientRect().toJSON()`);
 
 // Opens the page in a fresh browser. Gives the function from the board's units to the window's.
-export async function open(width, height) {
+export async function open(width, height, { isStill = false } = {}) {
   sessionId = undefined;
   if (browserContextId) await send("Target.disposeBrowserContext", { browserContextId });
   ({ browserContextId } = await send("Target.createBrowserContext"));
   const { targetId } = await send("Target.createTarget", { url: "about:blank", browserContextId });
   ({ sessionId } = await send("Target.attachToTarget", { targetId, flatten: true }));
   await send("Emulation.setDeviceMetricsOverride", { width, height, deviceScaleFactor: 1, mobile: false });
+  const motion = { name: "prefers-reduced-motion", value: isStill ? "reduce" : "no-preference" };
+  await send("Emulation.setEmulatedMedia", { features: [motion] });
   await send("Page.navigate", { url: `http://127.0.0.1:${server.address().port}/` });
   await until(`!!document.querySelector(".band") && !document.querySelector(".slack")`);
 

@@ -71,3 +71,40 @@ test "a press is a tap just if it stays within 5 pixels, wherever it starts and 
     if pegs.any(peg => not has_peg(tab, peg.x, peg.y)) or count_pegs(tab) != 4 { tab.click("Undo") }
   }
 }
+
+// The clicks land on whatever is then under the pointer.
+fn click_times(tab: BrowserTab, times: Int) {
+  for _ in 0..times {
+    tab.pointer_down()
+    tab.pointer_up()
+    wait(120ms)
+  }
+}
+
+test "a double click on an earlier design brings it back as it was" {
+  set_time_limit(120s)
+  tab = open_sized(1280)
+  for label in ["Take off band 1", "Surprise me"].repeat(3) { tab.click(label) }
+  tab.click("Earlier designs")
+  tab.hover(css("dialog li:nth-child(3) .choice"))
+  click_times(tab, 2)
+  expect count_pegs(tab) == 61 and tab.count(css(".band")) == 12
+  tab.reload()
+  expect count_pegs(tab) == 61 and tab.count(css(".band")) == 12
+}
+
+test "a double click on Close doesn't tap the board, but a tap half a second later does" {
+  tab = open_sized(1280)
+  opener = each("Help", "Earlier designs")
+  tab.click(opener)
+  tab.hover("Close")
+  click_times(tab, 2)
+  expect count_pegs(tab) == 61 and tab.is_disabled("Undo")
+
+  tab.click(opener)
+  tab.click("Close")
+  wait(500ms)
+  tab.point_at(css("#board"), 0.0, -2700.0)
+  click_times(tab, 1)
+  expect count_pegs(tab) == 55
+}
