@@ -29,7 +29,7 @@ await once(chromium, "spawn").catch(() => {
 });
 
 const replies = [];
-let unread = "", sessionId, browserContextId;
+let unread = "", sessionId;
 chromium.stdio[4].on("data", (chunk) => {
   const messages = (unread + chunk).split("\0");
   unread = messages.pop();
@@ -48,30 +48,37 @@ export async function until(condition) {
   while (!(await run(condition))) await sleep(50);
 }
 
-export async function click(label) {
+async function find(label) {
   const button = `[...document.querySelectorAll("button, [role=menuitem]")]
     .find((it) => (it.ariaLabel ?? it.textContent) === "${label}")`;
   await until(`!!${button}`);
-  await run(`${button}.click()`);
+  return button;
 }
 
-export const boxOf = (selector) =>
-  run(`document.querySelector("${selector}").getBoundingClientRect().toJSON()`);
+export const click = async (label) => run(`${await find(label)}.click()`);
 
-// Opens the page in a fresh browser. Gives the function from the board's units to the window's.
+const boxOf = (element) => run(`${element}.getBoundingClientRect().toJSON()`);
+
+export async function middleOf(label) {
+  const { x, y, width, height } = await boxOf(await find(label));
+  return { x: x + width / 2, y: y + height / 2 };
+}
+
+// Opens the page as on a first visit. Gives the function from the board's units to the window's.
 export async function open(width, height, { isStill = false } = {}) {
-  sessionId = undefined;
-  if (browserContextId) await send("Target.disposeBrowserContext", { browserContextId });
-  ({ browserContextId } = await send("Target.createBrowserContext"));
-  const { targetId } = await send("Target.createTarget", { url: "about:blank", browserContextId });
-  ({ sessionId } = await send("Target.attachToTarget", { targetId, flatten: true }));
+  if (!sessionId) {
+    const { targetId } = await send("Target.createTarget", { url: "about:blank" });
+    ({ sessionId } = await send("Target.attachToTarget", { targetId, flatten: true }));
+  }
+
+  await run(`localStorage.clear()`);
   await send("Emulation.setDeviceMetricsOverride", { width, height, deviceScaleFactor: 1, mobile: false });
   const motion = { name: "prefers-reduced-motion", value: isStill ? "reduce" : "no-preference" };
   await send("Emulation.setEmulatedMedia", { features: [motion] });
   await send("Page.navigate", { url: `http://127.0.0.1:${server.address().port}/` });
   await until(`!!document.querySelector(".band") && !document.querySelector(".slack")`);
 
-  const board = await boxOf("#board");
+  const board = await boxOf(`document.querySelector("#board")`);
   const scale = board.width / 6200;
   return ([x, y]) => ({ x: board.x + (x + 3100) * scale, y: board.y + (y + 3100) * scale });
 }

@@ -3,18 +3,26 @@
 // double-clicks in Chromium, while the page is held up.
 import assert from "node:assert/strict";
 import { setTimeout as sleep } from "node:timers/promises";
-import { click, close, open, run, send, until } from "./chromium.mjs";
+import { click, close, holdUp, middleOf, open, run, send, until } from "./chromium.mjs";
 
 const mouse = (type, at, more) =>
   send("Input.dispatchMouseEvent", { type, ...at, button: "left", clickCount: 1, ...more });
 
+const byMouse = (at, timestamp) =>
+  ["mousePressed", "mouseReleased"].map((type) => mouse(type, at, { timestamp }));
+
+// A finger doesn't come down in quite the same place twice.
+const byFinger = (at, timestamp, count) => [
+  { type: "touchStart", touchPoints: [{ x: at.x, y: at.y + 12 * count }] },
+  { type: "touchEnd", touchPoints: [] },
+].map((touch) => send("Input.dispatchTouchEvent", { ...touch, timestamp }));
+
 // A hand doesn't wait for the page, so each event is sent on time, and says when that was.
-async function clickTimes(times, at, gap) {
+async function clickTimes(times, at, { by = byMouse, gap = 200 } = {}) {
   const start = Date.now(), sent = [];
   for (let count = 0; count < times; count++) {
-    const timestamp = (start + count * gap) / 1000;
     await sleep(count && gap);
-    for (const type of ["mousePressed", "mouseReleased"]) sent.push(mouse(type, at, { timestamp }));
+    sent.push(...by(at, (start + count * gap) / 1000, count));
   }
 
   await Promise.all(sent);
@@ -47,13 +55,68 @@ async function liftOnHeavyDesign() {
   await run(`document.querySelector(".pick").click()`);
   assert.equal(await firstLength(), "702 cm");
   await slowNextClick();
-  await clickTimes(2, onScreen([40, -2050]), 200);
+  await clickTimes(2, onScreen([40, -2050]));
   assert.equal(await firstLength(), "698 cm");
   await click("Undo");
   assert.equal(await firstLength(), "702 cm");
 }
 
+const listed = ["Take off band 1", "New board", "Honeycomb"];
+
+// Each has the buttons to press first, and then a label or a place on the board to click.
+const targets = [
+  { before: [], at: [0, -2700] },
+  { before: [], at: "Take off band 1" },
+  { before: ["Help"], at: "Close" },
+  { before: ["Help"], at: [2400, 300] },
+  { before: ["Help"], at: "Clear" },
+  { before: [...listed, "Earlier designs"], at: "Design 1: 61 pegs, 12 bands" },
+  { before: listed, at: "Dismiss", size: [390, 440] },
+  { before: ["New board"], at: "Squares" },
+  { before: ["New board"], at: [2400, 300] },
+  { before: ["New board"], at: "Clear" },
+];
+
+async function pageAfter({ before, at, size = [1280, 800] }, act) {
+  const onScreen = await open(...size, { isStill: true });
+  for (const label of before) await click(label);
+  await act(Array.isArray(at) ? onScreen(at) : await middleOf(at));
+  await sleep(150);
+  return run(`[localStorage.design, ...[".peg", ".band", "dialog", "[role=menu]"]
+    .map((it) => document.querySelectorAll(it).length),
+    ...[...document.querySelectorAll("[aria-pressed=true]")].map((it) => it.ariaLabel)]`);
+}
+
+const doubleClicks = {
+  "a mouse, when its first click is slow": (at) => slowNextClick().then(() => clickTimes(2, at)),
+  "a finger, when its first tap is slow": (at) =>
+    slowNextClick().then(() => clickTimes(2, at, { by: byFinger })),
+  "a finger, when the page is already busy": (at) =>
+    Promise.all([holdUp(600), sleep(50).then(() => clickTimes(2, at, { by: byFinger }))]),
+};
+
+async function twiceIsOnce() {
+  const wrong = [];
+  for (const target of targets) {
+    const once = await pageAfter(target, (at) => clickTimes(1, at));
+    for (const [way, act] of Object.entries(doubleClicks)) {
+      if (`${await pageAfter(target, act)}` !== `${once}`) wrong.push(`${target.before}: ${target.at}, by ${way}`);
+    }
+  }
+
+  assert.deepEqual(wrong, []);
+}
+
+// These are heard together, but were made half a second apart.
+async function separateTapsCount() {
+  const page = await pageAfter(targets[0], (at) =>
+    Promise.all([holdUp(800), sleep(50).then(() => clickTimes(2, at, { gap: 500 }))]));
+  assert.equal(page[1], 61);
+}
+
 try {
+  await twiceIsOnce();
+  await separateTapsCount();
   await liftOnHeavyDesign();
 } finally {
   await close();

@@ -28,6 +28,9 @@ claim never uses Board.pull_peg except [studio.pull_peg]
 // A band gets across a peg only by a lift, which is a change of its own too.
 claim never uses lift.lifted except [studio.lift]
 
+// A busy page runs a handler long after its event, so a gesture is timed by its events' own stamps.
+claim never uses Clock.now
+
 view Page() {
   var listener = shortcuts.Listener()
   var shows_gallery = false
