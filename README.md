@@ -189,8 +189,12 @@ These are only tested, all but the last two on generated boards:
 - A browser that can't report the moves between two events, as over plain HTTP, gives a coarser path when
   it's busy.
 - The keys move by a sixtieth of the board. That reaches every peg and mark, and they need no finer step.
-- In Reshape, a band is in reach from as far away as a peg is, and a double click counts as one tap. The
-  picked band's copies all stand out, and the numbers are for the one that you touched.
+- A double click or double tap does what one click does, on the board, and on anything that its first click
+  closes or takes away. Its second press comes within 0.4 s of the first one's release, by when they were
+  made and not when the page heard them. On the board it's nearer than two pegs can stand, or within 16
+  pixels for a finger. Elsewhere it's within 10 pixels, or 32 for a finger. If it moves on, it's still a drag.
+- In Reshape, a band is in reach from as far away as a peg is. The picked band's copies all stand out, and
+  the numbers are for the one that you touched.
 - A copy *lies as the held one does* if it's within 0.6 mm of that one turned, all the way round, and runs
   the same way. Every such copy moves with the hand, and one with no twin snaps back when you let go.
 - A lift takes a band to the peg's other side. If the peg barely bent it, it then bends round that side.
@@ -225,12 +229,12 @@ extra/zoomable, since that pans by dragging, and here a drag draws a loop or mov
     stet run --watch    # serves it, and needs Node 22.15 or later
     stet prove          # proves the claims
     stet test           # runs the tests, some of them in Chromium
-    stet test --scripts # also drags a peg and a band in a Chromium that's held up
+    stet test --scripts # also drags and double-clicks in a Chromium that's held up
     stet release        # writes the site to site/dist
 
 | In site/src | What it has |
 |-|-|
 | rules/ | Exact geometry, bands and the board, with their claims. Start at route.stet, band.stet, tighten.stet and lift.stet |
 | design/ | Plain functions on top of those: symmetry, dragging, guides, reshaping, layouts, color and the saved format |
-| state/ | The page's vars: the board and its history, the gesture in hand, saving, earlier designs and sound |
+| state/ | The page's vars: the board and its history, the gesture in hand, double clicks, saving, earlier designs and sound |
 | views/ | The board's picture and the controls |

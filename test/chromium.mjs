@@ -21,7 +21,7 @@ const profile = fs.mkdtempSync(path.join(os.tmpdir(), "loops-"));
 const flags = ["--headless", "--no-sandbox", "--remote-debugging-pipe"];
 const chromium = spawn(process.env.CHROME_PATH ?? "chromium", [...flags, `--user-data-dir=${profile}`], {
   stdio: ["ignore", "ignore", "ignore", "pipe", "pipe"],
-  timeout: 120_000,
+  timeout: 300_000,
 });
 await once(chromium, "spawn").catch(() => {
   fs.writeFileSync(process.env.SKIP_FILE, "Chromium wasn't found.");

@@ -3,6 +3,7 @@
 // double-clicks in Chromium, while the page is held up.
 import assert from "node:assert/strict";
 import { setTimeout as sleep } from "node:timers/promises";
+import { isDeepStrictEqual } from "node:util";
 import { click, close, holdUp, middleOf, open, run, send, until } from "./chromium.mjs";
 
 const mouse = (type, at, more) =>
@@ -71,7 +72,7 @@ const targets = [
   { before: ["Help"], at: [2400, 300] },
   { before: ["Help"], at: "Clear" },
   { before: [...listed, "Earlier designs"], at: "Design 1: 61 pegs, 12 bands" },
-  { before: listed, at: "Dismiss", size: [390, 440] },
+  { before: listed, at: "Dismiss", size: [390, 400] },
   { before: ["New board"], at: "Squares" },
   { before: ["New board"], at: [2400, 300] },
   { before: ["New board"], at: "Clear" },
@@ -80,11 +81,18 @@ const targets = [
 async function pageAfter({ before, at, size = [1280, 800] }, act) {
   const onScreen = await open(...size, { isStill: true });
   for (const label of before) await click(label);
+  await run(`addEventListener("click", () => (window.wasClicked = true), { capture: true })`);
   await act(Array.isArray(at) ? onScreen(at) : await middleOf(at));
+
+  // A finger's click comes a little after it's lifted.
+  await until(`window.wasClicked`);
   await sleep(150);
-  return run(`[localStorage.design, ...[".peg", ".band", "dialog", "[role=menu]"]
-    .map((it) => document.querySelectorAll(it).length),
-    ...[...document.querySelectorAll("[aria-pressed=true]")].map((it) => it.ariaLabel)]`);
+  return run(`({
+    design: localStorage.design,
+    pegs: document.querySelectorAll(".peg").length,
+    isCovered: !!document.querySelector("dialog, [role=menu]"),
+    choices: [...document.querySelectorAll("[aria-pressed=true]")].map((it) => it.ariaLabel),
+  })`);
 }
 
 const doubleClicks = {
@@ -99,8 +107,10 @@ async function twiceIsOnce() {
   const wrong = [];
   for (const target of targets) {
     const once = await pageAfter(target, (at) => clickTimes(1, at));
+    assert.equal(once.isCovered, false);
     for (const [way, act] of Object.entries(doubleClicks)) {
-      if (`${await pageAfter(target, act)}` !== `${once}`) wrong.push(`${target.before}: ${target.at}, by ${way}`);
+      const twice = await pageAfter(target, act);
+      if (!isDeepStrictEqual(twice, once)) wrong.push(`${target.before}: ${target.at}, by ${way}`);
     }
   }
 
@@ -111,7 +121,7 @@ async function twiceIsOnce() {
 async function separateTapsCount() {
   const page = await pageAfter(targets[0], (at) =>
     Promise.all([holdUp(800), sleep(50).then(() => clickTimes(2, at, { gap: 500 }))]));
-  assert.equal(page[1], 61);
+  assert.equal(page.pegs, 61);
 }
 
 try {

@@ -1,3 +1,4 @@
+import widgets/dialog
 import widgets/shortcuts
 import widgets/toasts
 import widgets/tooltips
@@ -6,6 +7,7 @@ import ./design/symmetry
 import ./rules/band { Band }
 import ./rules/board { Board }
 import ./rules/lift
+import ./state/clicks
 import ./state/commands
 import ./state/hand
 import ./state/studio
@@ -13,6 +15,7 @@ import ./views/brush { Dyes, Repeats }
 import ./views/bundles { Bundles }
 import ./views/gallery { Gallery }
 import ./views/help { Help }
+import ./views/modal
 import ./views/modes { Modes }
 import ./views/picture { Picture }
 import ./views/starts { Starts }
@@ -31,6 +34,9 @@ claim never uses lift.lifted except [studio.lift]
 // A busy page runs a handler long after its event, so a gesture is timed by its events' own stamps.
 claim never uses Clock.now
 
+// Every dialog notes its clicks, so that a double click can't go through it as it closes.
+claim never uses dialog.Dialog except [modal.Modal]
+
 view Page() {
   var listener = shortcuts.Listener()
   var shows_gallery = false
@@ -38,6 +44,8 @@ view Page() {
   <main
     class="dark studio"
     on.keydown={if @listener.press(event, commands.all) is some(command) { commands.run(command) }}
+    on.pointerdown={clicks.note_press(event)}
+    on.pointerup={clicks.note_release(event)}
   >
     <div class="title">
       <hgroup>

@@ -108,3 +108,41 @@ test "a double click on Close doesn't tap the board, but a tap half a second lat
   click_times(tab, 1)
   expect count_pegs(tab) == 55
 }
+
+test "a tap counts half a second after another in the same place, or at once somewhere else" {
+  tab = open_sized(1280)
+  tab.click("Don't repeat")
+  tab.point_at(css("#board"), 0.0, -2700.0)
+  click_times(tab, 1)
+  tab.point_at(css("#board"), 200.0, -2700.0)
+  click_times(tab, 1)
+  expect not has_peg(tab, 0, -2700) and has_peg(tab, 200, -2700)
+  wait(380ms)
+  click_times(tab, 1)
+  expect count_pegs(tab) == 60
+}
+
+test "two quick clicks on Undo undo twice, and on Sound they turn it on and off" {
+  tab = open_sized(1280)
+  for label in ["Take off band 3", "Take off band 1"] { tab.click(label) }
+  for label in ["Undo", "Sound"] {
+    tab.hover(label)
+    click_times(tab, 2)
+  }
+
+  expect tab.count(css(".band")) == 18 and tab.attribute("Sound", "aria-pressed") == "false"
+}
+
+test "right after a click has closed something, a drag from there still works, and so do the keys" {
+  tab = open_sized(1280)
+  tab.click("Help")
+  tab.hover("Close")
+  click_times(tab, 1)
+  tab.pointer_down()
+  tab.point_at(css("#board"), 0.0, 0.0)
+  expect tab.count(css(".panel[inert]")) == 1
+  tab.pointer_up()
+  wait(1s)
+  tab.press_in("Clear", "enter")
+  expect tab.count(css(".band")) == 0
+}

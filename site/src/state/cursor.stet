@@ -6,17 +6,19 @@ import ./hand { Touch }
 pub var place = center
 pub var is_shown = false
 
-live touch = Touch { device: :keys, spot: Spot.of(@place), tolerance: 20.0 }
+fn touch_at(time: F64) -> Touch {
+  Touch { device: :keys, spot: Spot.of(@place), tolerance: 20.0, time }
+}
 
 pub fn hear(event: KeyEvent) {
   if event.ctrl or event.meta or event.alt { return }
   step = if event.shift { 500.0 } else { 100.0 }
   match event.key {
-    "ArrowLeft" => move_by(-step, 0.0)
-    "ArrowRight" => move_by(step, 0.0)
-    "ArrowUp" => move_by(0.0, -step)
-    "ArrowDown" => move_by(0.0, step)
-    " " | "Enter" => if not event.repeat { press_or_release() }
+    "ArrowLeft" => move_by(-step, 0.0, event.time_stamp)
+    "ArrowRight" => move_by(step, 0.0, event.time_stamp)
+    "ArrowUp" => move_by(0.0, -step, event.time_stamp)
+    "ArrowDown" => move_by(0.0, step, event.time_stamp)
+    " " | "Enter" => if not event.repeat { press_or_release(touch_at(event.time_stamp)) }
     else => return
   }
 
@@ -24,13 +26,13 @@ pub fn hear(event: KeyEvent) {
   event.prevent_default()
 }
 
-fn move_by(x: F64, y: F64) {
+fn move_by(x: F64, y: F64, time: F64) {
   @place = point_near(F64(@place.x) + x, F64(@place.y) + y)
-  hand.move_through([@touch])
+  hand.move_through([touch_at(time)])
 }
 
-fn press_or_release() {
-  if hand.is_busy and not hand.is_finishing { hand.release(:keys) } else { hand.press(@touch) }
+fn press_or_release(touch: Touch) {
+  if hand.is_busy and not hand.is_finishing { hand.release(touch) } else { hand.press(touch) }
 }
 
 // Anything that the keys had begun is dropped.

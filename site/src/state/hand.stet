@@ -7,18 +7,16 @@ import ../design/pen { Stroke, line_through }
 import ../design/plane { Spot }
 import ../design/twins { twins }
 import ../rules/band { Band }
-import ../rules/board { Board, are_apart }
+import ../rules/board { Board, peg_gap }
 import ../rules/collar { collar_radius }
 import ../rules/geometry { Point, distance, squared_distance }
+import ./clicks { double_click_ms }
 import ./desk
 import ./studio
 
 import widgets/toasts
 
 const longest_line = 1500
-
-// The second half of a double click would only undo the first.
-const double_tap_time = 350ms
 
 // A peg that's let go covers about the board's width at once, unless that would hold the page up.
 const hurried_steps = 130
@@ -32,7 +30,8 @@ pub table Mode | label: Str | advice: Str {
 pub type Device = keys | pointer(id: Int)
 
 // `tolerance` is how far this pointer may be from what it means, which is more for a finger.
-pub data Touch { device: Device, spot: Spot, tolerance: F64 }
+// `time` is its event's stamp. A stray press was meant for something that has just closed.
+pub data Touch { device: Device, spot: Spot, tolerance: F64, time: F64, is_stray: Bool = false }
 
 fn Touch.place(self) -> Point { @spot.point() }
 
@@ -61,7 +60,9 @@ var gesture = Gesture.idle
 var holder = Device.keys
 
 var hover: Touch? = none
-var last_tap: (Point, Moment)? = none
+
+// It has the time of its release.
+var last_tap: Touch? = none
 
 pub live is_busy = @gesture is not :idle
 
@@ -151,9 +152,10 @@ pub fn press(touch: Touch) {
 
 pub fn move_through(touches: [Touch]) {
   for touch in touches { move_to(touch) }
-  if @line.size >= longest_line {
+  if @gesture is :drawing(stroke) and @line.size >= longest_line {
     toasts.show("That's as long as a band can be.")
-    release(@holder)
+    studio.add_loop(stroke.closed())
+    @gesture = :idle
   }
 
   if edit @gesture is :holding(holding) {
@@ -243,15 +245,18 @@ pub fn finish_or_cancel() {
   cancel()
 }
 
-pub fn release(device: Device) {
-  if @holder != device or @is_finishing { return }
+pub fn release(touch: Touch) {
+  if @holder != touch.device or @is_finishing { return }
   match copy @gesture {
     :idle => return
     :dragging(drag) => {
       @gesture = :dragging(Drag { ..drag, is_let_go: true })
       return hurry()
     }
-    :pressing(start, _) => if count_tap(start.place()) { tap(start) }
+    :pressing(start, _) => if not start.is_stray and not repeats_last_tap(start) {
+      @last_tap = Touch { ..start, time: touch.time }
+      tap(start)
+    }
     :drawing(stroke) => studio.add_loop(stroke.closed())
     :holding(holding) => if peg_to_lift_over(holding.touch) is some(peg) {
       studio.lift(holding.handful, peg)
@@ -274,17 +279,12 @@ fn tap_band(touch: Touch) {
   }
 }
 
-// Returns false for the second half of a double click.
-fn count_tap(place: Point) -> Bool {
-  now = Clock.now()
-  if @last_tap is some((earlier, time))
-      and now - time < double_tap_time
-      and not are_apart(earlier, place) {
-    return false
-  }
-
-  @last_tap = (place, now)
-  true
+// The second half of a double click would only undo the first. A finger's can be further off than
+// the next peg could be.
+fn repeats_last_tap(press: Touch) -> Bool {
+  last = @last_tap else return false
+  press.time - last.time < double_click_ms
+    and last.spot.distance(press.spot) < max(F64(peg_gap), 2.0 * press.tolerance)
 }
 
 pub fn interrupt(device: Device) {

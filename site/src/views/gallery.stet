@@ -7,12 +7,12 @@ import ../rules/board { Board }
 import ../rules/geometry { perimeter }
 import ../state/earlier
 import ../state/studio
+import ./modal { Modal }
 
 import icons { Icon }
-import widgets/dialog
 
 pub view Gallery(on.close) {
-  <dialog.Dialog class="gallery" aria-labelledby="gallery-title" on.close={on.close()}>
+  <Modal class="gallery" aria-labelledby="gallery-title" on.close={on.close()}>
     <header>
       <h2 id="gallery-title">"Earlier designs"</h2>
       <button on.click={on.close()}>"Close"</button>
@@ -31,7 +31,7 @@ pub view Gallery(on.close) {
         <Tile design={design} number={at + 1} on.pick={on.close()}/>
       }
     </ul>
-  </dialog.Dialog>
+  </Modal>
 }
 
 view Tile(design: Text, number: Int, on.pick) {

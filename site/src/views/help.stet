@@ -1,9 +1,9 @@
-import widgets/dialog
 import widgets/shortcuts
 import ../state/commands
+import ./modal { Modal }
 
 pub view Help() {
-  <dialog.Dialog aria-label="How it works" on.close={commands.close_help()}>
+  <Modal aria-label="How it works" on.close={commands.close_help()}>
     // Otherwise Close would have the focus, and a phone would start at the bottom.
     <h2 tabindex="-1" autofocus>"How it works"</h2>
     <div class="stack">
@@ -34,5 +34,5 @@ pub view Help() {
     </div>
     <shortcuts.Sheet commands={commands.all}/>
     <footer><button class="primary" on.click={commands.close_help()}>"Close"</button></footer>
-  </dialog.Dialog>
+  </Modal>
 }

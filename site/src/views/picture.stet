@@ -4,6 +4,7 @@ import ../design/paths { closed_path, open_path }
 import ../design/plane { Spot }
 import ../rules/band { Band }
 import ../rules/clearance { peg_radius }
+import ../state/clicks
 import ../state/hand
 import ../state/cursor
 import ../state/desk
@@ -21,6 +22,7 @@ fn touch_of(event: PointerEvent) -> hand.Touch {
     device: :pointer(event.id),
     spot: Spot { x: event.x * pixel - half_width, y: event.y * pixel - half_width },
     tolerance: pixel * if event.touch { 8.0 } else { 5.0 },
+    time: event.time_stamp,
   }
 }
 
@@ -37,7 +39,7 @@ fn moves_in(event: PointerEvent) -> List<hand.Touch> {
 fn press(event: PointerEvent) {
   if event.button != 0 { return }
   cursor.put_away()
-  hand.press(touch_of(event))
+  hand.press(hand.Touch { ..touch_of(event), is_stray: clicks.is_stray(event) })
 }
 
 pub view Picture() {
@@ -58,7 +60,7 @@ pub view Picture() {
     on.pointerleave={hand.leave()}
     on.pointerdown={press(event)}
     on.pointermove={hand.move_through(moves_in(event))}
-    on.pointerup={hand.release(:pointer(event.id))}
+    on.pointerup={hand.release(touch_of(event))}
     on.pointercancel={hand.interrupt(:pointer(event.id))}
   >
     <Backdrop/>
