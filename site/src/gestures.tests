@@ -53,3 +53,7 @@ pub fn open_rings() -> BrowserTab {
 pub fn measures(tab: BrowserTab) -> List<Text> { tab.texts(css(".measures")) }
 
 pub const round_top_two: List<(Int, Int)> = box(-250, -2950, 250, -1800)
+
+pub fn repeat_on(tab: BrowserTab) -> Int {
+  tab.texts(css(".repeat[aria-pressed=true]")).join("").to_int() else panic("one is chosen")
+}

@@ -1,4 +1,5 @@
 import test_tabs { css, open_tab, wait }
+import ../gestures { repeat_on, stroke }
 
 with test_tabs
 
@@ -28,4 +29,18 @@ test "a surprise replaces the design, and none of it is picked" {
   tab.click("Surprise me")
   wait(3s)
   expect tab.count(css(".pick[aria-pressed=false]")) == 3 and tab.texts(css(".measures")) != first
+}
+
+test "Undo and Redo across a new board bring back each design's Repeat, and others leave it" {
+  tab = open_tab("/")
+  tab.set_frame_rate(4)
+  for label in ["New board", "Squares", "Undo"] { tab.click(label) }
+  expect repeat_on(tab) == 6
+  tab.click("Redo")
+  expect repeat_on(tab) == 4
+  tab.click("Undo")
+  stroke(tab, [(0, -2700)])
+  expect tab.count(css(".peg")) == 55
+  for label in ["Repeat 3 times", "Undo"] { tab.click(label) }
+  expect tab.count(css(".peg")) == 61 and repeat_on(tab) == 3
 }
