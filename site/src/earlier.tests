@@ -1,7 +1,7 @@
 import test_tabs { BrowserTab, css, open_tab, wait }
 import ./design/layouts { Layout }
 import ./rules/family { Dye }
-import ./gestures { stroke }
+import ./gestures { repeat_on, stroke }
 import ./state/keeping { link_from, link_to }
 
 import json
@@ -159,12 +159,18 @@ test "if a design can't be stored, the page says so, and Undo brings it back" {
 // The model knows a design only by its link.
 data Own { link: Text, is_worked_on: Bool }
 
-// `own` isn't on the board while `shared` is.
-data Seen { own: Own, shared: Text? = none }
+// `own` isn't on the board while `shared` is. A design keeps its number as it's changed.
+data Seen { own: Own, shared: Text? = none, number: Int = 0 }
 
 fn Seen.link(self) -> Text { @shared else @own.link }
 
-data Model { seen: List<Seen>, at: Int = 0, listed: List<Text> = [] }
+// `repeats` has each design's Repeat from when it was last on the board, by its number.
+data Model {
+  seen: List<Seen>,
+  at: Int = 0,
+  listed: List<Text> = [],
+  repeats: Map<Int, Int> = Map(),
+}
 
 fn Model.now(self) -> Seen { @seen[@at] }
 
@@ -173,29 +179,48 @@ fn Model.go_on(edit self, next: Seen) {
   @seen = @seen[..@at] + [next]
 }
 
-fn Model.replace_own(edit self, next: Own) {
+fn Model.new_number(self) -> Int { @repeats.size }
+
+fn Model.replace_own(edit self, next: Own, number: Int) {
   own = @now().own
   if own.is_worked_on {
     @listed = [own.link] + @listed.filter(link => link != own.link)
   }
 
-  @go_on(Seen { own: next })
+  @go_on(Seen { own: next, number })
 }
 
 fn Model.start_afresh(edit self, link: Text) {
   fresh = Own { link, is_worked_on: false }
-  if @now() != (Seen { own: fresh }) { @replace_own(fresh) }
+  if @now().own != fresh or @now().shared is not none { @replace_own(fresh, @new_number()) }
 }
 
 fn Model.change(edit self, link: Text) {
   if link == @now().link() { return }
   changed = Own { link, is_worked_on: true }
-  if @now().shared is none { @go_on(Seen { own: changed }) } else { @replace_own(changed) }
+  number = @now().number
+  if @now().shared is none {
+    @go_on(Seen { own: changed, number })
+  } else {
+    @replace_own(changed, number)
+  }
 }
 
-type Step = tap | clear | surprise | new_board | open | pick | remove | undo | redo | reload
+type Step =
+  | tap
+  | clear
+  | surprise
+  | new_board
+  | open
+  | pick
+  | remove
+  | undo
+  | redo
+  | reload
+  | repeat
 
 fn take_step(tab: BrowserTab, edit model: Model, step: Step, choice: Int) {
+  model.repeats[model.now().number] = repeat_on(tab)
   match step {
     :tap => {
       wait(400ms)
@@ -218,12 +243,12 @@ fn take_step(tab: BrowserTab, edit model: Model, step: Step, choice: Int) {
     :open => {
       link = link_to(Dye.all[choice % 2])
       tab.visit(link)
-      model.go_on(Seen { ..model.now(), shared: link })
+      model.go_on(Seen { ..model.now(), shared: link, number: model.new_number() })
     }
     :pick => if not model.listed.is_empty() {
       at = choice % model.listed.size
       pick(tab, at + 1)
-      model.replace_own(Own { link: model.listed[at], is_worked_on: true })
+      model.replace_own(Own { link: model.listed[at], is_worked_on: true }, model.new_number())
     }
     :remove => if not model.listed.is_empty() {
       at = choice % model.listed.size
@@ -242,6 +267,7 @@ fn take_step(tab: BrowserTab, edit model: Model, step: Step, choice: Int) {
       tab.reload()
       model = Model { seen: [Seen { own: model.now().own }], listed: model.listed }
     }
+    :repeat => tab.click("Repeat {[2, 3, 5, 8][choice % 4]} times")
   }
 }
 
@@ -264,4 +290,21 @@ test "just the worked-on designs that were replaced are kept, whatever is done i
   }
 
   expect count_listed(tab) == model.listed.size
+}
+
+// Undo and Redo come far more often here, so that they go back and forth over several designs.
+test "each design comes back with the Repeat that it last had, whatever is done in between" {
+  set_time_limit(120s)
+  steps = [Step.undo, :undo, :redo, :repeat].repeat(3)
+    + [:tap, :clear, :surprise, :new_board, :open, :pick]
+  tab = open_tab("/")
+  tab.set_frame_rate(4)
+  var model = Model { seen: [Seen { own: Own { link: link_from(tab), is_worked_on: false } }] }
+  var rng = random.new(each(0..3))
+  for _ in 0..80 {
+    step = steps[rng.below(steps.size)]
+    take_step(tab, edit model, step, rng.below(100))
+    expect link_from(tab) == model.now().link()
+    if step is :undo | :redo { expect repeat_on(tab) == model.repeats[model.now().number] }
+  }
 }
