@@ -215,6 +215,9 @@ These are only tested, all but the last two on generated boards:
   saves yours again. Tabs share one design, and a change in one clears the others' Undo.
 - A design is *worked on* once you've changed it, and undoing every change makes it untouched again. One
   that was picked from Earlier designs counts as worked on, and so does a save that doesn't say.
+- When Undo or Redo crosses Surprise me, New board, a pick from Earlier designs or an opened link, Repeat goes
+  back to what it was when that design was last on the board. Any other Undo or Redo leaves Repeat alone, and
+  choosing one with no band picked isn't a change.
 - Undo and Redo never change Earlier designs. A design that you pick keeps its place there. If it's the
   oldest of 20, and another has to go in, the next oldest goes in its stead.
 - If a design can't be stored there, the page says so, and only Undo brings it back.

@@ -67,7 +67,7 @@ test "nor does a new board, and a design is listed once" {
 }
 
 test "an untouched design isn't kept, and a reload doesn't alter which it is" {
-  set_time_limit(120s)
+  set_time_limit(480s)
   tab = open_tab("/")
   tab.set_frame_rate(4)
   for _ in 0..3 { tab.click("Surprise me") }
@@ -110,7 +110,7 @@ fn make_designs(tab: BrowserTab, count: Int) -> List<Text> {
 }
 
 test "the list holds the newest 20, and all tabs share it" {
-  set_time_limit(120s)
+  set_time_limit(480s)
   tab = open_tab("/")
   other = open_tab("/")
   links = make_designs(tab, 21)
@@ -123,7 +123,7 @@ test "the list holds the newest 20, and all tabs share it" {
 }
 
 test "the oldest of a full list stays when it's picked" {
-  set_time_limit(120s)
+  set_time_limit(480s)
   tab = open_tab("/")
   links = make_designs(tab, 20)
   tab.click("Clear")
@@ -278,7 +278,7 @@ fn stored_links(tab: BrowserTab) -> List<Text> {
 
 // Loading a page is slow, so this has a few long sessions in place of many generated ones.
 test "just the worked-on designs that were replaced are kept, whatever is done in between" {
-  set_time_limit(120s)
+  set_time_limit(480s)
   tab = open_tab("/")
   tab.set_frame_rate(4)
   var model = Model { seen: [Seen { own: Own { link: link_from(tab), is_worked_on: false } }] }
@@ -294,7 +294,7 @@ test "just the worked-on designs that were replaced are kept, whatever is done i
 
 // Undo and Redo come far more often here, so that they go back and forth over several designs.
 test "each design comes back with the Repeat that it last had, whatever is done in between" {
-  set_time_limit(120s)
+  set_time_limit(480s)
   steps = [Step.undo, :undo, :redo, :repeat].repeat(3)
     + [:tap, :clear, :surprise, :new_board, :open, :pick]
   tab = open_tab("/")

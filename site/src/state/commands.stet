@@ -1,6 +1,5 @@
 // What the buttons and the keys can ask for.
 import widgets/shortcuts
-import ./desk
 import ./hand
 import ./studio
 
@@ -23,8 +22,8 @@ pub fn run(command: Command) {
   if command is :undo | :cancel or not hand.is_finishing { hand.cancel() }
   studio.select(none)
   match command {
-    :undo => if not was_busy { desk.step_back() }
-    :redo => if not hand.is_busy { desk.step_forward() }
+    :undo => if not was_busy { studio.take_step(:back) }
+    :redo => if not hand.is_busy { studio.take_step(:forward) }
     :cancel => {}
     :help => @shows_help = true
   }

@@ -3,6 +3,7 @@ import extra/undo
 import ../design/code { Design }
 import ../design/patterns
 import ../rules/board { Board }
+import ../rules/family { Repeat }
 import ../rules/tighten { full_reach }
 import ./earlier
 
@@ -12,8 +13,9 @@ const doubling_ms = 85.0
 const passes_a_frame = 2
 
 // What Undo brings back. Its boards are at rest. One's own stays here while someone else's is
-// shown.
-pub type Step { own: Design, shared: Board? = none }
+// shown. `design_number` goes up each time that another design is put on the board. `repeat` is the
+// one that was chosen when this step was left for another design's.
+pub type Step { own: Design, shared: Board? = none, design_number: Int = 0, repeat: Repeat = 1 }
 
 // This is what's drawn, so it may be slack, or partway through a drag.
 pub var board = patterns.opening()
@@ -52,14 +54,17 @@ pub fn finish_change(before: Board) {
   go_on_to(Design { board: after, is_worked_on: true })
 }
 
-// Puts another design on the board, as a change that Undo can take back.
-pub fn replace_with(next: Design, picked: Text? = none) {
+// Puts another design on the board, as a change that Undo can take back. Here and below, `repeat`
+// is the one that's chosen for the design that's being left.
+pub fn replace_with(next: Design, repeat: Repeat, picked: Text? = none) {
   @board = next.board
   @reach = first_reach
   own = Design { ..next, board: next.board.settled() }
-  if picked is none and @step == (Step { own }) { return }
+  if picked is none and @step.own == own and @step.shared is none { return }
   keep_own(picked)
+  @step.repeat = repeat
   go_on_to(own)
+  @step.design_number += 1
 }
 
 fn keep_own(picked: Text?) {
@@ -68,14 +73,16 @@ fn keep_own(picked: Text?) {
 
 fn go_on_to(take own: Design) {
   @history.record(@step)
-  @step = Step { own }
+  @step = Step { own, design_number: @step.design_number }
   @edits += 1
 }
 
 // Shows someone else's board, which isn't an edit.
-pub fn visit(take theirs: Board) {
+pub fn visit(take theirs: Board, repeat: Repeat) {
+  @step.repeat = repeat
   @history.record(@step)
   @step.shared = theirs
+  @step.design_number += 1
   @board = theirs
 }
 
@@ -85,15 +92,19 @@ pub fn begin_with(first: Design) {
   @board = first.board
 }
 
-pub fn step_back() {
-  if @history.undo(edit @step) { show_step() }
-}
+pub type Way = back | forward
 
-pub fn step_forward() {
-  if @history.redo(edit @step) { show_step() }
-}
+// Undo or Redo. If it comes to another design, `repeat` goes back to what it was for that one.
+pub fn take_step(way: Way, edit repeat: Repeat) {
+  left = @step.design_number
+  @step.repeat = repeat
+  has_moved = match way {
+    :back => @history.undo(edit @step)
+    :forward => @history.redo(edit @step)
+  }
 
-fn show_step() {
+  if not has_moved { return }
+  if @step.design_number != left { repeat = @step.repeat }
   @board = board_at_rest()
   @edits += 1
 }

@@ -45,8 +45,7 @@ task open_link {
   if fragment.is_empty() { return }
   if code.from_link(fragment) is some(board) {
     hand.finish_or_cancel()
-    desk.visit(board)
-    studio.suit_board()
+    studio.visit(board)
     toasts.show("This is a shared design. Change anything to make it yours.")
   } else {
     toasts.show("That link's design couldn't be read. It may have been cut short.", kind: :error)

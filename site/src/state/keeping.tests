@@ -3,7 +3,7 @@ import ../rules/board { Board }
 import ../rules/family { Dye }
 import ../rules/geometry { center }
 import ../rules/models { board_of, square }
-import ../gestures { box, extent, has_peg, open_rings, round_top_two, stroke, trace_out }
+import ../gestures { box, extent, has_peg, open_rings, repeat_on, round_top_two, stroke, trace_out }
 
 import random
 
@@ -91,6 +91,14 @@ test "a link that opens in a new tab can be undone, back to the saved design" {
   expect other.count(css(".band")) == 18
   other.click("Undo")
   expect other.count(css(".band")) == 12
+}
+
+test "the saved design then has its own Repeat" {
+  open_tab("/").click("Take off band 1")
+  tab = open_tab(link_to(:rose))
+  expect repeat_on(tab) == 1
+  tab.click("Undo")
+  expect repeat_on(tab) == 6
 }
 
 test "going back from one link to another doesn't replace the saved design" {

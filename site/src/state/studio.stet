@@ -82,9 +82,16 @@ pub fn surprise() {
 }
 
 pub fn bring_back(board: Board) {
-  desk.replace_with(Design { board, is_worked_on: true }, picked: code.encode(board))
+  desk.replace_with(Design { board, is_worked_on: true }, @repeat, picked: code.encode(board))
   suit_board()
 }
+
+pub fn visit(board: Board) {
+  desk.visit(board, @repeat)
+  suit_board()
+}
+
+pub fn take_step(way: desk.Way) { desk.take_step(way, edit @repeat) }
 
 // For a board that has come from elsewhere, go on with its newest band's repeat, or else its pegs'.
 pub fn suit_board() {
@@ -94,8 +101,8 @@ pub fn suit_board() {
 
 fn start_from(take next: Board, suited: Repeat) {
   @selected_id = none
+  desk.replace_with(Design { board: next, is_worked_on: false }, @repeat)
   @repeat = suited
-  desk.replace_with(Design { board: next, is_worked_on: false })
 }
 
 pub fn add_loop(stroke: [Point]) {
