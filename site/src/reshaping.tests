@@ -3,6 +3,7 @@ import test_tabs { BrowserTab, css, open_tab, wait }
 import ./design/code
 import ./design/copies { spokes }
 import ./design/poster { poster }
+import ./design/symmetry { turned }
 import ./gestures { box, extent, measures, stroke, trace_out }
 import ./rules/board { Board }
 import ./rules/geometry { Point }
@@ -305,5 +306,23 @@ test "the switch is in view with the board, and the line under the title follows
   expect tab.bounding_box(css("#board")) == before
   for shown in [before, tab.bounding_box("Reshape")] {
     expect shown.y >= 0.0 and shown.y + shown.height <= F64(height)
+  }
+}
+
+test "copies that run straight past a peg all leave it out of the count, and don't lift off it" {
+  set_time_limit(120s)
+  tab = open_tab("/")
+  tab.set_frame_rate(4)
+  for label in ["New board", "Rings", "Repeat 12 times"] { tab.click(label) }
+  stroke(tab, box(-300, -2900, 300, -400))
+  expect measures(tab) == ["2 pegs, 22 cm"]
+
+  link = link_from(tab)
+  tab.click("Reshape")
+  tab.click(css(".pick"))
+  for steps in 0..12 {
+    middle = turned(Point(0, -2050), steps, 12)
+    stroke(tab, [(middle.x, middle.y)])
+    expect link_from(tab) == link and tab.attribute(css(".pick"), "aria-pressed") == "true"
   }
 }
