@@ -28,7 +28,8 @@ In **Reshape**, the board's gestures change bands, and leave the pegs alone.
 - Let go anywhere else, or press Escape, and it snaps back. That isn't a change.
 - **Tap a band** to pick it, or a bare spot to unpick. **Tap a peg** that the picked band or a copy bends
   round to lift it off. Of several bends or turns there, it's the one nearest to your tap. If they tie,
-  it's the latest copy's, and the last along it.
+  it's the latest copy's, and the last along it. That's judged as if you had tapped the peg's highest twin,
+  so all its twins answer alike.
 - **Copies** do the same, turned, each at its own twin of the peg. One that no longer lies as the held one
   does, or has no twin to go to, stays as it is, and the page says how many stayed.
 - A lift is one change, with its copies, and the band keeps its row, number, fill and Repeat.
@@ -197,6 +198,10 @@ These are only tested, all but the last two on generated boards:
   the numbers are for the one that you touched.
 - A copy *lies as the held one does* if it's within 0.6 mm of that one turned, all the way round, and runs
   the same way. Every such copy moves with the hand, and one with no twin snaps back when you let go.
+- **A peg counts in a band's row, and a tap lifts the band off it, only if the band turns there by 1° or more.**
+  One that the band just touches as it runs straight past does neither, though you can drag the band over it.
+- While all the pegs repeat, the first of the copies that lie alike is measured for them all, so they read
+  the same and answer a tap the same, even right at that limit. Otherwise each copy is measured by itself.
 - A lift takes a band to the peg's other side. If the peg barely bent it, it then bends round that side.
 - A new peg nudges a band aside. One that has twins first moves a little, if it's so near a band's middle,
   another peg or the rim that rounding would treat them differently. With Guides it does so only for a

@@ -2,6 +2,7 @@
 import ../rules/board { Board }
 import ../rules/family { Family, Repeat }
 import ../rules/geometry { Point, center }
+import ../rules/hold { Hold }
 import ../rules/models { scribble }
 import ./grasp { bend_near }
 import ./handful { Handful }
@@ -13,20 +14,25 @@ import ./symmetry { turned }
 import ./twins { twins }
 
 // It's none if the tap lifts nothing.
-fn after_tap(board: Board, id: Int, peg: Point, offset: Point) -> Board? {
+fn after_tap(board: Board, family: Family, peg: Point, offset: Point) -> Board? {
   place = Point(peg.x + offset.x, peg.y + offset.y)
-  Handful(board, try bend_near(board, place, peg, id)).lifted(peg)
+  bend = try bend_near(board, place, peg, family)
+  Handful(board, bend.grasp).lifted(bend.peg)
 }
 
 // Each row gives one count and one length, and a tap on any twin of the peg gives the same board.
 fn expect_alike(board: Board, peg: Point, offset: Point = center) {
   for bundle in bundles(board) {
-    expect not bundle.measures(board.pegs).contains("–")
+    expect not bundle.measures(board).contains("–")
     repeat = bundle.family.repeat
-    first = after_tap(board, bundle.id, peg, offset)
+    first = after_tap(board, bundle.family, peg, offset)
     for twin in twins(peg, repeat, board.pegs) {
-      expect after_tap(board, bundle.id, board.pegs[twin.index], turned(offset, twin.steps, repeat))
-        == first
+      expect after_tap(
+        board,
+        bundle.family,
+        board.pegs[twin.index],
+        turned(offset, twin.steps, repeat),
+      ) == first
     }
   }
 }
@@ -70,6 +76,29 @@ test "and those that are on the verge of another peg or another centimeter" {
     for step in 0..16 {
       board = nearly_in_line(step, 1392 + step, repeat)
       expect_alike(board, board.pegs[0])
+      bundle = bundles(board)[0]
+      lifts = after_tap(board, bundle.family, board.pegs[0], center) is not none
+      expect bundle.measures(board).starts_with(if lifts { "3 pegs" } else { "2 pegs" })
     }
   }
+}
+
+test "a peg counts once it bends the band by a degree, and from then on a tap lifts it off" {
+  // Between pegs that are 650 and 1350 away, that's 7.7 out of their line.
+  (out, count) = each((-30, 3), (-9, 3), (-6, 2), (0, 2), (6, 2), (9, 3), (30, 3))
+  board = nearly_in_line(out, 2000, each(1, 5, 12))
+  bundle = bundles(board)[0]
+  expect bundle.measures(board) == "{count} pegs, 22 cm"
+  expect (after_tap(board, bundle.family, board.pegs[0], center) is not none) == (count == 3)
+}
+
+test "copies that really differ still give a range, even among pegs that repeat" {
+  start = nearly_in_line(0, 2000, 12)
+  var board = copy start
+  board.add_peg(Point(20, -1400))
+  expect bundles(board)[0].measures(board.settled()) == "2–3 pegs, 22 cm"
+
+  board = start
+  board.lift(3, Hold(board.bands[3], 0, board.pegs), Point(2700, 0))
+  expect bundles(board)[0].measures(board).contains("–22 cm")
 }

@@ -1,9 +1,10 @@
 // Which of a band's copies still lie as it does, turned.
 import ../rules/board { Board }
+import ../rules/family { Family }
 import ../rules/geometry { Point }
 import ../rules/winding { after }
 import ./plane { nearest_on_edge }
-import ./symmetry { tolerance, turned_line }
+import ./symmetry { is_symmetric, tolerance, turned_line }
 
 // Twins can be a little out, and so can their collars, which don't turn with them.
 const widest_gap = F64(2 * tolerance)
@@ -39,6 +40,26 @@ pub fn copies_alike(board: Board, band: Int, corner: Int) -> List<Likeness> {
   }
 
   found
+}
+
+// Sorts a family's bands into those that lie alike among pegs that repeat. The first in each group
+// stands for all of it, so that rounding can't settle a close call differently for the rest.
+pub fn alike_groups(board: Board, family: Family) -> List<List<Likeness>> {
+  can_share = family.repeat > 1 and is_symmetric(board.pegs, family.repeat)
+  var groups = List<List<Likeness>>(), grouped = Set<Int>()
+  for index, band in board.bands {
+    if band.family.id != family.id or grouped.has(index) { continue }
+    group: List<Likeness> = if can_share {
+      copies_alike(board, index, 0).filter(alike => not grouped.has(alike.band))
+    } else {
+      [Likeness { band: index, steps: 0, corner: 0 }]
+    }
+
+    for alike in group { grouped.add(alike.band) }
+    groups.push(group)
+  }
+
+  groups
 }
 
 // The edge of the other closed line from which the two run together, all the way round.

@@ -1,9 +1,13 @@
 // Which band a touch means, and where on it.
 import ../rules/board { Board }
-import ../rules/collar { is_on_collar }
+import ../rules/family { Family }
 import ../rules/geometry { Point, squared_distance }
 import ../rules/winding { after }
+import ./bends { bends_round }
+import ./copies { alike_groups }
 import ./plane { nearest_on_edge }
+import ./symmetry { turned, twin_of }
+import ./twins { twins }
 
 // `band` is an index on the board, and the point is on the edge that begins at its `corner`.
 pub data Grasp { band: Int, corner: Int, point: Point }
@@ -28,16 +32,33 @@ pub fn band_near(board: Board, place: Point, reach: F64, picked: Int?) -> Grasp?
   best.0
 }
 
-// Of the corners where the `picked` family's taut bands bend round the peg, it's the nearest to the
-// place, or else the last.
-pub fn bend_near(board: Board, place: Point, peg: Point, picked: Int?) -> Grasp? {
-  var found = List<Grasp>()
-  for index, band in board.bands {
-    if band.family.id != picked { continue }
-    for at, point in band.corners {
-      if is_on_collar(point, peg) { found.push(Grasp { band: index, corner: at, point }) }
+// A tap on the `tapped` band lifts it, with its copies, as if the one that stands for them were
+// held at `grasp` and lifted over `peg`.
+pub data Bend { tapped: Int, grasp: Grasp, peg: Point }
+
+// Of the corners where the family's taut bands bend round the peg, it's the nearest to the place,
+// or else the last. That's judged as if the tap were on the highest twin, so all twins answer
+// alike.
+pub fn bend_near(board: Board, place: Point, peg: Point, family: Family) -> Bend? {
+  (pegs, repeat) = (board.pegs, family.repeat)
+  top = try twins(peg, repeat, pegs).min_by(twin => (pegs[twin.index].y, pegs[twin.index].x))
+  tap = turned(offset(place, peg), top.steps, repeat)
+
+  var found = List<(Bend, (Int, Int, Int, Int))>()
+  for group in alike_groups(board, family) {
+    (band, corners) = (group[0].band, board.bands[group[0].band].corners)
+    for alike in group {
+      twin = pegs[twin_of(peg, -alike.steps, repeat, pegs) else continue]
+      steps = (alike.steps + top.steps) % repeat
+      for at in bends_round(corners, twin) {
+        gap = squared_distance(turned(offset(corners[at], twin), steps, repeat), tap)
+        grasp = Grasp { band, corner: at, point: corners[at] }
+        found.push((Bend { tapped: alike.band, grasp, peg: twin }, (-gap, band, steps, at)))
+      }
     }
   }
 
-  found.max_by(grasp => (-squared_distance(grasp.point, place), grasp.band, grasp.corner))
+  (try found.max_by(((_, rank)) => rank)).0
 }
+
+fn offset(point: Point, peg: Point) -> Point { Point(point.x - peg.x, point.y - peg.y) }

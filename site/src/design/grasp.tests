@@ -34,9 +34,10 @@ test "the latest is the one with the highest number, even if another was repeate
 test "a tap on a peg means the picked band's nearest bend round it" {
   var board = board_of([center, Point(0, -900), Point(0, 900)], [])
   spoke = [Point(-200, -1100), Point(200, -1100), Point(200, 200), Point(-200, 200)]
-  board = with_loop(board, spoke, Family { id: 1, repeat: 2 }).settled()
-  expect bend_near(board, Point(0, 30), center, 1)?.band == 0
-  expect bend_near(board, Point(0, -30), center, 1)?.band == 1
-  expect bend_near(board, Point(90, 0), center, 1)?.band == 1
-  expect bend_near(board, center, center, each(some(2), none)) is none
+  family = Family { id: 1, repeat: 2 }
+  board = with_loop(board, spoke, family).settled()
+  expect bend_near(board, Point(0, 30), center, family)?.tapped == 0
+  expect bend_near(board, Point(0, -30), center, family)?.tapped == 1
+  expect bend_near(board, Point(90, 0), center, family)?.tapped == 1
+  expect bend_near(board, center, center, Family { ..family, id: 2 }) is none
 }

@@ -2,12 +2,12 @@ import ../rules/family { Repeat }
 import ../rules/geometry { center }
 import ../rules/models { board_of, scribble, square }
 import ../rules/winding { count_turns }
+import ./bends { pegs_bent_round }
 import ./code { decode, encode }
 import ./copies { spokes }
 import ./grasp { band_near }
 import ./layouts { Layout }
 import ./pen { with_stroke }
-import ./summary { pegs_touched }
 
 fn led(board: Board, path: [Point]) -> Handful {
   grasp = band_near(board, path[0], 100.0, none) else panic("there's no band there")
@@ -16,7 +16,9 @@ fn led(board: Board, path: [Point]) -> Handful {
   handful
 }
 
-fn touched(board: Board) -> List<Int> { board.bands.map(band => pegs_touched(band, board.pegs)) }
+fn touched(board: Board) -> List<Int> {
+  board.bands.map(band => pegs_bent_round(band.corners, board.pegs))
+}
 
 const to_the_side: List<Point> = [Point(80, -1400), Point(600, -1500)]
 

@@ -1,10 +1,11 @@
 // What the page says about the bands.
 import ../rules/band { Band }
 import ../rules/board { Board }
-import ../rules/collar { is_on_collar }
 import ../rules/family { Family }
 import ../rules/geometry { Point, perimeter }
 import ../rules/winding { count_turns, winding }
+import ./bends { pegs_bent_round }
+import ./copies { alike_groups }
 import ./warmth { centimeters }
 
 // The bands of one family. The first is the one that was drawn, unless that has slipped off.
@@ -21,14 +22,11 @@ pub fn bundles(board: Board) -> List<Bundle> {
   by_id.values().sorted_by(bundle => bundle.id)
 }
 
-pub fn pegs_touched(band: Band, pegs: [Point]) -> Int {
-  pegs.count(peg => band.corners.any(corner => is_on_collar(corner, peg)))
-}
-
 // Such as "4 pegs, 31 cm", or "3–4 pegs, 28–31 cm" if the copies differ.
-pub fn Bundle.measures(self, pegs: [Point]) -> Text {
-  held = spread(@bands.map(band => pegs_touched(band, pegs)))
-  lengths = spread(@bands.map(band => centimeters(perimeter(band.corners))))
+pub fn Bundle.measures(self, board: Board) -> Text {
+  lines = alike_groups(board, @family).map(group => board.bands[group[0].band].corners)
+  held = spread(lines.map(corners => pegs_bent_round(corners, board.pegs)))
+  lengths = spread(lines.map(corners => centimeters(perimeter(corners))))
   "{held} {if held == "1" { "peg" } else { "pegs" }}, {lengths} cm"
 }
 

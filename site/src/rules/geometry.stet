@@ -31,6 +31,12 @@ pub fn perimeter(corners: [Point]) -> F64 {
   total
 }
 
+// How far a line from a to b to c turns to the right at b, in radians.
+pub fn turn_at(a: Point, b: Point, c: Point) -> F64 {
+  ahead = (b.x - a.x) * (c.x - b.x) + (b.y - a.y) * (c.y - b.y)
+  F64(side(a, b, c)).atan2(F64(ahead))
+}
+
 pub fn midpoint(a: Point, b: Point) -> Point { Point((a.x + b.x) / 2, (a.y + b.y) / 2) }
 
 pub fn part_way(from: Point, to: Point, thousandths: Int) -> Point {

@@ -3,7 +3,7 @@ import math { pi }
 import ./band { Band, avoids, is_taut, keeps_route }
 import ./clearance { is_clear }
 import ./collar { bends_around, collar }
-import ./geometry { Point, side, surrounds }
+import ./geometry { Point, side, surrounds, turn_at }
 import ./hold { Hold }
 import ./route { bends_among_fewer, cuts_corner }
 import ./tighten { snap_tight }
@@ -92,10 +92,7 @@ fn has_on_right(hold: Hold, peg: Point) -> Bool {
 fn turning(corners: [Point], except: Int?) -> F64 {
   var total = 0.0
   for at, b in corners {
-    if at == except { continue }
-    (a, c) = (before(corners, at), after(corners, at))
-    ahead = (b.x - a.x) * (c.x - b.x) + (b.y - a.y) * (c.y - b.y)
-    total += F64(side(a, b, c)).atan2(F64(ahead))
+    if at != except { total += turn_at(before(corners, at), b, after(corners, at)) }
   }
 
   total

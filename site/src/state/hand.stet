@@ -1,7 +1,7 @@
 // Turns presses, moves and releases on the board into changes to it.
 import ../design/course { Course }
 import ../design/drag { steps_a_frame }
-import ../design/grasp { Grasp, band_near, bend_near }
+import ../design/grasp { Bend, Grasp, band_near, bend_near }
 import ../design/handful { Handful }
 import ../design/pen { Stroke, line_through }
 import ../design/plane { Spot }
@@ -107,7 +107,7 @@ pub live lit_mark: Point? = match @gesture {
 fn peg_in_hand() -> Point? {
   match @gesture {
     :idle if @mode == :draw => peg_under(try @hover)
-    :idle => (try bend_under(try @hover)).1
+    :idle if @hover is some(touch) and bend_under(touch) is not none => peg_under(touch)
     :pressing(start, _) if @mode == :draw => peg_under(start)
     :dragging(drag) => drag.course.grip.peg(desk.board.pegs)
     :holding(holding) => peg_to_lift_over(holding.touch)
@@ -130,10 +130,9 @@ fn band_under(touch: Touch) -> Grasp? {
   band_near(desk.board, touch.place(), touch.reach(), studio.selected?.id)
 }
 
-// The picked band's bend that a tap here would lift, and its peg.
-fn bend_under(touch: Touch) -> (Grasp, Point)? {
-  peg = try peg_under(touch)
-  (try bend_near(desk.board, touch.place(), peg, studio.selected?.id), peg)
+// The picked band's bend that a tap here would lift.
+fn bend_under(touch: Touch) -> Bend? {
+  bend_near(desk.board, touch.place(), try peg_under(touch), try studio.selected?.family)
 }
 
 pub fn choose_mode(chosen: Mode) { @mode = chosen }
@@ -274,7 +273,7 @@ fn tap(touch: Touch) {
 
 fn tap_band(touch: Touch) {
   match bend_under(touch) {
-    some((bend, peg)) => studio.lift(studio.take_hold(bend), peg)
+    some(bend) => studio.lift_off(bend)
     none => studio.pick(band_under(touch))
   }
 }

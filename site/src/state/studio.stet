@@ -2,7 +2,7 @@
 import ../design/code { Design }
 import ../design/course { Course }
 import ../design/drag { Grip, steps_a_frame }
-import ../design/grasp { Grasp }
+import ../design/grasp { Bend, Grasp }
 import ../design/guides { dragged_to_mark, lies_as, with_pegs_on }
 import ../design/handful { Handful }
 import ../design/layouts { Layout }
@@ -178,6 +178,12 @@ pub fn pick(grasp: Grasp?) {
 pub fn take_hold(grasp: Grasp) -> Handful {
   pick(grasp)
   Handful(desk.board, grasp)
+}
+
+pub fn lift_off(bend: Bend) {
+  handful = take_hold(bend.grasp)
+  @touched_copy = bend.tapped
+  lift(handful, bend.peg)
 }
 
 pub fn lift(handful: Handful, peg: Point) {

@@ -41,7 +41,7 @@ view Row(bundle: Bundle, number: Int) {
       <span class="name">
         "Band {number}" if bundle.bands.size > 1 { " × {bundle.bands.size}" }
       </span>
-      <small class="muted measures">{bundle.measures(desk.board.pegs)}</small>
+      <small class="muted measures">{bundle.measures(desk.board)}</small>
     </button>
     <button
       class="ghost icon small"
