@@ -149,7 +149,7 @@ or panics, which stops it with an error. That ordinary use never fails one of th
 | The band doesn't bend around a peg there | A corner is dropped | It panics |
 | An edge hasn't swung across a peg's center | A line is steered round pegs | It's tried in shorter pieces, and in the end panics |
 
-These are only tested, all but the last two on generated boards:
+These are only tested, all but the last four on generated boards:
 
 - A dragged peg and its twins pass every other peg on the side that the pointer did, wherever the path
   leaves room, at any pace. They also do so where it runs into a peg that has room round it, or off the
@@ -165,11 +165,14 @@ These are only tested, all but the last two on generated boards:
 - A peg that retraces its steps leaves the bands as they were.
 - Copies stay symmetric at every repeat, through lifts too. Twins stay symmetric, even when they're put
   down on a band.
+- Copies that lie alike, among pegs that repeat, read the same and answer a tap the same.
 - The line in hand and a quivering band stay out of the pegs.
 - Whatever is made reads back when it's saved or shared, and a link that's cut short is refused. The
   earliest links don't give their size, so one of those can lose whole bands unnoticed.
 - A worked-on design that's replaced is in Earlier designs, with the same link as it had, and no other is.
   Random sessions are compared with a model of that.
+- Undo and Redo give each design the Repeat that it last had, in random sessions too.
+- A press that moves away is never a tap, and a double click does what one click does, even on a busy page.
 - All that the page draws and says, that its gestures call these rules with the right board and
   stroke, that letting go of a band on no peg changes nothing, and its Undo and saving. The sound is run,
   but no test hears it.
@@ -180,15 +183,17 @@ These are only tested, all but the last two on generated boards:
   zero, as a real band can, and the shortest band with just the same numbers would have to cross a peg.
 - All bands are the same size at rest, so warmth follows length. Bands pass over each other freely.
 - Each rotated copy is a real band. If the pegs aren't symmetric, the copies catch differently.
+- Changing a picked band's Repeat keeps its first copy, even if another is the one that you touched or reshaped.
 - A dragged peg follows the pointer's whole path, so on a busy board it can trail far behind. It slides
   round other pegs. If they hem it in, it gets as near as it can to each later part of the path. It also
   leaves out any part that would wind the bands too far, and heads straight for the next.
 - A peg that's let go finishes its path. After wild scribbling on a full board, that can take a few times
   as long as the drag did. Until then the board and its buttons wait, the drag isn't saved, and Escape
-  still takes it back.
+  still takes it back. A finger has no way to stop it.
 - A press that moves more than 5 pixels, or 8 for a finger, is never a tap, even if it leaves the board.
 - A browser that can't report the moves between two events, as over plain HTTP, gives a coarser path when
   it's busy.
+- The board doesn't fit a small phone that's held sideways, such as 667 by 375, and a swipe on it doesn't scroll.
 - The keys move by a sixtieth of the board. That reaches every peg and mark, and they need no finer step.
 - A double click or double tap does what one click does, on the board, and on anything that its first click
   closes or takes away. Its second press comes within 0.4 s of the first one's release, by when they were
@@ -208,6 +213,7 @@ These are only tested, all but the last two on generated boards:
   band's middle, and then steps back onto its mark.
 - With Guides, a peg that's let go finishes its path, and then goes to the mark nearest to where it is, as if
   you had dragged it there. If that leaves everything as it was before the drag, it isn't a change.
+- A peg may not go the long way round to a free mark that's behind too narrow a gap. The page then says so.
 - Twelve pegs don't fit on the smallest circle of marks, so at Repeat 12 a tap there adds every other one,
   and a drag can't end there. Nor can a peg with twins be dragged onto the center.
 - A hand-made link can set a Repeat of 7, 9, 10 or 11. Twins are then just turned, and may miss the spokes.
@@ -215,9 +221,11 @@ These are only tested, all but the last two on generated boards:
   stops if it would wind the bands more than about 500 turns in all. The page says so each time.
 - A lift that would pass that limit on turns is refused whole, and a band that's been led more than 5 m in
   one hold snaps back. The page says so for those too.
+- That limit doesn't cover drawing or Repeat, so you can make a design that takes seconds to load or change.
 - A link's length is unlimited. A hand-made one with thousands of turns can be very slow to show.
 - Opening a link doesn't replace your saved design until you change something, and undoing that change
   saves yours again. Tabs share one design, and a change in one clears the others' Undo.
+- Opening a link takes it out of the address, so until you change its design, a reload or a bookmark won't have it.
 - A design is *worked on* once you've changed it, and undoing every change makes it untouched again. One
   that was picked from Earlier designs counts as worked on, and so does a save that doesn't say.
 - When Undo or Redo crosses Surprise me, New board, a pick from Earlier designs or an opened link, Repeat goes
@@ -225,7 +233,9 @@ These are only tested, all but the last two on generated boards:
   choosing one with no band picked isn't a change.
 - Undo and Redo never change Earlier designs. A design that you pick keeps its place there. If it's the
   oldest of 20, and another has to go in, the next oldest goes in its stead.
-- If a design can't be stored there, the page says so, and only Undo brings it back.
+- Remove, in Earlier designs, deletes a design at once, and there's no way back.
+- If a design can't be stored there, it's still replaced, and the page says so. Only Undo brings it back, so a
+  reload, or a change in another tab, loses it for good.
 - If the saved design or the list can't be read, the page says so, and the next save moves it to the
   storage key `design.unread` or `earlier.unread`.
 

@@ -1,5 +1,8 @@
 # Reviews
 
+Bugs 1 to 6 below have been mended, and Undo now puts Repeat back. The owner has settled the other questions:
+the page stays as it is, and README.md gives each of those limits.
+
 ## 2027-01-08, after Guides (c5775dd)
 
 Places are in the board's units, with y downward. Both bugs were seen in the built page, in Chromium.
