@@ -1,15 +1,15 @@
 import test_tabs { BrowserTab, css, open_tab, wait }
-import ./design/code
 import ./design/drag { Grip, lead_model, random_path }
 import ./design/layouts { Layout }
 import ./design/symmetry { with_loop }
 import ./design/twins { with_pegs_at }
-import ./gestures { box, has_peg, stroke, trace_out }
+import ./gestures {
+  board_on, box, count_pegs, design_in, has_peg, link_from, link_to, measures, stroke, trace_out,
+}
 import ./rules/board { Board }
 import ./rules/family { Family }
 import ./rules/geometry { Point, center }
 import ./rules/models { Threads, expect_same_routes, square }
-import ./state/keeping { link_from, link_to }
 
 with test_tabs
 
@@ -30,7 +30,7 @@ fn open_spokes(bands: Int, frame_rate: Int) -> BrowserTab {
   }
 
   board = made_busy(board, bands - 12)
-  tab = open_tab("/#{code.to_link(board)}")
+  tab = open_tab(link_to(board))
   tab.set_frame_rate(4)
   tab.click("Repeat 12 times")
   stroke(tab, box(-150, -1300, 150, -500))
@@ -48,13 +48,13 @@ test "a peg that's led round another hooks its band on it, however busy the boar
   tab = open_spokes(bands: each(12, 72), frame_rate: each(60, 1))
   trace_out(tab, round_the_outer_peg)
   tab.pointer_up()
-  expect tab.texts(css(".measures")).last() == "3 pegs, 28 cm" and has_peg(tab, 300, -1900)
+  expect measures(tab).last() == "3 pegs, 28 cm" and has_peg(tab, 300, -1900)
 }
 
 test "Escape takes back all of a drag that still trails, and so does one Undo after it's let go" {
   set_time_limit(120s)
   tab = open_spokes(bands: 72, frame_rate: 1)
-  (link, measures) = (link_from(tab), tab.texts(css(".measures")))
+  (link, rows) = (link_from(tab), measures(tab))
   trace_out(tab, round_the_outer_peg)
   wait(2s)
   expect not has_peg(tab, 0, -1100) and not has_peg(tab, 300, -1900)
@@ -69,7 +69,7 @@ test "Escape takes back all of a drag that still trails, and so does one Undo af
   }
 
   wait(3s)
-  expect has_peg(tab, 0, -1100) and tab.texts(css(".measures")) == measures
+  expect has_peg(tab, 0, -1100) and measures(tab) == rows
   expect link_from(tab) == link
 }
 
@@ -102,13 +102,13 @@ test "a peg that's let go far behind finishes its path, whatever is done next" {
       tab.click("Close")
     }
     :open_link => {
-      tab.visit(link_to(:rose))
+      tab.visit(link_to(design_in(:rose)))
       tab.click("Undo")
     }
   }
 
   wait(1s)
-  expect tab.texts(css(".measures")).last() == "3 pegs, 28 cm" and has_peg(tab, 300, -1900)
+  expect measures(tab).last() == "3 pegs, 28 cm" and has_peg(tab, 300, -1900)
   tab.click("Undo")
   expect link_from(tab) == link
 }
@@ -120,7 +120,7 @@ test "with Guides on, it then goes on the mark nearest to the end of its path, a
   link = link_from(tab)
   let_go_far_behind(tab)
   wait(1s)
-  expect tab.texts(css(".measures")).last() == "3 pegs, 30 cm" and has_peg(tab, 466, -1739)
+  expect measures(tab).last() == "3 pegs, 30 cm" and has_peg(tab, 466, -1739)
   tab.click("Undo")
   expect link_from(tab) == link
 }
@@ -131,7 +131,7 @@ test "a tap then counts only if the peg has nearly finished" {
   tab = open_spokes(bands: 72, frame_rate: 1)
   let_go_far_behind(tab, laps: laps)
   stroke(tab, [(700, -2700)])
-  expect tab.count(css(".peg")) == pegs and has_peg(tab, 300, -1900)
+  expect count_pegs(tab) == pegs and has_peg(tab, 300, -1900)
 }
 
 test "until it has finished, Escape or Undo takes back just that drag" {
@@ -152,7 +152,7 @@ test "the bands end up as if the peg had gone just where the pointer did" {
   board = with_loop(busy, square(900), Family { id: 9, repeat: 4 }).settled()
   grip = Grip(Point(630, 630), repeat, board.pegs)
   for seed in 0..3 {
-    tab = open_tab("/#{code.to_link(board)}")
+    tab = open_tab(link_to(board))
     tab.set_frame_rate(2)
     tab.click(if repeat == 1 { "Don't repeat" } else { "Repeat 4 times" })
     path = random_path(board.pegs, grip, 4, 20, seed + idle_bands)
@@ -160,7 +160,7 @@ test "the bands end up as if the peg had gone just where the pointer did" {
 
     var model = Threads(board)
     lead_model(edit model, grip, path)
-    expect_same_routes(code.from_link(link_from(tab)[2..]) else panic("it reads back"), model)
+    expect_same_routes(board_on(tab), model)
     tab.close()
   }
 }

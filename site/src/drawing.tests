@@ -1,13 +1,11 @@
 // A line goes round each peg the way that the pointer did.
 import test_tabs { open_tab }
-import ./design/code
 import ./design/layouts { Layout }
 import ./design/twins { with_pegs_at }
-import ./gestures { measures, open_rings, round_top_two, stroke }
+import ./gestures { board_on, link_from, link_to, measures, open_rings, round_top_two, stroke }
 import ./rules/geometry { Point, distance }
 import ./rules/models { go_the_same_way }
 import ./rules/push { passes_near }
-import ./state/keeping { link_from }
 
 import random
 
@@ -81,14 +79,14 @@ fn halved(points: [Point]) -> List<Point> { points.map(it => Point(it.x / 2, it.
 test "any line passes each peg on the side that the pointer did, on the board or off it" {
   set_time_limit(120s)
   bare = with_pegs_at(Layout.rings.board(12), Point(376, -2856), 12)
-  tab = open_tab("/#{code.to_link(bare)}")
+  tab = open_tab(link_to(bare))
   tab.resize(1280, 800)
   tab.set_frame_rate(2)
   tab.click("Don't repeat")
   for seed in 0..12 {
     line = random_line(bare.pegs, seed)
     stroke(tab, line)
-    board = code.from_link(link_from(tab)[2..]) else panic("it reads back")
+    board = board_on(tab)
     pointed = line.map(((x, y)) => Point(x / 2, y / 2))
     missed = halved(bare.pegs).filter(peg => not passes_near(pointed, peg, 2))
     expect missed.size > 60 and go_the_same_way(halved(board.bands[0].corners), pointed, missed)

@@ -1,8 +1,7 @@
 import test_tabs { BrowserTab, css, open_tab, wait }
 import ./design/layouts { Layout }
 import ./rules/family { Dye }
-import ./gestures { repeat_on, stroke }
-import ./state/keeping { link_from, link_to }
+import ./gestures { count_pegs, design_in, link_from, link_to, repeat_on, stroke }
 
 import json
 import random
@@ -39,14 +38,14 @@ test "a stray tap on a friend's design doesn't lose one's own" {
   tab = open_tab("/")
   tab.click("Take off band 1")
   own = link_from(tab)
-  tab.visit(link_to(:rose))
+  tab.visit(link_to(design_in(:rose)))
   stroke(tab, [(0, -2000)])
   changed = link_from(tab)
   tab.reload()
   expect link_from(tab) == changed and count_listed(tab) == 1
 
   pick(tab, 1)
-  expect tab.count(css(".peg")) == 61 and tab.count(css(".band")) == 12 and link_from(tab) == own
+  expect count_pegs(tab) == 61 and tab.count(css(".band")) == 12 and link_from(tab) == own
   expect count_listed(tab) == 2
   pick(tab, 1)
   expect link_from(tab) == changed
@@ -63,7 +62,7 @@ test "nor does a new board, and a design is listed once" {
   pick(tab, 1)
   expect tab.count(css(".band")) == 12
   tab.click("Undo")
-  expect tab.count(css(".peg")) == 0 and count_listed(tab) == 1
+  expect count_pegs(tab) == 0 and count_listed(tab) == 1
 }
 
 test "an untouched design isn't kept, and a reload doesn't alter which it is" {
@@ -241,7 +240,7 @@ fn take_step(tab: BrowserTab, edit model: Model, step: Step, choice: Int) {
       model.start_afresh(link_from(tab))
     }
     :open => {
-      link = link_to(Dye.all[choice % 2])
+      link = link_to(design_in(Dye.all[choice % 2]))
       tab.visit(link)
       model.go_on(Seen { ..model.now(), shared: link, number: model.new_number() })
     }

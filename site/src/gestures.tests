@@ -1,7 +1,36 @@
-// What the page tests do on the board, and how they read it back.
+// All that the page tests share: how they open the page, what they do on the board, and how they
+// read it back. Places are in the board's units, with y downward.
 import test_tabs { BrowserTab, css, open_tab, wait }
+import ./design/code
+import ./rules/board { Board }
+import ./rules/family { Dye }
+import ./rules/geometry { center }
+import ./rules/models { board_of, square }
 
-// Presses at the first place and moves through the rest, without letting go.
+// A link's design comes after this.
+const link_start = "/#"
+
+// Straight up from its center, this board has pegs at 700, 2050 and 2700.
+pub fn open_rings() -> BrowserTab {
+  tab = open_tab("/")
+  tab.click("Clear")
+  tab.click("Don't repeat")
+  tab
+}
+
+// These designs have one band, and are told apart by its dye.
+pub fn design_in(dye: Dye) -> Board {
+  var board = board_of([center], square(300))
+  board.dye(board.bands[0].family.id, dye)
+  board
+}
+
+pub fn link_to(board: Board) -> Text { "{link_start}{code.to_link(board)}" }
+
+// What a test can work the board with.
+pub type Input = mouse | finger | keys
+
+// Presses the mouse at the first place and moves through the rest, without letting go.
 pub fn trace_out(tab: BrowserTab, places: [(Int, Int)]) {
   for at, (x, y) in places {
     tab.point_at(css("#board"), F64(x), F64(y))
@@ -9,16 +38,29 @@ pub fn trace_out(tab: BrowserTab, places: [(Int, Int)]) {
   }
 }
 
-pub fn stroke(tab: BrowserTab, places: [(Int, Int)]) {
-  trace_out(tab, places)
+// This also waits for the bands to come to rest.
+pub fn let_go(tab: BrowserTab) {
   tab.pointer_up()
   wait(3s)
+}
+
+// A stroke of one place is a tap.
+pub fn stroke(tab: BrowserTab, places: [(Int, Int)]) {
+  trace_out(tab, places)
+  let_go(tab)
+}
+
+// The keys' names have spaces between them.
+pub fn press_all(tab: BrowserTab, keys: Str) {
+  for key in keys.split(' ') { tab.press_in(css("#board"), key) }
 }
 
 // It runs clockwise.
 pub fn box(left: Int, top: Int, right: Int, bottom: Int) -> List<(Int, Int)> {
   [(left, top), (right, top), (right, bottom), (left, bottom)]
 }
+
+pub const round_top_two: List<(Int, Int)> = box(-250, -2950, 250, -1800)
 
 // The left, top, right and bottom of the one path that matches.
 pub fn extent(tab: BrowserTab, selector: Str = ".rubber") -> (Int, Int, Int, Int) {
@@ -41,19 +83,25 @@ pub fn has_peg(tab: BrowserTab, x: Int, y: Int) -> Bool {
   tab.count(css(".peg[cx='{x}'][cy='{y}']")) == 1
 }
 
-// Straight up from its center, this board has pegs at 700, 2050 and 2700.
-pub fn open_rings() -> BrowserTab {
-  tab = open_tab("/")
-  tab.click("Clear")
-  tab.click("Don't repeat")
-  tab
-}
+pub fn count_pegs(tab: BrowserTab) -> Int { tab.count(css(".peg")) }
 
 // The text of each row's pegs and length.
 pub fn measures(tab: BrowserTab) -> List<Text> { tab.texts(css(".measures")) }
 
-pub const round_top_two: List<(Int, Int)> = box(-250, -2950, 250, -1800)
-
 pub fn repeat_on(tab: BrowserTab) -> Int {
   tab.texts(css(".repeat[aria-pressed=true]")).join("").to_int() else panic("one is chosen")
+}
+
+fn copied_design(tab: BrowserTab) -> Text {
+  tab.click("Copy a link")
+  link = tab.copied() else panic("nothing was copied")
+  link.cut('#').1 else panic("the link has no design")
+}
+
+// The link that the page copies, as an address that a tab can visit.
+pub fn link_from(tab: BrowserTab) -> Text { "{link_start}{copied_design(tab)}" }
+
+// The board at rest, as its link gives it.
+pub fn board_on(tab: BrowserTab) -> Board {
+  code.from_link(copied_design(tab)) else panic("the link can't be read")
 }

@@ -1,13 +1,12 @@
 // The cases of Guides, as someone would go through them on the page.
 import test_tabs { BrowserTab, css, open_tab, wait }
-import ./design/code
 import ./design/marks { marks }
 import ./design/patterns
-import ./gestures { box, has_peg, measures, stroke, trace_out }
+import ./gestures {
+  box, count_pegs, has_peg, let_go, link_from, link_to, measures, press_all, stroke, trace_out,
+}
 import ./rules/geometry { Point }
 import ./rules/models { board_of }
-import ./state/cursor { press_all }
-import ./state/keeping { link_from }
 
 with test_tabs
 
@@ -22,7 +21,7 @@ fn open_guides(repeat: Str = "Don't repeat") -> BrowserTab {
 }
 
 fn has_just(tab: BrowserTab, pegs: [(Int, Int)]) -> Bool {
-  tab.count(css(".peg")) == pegs.size and pegs.all(((x, y)) => has_peg(tab, x, y))
+  count_pegs(tab) == pegs.size and pegs.all(((x, y)) => has_peg(tab, x, y))
 }
 
 fn has_mark(tab: BrowserTab, x: Int, y: Int) -> Bool {
@@ -109,12 +108,12 @@ test "a peg that was pulled from the outer ring can be tapped back into line" {
   set_time_limit(120s)
   tab = open_guides(repeat: "Repeat 6 times")
   for label in ["New board", "Rings", "Don't repeat"] { tab.click(label) }
-  expect tab.count(css(".peg")) == 61
+  expect count_pegs(tab) == 61
   stroke(tab, [(0, -2700)])
-  expect tab.count(css(".peg")) == 60
+  expect count_pegs(tab) == 60
   tab.click("Repeat 6 times")
   stroke(tab, [(60, -2640)])
-  expect tab.count(css(".peg")) == 61 and has_peg(tab, 0, -2700)
+  expect count_pegs(tab) == 61 and has_peg(tab, 0, -2700)
 }
 
 test "the keys tap pegs onto marks, and draw round them as ever" {
@@ -129,7 +128,7 @@ test "the keys tap pegs onto marks, and draw round them as ever" {
 }
 
 fn open_guides_on(pegs: [Point]) -> BrowserTab {
-  tab = open_tab("/#{code.to_link(board_of(pegs, []))}")
+  tab = open_tab(link_to(board_of(pegs, [])))
   tab.set_frame_rate(4)
   for label in ["Don't repeat", "Guides"] { tab.click(label) }
   tab
@@ -149,7 +148,7 @@ test "a full board takes no peg on a mark" {
   tab = open_guides_on(marks(1)[67..])
   stroke(tab, [(20, -20)])
   expect tab.is_visible("A board holds up to 150 pegs. Pull some out first.")
-  expect tab.count(css(".peg")) == 150 and not tab.is_visible(off_mark)
+  expect count_pegs(tab) == 150 and not tab.is_visible(off_mark)
 }
 
 fn six_round(radius: Int, across: Int) -> List<(Int, Int)> {
@@ -175,7 +174,7 @@ test "a dragged peg lights its mark and ends on it, as one change that Escape ca
   trace_out(tab, [(0, -2400), (60, -1260)])
   wait(1s)
   tab.press("escape")
-  stroke(tab, [])
+  let_go(tab)
   expect has_just(tab, six_round(2400, 2078)) and not tab.is_disabled("Redo")
   expect tab.count(css(".lit-mark, .toast")) == 0
 }
@@ -220,7 +219,7 @@ test "with Guides off again, no mark lights up or takes a peg" {
   stroke(tab, [(70, -1450)])
   trace_out(tab, [(70, -1450), (60, -1260)])
   expect tab.count(css(".lit-mark")) == 0
-  stroke(tab, [])
+  let_go(tab)
   expect has_just(tab, [(60, -1260)]) and tab.count(css(".toast")) == 0
 }
 
@@ -250,7 +249,7 @@ test "a nudge of the opening design's tips leaves it untouched" {
 
 test "so does one that leaves a band starting from another corner" {
   set_time_limit(120s)
-  tab = open_tab("/#{code.to_link(patterns.surprise(19).0.settled())}")
+  tab = open_tab(link_to(patterns.surprise(19).0.settled()))
   tab.set_frame_rate(4)
   tab.click("Guides")
   link = link_from(tab)

@@ -1,15 +1,15 @@
 // The cases of Reshape, as someone would go through them on the page.
-import test_tabs { BrowserTab, css, open_tab, wait }
-import ./design/code
+import test_tabs { BrowserTab, css, open_tab }
 import ./design/copies { spokes }
 import ./design/poster { poster }
 import ./design/symmetry { turned }
-import ./gestures { box, extent, measures, stroke, trace_out }
+import ./gestures {
+  Input, board_on, box, count_pegs, extent, let_go, link_from, link_to, measures, press_all, stroke,
+  trace_out,
+}
 import ./rules/board { Board }
 import ./rules/geometry { Point }
 import ./rules/models { board_of, square }
-import ./state/cursor { press_all }
-import ./state/keeping { link_from }
 
 with test_tabs
 
@@ -19,7 +19,7 @@ const top = (0, -1080)
 // Draws the line on the square's seven pegs, and chooses Reshape.
 fn open_square(line: [(Int, Int)] = the_box) -> BrowserTab {
   pegs = square(1000) + [Point(0, -300), Point(250, -1600), Point(0, -2400)]
-  tab = open_tab("/#{code.to_link(board_of(pegs, []))}")
+  tab = open_tab(link_to(board_of(pegs, [])))
   tab.set_frame_rate(4)
   tab.click("Don't repeat")
   stroke(tab, line)
@@ -57,12 +57,10 @@ test "a band hooks onto a peg outside it, by the way that it was led" {
   }
 }
 
-type Device = mouse | finger | keys
-
 test "it hooks onto one inside it, by mouse, finger or keys, and is saved and shared" {
   set_time_limit(120s)
   tab = open_square()
-  match each(Device.mouse, :finger, :keys) {
+  match each(Input.mouse, :finger, :keys) {
     :mouse => stroke(tab, [top, (0, -300)])
     :keys => press_all(tab, "shift+up shift+up up space shift+down down down down space")
     :finger => {
@@ -82,17 +80,17 @@ test "it hooks onto one inside it, by mouse, finger or keys, and is saved and sh
 test "it comes off a peg that it's led to, from inside or outside" {
   tab = open_square()
   stroke(tab, [top, each((600, -950), (600, -1300)), (1000, -1000)])
-  expect measures(tab) == ["4 pegs, 37 cm"] and tab.count(css(".peg")) == 7
+  expect measures(tab) == ["4 pegs, 37 cm"] and count_pegs(tab) == 7
 }
 
 test "a tap picks a band, and a tap on its peg then lifts it off" {
   tab = open_square()
   stroke(tab, [top])
-  expect tab.attribute(css(".pick"), "aria-pressed") == "true" and tab.count(css(".peg")) == 7
+  expect tab.attribute(css(".pick"), "aria-pressed") == "true" and count_pegs(tab) == 7
   tab.point_at(css("#board"), 1000.0, -1000.0)
   expect tab.count(css(".lit")) == 1
   stroke(tab, [(1000, -1000)])
-  expect measures(tab) == ["4 pegs, 37 cm"] and tab.count(css(".peg")) == 7
+  expect measures(tab) == ["4 pegs, 37 cm"] and count_pegs(tab) == 7
   expect turns_round(tab, 1000, -1000) == "" and turns_round(tab, 0, -300) == "+1"
 }
 
@@ -108,7 +106,7 @@ test "any other tap only picks or unpicks, even on a peg" {
     expect tab.attribute(css(".pick"), "aria-pressed") == "{is_picked}"
   }
 
-  expect measures(tab) == ["4 pegs, 42 cm"] and tab.count(css(".peg")) == 7
+  expect measures(tab) == ["4 pegs, 42 cm"] and count_pegs(tab) == 7
 }
 
 test "of two turns round a peg, a tap lifts one, and so does a double click" {
@@ -156,17 +154,13 @@ const the_spoke: List<(Int, Int)> = box(-200, -2300, 200, -500)
 const to_the_side: List<(Int, Int)> = [(80, -1400), (600, -1500)]
 
 fn open_spokes() -> BrowserTab {
-  tab = open_tab("/#{code.to_link(board_of(spokes().pegs, []))}")
+  tab = open_tab(link_to(board_of(spokes().pegs, [])))
   tab.set_frame_rate(4)
   tab.set_reduced_motion(true)
   tab.click("Repeat 6 times")
   stroke(tab, the_spoke)
   expect measures(tab) == ["2 pegs, 16 cm"]
   tab
-}
-
-fn board_on(tab: BrowserTab) -> Board {
-  code.from_link(link_from(tab)[2..]) else panic("it reads back")
 }
 
 test "the copies move with the held one, and hook as one change" {
@@ -177,7 +171,7 @@ test "the copies move with the held one, and hook as one change" {
   expect tab.count(css(".lit")) == 6
   expect extent(tab, ".reshaped .band:nth-child(1) .rubber").2 > 500
   expect extent(tab, ".reshaped .band:nth-child(4) .rubber").0 < -500
-  stroke(tab, [])
+  let_go(tab)
   expect measures(tab) == ["3 pegs, 18 cm"] and turns_round(tab, x, y) == "+1"
   expect not tab.has_text(css("body"), "stayed")
   tab.click("Undo")
@@ -263,7 +257,7 @@ test "a second finger neither leads a band nor lets it go, and an interrupted ho
 }
 
 test "a finger that's let go off the board isn't on a peg at its rim" {
-  tab = open_tab("/#{code.to_link(board_of([Point(0, 0), Point(0, -2900)], square(300)))}")
+  tab = open_tab(link_to(board_of([Point(0, 0), Point(0, -2900)], square(300))))
   tab.resize(360, 740)
   tab.click("Reshape")
   (y, reads) = each((-3300.0, "1 peg, 2 cm"), (-3000.0, "2 pegs, 31 cm"))
@@ -281,15 +275,15 @@ test "letting go on no peg, Escape and a drag from a bare spot all change nothin
   tab.click("Reshape")
   trace_out(tab, [(0, -2780), (350, -2900), (900, -2850), (1700, -2500), (1300, -2000)])
   expect tab.count(css(".pick[aria-pressed=true]")) == 1 and tab.count(css(".lit")) == 0
-  stroke(tab, [])
+  let_go(tab)
 
   trace_out(tab, [(0, -2780), (699, -2608)])
   expect tab.count(css(".lit")) == 6
   tab.press("escape")
-  stroke(tab, [])
+  let_go(tab)
   stroke(tab, [(1350, -2338), (1500, -2550), (699, -2608)])
 
-  expect link_from(tab) == link and tab.is_disabled("Undo") and tab.count(css(".peg")) == 61
+  expect link_from(tab) == link and tab.is_disabled("Undo") and count_pegs(tab) == 61
   tab.click("Surprise me")
   tab.click("Earlier designs")
   expect tab.is_visible(css("dialog")) and tab.count(css("dialog .choice")) == 0

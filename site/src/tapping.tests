@@ -1,8 +1,7 @@
 // Only a tap that was meant for the board changes it, and it does so once.
 import test_tabs { BrowserTab, css, open_tab, wait }
-import ./design/code
 import ./design/plane { polar }
-import ./gestures { has_peg }
+import ./gestures { count_pegs, has_peg, link_to }
 import ./rules/models { board_of }
 
 import math { tau }
@@ -16,8 +15,6 @@ fn open_sized(width: Int, height: Int = 800) -> BrowserTab {
   tab.set_frame_rate(4)
   tab
 }
-
-fn count_pegs(tab: BrowserTab) -> Int { tab.count(css(".peg")) }
 
 fn swipe(tab: BrowserTab, from: (Int, Int), to: (Int, Int)) {
   tab.finger_down(css("#board"), F64(from.0), F64(from.1))
@@ -46,7 +43,7 @@ test "a press is a tap just if it stays within 5 pixels, wherever it starts and 
   set_time_limit(120s)
   pegs = List.filled_by(4, at => polar(2899.0, F64(at) / 4.0))
   tab = open_sized(900, height: 1000)
-  tab.visit("/#{code.to_link(board_of(pegs, []))}")
+  tab.visit(link_to(board_of(pegs, [])))
   tab.click("Don't repeat")
   pixel = 6200.0 / tab.bounding_box(css("#board")).width
   var rng = random.new(0)

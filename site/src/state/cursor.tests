@@ -1,11 +1,9 @@
 import test_tabs { BrowserTab, css, wait }
-import ../gestures { extent, has_peg, open_rings, round_top_two, stroke, trace_out }
+import ../gestures {
+  Input, extent, has_peg, let_go, open_rings, press_all, round_top_two, trace_out,
+}
 
 with test_tabs
-
-pub fn press_all(tab: BrowserTab, keys: Str) {
-  for key in keys.split(' ') { tab.press_in(css("#board"), key) }
-}
 
 test "the keys can draw a loop, and drag its peg" {
   tab = open_rings()
@@ -37,15 +35,13 @@ test "nor does an arrow key take a line from the mouse" {
   tab = open_rings()
   trace_out(tab, round_top_two)
   press_all(tab, "down")
-  stroke(tab, [])
+  let_go(tab)
   expect extent(tab) == (-80, -2780, 80, -1970)
 }
 
-type Device = mouse | finger | keys
-
 // Each of these picks up the middle peg, and takes it east.
-fn begin_drag(tab: BrowserTab, device: Device) {
-  match device {
+fn begin_drag(tab: BrowserTab, input: Input) {
+  match input {
     :mouse => trace_out(tab, [(0, 0), (200, 0)])
     :keys => press_all(tab, "space right right")
     :finger => {
@@ -55,16 +51,16 @@ fn begin_drag(tab: BrowserTab, device: Device) {
   }
 }
 
-fn move_south(tab: BrowserTab, device: Device) {
-  match device {
+fn move_south(tab: BrowserTab, input: Input) {
+  match input {
     :mouse => tab.point_at(css("#board"), 0.0, 300.0)
     :keys => press_all(tab, "down")
     :finger => tab.finger_move(css("#board"), 0.0, 300.0)
   }
 }
 
-fn let_go(tab: BrowserTab, device: Device) {
-  match device {
+fn release(tab: BrowserTab, input: Input) {
+  match input {
     :mouse => tab.pointer_up()
     :keys => press_all(tab, "space")
     :finger => tab.finger_up()
@@ -72,7 +68,7 @@ fn let_go(tab: BrowserTab, device: Device) {
 }
 
 test "only whatever began a gesture can move it or end it" {
-  (holder, other) = (each(Device.mouse, :finger, :keys), each(Device.mouse, :finger, :keys))
+  (holder, other) = (each(Input.mouse, :finger, :keys), each(Input.mouse, :finger, :keys))
   if holder == other { return }
 
   // A pointer that's still down after Escape holds nothing.
@@ -84,8 +80,8 @@ test "only whatever began a gesture can move it or end it" {
 
   begin_drag(tab, holder)
   move_south(tab, other)
-  let_go(tab, other)
+  release(tab, other)
   expect tab.count(css(".panel[inert]")) == 1
-  let_go(tab, holder)
+  release(tab, holder)
   expect has_peg(tab, 200, 0) and tab.count(css(".panel[inert]")) == 0
 }

@@ -1,5 +1,7 @@
 import test_tabs { css, open_tab }
-import ../gestures { box, extent, has_peg, open_rings, round_top_two, stroke, trace_out }
+import ../gestures {
+  box, count_pegs, extent, has_peg, open_rings, round_top_two, stroke, trace_out,
+}
 
 with test_tabs
 
@@ -7,9 +9,9 @@ test "a tap adds a peg and its twins, and another pulls them out" {
   tab = open_rings()
   tab.click("Repeat 2 times")
   stroke(tab, [(500, -2200)])
-  expect has_peg(tab, 500, -2200) and has_peg(tab, -500, 2200) and tab.count(css(".peg")) == 63
+  expect has_peg(tab, 500, -2200) and has_peg(tab, -500, 2200) and count_pegs(tab) == 63
   stroke(tab, [(-520, 2210)])
-  expect tab.count(css(".peg")) == 61
+  expect count_pegs(tab) == 61
 }
 
 test "a peg that's put down on a band as it shrinks catches it" {
@@ -25,13 +27,13 @@ test "a double click counts once" {
   tab = open_rings()
   tab.point_at(css("#board"), 0.0, -2050.0)
   tab.double_click(css("#board"))
-  expect tab.count(css(".peg")) == 60
+  expect count_pegs(tab) == 60
 }
 
 test "a tap where a peg won't fit says so" {
   tab = open_rings()
   stroke(tab, [(150, -2050)])
-  expect tab.is_visible("There's no room for a peg there.") and tab.count(css(".peg")) == 61
+  expect tab.is_visible("There's no room for a peg there.") and count_pegs(tab) == 61
 }
 
 test "pulling out a peg lets its band snap to the others" {
@@ -49,7 +51,7 @@ test "a line that goes on and on is closed for you" {
   trace_out(tab, box(-1700, -1700, 1700, 1700).repeat(18))
   expect tab.is_visible("That's as long as a band can be.")
   tab.pointer_up()
-  expect tab.count(css(".band")) == 1 and tab.count(css(".peg")) == 61
+  expect tab.count(css(".band")) == 1 and count_pegs(tab) == 61
 }
 
 test "dragging a peg stretches its band, which warms" {

@@ -1,28 +1,13 @@
 import test_tabs { BrowserTab, css, open_tab, wait }
-import ../rules/board { Board }
 import ../rules/family { Dye }
-import ../rules/geometry { center }
-import ../rules/models { board_of, square }
-import ../gestures { box, extent, has_peg, open_rings, repeat_on, round_top_two, stroke, trace_out }
+import ../gestures {
+  count_pegs, design_in, extent, link_from, link_to, open_rings, repeat_on, round_top_two, stroke,
+  trace_out,
+}
 
 import random
 
 with test_tabs
-
-pub fn link_from(tab: BrowserTab) -> Text {
-  tab.click("Copy a link")
-  link = tab.copied() else panic("nothing was copied")
-  "/#{link.cut('#').1 else panic("the link has no design")}"
-}
-
-// These designs have one band, and are told apart by its dye.
-fn design_in(dye: Dye) -> Board {
-  var board = board_of([center], square(300))
-  board.dye(board.bands[0].family.id, dye)
-  board
-}
-
-pub fn link_to(dye: Dye) -> Text { "/#{code.to_link(design_in(dye))}" }
 
 fn fill_with(tab: BrowserTab, dye: Dye) {
   tab.click(css(".pick"))
@@ -95,7 +80,7 @@ test "a link that opens in a new tab can be undone, back to the saved design" {
 
 test "the saved design then has its own Repeat" {
   open_tab("/").click("Take off band 1")
-  tab = open_tab(link_to(:rose))
+  tab = open_tab(link_to(design_in(:rose)))
   expect repeat_on(tab) == 1
   tab.click("Undo")
   expect repeat_on(tab) == 6
@@ -104,10 +89,10 @@ test "the saved design then has its own Repeat" {
 test "going back from one link to another doesn't replace the saved design" {
   tab = open_tab("/")
   tab.click("Take off band 1")
-  tab.visit(link_to(:rose))
-  tab.visit(link_to(:lime))
+  tab.visit(link_to(design_in(:rose)))
+  tab.visit(link_to(design_in(:lime)))
   tab.click("Undo")
-  expect link_from(tab) == link_to(:rose)
+  expect link_from(tab) == link_to(design_in(:rose))
   tab.reload()
   expect tab.count(css(".band")) == 12
 }
@@ -119,7 +104,7 @@ data Seen { design: Dye, is_own: Bool }
 // Loading a page is slow, so this has a few long sessions in place of many generated ones.
 test "what's saved is the latest design of one's own that hasn't been undone" {
   set_time_limit(120s)
-  tab = open_tab(link_to(:clear))
+  tab = open_tab(link_to(design_in(:clear)))
   fill_with(tab, :teal)
   tab.reload()
 
@@ -135,7 +120,7 @@ test "what's saved is the latest design of one's own that hasn't been undone" {
         seen = seen[..at] + [Seen { design, is_own: true }]
       }
       :open => {
-        tab.visit(link_to(design))
+        tab.visit(link_to(design_in(design)))
         at += 1
         seen = seen[..at] + [Seen { design, is_own: false }]
       }
@@ -150,7 +135,7 @@ test "what's saved is the latest design of one's own that hasn't been undone" {
     }
 
     own = seen[..at + 1].last_where(it => it.is_own) else panic("the first is one's own")
-    expect link_from(tab) == link_to(seen[at].design)
+    expect link_from(tab) == link_to(design_in(seen[at].design))
     expect tab.stored(:local, "design") == "\"{code.encode(design_in(own.design))}\""
   }
 }
@@ -161,7 +146,7 @@ test "a link that's cut short says so" {
 }
 
 test "so does one that's cut just where a band begins" {
-  tab = open_tab(link_to(:rose))
+  tab = open_tab(link_to(design_in(:rose)))
   link = link_from(tab)
 
   // The band takes up the last 74 letters.
@@ -177,7 +162,7 @@ test "another tab's change ends a drag here, and can't be undone from here" {
   other.click("No pegs")
   tab.point_at(css("#board"), 0.0, -1000.0)
   tab.pointer_up()
-  expect tab.count(css(".peg")) == 0 and tab.is_disabled("Undo")
+  expect count_pegs(tab) == 0 and tab.is_disabled("Undo")
 }
 
 test "the picture that's saved has what the board shows" {

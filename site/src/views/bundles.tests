@@ -1,5 +1,5 @@
 import test_tabs { css, open_tab }
-import ../gestures { box, open_rings, round_top_two, stroke, trace_out }
+import ../gestures { box, let_go, measures, open_rings, round_top_two, stroke, trace_out }
 
 with test_tabs
 
@@ -18,18 +18,18 @@ test "the list gives each band's pegs and length" {
 
   // Once round a peg is 2.5 cm, and these two are 3.25 cm apart.
   expect tab.texts(css(".name")) == ["Band 1", "Band 2 × 3"]
-  expect tab.texts(css(".measures")) == ["1 peg, 2 cm", "2 pegs, 9 cm"]
+  expect measures(tab) == ["1 peg, 2 cm", "2 pegs, 9 cm"]
   tab.click("Don't repeat")
   stroke(tab, [(0, -2700)])
   tab.click("Take off band 1")
-  expect tab.texts(css(".measures")) == ["1–2 pegs, 2–9 cm"] and tab.count(css(".band")) == 3
+  expect measures(tab) == ["1–2 pegs, 2–9 cm"] and tab.count(css(".band")) == 3
 }
 
 test "a band has the windings that were shown as it was drawn" {
   tab = open_rings()
   trace_out(tab, lopsided_eight)
   expect tab.texts(css(".winding")) == ["−1", "+2"]
-  stroke(tab, [])
+  let_go(tab)
   expect tab.count(css(".winding")) == 0
   tab.click(css(".pick"))
   expect tab.texts(css(".winding")) == ["−1", "+2"]

@@ -1,5 +1,6 @@
 import test_tabs { BrowserTab, css, open_tab, role }
 import ../design/patterns
+import ../gestures { count_pegs }
 
 import json
 
@@ -41,7 +42,7 @@ test "the keys can open the list, remove a design, pick one and close it" {
   for key in ["enter", "tab", "tab", "enter"] { tab.press(key) }
   expect tab.count(css(".choice")) == 1
   for key in ["tab", "enter"] { tab.press(key) }
-  expect tab.count(css(".peg")) == 1 and tab.is_focused("Earlier designs")
+  expect count_pegs(tab) == 1 and tab.is_focused("Earlier designs")
 }
 
 test "a double click removes just one design" {
@@ -61,7 +62,7 @@ test "a full list fits a phone, and a finger can reach the last of it" {
   expect box.x >= 0.0 and box.x + box.width <= F64(width) and box.y + box.height <= F64(height)
   expect not tab.overflows_horizontally(role(:dialog))
   tab.tap("Design 20: 1 peg, 0 bands")
-  expect tab.count(css(".peg")) == 1
+  expect count_pegs(tab) == 1
 }
 
 test "a design that can't be read says so, and doesn't hide the others" {

@@ -1,5 +1,5 @@
 import test_tabs { css, open_tab, wait }
-import ../gestures { repeat_on, stroke }
+import ../gestures { count_pegs, measures, repeat_on, stroke }
 
 with test_tabs
 
@@ -8,7 +8,7 @@ test "a first visit opens on a design, which Clear takes off the pegs" {
   wait(3s)
   expect tab.count(css(".band")) == 18
   tab.click("Clear")
-  expect tab.count(css(".band")) == 0 and tab.count(css(".peg")) == 61 and tab.is_disabled("Clear")
+  expect tab.count(css(".band")) == 0 and count_pegs(tab) == 61 and tab.is_disabled("Clear")
 }
 
 test "a new board brings a repeat that suits it, and can be undone" {
@@ -24,11 +24,11 @@ test "a new board brings a repeat that suits it, and can be undone" {
 test "a surprise replaces the design, and none of it is picked" {
   tab = open_tab("/")
   wait(3s)
-  first = tab.texts(css(".measures"))
+  first = measures(tab)
   tab.click(css(".pick", showing: "Band 1"))
   tab.click("Surprise me")
   wait(3s)
-  expect tab.count(css(".pick[aria-pressed=false]")) == 3 and tab.texts(css(".measures")) != first
+  expect tab.count(css(".pick[aria-pressed=false]")) == 3 and measures(tab) != first
 }
 
 test "Undo and Redo across a new board bring back each design's Repeat, and others leave it" {
@@ -40,7 +40,7 @@ test "Undo and Redo across a new board bring back each design's Repeat, and othe
   expect repeat_on(tab) == 4
   tab.click("Undo")
   stroke(tab, [(0, -2700)])
-  expect tab.count(css(".peg")) == 55
+  expect count_pegs(tab) == 55
   for label in ["Repeat 3 times", "Undo"] { tab.click(label) }
-  expect tab.count(css(".peg")) == 61 and repeat_on(tab) == 3
+  expect count_pegs(tab) == 61 and repeat_on(tab) == 3
 }
