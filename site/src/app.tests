@@ -1,10 +1,10 @@
-import test_tabs { css, open_tab, wait }
-import ./gestures { box, extent, open_rings, round_top_two, stroke, trace_out }
+import test_tabs { css, wait }
+import ./gestures { bare_rings, box, extent, open_page, round_top_two, stroke, trace_out }
 
 with test_tabs
 
 test "a loose loop shrinks until it's taut on the pegs inside it" {
-  tab = open_rings()
+  tab = open_page(clicks: bare_rings)
   trace_out(tab, round_top_two)
   expect tab.count(css(".pen")) == 2 and tab.count(css(".band")) == 0
   tab.pointer_up()
@@ -15,13 +15,13 @@ test "a loose loop shrinks until it's taut on the pegs inside it" {
 }
 
 test "a loop round no peg shrinks away" {
-  tab = open_rings()
+  tab = open_page(clicks: bare_rings)
   stroke(tab, box(300, -2300, 700, -1900))
   expect tab.count(css(".band")) == 0
 }
 
 test "a stroke that's interrupted leaves nothing, and a second finger doesn't join in" {
-  tab = open_rings()
+  tab = open_page(clicks: bare_rings)
   tab.finger_down(css("#board"), -250.0, -2950.0)
   tab.finger_move(css("#board"), 350.0, -2950.0)
   tab.finger_down(css("#board"), 1500.0, 1500.0, finger: 2)
@@ -34,7 +34,7 @@ test "a stroke that's interrupted leaves nothing, and a second finger doesn't jo
 }
 
 test "a loop is repeated by rotation" {
-  tab = open_rings()
+  tab = open_page(clicks: bare_rings)
   tab.click("Repeat 4 times")
   stroke(tab, round_top_two)
   expect tab.count(css(".band")) == 4
@@ -42,7 +42,7 @@ test "a loop is repeated by rotation" {
 }
 
 test "the page says when the pegs don't suit the repeat" {
-  tab = open_rings()
+  tab = open_page(clicks: bare_rings)
   tab.click("Repeat 5 times")
   expect tab.is_visible("These pegs don't repeat 5 times, so copies may differ.")
   tab.click("Repeat 3 times")
@@ -50,7 +50,7 @@ test "the page says when the pegs don't suit the repeat" {
 }
 
 test "a band is filled with the chosen dye, and keeps it when another is chosen" {
-  tab = open_rings()
+  tab = open_page(clicks: bare_rings)
   tab.click("Teal")
   stroke(tab, round_top_two)
   tab.click("No fill")
@@ -63,8 +63,7 @@ test "a band is filled with the chosen dye, and keeps it when another is chosen"
 
 test "the whole board fits a phone, either way up" {
   (width, height) = each((360, 740), (740, 360))
-  tab = open_tab("/")
-  tab.resize(width, height)
+  tab = open_page(size: (width, height))
   board = tab.bounding_box(css("#board"))
   expect board.width > 280.0 and board.y + board.height <= F64(height)
   expect not tab.overflows_horizontally(css("html"))
@@ -72,5 +71,5 @@ test "the whole board fits a phone, either way up" {
 
 test "random use never breaks the page" {
   set_time_limit(120s)
-  open_tab("/").run_random_steps(40)
+  open_page().run_random_steps(40)
 }

@@ -1,10 +1,11 @@
-import test_tabs { BrowserTab, css, open_tab, wait }
+import test_tabs { BrowserTab, css, wait }
 import ./design/drag { Grip, lead_model, random_path }
 import ./design/layouts { Layout }
 import ./design/symmetry { with_loop }
 import ./design/twins { with_pegs_at }
 import ./gestures {
-  board_on, box, count_pegs, design_in, has_peg, link_from, link_to, measures, stroke, trace_out,
+  board_on, box, count_pegs, design_in, has_peg, link_from, link_to, measures, open_page, stroke,
+  trace_out,
 }
 import ./rules/board { Board }
 import ./rules/family { Family }
@@ -23,15 +24,14 @@ fn made_busy(take board: Board, bands: Int) -> Board {
 }
 
 // The last of its bands is round the two inner pegs of a spoke.
-fn open_spokes(bands: Int, frame_rate: Int) -> BrowserTab {
+fn twelve_busy_spokes(bands: Int, frame_rate: Int) -> BrowserTab {
   var board = Board()
   for place in [center, Point(0, -700), Point(0, -1100), Point(0, -2400)] {
     board = with_pegs_at(board, place, 12)
   }
 
   board = made_busy(board, bands - 12)
-  tab = open_tab(link_to(board))
-  tab.set_frame_rate(4)
+  tab = open_page(board: board, frame_rate: 4)
   tab.click("Repeat 12 times")
   stroke(tab, box(-150, -1300, 150, -500))
   expect tab.count(css(".band")) == bands
@@ -45,7 +45,7 @@ const round_the_outer_peg: List<(Int, Int)> = [
 
 test "a peg that's led round another hooks its band on it, however busy the board" {
   set_time_limit(120s)
-  tab = open_spokes(bands: each(12, 72), frame_rate: each(60, 1))
+  tab = twelve_busy_spokes(bands: each(12, 72), frame_rate: each(60, 1))
   trace_out(tab, round_the_outer_peg)
   tab.pointer_up()
   expect measures(tab).last() == "3 pegs, 28 cm" and has_peg(tab, 300, -1900)
@@ -53,7 +53,7 @@ test "a peg that's led round another hooks its band on it, however busy the boar
 
 test "Escape takes back all of a drag that still trails, and so does one Undo after it's let go" {
   set_time_limit(120s)
-  tab = open_spokes(bands: 72, frame_rate: 1)
+  tab = twelve_busy_spokes(bands: 72, frame_rate: 1)
   (link, rows) = (link_from(tab), measures(tab))
   trace_out(tab, round_the_outer_peg)
   wait(2s)
@@ -84,7 +84,7 @@ type Next = nothing | hide | move | redo | help | open_link
 
 test "a peg that's let go far behind finishes its path, whatever is done next" {
   set_time_limit(120s)
-  tab = open_spokes(bands: 72, frame_rate: 1)
+  tab = twelve_busy_spokes(bands: 72, frame_rate: 1)
   link = link_from(tab)
   let_go_far_behind(tab)
   match each(Next.nothing, :hide, :move, :redo, :help, :open_link) {
@@ -115,7 +115,7 @@ test "a peg that's let go far behind finishes its path, whatever is done next" {
 
 test "with Guides on, it then goes on the mark nearest to the end of its path, all as one change" {
   set_time_limit(120s)
-  tab = open_spokes(bands: 72, frame_rate: 1)
+  tab = twelve_busy_spokes(bands: 72, frame_rate: 1)
   tab.click("Guides")
   link = link_from(tab)
   let_go_far_behind(tab)
@@ -128,7 +128,7 @@ test "with Guides on, it then goes on the mark nearest to the end of its path, a
 test "a tap then counts only if the peg has nearly finished" {
   set_time_limit(120s)
   (laps, pegs) = each((3, 49), (6, 37))
-  tab = open_spokes(bands: 72, frame_rate: 1)
+  tab = twelve_busy_spokes(bands: 72, frame_rate: 1)
   let_go_far_behind(tab, laps: laps)
   stroke(tab, [(700, -2700)])
   expect count_pegs(tab) == pegs and has_peg(tab, 300, -1900)
@@ -136,7 +136,7 @@ test "a tap then counts only if the peg has nearly finished" {
 
 test "until it has finished, Escape or Undo takes back just that drag" {
   set_time_limit(120s)
-  tab = open_spokes(bands: 72, frame_rate: 1)
+  tab = twelve_busy_spokes(bands: 72, frame_rate: 1)
   link = link_from(tab)
   let_go_far_behind(tab)
   tab.press(each("escape", "ctrl+z"))
@@ -152,8 +152,7 @@ test "the bands end up as if the peg had gone just where the pointer did" {
   board = with_loop(busy, square(900), Family { id: 9, repeat: 4 }).settled()
   grip = Grip(Point(630, 630), repeat, board.pegs)
   for seed in 0..3 {
-    tab = open_tab(link_to(board))
-    tab.set_frame_rate(2)
+    tab = open_page(board: board, frame_rate: 2)
     tab.click(if repeat == 1 { "Don't repeat" } else { "Repeat 4 times" })
     path = random_path(board.pegs, grip, 4, 20, seed + idle_bands)
     stroke(tab, path.map(place => (place.x, place.y)))

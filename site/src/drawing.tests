@@ -1,8 +1,10 @@
 // A line goes round each peg the way that the pointer did.
-import test_tabs { open_tab }
+import test_tabs
 import ./design/layouts { Layout }
 import ./design/twins { with_pegs_at }
-import ./gestures { board_on, link_from, link_to, measures, open_rings, round_top_two, stroke }
+import ./gestures {
+  bare_rings, board_on, link_from, measures, no_pegs, open_page, round_top_two, stroke,
+}
 import ./rules/geometry { Point, distance }
 import ./rules/models { go_the_same_way }
 import ./rules/push { passes_near }
@@ -12,8 +14,7 @@ import random
 with test_tabs
 
 test "a quick line past the rim goes round the pegs that the pointer did" {
-  tab = open_rings()
-  tab.resize(1280, 800)
+  tab = open_page(clicks: bare_rings)
   stroke(tab, [(-1900, -2350), (-1900, -3100), (1900, -3100), (1900, -2350)])
   expect measures(tab) == ["3 pegs, 17 cm"]
   tab.click("Clear")
@@ -22,9 +23,7 @@ test "a quick line past the rim goes round the pegs that the pointer did" {
 }
 
 test "so does one on a phone, round a peg at the rim, even if it's let go off the board" {
-  tab = open_tab("/")
-  tab.resize(390, 800)
-  for label in ["New board", "No pegs", "Don't repeat"] { tab.click(label) }
+  tab = open_page(size: (390, 800), clicks: no_pegs + ["Don't repeat"])
   stroke(tab, [(0, -2880)])
   stroke(
     tab,
@@ -38,16 +37,14 @@ test "so does one on a phone, round a peg at the rim, even if it's let go off th
 
 // Without the step from -30 to 10, each of these would pass a peg's center on its left.
 test "a small move counts, at the start of a line or later" {
-  tab = open_rings()
-  tab.resize(1280, 800)
+  tab = open_page(clicks: bare_rings)
   lead_in = each(List<(Int, Int)>(), [(-300, -1850)])
   stroke(tab, lead_in + [(-30, -1850), (10, -1850), (10, -2400), (-300, -2400), (-300, -1900)])
   expect measures(tab) == ["1 peg, 2 cm"]
 }
 
 test "so does one at the start of a drag" {
-  tab = open_rings()
-  tab.resize(1280, 800)
+  tab = open_page(clicks: bare_rings)
   stroke(tab, round_top_two)
   stroke(tab, [(10, -2050), (3, -350)])
   on_the_right = link_from(tab)
@@ -79,9 +76,7 @@ fn halved(points: [Point]) -> List<Point> { points.map(it => Point(it.x / 2, it.
 test "any line passes each peg on the side that the pointer did, on the board or off it" {
   set_time_limit(120s)
   bare = with_pegs_at(Layout.rings.board(12), Point(376, -2856), 12)
-  tab = open_tab(link_to(bare))
-  tab.resize(1280, 800)
-  tab.set_frame_rate(2)
+  tab = open_page(board: bare, frame_rate: 2)
   tab.click("Don't repeat")
   for seed in 0..12 {
     line = random_line(bare.pegs, seed)

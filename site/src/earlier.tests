@@ -1,7 +1,7 @@
-import test_tabs { BrowserTab, css, open_tab, wait }
+import test_tabs { BrowserTab, css, wait }
 import ./design/layouts { Layout }
 import ./rules/family { Dye }
-import ./gestures { count_pegs, design_in, link_from, link_to, repeat_on, stroke }
+import ./gestures { count_pegs, design_in, link_from, link_to, open_page, repeat_on, stroke }
 
 import json
 import random
@@ -35,7 +35,7 @@ fn start_bare(tab: BrowserTab) {
 }
 
 test "a stray tap on a friend's design doesn't lose one's own" {
-  tab = open_tab("/")
+  tab = open_page()
   tab.click("Take off band 1")
   own = link_from(tab)
   tab.visit(link_to(design_in(:rose)))
@@ -52,7 +52,7 @@ test "a stray tap on a friend's design doesn't lose one's own" {
 }
 
 test "nor does a new board, and a design is listed once" {
-  tab = open_tab("/")
+  tab = open_page()
   tab.click("Take off band 1")
   start_bare(tab)
   tab.click("Undo")
@@ -67,8 +67,7 @@ test "nor does a new board, and a design is listed once" {
 
 test "an untouched design isn't kept, and a reload doesn't alter which it is" {
   set_time_limit(480s)
-  tab = open_tab("/")
-  tab.set_frame_rate(4)
+  tab = open_page(frame_rate: 4)
   for _ in 0..3 { tab.click("Surprise me") }
   tab.reload()
   tab.click("Surprise me")
@@ -86,7 +85,7 @@ test "an untouched design isn't kept, and a reload doesn't alter which it is" {
 }
 
 test "a design that was saved before there was a list is kept" {
-  tab = open_tab("/")
+  tab = open_page()
   tab.store(:local, "design", `"AQAAAAEAZP-c"`)
   tab.reload()
   tab.click("Surprise me")
@@ -110,8 +109,8 @@ fn make_designs(tab: BrowserTab, count: Int) -> List<Text> {
 
 test "the list holds the newest 20, and all tabs share it" {
   set_time_limit(480s)
-  tab = open_tab("/")
-  other = open_tab("/")
+  tab = open_page()
+  other = open_page()
   links = make_designs(tab, 21)
   expect count_listed(tab) == 20 and stored_links(tab) == links[..20]
 
@@ -123,7 +122,7 @@ test "the list holds the newest 20, and all tabs share it" {
 
 test "the oldest of a full list stays when it's picked" {
   set_time_limit(480s)
-  tab = open_tab("/")
+  tab = open_page()
   links = make_designs(tab, 20)
   tab.click("Clear")
   cleared = link_from(tab)
@@ -132,7 +131,7 @@ test "the oldest of a full list stays when it's picked" {
 }
 
 test "tabs that haven't heard from each other lose none of the list" {
-  tab = open_tab("/")
+  tab = open_page()
   tab.click("Take off band 1")
   own = link_from(tab)
   tab.store(:local, "earlier", `["AQAAAAEAZP-c"]`, is_heard: false)
@@ -141,7 +140,7 @@ test "tabs that haven't heard from each other lose none of the list" {
 }
 
 test "if a design can't be stored, the page says so, and Undo brings it back" {
-  tab = open_tab("/")
+  tab = open_page()
   tab.click("Take off band 1")
   tab.set_storage_full(true)
   tab.click("Surprise me")
@@ -278,8 +277,7 @@ fn stored_links(tab: BrowserTab) -> List<Text> {
 // Loading a page is slow, so this has a few long sessions in place of many generated ones.
 test "just the worked-on designs that were replaced are kept, whatever is done in between" {
   set_time_limit(480s)
-  tab = open_tab("/")
-  tab.set_frame_rate(4)
+  tab = open_page(frame_rate: 4)
   var model = Model { seen: [Seen { own: Own { link: link_from(tab), is_worked_on: false } }] }
   var rng = random.new(each(0..6))
   for _ in 0..60 {
@@ -296,8 +294,7 @@ test "each design comes back with the Repeat that it last had, whatever is done 
   set_time_limit(480s)
   steps = [Step.undo, :undo, :redo, :repeat].repeat(3)
     + [:tap, :clear, :surprise, :new_board, :open, :pick]
-  tab = open_tab("/")
-  tab.set_frame_rate(4)
+  tab = open_page(frame_rate: 4)
   var model = Model { seen: [Seen { own: Own { link: link_from(tab), is_worked_on: false } }] }
   var rng = random.new(each(0..3))
   for _ in 0..80 {

@@ -10,13 +10,27 @@ import ./rules/models { board_of, square }
 // A link's design comes after this.
 const link_start = "/#"
 
-// Straight up from its center, this board has pegs at 700, 2050 and 2700.
-pub fn open_rings() -> BrowserTab {
-  tab = open_tab("/")
-  tab.click("Clear")
-  tab.click("Don't repeat")
+// Opens the page by a link to the `board`, or else on the opening design, and then presses the
+// buttons that have these labels. Unless they're given, the window is 1280 by 800, and there are 60
+// frames a second. With fewer, a wait is much quicker.
+pub fn open_page(
+  board: Board? = none,
+  size: (Int, Int)? = none,
+  frame_rate: Int? = none,
+  clicks: [Text] = [],
+) -> BrowserTab {
+  tab = open_tab(board.map(it => link_to(it)) else "/")
+  if size is some((width, height)) { tab.resize(width, height) }
+  if frame_rate is some(rate) { tab.set_frame_rate(rate) }
+  for label in clicks { tab.click(label) }
   tab
 }
+
+// These clicks leave the opening design's pegs. Straight up from the center, they're at 700, 2050
+// and 2700.
+pub const bare_rings: List<Text> = ["Clear", "Don't repeat"]
+
+pub const no_pegs: List<Text> = ["New board", "No pegs"]
 
 // These designs have one band, and are told apart by its dye.
 pub fn design_in(dye: Dye) -> Board {

@@ -1,9 +1,10 @@
 // The cases of Guides, as someone would go through them on the page.
-import test_tabs { BrowserTab, css, open_tab, wait }
+import test_tabs { BrowserTab, css, wait }
 import ./design/marks { marks }
 import ./design/patterns
 import ./gestures {
-  box, count_pegs, has_peg, let_go, link_from, link_to, measures, press_all, stroke, trace_out,
+  box, count_pegs, has_peg, let_go, link_from, measures, no_pegs, open_page, press_all, stroke,
+  trace_out,
 }
 import ./rules/geometry { Point }
 import ./rules/models { board_of }
@@ -12,13 +13,7 @@ with test_tabs
 
 const off_mark = "That peg couldn't go on its mark, so the guides weren't used."
 
-// The board No pegs, with Guides on.
-fn open_guides(repeat: Str = "Don't repeat") -> BrowserTab {
-  tab = open_tab("/")
-  tab.set_frame_rate(4)
-  for label in ["New board", "No pegs", repeat, "Guides"] { tab.click(label) }
-  tab
-}
+const guides_on: List<Text> = ["Don't repeat", "Guides"]
 
 fn has_just(tab: BrowserTab, pegs: [(Int, Int)]) -> Bool {
   count_pegs(tab) == pegs.size and pegs.all(((x, y)) => has_peg(tab, x, y))
@@ -30,8 +25,7 @@ fn has_mark(tab: BrowserTab, x: Int, y: Int) -> Bool {
 
 test "turning Guides on shows the marks in Draw, changes nothing, and lasts for the visit" {
   set_time_limit(120s)
-  tab = open_tab("/")
-  tab.set_frame_rate(4)
+  tab = open_page(frame_rate: 4)
   wait(3s)
   link = link_from(tab)
   tab.click("Save a picture")
@@ -52,7 +46,7 @@ test "turning Guides on shows the marks in Draw, changes nothing, and lasts for 
 }
 
 test "the spokes are further apart at Repeat 5" {
-  tab = open_tab("/")
+  tab = open_page()
   tab.click("Guides")
   expect has_mark(tab, 388, -1449) and not has_mark(tab, 464, -1427)
   tab.click("Repeat 5 times")
@@ -60,7 +54,7 @@ test "the spokes are further apart at Repeat 5" {
 }
 
 test "the keys work the switch, and the shortcuts still work from there" {
-  tab = open_tab("/")
+  tab = open_page()
   tab.click("Clear")
   tab.press_in("Guides", "space")
   expect tab.is_checked("Guides") and tab.count(css(".marks")) == 1
@@ -71,15 +65,14 @@ test "the keys work the switch, and the shortcuts still work from there" {
 }
 
 test "a second finger can't work the switch during a gesture" {
-  tab = open_tab("/")
+  tab = open_page()
   trace_out(tab, [(0, -2050), (0, -1800)])
   expect tab.count(css("[inert] [role=switch]")) == 1
 }
 
 test "the switch is in view with the board, which it doesn't move" {
   (width, height) = each((320, 640), (740, 360), (1280, 800))
-  tab = open_tab("/")
-  tab.resize(width, height)
+  tab = open_page(size: (width, height))
   board = tab.bounding_box(css("#board"))
   tab.click("Guides")
   label = tab.bounding_box(css(".switches label"))
@@ -88,14 +81,14 @@ test "the switch is in view with the board, which it doesn't move" {
 }
 
 test "a tap adds a peg on the nearest mark" {
-  tab = open_guides()
+  tab = open_page(frame_rate: 4, clicks: no_pegs + guides_on)
   for tap in [(70, -1450), (1100, -1000), (2850, 100), (100, -60)] { stroke(tab, [tap]) }
   expect has_just(tab, [(0, -1500), (1061, -1061), (2700, 0), (0, 0)])
   expect tab.count(css(".toast")) == 0
 }
 
 test "at Repeat 5 a tap finds another mark, and its twins go on theirs" {
-  tab = open_guides(repeat: "Repeat 5 times")
+  tab = open_page(frame_rate: 4, clicks: no_pegs + ["Repeat 5 times", "Guides"])
   stroke(tab, [(500, -1400)])
   expect has_just(tab, [(464, -1427), (1500, 0), (464, 1427), (-1214, 882), (-1214, -882)])
   tab.click("Undo")
@@ -106,7 +99,7 @@ test "at Repeat 5 a tap finds another mark, and its twins go on theirs" {
 
 test "a peg that was pulled from the outer ring can be tapped back into line" {
   set_time_limit(120s)
-  tab = open_guides(repeat: "Repeat 6 times")
+  tab = open_page(frame_rate: 4, clicks: no_pegs + ["Repeat 6 times", "Guides"])
   for label in ["New board", "Rings", "Don't repeat"] { tab.click(label) }
   expect count_pegs(tab) == 61
   stroke(tab, [(0, -2700)])
@@ -117,7 +110,7 @@ test "a peg that was pulled from the outer ring can be tapped back into line" {
 }
 
 test "the keys tap pegs onto marks, and draw round them as ever" {
-  tab = open_guides()
+  tab = open_page(frame_rate: 4, clicks: no_pegs + guides_on)
   press_all(tab, "right shift+up shift+up shift+up down space space")
   expect has_just(tab, [(0, -1500)])
 
@@ -127,15 +120,9 @@ test "the keys tap pegs onto marks, and draw round them as ever" {
   expect has_just(tab, [(0, -1500), (0, -600)]) and measures(tab) == ["2 pegs, 11 cm"]
 }
 
-fn open_guides_on(pegs: [Point]) -> BrowserTab {
-  tab = open_tab(link_to(board_of(pegs, [])))
-  tab.set_frame_rate(4)
-  for label in ["Don't repeat", "Guides"] { tab.click(label) }
-  tab
-}
-
 test "a tap whose mark has no room does what it would with Guides off, and the page says so" {
-  tab = open_guides_on([Point(0, -1400)])
+  board = board_of([Point(0, -1400)], [])
+  tab = open_page(board: board, frame_rate: 4, clicks: guides_on)
   stroke(tab, [(0, -1555)])
   expect tab.is_visible(off_mark) and tab.is_visible("There's no room for a peg there.")
   expect has_just(tab, [(0, -1400)])
@@ -145,7 +132,7 @@ test "a tap whose mark has no room does what it would with Guides off, and the p
 }
 
 test "a full board takes no peg on a mark" {
-  tab = open_guides_on(marks(1)[67..])
+  tab = open_page(board: board_of(marks(1)[67..], []), frame_rate: 4, clicks: guides_on)
   stroke(tab, [(20, -20)])
   expect tab.is_visible("A board holds up to 150 pegs. Pull some out first.")
   expect count_pegs(tab) == 150 and not tab.is_visible(off_mark)
@@ -159,7 +146,7 @@ fn six_round(radius: Int, across: Int) -> List<(Int, Int)> {
 
 test "a dragged peg lights its mark and ends on it, as one change that Escape can drop" {
   set_time_limit(120s)
-  tab = open_guides(repeat: "Repeat 6 times")
+  tab = open_page(frame_rate: 4, clicks: no_pegs + ["Repeat 6 times", "Guides"])
   stroke(tab, [(90, -2350)])
   expect has_just(tab, six_round(2400, 2078))
 
@@ -180,7 +167,7 @@ test "a dragged peg lights its mark and ends on it, as one change that Escape ca
 }
 
 test "a finger and the keys put pegs on marks too" {
-  tab = open_guides()
+  tab = open_page(frame_rate: 4, clicks: no_pegs + guides_on)
   if each(true, false) {
     press_all(tab, "right space space")
     press_all(tab, "left space shift+up right space")
@@ -196,7 +183,7 @@ test "a finger and the keys put pegs on marks too" {
 }
 
 test "a peg whose mark has no room stays where it's let go, and the page says so" {
-  tab = open_guides()
+  tab = open_page(frame_rate: 4, clicks: no_pegs + guides_on)
   tab.click("Guides")
   for tap in [(0, -1400), (1500, 0)] { stroke(tab, [tap]) }
   tab.click("Guides")
@@ -206,7 +193,8 @@ test "a peg whose mark has no room stays where it's let go, and the page says so
 }
 
 test "so does one whose twin's mark has none" {
-  tab = open_guides_on([Point(1500, 0), Point(-1500, 0), Point(0, 1400)])
+  board = board_of([Point(1500, 0), Point(-1500, 0), Point(0, 1400)], [])
+  tab = open_page(board: board, frame_rate: 4, clicks: guides_on)
   tab.click("Repeat 2 times")
   stroke(tab, [(1500, 0), (150, -1590)])
   expect has_just(tab, [(150, -1590), (-150, 1590), (0, 1400)])
@@ -214,7 +202,7 @@ test "so does one whose twin's mark has none" {
 }
 
 test "with Guides off again, no mark lights up or takes a peg" {
-  tab = open_guides()
+  tab = open_page(frame_rate: 4, clicks: no_pegs + guides_on)
   tab.click("Guides")
   stroke(tab, [(70, -1450)])
   trace_out(tab, [(70, -1450), (60, -1260)])
@@ -225,7 +213,8 @@ test "with Guides off again, no mark lights up or takes a peg" {
 
 test "a peg that goes back on its mark is a change only if it has taken a band round another" {
   set_time_limit(120s)
-  tab = open_guides_on([Point(0, -1500), Point(0, -900), Point(600, -1500)])
+  board = board_of([Point(0, -1500), Point(0, -900), Point(600, -1500)], [])
+  tab = open_page(board: board, frame_rate: 4, clicks: guides_on)
   stroke(tab, box(-200, -1700, 200, -700))
   link = link_from(tab)
   stroke(tab, [(0, -1500), (600, -1800), (900, -1500), (600, -1200), (40, -1470)])
@@ -239,8 +228,7 @@ test "a peg that goes back on its mark is a change only if it has taken a band r
 
 test "a nudge of the opening design's tips leaves it untouched" {
   set_time_limit(120s)
-  tab = open_tab("/")
-  tab.set_frame_rate(4)
+  tab = open_page(frame_rate: 4)
   tab.click("Guides")
   link = link_from(tab)
   stroke(tab, [(0, -2700), each((90, -2620), (-200, -2800))])
@@ -249,8 +237,7 @@ test "a nudge of the opening design's tips leaves it untouched" {
 
 test "so does one that leaves a band starting from another corner" {
   set_time_limit(120s)
-  tab = open_tab(link_to(patterns.surprise(19).0.settled()))
-  tab.set_frame_rate(4)
+  tab = open_page(board: patterns.surprise(19).0.settled(), frame_rate: 4)
   tab.click("Guides")
   link = link_from(tab)
   stroke(tab, [(2338, -1350), (2278, -1450)])

@@ -4,8 +4,8 @@ import ./design/copies { spokes }
 import ./design/poster { poster }
 import ./design/symmetry { turned }
 import ./gestures {
-  Input, board_on, box, count_pegs, extent, let_go, link_from, link_to, measures, press_all, stroke,
-  trace_out,
+  Input, board_on, box, count_pegs, extent, let_go, link_from, measures, open_page, press_all,
+  stroke, trace_out,
 }
 import ./rules/board { Board }
 import ./rules/geometry { Point }
@@ -17,10 +17,9 @@ const the_box: List<(Int, Int)> = box(-1200, -1200, 1200, 1200)
 const top = (0, -1080)
 
 // Draws the line on the square's seven pegs, and chooses Reshape.
-fn open_square(line: [(Int, Int)] = the_box) -> BrowserTab {
+fn reshaping_a_square(line: [(Int, Int)] = the_box) -> BrowserTab {
   pegs = square(1000) + [Point(0, -300), Point(250, -1600), Point(0, -2400)]
-  tab = open_tab(link_to(board_of(pegs, [])))
-  tab.set_frame_rate(4)
+  tab = open_page(board: board_of(pegs, []), frame_rate: 4)
   tab.click("Don't repeat")
   stroke(tab, line)
   tab.click("Reshape")
@@ -34,7 +33,7 @@ fn turns_round(tab: BrowserTab, x: Int, y: Int) -> Text {
 
 test "a band hooks onto a peg outside it, by the way that it was led" {
   set_time_limit(120s)
-  tab = open_square()
+  tab = reshaping_a_square()
   expect measures(tab) == ["4 pegs, 42 cm"]
   for (way, reads) in [
     (List<(Int, Int)>(), "6 pegs, 51 cm"),
@@ -59,7 +58,7 @@ test "a band hooks onto a peg outside it, by the way that it was led" {
 
 test "it hooks onto one inside it, by mouse, finger or keys, and is saved and shared" {
   set_time_limit(120s)
-  tab = open_square()
+  tab = reshaping_a_square()
   match each(Input.mouse, :finger, :keys) {
     :mouse => stroke(tab, [top, (0, -300)])
     :keys => press_all(tab, "shift+up shift+up up space shift+down down down down space")
@@ -78,13 +77,13 @@ test "it hooks onto one inside it, by mouse, finger or keys, and is saved and sh
 }
 
 test "it comes off a peg that it's led to, from inside or outside" {
-  tab = open_square()
+  tab = reshaping_a_square()
   stroke(tab, [top, each((600, -950), (600, -1300)), (1000, -1000)])
   expect measures(tab) == ["4 pegs, 37 cm"] and count_pegs(tab) == 7
 }
 
 test "a tap picks a band, and a tap on its peg then lifts it off" {
-  tab = open_square()
+  tab = reshaping_a_square()
   stroke(tab, [top])
   expect tab.attribute(css(".pick"), "aria-pressed") == "true" and count_pegs(tab) == 7
   tab.point_at(css("#board"), 1000.0, -1000.0)
@@ -95,7 +94,7 @@ test "a tap picks a band, and a tap on its peg then lifts it off" {
 }
 
 test "any other tap only picks or unpicks, even on a peg" {
-  tab = open_square()
+  tab = reshaping_a_square()
   for (place, is_picked) in [
     ((1000, -1000), true),
     ((0, -300), false),
@@ -110,7 +109,7 @@ test "any other tap only picks or unpicks, even on a peg" {
 }
 
 test "of two turns round a peg, a tap lifts one, and so does a double click" {
-  tab = open_square(line: the_box.repeat(2))
+  tab = reshaping_a_square(line: the_box.repeat(2))
   expect measures(tab) == ["4 pegs, 85 cm"]
   tab.click(css(".pick"))
   tab.point_at(css("#board"), 1000.0, -1000.0)
@@ -122,7 +121,7 @@ test "of two turns round a peg, a tap lifts one, and so does a double click" {
 }
 
 test "a band on one peg goes onto two with no crossing, and falls off with its last" {
-  tab = open_square(line: box(-200, -2600, 200, -2200))
+  tab = reshaping_a_square(line: box(-200, -2600, 200, -2200))
   stroke(tab, [(0, -2320), (250, -1600)])
   expect measures(tab) == ["2 pegs, 11 cm"] and tab.texts(css(".winding")) == ["+1", "+1"]
   stroke(tab, [(0, -2400)])
@@ -134,7 +133,7 @@ test "a band on one peg goes onto two with no crossing, and falls off with its l
 }
 
 test "in hand it's taut and glows by its length, and the peg that it's on lights up" {
-  tab = open_square()
+  tab = reshaping_a_square()
   tab.point_at(css("#board"), 300.0, -1150.0)
   expect extent(tab, ".in-reach") == (-1080, -1080, 1080, 1080)
   expect (tab.attribute(css(".grasp"), "cx"), tab.attribute(css(".grasp"), "cy"))
@@ -153,9 +152,9 @@ test "in hand it's taut and glows by its length, and the peg that it's on lights
 const the_spoke: List<(Int, Int)> = box(-200, -2300, 200, -500)
 const to_the_side: List<(Int, Int)> = [(80, -1400), (600, -1500)]
 
-fn open_spokes() -> BrowserTab {
-  tab = open_tab(link_to(board_of(spokes().pegs, [])))
-  tab.set_frame_rate(4)
+// Draws six bands, each round the pegs at 700 and 2050 from the center.
+fn six_spokes() -> BrowserTab {
+  tab = open_page(board: board_of(spokes().pegs, []), frame_rate: 4)
   tab.set_reduced_motion(true)
   tab.click("Repeat 6 times")
   stroke(tab, the_spoke)
@@ -164,7 +163,7 @@ fn open_spokes() -> BrowserTab {
 }
 
 test "the copies move with the held one, and hook as one change" {
-  tab = open_spokes()
+  tab = six_spokes()
   tab.click("Reshape")
   (way, x, y) = each((to_the_side, 600, -1500), ([(-80, 1400), (-600, 1500)], -600, 1500))
   trace_out(tab, way)
@@ -179,7 +178,7 @@ test "the copies move with the held one, and hook as one change" {
 }
 
 test "a copy with no twin to go to stays, and the page says how many did" {
-  tab = open_spokes()
+  tab = six_spokes()
   tab.click("Don't repeat")
   stroke(tab, [(-600, 1500)])
   tab.click("Reshape")
@@ -192,7 +191,7 @@ test "a copy with no twin to go to stays, and the page says how many did" {
 
 test "of 72 bands, it's the latest or the picked one that changes, and it keeps its place" {
   set_time_limit(120s)
-  tab = open_spokes()
+  tab = six_spokes()
   for number in 2..=12 {
     tab.click(if number == 3 { "Rose" } else { "Blue" })
     stroke(tab, the_spoke)
@@ -213,8 +212,7 @@ test "of 72 bands, it's the latest or the picked one that changes, and it keeps 
 }
 
 test "a lift is exported, and counts as working on a design" {
-  tab = open_tab("/")
-  tab.set_frame_rate(4)
+  tab = open_page(frame_rate: 4)
   tab.click("Reshape")
   stroke(tab, [(0, -2780), (699, -2608)])
   (link, rows) = (link_from(tab), measures(tab))
@@ -236,7 +234,7 @@ test "a lift past the limit on turns, or a very long hold, changes nothing, and 
     (lap.repeat(43), "That lift would give the bands too many turns, so nothing has changed."),
     (across.repeat(10), "That's as far as a band can be led, so it has snapped back."),
   )
-  tab = open_spokes()
+  tab = six_spokes()
   link = link_from(tab)
   tab.click("Reshape")
   trace_out(tab, [(80, -1400)] + path + [(0, -2050)])
@@ -245,7 +243,7 @@ test "a lift past the limit on turns, or a very long hold, changes nothing, and 
 }
 
 test "a second finger neither leads a band nor lets it go, and an interrupted hold is dropped" {
-  tab = open_square()
+  tab = reshaping_a_square()
   tab.finger_down(css("#board"), 0.0, -1080.0)
   tab.finger_move(css("#board"), 0.0, -300.0)
   tab.finger_down(css("#board"), 1000.0, 1000.0, finger: 2)
@@ -257,8 +255,7 @@ test "a second finger neither leads a band nor lets it go, and an interrupted ho
 }
 
 test "a finger that's let go off the board isn't on a peg at its rim" {
-  tab = open_tab(link_to(board_of([Point(0, 0), Point(0, -2900)], square(300))))
-  tab.resize(360, 740)
+  tab = open_page(board: board_of([Point(0, 0), Point(0, -2900)], square(300)), size: (360, 740))
   tab.click("Reshape")
   (y, reads) = each((-3300.0, "1 peg, 2 cm"), (-3000.0, "2 pegs, 31 cm"))
   tab.finger_down(css("#board"), 0.0, -80.0)
@@ -269,8 +266,7 @@ test "a finger that's let go off the board isn't on a peg at its rim" {
 
 test "letting go on no peg, Escape and a drag from a bare spot all change nothing" {
   set_time_limit(120s)
-  tab = open_tab("/")
-  tab.set_frame_rate(4)
+  tab = open_page(frame_rate: 4)
   link = link_from(tab)
   tab.click("Reshape")
   trace_out(tab, [(0, -2780), (350, -2900), (900, -2850), (1700, -2500), (1300, -2000)])
@@ -291,8 +287,7 @@ test "letting go on no peg, Escape and a drag from a bare spot all change nothin
 
 test "the switch is in view with the board, and the line under the title follows it" {
   (width, height) = each((360, 740), (740, 360), (1280, 800))
-  tab = open_tab("/")
-  tab.resize(width, height)
+  tab = open_page(size: (width, height))
   expect tab.has_text(css("hgroup"), "Draw a loose loop")
   before = tab.bounding_box(css("#board"))
   tab.click("Reshape")
@@ -305,9 +300,7 @@ test "the switch is in view with the board, and the line under the title follows
 
 test "copies that run straight past a peg all leave it out of the count, and don't lift off it" {
   set_time_limit(120s)
-  tab = open_tab("/")
-  tab.set_frame_rate(4)
-  for label in ["New board", "Rings", "Repeat 12 times"] { tab.click(label) }
+  tab = open_page(frame_rate: 4, clicks: ["New board", "Rings", "Repeat 12 times"])
   stroke(tab, box(-300, -2900, 300, -400))
   expect measures(tab) == ["2 pegs, 22 cm"]
 

@@ -1,20 +1,13 @@
 // Only a tap that was meant for the board changes it, and it does so once.
-import test_tabs { BrowserTab, css, open_tab, wait }
+import test_tabs { BrowserTab, css, wait }
 import ./design/plane { polar }
-import ./gestures { count_pegs, has_peg, link_to }
+import ./gestures { count_pegs, has_peg, no_pegs, open_page }
 import ./rules/models { board_of }
 
 import math { tau }
 import random
 
 with test_tabs
-
-fn open_sized(width: Int, height: Int = 800) -> BrowserTab {
-  tab = open_tab("/")
-  tab.resize(width, height)
-  tab.set_frame_rate(4)
-  tab
-}
 
 fn swipe(tab: BrowserTab, from: (Int, Int), to: (Int, Int)) {
   tab.finger_down(css("#board"), F64(from.0), F64(from.1))
@@ -24,7 +17,7 @@ fn swipe(tab: BrowserTab, from: (Int, Int), to: (Int, Int)) {
 }
 
 test "a peg that's dragged straight out over the rim stops there" {
-  tab = open_sized(390)
+  tab = open_page(size: (390, 800), frame_rate: 4)
   for _ in 0..2 {
     swipe(tab, (0, -2900), (0, -4500))
     expect count_pegs(tab) == 61 and has_peg(tab, 0, -2900)
@@ -32,8 +25,7 @@ test "a peg that's dragged straight out over the rim stops there" {
 }
 
 test "a swipe straight off the board adds no peg" {
-  tab = open_sized(390)
-  for label in ["New board", "No pegs", "Guides"] { tab.click(label) }
+  tab = open_page(size: (390, 800), frame_rate: 4, clicks: no_pegs + ["Guides"])
   swipe(tab, (0, 2950), (0, 4500))
   expect count_pegs(tab) == 0
 }
@@ -42,8 +34,7 @@ test "a swipe straight off the board adds no peg" {
 test "a press is a tap just if it stays within 5 pixels, wherever it starts and goes" {
   set_time_limit(120s)
   pegs = List.filled_by(4, at => polar(2899.0, F64(at) / 4.0))
-  tab = open_sized(900, height: 1000)
-  tab.visit(link_to(board_of(pegs, [])))
+  tab = open_page(board: board_of(pegs, []), size: (900, 1000), frame_rate: 4)
   tab.click("Don't repeat")
   pixel = 6200.0 / tab.bounding_box(css("#board")).width
   var rng = random.new(0)
@@ -80,7 +71,7 @@ fn click_times(tab: BrowserTab, times: Int) {
 
 test "a double click on an earlier design brings it back as it was" {
   set_time_limit(120s)
-  tab = open_sized(1280)
+  tab = open_page(frame_rate: 4)
   for label in ["Take off band 1", "Surprise me"].repeat(3) { tab.click(label) }
   tab.click("Earlier designs")
   tab.hover(css("dialog li:nth-child(3) .choice"))
@@ -91,7 +82,7 @@ test "a double click on an earlier design brings it back as it was" {
 }
 
 test "a double click on Close doesn't tap the board, but a tap half a second later does" {
-  tab = open_sized(1280)
+  tab = open_page(frame_rate: 4)
   opener = each("Help", "Earlier designs")
   tab.click(opener)
   tab.hover("Close")
@@ -107,7 +98,7 @@ test "a double click on Close doesn't tap the board, but a tap half a second lat
 }
 
 test "a tap counts half a second after another in the same place, or at once somewhere else" {
-  tab = open_sized(1280)
+  tab = open_page(frame_rate: 4)
   tab.click("Don't repeat")
   tab.point_at(css("#board"), 0.0, -2700.0)
   click_times(tab, 1)
@@ -120,7 +111,7 @@ test "a tap counts half a second after another in the same place, or at once som
 }
 
 test "two quick clicks on Undo undo twice, and on Sound they turn it on and off" {
-  tab = open_sized(1280)
+  tab = open_page(frame_rate: 4)
   for label in ["Take off band 3", "Take off band 1"] { tab.click(label) }
   for label in ["Undo", "Sound"] {
     tab.hover(label)
@@ -131,7 +122,7 @@ test "two quick clicks on Undo undo twice, and on Sound they turn it on and off"
 }
 
 test "right after a click has closed something, a drag from there still works, and so do the keys" {
-  tab = open_sized(1280)
+  tab = open_page(frame_rate: 4)
   tab.click("Help")
   tab.hover("Close")
   click_times(tab, 1)

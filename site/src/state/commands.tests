@@ -1,10 +1,10 @@
 import test_tabs { css, role }
-import ../gestures { box, extent, has_peg, open_rings, round_top_two, stroke, trace_out }
+import ../gestures { bare_rings, box, extent, has_peg, open_page, round_top_two, stroke, trace_out }
 
 with test_tabs
 
 test "a whole drag is one step to undo and redo" {
-  tab = open_rings()
+  tab = open_page(clicks: bare_rings)
   stroke(tab, round_top_two)
   stroke(tab, [(0, -2050), (0, -1500), (0, -1000)])
   tab.click("Undo")
@@ -17,7 +17,7 @@ test "a whole drag is one step to undo and redo" {
 }
 
 test "a loop that slips away says why, and isn't a step" {
-  tab = open_rings()
+  tab = open_page(clicks: bare_rings)
   stroke(tab, round_top_two)
   stroke(tab, box(300, -2300, 700, -1900))
   expect tab.is_visible("That loop wasn't caught on any peg.")
@@ -26,7 +26,7 @@ test "a loop that slips away says why, and isn't a step" {
 }
 
 test "Escape or Undo in the middle of a drag takes back just that drag" {
-  tab = open_rings()
+  tab = open_page(clicks: bare_rings)
   stroke(tab, round_top_two)
   trace_out(tab, [(0, -2050), (0, -1500)])
   tab.press(each("escape", "ctrl+z"))
@@ -36,7 +36,7 @@ test "Escape or Undo in the middle of a drag takes back just that drag" {
 }
 
 test "a band that's undone while it shrinks comes back taut" {
-  tab = open_rings()
+  tab = open_page(clicks: bare_rings)
   trace_out(tab, round_top_two)
   tab.pointer_up()
   tab.press("ctrl+z")
@@ -45,7 +45,7 @@ test "a band that's undone while it shrinks comes back taut" {
 }
 
 test "the help opens and closes" {
-  tab = open_rings()
+  tab = open_page(clicks: bare_rings)
   tab.press("?")
   expect tab.is_visible(role(:dialog)) and tab.has_text(role(:dialog), "Reshape lets you")
   expect tab.has_text(role(:dialog), "Guides shows marks")
@@ -54,8 +54,7 @@ test "the help opens and closes" {
 }
 
 test "on a phone, the help opens at its top" {
-  tab = open_rings()
-  tab.resize(360, 640)
+  tab = open_page(size: (360, 640), clicks: bare_rings)
   tab.click("Help")
   expect tab.bounding_box(css("dialog h2")).y > 0.0
 }

@@ -1,12 +1,12 @@
 import test_tabs { BrowserTab, css, wait }
 import ../gestures {
-  Input, extent, has_peg, let_go, open_rings, press_all, round_top_two, trace_out,
+  Input, bare_rings, extent, has_peg, let_go, open_page, press_all, round_top_two, trace_out,
 }
 
 with test_tabs
 
 test "the keys can draw a loop, and drag its peg" {
-  tab = open_rings()
+  tab = open_page(clicks: bare_rings)
   press_all(tab, "left left up up space shift+right shift+down shift+left space")
   wait(3s)
   expect extent(tab) == (-80, -80, 80, 80)
@@ -15,7 +15,7 @@ test "the keys can draw a loop, and drag its peg" {
 }
 
 test "leaving the board drops what the keys had begun" {
-  tab = open_rings()
+  tab = open_page(clicks: bare_rings)
   press_all(tab, "space right right")
   wait(1s)
   expect has_peg(tab, 200, 0)
@@ -24,7 +24,7 @@ test "leaving the board drops what the keys had begun" {
 }
 
 test "a mouse that's nudged doesn't take a peg from the keys" {
-  tab = open_rings()
+  tab = open_page(clicks: bare_rings)
   press_all(tab, "space right")
   tab.point_at(css("#board"), -300.0, 0.0)
   press_all(tab, "space")
@@ -32,7 +32,7 @@ test "a mouse that's nudged doesn't take a peg from the keys" {
 }
 
 test "nor does an arrow key take a line from the mouse" {
-  tab = open_rings()
+  tab = open_page(clicks: bare_rings)
   trace_out(tab, round_top_two)
   press_all(tab, "down")
   let_go(tab)
@@ -72,7 +72,7 @@ test "only whatever began a gesture can move it or end it" {
   if holder == other { return }
 
   // A pointer that's still down after Escape holds nothing.
-  tab = open_rings()
+  tab = open_page(clicks: bare_rings)
   if other != :keys {
     begin_drag(tab, other)
     tab.press("escape")

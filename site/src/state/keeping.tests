@@ -1,8 +1,8 @@
 import test_tabs { BrowserTab, css, open_tab, wait }
 import ../rules/family { Dye }
 import ../gestures {
-  count_pegs, design_in, extent, link_from, link_to, open_rings, repeat_on, round_top_two, stroke,
-  trace_out,
+  bare_rings, count_pegs, design_in, extent, link_from, link_to, open_page, repeat_on,
+  round_top_two, stroke, trace_out,
 }
 
 import random
@@ -16,7 +16,7 @@ fn fill_with(tab: BrowserTab, dye: Dye) {
 }
 
 test "a design outlasts a reload, and so does an undo" {
-  tab = open_rings()
+  tab = open_page(clicks: bare_rings)
   stroke(tab, round_top_two)
   stroke(tab, [(0, -2050), (0, -1000)])
   tab.click("Clear")
@@ -28,8 +28,7 @@ test "a design outlasts a reload, and so does an undo" {
 
 test "a design has one link, while it shrinks, at rest and after a reload" {
   set_time_limit(120s)
-  tab = open_tab("/")
-  tab.set_frame_rate(each(7, 20))
+  tab = open_page(frame_rate: each(7, 20))
   for _ in 0..3 {
     tab.click("Surprise me")
     link = link_from(tab)
@@ -41,7 +40,7 @@ test "a design has one link, while it shrinks, at rest and after a reload" {
 }
 
 test "a saved design that can't be read isn't thrown away in silence" {
-  tab = open_tab("/")
+  tab = open_page()
   from_a_later_version = `"AgAAAAEAZP-c"`
   tab.store(:local, "design", from_a_later_version)
   tab.reload()
@@ -51,7 +50,7 @@ test "a saved design that can't be read isn't thrown away in silence" {
 }
 
 test "a link shows a design, which replaces a friend's own only once they change it" {
-  tab = open_rings()
+  tab = open_page(clicks: bare_rings)
   stroke(tab, round_top_two)
   link = link_from(tab)
   friend = open_tab("/", browser: "friend")
@@ -69,7 +68,7 @@ test "a link shows a design, which replaces a friend's own only once they change
 }
 
 test "a link that opens in a new tab can be undone, back to the saved design" {
-  tab = open_tab("/")
+  tab = open_page()
   link = link_from(tab)
   tab.click("Take off band 1")
   other = open_tab(link)
@@ -79,15 +78,15 @@ test "a link that opens in a new tab can be undone, back to the saved design" {
 }
 
 test "the saved design then has its own Repeat" {
-  open_tab("/").click("Take off band 1")
-  tab = open_tab(link_to(design_in(:rose)))
+  open_page().click("Take off band 1")
+  tab = open_page(board: design_in(:rose))
   expect repeat_on(tab) == 1
   tab.click("Undo")
   expect repeat_on(tab) == 6
 }
 
 test "going back from one link to another doesn't replace the saved design" {
-  tab = open_tab("/")
+  tab = open_page()
   tab.click("Take off band 1")
   tab.visit(link_to(design_in(:rose)))
   tab.visit(link_to(design_in(:lime)))
@@ -104,7 +103,7 @@ data Seen { design: Dye, is_own: Bool }
 // Loading a page is slow, so this has a few long sessions in place of many generated ones.
 test "what's saved is the latest design of one's own that hasn't been undone" {
   set_time_limit(120s)
-  tab = open_tab(link_to(design_in(:clear)))
+  tab = open_page(board: design_in(:clear))
   fill_with(tab, :teal)
   tab.reload()
 
@@ -146,7 +145,7 @@ test "a link that's cut short says so" {
 }
 
 test "so does one that's cut just where a band begins" {
-  tab = open_tab(link_to(design_in(:rose)))
+  tab = open_page(board: design_in(:rose))
   link = link_from(tab)
 
   // The band takes up the last 74 letters.
@@ -155,8 +154,8 @@ test "so does one that's cut just where a band begins" {
 }
 
 test "another tab's change ends a drag here, and can't be undone from here" {
-  tab = open_rings()
-  other = open_tab("/")
+  tab = open_page(clicks: bare_rings)
+  other = open_page()
   trace_out(tab, [(0, -2050), (0, -1500)])
   other.click("New board")
   other.click("No pegs")
@@ -166,7 +165,7 @@ test "another tab's change ends a drag here, and can't be undone from here" {
 }
 
 test "the picture that's saved has what the board shows" {
-  tab = open_rings()
+  tab = open_page(clicks: bare_rings)
   stroke(tab, round_top_two)
   tab.click("Save a picture")
   picture = tab.downloads()[0].text()

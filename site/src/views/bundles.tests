@@ -1,5 +1,7 @@
-import test_tabs { css, open_tab }
-import ../gestures { box, let_go, measures, open_rings, round_top_two, stroke, trace_out }
+import test_tabs { css }
+import ../gestures {
+  bare_rings, box, let_go, measures, open_page, round_top_two, stroke, trace_out,
+}
 
 with test_tabs
 
@@ -10,7 +12,7 @@ const lopsided_eight: List<(Int, Int)> = [(0, -2400)]
   + box(-250, -2300, 250, -1800).reversed()[..3]
 
 test "the list gives each band's pegs and length" {
-  tab = open_rings()
+  tab = open_page(clicks: bare_rings)
   expect tab.has_text(css(".hint"), "None yet.")
   stroke(tab, box(-300, -300, 300, 300))
   tab.click("Repeat 3 times")
@@ -26,7 +28,7 @@ test "the list gives each band's pegs and length" {
 }
 
 test "a band has the windings that were shown as it was drawn" {
-  tab = open_rings()
+  tab = open_page(clicks: bare_rings)
   trace_out(tab, lopsided_eight)
   expect tab.texts(css(".winding")) == ["−1", "+2"]
   let_go(tab)
@@ -37,7 +39,7 @@ test "a band has the windings that were shown as it was drawn" {
 }
 
 test "Repeat and Fill change the band that's picked, and no other" {
-  tab = open_rings()
+  tab = open_page(clicks: bare_rings)
   stroke(tab, round_top_two)
   stroke(tab, box(-300, -300, 300, 300))
   tab.click(css(".pick", showing: "Band 1"))
@@ -51,7 +53,7 @@ test "Repeat and Fill change the band that's picked, and no other" {
 }
 
 test "picking a band shows its choices, and drawing another lets it go" {
-  tab = open_tab("/")
+  tab = open_page()
   tab.click("Don't repeat")
   tab.click(css(".pick", showing: "Band 2"))
   expect tab.attribute("Rose", "aria-pressed") == "true"
@@ -62,7 +64,7 @@ test "picking a band shows its choices, and drawing another lets it go" {
 }
 
 test "a row takes off its own band after the rows have been renumbered" {
-  tab = open_tab("/")
+  tab = open_page()
   tab.click("Take off band 1")
   tab.click("Take off band 2")
   expect tab.count(css(".fill")) == 6 and tab.count(css(".fill[fill='#ff3d7f']")) == 6
@@ -70,7 +72,7 @@ test "a row takes off its own band after the rows have been renumbered" {
 
 test "a loop whose copies won't all fit adds none of them, and the page says why" {
   set_time_limit(120s)
-  tab = open_tab("/")
+  tab = open_page()
   tab.set_reduced_motion(true)
   tab.click("Repeat 12 times")
   for _ in 0..5 { stroke(tab, round_top_two) }

@@ -1,12 +1,12 @@
 import test_tabs { BrowserTab, becomes_true, css, wait }
-import ../gestures { open_rings, round_top_two, trace_out }
+import ../gestures { bare_rings, open_page, round_top_two, trace_out }
 
 with test_tabs
 
 fn is_quivering(tab: BrowserTab) -> Bool { tab.count(css(".rubber[d*=Q]")) > 0 }
 
 test "a band quivers when it snaps, with the sound on, and then lies still" {
-  tab = open_rings()
+  tab = open_page(clicks: bare_rings)
   tab.click("Sound")
   expect tab.attribute("Sound", "aria-pressed") == "true"
   trace_out(tab, round_top_two)
@@ -17,7 +17,7 @@ test "a band quivers when it snaps, with the sound on, and then lies still" {
 }
 
 test "for someone who wants less motion, a band is taut at once, and still" {
-  tab = open_rings()
+  tab = open_page(clicks: bare_rings)
   tab.set_reduced_motion(true)
   trace_out(tab, round_top_two)
   tab.pointer_up()

@@ -1,10 +1,10 @@
-import test_tabs { css, open_tab, wait }
-import ../gestures { count_pegs, measures, repeat_on, stroke }
+import test_tabs { css, wait }
+import ../gestures { count_pegs, measures, open_page, repeat_on, stroke }
 
 with test_tabs
 
 test "a first visit opens on a design, which Clear takes off the pegs" {
-  tab = open_tab("/")
+  tab = open_page()
   wait(3s)
   expect tab.count(css(".band")) == 18
   tab.click("Clear")
@@ -12,7 +12,7 @@ test "a first visit opens on a design, which Clear takes off the pegs" {
 }
 
 test "a new board brings a repeat that suits it, and can be undone" {
-  tab = open_tab("/")
+  tab = open_page()
   tab.click("New board")
   tab.click("Squares")
   expect tab.attribute("Repeat 4 times", "aria-pressed") == "true"
@@ -22,7 +22,7 @@ test "a new board brings a repeat that suits it, and can be undone" {
 }
 
 test "a surprise replaces the design, and none of it is picked" {
-  tab = open_tab("/")
+  tab = open_page()
   wait(3s)
   first = measures(tab)
   tab.click(css(".pick", showing: "Band 1"))
@@ -32,9 +32,7 @@ test "a surprise replaces the design, and none of it is picked" {
 }
 
 test "Undo and Redo across a new board bring back each design's Repeat, and others leave it" {
-  tab = open_tab("/")
-  tab.set_frame_rate(4)
-  for label in ["New board", "Squares", "Undo"] { tab.click(label) }
+  tab = open_page(frame_rate: 4, clicks: ["New board", "Squares", "Undo"])
   expect repeat_on(tab) == 6
   tab.click("Redo")
   expect repeat_on(tab) == 4
