@@ -1,11 +1,12 @@
+// Dragging a peg, in Draw, on quiet boards and then on ones so busy that it trails behind.
 import test_tabs { BrowserTab, css, wait }
 import ./design/drag { Grip, lead_model, random_path }
 import ./design/layouts { Layout }
 import ./design/symmetry { with_loop }
 import ./design/twins { with_pegs_at }
 import ./gestures {
-  board_on, box, count_pegs, design_in, has_peg, link_from, link_to, measures, open_page, stroke,
-  trace_out,
+  bare_rings, board_on, box, count_pegs, design_in, extent, has_peg, link_from, link_to, measures,
+  open_page, round_top_two, stroke, trace_out,
 }
 import ./rules/board { Board }
 import ./rules/family { Family }
@@ -13,6 +14,74 @@ import ./rules/geometry { Point, center }
 import ./rules/models { Threads, expect_same_routes, square }
 
 with test_tabs
+
+test "dragging a peg stretches its band, which warms" {
+  tab = open_page(clicks: bare_rings)
+  stroke(tab, round_top_two)
+  expect tab.attribute(css(".band"), "stroke") == "hsl(206 100% 66%)"
+  stroke(tab, [(0, -2050), (0, -1000)])
+  expect has_peg(tab, 0, -1000) and extent(tab) == (-80, -2780, 80, -920)
+  expect tab.attribute(css(".band"), "stroke") == "hsl(286 100% 66%)"
+}
+
+test "a peg that's flung across a band takes the band with it" {
+  tab = open_page(clicks: bare_rings)
+  stroke(tab, round_top_two)
+  stroke(tab, [(-1025, -1775), (-400, -2300), (900, -2300)])
+  expect extent(tab).2 == 980
+}
+
+test "a loop that's caught with no windings stays on through a drag, and goes with either peg" {
+  between: List<(Int, Int)> = [(0, -2375)]
+  upper = between + [(-250, -2450), (-250, -2950), (250, -2950), (250, -2450)] + between
+  lower = between + [(250, -2300), (250, -1800), (-250, -1800), (-250, -2300)] + between
+  tab = open_page(clicks: bare_rings)
+  stroke(tab, upper + lower + upper.reversed() + lower.reversed())
+  stroke(tab, [(0, -2050), (0, -1700)])
+  tab.click(css(".pick"))
+  expect tab.count(css(".winding")) == 0
+  expect extent(tab, ".bands .rubber") == (-80, -2780, 80, -1620)
+  stroke(tab, [each((0, -2700), (0, -1700))])
+  expect tab.count(css(".band")) == 0
+}
+
+test "a peg's twins move with it" {
+  tab = open_page(clicks: bare_rings)
+  tab.click("Repeat 4 times")
+  trace_out(tab, [(0, -2050), (400, -2200)])
+  expect tab.count(css(".lit")) == 4
+  expect has_peg(tab, 2200, 400) and has_peg(tab, -400, 2200) and has_peg(tab, -2200, -400)
+}
+
+test "so does one at the start of a drag" {
+  tab = open_page(clicks: bare_rings)
+  stroke(tab, round_top_two)
+  stroke(tab, [(10, -2050), (3, -350)])
+  on_the_right = link_from(tab)
+  tab.click("Undo")
+  stroke(tab, [(-30, -2050), (10, -2050), (3, -350)])
+  expect link_from(tab) == on_the_right
+}
+
+test "a peg that's still trailing when it's let go ends up under the pointer" {
+  tab = open_page()
+  tab.click("Repeat 12 times")
+  tab.set_frame_rate(1)
+  stroke(tab, [(0, -2050), (2350, -300)])
+  expect has_peg(tab, 2350, -300)
+}
+
+test "a drag that would wind the bands too far goes partway, and says why it stopped" {
+  set_time_limit(120s)
+  tab = open_page()
+  tab.click("Repeat 12 times")
+  tab.set_frame_rate(1)
+  stroke(tab, [(0, -2050), (300, 2350)])
+  expect tab.is_visible("The bands won't stretch any further that way.")
+  expect not has_peg(tab, 0, -2050) and not has_peg(tab, 300, 2350)
+  tab.click("Undo")
+  expect has_peg(tab, 0, -2050)
+}
 
 // The new bands are on the center peg alone.
 fn made_busy(take board: Board, bands: Int) -> Board {

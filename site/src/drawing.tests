@@ -1,9 +1,10 @@
-// A line goes round each peg the way that the pointer did.
-import test_tabs
+// Drawing a loop, in Draw. A line goes round each peg the way that the pointer did.
+import test_tabs { css, wait }
 import ./design/layouts { Layout }
 import ./design/twins { with_pegs_at }
 import ./gestures {
-  bare_rings, board_on, link_from, measures, no_pegs, open_page, round_top_two, stroke,
+  bare_rings, board_on, box, count_pegs, extent, measures, no_pegs, open_page, round_top_two,
+  stroke, trace_out,
 }
 import ./rules/geometry { Point, distance }
 import ./rules/models { go_the_same_way }
@@ -12,6 +13,52 @@ import ./rules/push { passes_near }
 import random
 
 with test_tabs
+
+test "a loose loop shrinks until it's taut on the pegs inside it" {
+  tab = open_page(clicks: bare_rings)
+  trace_out(tab, round_top_two)
+  expect tab.count(css(".pen")) == 2 and tab.count(css(".band")) == 0
+  tab.pointer_up()
+  expect tab.count(css(".pen")) == 0 and tab.count(css(".band.slack")) == 1
+  wait(3s)
+  expect tab.count(css(".band.slack")) == 0
+  expect extent(tab) == (-80, -2780, 80, -1970)
+}
+
+test "a loop round no peg shrinks away" {
+  tab = open_page(clicks: bare_rings)
+  stroke(tab, box(300, -2300, 700, -1900))
+  expect tab.count(css(".band")) == 0
+}
+
+test "a loop is repeated by rotation" {
+  tab = open_page(clicks: bare_rings)
+  tab.click("Repeat 4 times")
+  stroke(tab, round_top_two)
+  expect tab.count(css(".band")) == 4
+  expect extent(tab, ".band:nth-child(2 of .band) .rubber") == (1970, -80, 2780, 80)
+}
+
+test "a band is filled with the chosen dye, and keeps it when another is chosen" {
+  tab = open_page(clicks: bare_rings)
+  tab.click("Teal")
+  stroke(tab, round_top_two)
+  tab.click("No fill")
+  stroke(tab, box(-300, -300, 300, 300))
+  expect tab.count(css(".band")) == 2
+  expect tab.attribute(css(".fill"), "fill") == "#14d6b8"
+  expect tab.attribute(css(".fill"), "fill-opacity") == "0.34"
+  expect extent(tab, ".fill") == (-80, -2780, 80, -1970)
+}
+
+test "a line that goes on and on is closed for you" {
+  set_time_limit(120s)
+  tab = open_page(clicks: bare_rings)
+  trace_out(tab, box(-1700, -1700, 1700, 1700).repeat(18))
+  expect tab.is_visible("That's as long as a band can be.")
+  tab.pointer_up()
+  expect tab.count(css(".band")) == 1 and count_pegs(tab) == 61
+}
 
 test "a quick line past the rim goes round the pegs that the pointer did" {
   tab = open_page(clicks: bare_rings)
@@ -41,16 +88,6 @@ test "a small move counts, at the start of a line or later" {
   lead_in = each(List<(Int, Int)>(), [(-300, -1850)])
   stroke(tab, lead_in + [(-30, -1850), (10, -1850), (10, -2400), (-300, -2400), (-300, -1900)])
   expect measures(tab) == ["1 peg, 2 cm"]
-}
-
-test "so does one at the start of a drag" {
-  tab = open_page(clicks: bare_rings)
-  stroke(tab, round_top_two)
-  stroke(tab, [(10, -2050), (3, -350)])
-  on_the_right = link_from(tab)
-  tab.click("Undo")
-  stroke(tab, [(-30, -2050), (10, -2050), (3, -350)])
-  expect link_from(tab) == on_the_right
 }
 
 // It starts on a bare spot, and leaps anywhere, on the board or off it, with small moves between.

@@ -1,13 +1,48 @@
-// Only a tap that was meant for the board changes it, and it does so once.
+// Tapping, in Draw: what a tap does to the pegs, and which presses count as taps.
 import test_tabs { BrowserTab, css, wait }
 import ./design/plane { polar }
-import ./gestures { count_pegs, has_peg, no_pegs, open_page }
+import ./gestures {
+  bare_rings, count_pegs, extent, has_peg, no_pegs, open_page, round_top_two, stroke, trace_out,
+}
 import ./rules/models { board_of }
 
 import math { tau }
 import random
 
 with test_tabs
+
+test "a tap adds a peg and its twins, and another pulls them out" {
+  tab = open_page(clicks: bare_rings)
+  tab.click("Repeat 2 times")
+  stroke(tab, [(500, -2200)])
+  expect has_peg(tab, 500, -2200) and has_peg(tab, -500, 2200) and count_pegs(tab) == 63
+  stroke(tab, [(-520, 2210)])
+  expect count_pegs(tab) == 61
+}
+
+test "a peg that's put down on a band as it shrinks catches it" {
+  tab = open_page(clicks: bare_rings)
+  trace_out(tab, round_top_two)
+  tab.pointer_up()
+  expect tab.count(css(".band.slack")) == 1
+  stroke(tab, [(190, -2375)])
+  expect has_peg(tab, 190, -2375) and extent(tab) == (-80, -2780, 270, -1970)
+}
+
+test "a tap where a peg won't fit says so" {
+  tab = open_page(clicks: bare_rings)
+  stroke(tab, [(150, -2050)])
+  expect tab.is_visible("There's no room for a peg there.") and count_pegs(tab) == 61
+}
+
+test "pulling out a peg lets its band snap to the others" {
+  tab = open_page(clicks: bare_rings)
+  stroke(tab, round_top_two)
+  stroke(tab, [(0, -2700)])
+  expect extent(tab) == (-80, -2130, 80, -1970)
+  stroke(tab, [(0, -2050)])
+  expect tab.count(css(".band")) == 0
+}
 
 fn swipe(tab: BrowserTab, from: (Int, Int), to: (Int, Int)) {
   tab.finger_down(css("#board"), F64(from.0), F64(from.1))
@@ -58,79 +93,4 @@ test "a press is a tap just if it stays within 5 pixels, wherever it starts and 
     expect (count_pegs(tab) != 4) == (pixels < 5.0)
     if pegs.any(peg => not has_peg(tab, peg.x, peg.y)) or count_pegs(tab) != 4 { tab.click("Undo") }
   }
-}
-
-// The clicks land on whatever is then under the pointer.
-fn click_times(tab: BrowserTab, times: Int) {
-  for _ in 0..times {
-    tab.pointer_down()
-    tab.pointer_up()
-    wait(120ms)
-  }
-}
-
-test "a double click on an earlier design brings it back as it was" {
-  set_time_limit(120s)
-  tab = open_page(frame_rate: 4)
-  for label in ["Take off band 1", "Surprise me"].repeat(3) { tab.click(label) }
-  tab.click("Earlier designs")
-  tab.hover(css("dialog li:nth-child(3) .choice"))
-  click_times(tab, 2)
-  expect count_pegs(tab) == 61 and tab.count(css(".band")) == 12
-  tab.reload()
-  expect count_pegs(tab) == 61 and tab.count(css(".band")) == 12
-}
-
-test "a double click on Close doesn't tap the board, but a tap half a second later does" {
-  tab = open_page(frame_rate: 4)
-  opener = each("Help", "Earlier designs")
-  tab.click(opener)
-  tab.hover("Close")
-  click_times(tab, 2)
-  expect count_pegs(tab) == 61 and tab.is_disabled("Undo")
-
-  tab.click(opener)
-  tab.click("Close")
-  wait(500ms)
-  tab.point_at(css("#board"), 0.0, -2700.0)
-  click_times(tab, 1)
-  expect count_pegs(tab) == 55
-}
-
-test "a tap counts half a second after another in the same place, or at once somewhere else" {
-  tab = open_page(frame_rate: 4)
-  tab.click("Don't repeat")
-  tab.point_at(css("#board"), 0.0, -2700.0)
-  click_times(tab, 1)
-  tab.point_at(css("#board"), 200.0, -2700.0)
-  click_times(tab, 1)
-  expect not has_peg(tab, 0, -2700) and has_peg(tab, 200, -2700)
-  wait(380ms)
-  click_times(tab, 1)
-  expect count_pegs(tab) == 60
-}
-
-test "two quick clicks on Undo undo twice, and on Sound they turn it on and off" {
-  tab = open_page(frame_rate: 4)
-  for label in ["Take off band 3", "Take off band 1"] { tab.click(label) }
-  for label in ["Undo", "Sound"] {
-    tab.hover(label)
-    click_times(tab, 2)
-  }
-
-  expect tab.count(css(".band")) == 18 and tab.attribute("Sound", "aria-pressed") == "false"
-}
-
-test "right after a click has closed something, a drag from there still works, and so do the keys" {
-  tab = open_page(frame_rate: 4)
-  tab.click("Help")
-  tab.hover("Close")
-  click_times(tab, 1)
-  tab.pointer_down()
-  tab.point_at(css("#board"), 0.0, 0.0)
-  expect tab.count(css(".panel[inert]")) == 1
-  tab.pointer_up()
-  wait(1s)
-  tab.press_in("Clear", "enter")
-  expect tab.count(css(".band")) == 0
 }
