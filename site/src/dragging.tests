@@ -53,7 +53,7 @@ test "a peg's twins move with it" {
   expect has_peg(tab, 2200, 400) and has_peg(tab, -400, 2200) and has_peg(tab, -2200, -400)
 }
 
-test "so does one at the start of a drag" {
+test "a small move counts at the start of a drag" {
   tab = open_page(clicks: bare_rings)
   stroke(tab, round_top_two)
   stroke(tab, [(10, -2050), (3, -350)])
@@ -182,7 +182,7 @@ test "a peg that's let go far behind finishes its path, whatever is done next" {
   expect link_from(tab) == link
 }
 
-test "with Guides on, it then goes on the mark nearest to the end of its path, all as one change" {
+test "with Guides on, a peg that's let go far behind ends on the mark by its path's end, as one change" {
   set_time_limit(120s)
   tab = twelve_busy_spokes(bands: 72, frame_rate: 1)
   tab.click("Guides")
@@ -194,7 +194,7 @@ test "with Guides on, it then goes on the mark nearest to the end of its path, a
   expect link_from(tab) == link
 }
 
-test "a tap then counts only if the peg has nearly finished" {
+test "after a peg is let go far behind, a tap counts only if it has nearly finished its path" {
   set_time_limit(120s)
   (laps, pegs) = each((3, 49), (6, 37))
   tab = twelve_busy_spokes(bands: 72, frame_rate: 1)
@@ -203,7 +203,7 @@ test "a tap then counts only if the peg has nearly finished" {
   expect count_pegs(tab) == pegs and has_peg(tab, 300, -1900)
 }
 
-test "until it has finished, Escape or Undo takes back just that drag" {
+test "until a peg has finished its path, Escape or Undo takes back just that drag" {
   set_time_limit(120s)
   tab = twelve_busy_spokes(bands: 72, frame_rate: 1)
   link = link_from(tab)

@@ -69,7 +69,7 @@ test "a quick line past the rim goes round the pegs that the pointer did" {
   expect measures(tab) == ["24 pegs, 87 cm"]
 }
 
-test "so does one on a phone, round a peg at the rim, even if it's let go off the board" {
+test "a quick line on a phone goes round a peg at the rim, even if it's let go off the board" {
   tab = open_page(size: (390, 800), clicks: no_pegs + ["Don't repeat"])
   stroke(tab, [(0, -2880)])
   stroke(

@@ -51,7 +51,7 @@ test "a stray tap on a friend's design doesn't lose one's own" {
   expect link_from(tab) == changed
 }
 
-test "nor does a new board, and a design is listed once" {
+test "a new board doesn't lose a worked-on design, which is listed once" {
   tab = open_page()
   tab.click("Take off band 1")
   start_bare(tab)

@@ -53,7 +53,7 @@ test "the spokes are further apart at Repeat 5" {
   expect has_mark(tab, 464, -1427) and tab.count(css(".marks circle")) == 181
 }
 
-test "the keys work the switch, and the shortcuts still work from there" {
+test "the keys work the Guides switch, and the shortcuts still work from there" {
   tab = open_page()
   tab.click("Clear")
   tab.press_in("Guides", "space")
@@ -64,13 +64,13 @@ test "the keys work the switch, and the shortcuts still work from there" {
   expect tab.is_visible(css("dialog"))
 }
 
-test "a second finger can't work the switch during a gesture" {
+test "a second finger can't work the Guides switch during a gesture" {
   tab = open_page()
   trace_out(tab, [(0, -2050), (0, -1800)])
   expect tab.count(css("[inert] [role=switch]")) == 1
 }
 
-test "the switch is in view with the board, which it doesn't move" {
+test "the Guides switch is in view with the board, which it doesn't move" {
   (width, height) = each((320, 640), (740, 360), (1280, 800))
   tab = open_page(size: (width, height))
   board = tab.bounding_box(css("#board"))
@@ -192,7 +192,7 @@ test "a peg whose mark has no room stays where it's let go, and the page says so
   expect has_just(tab, [(0, -1400), (150, -1590)]) and tab.is_visible(off_mark)
 }
 
-test "so does one whose twin's mark has none" {
+test "a peg whose twin's mark has no room stays where it's let go, and the page says so" {
   board = board_of([Point(1500, 0), Point(-1500, 0), Point(0, 1400)], [])
   tab = open_page(board: board, frame_rate: 4, clicks: guides_on)
   tab.click("Repeat 2 times")
@@ -235,7 +235,7 @@ test "a nudge of the opening design's tips leaves it untouched" {
   expect link_from(tab) == link and tab.is_disabled("Undo")
 }
 
-test "so does one that leaves a band starting from another corner" {
+test "a nudge that only leaves a band starting from another corner isn't a change" {
   set_time_limit(120s)
   tab = open_page(board: patterns.surprise(19).0.settled(), frame_rate: 4)
   tab.click("Guides")

@@ -56,7 +56,7 @@ test "a band hooks onto a peg outside it, by the way that it was led" {
   }
 }
 
-test "it hooks onto one inside it, by mouse, finger or keys, and is saved and shared" {
+test "a band hooks onto a peg inside it, by mouse, finger or keys, and is saved and shared" {
   set_time_limit(120s)
   tab = reshaping_a_square()
   match each(Input.mouse, :finger, :keys) {
@@ -76,7 +76,7 @@ test "it hooks onto one inside it, by mouse, finger or keys, and is saved and sh
   expect measures(tab) == ["5 pegs, 46 cm"] and tab.attribute("Draw", "aria-pressed") == "true"
 }
 
-test "it comes off a peg that it's led to, from inside or outside" {
+test "a band comes off a peg that it's led to, from inside or outside" {
   tab = reshaping_a_square()
   stroke(tab, [top, each((600, -950), (600, -1300)), (1000, -1000)])
   expect measures(tab) == ["4 pegs, 37 cm"] and count_pegs(tab) == 7
@@ -93,7 +93,7 @@ test "a tap picks a band, and a tap on its peg then lifts it off" {
   expect turns_round(tab, 1000, -1000) == "" and turns_round(tab, 0, -300) == "+1"
 }
 
-test "any other tap only picks or unpicks, even on a peg" {
+test "a tap that isn't on a bend of the picked band only picks or unpicks, even on a peg" {
   tab = reshaping_a_square()
   for (place, is_picked) in [
     ((1000, -1000), true),
@@ -132,7 +132,7 @@ test "a band on one peg goes onto two with no crossing, and falls off with its l
   expect measures(tab) == ["1 peg, 2 cm"] and extent(tab) == (170, -1680, 330, -1520)
 }
 
-test "in hand it's taut and glows by its length, and the peg that it's on lights up" {
+test "a band in hand is taut and glows by its length, and the peg that it's on lights up" {
   tab = reshaping_a_square()
   tab.point_at(css("#board"), 300.0, -1150.0)
   expect extent(tab, ".in-reach") == (-1080, -1080, 1080, 1080)
@@ -285,7 +285,7 @@ test "letting go on no peg, Escape and a drag from a bare spot all change nothin
   expect tab.is_visible(css("dialog")) and tab.count(css("dialog .choice")) == 0
 }
 
-test "the switch is in view with the board, and the line under the title follows it" {
+test "the mode's switch is in view with the board, and the line under the title follows it" {
   (width, height) = each((360, 740), (740, 360), (1280, 800))
   tab = open_page(size: (width, height))
   expect tab.has_text(css("hgroup"), "Draw a loose loop")

@@ -37,12 +37,12 @@ fn expect_alike(board: Board, peg: Point, offset: Point = center) {
   }
 }
 
-test "so do those of any surprise" (seed: u32, which: u8) {
+test "the copies in any surprise read the same, and answer a tap the same" (seed: u32, which: u8) {
   board = patterns.surprise(seed).0.settled()
   expect_alike(board, board.pegs[Int(which) % board.pegs.size])
 }
 
-test "and of any loop on a new board" (
+test "the copies of any loop on a new board read the same, and answer a tap the same" (
   layout: Layout,
   wanted: Repeat,
   places: [(i8, i8); 4],
@@ -70,7 +70,7 @@ fn nearly_in_line(out: Int, length: Int, repeat: Repeat) -> Board {
   with_stroke(board, box, Family { repeat }).settled()
 }
 
-test "and those that are on the verge of another peg or another centimeter" {
+test "copies on the verge of another peg or another centimeter read and answer a tap the same" {
   set_time_limit(120s)
   for repeat in 2..=12 {
     for step in 0..16 {

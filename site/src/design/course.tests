@@ -83,7 +83,7 @@ fn wander(pegs: [Point], reach: Int, margin: u8, seed: Int) -> List<Point> {
   path
 }
 
-test "they do so among crowded pegs, wherever the path leaves room" (
+test "a peg passes crowded pegs on the pointer's side, wherever the path leaves room" (
   holes: [Hole; 30],
   spacing: Spacing,
   seed: u32,
@@ -93,7 +93,7 @@ test "they do so among crowded pegs, wherever the path leaves room" (
   expect_same_sides(pegs, Grip(pegs[0], 1, pegs), wander(pegs, 400, 172, seed), pace)
 }
 
-test "a pointer that fidgets on top of a peg leads them round it just as often" (
+test "a pointer that fidgets on top of a peg leads the held one round it just as often" (
   seed: u32,
   repeat: Repeat,
   pace: Pace,

@@ -137,7 +137,7 @@ test "a whole drag among crowded pegs leaves a band on the model's route" (
 
 type StepsAFrame = Int where 4 <= it <= 60
 
-test "so does a drag of twins through a band's copies" (
+test "a drag of twins through a band's copies leaves them on the model's routes" (
   places: [(i8, i8); 4],
   repeat: Repeat,
   which: u8,

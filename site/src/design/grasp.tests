@@ -26,7 +26,7 @@ test "a touch takes the picked band, or else the nearest, or else the latest" {
   expect band_near(board, Point(30, -1100), 100.0, none)?.point == Point(30, -1080)
 }
 
-test "the latest is the one with the highest number, even if another was repeated anew since" {
+test "the latest band is the one with the highest number, even if another was repeated anew since" {
   board = three_bands()
   expect id_near(repeated_anew(board, board.bands[0], 2).settled(), -1080, none) == 3
 }

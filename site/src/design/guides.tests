@@ -53,7 +53,7 @@ test "pegs that go on marks right under a surprise's bands leave it symmetric" {
   }
 }
 
-test "so do those that go where a figure of eight crosses itself" {
+test "pegs that go on marks where a figure of eight crosses itself leave the design symmetric" {
   repeat = each(2, 3, 4, 6, 8, 12)
   pegs = with_pegs_on(with_pegs_on(Board(), Point(0, -2400), repeat), Point(0, -1800), repeat)
   eight = [Point(-150, -2600), Point(150, -2600), Point(-150, -1600), Point(150, -1600)]
@@ -102,7 +102,7 @@ test "room is judged at a twin's own mark, and not at the turned one beside it" 
   expect first_to_mark(board, 5)?.pegs.get(1) == Point(1500, 0)
 }
 
-test "if only a twin's mark has no room, none of them goes" {
+test "if only a twin's mark has no room, no peg in hand goes to its mark" {
   board = board_of([Point(150, -1590), Point(-150, 1590), Point(0, 1400)], [])
   expect first_to_mark(board, 1) is not none and first_to_mark(board, 2) is none
 }

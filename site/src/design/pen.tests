@@ -23,7 +23,9 @@ test "a band takes the route that was shown, and the stroke's among the pegs' ce
   expect go_the_same_way(corners, stroke, pegs.filter(peg => is_off_line(stroke, peg)))
 }
 
-test "so does one that's scribbled all over the most crowded pegs" (places: [(i8, i8); 5]) {
+test "a band that's scribbled all over the most crowded pegs takes the stroke's route" (
+  places: [(i8, i8); 5],
+) {
   pegs = [Point(0, 0), Point(170, 0), Point(85, 148), Point(-170, 0), Point(0, -170)]
   stroke = places.map(((x, y)) => Point(x, y))
   corners = with_stroke(board_of(pegs, []), stroke, Family {}).bands[0].corners
@@ -47,14 +49,14 @@ test "a stroke passes pegs at the rim as the pointer did, and so does the line t
   expect go_the_same_way(stroke.places + stroke.way_home(), path, missed)
 }
 
-test "it keeps any move that matters, however small" (places: [(i8, i8); 8]) {
+test "a stroke keeps any move that matters, however small" (places: [(i8, i8); 8]) {
   (pegs, path) = ([Point(1, 2)], places.map(((x, y)) => Point(x / 3, y / 3)))
   if is_off_line(path, pegs[0]) {
     expect go_the_same_way(stroke_along(path, pegs).closed(), path, pegs)
   }
 }
 
-test "and joins up those that don't" {
+test "a stroke joins up small moves that don't matter" {
   path = List.filled_by(121, x => Point(x, 0))
   expect stroke_along(path, []).places.map(place => place.x) == [0, 50, 100, 120]
 }

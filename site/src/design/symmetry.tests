@@ -47,7 +47,7 @@ test "on symmetric pegs, each copy winds as the first does" (places: List<(i8, i
   }
 }
 
-test "so does each copy on symmetric pegs that are crowded" (
+test "on symmetric pegs that are crowded, each copy winds as the first does" (
   taps: [(i8, i8); 8],
   places: [(i8, i8); 5],
   repeat: Repeat,

@@ -66,7 +66,7 @@ test "a band that lies across several twins makes room for each, on the side tha
   expect go_the_same_way(next.bands[0].corners, earlier, beside)
 }
 
-test "it does so for a twin that's only a hair from its middle" {
+test "a band stays on its side of a twin that's only a hair from its middle" {
   board = board_of([Point(-2000, 47), Point(2000, 50)], square(2400))
   next = with_pegs_at(board, Point(-123, 101), 7)
   expect next.pegs.has(Point(154, 129))
@@ -90,7 +90,12 @@ test "a tap right on a band, or with only just room, leaves the opening design s
 
 type CloseCall = on_a_band | beside_a_peg | at_the_rim
 
-test "so does any such tap on any surprise" (seed: u16, call: CloseCall, which: u8, along: u8) {
+test "a tap right on a band, or with only just room, leaves any surprise symmetric" (
+  seed: u16,
+  call: CloseCall,
+  which: u8,
+  along: u8,
+) {
   set_time_limit(120s)
   (loose, repeat) = patterns.surprise(seed)
   board = loose.settled()

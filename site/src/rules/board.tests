@@ -19,7 +19,7 @@ test "a band that runs through a peg is refused" {
   expect board.add_band(Band(square(500))) fails Refusal.no_room
 }
 
-test "a band that only grazes a peg is refused too, since tightening could pull it in" {
+test "a band that only grazes a peg is refused, since tightening could pull it in" {
   var board = board_of([Point(0, 224), Point(0, -224)], [])
   corners = [center, Point(147, -518), Point(-245, 0)]
   expect is_clear(corners, board.pegs)

@@ -18,7 +18,7 @@ fn angle_at(eye: Point, from: Point, to: Point) -> F64 {
   (second - first + pi).floor_mod(tau) - pi
 }
 
-test "that's when the peg is between the band's two directions, which pull it onto the peg" (
+test "a band bends around a peg just when the peg is between the two directions that pull it" (
   a: Point,
   c: Point,
 ) {

@@ -54,7 +54,7 @@ test "a band in hand passes each peg on the side that the hand did, at any pace"
   )
 }
 
-test "so does one that's led all over the most crowded pegs, or trembles on one" (
+test "a band that's led all over crowded pegs, or trembles on one, passes each on the hand's side" (
   which: u8,
   path: [(i8, i8); 8],
   pace: Pace,

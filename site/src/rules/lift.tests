@@ -19,7 +19,7 @@ test "a band hooks onto a peg with no twist, whichever way it runs" {
   expect perimeter(band.corners).is_near(2000.0 + once_round, 0.01)
 }
 
-test "nor is there one when both strands come round another peg together" {
+test "a lift leaves no twist when both strands come round another peg together" {
   (line, turns) = each((square(300), 1), (square(300).reversed(), -1))
   board = board_of([center, Point(0, -1000), Point(-1500, -500)], line)
   path = [Point(500, 0), Point(500, -1500), Point(-500, -1500)]

@@ -12,7 +12,10 @@ test "turns are counted with their direction" {
 
 fn bearing(from: Point, to: Point) -> F64 { F64(to.y - from.y).atan2(F64(to.x - from.x)) }
 
-test "it's how far someone at the peg turns to follow the line" (corners: List<Point>, peg: Point) {
+test "the count of turns is how far someone at the peg turns to follow the line" (
+  corners: List<Point>,
+  peg: Point,
+) {
   var angle = 0.0
   for at, corner in corners {
     next = after(corners, at)

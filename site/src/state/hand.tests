@@ -36,7 +36,7 @@ test "a mouse that's nudged doesn't take a peg from the keys" {
   expect has_peg(tab, 100, 0)
 }
 
-test "nor does an arrow key take a line from the mouse" {
+test "an arrow key doesn't take a line from the mouse" {
   tab = open_page(clicks: bare_rings)
   trace_out(tab, round_top_two)
   press_all(tab, "down")

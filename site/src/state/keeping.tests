@@ -77,7 +77,7 @@ test "a link that opens in a new tab can be undone, back to the saved design" {
   expect other.count(css(".band")) == 12
 }
 
-test "the saved design then has its own Repeat" {
+test "undoing a link that opened in a new tab gives the saved design its own Repeat" {
   open_page().click("Take off band 1")
   tab = open_page(board: design_in(:rose))
   expect repeat_on(tab) == 1
@@ -144,7 +144,7 @@ test "a link that's cut short says so" {
   expect tab.has_text(css(".toasts"), "couldn't be read") and tab.count(css(".band")) == 18
 }
 
-test "so does one that's cut just where a band begins" {
+test "a link that's cut just where a band begins says that it can't be read" {
   tab = open_page(board: design_in(:rose))
   link = link_from(tab)
 
