@@ -3,23 +3,22 @@
 // do that, so this drags a peg and a band on a board of 72 in Chromium, while the page is held up.
 import assert from "node:assert/strict";
 import { setTimeout as sleep } from "node:timers/promises";
-import { click, close, holdUp, open, run, send, until } from "./chromium.mjs";
+import { click, close, holdUp, mouse, open, run, until } from "./chromium.mjs";
 
 let onScreen;
-const mouse = (type, place) =>
-  send("Input.dispatchMouseEvent", { type, ...onScreen(place), button: "left", clickCount: 1 });
 
 async function stroke(places, { isHeldUp = false } = {}) {
-  await mouse("mousePressed", places[0]);
+  const points = places.map(onScreen);
+  await mouse("mousePressed", points[0]);
   if (isHeldUp) {
     const held = holdUp(400);
     await sleep(100);
-    await Promise.all([held, ...places.slice(1).map((place) => mouse("mouseMoved", place))]);
+    await Promise.all([held, ...points.slice(1).map((point) => mouse("mouseMoved", point))]);
   } else {
-    for (const place of places.slice(1)) await mouse("mouseMoved", place);
+    for (const point of points.slice(1)) await mouse("mouseMoved", point);
   }
 
-  await mouse("mouseReleased", places.at(-1));
+  await mouse("mouseReleased", points.at(-1));
   await until(`!document.querySelector(".slack, [inert]")`);
 }
 

@@ -44,6 +44,10 @@ export const send = (method, params) => new Promise((resolve) => {
 export const run = async (expression) =>
   (await send("Runtime.evaluate", { expression, returnByValue: true }))?.result.value;
 
+// `at` is a point in the window. `more` can give another button, or the event's time.
+export const mouse = (type, at, more) =>
+  send("Input.dispatchMouseEvent", { type, ...at, button: "left", clickCount: 1, ...more });
+
 export async function until(condition) {
   while (!(await run(condition))) await sleep(50);
 }

@@ -4,10 +4,7 @@
 import assert from "node:assert/strict";
 import { setTimeout as sleep } from "node:timers/promises";
 import { isDeepStrictEqual } from "node:util";
-import { click, close, holdUp, middleOf, open, run, send, until } from "./chromium.mjs";
-
-const mouse = (type, at, more) =>
-  send("Input.dispatchMouseEvent", { type, ...at, button: "left", clickCount: 1, ...more });
+import { click, close, holdUp, middleOf, mouse, open, run, send, until } from "./chromium.mjs";
 
 const byMouse = (at, timestamp) =>
   ["mousePressed", "mouseReleased"].map((type) => mouse(type, at, { timestamp }));
