@@ -4,8 +4,8 @@ import ./design/copies { spokes }
 import ./design/poster { poster }
 import ./design/symmetry { turned }
 import ./gestures {
-  Input, board_on, box, count_pegs, extent, let_go, link_from, measures, open_page, press_all,
-  stroke, trace_out,
+  Input, board_on, box, count_pegs, extent, let_go, link_from, measures, no_pegs, open_page,
+  press_all, stroke, trace_out,
 }
 import ./rules/board { Board }
 import ./rules/geometry { Point }
@@ -175,6 +175,27 @@ test "the copies move with the held one, and hook as one change" {
   expect not tab.has_text(css("body"), "stayed")
   tab.click("Undo")
   expect measures(tab) == ["2 pegs, 16 cm"]
+}
+
+fn numbers_just_one_turn_at(tab: BrowserTab, heights: [Int]) -> Bool {
+  tab.count(css(".winding")) == heights.size and heights.all(y => turns_round(tab, 0, y) == "+1")
+}
+
+test "the numbers are for the touched copy in Reshape, and otherwise for the first" {
+  tab = open_page(frame_rate: 4, clicks: no_pegs)
+  for tap in [(0, -700), (0, -2050)] { stroke(tab, [tap]) }
+  stroke(tab, the_spoke)
+  tab.click("Reshape")
+  stroke(tab, [(80, 1400)])
+  expect numbers_just_one_turn_at(tab, [700, 2050])
+
+  tab.click("Draw")
+  expect numbers_just_one_turn_at(tab, [-700, -2050])
+
+  tab.click("Reshape")
+  expect numbers_just_one_turn_at(tab, [700, 2050])
+  for _ in 0..2 { tab.click(css(".pick")) }
+  expect numbers_just_one_turn_at(tab, [-700, -2050])
 }
 
 test "a copy with no twin to go to stays, and the page says how many did" {

@@ -2,8 +2,10 @@
 import test_tabs { BrowserTab, css, wait }
 import ./design/plane { polar }
 import ./gestures {
-  bare_rings, count_pegs, extent, has_peg, no_pegs, open_page, round_top_two, stroke, trace_out,
+  bare_rings, board_on, count_pegs, extent, has_peg, no_pegs, open_page, repeat_on, round_top_two,
+  stroke, trace_out,
 }
+import ./rules/geometry { Point }
 import ./rules/models { board_of }
 
 import math { tau }
@@ -42,6 +44,21 @@ test "pulling out a peg lets its band snap to the others" {
   expect extent(tab) == (-80, -2130, 80, -1970)
   stroke(tab, [(0, -2050)])
   expect tab.count(css(".band")) == 0
+}
+
+test "a tap near the center puts one peg on it, or else moves out until the twins have room" {
+  tab = open_page(frame_rate: 4, clicks: no_pegs)
+  expect repeat_on(tab) == 6
+  stroke(tab, [(0, -60)])
+  expect count_pegs(tab) == 1 and has_peg(tab, 0, 0)
+
+  tab.click("Undo")
+  stroke(tab, [(0, -120)])
+  expect count_pegs(tab) == 6 and board_on(tab).pegs[0] == Point(0, -174)
+
+  for label in ["Undo", "Guides"] { tab.click(label) }
+  stroke(tab, [(0, -120)])
+  expect count_pegs(tab) == 1 and has_peg(tab, 0, 0)
 }
 
 fn swipe(tab: BrowserTab, from: (Int, Int), to: (Int, Int)) {

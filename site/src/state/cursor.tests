@@ -1,6 +1,6 @@
 // What the keys can do on the board.
 import test_tabs { css, wait }
-import ../gestures { bare_rings, extent, has_peg, open_page, press_all }
+import ../gestures { bare_rings, count_pegs, extent, has_peg, open_page, press_all }
 
 with test_tabs
 
@@ -20,4 +20,14 @@ test "leaving the board drops what the keys had begun" {
   expect has_peg(tab, 200, 0)
   tab.click(css("h1"))
   expect has_peg(tab, 0, 0) and tab.count(css(".cursor")) == 0
+}
+
+test "a held Space presses once, an arrow with Ctrl does nothing, and Enter lets go" {
+  tab = open_page(clicks: bare_rings)
+  tab.focus(css("#board"))
+  tab.key_down("space")
+  for _ in 0..3 { tab.key_repeat("space") }
+  tab.key_up("space")
+  press_all(tab, "right right ctrl+down enter")
+  expect count_pegs(tab) == 61 and has_peg(tab, 200, 0) and not has_peg(tab, 0, 0)
 }

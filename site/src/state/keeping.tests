@@ -174,3 +174,13 @@ test "the picture that's saved has what the board shows" {
     and picture.contains("hsl(206, 100%, 66%)")
   expect picture.contains(`<circle cx="0" cy="-2050" r="60"/>`)
 }
+
+test "the saved picture writes a hue past 360 within a turn, and gives a clear band no fill" {
+  tab = open_page(frame_rate: 4, clicks: bare_rings + ["No fill"])
+  stroke(tab, [(0, -3000), (3000, -3000), (3000, 3000), (-3000, 3000), (-3000, -3000)])
+  expect tab.attribute(css(".band"), "stroke") == "hsl(412 100% 66%)"
+  tab.click("Save a picture")
+  picture = tab.downloads()[0].text()
+  expect picture.contains(`<g fill="none" stroke-linejoin="round"><g stroke="hsl(52, 100%, 66%)">`)
+  expect not picture.contains("fill-opacity")
+}

@@ -1,6 +1,6 @@
 import test_tabs { css }
 import ../gestures {
-  bare_rings, box, let_go, measures, open_page, round_top_two, stroke, trace_out,
+  bare_rings, box, let_go, measures, open_page, repeat_on, round_top_two, stroke, trace_out,
 }
 
 with test_tabs
@@ -78,4 +78,24 @@ test "a loop whose copies won't all fit adds none of them, and the page says why
   for _ in 0..5 { stroke(tab, round_top_two) }
   expect tab.count(css(".band")) == 18 + 4 * 12
   expect tab.is_visible("A board holds up to 72 bands. Take some off first.")
+}
+
+test "a Repeat whose copies won't fit leaves the picked band and Repeat alone, and isn't a step" {
+  set_time_limit(120s)
+  tab = open_page(frame_rate: 4, clicks: ["Repeat 12 times"])
+  for _ in 0..4 { stroke(tab, round_top_two) }
+  expect tab.count(css(".band")) == 66
+
+  tab.click(css(".pick", showing: "Band 1"))
+  tab.click("Repeat 12 times")
+  expect tab.texts(css(".name"))[0] == "Band 1 × 12"
+  tab.click(css(".pick", showing: "Band 2"))
+  tab.click("Repeat 8 times")
+  expect tab.is_visible("A board holds up to 72 bands. Take some off first.")
+  expect tab.texts(css(".name"))[1] == "Band 2 × 6" and repeat_on(tab) == 6
+  expect tab.count(css(".pick[aria-pressed=true]")) == 1
+
+  tab.click("Undo")
+  expect tab.texts(css(".name"))[0] == "Band 1 × 6"
+    and tab.count(css(".pick[aria-pressed=true]")) == 0
 }

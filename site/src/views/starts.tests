@@ -42,3 +42,14 @@ test "Undo and Redo across a new board bring back each design's Repeat, and othe
   for label in ["Repeat 3 times", "Undo"] { tab.click(label) }
   expect count_pegs(tab) == 61 and repeat_on(tab) == 3
 }
+
+test "a new board keeps Repeat if its pegs can suit that, and a reload goes by the pegs" {
+  tab = open_page(frame_rate: 4, clicks: ["Repeat 5 times", "New board", "Rings"])
+  expect count_pegs(tab) == 51 and repeat_on(tab) == 5
+  for label in ["New board", "Honeycomb"] { tab.click(label) }
+  expect count_pegs(tab) == 61 and repeat_on(tab) == 6
+  for label in ["Repeat 8 times", "New board", "Rings"] { tab.click(label) }
+  expect count_pegs(tab) == 41 and repeat_on(tab) == 8
+  tab.reload()
+  expect count_pegs(tab) == 41 and repeat_on(tab) == 4
+}
