@@ -2,15 +2,23 @@
 import math { tau }
 import ../rules/geometry { Point, side, squared_distance }
 
-pub const rim_radius = 3020.0
+// No point of a line is further than this from the center.
+const rim_radius = 3020
+
+// A picture of the board reaches this far each way from the center, which leaves room past the rim.
+pub const half_width = 3100
+pub const view_box = "{-half_width} {-half_width} {2 * half_width} {2 * half_width}"
 
 // Past the rim, a path is taken in pieces this long, so that it cuts inside none of the pegs there.
 const rim_piece = 160.0
 
 // The nearest point that's on the board.
 pub fn point_near(x: F64, y: F64) -> Point {
-  spot = Spot { x, y }.within(rim_radius)
-  Point(spot.x.round().to_int_clamped(-3020, 3020), spot.y.round().to_int_clamped(-3020, 3020))
+  spot = Spot { x, y }.within_rim()
+  Point(
+    spot.x.round().to_int_clamped(-rim_radius, rim_radius),
+    spot.y.round().to_int_clamped(-rim_radius, rim_radius),
+  )
 }
 
 // A place that isn't rounded, and may be off the board, as a pointer can be.
@@ -32,9 +40,11 @@ pub fn Spot.within(self, radius: F64) -> Spot {
   Spot { x: @x * scale, y: @y * scale }
 }
 
+fn Spot.within_rim(self) -> Spot { @within(F64(rim_radius)) }
+
 // The places on the board that stand for a pointer's straight move. This leaves out `from`.
 pub fn places_between(from: Spot, to: Spot) -> List<Point> {
-  if from.within(rim_radius) == from and to.within(rim_radius) == to { return [to.point()] }
+  if from.within_rim() == from and to.within_rim() == to { return [to.point()] }
   pieces = (from.distance(to) / rim_piece).ceil().to_int_clamped(low: 1)
   List.filled_by(pieces, at => from.toward(to, F64(at + 1) / F64(pieces)).point())
 }

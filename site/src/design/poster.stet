@@ -4,7 +4,7 @@ import ../rules/board { Board }
 import ../rules/clearance { peg_radius }
 import ../rules/geometry { Point, perimeter }
 import ./paths { closed_path }
-import ./warmth { hue }
+import ./warmth { portable_color }
 
 import markup
 
@@ -31,7 +31,7 @@ fn fill(band: Band) -> Html {
 fn rubber(band: Band) -> Html {
   path = closed_path(band.corners)
   """
-    <g stroke="hsl({hue(perimeter(band.corners)) % 360}, 100%, 66%)">
+    <g stroke="{portable_color(perimeter(band.corners))}">
     <path d="{path}" stroke-width="66" stroke-opacity="0.18"/>
     <path d="{path}" stroke-width="22"/>
     </g>

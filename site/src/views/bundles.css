@@ -3,7 +3,7 @@ section { display: flex; flex: 1; flex-direction: column; min-height: 7rem; outl
 header { display: flex; align-items: baseline; justify-content: space-between; }
 header small { display: flex; align-items: center; gap: 0.4rem; font-size: 0.7rem; }
 
-/* These are the hues that design/warmth.stet runs through. */
+/* These are the colors that design/warmth.stet runs through. */
 .scale {
   width: 4.5rem;
   height: 3px;
@@ -28,5 +28,9 @@ li.selected { box-shadow: inset 0 0 0 1.5px var(--gold); }
 .pick { display: flex; flex: 1; align-items: center; gap: 0.6rem; padding: 3px 6px; outline-offset: -2px; }
 .name { white-space: nowrap; }
 .measures { margin-left: auto; font-variant-numeric: tabular-nums; }
-.thumbnail { flex: none; width: 38px; height: 38px; fill-opacity: 0.35; stroke-width: 110; }
 .hint { margin-top: 0.5rem; }
+
+.thumbnail { flex: none; width: 38px; height: 38px; stroke-width: 110; }
+
+/* A row's picture is so small that it has one strong fill, however many copies there are. */
+.thumbnail :global(path) { fill: inherit; fill-opacity: 0.35; }

@@ -1,11 +1,9 @@
 // The list of the bands that are on the board.
 import icons { Icon }
-import ../design/paths { closed_path }
 import ../design/summary { Bundle }
-import ../design/warmth { hue }
-import ../rules/geometry { perimeter }
 import ../state/desk
 import ../state/studio
+import ./miniature { Miniature }
 
 pub view Bundles() {
   <section tabindex="-1">
@@ -37,7 +35,7 @@ view Row(bundle: Bundle, number: Int) {
       aria-pressed={@is_selected}
       on.click={studio.select(if @is_selected { none } else { bundle.id })}
     >
-      <Thumbnail bundle={bundle}/>
+      <Miniature class="thumbnail" bands={bundle.bands} fill={bundle.family.dye.color}/>
       <span class="name">
         "Band {number}" if bundle.bands.size > 1 { " × {bundle.bands.size}" }
       </span>
@@ -52,17 +50,4 @@ view Row(bundle: Bundle, number: Int) {
       <Icon name={icons.x}/>
     </button>
   </li>
-}
-
-view Thumbnail(bundle: Bundle) {
-  <svg
-    class="thumbnail"
-    viewBox="-3100 -3100 6200 6200"
-    aria-hidden="true"
-    fill={bundle.family.dye.color}
-  >
-    for at, band in bundle.bands key at {
-      <path d={closed_path(band.corners)} stroke="hsl({hue(perimeter(band.corners))} 100% 66%)"/>
-    }
-  </svg>
 }

@@ -27,4 +27,3 @@ li:hover { background: var(--raised); }
 .remove { position: absolute; top: 0; right: 0; }
 
 .miniature { display: block; width: 100%; height: auto; stroke-width: 45; stroke-linejoin: round; }
-.dots { stroke: #d9c9a6; stroke-width: 130; stroke-linecap: round; }

@@ -1,12 +1,9 @@
 // The earlier designs, as small pictures to pick from.
 import ../design/code
-import ../design/paths { closed_path }
 import ../design/shelf { capacity }
-import ../design/warmth { hue }
-import ../rules/board { Board }
-import ../rules/geometry { perimeter }
 import ../state/earlier
 import ../state/studio
+import ./miniature { Miniature }
 import ./modal { Modal }
 
 import icons { Icon }
@@ -47,7 +44,7 @@ view Tile(design: Text, number: Int, on.pick) {
           on.pick()
         }
       >
-        <Miniature board={board}/>
+        <Miniature class="miniature" bands={board.bands} pegs={board.pegs}/>
       </button>
     } else {
       <small class="muted">"This one couldn't be read."</small>
@@ -61,18 +58,4 @@ view Tile(design: Text, number: Int, on.pick) {
       <Icon name={icons.x}/>
     </button>
   </li>
-}
-
-view Miniature(board: Board) {
-  <svg class="miniature" viewBox="-3100 -3100 6200 6200" aria-hidden="true">
-    for at, band in board.bands key at {
-      <path
-        d={closed_path(band.corners)}
-        fill={band.family.dye.color}
-        fill-opacity={band.family.opacity()}
-        stroke="hsl({hue(perimeter(band.corners))} 100% 66%)"
-      />
-    }
-    <path class="dots" d={board.pegs.map(peg => "M{peg.x} {peg.y}h0").join("")}/>
-  </svg>
 }

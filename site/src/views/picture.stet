@@ -1,7 +1,7 @@
 // The board, drawn in its own units.
 import ../design/marks { marks }
 import ../design/paths { closed_path, open_path }
-import ../design/plane { Spot }
+import ../design/plane { Spot, half_width, view_box }
 import ../rules/band { Band }
 import ../rules/clearance { peg_radius }
 import ../state/clicks
@@ -14,13 +14,12 @@ import ./windings { Windings }
 
 import browser
 
-const half_width = 3100.0
-
 fn touch_of(event: PointerEvent) -> hand.Touch {
-  pixel = 2.0 * half_width / event.width
+  edge = F64(half_width)
+  pixel = 2.0 * edge / event.width
   hand.Touch {
     device: :pointer(event.id),
-    spot: Spot { x: event.x * pixel - half_width, y: event.y * pixel - half_width },
+    spot: Spot { x: event.x * pixel - edge, y: event.y * pixel - edge },
     tolerance: pixel * if event.touch { 8.0 } else { 5.0 },
     time: event.time_stamp,
   }
@@ -48,7 +47,7 @@ pub view Picture() {
 
   <svg
     id="board"
-    viewBox="{-half_width} {-half_width} {2.0 * half_width} {2.0 * half_width}"
+    viewBox={view_box}
     role="application"
     aria-label="Pegboard. The arrow keys move, and Space presses or lets go."
     tabindex="0"

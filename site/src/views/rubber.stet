@@ -1,10 +1,11 @@
 // One band, with its glow and its twang.
 import ../design/twang { span_count, swing_after, swung_path, twang_ms }
-import ../design/warmth { hue, warmth }
+import ../design/warmth { warmth }
 import ../rules/band { Band }
 import ../rules/geometry { perimeter }
 import ../state/desk
 import ../state/sound
+import ./warm { Warm }
 
 pub view Rubber(band: Band, is_in_hand: Bool = false) {
   var swing = 0.0
@@ -30,9 +31,9 @@ pub view Rubber(band: Band, is_in_hand: Bool = false) {
   }
 
   // The glow is two wide, faint strokes, since a blur would be too slow to drag.
-  <g class="band" class.slack={@is_slack} stroke="hsl({hue(@length)} 100% 66%)">
+  <Warm length={@length} class="band" class.slack={@is_slack}>
     <path class="halo" d={@path}/>
     <path class="glow" d={@path}/>
     <path class="rubber" d={@path}/>
-  </g>
+  </Warm>
 }
