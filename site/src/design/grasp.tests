@@ -1,6 +1,7 @@
 import ../rules/family { Family }
 import ../rules/geometry { center }
 import ../rules/models { board_of, square }
+import ./copies { spokes }
 import ./symmetry { repeated_anew, with_loop }
 
 // Bands 1 and 3 lie together on a square, with their tops at -1080. Band 2's top is at -920.
@@ -40,4 +41,19 @@ test "a tap on a peg means the picked band's nearest bend round it" {
   expect bend_near(board, Point(0, -30), center, family)?.tapped == 1
   expect bend_near(board, Point(90, 0), center, family)?.tapped == 1
   expect bend_near(board, center, center, Family { ..family, id: 2 }) is none
+}
+
+test "of two turns that are equally near a tap, it's the last along the band" {
+  board = board_of([center], square(300).repeat(2))
+  band = board.bands[0]
+  bend = bend_near(board, Point(0, -70), center, band.family) else panic("it bends there")
+  expect band.corners.count(corner => corner == Point(0, -80)) == 2
+  expect bend.grasp.corner == band.corners.find_last_where(corner => corner == Point(0, -80))
+}
+
+test "a bend on another copy is held on the first, at that one's own twin of the peg" {
+  board = spokes()
+  bend = bend_near(board, Point(0, 2100), Point(0, 2050), board.bands[0].family)
+  expect (bend?.tapped, bend?.steps) == (3, 3)
+  expect (bend?.grasp.band, bend?.peg) == (0, Point(0, -2050))
 }
