@@ -4,6 +4,7 @@ import ../rules/models { Hole, Spacing, board_of, go_the_same_way, pegs_in }
 import ../rules/push { passes_near }
 import ./drag { course_through, drag_along, random_path }
 import ./layouts { Layout }
+import ./turn_limit { Overwound }
 
 import random
 
@@ -146,7 +147,7 @@ test "a long path can't wind the bands past their limit, and goes on afterward" 
   eight = round_left + round_left.map(place => Point(-place.x, place.y))
   var course = course_through(eight.repeat(12), Grip(held, 1, board.pegs), board.pegs), stops = 0
   while not course.places.is_empty() {
-    board = course.follow(board, 32) catch :overwound {
+    board = course.follow(board, 32) catch Overwound(_) {
       stops += 1
       continue
     }

@@ -6,6 +6,7 @@ import ../rules/family { Repeat }
 import ../rules/geometry { Point, distance }
 import ./plane { point_near }
 import ./symmetry { turned }
+import ./turn_limit { corner_limit, refuse_if_overwound }
 import ./twins { Twin, are_different_pegs, twins }
 
 // This is still less than a peg's radius after a twin's rounding.
@@ -19,13 +20,12 @@ const swerves: List<F64> = [
 // How many steps a peg will try without getting any nearer.
 const patience = 8
 
-// Stirring pegs round each other can double a band's length every turn, as it does a rope of taffy.
-const most_corners = 6000
-
-// That limit is checked at least this often, so that a band can't grow far past it in between.
+// The limit on turns is checked at least this often, so that a band can't grow far past it in
+// between.
 const most_steps_at_once = 32
 
-pub type Stuck = jammed | overwound
+// A band couldn't give way to a peg.
+pub type Jammed {}
 
 // The peg that's held comes first.
 pub type Grip { pub readonly twins: List<Twin>, pub readonly repeat: Repeat }
@@ -78,7 +78,7 @@ pub fn dragged(take board: Board, grip: Grip, steps: [Point]) -> Board {
 
     for twin in grip.twins {
       to = turned(place, twin.steps, grip.repeat)
-      board = board.after_step(twin.index, to) else fail Stuck.jammed
+      board = board.after_step(twin.index, to) else fail Jammed {}
     }
   }
 
@@ -87,7 +87,7 @@ pub fn dragged(take board: Board, grip: Grip, steps: [Point]) -> Board {
 
   // Tightening only bends the bands, so they still follow from where the drag began.
   proof kept_routes_follow(board, slack)
-  if corner_count(board) > limit { fail Stuck.overwound }
+  refuse_if_overwound(board, limit)
   board
 }
 
@@ -95,11 +95,6 @@ pub fn dragged(take board: Board, grip: Grip, steps: [Point]) -> Board {
 pub fn steps_a_frame(board: Board, grip: Grip) -> Int {
   (2400 / (grip.twins.size * (board.bands.size + 1))).clamp(4, most_steps_at_once)
 }
-
-pub fn corner_count(board: Board) -> Int { board.bands.sum(band => band.corners.size) }
-
-// A board that's already past the limit may be changed, so long as it's wound no further.
-pub fn corner_limit(board: Board) -> Int { max(corner_count(board), most_corners) }
 
 // About `most_steps` steps through these places in turn, and how many of the places that passes.
 // One is passed when the held peg is there, or can get no nearer.
@@ -163,4 +158,23 @@ fn pegs_after_step(take pegs: List<Point>, grip: Grip, place: Point) -> List<Poi
   }
 
   pegs
+}
+
+// Whether a drag has left the board as it was at the start. Pegs that go out and come back can
+// leave a band just where it was, but beginning from another corner, so `==` won't do.
+pub fn is_unchanged(board: Board, start: Board) -> Bool {
+  if board.pegs != start.pegs or board.bands.size != start.bands.size { return false }
+  for at, band in board.bands {
+    if not is_same_loop(band.corners, start.bands[at].corners) { return false }
+  }
+
+  true
+}
+
+fn is_same_loop(corners: [Point], others: [Point]) -> Bool {
+  for at, corner in corners {
+    if corner == others.first() and corners[at..] + corners[..at] == others { return true }
+  }
+
+  false
 }

@@ -10,6 +10,7 @@ import ./course { Course }
 import ./layouts { Layout }
 import ./plane { Spot }
 import ./symmetry { is_symmetric, with_loop }
+import ./turn_limit { Overwound }
 
 import random
 
@@ -59,7 +60,7 @@ test "no band jams, however crowded the pegs are" (
     board_of(pegs_in([Hole { column: 0, row: 0 }] + holes, spacing), scribble(places, spacing))
   for target in scribble(targets, spacing) {
     // Stirring at random can wind a band up to its limit, which isn't a jam.
-    board = drag_first(board, target) catch :overwound { break }
+    board = drag_first(board, target) catch Overwound(_) { break }
   }
 
   expect board.bands.all(band => not band.is_slack(board.pegs))
@@ -76,7 +77,7 @@ pub fn drag_both(
   var course = course_through(targets, grip, board.pegs)
   while not course.places.is_empty() {
     (steps, _) = route(board.pegs, grip, course.places, most_steps)
-    board = course.follow(board, most_steps) catch :overwound { break }
+    board = course.follow(board, most_steps) catch Overwound(_) { break }
     for place in steps {
       for twin in grip.twins {
         model.slide(twin.index, turned(place, twin.steps, grip.repeat))
@@ -165,9 +166,7 @@ test "bands that are wound too far take no more, but can still be eased" {
   var board = board_of([Point(0, -500), Point(-900, 0), Point(900, 0)], square(2000))
   board.add_band(Band(collar(Point(900, 0)).repeat(500)))
   board.add_peg(Point(0, 500))
-  expect drag_along(board, Grip(Point(0, 500), 1, board.pegs), [
-    Point(0, -200),
-  ]) fails Stuck.overwound
+  expect drag_along(board, Grip(Point(0, 500), 1, board.pegs), [Point(0, -200)]) fails Overwound {}
   expect drag_first(board, center).pegs[0] == center
 }
 

@@ -9,10 +9,11 @@ import ../rules/geometry { Point }
 import ../rules/push { is_to_one_side, passes_near }
 import ../rules/winding { count_turns, winding }
 import ./course { Course }
-import ./drag { Grip, corner_count, corner_limit, moves_only, steps_a_frame }
+import ./drag { Grip, moves_only, steps_a_frame }
 import ./marks { twin_mark }
 import ./plane { Spot }
 import ./symmetry { tolerance, turned }
+import ./turn_limit { corner_limit, refuse_if_overwound }
 import ./twins { Twin, has_leeway, shifts }
 
 spec fn are_on_marks(grip: Grip, mark: Point, pegs: [Point]) -> Bool {
@@ -186,23 +187,6 @@ fn stepped_to_mark(take board: Board, grip: Grip, mark: Point) -> Board? {
   }
 
   board.snap_tight()
-  if corner_count(board) > limit { none } else { board }
-}
-
-// Pegs that go out and come back can leave a band as it was, but starting from another corner.
-pub fn lies_as(board: Board, earlier: Board) -> Bool {
-  if board.pegs != earlier.pegs or board.bands.size != earlier.bands.size { return false }
-  for at, band in board.bands {
-    if not is_same_loop(band.corners, earlier.bands[at].corners) { return false }
-  }
-
-  true
-}
-
-fn is_same_loop(corners: [Point], others: [Point]) -> Bool {
-  for at, corner in corners {
-    if corner == others.first() and corners[at..] + corners[..at] == others { return true }
-  }
-
-  false
+  refuse_if_overwound(board, limit) catch _ { return none }
+  board
 }

@@ -8,16 +8,15 @@ import ../rules/hold { Hold }
 import ../rules/lift { is_lifted }
 import ../rules/steer { steer }
 import ./copies { copies_alike }
-import ./drag { corner_count, corner_limit }
 import ./grasp { Grasp }
 import ./plane { Spot, places_between }
 import ./symmetry { turned_line, twin_of }
+import ./turn_limit { corner_count, corner_limit, refuse_if_overwound }
 
 // That's 5 m, about as far as a line can be drawn.
 const longest_lead = 100_000.0
 
 pub type TooLong {}
-pub type Overwound {}
 
 data Follower { hold: Hold, steps: Int }
 
@@ -143,6 +142,6 @@ pub fn Handful.lifted(self, peg: Point) -> Board {
     board.lift(at, @followers[at].hold, @board.pegs[twin])
   }
 
-  if corner_count(board) > corner_limit(@board) { fail Overwound {} }
+  refuse_if_overwound(board, corner_limit(@board))
   board
 }

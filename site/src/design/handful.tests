@@ -8,6 +8,7 @@ import ./copies { spokes }
 import ./grasp { band_near }
 import ./layouts { Layout }
 import ./pen { with_stroke }
+import ./turn_limit { Overwound }
 
 fn led(board: Board, path: [Point]) -> Handful {
   grasp = band_near(board, path[0], 100.0, none) else panic("there's no band there")

@@ -1,9 +1,9 @@
 // The choices that have been made, and the changes that can be made to the board with them.
 import ../design/code { Design }
 import ../design/course { Course }
-import ../design/drag { Grip, steps_a_frame }
+import ../design/drag { Grip, is_unchanged, steps_a_frame }
 import ../design/grasp { Bend, Grasp }
-import ../design/guides { dragged_to_mark, lies_as, with_pegs_on }
+import ../design/guides { dragged_to_mark, with_pegs_on }
 import ../design/handful { Handful }
 import ../design/layouts { Layout }
 import ../design/marks { mark_near }
@@ -165,7 +165,7 @@ pub fn put_down(grip: Grip, start: Board) {
 
   mark = mark_for(grip) else return
   match dragged_to_mark(desk.board, grip, mark) {
-    some(next) => desk.preview(if lies_as(next, start) { start } else { next })
+    some(next) => desk.preview(if is_unchanged(next, start) { start } else { next })
     none => say_off_mark(if grip.twins.size == 1 { "That peg" } else { "That peg or a twin" })
   }
 }
