@@ -1,9 +1,9 @@
 // Dragging a peg, in Draw, on quiet boards and then on ones so busy that it trails behind.
 import test_tabs { BrowserTab, css, wait }
+import ./design/adding { with_pegs_near }
 import ./design/drag { Grip, lead_model, random_path }
 import ./design/layouts { Layout }
 import ./design/symmetry { with_loop }
-import ./design/twins { with_pegs_at }
 import ./gestures {
   bare_rings, board_on, box, count_pegs, design_in, extent, has_peg, link_from, link_to, measures,
   open_page, round_top_two, stroke, trace_out,
@@ -96,7 +96,7 @@ fn made_busy(take board: Board, bands: Int) -> Board {
 fn twelve_busy_spokes(bands: Int, frame_rate: Int) -> BrowserTab {
   var board = Board()
   for place in [center, Point(0, -700), Point(0, -1100), Point(0, -2400)] {
-    board = with_pegs_at(board, place, 12)
+    board = with_pegs_near(board, place, 12)
   }
 
   board = made_busy(board, bands - 12)

@@ -1,7 +1,7 @@
 // Drawing a loop, in Draw. A line goes round each peg the way that the pointer did.
 import test_tabs { css, wait }
+import ./design/adding { with_pegs_near }
 import ./design/layouts { Layout }
-import ./design/twins { with_pegs_at }
 import ./gestures {
   bare_rings, board_on, box, count_pegs, extent, measures, no_pegs, open_page, round_top_two,
   stroke, trace_out,
@@ -112,7 +112,7 @@ fn halved(points: [Point]) -> List<Point> { points.map(it => Point(it.x / 2, it.
 // Loading a page is slow, so this has a few lines in place of many generated ones.
 test "any line passes each peg on the side that the pointer did, on the board or off it" {
   set_time_limit(120s)
-  bare = with_pegs_at(Layout.rings.board(12), Point(376, -2856), 12)
+  bare = with_pegs_near(Layout.rings.board(12), Point(376, -2856), 12)
   tab = open_page(board: bare, frame_rate: 2)
   tab.click("Don't repeat")
   for seed in 0..12 {

@@ -1,8 +1,8 @@
 import ../rules/models { closed_round, scribble }
+import ./adding { with_pegs_near }
 import ./layouts { Layout }
 import ./patterns
 import ./symmetry { with_loop }
-import ./twins { with_pegs_at }
 
 test "a design reads back exactly" (places: List<(i8, i8)>, repeat: Repeat, dye: Dye) {
   bare = Layout.squares.board(4)
@@ -27,7 +27,7 @@ test "a save says whether its design was worked on" (layout: Layout, is_worked_o
 expect from_saved("AQAAAAEAZP-c")?.is_worked_on == true
 
 test "a link is read only if it's whole" (places: [(i8, i8); 4], repeat: Repeat) {
-  bare = with_pegs_at(Board(), Point(0, 700), repeat)
+  bare = with_pegs_near(Board(), Point(0, 700), repeat)
   board = with_loop(bare, closed_round(bare.pegs, scribble(places, 500)), Family { id: 1, repeat })
   link = to_link(board)
   expect from_link(link) == board.settled()

@@ -2,16 +2,16 @@ import ../rules/band { Band }
 import ../rules/family { Family, Repeat }
 import ../rules/geometry { center }
 import ../rules/models { board_of, scribble, square }
+import ./adding { with_pegs_near }
 import ./layouts { Layout }
 import ./pen { with_stroke }
 import ./symmetry { with_loop }
-import ./twins { with_pegs_at }
 
 // Six bands, each round the pegs at 700 and 2050 from the center.
 pub fn spokes() -> Board {
   var board = Board()
   for peg in [Point(0, -700), Point(0, -2050), Point(600, -1500)] {
-    board = with_pegs_at(board, peg, 6)
+    board = with_pegs_near(board, peg, 6)
   }
 
   box = [Point(-200, -2300), Point(200, -2300), Point(200, -500), Point(-200, -500)]

@@ -1,76 +1,13 @@
 import ../rules/band { Band }
+import ../rules/board { can_stand }
 import ../rules/collar { collar }
-import ../rules/board { Refusal }
-import ../rules/family { Family }
-import ../rules/geometry { center, distance }
-import ../rules/models { Threads, board_of, expect_same_routes, go_the_same_way, square }
-import ../rules/push { passes_near }
+import ../rules/family { Repeat }
+import ../rules/models { Threads, board_of, expect_same_routes, square }
+import ./adding { with_pegs_near, with_pegs_on_marks }
 import ./drag { drag_both }
-import ./marks { at_degrees, mark_near, marks }
+import ./marks { mark_near, marks }
 import ./patterns
-import ./symmetry { turned, with_loop }
-import ./twins { expect_symmetric, with_pegs_at }
-
-test "a new peg and its twins are on marks, whichever it's put on" {
-  repeat = each(1, 2, 3, 4, 5, 6, 8, 12)
-  for mark in marks(repeat) {
-    pegs = with_pegs_on(Board(), mark, repeat).pegs
-    expect pegs[0] == mark and pegs.all(peg => marks(repeat).has(peg))
-
-    // Twelve don't fit round the smallest circle.
-    is_crowded = repeat == 12 and marks(repeat)[1..25].has(mark)
-    expect pegs.size == if mark == center { 1 } else if is_crowded { 6 } else { repeat }
-  }
-}
-
-test "where twins would crowd each other, every other one goes in" {
-  expected = List.filled_by(6, at => at_degrees(300, 60.0 * F64(at)))
-  expect with_pegs_on(Board(), Point(0, -300), 12).pegs == expected
-}
-
-test "a mark needs just as much room as any other place" {
-  mark = Point(0, -1500)
-  expect with_pegs_on(board_of([Point(170, -1500)], []), mark, 6).pegs[1] == mark
-  expect with_pegs_on(board_of([Point(169, -1500)], []), mark, 6) fails Refusal.no_room
-  expect with_pegs_on(board_of([Point(169, 1500)], []), mark, 2).pegs[1..] == [mark]
-}
-
-test "pegs that go on marks right under a surprise's bands leave it symmetric" {
-  set_time_limit(120s)
-  (loose, repeat) = patterns.surprise(each(0..25))
-  board = loose.settled()
-  for mark in marks(repeat).filter(it => it.x >= 0 and it.y < 0) {
-    is_under = board.bands.any(band => passes_near(band.corners, mark, 10))
-    if not is_under or not board.pegs.all(peg => distance(peg, mark) > 176.0) { continue }
-    next = with_pegs_on(board, mark, repeat).settled()
-    added = next.pegs[board.pegs.size..]
-    expect added[0] == mark and added.all(peg => marks(repeat).has(peg))
-    for at, band in board.bands {
-      expect go_the_same_way(next.bands[at].corners, band.corners, board.pegs)
-    }
-
-    if added.size == repeat { expect_symmetric(next, repeat) }
-  }
-}
-
-test "pegs that go on marks where a figure of eight crosses itself leave the design symmetric" {
-  repeat = each(2, 3, 4, 6, 8, 12)
-  pegs = with_pegs_on(with_pegs_on(Board(), Point(0, -2400), repeat), Point(0, -1800), repeat)
-  eight = [Point(-150, -2600), Point(150, -2600), Point(-150, -1600), Point(150, -1600)]
-  board = with_loop(pegs, eight, Family { repeat }).settled()
-  next = with_pegs_on(board, Point(0, -2100), repeat)
-  expect next.pegs == with_pegs_on(pegs, Point(0, -2100), repeat).pegs
-  expect_symmetric(next, repeat)
-}
-
-test "a peg whose mark is a hair from a band's middle is still on that side of it" {
-  // The top of this band is 80 above its pegs.
-  (hair, repeat) = (each(-5, -2, 2, 5), each(1, 2, 6))
-  board = board_of([Point(-2000, -1420 + hair), Point(2000, -1420 + hair)], square(2100))
-  next = with_pegs_on(board, Point(0, -1500), repeat).settled()
-  expect next.pegs[2] == Point(0, -1500)
-  expect go_the_same_way(next.bands[0].corners, board.bands[0].corners, next.pegs)
-}
+import ./symmetry { turned }
 
 fn first_to_mark(board: Board, repeat: Repeat) -> Board? {
   peg = board.pegs[0]
@@ -84,8 +21,8 @@ test "with nothing in the way, twins get to their marks unless they'd crowd each
 ) {
   repeats: List<Repeat> = [1, 2, 3, 4, 5, 6, 8, 12]
   repeat = repeats[which % 8]
-  board = with_pegs_at(Board(), Point(Int(x) * 16, Int(y) * 16), repeat)
-  expected = with_pegs_on(Board(), mark_near(board.pegs[0], repeat), repeat)
+  board = with_pegs_near(Board(), Point(Int(x) * 16, Int(y) * 16), repeat)
+  expected = with_pegs_on_marks(Board(), mark_near(board.pegs[0], repeat), repeat)
   expect first_to_mark(board, repeat)
     == if expected.pegs.size == board.pegs.size { some(expected) } else { none }
 }
@@ -97,7 +34,7 @@ test "a peg gets to a mark that has only just room, and not to one that hasn't" 
 }
 
 test "room is judged at a twin's own mark, and not at the turned one beside it" {
-  var board = with_pegs_at(Board(), Point(440, -1400), 5)
+  var board = with_pegs_near(Board(), Point(440, -1400), 5)
   board.add_peg(Point(1670, 0))
   expect first_to_mark(board, 5)?.pegs.get(1) == Point(1500, 0)
 }

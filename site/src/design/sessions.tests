@@ -3,17 +3,18 @@ import ../rules/board { Board }
 import ../rules/family { Family, Repeat }
 import ../rules/geometry { Point }
 import ../rules/models { Threads, expect_same_routes, go_the_same_way }
+import ./adding { with_pegs_near, with_pegs_on_marks }
 import ./code { decode, encode }
 import ./drag { Grip, drag_both }
 import ./grasp { Grasp }
-import ./guides { dragged_to_mark, with_pegs_on }
+import ./guides { dragged_to_mark }
 import ./handful { Handful }
 import ./layouts { Layout }
 import ./marks { mark_near }
 import ./pen { with_stroke }
 import ./plane { point_near }
 import ./symmetry { repeated_anew, unused_family_id }
-import ./twins { pull_twins, with_pegs_at }
+import ./twins { pull_twins }
 
 data Spot { x: i8, y: i8 }
 
@@ -45,9 +46,9 @@ fn after_move(board: Board, edit model: Threads, move: Move, repeat: Repeat) -> 
     }
     :add(spot) | :add_on_mark(spot) => {
       next = (if move is :add(_) {
-        with_pegs_at(board, spot.place(), repeat)
+        with_pegs_near(board, spot.place(), repeat)
       } else {
-        with_pegs_on(board, mark_near(spot.place(), repeat), repeat)
+        with_pegs_on_marks(board, mark_near(spot.place(), repeat), repeat)
       }) catch :no_room | :too_many_pegs {
         board
       }

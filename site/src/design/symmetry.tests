@@ -2,8 +2,8 @@ import ../rules/clearance { is_clear }
 import ../rules/geometry { perimeter }
 import ../rules/models { Hole, Spacing, board_of, closed_round, go_the_same_way, pegs_in, scribble }
 import ../rules/winding { count_turns }
+import ./adding { with_pegs_near }
 import ./layouts { Layout }
-import ./twins { with_pegs_at }
 
 expect turned(Point(0, -1000), 1, 4) == Point(1000, 0)
 expect turned(Point(0, -1000), 2, 6) == Point(866, 500)
@@ -54,7 +54,7 @@ test "on symmetric pegs that are crowded, each copy winds as the first does" (
 ) {
   var bare = Board()
   for tap in scribble(taps, 170) {
-    next = with_pegs_at(bare, tap, repeat) catch :no_room { continue }
+    next = with_pegs_near(bare, tap, repeat) catch :no_room { continue }
     if is_symmetric(next.pegs, repeat) { bare = next }
   }
 

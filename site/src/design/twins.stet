@@ -1,17 +1,8 @@
 // While the design repeats, whatever is done to a peg is done to its twins.
-import math { pi }
-import ../rules/board {
-  Board, can_stand, field_radius, frees_no_band, keep_routes, keeps_sides, peg_gap,
-}
+import ../rules/board { Board }
 import ../rules/family { Repeat }
-import ../rules/geometry { Point, center, distance }
-import ../rules/push { passes_near }
-import ./plane { point_near, polar }
-import ./symmetry { is_twin, tolerance, turned, twin_is_found, twin_of }
-
-// The ways that a new peg may move from where it was put, shortest first.
-pub const shifts: List<Point> =
-  [center] + List.filled_by(64, at => polar(F64(at / 16 + 1) * 10.0, F64(at) / 16.0))
+import ../rules/geometry { Point }
+import ./symmetry { is_twin, twin_is_found, twin_of }
 
 // The peg at `index` is `steps` turns on from the one that was touched.
 pub data Twin { index: Int, steps: Int }
@@ -42,56 +33,6 @@ pub fn twins(peg: Point, repeat: Repeat, pegs: [Point]) -> List<Twin> {
   }
 
   found
-}
-
-// Adds a peg, and each of its twins that there's room for.
-pub fn with_pegs_at(take board: Board, place: Point, repeat: Repeat) -> Board {
-  claim if succeeds {
-    result.pegs.starts_with((old board).pegs)
-      and 1 <= result.pegs.size - (old board).pegs.size <= repeat
-      and keep_routes(result.bands, (old board).bands, (old board).pegs)
-      and frees_no_band(result, old board)
-  }
-
-  claim if succeeds { keeps_sides(result, old board) }
-
-  peg = alike_for_twins(clear_of_twins(place, repeat), repeat, board)
-  var pegs = board.pegs + [peg]
-  for steps in 1..repeat {
-    twin = turned(peg, steps, repeat)
-    if can_stand(pegs, pegs.size, twin) { pegs.push(twin) }
-  }
-
-  board.add_pegs(pegs[board.pegs.size..])
-  board
-}
-
-// Near the center, twins would crowd each other. So a peg goes on the center, or far enough out.
-fn clear_of_twins(place: Point, repeat: Repeat) -> Point {
-  if repeat == 1 { return place }
-  least = F64(peg_gap + 4) / 2.0 / (pi / F64(repeat)).sin()
-  radius = distance(place, center)
-  if radius < least / 2.0 { return center }
-
-  scale = max(least / radius, 1.0)
-  point_near(F64(place.x) * scale, F64(place.y) * scale)
-}
-
-// Rounding could settle a close call one way for a peg and the other for its twins. So a peg that
-// has room moves a little, if it can, to where there's none.
-fn alike_for_twins(place: Point, repeat: Repeat, board: Board) -> Point {
-  if repeat == 1 or place == center or not can_stand(board.pegs, board.pegs.size, place) {
-    return place
-  }
-
-  spots = shifts.map(shift => clear_of_twins(Point(place.x + shift.x, place.y + shift.y), repeat))
-  spots.first_where(spot => has_leeway(spot, board)) else place
-}
-
-pub fn has_leeway(place: Point, board: Board) -> Bool {
-  distance(place, center) < F64(field_radius - tolerance)
-    and board.pegs.all(peg => distance(peg, place) > F64(peg_gap + tolerance))
-    and not board.bands.any(band => passes_near(band.corners, place, tolerance))
 }
 
 pub fn pull_twins(edit board: Board, peg: Point, repeat: Repeat) {

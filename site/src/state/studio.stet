@@ -1,9 +1,10 @@
 // The choices that have been made, and the changes that can be made to the board with them.
+import ../design/adding { with_pegs_near, with_pegs_on_marks }
 import ../design/code { Design }
 import ../design/course { Course }
 import ../design/drag { Grip, is_unchanged, steps_a_frame }
 import ../design/grasp { Bend, Grasp }
-import ../design/guides { dragged_to_mark, with_pegs_on }
+import ../design/guides { dragged_to_mark }
 import ../design/handful { Handful }
 import ../design/layouts { Layout }
 import ../design/marks { mark_near }
@@ -11,7 +12,7 @@ import ../design/patterns
 import ../design/pen { with_stroke }
 import ../design/summary { Bundle }
 import ../design/symmetry { repeat_of, repeated_anew, unused_family_id }
-import ../design/twins { pull_twins, with_pegs_at }
+import ../design/twins { pull_twins }
 import ../rules/board { Board, Refusal, max_bands, max_pegs }
 import ../rules/family { Dye, Family, Repeat }
 import ../rules/geometry { Point }
@@ -118,7 +119,7 @@ pub fn add_loop(stroke: [Point]) {
 
 pub fn add_peg(place: Point) {
   if not @has_guides { return add_peg_at(place) }
-  next = with_pegs_on(desk.board, mark_near(place, @repeat), @repeat) catch why {
+  next = with_pegs_on_marks(desk.board, mark_near(place, @repeat), @repeat) catch why {
     if why != :no_room { return explain(why) }
     say_off_mark("That peg")
     return add_peg_at(place)
@@ -128,7 +129,7 @@ pub fn add_peg(place: Point) {
 }
 
 fn add_peg_at(place: Point) {
-  next = with_pegs_at(desk.board, place, @repeat) catch why { return explain(why) }
+  next = with_pegs_near(desk.board, place, @repeat) catch why { return explain(why) }
   desk.change(next.settled())
 }
 
