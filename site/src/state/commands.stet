@@ -1,5 +1,6 @@
 // What the buttons and the keys can ask for.
 import widgets/shortcuts
+import ./desk
 import ./hand
 import ./studio
 
@@ -22,8 +23,8 @@ pub fn run(command: Command) {
   if command is :undo | :cancel or not hand.is_finishing { hand.cancel() }
   studio.select(none)
   match command {
-    :undo => if not was_busy { studio.take_step(:back) }
-    :redo => if not hand.is_busy { studio.take_step(:forward) }
+    :undo => if not was_busy { desk.take_step(:back) }
+    :redo => if not hand.is_busy { desk.take_step(:forward) }
     :cancel => {}
     :help => @shows_help = true
   }

@@ -1,4 +1,4 @@
-// The board that's being worked on: its history, and its bands' coming to rest.
+// The board that's being worked on: its history, its Repeat, and its bands' coming to rest.
 import extra/undo
 import ../design/code { Design }
 import ../design/patterns
@@ -13,9 +13,8 @@ const doubling_ms = 85.0
 const passes_a_frame = 2
 
 // What Undo brings back. Its boards are at rest. One's own stays here while someone else's is
-// shown. `design_number` goes up each time that another design is put on the board. `repeat` is the
-// one that was chosen when this step was left for another design's.
-pub type Step { own: Design, shared: Board? = none, design_number: Int = 0, repeat: Repeat = 1 }
+// shown. `design_number` goes up each time that another design is put on the board.
+pub type Step { own: Design, shared: Board? = none, design_number: Int = 0 }
 
 // This is what's drawn, so it may be slack, or partway through a drag.
 pub var board = patterns.opening()
@@ -26,6 +25,15 @@ var step = Step { own: Design { board: @board.settled(), is_worked_on: false } }
 pub fn own_design() -> Design { @step.own }
 
 pub fn board_at_rest() -> Board { @step.shared else @step.own.board }
+
+// Each design has a Repeat of its own, which is kept here by the design's number. That's outside
+// the history, so choosing one isn't a change, and Undo finds a design with the one that it last
+// had.
+var repeats: List<Repeat> = [6]
+
+pub live repeat = @repeats[@step.design_number]
+
+pub fn set_repeat(chosen: Repeat) { @repeats[@step.design_number] = chosen }
 
 // Counts the finished changes, which are the ones to save.
 pub var edits = 0
@@ -54,17 +62,22 @@ pub fn finish_change(before: Board) {
   go_on_to(Design { board: after, is_worked_on: true })
 }
 
-// Puts another design on the board, as a change that Undo can take back. Here and below, `repeat`
-// is the one that's chosen for the design that's being left.
-pub fn replace_with(next: Design, repeat: Repeat, picked: Text? = none) {
+// Puts another design on the board, as a change that Undo can take back.
+pub fn replace_with(next: Design, picked: Text? = none) {
   @board = next.board
   @reach = first_reach
   own = Design { ..next, board: next.board.settled() }
   if picked is none and @step.own == own and @step.shared is none { return }
   keep_own(picked)
-  @step.repeat = repeat
   go_on_to(own)
-  @step.design_number += 1
+  number_new_design()
+}
+
+// It starts with the Repeat of the one before. Any later designs have gone, along with Redo.
+fn number_new_design() {
+  number = @step.design_number + 1
+  @repeats = @repeats[..number] + [@repeat]
+  @step.design_number = number
 }
 
 fn keep_own(picked: Text?) {
@@ -78,33 +91,30 @@ fn go_on_to(take own: Design) {
 }
 
 // Shows someone else's board, which isn't an edit.
-pub fn visit(take theirs: Board, repeat: Repeat) {
-  @step.repeat = repeat
+pub fn visit(take theirs: Board) {
   @history.record(@step)
   @step.shared = theirs
-  @step.design_number += 1
+  number_new_design()
   @board = theirs
 }
 
 pub fn begin_with(first: Design) {
   @history.clear()
+  @repeats = [@repeat]
   @step = Step { own: first }
   @board = first.board
 }
 
 pub type Way = back | forward
 
-// Undo or Redo. If it comes to another design, `repeat` goes back to what it was for that one.
-pub fn take_step(way: Way, edit repeat: Repeat) {
-  left = @step.design_number
-  @step.repeat = repeat
+// Undo or Redo.
+pub fn take_step(way: Way) {
   has_moved = match way {
     :back => @history.undo(edit @step)
     :forward => @history.redo(edit @step)
   }
 
   if not has_moved { return }
-  if @step.design_number != left { repeat = @step.repeat }
   @board = board_at_rest()
   @edits += 1
 }

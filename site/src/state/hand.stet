@@ -96,7 +96,7 @@ pub live grasp: Grasp? = match @gesture {
 pub live lit_pegs = match (@gesture, peg_in_hand()) {
   (_, none) => List<Int>()
   (:holding(holding), some(peg)) => holding.handful.pegs_for(peg)
-  (_, some(peg)) => twins(peg, studio.repeat, desk.board.pegs).map(twin => twin.index)
+  (_, some(peg)) => twins(peg, desk.repeat, desk.board.pegs).map(twin => twin.index)
 }
 
 pub live lit_mark: Point? = match @gesture {

@@ -22,7 +22,6 @@ import widgets/toasts
 
 const seeds = 1_000_000_000
 
-pub var repeat: Repeat = 6
 pub var dye = Dye.teal
 pub var has_guides = false
 var selected_id: Int? = none
@@ -37,7 +36,7 @@ pub fn select(id: Int?) {
   @selected_id = id
   @touched_copy = none
   if @selected is some(bundle) {
-    @repeat = bundle.family.repeat
+    desk.set_repeat(bundle.family.repeat)
     @dye = bundle.family.dye
   }
 }
@@ -48,7 +47,7 @@ pub fn choose_repeat(chosen: Repeat) {
     desk.change(next)
   }
 
-  @repeat = chosen
+  desk.set_repeat(chosen)
 }
 
 pub fn choose_dye(chosen: Dye) {
@@ -73,7 +72,7 @@ pub fn clear() {
 }
 
 pub fn lay_out(layout: Layout) {
-  suited = layout.suited_repeat(@repeat)
+  suited = layout.suited_repeat(desk.repeat)
   start_from(layout.board(suited, seed: Random.below(seeds)), suited)
 }
 
@@ -83,32 +82,30 @@ pub fn surprise() {
 }
 
 pub fn bring_back(board: Board) {
-  desk.replace_with(Design { board, is_worked_on: true }, @repeat, picked: code.encode(board))
+  desk.replace_with(Design { board, is_worked_on: true }, picked: code.encode(board))
   suit_board()
 }
 
 pub fn visit(board: Board) {
-  desk.visit(board, @repeat)
+  desk.visit(board)
   suit_board()
 }
-
-pub fn take_step(way: desk.Way) { desk.take_step(way, edit @repeat) }
 
 // For a board that has come from elsewhere, go on with its newest band's repeat, or else its pegs'.
 pub fn suit_board() {
   @selected_id = none
-  @repeat = @bundles.last()?.family.repeat else repeat_of(desk.board.pegs)
+  desk.set_repeat(@bundles.last()?.family.repeat else repeat_of(desk.board.pegs))
 }
 
 fn start_from(take next: Board, suited: Repeat) {
   @selected_id = none
-  desk.replace_with(Design { board: next, is_worked_on: false }, @repeat)
-  @repeat = suited
+  desk.replace_with(Design { board: next, is_worked_on: false })
+  desk.set_repeat(suited)
 }
 
 pub fn add_loop(stroke: [Point]) {
   @selected_id = none
-  family = Family { id: unused_family_id(desk.board), repeat: @repeat, dye: @dye }
+  family = Family { id: unused_family_id(desk.board), repeat: desk.repeat, dye: @dye }
   next = with_stroke(desk.board, stroke, family) catch why { return explain(why) }
   if not next.settled().bands.any(band => band.family == family) {
     toasts.show("That loop wasn't caught on any peg.")
@@ -119,7 +116,7 @@ pub fn add_loop(stroke: [Point]) {
 
 pub fn add_peg(place: Point) {
   if not @has_guides { return add_peg_at(place) }
-  next = with_pegs_on_marks(desk.board, mark_near(place, @repeat), @repeat) catch why {
+  next = with_pegs_on_marks(desk.board, mark_near(place, desk.repeat), desk.repeat) catch why {
     if why != :no_room { return explain(why) }
     say_off_mark("That peg")
     return add_peg_at(place)
@@ -129,20 +126,20 @@ pub fn add_peg(place: Point) {
 }
 
 fn add_peg_at(place: Point) {
-  next = with_pegs_near(desk.board, place, @repeat) catch why { return explain(why) }
+  next = with_pegs_near(desk.board, place, desk.repeat) catch why { return explain(why) }
   desk.change(next.settled())
 }
 
 pub fn pull_peg(peg: Point) {
   var next = desk.board
-  pull_twins(edit next, peg, @repeat)
+  pull_twins(edit next, peg, desk.repeat)
   desk.change(next)
 }
 
 // Only a taut band can be pushed about, so any that are still shrinking finish at once.
 pub fn grab(peg: Point) -> Course {
   desk.preview(desk.board_at_rest())
-  Course(Grip(peg, @repeat, desk.board.pegs), desk.board.pegs)
+  Course(Grip(peg, desk.repeat, desk.board.pegs), desk.board.pegs)
 }
 
 // Takes the peg a frame's worth of steps along its course.

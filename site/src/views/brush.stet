@@ -15,7 +15,7 @@ pub view Repeats() {
         <button
           class="plain repeat"
           aria-label={if repeat == 1 { "Don't repeat" } else { "Repeat {repeat} times" }}
-          aria-pressed={studio.repeat == repeat}
+          aria-pressed={desk.repeat == repeat}
           on.click={studio.choose_repeat(repeat)}
         >
           <svg viewBox="-120 -120 240 240" aria-hidden="true"><path d={spokes(repeat)}/></svg>
@@ -23,9 +23,9 @@ pub view Repeats() {
         </button>
       }
     </div>
-    if not is_symmetric(desk.board.pegs, studio.repeat) {
+    if not is_symmetric(desk.board.pegs, desk.repeat) {
       <small class="muted">
-        "These pegs don't repeat {studio.repeat} times, so copies may differ."
+        "These pegs don't repeat {desk.repeat} times, so copies may differ."
       </small>
     }
   </fieldset>

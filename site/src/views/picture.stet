@@ -122,7 +122,7 @@ view Backdrop() {
 
 view Marks() {
   <g class="marks">
-    for at, mark in marks(studio.repeat) key at { <circle cx={mark.x} cy={mark.y} r="26"/> }
+    for at, mark in marks(desk.repeat) key at { <circle cx={mark.x} cy={mark.y} r="26"/> }
   </g>
 }
 
