@@ -11,7 +11,7 @@ with test_tabs
 const was_kept = "Your design was kept in Earlier designs."
 
 // The newest is number 1.
-fn pick(tab: BrowserTab, number: Int) {
+fn bring_back(tab: BrowserTab, number: Int) {
   tab.click("Earlier designs")
   tab.click(css("dialog li:nth-child({number}) .choice"))
 }
@@ -44,10 +44,10 @@ test "a stray tap on a friend's design doesn't lose one's own" {
   tab.reload()
   expect link_from(tab) == changed and count_listed(tab) == 1
 
-  pick(tab, 1)
+  bring_back(tab, 1)
   expect count_pegs(tab) == 61 and tab.count(css(".band")) == 12 and link_from(tab) == own
   expect count_listed(tab) == 2
-  pick(tab, 1)
+  bring_back(tab, 1)
   expect link_from(tab) == changed
 }
 
@@ -59,7 +59,7 @@ test "a new board doesn't lose a worked-on design, which is listed once" {
   start_bare(tab)
   expect count_listed(tab) == 1
 
-  pick(tab, 1)
+  bring_back(tab, 1)
   expect tab.count(css(".band")) == 12
   tab.click("Undo")
   expect count_pegs(tab) == 0 and count_listed(tab) == 1
@@ -80,7 +80,7 @@ test "an untouched design isn't kept, and a reload doesn't alter which it is" {
   expect tab.is_visible(was_kept)
   for _ in 1..25 { tab.click("Surprise me") }
   expect count_listed(tab) == 1
-  pick(tab, 1)
+  bring_back(tab, 1)
   expect link_from(tab) == own
 }
 
@@ -89,7 +89,7 @@ test "a design that was saved before there was a list is kept" {
   tab.store(:local, "design", `"AQAAAAEAZP-c"`)
   tab.reload()
   tab.click("Surprise me")
-  pick(tab, 1)
+  bring_back(tab, 1)
   expect link_from(tab) == "/#12.AQAAAAEAZP-c"
 }
 
@@ -120,13 +120,13 @@ test "the list holds the newest 20, and all tabs share it" {
   expect count_listed(tab) == 19 and stored_links(tab) == links[1..20]
 }
 
-test "the oldest of a full list stays when it's picked" {
+test "the oldest of a full list stays when it's brought back" {
   set_time_limit(480s)
   tab = open_page()
   links = make_designs(tab, 20)
   tab.click("Clear")
   cleared = link_from(tab)
-  pick(tab, 20)
+  bring_back(tab, 20)
   expect link_from(tab) == links[19] and stored_links(tab) == [cleared] + links[..18] + [links[19]]
 }
 
@@ -210,7 +210,7 @@ type Step =
   | surprise
   | new_board
   | open
-  | pick
+  | bring_back
   | remove
   | undo
   | redo
@@ -243,9 +243,9 @@ fn take_step(tab: BrowserTab, edit model: Model, step: Step, choice: Int) {
       tab.visit(link)
       model.go_on(Seen { ..model.now(), shared: link, number: model.new_number() })
     }
-    :pick => if not model.listed.is_empty() {
+    :bring_back => if not model.listed.is_empty() {
       at = choice % model.listed.size
-      pick(tab, at + 1)
+      bring_back(tab, at + 1)
       model.replace_own(Own { link: model.listed[at], is_worked_on: true }, model.new_number())
     }
     :remove => if not model.listed.is_empty() {
@@ -293,7 +293,7 @@ test "just the worked-on designs that were replaced are kept, whatever is done i
 test "each design comes back with the Repeat that it last had, whatever is done in between" {
   set_time_limit(480s)
   steps = [Step.undo, :undo, :redo, :repeat].repeat(3)
-    + [:tap, :clear, :surprise, :new_board, :open, :pick]
+    + [:tap, :clear, :surprise, :new_board, :open, :bring_back]
   tab = open_page(frame_rate: 4)
   var model = Model { seen: [Seen { own: Own { link: link_from(tab), is_worked_on: false } }] }
   var rng = random.new(each(0..3))

@@ -9,31 +9,31 @@ spec fn has_no_repeats(designs: [Text]) -> Bool {
 }
 
 // Puts a design at the front. If that's one too many, the oldest goes, but never the one that has
-// just been `picked`.
-pub fn with_newest(designs: [Text], design: Text, picked: Text?) -> List<Text> {
+// just been `brought_back`.
+pub fn with_newest(designs: [Text], design: Text, brought_back: Text?) -> List<Text> {
   spec others = designs.filter(other => other != design)
   claim result.first() == design
   claim if others.size < capacity { result == [design] + others }
-  claim if others.size >= capacity and others.last() != picked {
+  claim if others.size >= capacity and others.last() != brought_back {
     result == [design] + others[..others.size - 1]
   }
 
-  claim if others.size >= capacity and others.last() == picked {
+  claim if others.size >= capacity and others.last() == brought_back {
     result == [design] + others[..others.size - 2] + others[others.size - 1..]
   }
 
   claim if designs.size <= capacity { result.size <= capacity }
   claim if has_no_repeats(designs) { has_no_repeats(result) }
 
-  // A design is only ever lost from a full list, by a new one, and not by being picked.
+  // A design is only ever lost from a full list, by a new one, and not by being brought back.
   claim every other in designs {
-    result.has(other) or (other != picked and others.size >= capacity)
+    result.has(other) or (other != brought_back and others.size >= capacity)
   }
 
   var kept = [design] + without(designs, design)
   if kept.size > capacity {
     oldest = kept.size - 1
-    _ = kept.remove(if kept[oldest] == picked { oldest - 1 } else { oldest })
+    _ = kept.remove(if kept[oldest] == brought_back { oldest - 1 } else { oldest })
   }
 
   kept

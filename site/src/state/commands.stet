@@ -21,7 +21,7 @@ pub fn run(command: Command) {
   // A gesture can't go on once the board has changed under it, and it's the first thing to undo.
   was_busy = hand.is_busy
   if command is :undo | :cancel or not hand.is_finishing { hand.cancel() }
-  studio.select(none)
+  studio.unpick()
   match command {
     :undo => if not was_busy { desk.take_step(:back) }
     :redo => if not hand.is_busy { desk.take_step(:forward) }

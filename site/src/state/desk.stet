@@ -62,13 +62,14 @@ pub fn finish_change(before: Board) {
   go_on_to(Design { board: after, is_worked_on: true })
 }
 
-// Puts another design on the board, as a change that Undo can take back.
-pub fn replace_with(next: Design, picked: Text? = none) {
+// Puts another design on the board, as a change that Undo can take back. `brought_back` is its
+// text in Earlier designs, if it has come from there.
+pub fn replace_with(next: Design, brought_back: Text? = none) {
   @board = next.board
   @reach = first_reach
   own = Design { ..next, board: next.board.settled() }
-  if picked is none and @step.own == own and @step.shared is none { return }
-  keep_own(picked)
+  if brought_back is none and @step.own == own and @step.shared is none { return }
+  keep_own(brought_back)
   go_on_to(own)
   number_new_design()
 }
@@ -80,8 +81,8 @@ fn number_new_design() {
   @step.design_number = number
 }
 
-fn keep_own(picked: Text?) {
-  if @step.own.is_worked_on { earlier.keep(@step.own.board, picked) }
+fn keep_own(brought_back: Text?) {
+  if @step.own.is_worked_on { earlier.keep(@step.own.board, brought_back) }
 }
 
 fn go_on_to(take own: Design) {

@@ -15,9 +15,9 @@ live saved = storage.slot("earlier", Designs([]), shows_notice: false)
 pub live designs = @saved.value.value
 pub live is_unreadable = @saved.is_unreadable
 
-pub fn keep(board: Board, picked: Text?) {
+pub fn keep(board: Board, brought_back: Text?) {
   design = code.encode(board)
-  change(list => shelf.with_newest(list, design, picked))
+  change(list => shelf.with_newest(list, design, brought_back))
   if @designs.has(design) {
     toasts.show("Your design was kept in Earlier designs.")
   } else {

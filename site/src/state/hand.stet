@@ -127,12 +127,12 @@ fn peg_to_lift_over(touch: Touch) -> Point? {
 }
 
 fn band_under(touch: Touch) -> Grasp? {
-  band_near(desk.board, touch.place(), touch.reach(), studio.selected?.id)
+  band_near(desk.board, touch.place(), touch.reach(), studio.picked?.id)
 }
 
 // The picked band's bend that a tap here would lift.
 fn bend_under(touch: Touch) -> Bend? {
-  bend_near(desk.board, touch.place(), try peg_under(touch), try studio.selected?.family)
+  bend_near(desk.board, touch.place(), try peg_under(touch), try studio.picked?.family)
 }
 
 pub fn choose_mode(chosen: Mode) { @mode = chosen }
@@ -274,7 +274,11 @@ fn tap(touch: Touch) {
 fn tap_band(touch: Touch) {
   match bend_under(touch) {
     some(bend) => studio.lift_off(bend)
-    none => studio.pick(band_under(touch))
+    none => if band_under(touch) is some(found) {
+      studio.pick_copy(found.band)
+    } else {
+      studio.unpick()
+    }
   }
 }
 

@@ -13,6 +13,7 @@ import ../design/pen { with_stroke }
 import ../design/summary { Bundle }
 import ../design/symmetry { repeat_of, repeated_anew, unused_family_id }
 import ../design/twins { pull_twins }
+import ../rules/band { Band }
 import ../rules/board { Board, Refusal, max_bands, max_pegs }
 import ../rules/family { Dye, Family, Repeat }
 import ../rules/geometry { Point }
@@ -24,25 +25,41 @@ const seeds = 1_000_000_000
 
 pub var dye = Dye.teal
 pub var has_guides = false
-var selected_id: Int? = none
 
-// The index of the copy that was touched, if the band was picked on the board.
-pub var touched_copy: Int? = none
+// A band is picked by its row or on the board. There, `touched` is the index of the copy.
+data Pick { id: Int, touched: Int? = none }
+
+var pick: Pick? = none
 
 pub live bundles = summary.bundles(desk.board)
-pub live selected: Bundle? = @bundles.first_where(bundle => bundle.id == @selected_id)
+pub live picked: Bundle? = @bundles.first_where(bundle => bundle.id == @pick?.id)
 
-pub fn select(id: Int?) {
-  @selected_id = id
-  @touched_copy = none
-  if @selected is some(bundle) {
+// The picked band's copy that was touched. That's known by its index, so it can be lost when other
+// bands go.
+pub fn touched_copy() -> Band? {
+  band = try desk.board.bands.get(try @pick?.touched)
+  if band.family.id == @pick?.id { band } else { none }
+}
+
+pub fn pick_row(id: Int) { set_pick(Pick { id }) }
+
+pub fn pick_copy(index: Int) {
+  set_pick(Pick { id: desk.board.bands[index].family.id, touched: index })
+}
+
+pub fn unpick() { @pick = none }
+
+// Repeat and Fill change to those of the band that's picked.
+fn set_pick(next: Pick) {
+  @pick = next
+  if @picked is some(bundle) {
     desk.set_repeat(bundle.family.repeat)
     @dye = bundle.family.dye
   }
 }
 
 pub fn choose_repeat(chosen: Repeat) {
-  if @selected is some(bundle) and bundle.family.repeat != chosen {
+  if @picked is some(bundle) and bundle.family.repeat != chosen {
     next = repeated_anew(desk.board, bundle.bands[0], chosen) catch why { return explain(why) }
     desk.change(next)
   }
@@ -53,7 +70,7 @@ pub fn choose_repeat(chosen: Repeat) {
 pub fn choose_dye(chosen: Dye) {
   @dye = chosen
   var next = desk.board
-  next.dye(@selected_id else return, chosen)
+  next.dye(@pick?.id else return, chosen)
   desk.change(next)
 }
 
@@ -82,7 +99,7 @@ pub fn surprise() {
 }
 
 pub fn bring_back(board: Board) {
-  desk.replace_with(Design { board, is_worked_on: true }, picked: code.encode(board))
+  desk.replace_with(Design { board, is_worked_on: true }, brought_back: code.encode(board))
   suit_board()
 }
 
@@ -93,18 +110,18 @@ pub fn visit(board: Board) {
 
 // For a board that has come from elsewhere, go on with its newest band's repeat, or else its pegs'.
 pub fn suit_board() {
-  @selected_id = none
+  unpick()
   desk.set_repeat(@bundles.last()?.family.repeat else repeat_of(desk.board.pegs))
 }
 
 fn start_from(take next: Board, suited: Repeat) {
-  @selected_id = none
+  unpick()
   desk.replace_with(Design { board: next, is_worked_on: false })
   desk.set_repeat(suited)
 }
 
 pub fn add_loop(stroke: [Point]) {
-  @selected_id = none
+  unpick()
   family = Family { id: unused_family_id(desk.board), repeat: desk.repeat, dye: @dye }
   next = with_stroke(desk.board, stroke, family) catch why { return explain(why) }
   if not next.settled().bands.any(band => band.family == family) {
@@ -168,20 +185,14 @@ pub fn put_down(grip: Grip, start: Board) {
   }
 }
 
-pub fn pick(grasp: Grasp?) {
-  select(grasp.map(it => desk.board.bands[it.band].family.id))
-  @touched_copy = grasp?.band
-}
-
 pub fn take_hold(grasp: Grasp) -> Handful {
-  pick(grasp)
+  pick_copy(grasp.band)
   Handful(desk.board, grasp)
 }
 
 pub fn lift_off(bend: Bend) {
-  handful = take_hold(bend.grasp)
-  @touched_copy = bend.tapped
-  lift(handful, bend.peg)
+  pick_copy(bend.tapped)
+  lift(Handful(desk.board, bend.grasp), bend.peg)
 }
 
 pub fn lift(handful: Handful, peg: Point) {

@@ -23,7 +23,7 @@ li {
 }
 
 li:hover { background: var(--raised); }
-li.selected { box-shadow: inset 0 0 0 1.5px var(--gold); }
+li.picked { box-shadow: inset 0 0 0 1.5px var(--gold); }
 
 .pick { display: flex; flex: 1; align-items: center; gap: 0.6rem; padding: 3px 6px; outline-offset: -2px; }
 .name { white-space: nowrap; }

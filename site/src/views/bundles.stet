@@ -17,7 +17,7 @@ pub view Bundles() {
     <small class="muted hint">
       if studio.bundles.is_empty() {
         "None yet. Try a figure of eight, or go twice round a peg."
-      } else if studio.selected is none {
+      } else if studio.picked is none {
         "Pick one to see its windings, or to change it."
       } else {
         "Numbers count its turns round each peg: + is clockwise. Repeat and Fill now change this band."
@@ -27,13 +27,13 @@ pub view Bundles() {
 }
 
 view Row(bundle: Bundle, number: Int) {
-  live is_selected = studio.selected?.id == bundle.id
+  live is_picked = studio.picked?.id == bundle.id
 
-  <li class.selected={@is_selected}>
+  <li class.picked={@is_picked}>
     <button
       class="plain pick"
-      aria-pressed={@is_selected}
-      on.click={studio.select(if @is_selected { none } else { bundle.id })}
+      aria-pressed={@is_picked}
+      on.click={if @is_picked { studio.unpick() } else { studio.pick_row(bundle.id) }}
     >
       <Miniature class="thumbnail" bands={bundle.bands} fill={bundle.family.dye.color}/>
       <span class="name">

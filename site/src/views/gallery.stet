@@ -25,13 +25,13 @@ pub view Gallery(on.close) {
     </p>
     <ul tabindex="-1">
       for at, design in earlier.designs key design {
-        <Tile design={design} number={at + 1} on.pick={on.close()}/>
+        <Tile design={design} number={at + 1} on.bring_back={on.close()}/>
       }
     </ul>
   </Modal>
 }
 
-view Tile(design: Text, number: Int, on.pick) {
+view Tile(design: Text, number: Int, on.bring_back) {
   live board = code.decode(design)
 
   <li>
@@ -41,7 +41,7 @@ view Tile(design: Text, number: Int, on.pick) {
         aria-label="Design {number}: {board.pegs.size.with_noun("peg", "pegs")}, {board.bands.size.with_noun("band", "bands")}"
         on.click={
           studio.bring_back(board)
-          on.pick()
+          on.bring_back()
         }
       >
         <Miniature class="miniature" bands={board.bands} pegs={board.pegs}/>

@@ -43,7 +43,7 @@ fn press(event: PointerEvent) {
 
 pub view Picture() {
   // Any copy of the picked band can be reshaped, so they all stand out from the rest.
-  live reshaped_id = if hand.mode == :reshape { studio.selected?.id } else { none }
+  live reshaped_id = if hand.mode == :reshape { studio.picked?.id } else { none }
 
   <svg
     id="board"
@@ -64,7 +64,7 @@ pub view Picture() {
   >
     <Backdrop/>
     if studio.has_guides and hand.mode == :draw { <Marks/> }
-    <g class="bands" class.dimmed={studio.selected is not none or not hand.line.is_empty()}>
+    <g class="bands" class.dimmed={studio.picked is not none or not hand.line.is_empty()}>
       for at, band in desk.board.bands key at {
         if band.family.dye != :clear { <Fill band={hand.bands_in_hand.get(at) else band}/> }
       }
@@ -72,7 +72,7 @@ pub view Picture() {
         if band.family.id != @reshaped_id { <Rubber band={band}/> }
       }
     </g>
-    if hand.mode == :draw and studio.selected is some(bundle) { <Rubber band={bundle.bands[0]}/> }
+    if hand.mode == :draw and studio.picked is some(bundle) { <Rubber band={bundle.bands[0]}/> }
     <g class="reshaped">
       for at, band in desk.board.bands key at {
         if band.family.id != @reshaped_id { continue }

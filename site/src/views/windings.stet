@@ -1,22 +1,15 @@
-// Shows how many times the line in hand, or else the chosen band, winds round each peg.
+// Shows how many times the line in hand, or else the picked band, winds round each peg.
 import ../design/summary { windings }
 import ../rules/geometry { Point }
 import ../state/hand
 import ../state/desk
 import ../state/studio
 
-live outline = if hand.line.is_empty() { chosen_corners() } else { hand.line + hand.way_home }
+live outline = if hand.line.is_empty() { picked_corners() } else { hand.line + hand.way_home }
 
-fn chosen_corners() -> List<Point> {
-  bundle = studio.selected else return []
-  if hand.mode == :reshape
-      and studio.touched_copy is some(at)
-      and desk.board.bands.get(at) is some(band)
-      and band.family.id == bundle.id {
-    return band.corners
-  }
-
-  bundle.bands[0].corners
+fn picked_corners() -> List<Point> {
+  if hand.mode == :reshape and studio.touched_copy() is some(band) { return band.corners }
+  (studio.picked else return []).bands[0].corners
 }
 
 pub view Windings() {
