@@ -1,7 +1,8 @@
 // The keyboard's pointer, which can do what a mouse can, in coarser steps.
 import ../design/plane { Spot, point_near }
 import ../rules/geometry { center }
-import ./hand { Touch }
+import ./hand
+import ./touch { Touch }
 
 pub var place = center
 pub var is_shown = false

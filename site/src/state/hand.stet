@@ -7,12 +7,12 @@ import ../design/pen { Stroke, line_through }
 import ../design/plane { Spot }
 import ../design/twins { twins }
 import ../rules/band { Band }
-import ../rules/board { Board, peg_gap }
-import ../rules/collar { collar_radius }
-import ../rules/geometry { Point, distance, squared_distance }
-import ./clicks { double_click_ms }
+import ../rules/board { Board }
+import ../rules/geometry { Point }
+import ./clicks
 import ./desk
 import ./studio
+import ./touch { Device, Touch, peg_under }
 
 import widgets/toasts
 
@@ -27,27 +27,19 @@ pub table Mode | label: Str | advice: Str {
   reshape      | "Reshape"  | "Drag a band onto a peg, and let go to hook it on. To lift it off, tap the band and then one of its pegs."
 }
 
-pub type Device = keys | pointer(id: Int)
-
-// `tolerance` is how far this pointer may be from what it means, which is more for a finger.
-// `time` is its event's stamp. A stray press was meant for something that has just closed.
-pub data Touch { device: Device, spot: Spot, tolerance: F64, time: F64, is_stray: Bool = false }
-
-fn Touch.place(self) -> Point { @spot.point() }
-
-// A peg or a band that's this near is touched.
-fn Touch.reach(self) -> F64 { F64(collar_radius) + @tolerance }
-
 // One that's been let go lasts until its peg has finished the path.
 data Drag { course: Course, start: Board, is_let_go: Bool = false }
 
 // The bands have yet to be led along the `trail`, which ends at the latest touch.
 data Holding { handful: Handful, trail: List<Spot>, touch: Touch }
 
-// A press is a tap until it has moved. The last two are Reshape's.
+// A press is a tap until it has moved, unless it's the second half of a double click.
+data Press { start: Touch, trail: List<Spot>, is_second_half: Bool }
+
+// The last two are Reshape's.
 type Gesture =
   | idle
-  | pressing(start: Touch, trail: List<Spot>)
+  | pressing(Press)
   | drawing(Stroke)
   | dragging(Drag)
   | holding(Holding)
@@ -60,9 +52,6 @@ var gesture = Gesture.idle
 var holder = Device.keys
 
 var hover: Touch? = none
-
-// It has the time of its release.
-var last_tap: Touch? = none
 
 pub live is_busy = @gesture is not :idle
 
@@ -88,7 +77,7 @@ pub live bands_in_hand = match @gesture {
 // Where a drag would take hold of a band.
 pub live grasp: Grasp? = match @gesture {
   :idle if @mode == :reshape and @hover is some(touch) => band_under(touch)
-  :pressing(start, _) if @mode == :reshape => band_under(start)
+  :pressing(it) if @mode == :reshape => band_under(it.start)
   else => none
 }
 
@@ -108,16 +97,11 @@ fn peg_in_hand() -> Point? {
   match @gesture {
     :idle if @mode == :draw => peg_under(try @hover)
     :idle if @hover is some(touch) and bend_under(touch) is not none => peg_under(touch)
-    :pressing(start, _) if @mode == :draw => peg_under(start)
+    :pressing(it) if @mode == :draw => peg_under(it.start)
     :dragging(drag) => drag.course.grip.peg(desk.board.pegs)
     :holding(holding) => peg_to_lift_over(holding.touch)
     else => none
   }
-}
-
-fn peg_under(touch: Touch) -> Point? {
-  peg = try desk.board.pegs.min_by(peg => squared_distance(peg, touch.place()))
-  if distance(peg, touch.place()) <= touch.reach() { peg } else { none }
 }
 
 // A pointer that has left the board isn't on a peg at its rim.
@@ -143,7 +127,11 @@ pub fn press(touch: Touch) {
   if @is_finishing or (@is_busy and @holder != :keys and @holder != touch.device) { return }
   cancel()
   @holder = touch.device
-  @gesture = :pressing(touch, [touch.spot])
+  @gesture = :pressing(Press {
+    start: touch,
+    trail: [touch.spot],
+    is_second_half: clicks.is_second_half(touch),
+  })
 
   // Only a taut band can be held, so any that are still shrinking finish at once.
   if @mode == :reshape { desk.preview(desk.board_at_rest()) }
@@ -169,11 +157,11 @@ fn move_to(touch: Touch) {
   if @is_busy and @holder != touch.device { return }
   @hover = touch
   if @is_finishing { return }
-  if @gesture is :pressing(start, trail) and start.spot.distance(touch.spot) > touch.tolerance {
-    @gesture = begin_moving(start, trail)
+  if @gesture is :pressing(it) and it.start.spot.distance(touch.spot) > touch.tolerance {
+    @gesture = begin_moving(it.start, it.trail)
   }
 
-  if edit @gesture is :pressing(_, trail) { trail.push(touch.spot) }
+  if edit @gesture is :pressing(it) { it.trail.push(touch.spot) }
   if edit @gesture is :drawing(stroke) { stroke.extend(touch.spot, desk.board.pegs) }
   if edit @gesture is :dragging(drag) { drag.course.extend(touch.spot, desk.board.pegs) }
   if edit @gesture is :holding(holding) {
@@ -252,9 +240,9 @@ pub fn release(touch: Touch) {
       @gesture = :dragging(Drag { ..drag, is_let_go: true })
       return hurry()
     }
-    :pressing(start, _) => if not start.is_stray and not repeats_last_tap(start) {
-      @last_tap = Touch { ..start, time: touch.time }
-      tap(start)
+    :pressing(it) => if not it.is_second_half {
+      clicks.note_tap(it.start.spot, touch.time)
+      tap(it.start)
     }
     :drawing(stroke) => studio.add_loop(stroke.closed())
     :holding(holding) => if peg_to_lift_over(holding.touch) is some(peg) {
@@ -280,14 +268,6 @@ fn tap_band(touch: Touch) {
       studio.unpick()
     }
   }
-}
-
-// The second half of a double click would only undo the first. A finger's can be further off than
-// the next peg could be.
-fn repeats_last_tap(press: Touch) -> Bool {
-  last = @last_tap else return false
-  press.time - last.time < double_click_ms
-    and last.spot.distance(press.spot) < max(F64(peg_gap), 2.0 * press.tolerance)
 }
 
 pub fn interrupt(device: Device) {

@@ -9,15 +9,16 @@ import ../state/hand
 import ../state/cursor
 import ../state/desk
 import ../state/studio
+import ../state/touch { Touch }
 import ./rubber { Rubber }
 import ./windings { Windings }
 
 import browser
 
-fn touch_of(event: PointerEvent) -> hand.Touch {
+fn touch_of(event: PointerEvent) -> Touch {
   edge = F64(half_width)
   pixel = 2.0 * edge / event.width
-  hand.Touch {
+  Touch {
     device: :pointer(event.id),
     spot: Spot { x: event.x * pixel - edge, y: event.y * pixel - edge },
     tolerance: pixel * if event.touch { 8.0 } else { 5.0 },
@@ -26,7 +27,7 @@ fn touch_of(event: PointerEvent) -> hand.Touch {
 }
 
 // A busy browser hands over several moves as one event. An old one can't say what they were.
-fn moves_in(event: PointerEvent) -> List<hand.Touch> {
+fn moves_in(event: PointerEvent) -> List<Touch> {
   whole = browser.event_of(event.handle)?.as<browser.PointerEvent>() else return [touch_of(event)]
   parts = whole.get_coalesced_events() catch _ { [] }
   if parts.size < 2 { return [touch_of(event)] }
@@ -38,7 +39,10 @@ fn moves_in(event: PointerEvent) -> List<hand.Touch> {
 fn press(event: PointerEvent) {
   if event.button != 0 { return }
   cursor.put_away()
-  hand.press(hand.Touch { ..touch_of(event), is_stray: clicks.is_stray(event) })
+
+  // The page notes every press too, but the board hears it first.
+  clicks.note_press(event)
+  hand.press(touch_of(event))
 }
 
 pub view Picture() {
