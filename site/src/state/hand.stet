@@ -1,16 +1,14 @@
 // Turns presses, moves and releases on the board into changes to it.
-import ../design/course { Course }
-import ../design/drag { steps_a_frame }
 import ../design/grasp { Bend, Grasp, band_near, bend_near }
 import ../design/handful { Handful }
 import ../design/pen { Stroke, line_through }
 import ../design/plane { Spot }
 import ../design/twins { twins }
 import ../rules/band { Band }
-import ../rules/board { Board }
 import ../rules/geometry { Point }
 import ./clicks
 import ./desk
+import ./peg_drag
 import ./studio
 import ./touch { Device, Touch, peg_under }
 
@@ -18,17 +16,10 @@ import widgets/toasts
 
 const longest_line = 1500
 
-// A peg that's let go covers about the board's width at once, unless that would hold the page up.
-const hurried_steps = 130
-const longest_hurry = 200ms
-
 pub table Mode | label: Str | advice: Str {
   draw         | "Draw"     | "Draw a loose loop among the pegs, and let go. Drag a peg to move it. Tap to add one, or to pull one out."
   reshape      | "Reshape"  | "Drag a band onto a peg, and let go to hook it on. To lift it off, tap the band and then one of its pegs."
 }
-
-// One that's been let go lasts until its peg has finished the path.
-data Drag { course: Course, start: Board, is_let_go: Bool = false }
 
 // The bands have yet to be led along the `trail`, which ends at the latest touch.
 data Holding { handful: Handful, trail: List<Spot>, touch: Touch }
@@ -37,13 +28,7 @@ data Holding { handful: Handful, trail: List<Spot>, touch: Touch }
 data Press { start: Touch, trail: List<Spot>, is_second_half: Bool }
 
 // The last two are Reshape's.
-type Gesture =
-  | idle
-  | pressing(Press)
-  | drawing(Stroke)
-  | dragging(Drag)
-  | holding(Holding)
-  | empty_handed
+type Gesture = idle | pressing(Press) | drawing(Stroke) | holding(Holding) | empty_handed
 
 pub var mode = Mode.draw
 
@@ -53,9 +38,9 @@ var holder = Device.keys
 
 var hover: Touch? = none
 
-pub live is_busy = @gesture is not :idle
+pub live is_busy = @gesture is not :idle or peg_drag.grip is not none
 
-pub live is_finishing = @gesture is :dragging(drag) and drag.is_let_go
+pub live is_finishing = peg_drag.is_finishing
 
 // The line that's being drawn, and the way that it would close if it were let go now.
 pub live line = match @gesture {
@@ -88,17 +73,14 @@ pub live lit_pegs = match (@gesture, peg_in_hand()) {
   (_, some(peg)) => twins(peg, desk.repeat, desk.board.pegs).map(twin => twin.index)
 }
 
-pub live lit_mark: Point? = match @gesture {
-  :dragging(drag) => studio.mark_for(drag.course.grip)
-  else => none
-}
+pub live lit_mark: Point? = if peg_drag.grip is some(grip) { studio.mark_for(grip) } else { none }
 
 fn peg_in_hand() -> Point? {
+  if peg_drag.grip is some(grip) { return grip.peg(desk.board.pegs) }
   match @gesture {
     :idle if @mode == :draw => peg_under(try @hover)
     :idle if @hover is some(touch) and bend_under(touch) is not none => peg_under(touch)
     :pressing(it) if @mode == :draw => peg_under(it.start)
-    :dragging(drag) => drag.course.grip.peg(desk.board.pegs)
     :holding(holding) => peg_to_lift_over(holding.touch)
     else => none
   }
@@ -123,7 +105,7 @@ pub fn choose_mode(chosen: Mode) { @mode = chosen }
 
 // A pointer takes over from the keys, but the first finger down has the board until it lifts.
 pub fn press(touch: Touch) {
-  hurry()
+  peg_drag.hurry()
   if @is_finishing or (@is_busy and @holder != :keys and @holder != touch.device) { return }
   cancel()
   @holder = touch.device
@@ -163,7 +145,7 @@ fn move_to(touch: Touch) {
 
   if edit @gesture is :pressing(it) { it.trail.push(touch.spot) }
   if edit @gesture is :drawing(stroke) { stroke.extend(touch.spot, desk.board.pegs) }
-  if edit @gesture is :dragging(drag) { drag.course.extend(touch.spot, desk.board.pegs) }
+  peg_drag.extend(touch.spot)
   if edit @gesture is :holding(holding) {
     holding.trail.push(touch.spot)
     holding.touch = touch
@@ -178,9 +160,9 @@ fn begin_moving(start: Touch, trail: [Spot]) -> Gesture {
   }
 
   if peg_under(start) is some(peg) {
-    var course = studio.grab(peg)
-    for spot in trail { course.extend(spot, desk.board.pegs) }
-    return :dragging(Drag { course, start: desk.board })
+    peg_drag.begin(peg)
+    for spot in trail { peg_drag.extend(spot) }
+    return :idle
   }
 
   var stroke = Stroke(start.spot)
@@ -188,58 +170,16 @@ fn begin_moving(start: Touch, trail: [Spot]) -> Gesture {
   :drawing(stroke)
 }
 
-// On a busy board, a peg trails behind the pointer, so that the page stays smooth.
-task follow_pointer {
-  run while @gesture is :dragging(_) and not @is_finishing
-
-  loop {
-    _ = await Window.next_frame()
-    advance()
-  }
-}
-
-// This doesn't wait for frames, which may be far apart, or never come in a hidden tab.
-task finish_path {
-  run while @is_finishing
-
-  loop {
-    await sleep(1ms)
-    advance()
-  }
-}
-
-fn advance() {
-  if edit @gesture is :dragging(drag) { studio.drag(edit drag.course) }
-  if @gesture is :dragging(drag) and drag.is_let_go and drag.course.places.is_empty() {
-    studio.put_down(drag.course.grip, drag.start)
-    desk.finish_change(drag.start)
-    @gesture = :idle
-  }
-}
-
-// Takes a peg that's been let go as far as it can go at once.
-fn hurry() {
-  :dragging(drag) = copy @gesture else return
-  start = Clock.monotonic()
-  for _ in 0..hurried_steps.ceil_div(steps_a_frame(desk.board, drag.course.grip)) {
-    if @is_finishing and Clock.monotonic() - start < longest_hurry { advance() }
-  }
-}
-
 // This can hold the page up, so it's only for when the board is about to be replaced.
 pub fn finish_or_cancel() {
-  while @is_finishing { advance() }
+  peg_drag.finish()
   cancel()
 }
 
 pub fn release(touch: Touch) {
   if @holder != touch.device or @is_finishing { return }
   match copy @gesture {
-    :idle => return
-    :dragging(drag) => {
-      @gesture = :dragging(Drag { ..drag, is_let_go: true })
-      return hurry()
-    }
+    :idle => peg_drag.let_go()
     :pressing(it) => if not it.is_second_half {
       clicks.note_tap(it.start.spot, touch.time)
       tap(it.start)
@@ -275,7 +215,7 @@ pub fn interrupt(device: Device) {
 }
 
 pub fn cancel() {
-  if @gesture is :dragging(drag) { desk.preview(drag.start) }
+  peg_drag.cancel()
   @gesture = :idle
 }
 
