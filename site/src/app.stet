@@ -16,7 +16,7 @@ import ./views/bundles { Bundles }
 import ./views/gallery { Gallery }
 import ./views/help { Help }
 import ./views/modal
-import ./views/modes { Modes }
+import ./views/modes { Modes, advice }
 import ./views/picture { Picture }
 import ./views/starts { Starts }
 import ./views/toolbar { Toolbar }
@@ -50,7 +50,7 @@ view Page() {
     <div class="title">
       <hgroup>
         <h1>"Loops that " <em>"snap tight"</em></h1>
-        <p>{hand.mode.advice}</p>
+        <p>{advice(hand.mode)}</p>
       </hgroup>
       <Modes/>
     </div>

@@ -2,6 +2,7 @@
 import widgets/shortcuts
 import ./desk
 import ./hand
+import ./peg_drag
 import ./studio
 
 pub type Command = undo | redo | cancel | help
@@ -20,7 +21,7 @@ pub fn close_help() { @shows_help = false }
 pub fn run(command: Command) {
   // A gesture can't go on once the board has changed under it, and it's the first thing to undo.
   was_busy = hand.is_busy
-  if command is :undo | :cancel or not hand.is_finishing { hand.cancel() }
+  if command is :undo | :cancel or not peg_drag.is_finishing { hand.cancel() }
   studio.unpick()
   match command {
     :undo => if not was_busy { desk.take_step(:back) }

@@ -2,6 +2,7 @@
 import ../design/plane { Spot, point_near }
 import ../rules/geometry { center }
 import ./hand
+import ./peg_drag
 import ./touch { Touch }
 
 pub var place = center
@@ -33,7 +34,7 @@ fn move_by(x: F64, y: F64, time: F64) {
 }
 
 fn press_or_release(touch: Touch) {
-  if hand.is_busy and not hand.is_finishing { hand.release(touch) } else { hand.press(touch) }
+  if hand.is_busy and not peg_drag.is_finishing { hand.release(touch) } else { hand.press(touch) }
 }
 
 // Anything that the keys had begun is dropped.

@@ -1,11 +1,11 @@
 // The peg that's being dragged, and the pace at which it follows the pointer's path.
 import ../design/course { Course }
 import ../design/drag { Grip, steps_a_frame }
-import ../design/plane { Spot }
 import ../rules/board { Board }
 import ../rules/geometry { Point }
 import ./desk
 import ./studio
+import ./touch { Touch }
 
 // A peg that's let go covers about the board's width at once, unless that would hold the page up.
 const hurried_steps = 130
@@ -24,8 +24,10 @@ pub fn begin(peg: Point) {
   @current = Drag { course, start: desk.board }
 }
 
-pub fn extend(spot: Spot) {
-  if edit @current is some(drag) { drag.course.extend(spot, desk.board.pegs) }
+pub fn extend(touches: [Touch]) {
+  if edit @current is some(drag) {
+    for touch in touches { drag.course.extend(touch.spot, desk.board.pegs) }
+  }
 }
 
 pub fn let_go() {

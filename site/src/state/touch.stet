@@ -19,3 +19,8 @@ pub fn peg_under(touch: Touch) -> Point? {
   peg = try desk.board.pegs.min_by(peg => squared_distance(peg, touch.place()))
   if distance(peg, touch.place()) <= touch.reach() { peg } else { none }
 }
+
+// What a mode hears of a gesture. After `press` comes either `tap`, or else `set_off` and some
+// moves and `let_go`. The first of those moves has the whole path since the press. `cancel` can
+// come at any time. A mode ignores a move or a `let_go` while it has nothing in hand.
+pub type Stage = press | tap(Touch) | set_off(from: Touch) | move(List<Touch>) | let_go | cancel

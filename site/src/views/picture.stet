@@ -5,9 +5,12 @@ import ../design/plane { Spot, half_width, view_box }
 import ../rules/band { Band }
 import ../rules/clearance { peg_radius }
 import ../state/clicks
-import ../state/hand
 import ../state/cursor
 import ../state/desk
+import ../state/draw
+import ../state/hand
+import ../state/highlights
+import ../state/reshape
 import ../state/studio
 import ../state/touch { Touch }
 import ./rubber { Rubber }
@@ -56,8 +59,8 @@ pub view Picture() {
     aria-label="Pegboard. The arrow keys move, and Space presses or lets go."
     tabindex="0"
     class.reshaping={hand.mode == :reshape}
-    class.on-peg={not hand.lit_pegs.is_empty()}
-    class.on-band={hand.grasp is not none or not hand.bands_in_hand.is_empty()}
+    class.on-peg={not highlights.pegs.is_empty()}
+    class.on-band={highlights.grasp is not none or not reshape.bands_in_hand.is_empty()}
     on.keydown={cursor.hear(event)}
     on.blur={cursor.put_away()}
     on.pointerleave={hand.leave()}
@@ -68,9 +71,9 @@ pub view Picture() {
   >
     <Backdrop/>
     if studio.has_guides and hand.mode == :draw { <Marks/> }
-    <g class="bands" class.dimmed={studio.picked is not none or not hand.line.is_empty()}>
+    <g class="bands" class.dimmed={studio.picked is not none or not draw.line.is_empty()}>
       for at, band in desk.board.bands key at {
-        if band.family.dye != :clear { <Fill band={hand.bands_in_hand.get(at) else band}/> }
+        if band.family.dye != :clear { <Fill band={reshape.bands_in_hand.get(at) else band}/> }
       }
       for at, band in desk.board.bands key at {
         if band.family.id != @reshaped_id { <Rubber band={band}/> }
@@ -81,25 +84,25 @@ pub view Picture() {
       for at, band in desk.board.bands key at {
         if band.family.id != @reshaped_id { continue }
         <Rubber
-          band={hand.bands_in_hand.get(at) else band}
-          is_in_hand={hand.bands_in_hand.has(at)}
+          band={reshape.bands_in_hand.get(at) else band}
+          is_in_hand={reshape.bands_in_hand.has(at)}
         />
       }
     </g>
-    if hand.grasp is some(grasp) {
+    if highlights.grasp is some(grasp) {
       <path class="in-reach" d={closed_path(desk.board.bands[grasp.band].corners)}/>
       <circle class="grasp" cx={grasp.point.x} cy={grasp.point.y} r="45"/>
     }
-    if not hand.line.is_empty() {
-      <path class="pen" d={open_path(hand.line)}/>
-      <path class="pen way-home" d={open_path(hand.way_home)}/>
+    if not draw.line.is_empty() {
+      <path class="pen" d={open_path(draw.line)}/>
+      <path class="pen way-home" d={open_path(draw.way_home)}/>
     }
     for at, peg in desk.board.pegs key at {
-      if hand.lit_pegs.has(at) { <circle class="lit" cx={peg.x} cy={peg.y} r="140"/> }
+      if highlights.pegs.has(at) { <circle class="lit" cx={peg.x} cy={peg.y} r="140"/> }
       <circle class="peg" cx={peg.x} cy={peg.y} r={peg_radius} fill="url(#brass)"/>
     }
     // It's a ring, and on top, since the peg in hand is often over it.
-    if hand.lit_mark is some(mark) {
+    if highlights.mark is some(mark) {
       <circle class="lit-mark" cx={mark.x} cy={mark.y} r="85"/>
     }
     <Windings/>

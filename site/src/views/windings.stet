@@ -1,11 +1,12 @@
 // Shows how many times the line in hand, or else the picked band, winds round each peg.
 import ../design/summary { windings }
 import ../rules/geometry { Point }
-import ../state/hand
 import ../state/desk
+import ../state/draw
+import ../state/hand
 import ../state/studio
 
-live outline = if hand.line.is_empty() { picked_corners() } else { hand.line + hand.way_home }
+live outline = if draw.line.is_empty() { picked_corners() } else { draw.line + draw.way_home }
 
 fn picked_corners() -> List<Point> {
   if hand.mode == :reshape and studio.touched_copy() is some(band) { return band.corners }
