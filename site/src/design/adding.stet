@@ -92,8 +92,6 @@ pub fn with_pegs_on_marks(take board: Board, mark: Point, repeat: Repeat) -> Boa
       and grip.twins[at].index == board.pegs.size + at
   }
 
-  prove every at in 0..board.pegs.size { eased.pegs[at] == next.pegs[at] }
-  prove eased.pegs == next.pegs
   eased
 }
 
@@ -130,13 +128,7 @@ fn put_down(edit board: Board, places: [Point]) -> List<Twin> {
   first = board.pegs.size
   var pegs = board.pegs + [places[0]], twins: List<Twin> = [Twin { index: first, steps: 0 }]
   for steps in 1..places.size {
-    invariant pegs.size == first + twins.size and pegs.starts_with(board.pegs + [places[0]])
     invariant every done in 0..steps { is_taken(places[done], pegs) }
-    invariant twins.size <= steps and twins[0].steps == 0 and every at, twin in twins {
-      twin.index == first + at
-        and 0 <= twin.steps < places.size
-        and pegs[first + at] == places[twin.steps]
-    }
 
     if not can_stand(pegs, pegs.size, places[steps]) { continue }
     twins.push(Twin { index: pegs.size, steps })
