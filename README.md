@@ -8,7 +8,7 @@ It's written in Stet, whose pages are experimental, and has been tried only in C
 
 ## Make a first design
 
-You need Stet, and Node 22.15 or later. Run this in the project's folder, and open the address that it prints.
+You need Stet, and Node 22.15 or later. Run this in the project's folder, and open http://127.0.0.1:8080.
 
     stet run --watch
 
