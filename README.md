@@ -66,7 +66,7 @@ keeps the first band's windings.
 - Only bands of the held one's row are ever in hand. Each is lifted over the twin that was found for it, and
   all the other bands and the pegs stay exactly as they were.
 
-**With Guides, a peg ends exactly on its mark.**
+**With Guides, a peg that goes to its mark is exactly on it.**
 
 - The mark that's chosen is one of the marks, and no other is nearer. At every Repeat that has a button, each
   twin's place is a mark too.
@@ -185,8 +185,8 @@ Here the board's gestures change bands, and leave the pegs alone.
   the one nearest to your tap. If they tie, it's the latest copy's, and the last along it. That's judged as if
   you had tapped the peg's highest twin, so all its twins answer alike.
 - Each copy that lies as the held one does moves with the hand, turned, and is lifted over its own twin of the
-  peg, or snaps back if it has none. The page says how many copies stayed as they were. A lift is one change,
-  with its copies, and the band keeps its row, number, fill and Repeat.
+  peg, or snaps back if it has none. Any other copy stays as it is, and the page says how many weren't lifted.
+  A lift is one change, with its copies, and the band keeps its row, number, fill and Repeat.
 
 ### Guides
 
