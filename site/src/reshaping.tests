@@ -7,7 +7,6 @@ import ./gestures {
   Input, board_on, box, count_pegs, extent, let_go, link_from, measures, no_pegs, open_page,
   press_all, stroke, trace_out,
 }
-import ./rules/board { Board }
 import ./rules/geometry { Point }
 import ./rules/models { board_of, square }
 
